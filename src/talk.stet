@@ -1,0 +1,49 @@
+// Handles one brewer's connection. A command gets its reply only once it's safely on disk.
+import error
+import net
+import server/listener
+import server/rules
+import server/store
+import ./commands
+import ./protocol
+import ./queries
+import ./rejection { Rejection }
+import ./state { database }
+
+const max_line_size = 1_024
+
+pub const options: listener.Options = listener.Options {
+  idle_timeout: 15m,  // A person may be typing.
+  shutdown_timeout: 4s,
+}
+
+pub fn handle_connection(edit connection: listener.Connection) {
+  loop {
+    connection.mark_idle()  // A shutdown doesn't wait for a connection that is between requests.
+    line = connection.read_line(max_line_size)
+    reply = respond(line) catch e {
+      match e {
+        // The client may be speaking another protocol, so its later lines mustn't run as commands.
+        Rejection(:unknown) => return connection.send("{Rejection.unknown.reply()}\n")
+        Rejection(reason) => reason.reply()
+        error.Error(failure) => {
+          Log.line("the store failed: {failure}")
+          "ERR down the store failed, so check whether a change was saved before you repeat it"
+        }
+      }
+    }
+
+    connection.send("{reply}\n")
+  }
+}
+
+// The protocol has no message for the end of a connection.
+pub fn send_goodbye(_socket: net.Conn, _reason: listener.EndReason) {}
+
+fn respond(line: [u8]) -> Text {
+  match protocol.parse(line) {
+    :query(query) => store.read_state(database.state(), state => queries.run(state, query))
+    :command(command) =>
+      database.change(rules.no_caller(), (state, _) => commands.run(edit state, command))
+  }
+}
