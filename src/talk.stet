@@ -1,6 +1,8 @@
 // Handles one brewer's connection. A command gets its reply only once it's safely on disk.
 import error
 import net
+import server/auth_throttle
+import server/config
 import server/listener
 import server/rules
 import server/store
@@ -17,7 +19,10 @@ pub const options: listener.Options = listener.Options {
   shutdown_timeout: 4s,
 }
 
-pub fn handle_connection(edit connection: listener.Connection) {
+pub fn handle_connection(edit connection: listener.Connection, tokens: config.Tokens) {
+  if not sign_in(edit connection, tokens) { return connection.send("{Rejection.denied.reply()}\n") }
+  connection.send("OK\n")
+
   loop {
     connection.mark_idle()  // A shutdown doesn't wait for a connection that is between requests.
     line = connection.read_line(max_line_size)
@@ -39,6 +44,13 @@ pub fn handle_connection(edit connection: listener.Connection) {
 
 // The protocol has no message for the end of a connection.
 pub fn send_goodbye(_socket: net.Conn, _reason: listener.EndReason) {}
+
+fn sign_in(edit connection: listener.Connection, tokens: config.Tokens) -> Bool {
+  connection.mark_idle()
+  line = connection.read_line(max_line_size).utf8_lossy()
+  token = line.strip_prefix("AUTH ") else return false
+  auth_throttle.verify_token_text(connection.socket, token, tokens) is :valid(_)
+}
 
 fn respond(line: [u8]) -> Text {
   match protocol.parse(line) {
