@@ -1,4 +1,5 @@
 // Carries out the requests that change something. If one fails, its caller discards the edits.
+import ./batches { Batch }
 import ./protocol { Command }
 import ./state { State }
 
@@ -6,6 +7,13 @@ import ./state { State }
 pub fn run(edit state: State, command: Command) -> Text {
   match command {
     :set_recipe(name, recipe) => state.set_recipe(name, recipe)
+    :start(tank, recipe, original_gravity, at) => {
+      id = state.start(Batch { tank, recipe, started: at, original_gravity })
+      return "OK {id}"
+    }
+    :record(tank, event, at) => return "OK {state.record(tank, at, event)}"
+    :void(tank, entry) => state.void(tank, entry)
+    :close(tank, at) => state.close(tank, at)
   }
 
   "OK"

@@ -1,35 +1,70 @@
 // Parses a brewer's line into a request. README.md lists the commands.
+import time
+import ./batches { EntryId, Event }
 import ./recipes { Recipe }
 import ./rejection { Rejection }
 import ./units { MeasuredGravity, Name, Temperature }
 
 pub type Request = query(Query) | command(Command)
 
-pub type Query = | recipes
+pub type Query = recipes | log(tank: Name)
 
-pub type Command = | set_recipe(name: Name, recipe: Recipe)
+pub type Command =
+  | set_recipe(name: Name, recipe: Recipe)
+  | start(tank: Name, recipe: Name, original_gravity: MeasuredGravity, at: Moment)
+  | record(tank: Name, event: Event, at: Moment)
+  | void(tank: Name, entry: EntryId)
+  | close(tank: Name, at: Moment)
 
-pub fn parse(line: [u8]) -> Request {
+pub fn parse(line: [u8], now: Moment) -> Request {
   text = line.utf8() else fail Rejection.unknown
   words = text.words().list()
   match words[..] {
     ["RECIPES"] => :query(:recipes)
-    else => :command(parse_command(words))
+    ["LOG", tank] => :query(:log(parse_name(tank)))
+    else => :command(parse_command(words, now))
   }
 }
 
-fn parse_command(words: [Str]) -> Command {
+fn parse_command(words: [Str], now: Moment) -> Command {
   match words {
     ["RECIPE", name, finish, coldest] => :set_recipe(parse_name(name), Recipe {
       finish: parse_gravity(finish),
       coldest: parse_temperature(coldest),
     })
+    ["START", tank, recipe, gravity, ..] => :start(
+      parse_name(tank),
+      parse_name(recipe),
+      parse_gravity(gravity),
+      parse_at(words[4..], now),
+    )
+    ["SAMPLE", tank, gravity, ..] =>
+      :record(parse_name(tank), :sample(parse_gravity(gravity)), parse_at(words[3..], now))
+    ["ADD", tank, what, ..] =>
+      :record(parse_name(tank), :addition(parse_name(what)), parse_at(words[3..], now))
+    ["VOID", tank, entry] => :void(parse_name(tank), parse_entry(entry))
+    ["CLOSE", tank, ..] => :close(parse_name(tank), parse_at(words[2..], now))
     [verb, ..] if is_verb(verb) => fail Rejection.arguments
     else => fail Rejection.unknown
   }
 }
 
-fn is_verb(word: Str) -> Bool { word is "RECIPE" | "RECIPES" }
+fn is_verb(word: Str) -> Bool {
+  word is "RECIPE" | "RECIPES" | "START" | "SAMPLE" | "ADD" | "VOID" | "CLOSE" | "LOG"
+}
+
+// A command may end with `AT time`, for something that happened before it was typed.
+fn parse_at(words: [Str], now: Moment) -> Moment {
+  if words.is_empty() { return now }
+  ["AT", word] = words else fail Rejection.arguments
+  at = (time.parse(word) else fail Rejection.bad_time).round_down(1s)
+  if at > now { fail Rejection.future }
+  at
+}
+
+fn parse_entry(word: Str) -> EntryId {
+  EntryId(word.parse_digits(10) else fail Rejection.bad_number)
+}
 
 fn parse_name(word: Str) -> Name { Name.of(word) else fail Rejection.bad_name }
 

@@ -1,10 +1,13 @@
 // Answers the requests that only read. Each reply is "OK n", and then n lines.
+import ./batches { Entry }
 import ./protocol { Query }
 import ./state { State }
+import ./units { time_text }
 
 pub fn run(state: State, query: Query) -> Text {
   lines = match query {
     :recipes => recipe_lines(state)
+    :log(tank) => state.batch(state.batch_in(tank)).log.map(entry => entry_line(entry))
   }
 
   var reply = "OK {lines.size}"
@@ -17,4 +20,13 @@ fn recipe_lines(state: State) -> List<Text> {
   state.recipes.all()
     .to_list()
     .map(((name, recipe)) => "{name} finish={recipe.finish} coldest={recipe.coldest}")
+}
+
+fn entry_line(entry: Entry) -> Text {
+  event = match entry.event {
+    :sample(gravity) => "sample {gravity}"
+    :addition(what) => "addition {what}"
+  }
+
+  "{entry.id} {time_text(entry.at)} {event}"
 }

@@ -5,6 +5,14 @@ pub table Rejection | explanation: Str {
   bad_name          | "a name is 1 to 64 of a-z, 0-9, - and _"
   bad_gravity       | "a gravity is from 0.9 to 1.3, with at most four decimals"
   bad_temperature   | "a temperature is from -20 to 110 Celsius, with at most two decimals"
+  bad_time          | "a time is written as in 2027-03-01T14:30:00Z"
+  bad_number        | "an entry's number is written in digits"
+  future            | "that time hasn't come yet"
+  early             | "that time is before something that it has to follow"
+  no_recipe         | "there's no such recipe"
+  no_batch          | "that tank has no batch in it"
+  no_entry          | "the batch's log has no such entry"
+  occupied          | "that tank already has a batch in it"
   denied            | "the first line has to be AUTH and a valid token"
   full              | "there's no room for another"
 }

@@ -1,13 +1,21 @@
 // The stored data, and the rules that every change to it has to follow.
 import server/saved_state
 import server/store
+import ./batches { Batch, BatchId, EntryId, Event }
 import ./recipes { Recipe }
 import ./rejection { Rejection }
 import ./units { Name }
 
 const max_recipes = 10_000
+const max_tanks = 200
+const max_batches = 100_000
 
-pub type State { pub readonly recipes: store.Table<Name, Recipe> = store.Table() }
+pub type State {
+  pub readonly recipes: store.Table<Name, Recipe> = store.Table(),
+  // only those with a batch in them
+  pub readonly tanks: store.Table<Name, BatchId> = store.Table(),
+  batches: store.Table<BatchId, Batch> = store.Table(),
+}
 
 pub State is store.Tables
 
@@ -24,4 +32,46 @@ pub State is saved_state.Stored {
 pub fn State.set_recipe(edit self, name: Name, recipe: Recipe) {
   if @recipes.size() >= max_recipes and not @recipes.has(name) { fail Rejection.full }
   @recipes.put(name, recipe)
+}
+
+// ## Batches
+
+pub fn State.batch_in(self, tank: Name) -> BatchId { @tanks.get(tank) else fail Rejection.no_batch }
+
+pub fn State.batch(self, id: BatchId) -> Batch {
+  @batches.get(id) else panic("a batch is never removed")
+}
+
+pub fn State.start(edit self, batch: Batch) -> BatchId {
+  if not @recipes.has(batch.recipe) { fail Rejection.no_recipe }
+  if @tanks.has(batch.tank) { fail Rejection.occupied }
+  if @tanks.size() >= max_tanks or @batches.size() >= max_batches { fail Rejection.full }
+
+  id = BatchId(@batches.size() + 1)
+  @tanks.insert(batch.tank, id)
+  @batches.insert(id, batch)
+  id
+}
+
+pub fn State.record(edit self, tank: Name, at: Moment, event: Event) -> EntryId {
+  id = @batch_in(tank)
+  var batch = @batch(id)
+  entry = batch.record(at, event)
+  @batches.put(id, batch)
+  entry
+}
+
+pub fn State.void(edit self, tank: Name, entry: EntryId) {
+  id = @batch_in(tank)
+  var batch = @batch(id)
+  batch.void(entry)
+  @batches.put(id, batch)
+}
+
+pub fn State.close(edit self, tank: Name, at: Moment) {
+  id = @batch_in(tank)
+  var batch = @batch(id)
+  batch.close(at)
+  @batches.put(id, batch)
+  @tanks.remove(tank)
 }

@@ -11,6 +11,7 @@ import ./protocol
 import ./queries
 import ./rejection { Rejection }
 import ./state { database }
+import ./units
 
 const max_line_size = 1_024
 
@@ -53,7 +54,7 @@ fn sign_in(edit connection: listener.Connection, tokens: config.Tokens) -> Bool 
 }
 
 fn respond(line: [u8]) -> Text {
-  match protocol.parse(line) {
+  match protocol.parse(line, units.now()) {
     :query(query) => store.read_state(database.state(), state => queries.run(state, query))
     :command(command) =>
       database.change(rules.no_caller(), (state, _) => commands.run(edit state, command))

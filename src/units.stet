@@ -1,5 +1,6 @@
 // Names and measurements. Each range is part of a type, so it's checked once, where a value comes
 // in.
+import time
 
 // Specific gravity, or a difference between two. A brewer's "point" is 0.001.
 pub type Gravity = Decimal(4)
@@ -17,3 +18,8 @@ fn is_name(text: Str) -> Bool {
 pub fn read_gravity(word: Str) -> MeasuredGravity? { MeasuredGravity.of(try Gravity.read(word)) }
 
 pub fn read_temperature(word: Str) -> Temperature? { Temperature.of(try Celsius.read(word)) }
+
+// The server keeps all of its times in whole seconds.
+pub fn now() -> Moment { Clock.now().round_down(1s) }
+
+pub fn time_text(at: Moment) -> Text { time.format(at).replace(".000Z", "Z") }

@@ -1,0 +1,43 @@
+// One batch of beer, and the log of what the brewer has done to it.
+import ./rejection { Rejection }
+import ./units { MeasuredGravity, Name }
+
+const max_entries = 1_000
+
+// Both kinds of ID count from 1. An entry's is unique only within its batch.
+pub type BatchId = distinct Int
+pub type EntryId = distinct Int
+
+pub type Event = sample(MeasuredGravity) | addition(Name)
+pub data Entry { id: EntryId, at: Moment, event: Event }
+
+pub data Batch {
+  tank: Name,
+  recipe: Name,
+  started: Moment,
+  original_gravity: MeasuredGravity,
+  log: List<Entry> = [],  // in order of time, and of ID where times tie
+  entries_made: Size = 0,
+  closed: Moment? = none,
+}
+
+pub fn Batch.record(edit self, at: Moment, event: Event) -> EntryId {
+  if at < @started { fail Rejection.early }
+  if @log.size >= max_entries { fail Rejection.full }
+
+  @entries_made += 1
+  id = EntryId(@entries_made)
+  @log.push(Entry { id, at, event })
+  @log.sort_by(entry => entry.at)
+  id
+}
+
+pub fn Batch.void(edit self, id: EntryId) {
+  position = @log.find_where(entry => entry.id == id) else fail Rejection.no_entry
+  _ = @log.remove(position)
+}
+
+pub fn Batch.close(edit self, at: Moment) {
+  if at < (@log.last()?.at else @started) { fail Rejection.early }
+  @closed = at
+}

@@ -1,0 +1,39 @@
+// Helpers for tests: a brewery with a clock of its own, and no disk or network.
+import time
+import ./commands
+import ./protocol
+import ./queries
+import ./state { State }
+
+pub data Brewery { state: State = State.new(), now: Moment = hour(0) }
+
+// Tests count their hours from the start of March 2027.
+pub fn hour(count: Int) -> Moment {
+  (time.parse("2027-03-01T00:00:00Z") else panic("that's a time")) + 1h * count
+}
+
+// Returns a brewery that has just started batch 1, a pale ale, in tank fv1.
+pub fn with_pale_ale() -> Brewery {
+  var brewery = Brewery {}
+  brewery.run(["RECIPE pale 1.011 16", "START fv1 pale 1.051"])
+  brewery
+}
+
+// Handles a request as talk.stet does, but leaves out a rejection's explanation.
+pub fn Brewery.send(edit self, line: Str) -> Text {
+  var draft = copy @state
+  reply = respond(edit draft, line, @now) catch e { return "ERR {e.name}" }
+  @state = draft
+  reply
+}
+
+fn respond(edit state: State, line: Str, now: Moment) -> Text {
+  match protocol.parse(line, now) {
+    :query(query) => queries.run(state, query)
+    :command(command) => commands.run(edit state, command)
+  }
+}
+
+pub fn Brewery.run(edit self, lines: [Str]) {
+  for line in lines { expect @send(line).first_bytes(2) == "OK" }
+}
