@@ -1,15 +1,28 @@
 // These tests run the real main on a simulated network, disk and clock.
-import server/scenarios { checkpoint, power_loss, send_sigterm, start, write_bytes }
+import codec
+import sha256
+import server/scenarios { checkpoint, power_loss, send_sigterm, start, udp_connect_to, write_bytes }
 
 with scenarios
 
 const token = "a-token-for-the-tests"
+const key_text = "the-key-that-the-sensors-share"
 
 fn with_server(scenario: fn()) {
-  scenarios.run(main, settings: ["--listen", "127.0.0.1:8090", "TOKENS=ann:{token}"], () => {
-    sign_in("ann")
-    scenario()
-  })
+  scenarios.run(
+    main,
+    settings: [
+      "--listen=127.0.0.1:8090",
+      "--sensors=127.0.0.1:8091",
+      "TOKENS=ann:{token}",
+      "SENSOR_KEY={key_text}",
+    ],
+    () => {
+      udp_connect_to("radio", 8091)
+      sign_in("ann")
+      scenario()
+    },
+  )
 }
 
 // Sends a request on the named connection, which stays open. Returns the reply, which is empty if
@@ -19,6 +32,17 @@ fn send(connection: Str, request: Str) -> Text {
 }
 
 fn sign_in(connection: Str) { expect send(connection, "AUTH {token}") == "OK" }
+
+fn now() -> Moment { Moment.from_ms(checkpoint().at) }
+
+fn signed(body: Str, key: Str = key_text) -> Text {
+  "{body} {codec.hex(sha256.hmac(key, body).to_send())}"
+}
+
+// Returns what the sensor "red" signs.
+fn reading(gravity: Str, taken: Moment, sent: Moment) -> Text {
+  "READING red {taken.seconds()} {gravity} 19 {sent.seconds()}"
+}
 
 test "a client with no valid token can't read or change anything" {
   with_server(() => {
@@ -57,5 +81,61 @@ test "a shutdown doesn't wait for an idle client" {
     since = checkpoint()
     send_sigterm()
     expect since.exit_codes() == [0] and checkpoint().at - since.at < 1000
+  })
+}
+
+test "a reading is acknowledged each time that it's sent, however late" {
+  with_server(() => {
+    taken = now() - 30h
+    for _ in 0..2 {
+      expect send("radio", signed(reading("1.05", taken, now()))) == "OK {taken.seconds()}"
+    }
+
+    expect send("ann", "SENSOR red").ends_with("gravity=1.0500 temperature=19.00")
+  })
+}
+
+test "a datagram that's forged or altered gets no reply, and isn't kept" {
+  with_server(() => {
+    body = reading("1.05", now(), now())
+    for datagram in [
+      "",
+      body,
+      "{body} ",
+      signed(body, "a guess"),
+      signed(body).replace("1.05", "1.01"),
+    ] {
+      expect send("radio", datagram) == ""
+    }
+
+    expect send("radio", signed("READING red")) == "ERR malformed"
+    expect send("ann", "SENSOR red").ends_with("heard=never")
+  })
+}
+
+test "a sensor whose clock is wrong is told the time, and its reading isn't kept" {
+  with_server(() => {
+    for (taken, sent) in [(-3m, -3m), (3m, 3m), (24h, 0m)] {
+      at = now()
+      expect send("radio", signed(reading("1.05", at + taken, at + sent)))
+        == "ERR clock {at.seconds()}"
+    }
+
+    expect send("ann", "SENSOR red").ends_with("heard=never")
+  })
+}
+
+test "whatever fails, an acknowledged reading or sample is kept" {
+  with_server(() => {
+    expect send("ann", "RECIPE pale 1.011 16\nSTART fv1 pale 1.051") == "OK\nOK 1"
+    (reading_reply, sample_reply) = simulate(() => {
+      (send("radio", signed(reading("1.05", now(), now()))), send("ann", "SAMPLE fv1 1.049"))
+    })
+
+    power_loss()
+    start([])
+    sign_in("later")
+    if reading_reply.starts_with("OK") { expect send("later", "SENSOR red").contains("1.0500") }
+    if sample_reply.starts_with("OK") { expect send("later", "LOG fv1").contains("1.0490") }
   })
 }

@@ -7,7 +7,7 @@ import ./units { MeasuredGravity, Name, Temperature }
 
 pub type Request = query(Query) | command(Command)
 
-pub type Query = recipes | log(tank: Name)
+pub type Query = recipes | log(tank: Name) | sensor(Name)
 
 pub type Command =
   | set_recipe(name: Name, recipe: Recipe)
@@ -21,6 +21,7 @@ pub fn parse(line: [u8], now: Moment) -> Request {
   words = text.words().list()
   match words[..] {
     ["RECIPES"] => :query(:recipes)
+    ["SENSOR", sensor] => :query(:sensor(parse_name(sensor)))
     ["LOG", tank] => :query(:log(parse_name(tank)))
     else => :command(parse_command(words, now))
   }
@@ -50,7 +51,7 @@ fn parse_command(words: [Str], now: Moment) -> Command {
 }
 
 fn is_verb(word: Str) -> Bool {
-  word is "RECIPE" | "RECIPES" | "START" | "SAMPLE" | "ADD" | "VOID" | "CLOSE" | "LOG"
+  word is "RECIPE" | "RECIPES" | "START" | "SAMPLE" | "ADD" | "VOID" | "CLOSE" | "LOG" | "SENSOR"
 }
 
 // A command may end with `AT time`, for something that happened before it was typed.

@@ -2,11 +2,12 @@
 import ./batches { Entry }
 import ./protocol { Query }
 import ./state { State }
-import ./units { time_text }
+import ./units { Name, time_text }
 
 pub fn run(state: State, query: Query) -> Text {
   lines = match query {
     :recipes => recipe_lines(state)
+    :sensor(name) => [sensor_line(state, name)]
     :log(tank) => state.batch(state.batch_in(tank)).log.map(entry => entry_line(entry))
   }
 
@@ -29,4 +30,9 @@ fn entry_line(entry: Entry) -> Text {
   }
 
   "{entry.id} {time_text(entry.at)} {event}"
+}
+
+fn sensor_line(state: State, name: Name) -> Text {
+  reading = state.latest_reading(name) else return "{name} heard=never"
+  "{name} heard={time_text(reading.at)} gravity={reading.gravity} temperature={reading.temperature}"
 }

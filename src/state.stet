@@ -2,6 +2,7 @@
 import server/saved_state
 import server/store
 import ./batches { Batch, BatchId, EntryId, Event }
+import ./readings { Reading }
 import ./recipes { Recipe }
 import ./rejection { Rejection }
 import ./units { Name }
@@ -10,11 +11,16 @@ const max_recipes = 10_000
 const max_tanks = 200
 const max_batches = 100_000
 
+// A sensor's quota is one reading in each period of this length.
+const reading_period = 5m
+
 pub type State {
   pub readonly recipes: store.Table<Name, Recipe> = store.Table(),
   // only those with a batch in them
   pub readonly tanks: store.Table<Name, BatchId> = store.Table(),
   batches: store.Table<BatchId, Batch> = store.Table(),
+  // A reading is kept under its sensor and not a batch, so that a move can be recorded afterward.
+  readings: store.Table<(Name, Moment), Reading, store.OnDisk> = store.Table(),
 }
 
 pub State is store.Tables
@@ -74,4 +80,17 @@ pub fn State.close(edit self, tank: Name, at: Moment) {
   batch.close(at)
   @batches.put(id, batch)
   @tanks.remove(tank)
+}
+
+// ## Readings
+
+// Keeps the earliest reading of each period, so that repeats and the order of arrival don't matter.
+pub fn State.add_reading(edit self, sensor: Name, reading: Reading) {
+  key = (sensor, reading.at.round_down(reading_period))
+  if @readings.get(key) is some(kept) and kept.at <= reading.at { return }
+  @readings.put(key, reading)
+}
+
+pub fn State.latest_reading(self, sensor: Name) -> Reading? {
+  @readings.all().under(sensor).reversed().limit(1).values().first()
 }
