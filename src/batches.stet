@@ -18,6 +18,7 @@ pub data Batch {
   original_gravity: MeasuredGravity,
   log: List<Entry> = [],  // in order of time, and of ID where times tie
   entries_made: Size = 0,
+  sensors: List<Name> = [],  // every sensor that was ever placed in it
   closed: Moment? = none,
 }
 

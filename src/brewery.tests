@@ -3,7 +3,9 @@ import time
 import ./commands
 import ./protocol
 import ./queries
+import ./readings { Reading }
 import ./state { State }
+import ./units { MeasuredGravity, Name, Temperature }
 
 pub data Brewery { state: State = State.new(), now: Moment = hour(0) }
 
@@ -36,4 +38,26 @@ fn respond(edit state: State, line: Str, now: Moment) -> Text {
 
 pub fn Brewery.run(edit self, lines: [Str]) {
   for line in lines { expect @send(line).first_bytes(2) == "OK" }
+}
+
+// Has a sensor report, and then moves the clock on by a quarter of an hour.
+pub fn Brewery.report(
+  edit self,
+  gravity: MeasuredGravity,
+  temperature: Temperature = 19,
+  sensor: Name = "red",
+) {
+  @state.add_reading(sensor, Reading { at: @now, gravity, temperature })
+  @now += 15m
+}
+
+// Has a sensor report the same thing for some hours.
+pub fn Brewery.hold(
+  edit self,
+  hours: Int,
+  gravity: MeasuredGravity,
+  temperature: Temperature = 19,
+  sensor: Name = "red",
+) {
+  for _ in 0..4 * hours { @report(gravity, temperature, sensor) }
 }

@@ -13,6 +13,8 @@ pub fn run(edit state: State, command: Command) -> Text {
     }
     :record(tank, event, at) => return "OK {state.record(tank, at, event)}"
     :void(tank, entry) => state.void(tank, entry)
+    :place(sensor, tank, at) => state.place(sensor, tank, at)
+    :lift(sensor, at) => state.lift(sensor, at)
     :close(tank, at) => state.close(tank, at)
   }
 

@@ -1,6 +1,7 @@
 // These tests run the real main on a simulated network, disk and clock.
 import codec
 import sha256
+import tasks
 import server/scenarios { checkpoint, power_loss, send_sigterm, start, udp_connect_to, write_bytes }
 
 with scenarios
@@ -137,5 +138,18 @@ test "whatever fails, an acknowledged reading or sample is kept" {
     sign_in("later")
     if reading_reply.starts_with("OK") { expect send("later", "SENSOR red").contains("1.0500") }
     if sample_reply.starts_with("OK") { expect send("later", "LOG fv1").contains("1.0490") }
+  })
+}
+
+test "when two brewers fill a tank or place a sensor in it at once, only one succeeds" {
+  with_server(() => {
+    sign_in("bo")
+    expect send("ann", "RECIPE pale 1.011 16") == "OK"
+    simulate(only: [], () => {
+      starts = tasks.map(["ann", "bo"], brewer => send(brewer, "START fv1 pale 1.051")).sorted()
+      expect starts[0].starts_with("ERR occupied ") and starts[1] == "OK 1"
+      places = tasks.map(["ann", "bo"], brewer => send(brewer, "PLACE {brewer} fv1")).sorted()
+      expect places[0].starts_with("ERR crowded ") and places[1] == "OK"
+    })
   })
 }

@@ -14,6 +14,8 @@ pub type Command =
   | start(tank: Name, recipe: Name, original_gravity: MeasuredGravity, at: Moment)
   | record(tank: Name, event: Event, at: Moment)
   | void(tank: Name, entry: EntryId)
+  | place(sensor: Name, tank: Name, at: Moment)
+  | lift(sensor: Name, at: Moment)
   | close(tank: Name, at: Moment)
 
 pub fn parse(line: [u8], now: Moment) -> Request {
@@ -44,6 +46,9 @@ fn parse_command(words: [Str], now: Moment) -> Command {
     ["ADD", tank, what, ..] =>
       :record(parse_name(tank), :addition(parse_name(what)), parse_at(words[3..], now))
     ["VOID", tank, entry] => :void(parse_name(tank), parse_entry(entry))
+    ["PLACE", sensor, tank, ..] =>
+      :place(parse_name(sensor), parse_name(tank), parse_at(words[3..], now))
+    ["LIFT", sensor, ..] => :lift(parse_name(sensor), parse_at(words[2..], now))
     ["CLOSE", tank, ..] => :close(parse_name(tank), parse_at(words[2..], now))
     [verb, ..] if is_verb(verb) => fail Rejection.arguments
     else => fail Rejection.unknown
@@ -52,6 +57,7 @@ fn parse_command(words: [Str], now: Moment) -> Command {
 
 fn is_verb(word: Str) -> Bool {
   word is "RECIPE" | "RECIPES" | "START" | "SAMPLE" | "ADD" | "VOID" | "CLOSE" | "LOG" | "SENSOR"
+    | "PLACE" | "LIFT"
 }
 
 // A command may end with `AT time`, for something that happened before it was typed.

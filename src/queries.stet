@@ -33,6 +33,12 @@ fn entry_line(entry: Entry) -> Text {
 }
 
 fn sensor_line(state: State, name: Name) -> Text {
-  reading = state.latest_reading(name) else return "{name} heard=never"
-  "{name} heard={time_text(reading.at)} gravity={reading.gravity} temperature={reading.temperature}"
+  tank = match state.sensor(name).stays.last() {
+    some(stay) if stay.until is none => "tank={state.batch(stay.batch).tank}"
+    else => "lifted"
+  }
+
+  reading = state.latest_reading(name) else return "{name} {tank} heard=never"
+  "{name} {tank} heard={time_text(reading.at)} "
+    + "gravity={reading.gravity} temperature={reading.temperature}"
 }

@@ -13,6 +13,8 @@ pub table Rejection | explanation: Str {
   no_batch          | "that tank has no batch in it"
   no_entry          | "the batch's log has no such entry"
   occupied          | "that tank already has a batch in it"
+  crowded           | "another sensor is in that tank, so lift that one first"
+  not_placed        | "that sensor has never been in a tank"
   denied            | "the first line has to be AUTH and a valid token"
   full              | "there's no room for another"
 }

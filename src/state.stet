@@ -5,11 +5,14 @@ import ./batches { Batch, BatchId, EntryId, Event }
 import ./readings { Reading }
 import ./recipes { Recipe }
 import ./rejection { Rejection }
+import ./sensors { Sensor, Stay }
 import ./units { Name }
 
 const max_recipes = 10_000
 const max_tanks = 200
 const max_batches = 100_000
+const max_sensors = 1_000
+const max_stays_per_sensor = 1_000
 
 // A sensor's quota is one reading in each period of this length.
 const reading_period = 5m
@@ -19,6 +22,7 @@ pub type State {
   // only those with a batch in them
   pub readonly tanks: store.Table<Name, BatchId> = store.Table(),
   batches: store.Table<BatchId, Batch> = store.Table(),
+  sensors: store.Table<Name, Sensor> = store.Table(),
   // A reading is kept under its sensor and not a batch, so that a move can be recorded afterward.
   readings: store.Table<(Name, Moment), Reading, store.OnDisk> = store.Table(),
 }
@@ -78,8 +82,57 @@ pub fn State.close(edit self, tank: Name, at: Moment) {
   id = @batch_in(tank)
   var batch = @batch(id)
   batch.close(at)
+  for name in batch.sensors {
+    var sensor = @sensor(name)
+    sensor.leave(id, at)
+    @sensors.put(name, sensor)
+  }
+
   @batches.put(id, batch)
   @tanks.remove(tank)
+}
+
+// ## Sensors
+
+// A sensor needn't be registered. One that has never been placed has no stays.
+pub fn State.sensor(self, name: Name) -> Sensor { @sensors.get(name) else Sensor.new() }
+
+// Returns each stay in a batch with the name of its sensor, from the earliest to the latest.
+fn State.stays_in(self, id: BatchId) -> List<(Name, Stay)> {
+  var found = List<(Name, Stay)>()
+  for name in @batch(id).sensors {
+    for stay in @sensor(name).stays {
+      if stay.batch == id { found.push((name, stay)) }
+    }
+  }
+
+  found.sorted_by(((_, stay)) => stay.from)
+}
+
+pub fn State.place(edit self, name: Name, tank: Name, at: Moment) {
+  id = @batch_in(tank)
+  var batch = @batch(id), sensor = @sensor(name)
+  if at < batch.started { fail Rejection.early }
+  if @stays_in(id).any(((other, stay)) => other != name and not stay.ends_by(at)) {
+    fail Rejection.crowded
+  }
+
+  sensor.place(id, at)
+  if sensor.stays.size > max_stays_per_sensor { fail Rejection.full }
+  if @sensors.size() >= max_sensors and not @sensors.has(name) { fail Rejection.full }
+  batch.sensors.push_unique(name)
+  @batches.put(id, batch)
+  @sensors.put(name, sensor)
+}
+
+pub fn State.lift(edit self, name: Name, at: Moment) {
+  var sensor = @sensor(name)
+  latest = sensor.stays.last() else fail Rejection.not_placed
+
+  // Otherwise a mistyped year would erase the sensor's whole history.
+  if at < latest.from { fail Rejection.early }
+  sensor.lift(at)
+  @sensors.put(name, sensor)
 }
 
 // ## Readings
@@ -93,4 +146,17 @@ pub fn State.add_reading(edit self, sensor: Name, reading: Reading) {
 
 pub fn State.latest_reading(self, sensor: Name) -> Reading? {
   @readings.all().under(sensor).reversed().limit(1).values().first()
+}
+
+// Returns a batch's readings in order of time, with a list for each stay of a sensor.
+pub fn State.readings_in(self, id: BatchId) -> List<List<Reading>> {
+  @stays_in(id).map(((sensor, stay)) => @readings_during(sensor, stay))
+}
+
+fn State.readings_during(self, sensor: Name, stay: Stay) -> List<Reading> {
+  claim every reading in result { stay.covers(reading.at) }
+
+  var rows = @readings.all().under(sensor).from((sensor, stay.from))
+  if stay.until is some(end) { rows = rows.before((sensor, end)) }
+  rows.values().filter(reading => stay.covers(reading.at))
 }

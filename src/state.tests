@@ -1,0 +1,114 @@
+import ./brewery { Brewery, hour, with_pale_ale }
+import ./units { time_text }
+
+fn readings_of(brewery: Brewery, batch: Int) -> List<Reading> {
+  brewery.state.readings_in(BatchId(batch)).flat_map(stay => copy stay)
+}
+
+test "a move that's recorded late takes its readings with it" {
+  var brewery = with_pale_ale()
+  brewery.run(["START fv2 pale 1.060", "PLACE red fv1"])
+  brewery.hold(10, 1.02)
+  brewery.hold(10, 1.06)
+  brewery.run(["PLACE red fv2", "PLACE red fv2 AT {time_text(hour(10))}"])
+
+  expect readings_of(brewery, 1).map(reading => "{reading.gravity}").join("") == "1.0200".repeat(39)
+  expect readings_of(brewery, 2).map(reading => "{reading.gravity}").join("") == "1.0600".repeat(39)
+  expect brewery.send("SENSOR red").starts_with("OK 1\nred tank=fv2 ")
+}
+
+test "a reading that arrives after a move goes to the batch that it was taken in" {
+  var brewery = with_pale_ale()
+  brewery.run(["START fv2 pale 1.060", "PLACE red fv1"])
+  brewery.now = hour(10)
+  brewery.run(["PLACE red fv2"])
+  late = Reading { at: hour(9), gravity: 1.02, temperature: 19 }
+  brewery.state.add_reading("red", late)
+  expect readings_of(brewery, 1) == [late] and readings_of(brewery, 2).is_empty()
+}
+
+test "the same reading is kept from a period, whatever order they arrive in" {
+  var state = State.new()
+  for minute in each([1, 2, 1], [2, 1, 2]) {
+    state.add_reading("red", Reading { at: hour(0) + 1m * minute, gravity: 1.02, temperature: 19 })
+  }
+
+  expect state.readings.all().values().map(reading => reading.at) == [hour(0) + 1m]
+}
+
+test "a sensor that's left in an emptied tank reports to no batch" {
+  var brewery = with_pale_ale()
+  brewery.run(["PLACE red fv1"])
+  brewery.hold(1, 1.02)
+  brewery.run(["CLOSE fv1", "START fv1 pale 1.060"])
+  brewery.hold(10, 1.06)
+  expect readings_of(brewery, 1).size == 3 and readings_of(brewery, 2).is_empty()
+  expect brewery.send("SENSOR red").starts_with("OK 1\nred lifted ")
+}
+
+test "a tank has one sensor at a time" {
+  var brewery = with_pale_ale()
+  expect brewery.send("LIFT red") == "ERR not_placed"
+  expect brewery.send("PLACE red fv1 AT {time_text(hour(-1))}") == "ERR early"
+  brewery.run(["PLACE red fv1"])
+  brewery.now = hour(5)
+  expect brewery.send("PLACE blue fv1") == "ERR crowded"
+  expect brewery.send("LIFT red AT {time_text(hour(-1))}") == "ERR early"
+  brewery.run(["LIFT red"])
+  expect brewery.send("PLACE blue fv1 AT {time_text(hour(4))}") == "ERR crowded"
+  expect brewery.send("PLACE blue fv1") == "OK"
+}
+
+type Tank = fv1 | fv2
+type Color = red | blue
+type Hour = Int where 0 <= it < 12
+type Step = place(Color, Tank, Hour) | lift(Color, Hour) | refill(Tank, Hour)
+
+// The model is a chart of which batch each sensor was in during each hour.
+test "each batch gets just the readings that were taken in it" (steps: List<Step>) {
+  var brewery = with_pale_ale(), chart = Map<(Int, Color), Int>(), in_tank = [1, 2], batch_count = 2
+  brewery.run(["START fv2 pale 1.051"])
+  brewery.now = hour(12)
+  for at in 0..12 {
+    for color in Color.all {
+      brewery.state.add_reading(color.name, marked_reading(at, color))
+    }
+  }
+
+  for step in steps {
+    match step {
+      :place(color, tank, from) => {
+        reply = brewery.send("PLACE {color.name} {tank.name} AT {time_text(hour(from))}")
+        if reply == "ERR crowded" { continue }
+        for at in from..12 { chart[(at, color)] = in_tank[Int(tank)] }
+      }
+      :lift(color, from) => {
+        if brewery.send("LIFT {color.name} AT {time_text(hour(from))}") != "OK" { continue }
+        chart.retain((key, _) => key.0 < from or key.1 != color)
+      }
+      :refill(tank, from) => {
+        brewery.run([
+          "CLOSE {tank.name} AT {time_text(hour(from))}",
+          "START {tank.name} pale 1.051 AT {time_text(hour(0))}",
+        ])
+        chart.retain((key, batch) => key.0 < from or batch != in_tank[Int(tank)])
+        batch_count += 1
+        in_tank[Int(tank)] = batch_count
+      }
+    }
+  }
+
+  for batch in 1..=batch_count {
+    var expected = List<Reading>()
+    for (at, color), owner in chart {
+      if owner == batch { expected.push(marked_reading(at, color)) }
+    }
+
+    expect readings_of(brewery, batch) == expected.sorted_by(reading => reading.at)
+  }
+}
+
+// Its temperature tells which sensor took it.
+fn marked_reading(at: Int, color: Color) -> Reading {
+  Reading { at: hour(at) + 30m, gravity: 1.02, temperature: if color is :red { 19 } else { 20 } }
+}
