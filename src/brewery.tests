@@ -21,6 +21,13 @@ pub fn with_pale_ale() -> Brewery {
   brewery
 }
 
+// The same, with the sensor "red" in that tank.
+pub fn with_sensor() -> Brewery {
+  var brewery = with_pale_ale()
+  brewery.run(["PLACE red fv1"])
+  brewery
+}
+
 // Handles a request as talk.stet does, but leaves out a rejection's explanation.
 pub fn Brewery.send(edit self, line: Str) -> Text {
   var draft = copy @state

@@ -7,7 +7,7 @@ import ./units { MeasuredGravity, Name, Temperature }
 
 pub type Request = query(Query) | command(Command)
 
-pub type Query = recipes | log(tank: Name) | sensor(Name)
+pub type Query = recipes | log(tank: Name) | sensor(Name) | curve(tank: Name)
 
 pub type Command =
   | set_recipe(name: Name, recipe: Recipe)
@@ -24,6 +24,7 @@ pub fn parse(line: [u8], now: Moment) -> Request {
   match words[..] {
     ["RECIPES"] => :query(:recipes)
     ["SENSOR", sensor] => :query(:sensor(parse_name(sensor)))
+    ["CURVE", tank] => :query(:curve(parse_name(tank)))
     ["LOG", tank] => :query(:log(parse_name(tank)))
     else => :command(parse_command(words, now))
   }
@@ -57,7 +58,7 @@ fn parse_command(words: [Str], now: Moment) -> Command {
 
 fn is_verb(word: Str) -> Bool {
   word is "RECIPE" | "RECIPES" | "START" | "SAMPLE" | "ADD" | "VOID" | "CLOSE" | "LOG" | "SENSOR"
-    | "PLACE" | "LIFT"
+    | "PLACE" | "LIFT" | "CURVE"
 }
 
 // A command may end with `AT time`, for something that happened before it was typed.

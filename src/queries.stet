@@ -1,5 +1,6 @@
 // Answers the requests that only read. Each reply is "OK n", and then n lines.
 import ./batches { Entry }
+import ./curve { Curve }
 import ./protocol { Query }
 import ./state { State }
 import ./units { Name, time_text }
@@ -8,6 +9,7 @@ pub fn run(state: State, query: Query) -> Text {
   lines = match query {
     :recipes => recipe_lines(state)
     :sensor(name) => [sensor_line(state, name)]
+    :curve(tank) => curve_lines(state.curve(state.batch_in(tank)))
     :log(tank) => state.batch(state.batch_in(tank)).log.map(entry => entry_line(entry))
   }
 
@@ -41,4 +43,17 @@ fn sensor_line(state: State, name: Name) -> Text {
   reading = state.latest_reading(name) else return "{name} {tank} heard=never"
   "{name} {tank} heard={time_text(reading.at)} "
     + "gravity={reading.gravity} temperature={reading.temperature}"
+}
+
+fn curve_lines(curve: Curve) -> List<Text> {
+  var lines = List<Text>()
+  for segment in curve.segments {
+    cause = if segment.addition is some(what) { "addition {what}" } else { "start" }
+    lines.push("{time_text(segment.from)} {cause}")
+    for point in segment.points {
+      lines.push("{time_text(point.at)} {point.gravity} {point.temperature}")
+    }
+  }
+
+  lines
 }

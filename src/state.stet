@@ -2,6 +2,7 @@
 import server/saved_state
 import server/store
 import ./batches { Batch, BatchId, EntryId, Event }
+import ./curve { Curve }
 import ./readings { Reading }
 import ./recipes { Recipe }
 import ./rejection { Rejection }
@@ -148,8 +149,10 @@ pub fn State.latest_reading(self, sensor: Name) -> Reading? {
   @readings.all().under(sensor).reversed().limit(1).values().first()
 }
 
+pub fn State.curve(self, id: BatchId) -> Curve { curve.build(@batch(id), @readings_in(id)) }
+
 // Returns a batch's readings in order of time, with a list for each stay of a sensor.
-pub fn State.readings_in(self, id: BatchId) -> List<List<Reading>> {
+fn State.readings_in(self, id: BatchId) -> List<List<Reading>> {
   @stays_in(id).map(((sensor, stay)) => @readings_during(sensor, stay))
 }
 

@@ -1,0 +1,68 @@
+// Builds a batch's curve of gravity from its readings and its log.
+import ./batches { Batch }
+import ./readings { Reading }
+import ./smoothing { Point }
+import ./units { MeasuredGravity, Name }
+
+// An addition takes this long to mix in, and until then the gravity depends on where it's measured.
+const mixing_time = 2h
+
+pub data Sample { at: Moment, gravity: MeasuredGravity }
+
+// The part of a fermentation from its start, or from an addition, up to the next addition. Its
+// points and samples are in order of time.
+pub data Segment {
+  addition: Name?,
+  from: Moment,
+  until: Moment? = none,
+  points: List<Point> = [],
+  samples: List<Sample> = [],
+}
+
+pub data Curve { segments: List<Segment> }
+
+pub fn Curve.current(self) -> read Segment {
+  @segments.last() else panic("a batch's start begins a segment")
+}
+
+// `stays` has the readings of each stay of a sensor in the batch, all in order of time.
+pub fn build(batch: Batch, stays: [List<Reading>]) -> Curve {
+  var curve = Curve { segments: split_at_additions(batch) }
+  for readings in stays { curve.add_stay(readings) }
+
+  curve
+}
+
+fn split_at_additions(batch: Batch) -> List<Segment> {
+  original = Sample { at: batch.started, gravity: batch.original_gravity }
+  var segments = List<Segment>()
+  var current = Segment { addition: none, from: batch.started, samples: [original] }
+  for entry in batch.log {
+    match entry.event {
+      :sample(gravity) => current.samples.push(Sample { at: entry.at, gravity })
+      :addition(what) => {
+        segments.push(Segment { ..current, until: entry.at })
+        current = Segment { addition: what, from: entry.at }
+      }
+    }
+  }
+
+  segments.push(current)
+  segments
+}
+
+fn Curve.add_stay(edit self, readings: [Reading]) {
+  for edit segment in @segments {
+    segment.points.append(smoothing.smooth(segment.part_of(readings)))
+  }
+}
+
+fn Segment.mixed_at(self) -> Moment {
+  if @addition is none { @from } else { @from + mixing_time }
+}
+
+fn Segment.part_of(self, readings: [Reading]) -> [Reading] {
+  mixed = readings[readings.partition_point(reading => reading.at < @mixed_at())..]
+  end = @until else return mixed
+  mixed[..mixed.partition_point(reading => reading.at < end)]
+}

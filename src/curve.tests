@@ -1,0 +1,45 @@
+import ./batches { BatchId }
+import ./brewery { Brewery, hour, with_sensor }
+import ./units { Gravity, time_text }
+
+fn curve_of(brewery: Brewery) -> Curve { brewery.state.curve(BatchId(1)) }
+
+// Returns the gravities that a segment passes through, without repeats.
+fn Segment.levels(self) -> List<Gravity> {
+  var levels = @points.map(point => point.gravity)
+  levels.dedup()
+  levels
+}
+
+test "bubbles don't show in the curve, even in its latest point" {
+  var brewery = with_sensor()
+  brewery.hold(6, 1.051)
+  brewery.hold(2, 1.056)
+  brewery.hold(6, 1.051)
+  brewery.report(1.045)
+  expect curve_of(brewery).current().levels() == [1.051]
+  expect curve_of(brewery).current().points.size == 15
+}
+
+test "the curve picks up at once after an outage" {
+  var brewery = with_sensor()
+  brewery.hold(6, 1.051)
+  brewery.now += 48h
+  brewery.hold(1, 1.02)
+  expect curve_of(brewery).current().levels() == [1.051, 1.02]
+}
+
+test "an addition splits the curve, even if it's recorded later" {
+  var brewery = with_sensor()
+  brewery.hold(1, 1.051)
+  brewery.hold(2, 1.09)  // The fruit hasn't mixed in yet.
+  brewery.hold(1, 1.058)
+  brewery.run(["ADD fv1 cherries AT {time_text(hour(1))}"])
+  expect brewery.send("CURVE fv1") == """
+    OK 4
+    2027-03-01T00:00:00Z start
+    2027-03-01T00:30:00Z 1.0510 19.00
+    2027-03-01T01:00:00Z addition cherries
+    2027-03-01T03:30:00Z 1.0580 19.00
+    """
+}
