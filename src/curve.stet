@@ -1,13 +1,12 @@
 // Builds a batch's curve of gravity from its readings and its log.
 import ./batches { Batch }
+import ./correction { Offset, Sample }
 import ./readings { Reading }
 import ./smoothing { Point }
-import ./units { MeasuredGravity, Name }
+import ./units { Name }
 
 // An addition takes this long to mix in, and until then the gravity depends on where it's measured.
 const mixing_time = 2h
-
-pub data Sample { at: Moment, gravity: MeasuredGravity }
 
 // The part of a fermentation from its start, or from an addition, up to the next addition. Its
 // points and samples are in order of time.
@@ -19,7 +18,10 @@ pub data Segment {
   samples: List<Sample> = [],
 }
 
-pub data Curve { segments: List<Segment> }
+pub data Curve {
+  segments: List<Segment>,
+  is_uncorrected: Bool = false,  // No sample has checked the latest sensor since it was placed.
+}
 
 pub fn Curve.current(self) -> read Segment {
   @segments.last() else panic("a batch's start begins a segment")
@@ -28,7 +30,9 @@ pub fn Curve.current(self) -> read Segment {
 // `stays` has the readings of each stay of a sensor in the batch, all in order of time.
 pub fn build(batch: Batch, stays: [List<Reading>]) -> Curve {
   var curve = Curve { segments: split_at_additions(batch) }
-  for readings in stays { curve.add_stay(readings) }
+  for readings in stays {
+    if not readings.is_empty() { curve.add_stay(readings) }
+  }
 
   curve
 }
@@ -51,10 +55,22 @@ fn split_at_additions(batch: Batch) -> List<Segment> {
   segments
 }
 
+// A sensor keeps its error across an addition, but not once it has been handled, so each stay is
+// corrected as a whole and apart from the others.
 fn Curve.add_stay(edit self, readings: [Reading]) {
-  for edit segment in @segments {
-    segment.points.append(smoothing.smooth(segment.part_of(readings)))
+  var parts = List<List<Point>>(), offsets = List<Offset>()
+  for segment in @segments {
+    points = smoothing.smooth(segment.part_of(readings))
+    samples = segment.samples.filter(sample => sample.at >= segment.mixed_at())
+    offsets.append(correction.offsets(points, samples))
+    parts.push(points)
   }
+
+  for i, points in parts {
+    @segments[i].points.append(correction.correct(points, offsets))
+  }
+
+  @is_uncorrected = offsets.is_empty()
 }
 
 fn Segment.mixed_at(self) -> Moment {

@@ -43,3 +43,43 @@ test "an addition splits the curve, even if it's recorded later" {
     2027-03-01T03:30:00Z 1.0580 19.00
     """
 }
+
+test "the original gravity corrects a sensor that reads high, before and after an addition" {
+  var brewery = with_sensor()
+  brewery.hold(6, 1.054)
+  brewery.run(["ADD fv1 cherries", "SAMPLE fv1 1.1"])  // This sample is mostly unmixed juice.
+  brewery.hold(6, 1.06)
+  expect curve_of(brewery).segments.map(segment => segment.levels()) == [[1.051], [1.057]]
+  expect not curve_of(brewery).is_uncorrected
+}
+
+test "drift is spread evenly between two samples, and held after the last" {
+  var brewery = with_sensor()
+  brewery.hold(5, 1.051)
+  brewery.run([
+    "SAMPLE fv1 1.03 AT {time_text(hour(4) + 20m)}",
+    "SAMPLE fv1 1.047 AT {time_text(hour(4) + 30m)}",
+  ])
+  brewery.hold(5, 1.051)
+  expect curve_of(brewery).current().levels() == [1.051, 1.05, 1.049, 1.048, 1.047]
+
+  brewery.run(["VOID fv1 1", "VOID fv1 2"])
+  expect curve_of(brewery).current().levels() == [1.051]
+}
+
+test "one sensor's correction isn't applied to the next" {
+  var brewery = with_sensor()
+  brewery.hold(6, 1.056)
+  brewery.run(["LIFT red", "PLACE blue fv1"])
+  brewery.hold(6, 1.05, sensor: "blue")
+  expect curve_of(brewery).current().levels() == [1.051, 1.05]
+  expect curve_of(brewery).is_uncorrected
+}
+
+test "a sample that's taken while the sensor is silent doesn't bend the curve" {
+  var brewery = with_sensor()
+  brewery.hold(6, 1.051)
+  brewery.now += 24h
+  brewery.run(["SAMPLE fv1 1.03"])
+  expect curve_of(brewery).current().levels() == [1.051]
+}

@@ -1,0 +1,46 @@
+// Corrects a sensor against hand samples. A sensor starts out a little wrong, and drifts as yeast
+// and foam dry on it, so its error is taken to change steadily from one sample to the next.
+import ./smoothing { Point }
+import ./units { Gravity, MeasuredGravity }
+
+// A sample says nothing about a point that's further from it than this.
+const max_pairing_distance = 2h
+
+pub data Sample { at: Moment, gravity: MeasuredGravity }
+
+// How much had to be added to the sensor's gravity, at one point, to match a sample.
+pub data Offset { at: Moment, amount: Gravity }
+
+// If several samples are nearest to the same point, the last of them counts.
+pub fn offsets(points: [Point], samples: [Sample]) -> List<Offset> {
+  var found = List<Offset>()
+  for sample in samples {
+    nearest = points.min_by(point => (point.at - sample.at).abs()) else continue
+    if (nearest.at - sample.at).abs() > max_pairing_distance { continue }
+    if found.last()?.at == nearest.at { _ = found.pop() }
+    found.push(Offset { at: nearest.at, amount: sample.gravity - nearest.gravity })
+  }
+
+  found
+}
+
+// The offsets have to be in order of time.
+pub fn correct(points: [Point], known: [Offset]) -> List<Point> {
+  points.map(point => Point { ..point, gravity: point.gravity + offset_at(known, point.at) })
+}
+
+fn offset_at(known: [Offset], at: Moment) -> Gravity {
+  next = known.partition_point(offset => offset.at <= at)
+  match (known.get(next - 1), known.get(next)) {
+    (none, none) => 0
+    (some(only), none) | (none, some(only)) => only.amount
+    (some(before), some(after)) => {
+      drift = (after.amount - before.amount).mul_div(
+        (at - before.at).micros(),
+        (after.at - before.at).micros(),
+        :half_even,
+      ) else panic("part of the drift is no more than all of it")
+      before.amount + drift
+    }
+  }
+}
