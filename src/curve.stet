@@ -1,12 +1,16 @@
 // Builds a batch's curve of gravity from its readings and its log.
 import ./batches { Batch }
 import ./correction { Offset, Sample }
+import ./jumps
 import ./readings { Reading }
 import ./smoothing { Point }
 import ./units { Name }
 
 // An addition takes this long to mix in, and until then the gravity depends on where it's measured.
 const mixing_time = 2h
+
+// A jump that's shorter than this is just a bubble, and the brewer isn't told of it.
+const min_reported_jump = 1h
 
 // The part of a fermentation from its start, or from an addition, up to the next addition. Its
 // points and samples are in order of time.
@@ -21,6 +25,7 @@ pub data Segment {
 pub data Curve {
   segments: List<Segment>,
   is_uncorrected: Bool = false,  // No sample has checked the latest sensor since it was placed.
+  jumped_at: Moment? = none,     // That sensor's readings have been set aside since then.
 }
 
 pub fn Curve.current(self) -> read Segment {
@@ -59,11 +64,17 @@ fn split_at_additions(batch: Batch) -> List<Segment> {
 // corrected as a whole and apart from the others.
 fn Curve.add_stay(edit self, readings: [Reading]) {
   var parts = List<List<Point>>(), offsets = List<Offset>()
+  @jumped_at = none
   for segment in @segments {
-    points = smoothing.smooth(segment.part_of(readings))
+    screened = jumps.screen(segment.part_of(readings))
+    points = smoothing.smooth(screened.kept)
     samples = segment.samples.filter(sample => sample.at >= segment.mixed_at())
     offsets.append(correction.offsets(points, samples))
     parts.push(points)
+    if screened.jump is some(jump) and segment.leaves_unexplained(jump) {
+      @jumped_at = jump.at
+      break
+    }
   }
 
   for i, points in parts {
@@ -81,4 +92,9 @@ fn Segment.part_of(self, readings: [Reading]) -> [Reading] {
   mixed = readings[readings.partition_point(reading => reading.at < @mixed_at())..]
   end = @until else return mixed
   mixed[..mixed.partition_point(reading => reading.at < end)]
+}
+
+// A short jump at the end of a segment is the next addition, which was recorded a little late.
+fn Segment.leaves_unexplained(self, jump: jumps.Jump) -> Bool {
+  if @until is none { jump.length >= min_reported_jump } else { jump.is_lasting() }
 }

@@ -83,3 +83,42 @@ test "a sample that's taken while the sensor is silent doesn't bend the curve" {
   brewery.run(["SAMPLE fv1 1.03"])
   expect curve_of(brewery).current().levels() == [1.051]
 }
+
+test "foam that clings for hours is left out, and is forgotten once it lets go" {
+  var brewery = with_sensor()
+  brewery.hold(6, 1.051)
+  brewery.hold(11, each(1.03, 1.07))
+  expect curve_of(brewery).jumped_at == hour(6)
+  brewery.hold(6, 1.05)
+  expect curve_of(brewery).jumped_at is none
+  expect curve_of(brewery).current().levels() == [1.051, 1.05]
+}
+
+test "a wild first or last reading is dropped without a word" {
+  var brewery = with_sensor()
+  brewery.now += 15m
+  brewery.report(1.1)
+  brewery.hold(20, 1.051)
+  brewery.report(1.1)
+  expect curve_of(brewery).jumped_at is none and curve_of(brewery).current().levels() == [1.051]
+}
+
+test "after a move that nobody recorded, no reading of the other beer joins the curve" {
+  var brewery = with_sensor()
+  brewery.hold(6, 1.051)
+  brewery.hold(24, 1.065)
+  brewery.hold(24, 1.055)  // The other beer has fermented to within reach of this one.
+  brewery.run(["ADD fv1 cherries"])
+  brewery.hold(24, 1.05)
+  expect curve_of(brewery).jumped_at == hour(6)
+  expect curve_of(brewery).segments.flat_map(segment => segment.levels()) == [1.051]
+}
+
+test "the readings after a jump count once the brewer explains it" {
+  var brewery = with_sensor()
+  brewery.hold(6, 1.051)
+  brewery.hold(24, 1.065)
+  brewery.run(["{each("ADD fv1 honey", "PLACE red fv1")} AT {time_text(hour(6))}"])
+  expect curve_of(brewery).jumped_at is none
+  expect curve_of(brewery).segments.flat_map(segment => segment.levels()) == [1.051, 1.065]
+}
