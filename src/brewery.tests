@@ -28,6 +28,22 @@ pub fn with_sensor() -> Brewery {
   brewery
 }
 
+// The same, once the beer has fallen to this gravity in four days.
+pub fn fermented_to(gravity: MeasuredGravity) -> Brewery {
+  var brewery = with_sensor()
+  brewery.hold(12, 1.051)
+  brewery.fall(84, 1.051, gravity)
+  brewery
+}
+
+// The same, once the beer is done.
+pub fn finished() -> Brewery {
+  var brewery = fermented_to(1.011)
+  brewery.hold(60, 1.011)
+  brewery.run(["SAMPLE fv1 1.011"])
+  brewery
+}
+
 // Handles a request as talk.stet does, but leaves out a rejection's explanation.
 pub fn Brewery.send(edit self, line: Str) -> Text {
   var draft = copy @state
@@ -67,4 +83,11 @@ pub fn Brewery.hold(
   sensor: Name = "red",
 ) {
   for _ in 0..4 * hours { @report(gravity, temperature, sensor) }
+}
+
+// Has the sensor "red" report a steady fall.
+pub fn Brewery.fall(edit self, hours: Int, from: MeasuredGravity, to: MeasuredGravity) {
+  for step in 1..=4 * hours {
+    @report(from + ((to - from) * step).div(4 * hours, :half_even))
+  }
 }

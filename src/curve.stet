@@ -3,8 +3,8 @@ import ./batches { Batch }
 import ./correction { Offset, Sample }
 import ./jumps
 import ./readings { Reading }
-import ./smoothing { Point }
-import ./units { Name }
+import ./smoothing { Point, median }
+import ./units { Gravity, Name }
 
 // An addition takes this long to mix in, and until then the gravity depends on where it's measured.
 const mixing_time = 2h
@@ -31,6 +31,39 @@ pub data Curve {
 pub fn Curve.current(self) -> read Segment {
   @segments.last() else panic("a batch's start begins a segment")
 }
+
+// Returns the gravity from the latest point or the latest sample, whichever is newer.
+pub fn Segment.gravity(self) -> Gravity? {
+  point = @points.last() else return (try @samples.last()).gravity
+  if @samples.last() is some(sample) and sample.at > point.at {
+    sample.gravity
+  } else {
+    point.gravity
+  }
+}
+
+// Returns the fewest latest points that span the period, or none if the segment is shorter.
+pub fn Segment.recent(self, period: Duration) -> [Point]? {
+  latest = try @points.last()
+  first = try @points.find_last_where(point => latest.at - point.at >= period)
+  @points[first..]
+}
+
+// Returns how fast the gravity has been falling over the latest period. It compares the medians of
+// the period's two halves, so a few hours of foam at either end don't sway it.
+pub fn Segment.daily_fall(self, period: Duration) -> Gravity? {
+  require period > 0s
+
+  points = try @recent(period)
+  earlier = points[..points.size / 2]
+  later = points[points.size / 2..]
+  fall = median(earlier.map(point => point.gravity)) - median(later.map(point => point.gravity))
+  elapsed = later[later.size / 2].at - earlier[earlier.size / 2].at
+  fall.mul_div(24h.micros(), elapsed.micros(), :half_even)
+    else panic("points are at least a second apart")
+}
+
+// ## Building a curve
 
 // `stays` has the readings of each stay of a sensor in the batch, all in order of time.
 pub fn build(batch: Batch, stays: [List<Reading>]) -> Curve {

@@ -1,0 +1,84 @@
+// Names the stage that a fermentation is in.
+import ./completion { is_warm_and_flat, max_silence, plateau_time }
+import ./curve { Curve, Segment }
+import ./recipes { Recipe }
+import ./units { Gravity }
+
+// A fermentation has started once its gravity has fallen this far.
+const starting_fall: Gravity = 0.003
+
+// A beer that's well above its finish should fall at least this far each day.
+pub const min_daily_fall: Gravity = 0.001
+
+pub table Stage | explanation: Str {
+  unknown       | "The sensor gives nothing to judge by."
+  starting      | "The gravity hasn't begun to fall since the start or the latest addition."
+  fermenting    | "The gravity is falling."
+  slowing       | "The gravity has hardly fallen for a day, and is well above the recipe's finish."
+  stalled       | "The gravity has hardly fallen for two warm days, and is well above the recipe's finish."
+  chilled       | "The beer is too cold for its yeast, so a flat gravity doesn't mean that it has finished."
+  finishing     | "The gravity is near the recipe's finish, but hasn't been flat for two warm days."
+  unconfirmed   | "The beer looks finished. Take a hand sample to confirm it."
+  done          | "The beer has finished, and a hand sample confirms it."
+}
+
+// The claims spell out their numbers, so that a slip in one of the code's constants breaks them.
+pub fn stage_of(curve: Curve, recipe: Recipe, now: Moment) -> Stage {
+  // A beer that's well above its finish, by the sensor or by the latest sample, isn't done.
+  claim if result is :done {
+    curve.segments.last() is some(part)
+      and part.points.last() is some(point)
+      and point.gravity <= recipe.finish + 0.004
+      and part.samples.last() is some(sample)
+      and sample.gravity <= recipe.finish + 0.004
+  }
+
+  // A beer that's done was flat while it was warm, since its latest addition. Its latest sample
+  // came after that, and agrees.
+  claim if result is :done {
+    curve.segments.last() is some(part)
+      and part.samples.last() is some(sample)
+      and any last in 0..part.points.size {
+        part.points[last].at <= sample.at
+          and -0.002 <= sample.gravity - part.points[last].gravity <= 0.002
+          and any first in 0..last { is_warm_and_flat(part.points, first, last, recipe) }
+      }
+  }
+
+  // Nothing is done while its sensor may be in another beer.
+  claim if curve.jumped_at is not none { result is :unknown }
+
+  segment = curve.current()
+  if curve.jumped_at is not none { return :unknown }
+  if completion.is_confirmed(segment, recipe) { return :done }
+  unfinished_stage(segment, recipe, now)
+}
+
+fn unfinished_stage(segment: Segment, recipe: Recipe, now: Moment) -> Stage {
+  is_near_finish = segment.gravity() is some(gravity) and not recipe.is_well_above(gravity)
+  if is_near_finish and completion.looks_finished(segment, recipe) { return :unconfirmed }
+  if is_silent(segment, now) { return :unknown }
+
+  latest = segment.points.last() else return :starting
+  if recipe.is_too_cold(latest.temperature) { return :chilled }
+  if is_near_finish { return :finishing }
+  if is_stalled(segment, recipe) { return :stalled }
+  if segment.points[0].gravity - latest.gravity < starting_fall { return :starting }
+  if is_slow(segment, 24h) { :slowing } else { :fermenting }
+}
+
+pub fn is_silent(segment: Segment, now: Moment) -> Bool {
+  now - (segment.points.last()?.at else segment.from) > max_silence
+}
+
+fn is_slow(segment: Segment, period: Duration) -> Bool {
+  segment.daily_fall(period) is some(fall) and fall < min_daily_fall
+}
+
+// Yeast that has been chilled gets the full time to wake again.
+fn is_stalled(segment: Segment, recipe: Recipe) -> Bool {
+  recent = segment.recent(plateau_time) else return false
+  is_slow(segment, plateau_time)
+    and is_slow(segment, 24h)
+    and not recent.any(point => recipe.is_too_cold(point.temperature))
+}

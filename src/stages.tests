@@ -1,0 +1,118 @@
+import ./batches { BatchId }
+import ./brewery { Brewery, fermented_to, finished, with_sensor }
+
+fn Brewery.stage(self) -> Stage {
+  stage_of(@state.curve(BatchId(1)), Recipe { finish: 1.011, coldest: 16 }, @now)
+}
+
+test "a healthy beer goes through each stage, and is done only once it's sampled" {
+  var brewery = with_sensor()
+  expect brewery.stage() == :starting
+  brewery.hold(12, 1.051)
+  expect brewery.stage() == :starting
+  brewery.fall(48, 1.051, 1.025)
+  expect brewery.stage() == :fermenting
+  brewery.fall(48, 1.025, 1.011)
+  brewery.hold(24, 1.011)
+  brewery.run(["SAMPLE fv1 1.011"])  // This is too soon to confirm anything.
+  expect brewery.stage() == :finishing
+  brewery.hold(240, 1.011)
+  expect brewery.stage() == :unconfirmed
+  brewery.run(["SAMPLE fv1 1.011"])
+  expect brewery.stage() == :done
+}
+
+test "a beer that stops too soon slows and then stalls, and recovers if it falls again" {
+  var brewery = fermented_to(1.025)
+  brewery.hold(26, 1.025)
+  expect brewery.stage() == :slowing
+  brewery.hold(26, 1.025)
+  brewery.run(["SAMPLE fv1 1.025"])
+  expect brewery.stage() == :stalled
+  brewery.fall(18, 1.025, 1.022)
+  expect brewery.stage() == :fermenting
+}
+
+test "a beer that never starts has stalled" {
+  var brewery = with_sensor()
+  brewery.hold(50, 1.051)
+  expect brewery.stage() == :stalled
+}
+
+test "four points above the finish is done, and any more is a stall" {
+  for (gravity, stage) in [(units.MeasuredGravity(1.015), Stage.done), (1.0151, :stalled)] {
+    var brewery = fermented_to(gravity)
+    brewery.hold(60, gravity)
+    brewery.run(["SAMPLE fv1 {gravity}"])
+    expect brewery.stage() == stage
+  }
+}
+
+test "a sample exposes a stall that a drifting sensor hid" {
+  var brewery = fermented_to(1.011)
+  brewery.hold(60, 1.011)
+  brewery.run(["SAMPLE fv1 1.02"])
+  expect brewery.stage() == :stalled
+}
+
+test "a beer that's chilled flat near its finish needs two warm days and a new sample" {
+  var brewery = fermented_to(1.013)
+  brewery.hold(200, 1.013, each(2, 15.99))
+  brewery.run(["SAMPLE fv1 1.013"])
+  expect brewery.stage() == :chilled
+  brewery.hold(47, 1.013, 16)
+  expect brewery.stage() == :finishing
+  brewery.hold(3, 1.013, 16)
+  expect brewery.stage() == :unconfirmed
+}
+
+test "a cold crash after a warm plateau doesn't prevent or undo done" {
+  var brewery = fermented_to(1.011)
+  brewery.hold(60, 1.011)
+  brewery.hold(24, 1.012, 8)
+  brewery.run(["SAMPLE fv1 1.011"])
+  expect brewery.stage() == :done
+  brewery.hold(100, 1.014, 1)
+  brewery.run(["LIFT red"])
+  brewery.now += 100h
+  expect brewery.stage() == :done
+}
+
+test "an outage doesn't count as time spent flat" {
+  var brewery = fermented_to(1.011)
+  brewery.hold(10, 1.011)
+  brewery.now += 60h
+  expect brewery.stage() == :unknown
+  brewery.hold(10, 1.011)
+  brewery.run(["SAMPLE fv1 1.011"])
+  expect brewery.stage() == :finishing
+}
+
+test "an addition needs a new plateau and a new sample, even if the gravity doesn't move" {
+  var brewery = finished()
+  brewery.run(["ADD fv1 cherries", "SAMPLE fv1 1.011"])
+  expect brewery.stage() == :starting
+  brewery.hold(40, 1.011)
+  expect brewery.stage() == :finishing
+  brewery.hold(20, 1.011)
+  expect brewery.stage() == :unconfirmed
+}
+
+test "done is withdrawn by a second fermentation, a sample that disagrees or a jump" {
+  var falling = finished(), sampled = finished(), moved = finished()
+  falling.fall(48, 1.011, 1.007)
+  expect falling.stage() == :finishing
+  sampled.hold(24, 1.011)
+  sampled.run(["SAMPLE fv1 1.007"])
+  expect sampled.stage() == :finishing
+  moved.hold(2, 1.05)
+  expect moved.stage() == :unknown
+}
+
+test "done comes back when a little foam lets go" {
+  var brewery = finished()
+  brewery.hold(6, 1.011)
+  brewery.hold(8, 1.007)
+  brewery.hold(4, 1.011)
+  expect brewery.stage() == :done
+}
