@@ -54,7 +54,7 @@ pub fn Brewery.send(edit self, line: Str) -> Text {
 
 fn respond(edit state: State, line: Str, now: Moment) -> Text {
   match protocol.parse(line, now) {
-    :query(query) => queries.run(state, query)
+    :query(query) => queries.run(state, query, now)
     :command(command) => commands.run(edit state, command)
   }
 }

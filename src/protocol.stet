@@ -7,7 +7,13 @@ import ./units { MeasuredGravity, Name, Temperature }
 
 pub type Request = query(Query) | command(Command)
 
-pub type Query = recipes | log(tank: Name) | sensor(Name) | curve(tank: Name)
+pub type Query =
+  | recipes
+  | log(tank: Name)
+  | sensor(Name)
+  | curve(tank: Name)
+  | tanks
+  | status(tank: Name)
 
 pub type Command =
   | set_recipe(name: Name, recipe: Recipe)
@@ -25,6 +31,8 @@ pub fn parse(line: [u8], now: Moment) -> Request {
     ["RECIPES"] => :query(:recipes)
     ["SENSOR", sensor] => :query(:sensor(parse_name(sensor)))
     ["CURVE", tank] => :query(:curve(parse_name(tank)))
+    ["TANKS"] => :query(:tanks)
+    ["STATUS", tank] => :query(:status(parse_name(tank)))
     ["LOG", tank] => :query(:log(parse_name(tank)))
     else => :command(parse_command(words, now))
   }
@@ -58,7 +66,7 @@ fn parse_command(words: [Str], now: Moment) -> Command {
 
 fn is_verb(word: Str) -> Bool {
   word is "RECIPE" | "RECIPES" | "START" | "SAMPLE" | "ADD" | "VOID" | "CLOSE" | "LOG" | "SENSOR"
-    | "PLACE" | "LIFT" | "CURVE"
+    | "PLACE" | "LIFT" | "CURVE" | "TANKS" | "STATUS"
 }
 
 // A command may end with `AT time`, for something that happened before it was typed.

@@ -2,14 +2,17 @@
 import ./batches { Entry }
 import ./curve { Curve }
 import ./protocol { Query }
+import ./reports { Report }
 import ./state { State }
 import ./units { Name, time_text }
 
-pub fn run(state: State, query: Query) -> Text {
+pub fn run(state: State, query: Query, now: Moment) -> Text {
   lines = match query {
     :recipes => recipe_lines(state)
     :sensor(name) => [sensor_line(state, name)]
     :curve(tank) => curve_lines(state.curve(state.batch_in(tank)))
+    :tanks => state.tanks.all().values().map(id => Report(state, id, now).summary())
+    :status(tank) => Report(state, state.batch_in(tank), now).lines()
     :log(tank) => state.batch(state.batch_in(tank)).log.map(entry => entry_line(entry))
   }
 

@@ -45,6 +45,10 @@ pub fn State.set_recipe(edit self, name: Name, recipe: Recipe) {
   @recipes.put(name, recipe)
 }
 
+pub fn State.recipe_of(self, batch: Batch) -> Recipe {
+  @recipes.get(batch.recipe) else panic("a recipe is never removed")
+}
+
 // ## Batches
 
 pub fn State.batch_in(self, tank: Name) -> BatchId { @tanks.get(tank) else fail Rejection.no_batch }

@@ -54,8 +54,9 @@ fn sign_in(edit connection: listener.Connection, tokens: config.Tokens) -> Bool 
 }
 
 fn respond(line: [u8]) -> Text {
-  match protocol.parse(line, units.now()) {
-    :query(query) => store.read_state(database.state(), state => queries.run(state, query))
+  now = units.now()
+  match protocol.parse(line, now) {
+    :query(query) => store.read_state(database.state(), state => queries.run(state, query, now))
     :command(command) =>
       database.change(rules.no_caller(), (state, _) => commands.run(edit state, command))
   }
