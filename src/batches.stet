@@ -19,7 +19,6 @@ pub data Batch {
   log: List<Entry> = [],  // in order of time, and of ID where times tie
   entries_made: Size = 0,
   sensors: List<Name> = [],  // every sensor that was ever placed in it
-  closed: Moment? = none,
 }
 
 pub fn Batch.record(edit self, at: Moment, event: Event) -> EntryId {
@@ -38,7 +37,4 @@ pub fn Batch.void(edit self, id: EntryId) {
   _ = @log.remove(position)
 }
 
-pub fn Batch.close(edit self, at: Moment) {
-  if at < (@log.last()?.at else @started) { fail Rejection.early }
-  @closed = at
-}
+pub fn Batch.last_event_at(self) -> Moment { @log.last()?.at else @started }

@@ -14,6 +14,7 @@ pub type Query =
   | curve(tank: Name)
   | tanks
   | status(tank: Name)
+  | batches(recipe: Name)
 
 pub type Command =
   | set_recipe(name: Name, recipe: Recipe)
@@ -33,6 +34,7 @@ pub fn parse(line: [u8], now: Moment) -> Request {
     ["CURVE", tank] => :query(:curve(parse_name(tank)))
     ["TANKS"] => :query(:tanks)
     ["STATUS", tank] => :query(:status(parse_name(tank)))
+    ["BATCHES", recipe] => :query(:batches(parse_name(recipe)))
     ["LOG", tank] => :query(:log(parse_name(tank)))
     else => :command(parse_command(words, now))
   }
@@ -66,7 +68,7 @@ fn parse_command(words: [Str], now: Moment) -> Command {
 
 fn is_verb(word: Str) -> Bool {
   word is "RECIPE" | "RECIPES" | "START" | "SAMPLE" | "ADD" | "VOID" | "CLOSE" | "LOG" | "SENSOR"
-    | "PLACE" | "LIFT" | "CURVE" | "TANKS" | "STATUS"
+    | "PLACE" | "LIFT" | "CURVE" | "TANKS" | "STATUS" | "BATCHES"
 }
 
 // A command may end with `AT time`, for something that happened before it was typed.

@@ -2,6 +2,7 @@
 import ./batches { Entry }
 import ./curve { Curve }
 import ./protocol { Query }
+import ./rejection { Rejection }
 import ./reports { Report }
 import ./state { State }
 import ./units { Name, time_text }
@@ -13,6 +14,7 @@ pub fn run(state: State, query: Query, now: Moment) -> Text {
     :curve(tank) => curve_lines(state.curve(state.batch_in(tank)))
     :tanks => state.tanks.all().values().map(id => Report(state, id, now).summary())
     :status(tank) => Report(state, state.batch_in(tank), now).lines()
+    :batches(recipe) => outcome_lines(state, recipe)
     :log(tank) => state.batch(state.batch_in(tank)).log.map(entry => entry_line(entry))
   }
 
@@ -59,4 +61,15 @@ fn curve_lines(curve: Curve) -> List<Text> {
   }
 
   lines
+}
+
+fn outcome_lines(state: State, recipe: Name) -> List<Text> {
+  if not state.recipes.has(recipe) { fail Rejection.no_recipe }
+  state.outcomes.all().under(recipe).map(row => {
+    (_, id) = row.key()
+    outcome = row.value()
+    gravity = if outcome.gravity is some(known) { " gravity={known}" } else { "" }
+    "{id} tank={state.batch(id).tank} closed={time_text(outcome.closed)} "
+      + "stage={outcome.stage.name}{gravity}"
+  })
 }

@@ -3,6 +3,7 @@ import server/saved_state
 import server/store
 import ./batches { Batch, BatchId, EntryId, Event }
 import ./curve { Curve }
+import ./outcomes { Outcome }
 import ./readings { Reading }
 import ./recipes { Recipe }
 import ./rejection { Rejection }
@@ -24,6 +25,8 @@ pub type State {
   pub readonly tanks: store.Table<Name, BatchId> = store.Table(),
   batches: store.Table<BatchId, Batch> = store.Table(),
   sensors: store.Table<Name, Sensor> = store.Table(),
+  // Each closed batch has one, under the name of its recipe.
+  pub readonly outcomes: store.Table<(Name, BatchId), Outcome, store.OnDisk> = store.Table(),
   // A reading is kept under its sensor and not a batch, so that a move can be recorded afterward.
   readings: store.Table<(Name, Moment), Reading, store.OnDisk> = store.Table(),
 }
@@ -85,15 +88,15 @@ pub fn State.void(edit self, tank: Name, entry: EntryId) {
 
 pub fn State.close(edit self, tank: Name, at: Moment) {
   id = @batch_in(tank)
-  var batch = @batch(id)
-  batch.close(at)
+  batch = @batch(id)
+  if at < batch.last_event_at() { fail Rejection.early }
   for name in batch.sensors {
     var sensor = @sensor(name)
     sensor.leave(id, at)
     @sensors.put(name, sensor)
   }
 
-  @batches.put(id, batch)
+  @outcomes.insert((batch.recipe, id), Outcome(@curve(id), @recipe_of(batch), at))
   @tanks.remove(tank)
 }
 
@@ -127,7 +130,7 @@ pub fn State.place(edit self, name: Name, tank: Name, at: Moment) {
   if @sensors.size() >= max_sensors and not @sensors.has(name) { fail Rejection.full }
   batch.sensors.push_unique(name)
   @batches.put(id, batch)
-  @sensors.put(name, sensor)
+  @save_move(name, sensor, at)
 }
 
 pub fn State.lift(edit self, name: Name, at: Moment) {
@@ -137,7 +140,18 @@ pub fn State.lift(edit self, name: Name, at: Moment) {
   // Otherwise a mistyped year would erase the sensor's whole history.
   if at < latest.from { fail Rejection.early }
   sensor.lift(at)
-  @sensors.put(name, sensor)
+  @save_move(name, sensor, at)
+}
+
+// A move that's recorded late can take readings from a closed batch, which is then judged again.
+fn State.save_move(edit self, name: Name, moved: Sensor, at: Moment) {
+  shortened = @sensor(name).stays.filter(stay => not stay.ends_by(at))
+  @sensors.put(name, moved)
+  for id in Set.of(shortened.map(stay => stay.batch)) {
+    key = (@batch(id).recipe, id)
+    outcome = @outcomes.get(key) else continue
+    @outcomes.put(key, Outcome(@curve(id), outcome.recipe, outcome.closed))
+  }
 }
 
 // ## Readings

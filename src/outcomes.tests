@@ -1,0 +1,22 @@
+import ./brewery { fermented_to, finished }
+import ./units { time_text }
+
+test "closing a batch records its stage, and doesn't make it done" {
+  var brewery = fermented_to(1.011)
+  brewery.hold(60, 1.011)
+  brewery.run(["CLOSE fv1"])
+  expect brewery.send("BATCHES pale")
+    == "OK 1\n1 tank=fv1 closed=2027-03-07T12:00:00Z stage=unconfirmed gravity=1.0110"
+  expect brewery.send("BATCHES stout") == "ERR no_recipe"
+}
+
+test "a move that's recorded after a batch is closed takes the other beer's readings out of it" {
+  var brewery = finished()
+  moved = time_text(brewery.now)
+  brewery.run(["START fv2 pale 1.06"])
+  brewery.hold(24, 1.06)
+  brewery.run(["CLOSE fv1", "RECIPE pale 1.002 16"])
+  expect brewery.send("BATCHES pale").contains(" stage=unknown ")
+  brewery.run(["{each("PLACE red fv2", "LIFT red")} AT {moved}"])
+  expect brewery.send("BATCHES pale").ends_with(" stage=done gravity=1.0110")
+}
