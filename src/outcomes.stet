@@ -1,6 +1,7 @@
 // What's remembered of a batch once it has left its tank.
 import ./curve { Curve }
 import ./recipes { Recipe }
+import ./shapes { Precedent }
 import ./stages { Stage }
 import ./units { Gravity }
 
@@ -9,13 +10,16 @@ pub data Outcome {
   recipe: Recipe,  // as it was then
   stage: Stage,
   gravity: Gravity?,
+  precedent: Precedent?,  // only if the batch was done
 }
 
 pub fn Outcome.new(curve: Curve, recipe: Recipe, closed: Moment) -> Outcome {
+  stage = stages.stage_of(curve, recipe, closed)
   Outcome {
     closed,
     recipe,
-    stage: stages.stage_of(curve, recipe, closed),
+    stage,
     gravity: curve.current().gravity(),
+    precedent: if stage is :done { Precedent(curve) } else { none },
   }
 }

@@ -1,9 +1,10 @@
 // What the brewer reads about a tank.
 import ./batches { BatchId }
+import ./forecasts { Forecast }
 import ./signs { Sign }
 import ./stages { Stage }
 import ./state { State }
-import ./units { Celsius, Gravity, Name }
+import ./units { Celsius, Gravity, Name, time_text }
 
 pub type Report {
   tank: Name,
@@ -12,6 +13,7 @@ pub type Report {
   stage: Stage,
   gravity: Gravity?,
   temperature: Celsius?,
+  forecast: Forecast,
   signs: List<Sign>,
 }
 
@@ -19,6 +21,7 @@ pub fn Report.new(state: State, id: BatchId, now: Moment) -> Report {
   batch = state.batch(id)
   recipe = state.recipe_of(batch)
   curve = state.curve(id)
+  forecast = forecasts.forecast(curve, recipe, state.precedents(batch.recipe))
   Report {
     tank: batch.tank,
     batch: id,
@@ -26,8 +29,15 @@ pub fn Report.new(state: State, id: BatchId, now: Moment) -> Report {
     stage: stages.stage_of(curve, recipe, now),
     gravity: curve.current().gravity(),
     temperature: curve.current().points.last()?.temperature,
-    signs: signs.signs_of(curve, recipe, now),
+    signs: signs.signs_of(curve, recipe, forecast, now),
+    forecast,
   }
+}
+
+// A beer that isn't on its way gets no date, since one would suggest that waiting is enough.
+fn Report.eta(self) -> Moment? {
+  if @stage is not :starting | :fermenting | :finishing { return none }
+  (try @forecast.arrival).round_up(1h)
 }
 
 // A value that isn't known is left out.
@@ -35,6 +45,9 @@ pub fn Report.summary(self) -> Text {
   var line = "{@tank} batch={@batch} recipe={@recipe} stage={@stage.name}"
   if @gravity is some(gravity) { line.add(" gravity={gravity}") }
   if @temperature is some(temperature) { line.add(" temperature={temperature}") }
+  line.add(" finish={@forecast.gravity}")
+  if @eta() is some(eta) { line.add(" eta={time_text(eta)}") }
+  if @forecast.compared > 0 { line.add(" compared={@forecast.compared}") }
   if not @signs.is_empty() {
     line.add(" signs={@signs.map(sign => Text(sign.word())).join(",")}")
   }

@@ -5,8 +5,8 @@ test "TANKS has a line for each tank with a batch in it" {
   brewery.run(["START fv2 pale 1.049", "START fv3 pale 1.05", "CLOSE fv3"])
   expect brewery.send("TANKS") == """
     OK 2
-    fv1 batch=1 recipe=pale stage=done gravity=1.0110 temperature=19.00
-    fv2 batch=2 recipe=pale stage=starting gravity=1.0490
+    fv1 batch=1 recipe=pale stage=done gravity=1.0110 temperature=19.00 finish=1.0110
+    fv2 batch=2 recipe=pale stage=starting gravity=1.0490 finish=1.0110
     """
 }
 
@@ -18,7 +18,7 @@ test "STATUS explains the stage and each sign" {
   brewery.now += 6h
   expect brewery.send("STATUS fv1") == """
     OK 5
-    fv1 batch=1 recipe=pale stage=unknown gravity=1.0060 temperature=19.00 signs=silent,uncorrected,low
+    fv1 batch=1 recipe=pale stage=unknown gravity=1.0060 temperature=19.00 finish=1.0110 signs=silent,uncorrected,low
     unknown: The sensor gives nothing to judge by.
     silent: No sensor has reported from this tank for over six hours.
     uncorrected: No hand sample has checked this sensor since it was placed.

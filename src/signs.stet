@@ -1,6 +1,7 @@
 // What the brewer should know of a tank besides its stage: early signs of a stall, and reasons to
 // doubt the sensor.
 import ./curve { Curve, Segment }
+import ./forecasts { Forecast }
 import ./recipes { Recipe, finish_margin }
 import ./stages
 import ./units { Celsius, time_text }
@@ -8,13 +9,14 @@ import ./units { Celsius, time_text }
 // A fall this large within a day can make yeast settle out, even at a temperature that it works at.
 const cooling_shock: Celsius = 3
 
-pub type Sign = jump(since: Moment) | silent | uncorrected | cooling | low
+pub type Sign = jump(since: Moment) | silent | uncorrected | behind(Duration) | cooling | low
 
 pub fn Sign.word(self) -> Str {
   match self {
     :jump(_) => "jump"
     :silent => "silent"
     :uncorrected => "uncorrected"
+    :behind(_) => "behind"
     :cooling => "cooling"
     :low => "low"
   }
@@ -26,17 +28,19 @@ pub fn Sign.explanation(self) -> Text {
       + "If that wasn't foam, record what happened with PLACE, LIFT or ADD, AT that time."
     :silent => "No sensor has reported from this tank for over six hours."
     :uncorrected => "No hand sample has checked this sensor since it was placed."
+    :behind(delay) => "This batch is {delay / 1h} hours behind the recipe's earlier ones."
     :cooling => "The beer has cooled sharply within a day, which can stall its yeast."
     :low => "The gravity is well below the recipe's finish, which can mean an infection."
   }
 }
 
-pub fn signs_of(curve: Curve, recipe: Recipe, now: Moment) -> List<Sign> {
+pub fn signs_of(curve: Curve, recipe: Recipe, forecast: Forecast, now: Moment) -> List<Sign> {
   segment = curve.current()
   var signs = List<Sign>()
   if curve.jumped_at is some(since) { return [:jump(since)] }
   if stages.is_silent(segment, now) { signs.push(:silent) }
   if curve.is_uncorrected { signs.push(:uncorrected) }
+  if forecast.behind is some(delay) { signs.push(:behind(delay)) }
 
   gravity = segment.gravity() else return signs
   if recipe.is_well_above(gravity) and is_cooling(segment) { signs.push(:cooling) }

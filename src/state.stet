@@ -8,6 +8,7 @@ import ./readings { Reading }
 import ./recipes { Recipe }
 import ./rejection { Rejection }
 import ./sensors { Sensor, Stay }
+import ./shapes { Precedent }
 import ./units { Name }
 
 const max_recipes = 10_000
@@ -15,6 +16,9 @@ const max_tanks = 200
 const max_batches = 100_000
 const max_sensors = 1_000
 const max_stays_per_sensor = 1_000
+
+// A brewery's yeast and habits change, so only this many of a recipe's latest batches are compared.
+const recent_batches = 10
 
 // A sensor's quota is one reading in each period of this length.
 const reading_period = 5m
@@ -50,6 +54,11 @@ pub fn State.set_recipe(edit self, name: Name, recipe: Recipe) {
 
 pub fn State.recipe_of(self, batch: Batch) -> Recipe {
   @recipes.get(batch.recipe) else panic("a recipe is never removed")
+}
+
+pub fn State.precedents(self, recipe: Name) -> List<Precedent> {
+  recent = @outcomes.all().under(recipe).reversed().limit(recent_batches).values()
+  recent.filter_map(outcome => outcome.precedent)
 }
 
 // ## Batches

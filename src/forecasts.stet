@@ -1,0 +1,78 @@
+// Predicts where and when a batch will finish. This is only advice, and has no say in what's done,
+// so a run of batches that each end a little higher can't raise the bar.
+import ./curve { Curve, Segment }
+import ./recipes { Recipe }
+import ./shapes { Precedent, Shape, arrival_margin }
+import ./smoothing { median }
+import ./stages { min_daily_fall }
+import ./units { Gravity }
+
+// Healthy batches differ by this much, mostly in how long their yeast takes to wake.
+const usual_variation = 24h
+
+pub data Forecast {
+  gravity: Gravity,
+  arrival: Moment?,          // none if the beer is there already, or there's no telling
+  compared: Size = 0,        // the number of earlier batches that this rests on
+  behind: Duration? = none,  // how far the batch trails those, if that's enough to worry about
+}
+
+// How long one earlier batch took to get as far as this one has, and how long this one should still
+// need if it keeps the same pace beside it.
+data Comparison { took: Duration, remaining: Duration, final_gravity: Gravity }
+
+pub fn forecast(curve: Curve, recipe: Recipe, precedents: [Precedent]) -> Forecast {
+  segment = curve.current()
+  comparisons = precedents.filter_map(precedent => compare(curve, recipe, precedent))
+  if comparisons.is_empty() {
+    return Forecast { gravity: recipe.finish, arrival: extend_trend(segment, recipe) }
+  }
+
+  latest = segment.points.last() else panic("a comparison needs a point")
+  remaining = median(comparisons.map(each => each.remaining))
+  usual = median(comparisons.map(each => each.took))
+  delay = latest.at - segment.from - usual
+  is_behind = recipe.is_well_above(latest.gravity) and delay > max(usual_variation, usual / 2)
+  Forecast {
+    gravity: median(comparisons.map(each => each.final_gravity)),
+    arrival: if remaining > 0s { latest.at + remaining } else { none },
+    compared: comparisons.size,
+    behind: if is_behind { delay } else { none },
+  }
+}
+
+fn compare(curve: Curve, recipe: Recipe, precedent: Precedent) -> Comparison? {
+  segment = curve.current()
+  latest = try segment.points.last()
+  shape = try precedent.shape_like(curve)
+  took = shape.time_to(equivalent(latest.gravity, segment.points[0].gravity, shape, recipe))
+  var remaining = precedent.arrived - (shape.from + took)
+
+  // Any earlier, a few hours' difference in waking would pass for a very different pace.
+  if took >= usual_variation {
+    remaining = remaining / (took / 1m) * ((latest.at - segment.from) / 1m)
+  }
+
+  Comparison { took, remaining, final_gravity: precedent.gravity }
+}
+
+// Batches start at different gravities. This returns the gravity at which the earlier one had the
+// same share of its sugar left.
+fn equivalent(gravity: Gravity, start: Gravity, earlier: Shape, recipe: Recipe) -> Gravity {
+  if not recipe.is_well_above(start) { return gravity }
+  left = (gravity - recipe.finish).mul_div_decimal(
+    earlier.start - recipe.finish,
+    start - recipe.finish,
+    :half_even,
+  ) else panic("gravities are small, and the start is above the finish")
+  recipe.finish + left
+}
+
+// Fermentation slows toward its end, so this is the earliest that it's likely to finish.
+fn extend_trend(segment: Segment, recipe: Recipe) -> Moment? {
+  latest = try segment.points.last()
+  fall = try segment.daily_fall(24h)
+  left = latest.gravity - recipe.finish - arrival_margin
+  if fall < min_daily_fall or left <= 0 { return none }
+  latest.at + 24h * left.units / fall.units
+}

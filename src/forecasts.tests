@@ -1,0 +1,80 @@
+import ./brewery { Brewery, fermented_to, finished }
+
+fn Brewery.forecast(self) -> Forecast {
+  curve = @state.curve(@state.batch_in("fv1"))
+  forecast(curve, Recipe { finish: 1.011, coldest: 16 }, @state.precedents("pale"))
+}
+
+// The curve's latest point trails the beer by about two hours.
+fn Brewery.expect_arrival_in(self, hours: Int) {
+  expect @forecast().arrival is some(arrival) and (arrival - @now - 1h * hours).abs() <= 4h
+}
+
+fn Brewery.brew_again(edit self, gravity: units.MeasuredGravity = 1.051) {
+  @run(["CLOSE fv1", "START fv1 pale {gravity}", "PLACE red fv1"])
+  @hold(12, gravity)
+}
+
+test "a recipe's first batch is forecast from its own trend" {
+  var brewery = fermented_to(1.023)  // That's eight points a day, with eleven to go.
+  expect brewery.forecast().gravity == 1.011 and brewery.forecast().compared == 0
+  brewery.expect_arrival_in(33)
+  brewery.hold(30, 1.023)
+  expect brewery.forecast().arrival is none
+}
+
+test "a batch of the same shape is forecast to take as long, even from a higher start" {
+  var brewery = finished()
+  brewery.brew_again(1.061)
+  brewery.fall(42, 1.061, 1.036)
+  expect brewery.forecast().compared == 1 and brewery.forecast().behind is none
+  brewery.expect_arrival_in(42)
+}
+
+test "a batch at half the usual pace is behind while it's still falling" {
+  var brewery = finished()
+  brewery.brew_again()
+  brewery.hold(12, 1.051)
+  brewery.fall(84, 1.051, 1.031)
+  brewery.expect_arrival_in(82)
+  expect brewery.send("TANKS").contains(" stage=fermenting ")
+  expect brewery.send("TANKS").ends_with(" compared=1 signs=behind")
+}
+
+test "a batch that stalled isn't a precedent" {
+  var brewery = fermented_to(1.025)
+  brewery.hold(60, 1.025)
+  brewery.run(["SAMPLE fv1 1.025"])
+  brewery.brew_again()
+  expect brewery.forecast().compared == 0
+}
+
+test "a batch that ended high moves the forecast, but not what counts as done" {
+  var brewery = fermented_to(1.015)
+  brewery.hold(60, 1.015)
+  brewery.run(["SAMPLE fv1 1.015"])
+  brewery.brew_again()
+  brewery.fall(84, 1.051, 1.017)
+  brewery.hold(60, 1.017)
+  brewery.run(["SAMPLE fv1 1.017"])
+  expect brewery.send("TANKS")
+    .contains(" stage=stalled gravity=1.0170 temperature=19.00 finish=1.0150 compared=1")
+}
+
+test "after an addition, a batch is compared with what the same addition did before" {
+  var brewery = fermented_to(1.011)
+  brewery.run(["ADD fv1 cherries"])
+  brewery.fall(100, 1.021, 1.011)
+  brewery.hold(60, 1.011)
+  brewery.run(["SAMPLE fv1 1.011"])
+  brewery.brew_again()
+  brewery.fall(84, 1.051, 1.011)
+  brewery.hold(200, 1.011)  // Waiting for the fruit doesn't put it behind.
+
+  fruit = each("cherries", "plums")
+  brewery.run(["ADD fv1 {fruit}"])
+  brewery.fall(20, 1.021, 1.019)
+  expect brewery.forecast().compared == if fruit == "cherries" { 1 } else { 0 }
+  expect brewery.forecast().behind is none
+  if fruit == "cherries" { brewery.expect_arrival_in(70) }
+}

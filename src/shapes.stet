@@ -1,0 +1,60 @@
+// The shape of a finished batch's curve, in a form that later batches can be compared with.
+import ./curve { Curve, Segment }
+import ./units { Gravity, Name }
+
+const mark_spacing: Gravity = 0.0005
+
+// A gravity creeps toward its end, so it counts as having arrived when it's this close.
+pub const arrival_margin: Gravity = 0.001
+
+// Times are counted from the start of the segment.
+pub data Mark { elapsed: Duration, gravity: Gravity }
+
+// The shape of one segment. Its marks fall in gravity as they go on in time.
+pub data Shape { position: Int, addition: Name?, from: Moment, start: Gravity, marks: List<Mark> }
+  where not marks.is_empty()
+
+// A batch that was done. It has no shape for a segment in which its sensor said nothing.
+pub data Precedent { shapes: List<Shape>, gravity: Gravity, arrived: Moment }
+
+// The curve has to be one that's done.
+pub fn Precedent.new(curve: Curve) -> Precedent {
+  var shapes = List<Shape>()
+  for position, segment in curve.segments {
+    if not segment.points.is_empty() { shapes.push(shape_of(position, segment)) }
+  }
+
+  gravity = curve.current().samples.last()?.gravity else panic("a done batch has a sample")
+  last = shapes.last() else panic("a done batch has a plateau")
+  Precedent { gravity, arrived: last.from + last.time_to(gravity + arrival_margin), shapes }
+}
+
+// The gravities are sorted, so a spell of foam moves a mark by no more than the time that it
+// lasted.
+fn shape_of(position: Int, segment: Segment) -> Shape {
+  var marks = List<Mark>()
+  for i, gravity in segment.points.map(point => point.gravity).sorted().reversed() {
+    if marks.last() is some(previous) and previous.gravity - gravity < mark_spacing { continue }
+    marks.push(Mark { elapsed: segment.points[i].at - segment.from, gravity })
+  }
+
+  Shape {
+    position,
+    addition: segment.addition,
+    from: segment.from,
+    start: segment.points[0].gravity,
+    marks,
+  }
+}
+
+// Returns how long the segment took to fall to this gravity, or else to get as low as it ever did.
+pub fn Shape.time_to(self, gravity: Gravity) -> Duration {
+  (@marks.first_where(mark => mark.gravity <= gravity) else @marks[@marks.size - 1]).elapsed
+}
+
+// Returns the shape of the segment that corresponds to the one that the curve is in now.
+pub fn Precedent.shape_like(self, curve: Curve) -> read Shape? {
+  @shapes.first_where(shape => {
+    shape.position == curve.segments.size - 1 and shape.addition == curve.current().addition
+  })
+}
