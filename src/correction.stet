@@ -1,10 +1,13 @@
 // Corrects a sensor against hand samples. A sensor starts out a little wrong, and drifts as yeast
 // and foam dry on it, so its error is taken to change steadily from one sample to the next.
-import ./smoothing { Point }
+import ./smoothing { Point, median }
 import ./units { Gravity, MeasuredGravity }
 
 // A sample says nothing about a point that's further from it than this.
 const max_pairing_distance = 2h
+
+// This many hourly points on each side of a sample are enough to outvote a spell of foam.
+const foam_reach = 12
 
 pub data Sample { at: Moment, gravity: MeasuredGravity }
 
@@ -15,13 +18,21 @@ pub data Offset { at: Moment, amount: Gravity }
 pub fn offsets(points: [Point], samples: [Sample]) -> List<Offset> {
   var found = List<Offset>()
   for sample in samples {
-    nearest = points.min_by(point => (point.at - sample.at).abs()) else continue
+    position = points.find_min_by(point => (point.at - sample.at).abs()) else continue
+    nearest = points[position]
     if (nearest.at - sample.at).abs() > max_pairing_distance { continue }
     if found.last()?.at == nearest.at { _ = found.pop() }
-    found.push(Offset { at: nearest.at, amount: sample.gravity - nearest.gravity })
+    found.push(Offset { at: nearest.at, amount: sample.gravity - level_at(points, position) })
   }
 
   found
+}
+
+// A sample that's taken while foam is on the sensor mustn't skew all that follows. The window is
+// the same size on both sides, so on a falling curve its median is the middle point itself.
+fn level_at(points: [Point], position: Int) -> Gravity {
+  reach = min(foam_reach, min(position, points.size - 1 - position))
+  median(points[position - reach..position + reach + 1].map(point => point.gravity))
 }
 
 // The offsets have to be in order of time.

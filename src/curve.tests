@@ -122,3 +122,38 @@ test "the readings after a jump count once the brewer explains it" {
   expect curve_of(brewery).jumped_at is none
   expect curve_of(brewery).segments.flat_map(segment => segment.levels()) == [1.051, 1.065]
 }
+
+test "foam that makes a jump only as it lets go isn't taken for a move" {
+  var brewery = with_sensor()
+  brewery.hold(6, 1.051)
+  brewery.hold(6, 1.059)
+  brewery.hold(24, 1.046)
+  expect curve_of(brewery).jumped_at is none
+  expect curve_of(brewery).current().levels() == [1.051, 1.046]
+}
+
+test "foam that lets go gradually isn't taken for a move" {
+  var brewery = with_sensor()
+  brewery.hold(6, 1.051)
+  brewery.fall(10, 1.066, 1.051)
+  brewery.hold(24, 1.051)
+  expect curve_of(brewery).jumped_at is none
+}
+
+test "a yeast that takes three points an hour isn't taken for a move" {
+  var brewery = with_sensor()
+  brewery.hold(6, 1.051)
+  brewery.fall(13, 1.051, 1.012)
+  brewery.hold(24, 1.012)
+  expect curve_of(brewery).jumped_at is none and curve_of(brewery).current().points.size == 43
+}
+
+test "a sample that's taken under foam doesn't skew the readings after it" {
+  var brewery = with_sensor()
+  brewery.hold(24, 1.051)
+  brewery.hold(3, 1.044)
+  brewery.run(["SAMPLE fv1 1.051"])
+  brewery.hold(3, 1.044)
+  brewery.hold(24, 1.051)
+  expect curve_of(brewery).current().gravity() == 1.051
+}

@@ -1,50 +1,116 @@
-// Sets aside the readings that no fermentation could explain. A jump that ends soon was foam. One
-// that lasts may be a move or an addition that nobody recorded, and only the brewer can say which.
+// Sets aside the readings that no fermentation could explain. A jump that's soon undone was foam.
+// One that lasts may be a move or an addition that nobody recorded, and only the brewer can say
+// which.
 import ./readings { Reading }
+import ./smoothing { median }
 import ./units { Gravity }
 
-const max_step: Gravity = 0.01
+const min_step: Gravity = 0.004
+const min_jump: Gravity = 0.01
 const max_fall_per_hour: Gravity = 0.002
 const max_foam_time = 12h
 
-// A run of readings that were set aside.
+// A step is measured between the medians of this long on each side, so a bubble doesn't make one.
+const level_time = 2h
+
+// A jump this soon after the first reading is the sensor settling.
+const settling_time = 1h
+
+// When the readings jumped, and for how long they've gone on since.
 pub data Jump { at: Moment, length: Duration }
 
 pub fn Jump.is_lasting(self) -> Bool { @length > max_foam_time }
 
 // `jump` is the one that the readings end in, if they do.
-pub data Screened { kept: List<Reading> = [], jump: Jump? = none }
+pub data Screened { kept: List<Reading>, jump: Jump? = none }
+
+// An abrupt change of level, just before the reading at `position`.
+data Step { position: Int, at: Moment, before: Gravity, change: Gravity, silence: Duration }
 
 // The readings have to be in order of time.
 pub fn screen(readings: [Reading]) -> Screened {
-  var screened = Screened {}
-  first = readings.first() else return screened
-  var reference = middle_of(readings.filter(reading => reading.at - first.at <= 1h))
-  for reading in readings {
-    // Time in a jump doesn't count, or any lower gravity would be accepted in the end.
-    elapsed = (reading.at - reference.at).abs() - (screened.jump?.length else 0s)
-    if is_possible(reading.gravity - reference.gravity, max(elapsed, 0s)) {
-      screened.kept.push(reading)
-      screened.jump = none
-      reference = middle_of(screened.kept.last_items(5))
+  steps = find_steps(readings)
+  var kept = List<Reading>(), resumed = 0
+  for i, step in steps {
+    if step.position <= resumed or not step.is_jump() { continue }
+    if step.at - readings[0].at <= settling_time {
+      resumed = step.position
       continue
     }
 
-    began = screened.jump?.at else reading.at
-    jump = Jump { at: began, length: reading.at - began }
-    screened.jump = jump
+    // Foam can arrive in a step that's too small to be a jump, and yet make one as it lets go.
+    if i > 0 and steps[i - 1].position > resumed and step.undoes(steps[i - 1]) {
+      kept.extend(readings[resumed..steps[i - 1].position])
+      resumed = step.position
+      continue
+    }
 
-    // The other beer may ferment down to this one's gravity, so nothing later can be trusted.
-    if jump.is_lasting() { break }
+    // Another beer may ferment down to this one's gravity, so a jump that lasts never ends.
+    kept.extend(readings[resumed..step.position])
+    jump = Jump { at: step.at, length: readings[readings.size - 1].at - step.at }
+    resumed = end_of_foam(readings, step, steps[i + 1..]) else return Screened { kept, jump }
   }
 
-  screened
+  kept.extend(readings[resumed..])
+  Screened { kept }
 }
 
-fn middle_of(readings: [Reading]) -> Reading {
-  readings.sorted_by(reading => reading.gravity)[readings.size / 2]
+// The beer may really have fallen while the sensor was silent.
+fn Step.is_jump(self) -> Bool {
+  @change > min_jump or -@change > min_jump + max_fall_per_hour * (@silence / 1h)
 }
 
-fn is_possible(change: Gravity, elapsed: Duration) -> Bool {
-  -(max_step + max_fall_per_hour * (elapsed / 1h)) <= change <= max_step
+fn Step.undoes(self, earlier: Step) -> Bool {
+  @at - earlier.at <= max_foam_time and (@change + earlier.change).abs() <= min_jump
+}
+
+// Returns the position at which the readings come back from a jump, in a step or gradually.
+fn end_of_foam(readings: [Reading], jump: Step, later: [Step]) -> Int? {
+  if later.first_where(step => step.undoes(jump)) is some(step) { return step.position }
+  for position in jump.position..readings.size {
+    if readings[position].at - jump.at > max_foam_time { break }
+
+    // The last few readings are too few to tell a return from a bubble.
+    if readings[readings.size - 1].at - readings[position].at < level_time { break }
+    if (level_from(readings, position) - jump.before).abs() <= min_step { return position }
+  }
+
+  none
+}
+
+// A step shows at each position that's near it, so it's placed at the middle of those.
+fn find_steps(readings: [Reading]) -> List<Step> {
+  var candidates = List<Step>(), steps = List<Step>()
+  for position in 1..readings.size { candidates.push(step_at(readings, position)) }
+
+  for run in candidates.chunks_by(step => step.direction()) {
+    if run[0].direction() == 0 { continue }
+
+    // A vigorous fermentation is one long run, which mustn't hide a jump.
+    jumps = run.filter(step => step.is_jump())
+    steps.push(if jumps.is_empty() { run[run.size / 2] } else { jumps[jumps.size / 2] })
+  }
+
+  steps
+}
+
+fn Step.direction(self) -> Int {
+  if @change.abs() < min_step { 0 } else { @change.units.sign() }
+}
+
+fn step_at(readings: [Reading], position: Int) -> Step {
+  at = readings[position].at
+  before = level_through(readings, position - 1)
+  change = level_from(readings, position) - before
+  Step { position, at, before, change, silence: at - readings[position - 1].at }
+}
+
+fn level_from(readings: [Reading], first: Int) -> Gravity {
+  end = readings.partition_point(reading => reading.at - readings[first].at <= level_time)
+  median(readings[first..end].map(reading => reading.gravity))
+}
+
+fn level_through(readings: [Reading], last: Int) -> Gravity {
+  first = readings.partition_point(reading => readings[last].at - reading.at > level_time)
+  median(readings[first..last + 1].map(reading => reading.gravity))
 }

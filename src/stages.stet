@@ -2,10 +2,12 @@
 import ./completion { is_warm_and_flat, max_silence, plateau_time }
 import ./curve { Curve, Segment }
 import ./recipes { Recipe }
+import ./smoothing { median }
 import ./units { Gravity }
 
-// A fermentation has started once its gravity has fallen this far.
+// A fermentation has started, or started again, once its gravity has fallen this far.
 const starting_fall: Gravity = 0.003
+const reviving_fall: Gravity = 0.002
 
 // A beer that's well above its finish should fall at least this far each day.
 pub const min_daily_fall: Gravity = 0.001
@@ -15,7 +17,7 @@ pub table Stage | explanation: Str {
   starting      | "The gravity hasn't begun to fall since the start or the latest addition."
   fermenting    | "The gravity is falling."
   slowing       | "The gravity has hardly fallen for a day, and is well above the recipe's finish."
-  stalled       | "The gravity has hardly fallen for two warm days, and is well above the recipe's finish."
+  stalled       | "The gravity has hardly fallen for two warm days, well above the finish. Check it by hand."
   chilled       | "The beer is too cold for its yeast, so a flat gravity doesn't mean that it has finished."
   finishing     | "The gravity is near the recipe's finish, but hasn't been flat for two warm days."
   unconfirmed   | "The beer looks finished. Take a hand sample to confirm it."
@@ -78,7 +80,13 @@ fn is_slow(segment: Segment, period: Duration) -> Bool {
 // Yeast that has been chilled gets the full time to wake again.
 fn is_stalled(segment: Segment, recipe: Recipe) -> Bool {
   recent = segment.recent(plateau_time) else return false
-  is_slow(segment, plateau_time)
-    and is_slow(segment, 24h)
+  level = median(recent.map(point => point.gravity))
+
+  // One day's rate is noisy, so to end a stall early the gravity also has to leave its level.
+  has_revived =
+    not is_slow(segment, 24h) and level - recent[recent.size - 1].gravity >= reviving_fall
+  recipe.is_well_above(level)
+    and is_slow(segment, plateau_time)
+    and not has_revived
     and not recent.any(point => recipe.is_too_cold(point.temperature))
 }

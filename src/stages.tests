@@ -116,3 +116,10 @@ test "done comes back when a little foam lets go" {
   brewery.hold(4, 1.011)
   expect brewery.stage() == :done
 }
+
+test "a little foam on a finished beer isn't a stall" {
+  var brewery = fermented_to(1.013)
+  brewery.hold(60, 1.013)
+  brewery.hold(6, 1.016)
+  expect brewery.stage() == :slowing
+}
