@@ -1,0 +1,124 @@
+#!/usr/bin/env python3
+"""Tries the built server over real sockets: a full cellar, a year-long batch, a kill and a shutdown.
+
+The test runner sets PROGRAM and PORT. DAYS sets how long each of the 200 tanks has been reporting.
+"""
+import hmac
+import math
+import os
+import socket
+import subprocess
+import time
+
+ADDRESS = ("127.0.0.1", int(os.environ["PORT"]))
+DAYS = int(os.environ.get("DAYS", "1"))
+TOKEN = os.urandom(16).hex()
+KEY = os.urandom(16).hex()
+DAY = 86_400
+NOW = int(time.time())
+
+
+def start_server():
+    address = "%s:%d" % ADDRESS
+    server = subprocess.Popen(
+        [os.environ["PROGRAM"], "--listen", address, "--sensors", address],
+        env={**os.environ, "TOKENS": f"ann:{TOKEN}", "SENSOR_KEY": KEY, "DATA": "data"},
+        stdout=subprocess.PIPE,
+    )
+    assert server.stdout.readline().startswith(b"listening on")
+    return server
+
+
+class Brewer:
+    def __init__(self):
+        self.stream = socket.create_connection(ADDRESS, timeout=60).makefile("rw")
+        self.send(f"AUTH {TOKEN}")
+
+    def send(self, request, at=None):
+        if at is not None:
+            request += time.strftime(" AT %Y-%m-%dT%H:%M:%SZ", time.gmtime(at))
+        print(request, file=self.stream, flush=True)
+        reply = self.stream.readline()
+        assert reply.startswith("OK"), (request, reply)
+        return reply
+
+    def ask(self, query):
+        began = time.monotonic()
+        count = int(self.send(query).split()[1])
+        lines = [self.stream.readline().rstrip() for _ in range(count)]
+        print(f"{query}: {count} lines in {time.monotonic() - began:.2f} s")
+        return lines
+
+
+def report(sensor, days):
+    """Sends a reading for every five minutes of a fermentation, each until it's acknowledged."""
+    started = NOW - days * DAY
+    times = range(started, NOW, 300)
+    with socket.socket(type=socket.SOCK_DGRAM) as radio:
+        radio.connect(ADDRESS)
+        radio.settimeout(2)
+        for first in range(0, len(times), 100):
+            waiting = set(times[first : first + 100])
+            deadline = time.monotonic() + 30
+            while waiting:
+                assert time.monotonic() < deadline, "readings weren't acknowledged"
+                for taken in waiting:
+                    gravity = 1.011 + 0.04 * math.exp(-(((taken - started) / (2 * DAY)) ** 2))
+                    body = f"READING {sensor} {taken} {gravity:.4f} 19 {int(time.time())}"
+                    signature = hmac.digest(KEY.encode(), body.encode(), "sha256").hex()
+                    radio.send(f"{body} {signature}".encode())
+                collect_acknowledgments(radio, waiting)
+
+
+def collect_acknowledgments(radio, waiting):
+    while waiting:
+        try:
+            words = radio.recv(100).split()
+        except TimeoutError:
+            return
+        if words[0] == b"OK":
+            waiting.discard(int(words[1]))
+
+
+def fill_cellar(brewer):
+    brewer.send("RECIPE pale 1.011 16")
+    for tank in range(200):
+        days = 365 if tank == 0 else DAYS
+        brewer.send(f"START fv{tank} pale 1.051", at=NOW - days * DAY)
+        brewer.send(f"PLACE s{tank} fv{tank}", at=NOW - days * DAY)
+        report(f"s{tank}", days)
+
+    assert "stage=unconfirmed" in brewer.ask("STATUS fv0")[0]
+
+    # The longest log, and the most moves, that are allowed.
+    for step in range(999):
+        at = NOW - 300 * DAY + step * DAY // 4
+        brewer.send("PLACE s0 fv0", at)
+        brewer.send("ADD fv0 oak" if step % 2 else "SAMPLE fv0 1.011", at)
+    brewer.send("SAMPLE fv0 1.011")
+
+
+def main():
+    server = start_server()
+    try:
+        brewer = Brewer()
+        fill_cellar(brewer)
+        tanks, curve = brewer.ask("TANKS"), brewer.ask("CURVE fv0")
+        assert len(tanks) == 200 and "stage=done" in tanks[0], tanks[0]
+
+        server.kill()
+        server.wait()
+        server = start_server()
+        brewer = Brewer()
+        assert brewer.ask("TANKS") == tanks and brewer.ask("CURVE fv0") == curve
+        brewer.send("CLOSE fv0")
+        assert "stage=done" in brewer.ask("BATCHES pale")[0]
+        assert "compared=1" in brewer.ask("STATUS fv1")[0]
+
+        server.terminate()
+        assert server.wait(30) == 0
+    finally:
+        server.kill()
+
+
+main()
