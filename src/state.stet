@@ -42,7 +42,14 @@ pub const database = saved_state.Database<State>.new()
 pub fn State.new() -> State { State {} }
 
 pub State is saved_state.Stored {
-  fn rules(_before: State, _after: State, edit _tx: saved_state.Tx) {}
+  fn rules(before: State, after: State, edit tx: saved_state.Tx) {
+    // IDs come from the number of batches, and one that was used again would inherit old readings.
+    keeps_batches = after.batches.all_changes(before.batches, (_, _, batch) => batch is not none)
+    tx.guard_rule("a batch is never removed", keeps_batches)
+
+    keeps_recipes = after.recipes.all_changes(before.recipes, (_, _, recipe) => recipe is not none)
+    tx.guard_rule("a recipe is never removed", keeps_recipes)
+  }
 }
 
 // ## Recipes

@@ -59,6 +59,34 @@ test "a tank has one sensor at a time" {
   expect brewery.send("PLACE blue fv1") == "OK"
 }
 
+test "a change that removes a batch or a recipe is refused" {
+  before = with_pale_ale().state
+  var after = copy before, tx = saved_state.fake_tx("", hour(0))
+  if each(false, true) { after.batches.remove(BatchId(1)) } else { after.recipes.remove("pale") }
+  saved_state.run_rules(before, after, edit tx)
+  expect tx.broken_rule is not none
+}
+
+test "each quota can be reached, and not passed" {
+  var brewery = with_pale_ale()
+  for n in 2..=max_recipes { brewery.run(["RECIPE r{n} 1.01 16"]) }
+  expect brewery.send("RECIPE more 1.01 16") == "ERR full"
+  expect brewery.send("RECIPE pale 1.01 16") == "OK"
+  expect brewery.send("RECIPES").starts_with("OK 10000\n")
+
+  for n in 2..=max_tanks { brewery.run(["START fv{n} pale 1.05"]) }
+  expect brewery.send("START more pale 1.05") == "ERR full"
+
+  for n in 1..=max_sensors {
+    brewery.run(["PLACE s{n} fv1", "LIFT s{n}", "SAMPLE fv1 1.05", "PLACE s1 fv2"])
+    brewery.now += 1h
+  }
+
+  for line in ["PLACE more fv1", "SAMPLE fv1 1.05", "PLACE s1 fv2"] {
+    expect brewery.send(line) == "ERR full"
+  }
+}
+
 type Tank = fv1 | fv2
 type Color = red | blue
 type Hour = Int where 0 <= it < 12
