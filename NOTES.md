@@ -15,4 +15,21 @@ SPEC.md gives no numbers and no protocol. These are the answers that the program
 4. Moving a sensor to another tank never mixes two batches' readings.
 5. After I add fruit, nothing from before the addition can make the beer done.
 6. A beer that has really finished, and that I've sampled, is called done, despite bubbles and foam.
-7. Whatever the server has answered with OK survives a crash.
+7. Whatever the server has told me or a sensor that it saved survives a crash.
+
+## Other rules
+- Readings within 15 minutes of a sensor's move belong to no batch. Those in the two hours after an addition are left out, and a sample from those hours doesn't correct the sensor.
+- A tank has one sensor at a time. CLOSE lifts it, so the next batch needs its own PLACE.
+- A PLACE with a past time replaces all of that sensor's later moves. A LIFT can't go back beyond the latest PLACE. If either takes readings from a closed batch, that batch is judged again. Nothing else changes a closed batch.
+- A jump is an abrupt change of more than 0.010, or for a fall, 0.002 more for each hour that the sensor was silent. If it's undone within 12 hours, it was foam. Otherwise the sensor's later readings are set aside until a PLACE, LIFT or ADD explains it. To vouch for a sensor that didn't move, PLACE it in the same tank at that time.
+- The original gravity counts as a hand sample. A sample corrects the sensor only if the curve has a point within two hours of it, and the correction starts afresh at each PLACE.
+- Samples are taken to be corrected for temperature already.
+- Done is withdrawn by an addition, a jump, a later sample that disagrees, or a gravity that moves over 0.002 from its plateau. If it moves back within 12 hours in all, done returns. Chilled beer may read higher than that, but not well above the finish.
+- Done and unconfirmed outlast a sensor's silence. A batch that never had a sensor is never done, though it can be closed.
+- "Hardly fallen" is less than 0.001 a day. A sensor is silent after six hours. Sharp cooling is 3 °C within a day, and low is over 0.004 below the finish.
+- A batch is compared with those that were done among its recipe's latest ten closed batches. After an addition, it's compared only with those that had the same addition at the same place in their order.
+- A batch is behind if it has taken a day longer, and half as long again, as those did to get as far. They never affect what counts as done.
+- Only a beer that's starting, fermenting or finishing gets an `eta`.
+- Changing a recipe affects the batches that are still in their tanks.
+- Every brewer with a token may do everything. A refused token, a line that isn't a command, a line of over 1,024 bytes or 15 idle minutes closes the connection.
+- There's room for 200 tanks in use, 1,000 sensors, 1,000 placements of each, 1,000 log entries in a batch, 10,000 recipes and 100,000 batches. Readings are never removed.

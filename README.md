@@ -1,2 +1,108 @@
 # Finished or Just Stalled
-A server that collects the readings of floating hydrometers, follows each beer's fermentation, and tells a finished batch from one that stopped too soon.
+A server that collects the readings of floating hydrometers, follows each beer's fermentation, and tells a finished batch from one that stopped too soon. Sensors report over UDP, and brewers send lines of text over TCP.
+
+It filters out bubbles and foam, corrects each sensor against hand samples, splits the curve at additions, and compares its shape with the recipe's earlier batches.
+
+## Running it
+Build it with `stet build`. Then, in bash:
+
+    token=$(openssl rand -hex 16)
+    export TOKENS=ann:$token SENSOR_KEY=$(openssl rand -hex 16)
+    tmp/main --listen 127.0.0.1:7000 --sensors 127.0.0.1:7001 &
+    sleep 2
+
+    # A brewer starts a batch that was pitched an hour ago.
+    exec 3<> /dev/tcp/127.0.0.1/7000
+    at=$(date -u -d '1 hour ago' +%FT%TZ)
+    printf '%s\n' "AUTH $token" 'RECIPE pale 1.011 16' "START fv1 pale 1.051 AT $at" "PLACE red fv1 AT $at" >&3
+    head -n 4 <&3
+
+    # Its sensor reports, and reads two points high.
+    body="READING red $(date +%s) 1.0530 19.5 $(date +%s)"
+    signature=$(printf %s "$body" | openssl dgst -sha256 -hmac "$SENSOR_KEY" -r | cut -c 1-64)
+    echo "$body $signature" > /dev/udp/127.0.0.1/7001
+    sleep 1
+
+    echo 'STATUS fv1' >&3
+    head -n 3 <&3
+    kill $!
+
+The last reply is:
+
+    OK 2
+    fv1 batch=1 recipe=pale stage=starting gravity=1.0510 temperature=19.50 finish=1.0110
+    starting: The gravity hasn't begun to fall since the start or the latest addition.
+
+TOKENS has a `name:token` for each brewer, with commas between them. SENSOR_KEY is the secret that the sensors share. The data is kept in the folder that DATA names, or else in ./data. Nothing is encrypted, so keep `--listen` on this machine or a network that you trust.
+
+## The brewer's protocol
+The first line is `AUTH token`. Each reply is `OK …` or `ERR word explanation`. Names are made of a-z, 0-9, - and _. Gravity is specific gravity, with up to four decimals, and temperature is in Celsius, with up to two.
+
+| Command | What it does |
+|-|-|
+| `RECIPE name finish coldest` | Sets a recipe's expected final gravity, and the lowest temperature at which its yeast works |
+| `START tank recipe gravity` | Starts a batch at this original gravity, and returns its number |
+| `PLACE sensor tank` | Puts a sensor in a tank, and takes it out of any other |
+| `LIFT sensor` | Takes a sensor out |
+| `SAMPLE tank gravity` | Logs a hand sample, and returns the entry's number |
+| `ADD tank what` | Logs an addition, such as `cherries`, and returns the entry's number |
+| `VOID tank entry` | Removes a mistaken sample or addition |
+| `CLOSE tank` | Empties the tank. If the batch was done, later ones are compared with it |
+
+All but RECIPE and VOID may end with a past time, as in `AT 2027-03-01T14:30:00Z`.
+
+A query is answered by `OK n` and then n lines.
+
+| Query | What it lists |
+|-|-|
+| `TANKS` | Each tank's stage, gravity, temperature, expected finish and signs of trouble |
+| `STATUS tank` | The same for one tank, with a sentence on its stage and on each sign |
+| `CURVE tank` | The corrected gravity and the temperature, hour by hour |
+| `LOG tank` | The samples and additions |
+| `SENSOR name` | Where a sensor is, and its latest raw reading |
+| `RECIPES` | The recipes |
+| `BATCHES recipe` | How the recipe's closed batches ended |
+
+In a tank's line, `finish` is the gravity that it's expected to end at, and `eta` is when it should get there. It can be confirmed about two days later. `compared` is how many earlier batches those rest on. With none, they come from the recipe and the latest day's fall.
+
+| Stage | Meaning |
+|-|-|
+| `starting` | It hasn't begun to fall since its start or its latest addition |
+| `fermenting` | It's falling |
+| `slowing`, `stalled` | It's well above the finish, and has hardly fallen for one day, or for two warm ones |
+| `chilled` | It's too cold for its yeast, so being flat shows nothing |
+| `finishing` | It's near the finish, but hasn't been flat for two warm days |
+| `unconfirmed` | It has been, so take a hand sample |
+| `done` | The sample agrees |
+| `unknown` | The sensor is silent, or its readings have jumped |
+
+The early signs of a stall are `behind` the recipe's earlier batches, and sharp `cooling`. The other signs are a `jump` that nothing explains, a `silent` or `uncorrected` sensor, and a gravity that's suspiciously `low`.
+
+## The sensor's protocol
+A datagram is `READING sensor taken gravity temperature sent signature`. `taken` and `sent` are Unix times in seconds. The signature is the HMAC-SHA-256 under SENSOR_KEY, in hex, of all that comes before its space. Report every 5 to 60 minutes, and send each reading again, with a new `sent`, until it's acknowledged.
+
+| Reply | Meaning |
+|-|-|
+| `OK taken` | The reading is on disk, or an earlier one from the same five minutes is |
+| `ERR clock now` | `sent` is over two minutes from the server's time, which follows, or is before `taken` |
+| `ERR malformed` | A field is missing or out of range, so don't send it again |
+| `ERR down` | It couldn't be saved |
+| none | It was lost, or its signature is wrong |
+
+## What's proved
+- A beer isn't called done if its curve, or its latest hand sample, ends more than 0.004 above the recipe's finish.
+- A beer isn't called done unless the last segment of its curve has 48 hours that are flat within 0.0015, with no point too cold for the yeast and no gap of over six hours.
+- A beer isn't called done unless that segment's latest hand sample was taken once those hours were over, and agrees with their end within 0.002.
+- A beer isn't called done while a jump that was found in its readings is unexplained.
+- Whatever moves are recorded, no reading belongs to two batches. The readings that are fetched for a sensor's stay in a batch were taken during it, even by a clock that's two minutes out.
+
+## What's only tested
+- Building the curve that those proofs start from: smoothing, correcting, splitting the readings and samples at additions, finding jumps, and gathering a batch's stays.
+- That a finished beer is called done, and a stuck one stalled. The tests simulate 1,500 fermentations with bias, drift, bubbles and foam. Nothing has been tried on a real brewery's readings.
+- The other stages, the signs, the forecasts and the text of each reply.
+- Sign-in, signatures, and that whatever was acknowledged survives a crash.
+
+Each change is also checked as it's saved, and refused if it would remove a batch or a recipe.
+
+## Where things are
+**talk**, **protocol**, **commands** and **queries** serve brewers, and **collector** and **readings** serve sensors. **state** stores raw readings and what the brewer recorded, and **sensors** says which batch a reading belongs to. A tank's report is worked out afresh each time, so a late reading or a corrected log takes effect at once. **curve** builds on **jumps**, **smoothing** and **correction**. **completion** and **stages** judge it, **shapes** and **forecasts** compare it with earlier **outcomes**, and **signs** and **reports** put it into words.
