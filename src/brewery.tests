@@ -91,3 +91,28 @@ pub fn Brewery.fall(edit self, hours: Int, from: MeasuredGravity, to: MeasuredGr
     @report(from + ((to - from) * step).div(4 * hours, :half_even))
   }
 }
+
+// A beer's gravity at some hours. It holds 1.051 until hour 12, runs in straight lines between
+// these, and then holds the last of them.
+pub type Course = List<(Int, MeasuredGravity)>
+
+pub fn gravity_on(course: Course, at: Moment) -> MeasuredGravity {
+  var from = hour(12), gravity: MeasuredGravity = 1.051
+  if at <= from { return gravity }
+  for (count, next) in course {
+    until = hour(count)
+    if at < until {
+      return gravity + ((next - gravity) * ((at - from) / 1m)).div((until - from) / 1m, :half_even)
+    }
+
+    from = until
+    gravity = next
+  }
+
+  gravity
+}
+
+// Has a sensor report a beer's course until this hour.
+pub fn Brewery.follow(edit self, course: Course, until: Int, sensor: Name = "red") {
+  while @now < hour(until) { @report(gravity_on(course, @now), sensor: sensor) }
+}

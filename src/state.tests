@@ -1,4 +1,4 @@
-import ./brewery { Brewery, hour, with_pale_ale }
+import ./brewery { Brewery, hour, with_pale_ale, with_sensor }
 import ./units { time_text }
 
 fn readings_of(brewery: Brewery, batch: Int) -> List<Reading> {
@@ -57,6 +57,66 @@ test "a tank has one sensor at a time" {
   brewery.run(["LIFT red"])
   expect brewery.send("PLACE blue fv1 AT {time_text(hour(4))}") == "ERR crowded"
   expect brewery.send("PLACE blue fv1") == "OK"
+}
+
+fn at_hour(count: Int) -> Text { "AT {time_text(hour(count))}" }
+
+fn until_hour(count: Int) -> Text { "OK until {time_text(hour(count))}" }
+
+// Returns the hours in which a batch's curve has a point.
+fn hours_of(brewery: Brewery, batch: Int) -> List<Int> {
+  brewery.state.curve(BatchId(batch)).current().points.map(point => (point.at - hour(0)) / 1h)
+}
+
+fn hours(from: Int, until: Int) -> List<Int> { List.filled_by(until - from, i => from + i) }
+
+test "a late PLACE holds until the next move, and replaces one at the same time" {
+  var brewery = with_pale_ale()
+  brewery.run(["START fv2 pale 1.051"])
+  brewery.follow([(96, 1.019)], 168)
+  brewery.hold(72, 1.011)
+  expect brewery.send("PLACE red fv2 {at_hour(168)}") == "OK"
+  expect brewery.send("PLACE red fv1 {at_hour(0)}") == until_hour(168)
+  expect hours_of(brewery, 1) == hours(0, 168) and hours_of(brewery, 2) == hours(168, 240)
+  expect brewery.send("STATUS fv1").contains(" stage=unknown gravity=1.0190 ")
+  expect brewery.send("STATUS fv1").contains(" signs=silent\n")
+  expect brewery.send("SENSOR red").starts_with("OK 1\nred tank=fv2 ")
+
+  expect brewery.send("PLACE red fv1 {at_hour(168)}") == "OK"
+  expect hours_of(brewery, 2).is_empty()
+  expect brewery.send("SENSOR red").starts_with("OK 1\nred tank=fv1 ")
+}
+
+test "vouching for an old jump keeps the LIFT after it, and the next sensor doesn't crowd it" {
+  var brewery = with_pale_ale()
+  brewery.run(["PLACE blue fv1"])
+  brewery.follow([(96, 1.019)], 100, "blue")
+  brewery.hold(20, 1.031, sensor: "blue")
+  brewery.hold(48, 1.019, sensor: "blue")
+  brewery.hold(72, 1.011, sensor: "blue")
+  brewery.run(["LIFT blue {at_hour(168)}", "PLACE green fv1 {at_hour(170)}"])
+  expect brewery.send("PLACE blue fv1 {at_hour(120)}") == until_hour(168)
+  expect hours_of(brewery, 1) == hours(0, 100) + hours(120, 168)
+  expect brewery.send("SENSOR blue").starts_with("OK 1\nblue lifted ")
+}
+
+test "closing a tank that the sensor had left doesn't end its new stay" {
+  var brewery = with_sensor()
+  brewery.run(["START fv2 pale 1.051"])
+  brewery.follow([(96, 1.019)], 240)
+  brewery.run(["CLOSE fv1 {at_hour(200)}"])
+  expect brewery.send("PLACE red fv2 {at_hour(168)}") == "OK"
+  expect hours_of(brewery, 2) == hours(168, 240)
+}
+
+test "a LIFT ends an earlier placement, even if the sensor seemed to be in no tank by then" {
+  var brewery = with_sensor()
+  brewery.run(["START fv2 pale 1.051"])
+  brewery.now = hour(240)
+  lift = "LIFT red {at_hour(200)}"
+  other = each("CLOSE fv1 {at_hour(190)}", "CLOSE fv1 {at_hour(200)}", "LIFT red {at_hour(100)}")
+  if each(false, true) { brewery.run([lift, other]) } else { brewery.run([other, lift]) }
+  expect brewery.send("PLACE red fv2 {at_hour(168)}") == until_hour(200)
 }
 
 test "a change that removes a batch or a recipe is refused" {
