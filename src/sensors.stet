@@ -41,6 +41,16 @@ pub Sensor is store.Row
 
 pub fn Sensor.new() -> Sensor { Sensor {} }
 
+// Whether a reading that the sensor took at this time belongs to this batch.
+spec fn Sensor.reports_to(self, batch: BatchId, at: Moment) -> Bool {
+  any stay in @stays { stay.batch == batch and stay.covers(at) }
+}
+
+// Whether the brewer has recorded that the sensor went somewhere other than this batch just then.
+spec fn Sensor.moves_away(self, batch: BatchId, at: Moment) -> Bool {
+  any stay in @stays { stay.from == at and stay.batch != batch }
+}
+
 // No reading belongs to two batches, whatever moves were recorded and in whatever order.
 pub proof fn batches_never_share_a_reading(sensor: Sensor, first: Stay, second: Stay, at: Moment) {
   require sensor.stays.has(first) and sensor.stays.has(second)
@@ -58,6 +68,13 @@ pub fn Sensor.place(edit self, batch: BatchId, at: Moment) {
   // The new batch gets the readings from now on, and no other batch gets any of them.
   claim @stays.last() == Stay { batch, from: at }
   claim every stay in @stays { stay == Stay { batch, from: at } or stay.ends_by(at) }
+
+  // No reading that was taken after a later move changes hands.
+  claim every move: Moment, taken: Moment, owner: BatchId {
+    if at < move <= taken and (old self).moves_away(batch, move) {
+      @reports_to(owner, taken) == (old self).reports_to(owner, taken)
+    }
+  }
 
   @lift(at)
   @stays.push(Stay { batch, from: at })

@@ -152,9 +152,34 @@ type Color = red | blue
 type Hour = Int where 0 <= it < 12
 type Step = place(Color, Tank, Hour) | lift(Color, Hour) | refill(Tank, Hour)
 
-// The model is a chart of which batch each sensor was in during each hour.
+// The model keeps what the brewer said, in any order: the batch that a sensor went into at an hour,
+// or none for a LIFT, and the hour at which each batch was closed.
+data Diary { moves: Map<(Color, Int), Int?> = Map(), closed: Map<Int, Int> = Map() }
+
+fn Diary.batch_at(self, color: Color, at: Int) -> Int? {
+  for earlier in reverse 0..=at {
+    move = @moves.get((color, earlier)) else continue
+    batch = try move
+    return if @closed.get(batch) is some(end) and end <= at { none } else { batch }
+  }
+
+  none
+}
+
+// Returns the reply that the brewer should get.
+fn Diary.place(edit self, color: Color, batch: Int, from: Int) -> Text {
+  until = hours(from + 1, 12).first_where(at => @moves.get((color, at)) is some(to) and to != batch)
+  stay = hours(from, until else 12)
+  other: Color = if color is :red { :blue } else { :red }
+  if stay.any(at => @batch_at(other, at) == batch) { return "ERR crowded" }
+
+  for at in stay { _ = @moves.swap_remove((color, at)) }
+  @moves[(color, from)] = some(batch)
+  if until is some(end) { until_hour(end) } else { "OK" }
+}
+
 test "each batch gets just the readings that were taken in it" (steps: List<Step>) {
-  var brewery = with_pale_ale(), chart = Map<(Int, Color), Int>(), in_tank = [1, 2], batch_count = 2
+  var brewery = with_pale_ale(), diary = Diary {}, in_tank = [1, 2], batch_count = 2
   brewery.run(["START fv2 pale 1.051"])
   brewery.now = hour(12)
   for at in 0..12 {
@@ -166,20 +191,19 @@ test "each batch gets just the readings that were taken in it" (steps: List<Step
   for step in steps {
     match step {
       :place(color, tank, from) => {
-        reply = brewery.send("PLACE {color.name} {tank.name} AT {time_text(hour(from))}")
-        if reply == "ERR crowded" { continue }
-        for at in from..12 { chart[(at, color)] = in_tank[Int(tank)] }
+        reply = brewery.send("PLACE {color.name} {tank.name} {at_hour(from)}")
+        expect reply == diary.place(color, in_tank[Int(tank)], from)
       }
       :lift(color, from) => {
-        if brewery.send("LIFT {color.name} AT {time_text(hour(from))}") != "OK" { continue }
-        chart.retain((key, _) => key.0 < from or key.1 != color)
+        if brewery.send("LIFT {color.name} {at_hour(from)}") != "OK" { continue }
+        diary.moves[(color, from)] = none
       }
       :refill(tank, from) => {
         brewery.run([
-          "CLOSE {tank.name} AT {time_text(hour(from))}",
-          "START {tank.name} pale 1.051 AT {time_text(hour(0))}",
+          "CLOSE {tank.name} {at_hour(from)}",
+          "START {tank.name} pale 1.051 {at_hour(0)}",
         ])
-        chart.retain((key, batch) => key.0 < from or batch != in_tank[Int(tank)])
+        diary.closed[in_tank[Int(tank)]] = from
         batch_count += 1
         in_tank[Int(tank)] = batch_count
       }
@@ -188,11 +212,13 @@ test "each batch gets just the readings that were taken in it" (steps: List<Step
 
   for batch in 1..=batch_count {
     var expected = List<Reading>()
-    for (at, color), owner in chart {
-      if owner == batch { expected.push(marked_reading(at, color)) }
+    for at in 0..12 {
+      for color in Color.all {
+        if diary.batch_at(color, at) == batch { expected.push(marked_reading(at, color)) }
+      }
     }
 
-    expect readings_of(brewery, batch) == expected.sorted_by(reading => reading.at)
+    expect readings_of(brewery, batch) == expected
   }
 }
 
