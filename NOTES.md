@@ -7,6 +7,7 @@ SPEC.md gives no numbers and no protocol. These are the answers that the program
 - **What is "chilling"?** Being colder than the lowest temperature at which the recipe's yeast works, which the brewer gives with the recipe. A fall in temperature that stays above it doesn't count.
 - **Does a cold crash undo "done"?** No, if the beer had already gone flat while it was warm.
 - **What if nobody records a sensor's move?** The server can only notice a jump in gravity. A move between two beers of nearly the same gravity goes unseen until the brewer records it, which can be done afterward.
+- **Does a LIFT with a past time cancel a later LIFT?** No. It may be a correction, but the sensor may also have been in an unrecorded tank in between, so both count as moves. A PLACE at the later one's time replaces it.
 
 ## Rules that always hold
 1. A beer that sits well above its recipe's expected finish is never called done.
@@ -16,11 +17,13 @@ SPEC.md gives no numbers and no protocol. These are the answers that the program
 5. After I add fruit, nothing from before the addition can make the beer done.
 6. A beer that has really finished, and that I've sampled, is called done, despite bubbles and foam.
 7. Whatever the server has told me or a sensor that it saved survives a crash.
+8. Recording an earlier placement never changes which batch gets the readings taken after the sensor's next recorded move.
 
 ## Other rules
 - Readings within 15 minutes of a sensor's move belong to no batch. Those in the two hours after an addition are left out, and a sample from those hours doesn't correct the sensor.
-- A tank has one sensor at a time. CLOSE lifts it, so the next batch needs its own PLACE.
-- A PLACE with a past time replaces all of that sensor's later moves. A LIFT can't go back beyond the latest PLACE. If either takes readings from a closed batch, that batch is judged again. Nothing else changes a closed batch.
+- A tank has one sensor at a time, so a PLACE is `crowded` if another was in that batch during the new stay. CLOSE ends a sensor's stay, so the next batch needs its own PLACE.
+- A LIFT counts as a move even if the sensor seemed to be in no tank, except in data from before lifts were saved. There it counts only if it ended a stay, and not at the very time that the batch was closed.
+- A LIFT can't go back beyond the latest PLACE. If a PLACE or a LIFT takes readings from a closed batch, that batch is judged again. Nothing else changes a closed batch.
 - A jump is an abrupt change of more than 0.010, or for a fall, 0.002 more for each hour that the sensor was silent. If it's undone within 12 hours, it was foam. Otherwise the sensor's later readings are set aside until a PLACE, LIFT or ADD explains it. To vouch for a sensor that didn't move, PLACE it in the same tank at that time.
 - The original gravity counts as a hand sample. A sample corrects the sensor only if the curve has a point within two hours of it, and the correction starts afresh at each PLACE.
 - Samples are taken to be corrected for temperature already.

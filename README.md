@@ -51,6 +51,8 @@ The first line is `AUTH token`. Each reply is `OK …` or `ERR word explanation`
 
 All but RECIPE and VOID may end with a past time, as in `AT 2027-03-01T14:30:00Z`.
 
+A PLACE with a past time holds until that sensor's next recorded LIFT, or its next PLACE into another batch, and the reply is then `OK until TIME`. That move and all later ones stand. It replaces a move at exactly the same time, which corrects a wrong tank, and any PLACE into the same batch before that next move. A CLOSE isn't a move, so closing a tank that the sensor had already left doesn't end its new stay.
+
 A query is answered by `OK n` and then n lines.
 
 | Query | What it lists |
@@ -95,9 +97,11 @@ A datagram is `READING sensor taken gravity temperature sent signature`. `taken`
 - A beer isn't called done unless that segment's latest hand sample was taken once those hours were over, and agrees with their end within 0.002.
 - A beer isn't called done while a jump that was found in its readings is unexplained.
 - Whatever moves are recorded, no reading belongs to two batches. The readings that are fetched for a sensor's stay in a batch were taken during it, even by a clock that's two minutes out.
+- A PLACE holds until the next move among those that are saved for its sensor, and no reading that was taken after that move changes batches.
 
 ## What's only tested
 - Building the curve that those proofs start from: smoothing, correcting, splitting the readings and samples at additions, finding jumps, and gathering a batch's stays.
+- That the saved moves are those that the brewer recorded, whatever was closed in between, and when a tank is `crowded`.
 - That a finished beer is called done, and a stuck one stalled. The tests simulate 1,500 fermentations with bias, drift, bubbles and foam. Nothing has been tried on a real brewery's readings.
 - The other stages, the signs, the forecasts and the text of each reply.
 - Sign-in, signatures, and that whatever was acknowledged survives a crash.

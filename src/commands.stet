@@ -2,6 +2,7 @@
 import ./batches { Batch }
 import ./protocol { Command }
 import ./state { State }
+import ./units { time_text }
 
 // Returns the reply.
 pub fn run(edit state: State, command: Command) -> Text {
@@ -13,7 +14,9 @@ pub fn run(edit state: State, command: Command) -> Text {
     }
     :record(tank, event, at) => return "OK {state.record(tank, at, event)}"
     :void(tank, entry) => state.void(tank, entry)
-    :place(sensor, tank, at) => state.place(sensor, tank, at)
+    :place(sensor, tank, at) => {
+      if state.place(sensor, tank, at) is some(end) { return "OK until {time_text(end)}" }
+    }
     :lift(sensor, at) => state.lift(sensor, at)
     :close(tank, at) => state.close(tank, at)
   }

@@ -1,4 +1,5 @@
-import ./brewery { fermented_to, finished }
+import ./brewery { fermented_to, finished, hour, with_pale_ale }
+import ./readings { Reading }
 import ./units { time_text }
 
 test "closing a batch records its stage, and doesn't make it done" {
@@ -19,4 +20,19 @@ test "a move that's recorded after a batch is closed takes the other beer's read
   expect brewery.send("BATCHES pale").contains(" stage=unknown ")
   brewery.run(["{each("PLACE red fv2", "LIFT red")} AT {moved}"])
   expect brewery.send("BATCHES pale").ends_with(" stage=done gravity=1.0110")
+}
+
+test "a late PLACE doesn't judge a closed batch again if that came after the next move" {
+  var brewery = with_pale_ale()
+  brewery.run(["START fv2 pale 1.051"])
+  brewery.now = hour(10)
+  brewery.run(["PLACE red fv2"])
+  brewery.now = hour(30)
+  brewery.run(["CLOSE fv2"])
+  verdict = brewery.send("BATCHES pale")
+
+  // Only judging it again would take account of this reading.
+  brewery.state.add_reading("red", Reading { at: hour(29), gravity: 1.04, temperature: 19 })
+  brewery.run(["PLACE red fv1 AT {time_text(hour(0))}"])
+  expect brewery.send("BATCHES pale") == verdict
 }

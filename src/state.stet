@@ -76,6 +76,8 @@ pub fn State.batch(self, id: BatchId) -> Batch {
   @batches.get(id) else panic("a batch is never removed")
 }
 
+fn State.outcome_key(self, id: BatchId) -> (Name, BatchId) { (@batch(id).recipe, id) }
+
 pub fn State.start(edit self, batch: Batch) -> BatchId {
   if not @recipes.has(batch.recipe) { fail Rejection.no_recipe }
   if @tanks.has(batch.tank) { fail Rejection.occupied }
@@ -107,12 +109,12 @@ pub fn State.close(edit self, tank: Name, at: Moment) {
   batch = @batch(id)
   if at < batch.last_event_at() { fail Rejection.early }
   for name in batch.sensors {
-    var sensor = @sensor(name)
+    var sensor = @sensor_to_move(name, at)
     sensor.leave(id, at)
     @sensors.put(name, sensor)
   }
 
-  @outcomes.insert((batch.recipe, id), Outcome(@curve(id), @recipe_of(batch), at))
+  @outcomes.insert(@outcome_key(id), Outcome(@curve(id), @recipe_of(batch), at))
   @tanks.remove(tank)
 }
 
@@ -120,6 +122,18 @@ pub fn State.close(edit self, tank: Name, at: Moment) {
 
 // A sensor needn't be registered. One that has never been placed has no stays.
 pub fn State.sensor(self, name: Name) -> Sensor { @sensors.get(name) else Sensor.new() }
+
+// A sensor that was saved before its lifts were kept shows them only as the ends of its stays. This
+// notes those that a change at this time could depend on, or overwrite.
+fn State.sensor_to_move(self, name: Name, at: Moment) -> Sensor {
+  var sensor = @sensor(name)
+  for stay in sensor.stays.filter(stay => not stay.ends_by(at)) {
+    end = stay.until else continue
+    if @outcomes.get(@outcome_key(stay.batch))?.closed != end { sensor.note_lift(end) }
+  }
+
+  sensor
+}
 
 // Returns each stay in a batch with the name of its sensor, from the earliest to the latest.
 fn State.stays_in(self, id: BatchId) -> List<(Name, Stay)> {
@@ -133,38 +147,41 @@ fn State.stays_in(self, id: BatchId) -> List<(Name, Stay)> {
   found.sorted_by(((_, stay)) => stay.from)
 }
 
-pub fn State.place(edit self, name: Name, tank: Name, at: Moment) {
+// Returns the time of the sensor's next move, if one that's already recorded ends this stay.
+pub fn State.place(edit self, name: Name, tank: Name, at: Moment) -> Moment? {
   id = @batch_in(tank)
-  var batch = @batch(id), sensor = @sensor(name)
+  var batch = @batch(id), sensor = @sensor_to_move(name, at)
   if at < batch.started { fail Rejection.early }
-  if @stays_in(id).any(((other, stay)) => other != name and not stay.ends_by(at)) {
+
+  placed = sensor.place(id, at)
+  if @stays_in(id).any(((other, stay)) => other != name and stay.overlaps(placed)) {
     fail Rejection.crowded
   }
 
-  sensor.place(id, at)
   if sensor.stays.size > max_stays_per_sensor { fail Rejection.full }
   if @sensors.size() >= max_sensors and not @sensors.has(name) { fail Rejection.full }
   batch.sensors.push_unique(name)
   @batches.put(id, batch)
-  @save_move(name, sensor, at)
+  @save_move(name, sensor)
+  placed.until
 }
 
 pub fn State.lift(edit self, name: Name, at: Moment) {
-  var sensor = @sensor(name)
+  var sensor = @sensor_to_move(name, at)
   latest = sensor.stays.last() else fail Rejection.not_placed
 
   // Otherwise a mistyped year would erase the sensor's whole history.
   if at < latest.from { fail Rejection.early }
   sensor.lift(at)
-  @save_move(name, sensor, at)
+  @save_move(name, sensor)
 }
 
 // A move that's recorded late can take readings from a closed batch, which is then judged again.
-fn State.save_move(edit self, name: Name, moved: Sensor, at: Moment) {
-  shortened = @sensor(name).stays.filter(stay => not stay.ends_by(at))
+fn State.save_move(edit self, name: Name, moved: Sensor) {
+  shortened = @sensor(name).stays.filter(stay => not moved.stays.has(stay))
   @sensors.put(name, moved)
   for id in Set.of(shortened.map(stay => stay.batch)) {
-    key = (@batch(id).recipe, id)
+    key = @outcome_key(id)
     outcome = @outcomes.get(key) else continue
     @outcomes.put(key, Outcome(@curve(id), outcome.recipe, outcome.closed))
   }

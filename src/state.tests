@@ -119,6 +119,19 @@ test "a LIFT ends an earlier placement, even if the sensor seemed to be in no ta
   expect brewery.send("PLACE red fv2 {at_hour(168)}") == until_hour(200)
 }
 
+test "a LIFT that was saved only as the end of a stay still ends an earlier placement" {
+  var brewery = with_sensor()
+  brewery.run(["START fv2 pale 1.051"])
+  brewery.now = hour(240)
+  var saved = brewery.state.sensor("red")
+  saved.leave(BatchId(1), hour(200))
+  brewery.state.sensors.put("red", saved)
+
+  first = each("SENSOR red", "CLOSE fv1", "CLOSE fv1 {at_hour(190)}", "LIFT red {at_hour(100)}")
+  brewery.run([first])
+  expect brewery.send("PLACE red fv2 {at_hour(168)}") == until_hour(200)
+}
+
 test "a change that removes a batch or a recipe is refused" {
   before = with_pale_ale().state
   var after = copy before, tx = saved_state.fake_tx("", hour(0))
