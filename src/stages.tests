@@ -1,5 +1,5 @@
 import ./batches { BatchId }
-import ./brewery { Brewery, fermented_to, finished, with_sensor }
+import ./brewery { Brewery, Course, fermented_to, finished, gravity_on, with_sensor }
 
 fn Brewery.stage(self) -> Stage {
   stage_of(@state.curve(BatchId(1)), Recipe { finish: 1.011, coldest: 16 }, @now)
@@ -46,6 +46,30 @@ test "four points above the finish is done, and any more is a stall" {
     brewery.run(["SAMPLE fv1 {gravity}"])
     expect brewery.stage() == stage
   }
+}
+
+test "a beer that's still falling is finishing, however it's sampled, until it stops" {
+  var brewery = with_sensor()
+  course: Course = [(96, 1.015), (384, 1.0078)]
+  for until in 96..=384 by 48 {
+    brewery.follow(course, until)
+    brewery.run(["SAMPLE fv1 {gravity_on(course, brewery.now)}"])
+    if until > 96 { expect brewery.stage() == :finishing }
+  }
+
+  brewery.follow(course, 432)
+  expect brewery.stage() == :unconfirmed
+  brewery.run(["SAMPLE fv1 1.0078"])
+  expect brewery.stage() == :done
+}
+
+test "a fall of 0.0003 a day counts as stopped, and any more doesn't" {
+  (end, stage) =
+    each((units.MeasuredGravity(1.0112), Stage.done), (1.0108, :done), (1.0104, :finishing))
+  var brewery = with_sensor()
+  brewery.follow([(96, 1.012), (192, end)], 192)
+  brewery.run(["SAMPLE fv1 {end}"])
+  expect brewery.stage() == stage
 }
 
 test "a sample exposes a stall that a drifting sensor hid" {
