@@ -29,6 +29,27 @@ pub spec fn is_warm_and_flat(points: [Point], first: Int, last: Int, recipe: Rec
     }
 }
 
+// Whether the gravity, at some point from `first` to `last`, had fallen by less than 0.0005 a day
+// over the day before, or over the two.
+pub spec fn has_eased(points: [Point], first: Int, last: Int) -> Bool {
+  fell_at_most(points, first, last, 24h, 0.0004) or fell_at_most(points, first, last, 48h, 0.0009)
+}
+
+spec fn fell_at_most(
+  points: [Point],
+  first: Int,
+  last: Int,
+  period: Duration,
+  fall: Gravity,
+) -> Bool {
+  0 <= first and last < points.size and any later in first..=last {
+    any earlier in 0..later {
+      points[later].at - points[earlier + 1].at < period <= points[later].at - points[earlier].at
+        and points[earlier].gravity - points[later].gravity <= fall
+    }
+  }
+}
+
 // Returns whether the sensor says that the beer has finished, so that it's worth taking a sample.
 pub fn looks_finished(segment: Segment, recipe: Recipe) -> Bool {
   latest = segment.points.last() else return false
@@ -47,7 +68,9 @@ pub fn is_confirmed(segment: Segment, recipe: Recipe) -> Bool {
 
 fn latest_plateau(points: [Point], recipe: Recipe, ended_by: Moment) -> Plateau? {
   claim if result is some(found) {
-    is_warm_and_flat(points, found.first, found.last, recipe) and points[found.last].at <= ended_by
+    is_warm_and_flat(points, found.first, found.last, recipe)
+      and has_eased(points, found.first, found.last)
+      and points[found.last].at <= ended_by
   }
 
   for last in reverse 0..points.size {

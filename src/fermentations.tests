@@ -1,16 +1,16 @@
 // Whole fermentations, in which the test knows the beer's true gravity and the server sees only a
 // bad sensor and a brewer's samples.
 import random
-import ./brewery { Brewery, finished, hour, with_sensor }
+import ./brewery { Brewery, Course, finished, gravity_on, hour, with_sensor }
 import ./units { Gravity, MeasuredGravity, time_text }
 
 // Gravities here are in points, so 51 is 1.051. The beer falls toward `end`, and stops if it's
-// chilled.
-data Beer { end: F64, pace: F64, chilled_at: F64 = F64.infinity() }
+// chilled. Dry hops can make `end` itself creep down, by so many points a day.
+data Beer { end: F64, pace: F64, chilled_at: F64 = F64.infinity(), creep: F64 = 0 }
 
 fn Beer.points_at(self, hours: F64) -> F64 {
   working = max(min(hours, @chilled_at) - 12, 0)
-  @end + (51 - @end) * (-(working / @pace).pow(1.5)).exp()
+  @end + (51 - @end) * (-(working / @pace).pow(1.5)).exp() - @creep * working / 24
 }
 
 fn gravity_of(points: F64) -> MeasuredGravity {
@@ -85,6 +85,76 @@ test "a beer that's chilled while it's still falling is never done" {
   days = ferment(beer, edit rng, true)
   expect days[days.size - 1].stage == "chilled"
   expect days.all(day => day.stage != "done" and day.stage != "unconfirmed")
+}
+
+// Each beer's fall is the slowest that mustn't be done, and each reading can be out by twice what
+// it falls in a day. Noise can then imitate a stop, so this is a limit on how often it does.
+test "a bad sensor seldom hides that a beer is still creeping down" {
+  set_time_limit(120s)
+  var fooled = 0
+  for seed in 0..200 {
+    var rng = random.new(u64(seed))
+    beer = Beer { end: between(edit rng, 15, 19), pace: between(edit rng, 35, 50), creep: 0.5 }
+    if ferment(beer, edit rng, seed % 2 == 0).any(day => day.stage == "done") { fooled += 1 }
+  }
+
+  expect fooled <= 4
+}
+
+// Hours in which foam shifts the readings by some points, or in which there are none.
+data Spell { from: Moment, length: Duration, points: F64 = 0 }
+
+fn Spell.has(self, at: Moment) -> Bool { @from <= at < @from + @length }
+
+fn draw_foam(edit rng: random.Rng, from: Int, until: Int) -> Spell {
+  Spell {
+    from: hour(from + rng.below(until - from)),
+    length: 1h * (1 + rng.below(10)),
+    points: between(edit rng, -1, 1) * (if rng.below(2) == 0 { 1.5 } else { 9 }),
+  }
+}
+
+// Has a sensor that's otherwise exact report a course, with foam, and a bubble now and then.
+fn Brewery.bubble(edit self, course: Course, foam: Spell, edit rng: random.Rng, until: Moment) {
+  while @now < until {
+    var error = if rng.below(20) == 0 { between(edit rng, -15, 15) } else { 0 }
+    if foam.has(@now) { error += foam.points }
+    @report(gravity_on(course, @now) + gravity_of(error) - 1)
+  }
+}
+
+test "a beer that has fallen steadily since it neared its finish is never done" {
+  set_time_limit(120s)
+  var rng = random.new(u64(each(0..300))), brewery = with_sensor()
+
+  // It may have stalled for a while first, a little too high. Only a sample can tell that from a
+  // finish, and even then not within the curve's own error.
+  has_stalled = rng.below(4) == 0
+  start =
+    gravity_of(if has_stalled { between(edit rng, 15.3, 16) } else { between(edit rng, 12, 15) })
+  from = if has_stalled { 156 } else { 96 }
+  daily = if rng.below(2) == 0 { 0.5 } else { between(edit rng, 0.5, 0.8) }
+  course: Course = [(96, start), (from, start), (from + 240, start - (gravity_of(10 * daily) - 1))]
+  foam = draw_foam(edit rng, 96, 250)
+  for _ in 0..30 {
+    brewery.bubble(course, foam, edit rng, brewery.now + 1h * (1 + rng.below(16)))
+    if brewery.now > hour(from + 240) { break }
+    if rng.below(2) == 0 {
+      brewery.run(["SAMPLE fv1 {gravity_on(course, brewery.now)}"])
+    }
+
+    stage = brewery.stage_name()
+    expect stage != "done" and (has_stalled or stage != "unconfirmed")
+    if rng.below(3) == 0 { brewery.now += 1h * rng.below(6) }  // an outage
+  }
+}
+
+test "a little foam doesn't put off done" {
+  var rng = random.new(u64(each(0..100))), brewery = with_sensor()
+  foam = Spell { ..draw_foam(edit rng, 100, 140), points: between(edit rng, -1.2, 1.2) }
+  brewery.bubble([(96, 1.011)], foam, edit rng, hour(156))
+  brewery.run(["SAMPLE fv1 1.011"])
+  expect brewery.stage_name() == "done"
 }
 
 test "a bubbling sensor that's moved without a word adds nothing to its old batch" {

@@ -1,5 +1,5 @@
 // Names the stage that a fermentation is in.
-import ./completion { is_warm_and_flat, max_silence, plateau_time }
+import ./completion { has_eased, is_warm_and_flat, max_silence, plateau_time }
 import ./curve { Curve, Segment }
 import ./recipes { Recipe }
 import ./smoothing { median }
@@ -35,15 +35,18 @@ pub fn stage_of(curve: Curve, recipe: Recipe, now: Moment) -> Stage {
       and sample.gravity <= recipe.finish + 0.004
   }
 
-  // A beer that's done was flat while it was warm, since its latest addition. Its latest sample
-  // came after that, and agrees.
+  // A beer that's done was flat while it was warm, since its latest addition, and wasn't falling
+  // steadily all that time. Its latest sample came after that, and agrees.
   claim if result is :done {
     curve.segments.last() is some(part)
       and part.samples.last() is some(sample)
       and any last in 0..part.points.size {
         part.points[last].at <= sample.at
           and -0.002 <= sample.gravity - part.points[last].gravity <= 0.002
-          and any first in 0..last { is_warm_and_flat(part.points, first, last, recipe) }
+          and any first in 0..last {
+            is_warm_and_flat(part.points, first, last, recipe)
+              and has_eased(part.points, first, last)
+          }
       }
   }
 
