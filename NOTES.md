@@ -1,12 +1,7 @@
 # Notes
 
 ## Open questions
-SPEC.md gives no numbers and no protocol. These are the answers that the program uses for now.
-- **How far is "well above" the expected finish?** More than 0.004.
-- **What is "flat"?** Within 0.0015 for 48 hours.
-- **What is "chilling"?** Being colder than the lowest temperature at which the recipe's yeast works, which the brewer gives with the recipe. A fall in temperature that stays above it doesn't count.
-- **Does a cold crash undo "done"?** No, if the beer had already gone flat while it was warm.
-- **What if nobody records a sensor's move?** The server can only notice a jump in gravity. A move between two beers of nearly the same gravity goes unseen until the brewer records it, which can be done afterward.
+- **May done wait beyond the 48 flat hours?** The medians of two days alone let noise, foam or a rounded sample pass a beer that falls by 0.0005 a day, which rule 9 forbids. So for now, doubtful readings need up to four days, as README.md says. With the noisiest sensor that was simulated, that makes a wrong done rare and not impossible.
 - **Does a LIFT with a past time cancel a later LIFT?** No. It may be a correction, but the sensor may also have been in an unrecorded tank in between, so both count as moves. A PLACE at the later one's time replaces it.
 
 ## Rules that always hold
@@ -18,8 +13,12 @@ SPEC.md gives no numbers and no protocol. These are the answers that the program
 6. A beer that has really finished, and that I've sampled, is called done, despite bubbles and foam.
 7. Whatever the server has told me or a sensor that it saved survives a crash.
 8. Recording an earlier placement never changes which batch gets the readings taken after the sensor's next recorded move.
+9. A beer that has been falling steadily by 0.0005 a day or more, ever since it neared its finish, is never called done.
 
 ## Other rules
+- "Well above" the finish is more than 0.004 above it. "Near" it is anything lower.
+- A cold crash doesn't undo done, if the beer had already gone flat while it was warm.
+- The server can notice an unrecorded move only as a jump. One between two beers of nearly the same gravity goes unseen until the brewer records it.
 - Readings within 15 minutes of a sensor's move belong to no batch. Those in the two hours after an addition are left out, and a sample from those hours doesn't correct the sensor.
 - A tank has one sensor at a time, so a PLACE is `crowded` if another was in that batch during the new stay. CLOSE ends a sensor's stay, so the next batch needs its own PLACE.
 - A LIFT counts as a move even if the sensor seemed to be in no tank, except in data from before lifts were saved. There it counts only if it ended a stay, and not at the very time that the batch was closed.

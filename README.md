@@ -73,10 +73,16 @@ In a tank's line, `finish` is the gravity that it's expected to end at, and `eta
 | `fermenting` | It's falling |
 | `slowing`, `stalled` | It's well above the finish, and has hardly fallen for one day, or for two warm ones |
 | `chilled` | It's too cold for its yeast, so being flat shows nothing |
-| `finishing` | It's near the finish, but hasn't been flat for two warm days |
+| `finishing` | It's near the finish, but hasn't been flat for two warm days, or is still falling |
 | `unconfirmed` | It has been, so take a hand sample |
 | `done` | The sample agrees |
 | `unknown` | The sensor is silent, or its readings have jumped |
+
+A beer is flat when it has stayed within 0.0015 for 48 hours, and the median gravity of their second day is at most 0.0003 below that of their first. The first day has to be near the finish too.
+
+Noise, foam or a sample that's a little out can make a slow fall look like that. So the server also compares each hour of the second day with the day before. If those falls are too scattered to show a stop, it waits until the beer typically falls at most 0.0005 in two days, which takes three or four days near the finish. A fall that the sensor sees is put down to drift only once two samples, at least 48 hours apart, agree within 0.0005.
+
+Only cooling below the recipe's lowest temperature counts as chilling. Cooling that stays at or above it doesn't, so in RECIPE, give the lowest temperature at which you trust the yeast to finish.
 
 The early signs of a stall are `behind` the recipe's earlier batches, and sharp `cooling`. The other signs are a `jump` that nothing explains, a `silent` or `uncorrected` sensor, and a gravity that's suspiciously `low`.
 
@@ -94,6 +100,7 @@ A datagram is `READING sensor taken gravity temperature sent signature`. `taken`
 ## What's proved
 - A beer isn't called done if its curve, or its latest hand sample, ends more than 0.004 above the recipe's finish.
 - A beer isn't called done unless the last segment of its curve has 48 hours that are flat within 0.0015, with no point too cold for the yeast and no gap of over six hours.
+- A beer isn't called done if, at every point of those hours, its curve had fallen by 0.0005 or more in the day before, and by 0.001 or more in the two.
 - A beer isn't called done unless that segment's latest hand sample was taken once those hours were over, and agrees with their end within 0.002.
 - A beer isn't called done while a jump that was found in its readings is unexplained.
 - Whatever moves are recorded, no reading belongs to two batches. The readings that are fetched for a sensor's stay in a batch were taken during it, even by a clock that's two minutes out.
@@ -103,6 +110,7 @@ A datagram is `READING sensor taken gravity temperature sent signature`. `taken`
 - Building the curve that those proofs start from: smoothing, correcting, splitting the readings and samples at additions, finding jumps, and gathering a batch's stays.
 - That the saved moves are those that the brewer recorded, whatever was closed in between, and when a tank is `crowded`.
 - That a finished beer is called done, and a stuck one stalled. The tests simulate 1,500 fermentations with bias, drift, bubbles and foam. Nothing has been tried on a real brewery's readings.
+- The limit on the two days' medians, and that bubbles, foam and outages don't hide a steady fall. Enough noise still can. With readings that are out by up to 0.001, a simulated beer that fell by just 0.0005 a day was called done in 16 runs of 1,000. A stall within the curve's own error of 0.004 above the finish can pass for a finish.
 - The other stages, the signs, the forecasts and the text of each reply.
 - Sign-in, signatures, and that whatever was acknowledged survives a crash.
 

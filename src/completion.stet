@@ -1,13 +1,23 @@
 // Decides whether a fermentation has finished. That takes a plateau, which is two warm, flat days
-// near the recipe's finish, and then a hand sample that agrees with it.
+// near the recipe's finish in which the beer has stopped falling, and then a hand sample that
+// agrees.
+import ./correction { Sample }
 import ./curve { Segment }
 import ./recipes { Recipe }
-import ./smoothing { Point }
+import ./smoothing { Point, median }
 import ./units { Gravity }
 
 pub const plateau_time = 48h
 pub const max_silence = 6h
 const max_plateau_range: Gravity = 0.0015
+
+// A beer has stopped if it falls no more than this in a day. If noise leaves that in doubt, it also
+// has to keep within the second limit over two.
+const max_daily_fall: Gravity = 0.0003
+const max_two_day_fall: Gravity = 0.0005
+
+// How many times their usual scatter a day's falls have to be under the limit, to leave no doubt.
+const doubt_factor = 3
 
 // How far a sample, or a later point, may be from a plateau.
 const max_disagreement: Gravity = 0.002
@@ -53,31 +63,35 @@ spec fn fell_at_most(
 // Returns whether the sensor says that the beer has finished, so that it's worth taking a sample.
 pub fn looks_finished(segment: Segment, recipe: Recipe) -> Bool {
   latest = segment.points.last() else return false
-  plateau = latest_plateau(segment.points, recipe, latest.at) else return false
+  plateau = latest_plateau(segment, recipe, latest.at) else return false
   is_final(segment.points, plateau, recipe)
 }
 
 // Only the latest sample counts, so a later one can withdraw a confirmation.
 pub fn is_confirmed(segment: Segment, recipe: Recipe) -> Bool {
   sample = segment.samples.last() else return false
-  plateau = latest_plateau(segment.points, recipe, sample.at) else return false
+  plateau = latest_plateau(segment, recipe, sample.at) else return false
   is_final(segment.points, plateau, recipe)
     and not recipe.is_well_above(sample.gravity)
     and agree(sample.gravity, segment.points[plateau.last].gravity)
 }
 
-fn latest_plateau(points: [Point], recipe: Recipe, ended_by: Moment) -> Plateau? {
+fn latest_plateau(segment: Segment, recipe: Recipe, ended_by: Moment) -> Plateau? {
   claim if result is some(found) {
-    is_warm_and_flat(points, found.first, found.last, recipe)
-      and has_eased(points, found.first, found.last)
-      and points[found.last].at <= ended_by
+    is_warm_and_flat(segment.points, found.first, found.last, recipe)
+      and has_eased(segment.points, found.first, found.last)
+      and segment.points[found.last].at <= ended_by
   }
 
+  points = segment.points
+  is_steady_by_hand = samples_show_a_stop(segment.samples, recipe)
   for last in reverse 0..points.size {
     end = points[last].at
     if end > ended_by { continue }
     first = points[..last].find_last_where(point => end - point.at >= plateau_time) else return none
-    if is_plateau(points, first, last, recipe) { return Plateau { first, last } }
+    if not is_plateau(points, first, last, recipe) { continue }
+    plateau = Plateau { first, last }
+    if has_stopped(points, plateau, recipe, is_steady_by_hand) { return plateau }
   }
 
   none
@@ -98,6 +112,80 @@ fn is_plateau(points: [Point], first: Int, last: Int, recipe: Recipe) -> Bool {
   }
 
   highest - lowest <= max_plateau_range
+}
+
+// Noise, foam, an outage or a sample's error can bring the medians of two days together while the
+// beer is falling, and every 48 hours gets a try. So each hour is also compared with earlier days.
+fn has_stopped(points: [Point], plateau: Plateau, recipe: Recipe, is_steady_by_hand: Bool) -> Bool {
+  require 0 <= plateau.first < plateau.last < points.size
+  claim if result { has_eased(points, plateau.first, plateau.last) }
+
+  fall = day_level(points, plateau, plateau.first) - day_level(points, plateau, plateau.last)
+  if fall > max_daily_fall { return false }
+
+  daily = falls_over(points, plateau, 24h, recipe, is_steady_by_hand) else return false
+  if leaves_no_doubt(daily) { return true }
+  longer = falls_over(points, plateau, 48h, recipe, is_steady_by_hand) else return false
+  median(longer) <= max_two_day_fall
+}
+
+// Returns the median gravity of the plateau's first or second day, given the point at that end.
+fn day_level(points: [Point], plateau: Plateau, end: Int) -> Gravity {
+  flat = points[plateau.first..plateau.last + 1]
+  median(flat.filter(point => (point.at - points[end].at).abs() <= 24h).map(point => point.gravity))
+}
+
+// Returns how far each point in the plateau's last period had fallen over the period before it, or
+// none if the beer wasn't yet near its finish by then. A stall that has just ended is flat too.
+fn falls_over(
+  points: [Point],
+  plateau: Plateau,
+  period: Duration,
+  recipe: Recipe,
+  is_steady_by_hand: Bool,
+) -> List<Gravity>? {
+  require 0 <= plateau.first and plateau.last < points.size and period > 0s
+  claim if result is some(falls) {
+    every fall in falls {
+      fell_at_most(points, plateau.first, plateau.last, period, fall)
+    }
+  }
+
+  var falls = List<Gravity>(), starts = List<Point>()
+  for later in plateau.first..plateau.last + 1 {
+    to = points[later]
+    if points[plateau.last].at - to.at > period { continue }
+    from = points[try points[..later].find_last_where(point => to.at - point.at >= period)]
+    if starts.last() == from { continue }  // The last point before an outage counts only once.
+
+    // One sample that's a little out mustn't explain away a fall that the sensor saw.
+    hidden = if is_steady_by_hand { Gravity(0) } else { max(to.correction - from.correction, 0) }
+    falls.push(from.gravity - to.gravity + hidden)
+    starts.push(from)
+  }
+
+  if recipe.is_well_above(median(starts.map(start => start.gravity))) { none } else { falls }
+}
+
+// This takes more small falls than foam could fake, which after an outage is over half of them.
+fn leaves_no_doubt(daily: [Gravity]) -> Bool {
+  claim if result {
+    any fall in daily { fall <= max_daily_fall }
+  }
+
+  usual = daily.sorted()[min(max_stray_points, daily.size - 1)]
+  scatter = median(daily.map(fall => (fall - usual).abs()))
+  usual + scatter * doubt_factor <= max_daily_fall
+}
+
+// Returns whether two samples show by themselves that the beer has stopped near its finish.
+fn samples_show_a_stop(samples: [Sample], recipe: Recipe) -> Bool {
+  samples.any(earlier => {
+    not recipe.is_well_above(earlier.gravity) and samples.any(later => {
+      later.at - earlier.at >= plateau_time
+        and (earlier.gravity - later.gravity).abs() <= max_two_day_fall
+    })
+  })
 }
 
 // Returns whether the plateau is near the finish, and the beer hasn't left it since.

@@ -37,7 +37,10 @@ fn level_at(points: [Point], position: Int) -> Gravity {
 
 // The offsets have to be in order of time.
 pub fn correct(points: [Point], known: [Offset]) -> List<Point> {
-  points.map(point => Point { ..point, gravity: point.gravity + offset_at(known, point.at) })
+  points.map(point => {
+    correction = offset_at(known, point.at)
+    Point { ..point, gravity: point.gravity + correction, correction }
+  })
 }
 
 fn offset_at(known: [Offset], at: Moment) -> Gravity {

@@ -8,7 +8,8 @@ const window_size = 5
 // The first points after an outage mustn't be outvoted by those from before it.
 const max_neighbor_distance = 5h
 
-pub data Point { at: Moment, gravity: Gravity, temperature: Celsius }
+// `correction` is how much of the gravity was added to match the hand samples.
+pub data Point { at: Moment, gravity: Gravity, temperature: Celsius, correction: Gravity = 0 }
 
 // Of two middle values, this returns the greater.
 pub fn median<T: Ordered + Copy>(values: [T]) -> T {

@@ -72,6 +72,61 @@ test "a fall of 0.0003 a day counts as stopped, and any more doesn't" {
   expect brewery.stage() == stage
 }
 
+test "the two days are compared by their medians" {
+  var brewery = fermented_to(1.0115)
+  for (hours, gravity) in [
+    (14, units.MeasuredGravity(1.0115)),
+    (10, 1.011),
+    (10, 1.0115),
+    (16, 1.011),
+  ] {
+    brewery.hold(hours, gravity)
+  }
+
+  expect brewery.stage() == :finishing
+}
+
+test "a stall just above the finish isn't done as soon as it begins to fall" {
+  var brewery = with_sensor()
+  course: Course = [(96, 1.0151), (240, 1.0151), (480, 1.0101)]
+  for until in 252..=480 by 12 {
+    brewery.follow(course, until)
+    brewery.run(["SAMPLE fv1 {gravity_on(course, brewery.now)}"])
+    expect brewery.stage() == :finishing
+  }
+}
+
+test "foam just before an outage doesn't hide a steady fall" {
+  var brewery = with_sensor()
+  course: Course = [(96, 1.0144), (336, 1.0094)]
+  brewery.follow(course, 242)
+  brewery.follow([(96, 1.0138), (336, 1.0088)], 252)
+  brewery.now += 5h
+  for until in 258..=312 by 6 {
+    brewery.follow(course, until)
+    expect brewery.stage() == :finishing
+  }
+}
+
+test "it takes two samples to show that a sensor's steady fall is only drift" {
+  var brewery = with_sensor()
+  course: Course = [(96, 1.012), (336, 1.006)]
+  brewery.follow(course, 144)
+  brewery.run(["SAMPLE fv1 1.012"])
+  expect brewery.stage() == :finishing
+  brewery.follow(course, 192)
+  brewery.run(["SAMPLE fv1 1.012"])
+  expect brewery.stage() == :done
+}
+
+test "a slow fall withdraws done only once the beer has left its plateau" {
+  var brewery = finished()
+  brewery.fall(72, 1.011, 1.0092)
+  expect brewery.stage() == :done
+  brewery.fall(48, 1.0092, 1.008)
+  expect brewery.stage() == :finishing
+}
+
 test "a sample exposes a stall that a drifting sensor hid" {
   var brewery = fermented_to(1.011)
   brewery.hold(60, 1.011)
