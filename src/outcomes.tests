@@ -22,7 +22,7 @@ test "a move that's recorded after a batch is closed takes the other beer's read
   expect brewery.send("BATCHES pale").ends_with(" stage=done gravity=1.0110")
 }
 
-test "a late PLACE doesn't judge a closed batch again if that came after the next move" {
+test "a closed batch keeps its verdict through a late move that takes no reading from it" {
   var brewery = with_pale_ale()
   brewery.run(["START fv2 pale 1.051"])
   brewery.now = hour(10)
@@ -32,7 +32,8 @@ test "a late PLACE doesn't judge a closed batch again if that came after the nex
   verdict = brewery.send("BATCHES pale")
 
   // Only judging it again would take account of this reading.
-  brewery.state.add_reading("red", Reading { at: hour(29), gravity: 1.04, temperature: 19 })
-  brewery.run(["PLACE red fv1 AT {time_text(hour(0))}"])
+  brewery.state.add_reading("red", Reading { at: hour(27), gravity: 1.04, temperature: 19 })
+  (move, at) = each(("PLACE red fv1", 0), ("PLACE red fv1", 28), ("LIFT red", 28))
+  brewery.run(["{move} AT {time_text(hour(at))}"])
   expect brewery.send("BATCHES pale") == verdict
 }

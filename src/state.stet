@@ -177,12 +177,17 @@ pub fn State.lift(edit self, name: Name, at: Moment) {
 }
 
 // A move that's recorded late can take readings from a closed batch, which is then judged again.
+// Otherwise its verdict stands, even if today's rules would give another.
 fn State.save_move(edit self, name: Name, moved: Sensor) {
   shortened = @sensor(name).stays.filter(stay => not moved.stays.has(stay))
+  closed = Set.of(shortened.map(stay => stay.batch))
+    .filter(id => @outcomes.has(@outcome_key(id)))
+    .map(id => (id, @count_readings(id)))
   @sensors.put(name, moved)
-  for id in Set.of(shortened.map(stay => stay.batch)) {
+  for (id, count) in closed {
+    if @count_readings(id) == count { continue }
     key = @outcome_key(id)
-    outcome = @outcomes.get(key) else continue
+    outcome = @outcomes.get(key) else panic("a closed batch has an outcome")
     @outcomes.put(key, Outcome(@curve(id), outcome.recipe, outcome.closed))
   }
 }
@@ -206,6 +211,8 @@ pub fn State.curve(self, id: BatchId) -> Curve { curve.build(@batch(id), @readin
 fn State.readings_in(self, id: BatchId) -> List<List<Reading>> {
   @stays_in(id).map(((sensor, stay)) => @readings_during(sensor, stay))
 }
+
+fn State.count_readings(self, id: BatchId) -> Int { @readings_in(id).sum(stay => stay.size) }
 
 fn State.readings_during(self, sensor: Name, stay: Stay) -> List<Reading> {
   claim every reading in result { stay.covers(reading.at) }
