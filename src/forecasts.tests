@@ -78,3 +78,24 @@ test "after an addition, a batch is compared with what the same addition did bef
   expect brewery.forecast().behind is none
   if fruit == "cherries" { brewery.expect_arrival_in(70) }
 }
+
+test "the hours in which fruit raises the gravity don't put a batch behind" {
+  var brewery = fermented_to(1.012)
+  for _ in 0..2 {
+    brewery.run(["ADD fv1 cherries"])
+    brewery.fall(36, 1.012, 1.027)
+    expect brewery.forecast().behind is none
+    brewery.fall(12, 1.027, 1.025)
+    expect brewery.forecast().behind is none
+    brewery.fall(84, 1.025, 1.011)
+    brewery.hold(60, 1.011)
+    brewery.run(["SAMPLE fv1 1.011"])
+    brewery.brew_again()
+    brewery.fall(84, 1.051, 1.012)
+  }
+
+  brewery.run(["ADD fv1 cherries"])
+  brewery.fall(36, 1.012, 1.027)
+  brewery.hold(36, 1.027)
+  expect brewery.forecast().behind is not none
+}

@@ -202,3 +202,31 @@ test "a little foam on a finished beer isn't a stall" {
   brewery.hold(6, 1.016)
   expect brewery.stage() == :slowing
 }
+
+// Returns a beer that has held 1.012 for four days, and has just had cherries added at hour 192.
+fn fruited() -> Brewery {
+  var brewery = with_sensor()
+  brewery.follow([(96, 1.012)], 192)
+  brewery.run(["ADD fv1 cherries"])
+  brewery
+}
+
+test "a beer that rises with its fruit and then ferments is never slowing or stalled" {
+  var brewery = fruited()
+  for until in 193..=340 {
+    brewery.follow([(192, 1.012), (228, 1.027), (324, 1.011)], until)
+    expect brewery.stage() is not :slowing | :stalled
+    if until == 216 { expect brewery.stage() == :starting }
+    if until is 252 | 258 | 288 { expect brewery.stage() == :fermenting }
+  }
+}
+
+test "a beer that rises with its fruit and then sits is stalled two days after the top" {
+  var brewery = fruited()
+  for until in 204..=288 {
+    brewery.follow([(192, 1.012), (228, 1.027)], until)
+    if until <= 276 { expect brewery.stage() == :starting }
+  }
+
+  expect brewery.stage() == :stalled
+}
