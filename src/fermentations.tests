@@ -101,8 +101,8 @@ test "a bad sensor seldom hides that a beer is still creeping down" {
   expect fooled <= 4
 }
 
-// Hours in which foam shifts the readings by some points, or in which there are none.
-data Spell { from: Moment, length: Duration, points: F64 = 0 }
+// Hours in which foam shifts the readings by some points.
+data Spell { from: Moment, length: Duration, points: F64 }
 
 fn Spell.has(self, at: Moment) -> Bool { @from <= at < @from + @length }
 
@@ -114,10 +114,18 @@ fn draw_foam(edit rng: random.Rng, from: Int, until: Int) -> Spell {
   }
 }
 
-// Has a sensor that's otherwise exact report a course, with foam, and a bubble now and then.
-fn Brewery.bubble(edit self, course: Course, foam: Spell, edit rng: random.Rng, until: Moment) {
+// Has a sensor report a course, with foam, and a bubble now and then.
+fn Brewery.bubble(
+  edit self,
+  course: Course,
+  foam: Spell,
+  edit rng: random.Rng,
+  until: Moment,
+  is_noisy: Bool = false,
+) {
   while @now < until {
     var error = if rng.below(20) == 0 { between(edit rng, -15, 15) } else { 0 }
+    if is_noisy { error += between(edit rng, -1, 1) }
     if foam.has(@now) { error += foam.points }
     @report(gravity_on(course, @now) + gravity_of(error) - 1)
   }
@@ -155,6 +163,64 @@ test "a little foam doesn't put off done" {
   brewery.bubble([(96, 1.011)], foam, edit rng, hour(156))
   brewery.run(["SAMPLE fv1 1.011"])
   expect brewery.stage_name() == "done"
+}
+
+// Adds fruit at hour 96, and returns the stage at every sixth hour of the next ten days. The sensor
+// has bubbles and one spell of foam, and may be noisy too.
+fn stages_after_fruit(course: Course, foam: Spell, edit rng: random.Rng) -> List<(Int, Text)> {
+  var brewery = with_sensor(), stages = List<(Int, Text)>()
+  is_noisy = rng.below(2) == 0
+  brewery.follow(course, 96)
+  brewery.run(["ADD fv1 cherries"])
+  for until in 102..=336 by 6 {
+    brewery.bubble(course, foam, edit rng, hour(until), is_noisy)
+    stages.push((until, brewery.stage_name()))
+  }
+
+  stages
+}
+
+test "however fruit raises a beer, it isn't slowing or stalled while it rises and then ferments" {
+  set_time_limit(120s)
+  var rng = random.new(u64(each(0..200)))
+  top = 96 + 6 + rng.below(90)
+  points = between(edit rng, 18, 32)
+  days = (points - 11) / between(edit rng, 3, 8)
+  end = top + ((24 * days).to_int() else panic("it's a number"))
+  course: Course = [(96, 1.012), (top, gravity_of(points)), (end, 1.011)]
+
+  // Foam that's still on the sensor can hide a day's fall, so this lets go before the fall begins.
+  foam = draw_foam(edit rng, top - 40, top - 12)
+  for (at, stage) in stages_after_fruit(course, foam, edit rng) {
+    expect stage != "slowing" and stage != "stalled"
+
+    // The top of a rise that's over within hours can't be told from foam.
+    if top >= 96 + 18
+        and at > top + 3
+        and gravity_on(course, hour(at - 3)) < gravity_of(points - 5) {
+      expect stage != "starting"
+    }
+  }
+}
+
+test "a beer that sits after its fruit is stalled in two days, whatever noise and foam do" {
+  set_time_limit(120s)
+  var rng = random.new(u64(each(0..200)))
+  has_risen = rng.below(2) == 0
+  top = if has_risen { 96 + 6 + rng.below(90) } else { 96 }
+  course: Course = [
+    (96, 1.02),
+    (top, gravity_of(if has_risen { between(edit rng, 26, 40) } else { 20 })),
+  ]
+  foam = draw_foam(edit rng, 100, 300)
+  for (at, stage) in stages_after_fruit(course, foam, edit rng) {
+    if at <= top + 30 { expect stage != "stalled" }
+
+    // Low foam looks like a revival for as long as it's there.
+    if at >= top + 66 and not (foam.from <= hour(at) <= foam.from + foam.length + 4h) {
+      expect stage == "stalled"
+    }
+  }
 }
 
 test "a bubbling sensor that's moved without a word adds nothing to its old batch" {
