@@ -28,6 +28,7 @@
 - Samples are taken to be corrected for temperature already.
 - Done is withdrawn by an addition, a jump, a later sample that disagrees, or a gravity that moves over 0.002 from its plateau. If it moves back within 12 hours in all, done returns. Chilled beer may read higher than that, but not well above the finish.
 - Done and unconfirmed outlast a sensor's silence. A batch that never had a sensor is never done, though it can be closed.
+- `starting` ends with a fall of 0.003. A rise counts only if the sensor's own readings show it, and not just a sample's correction. If there were several since the addition, the last one counts.
 - "Hardly fallen" is less than 0.001 a day. A sensor is silent after six hours. Sharp cooling is 3 °C within a day, and low is over 0.004 below the finish.
 - A batch is compared with those that were done among its recipe's latest ten closed batches. After an addition, it's compared only with those that had the same addition at the same place in their order.
 - A batch is behind if it has taken a day longer, and half as long again, as those did to get as far. They never affect what counts as done.

@@ -69,7 +69,7 @@ In a tank's line, `finish` is the gravity that it's expected to end at, and `eta
 
 | Stage | Meaning |
 |-|-|
-| `starting` | It hasn't begun to fall since its start or its latest addition |
+| `starting` | It hasn't begun to fall since its start, or since the top of the rise after its latest addition |
 | `fermenting` | It's falling |
 | `slowing`, `stalled` | It's well above the finish, and has hardly fallen for one day, or for two warm ones |
 | `chilled` | It's too cold for its yeast, so being flat shows nothing |
@@ -81,6 +81,11 @@ In a tank's line, `finish` is the gravity that it's expected to end at, and `eta
 A beer is flat when it has stayed within 0.0015 for 48 hours, and the median gravity of their second day is at most 0.0003 below that of their first. The first day has to be near the finish too.
 
 Noise, foam or a sample that's a little out can make a slow fall look like that. So the server also compares each hour of the second day with the day before. If those falls are too scattered to show a stop, it waits until the beer typically falls at most 0.0005 in two days, which takes three or four days near the finish. A fall that the sensor sees is put down to drift only once two samples, at least 48 hours apart, agree within 0.0005.
+
+Fruit can raise the gravity for days. Those hours count toward neither `slowing` nor `stalled`, nor do they put a batch `behind`. A rise is a gain of more than 0.0015 that the curve has held for more than 12 hours in a day, and anything smaller or briefer is noise or foam. That rule has limits:
+- A rise is seen about 12 hours after it has gained that much. One that begins late, or is slower than about 0.0012 a day, can be `slowing` or `stalled` until then.
+- Foam that clings for longer passes for a rise, and puts off `stalled` by two days. Foam on the first readings after an addition can hide the start of a rise.
+- A brief peak counts only up to 0.002 above the gravity that was held, and not at all if that wasn't a rise, so `starting` can end late.
 
 Only cooling below the recipe's lowest temperature counts as chilling. Cooling that stays at or above it doesn't, so in RECIPE, give the lowest temperature at which you trust the yeast to finish.
 
@@ -109,12 +114,12 @@ A datagram is `READING sensor taken gravity temperature sent signature`. `taken`
 ## What's only tested
 - Building the curve that those proofs start from: smoothing, correcting, splitting the readings and samples at additions, finding jumps, and gathering a batch's stays.
 - That the saved moves are those that the brewer recorded, whatever was closed in between, and when a tank is `crowded`.
-- That a finished beer is called done, and a stuck one stalled. The tests simulate 1,500 fermentations with bias, drift, bubbles and foam. Nothing has been tried on a real brewery's readings.
+- That a finished beer is called done, and a stuck one stalled. The tests simulate 2,500 fermentations with bubbles and foam, most of them with bias and drift too. Nothing has been tried on a real brewery's readings.
 - The limit on the two days' medians, and that bubbles, foam and outages don't hide a steady fall. Enough noise still can. With readings that are out by up to 0.001, a simulated beer that fell by just 0.0005 a day was called done in 16 runs of 1,000. A stall within the curve's own error of 0.004 above the finish can pass for a finish.
-- The other stages, the signs, the forecasts and the text of each reply.
+- Finding the rise after an addition, the other stages, the signs, the forecasts and the text of each reply.
 - Sign-in, signatures, and that whatever was acknowledged survives a crash.
 
 Each change is also checked as it's saved, and refused if it would remove a batch or a recipe.
 
 ## Where things are
-**talk**, **protocol**, **commands** and **queries** serve brewers, and **collector** and **readings** serve sensors. **state** stores raw readings and what the brewer recorded, and **sensors** says which batch a reading belongs to. A tank's report is worked out afresh each time, so a late reading or a corrected log takes effect at once. **curve** builds on **jumps**, **smoothing** and **correction**. **completion** and **stages** judge it, **shapes** and **forecasts** compare it with earlier **outcomes**, and **signs** and **reports** put it into words.
+**talk**, **protocol**, **commands** and **queries** serve brewers, and **collector** and **readings** serve sensors. **state** stores raw readings and what the brewer recorded, and **sensors** says which batch a reading belongs to. A tank's report is worked out afresh each time, so a late reading or a corrected log takes effect at once. **curve** builds on **jumps**, **smoothing** and **correction**. **completion**, **rise** and **stages** judge it, **shapes** and **forecasts** compare it with earlier **outcomes**, and **signs** and **reports** put it into words.

@@ -2,6 +2,7 @@
 // so a run of batches that each end a little higher can't raise the bar.
 import ./curve { Curve, Segment }
 import ./recipes { Recipe }
+import ./rise
 import ./shapes { Precedent, Shape, arrival_margin }
 import ./smoothing { median }
 import ./stages { min_daily_fall }
@@ -31,7 +32,7 @@ pub fn forecast(curve: Curve, recipe: Recipe, precedents: [Precedent]) -> Foreca
   latest = segment.points.last() else panic("a comparison needs a point")
   remaining = median(comparisons.map(each => each.remaining))
   usual = median(comparisons.map(each => each.took))
-  delay = latest.at - segment.from - usual
+  delay = latest.at - segment.from - time_rising_to(segment, latest.gravity) - usual
   is_behind = recipe.is_well_above(latest.gravity) and delay > max(usual_variation, usual / 2)
   Forecast {
     gravity: median(comparisons.map(each => each.final_gravity)),
@@ -39,6 +40,13 @@ pub fn forecast(curve: Curve, recipe: Recipe, precedents: [Precedent]) -> Foreca
     compared: comparisons.size,
     behind: if is_behind { delay } else { none },
   }
+}
+
+// A shape counts only the hours that were spent above a gravity, so these can't be held against
+// one.
+fn time_rising_to(segment: Segment, gravity: Gravity) -> Duration {
+  top = rise.top_of(segment)
+  1h * segment.points.count(point => point.at < top.reached and point.gravity < gravity)
 }
 
 fn compare(curve: Curve, recipe: Recipe, precedent: Precedent) -> Comparison? {

@@ -2,6 +2,7 @@
 import ./completion { has_eased, is_warm_and_flat, max_silence, plateau_time }
 import ./curve { Curve, Segment }
 import ./recipes { Recipe }
+import ./rise
 import ./smoothing { median }
 import ./units { Gravity }
 
@@ -67,9 +68,11 @@ fn unfinished_stage(segment: Segment, recipe: Recipe, now: Moment) -> Stage {
   latest = segment.points.last() else return :starting
   if recipe.is_too_cold(latest.temperature) { return :chilled }
   if is_near_finish { return :finishing }
-  if is_stalled(segment, recipe) { return :stalled }
-  if segment.points[0].gravity - latest.gravity < starting_fall { return :starting }
-  if is_slow(segment, 24h) { :slowing } else { :fermenting }
+
+  top = rise.top_of(segment)
+  if latest.at - top.reached >= plateau_time and is_stalled(segment, recipe) { return :stalled }
+  if top.peak.gravity - latest.gravity < starting_fall { return :starting }
+  if latest.at - top.peak.at >= 24h and is_slow(segment, 24h) { :slowing } else { :fermenting }
 }
 
 pub fn is_silent(segment: Segment, now: Moment) -> Bool {

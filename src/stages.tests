@@ -230,3 +230,34 @@ test "a beer that rises with its fruit and then sits is stalled two days after t
 
   expect brewery.stage() == :stalled
 }
+
+test "foam after an addition isn't a rise, and doesn't put off a stall" {
+  var brewery = fermented_to(1.025)
+  brewery.run(["ADD fv1 hops"])
+  before = each(6, 20)
+  brewery.hold(before, 1.025)
+  brewery.hold(11, each(1.019, 1.027, 1.031))
+  brewery.hold(4, 1.025)
+  expect brewery.stage() == :starting
+  brewery.hold(36 - before, 1.025)
+  expect brewery.stage() == :stalled
+}
+
+test "a sample that exposes drift after an addition isn't a rise" {
+  var brewery = fruited()
+  brewery.hold(60, 1.012)
+  brewery.run(["SAMPLE fv1 1.02"])
+  expect brewery.stage() == :stalled
+}
+
+test "a rise counts even if the beer fell further before it" {
+  var brewery = fermented_to(1.035)
+  brewery.run(["ADD fv1 cherries"])
+  course: Course = [(96, 1.035), (120, 1.025), (180, 1.033), (300, 1.013)]
+
+  // By then it has been 0.0015 above its lowest level for over 12 hours.
+  for until in 156..=300 by 6 {
+    brewery.follow(course, until)
+    expect brewery.stage() is not :slowing | :stalled
+  }
+}
