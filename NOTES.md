@@ -35,4 +35,4 @@
 - Only a beer that's starting, fermenting or finishing gets an `eta`.
 - Changing a recipe affects the batches that are still in their tanks.
 - Every brewer with a token may do everything. A refused token, a line that isn't a command, a line of over 1,024 bytes or 15 idle minutes closes the connection.
-- There's room for 200 tanks in use, 1,000 sensors, 1,000 placements of each, 1,000 log entries in a batch, 10,000 recipes and 100,000 batches. Readings are never removed.
+- There's room for 200 tanks in use, 1,000 sensors, 1,000 placements of each, 1,000 log entries in a batch, 10,000 recipes and 100,000 batches. LIFTs have no limit, and readings are never removed.

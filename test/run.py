@@ -103,6 +103,7 @@ def main():
     try:
         brewer = Brewer()
         fill_cellar(brewer)
+        brewer.send("LIFT s2", at=NOW)
         tanks, curve = brewer.ask("TANKS"), brewer.ask("CURVE fv0")
         assert len(tanks) == 200 and "stage=done" in tanks[0], tanks[0]
 
@@ -111,6 +112,7 @@ def main():
         server = start_server()
         brewer = Brewer()
         assert brewer.ask("TANKS") == tanks and brewer.ask("CURVE fv0") == curve
+        assert brewer.send("PLACE s2 fv2", at=NOW - 3600).startswith("OK until ")
         brewer.send("CLOSE fv0")
         assert "stage=done" in brewer.ask("BATCHES pale")[0]
         assert "compared=1" in brewer.ask("STATUS fv1")[0]
