@@ -63,6 +63,13 @@ pub fn Brewery.run(edit self, lines: [Str]) {
   for line in lines { expect @send(line).first_bytes(2) == "OK" }
 }
 
+// Returns the stage of the first tank.
+pub fn Brewery.stage_name(edit self) -> Text {
+  reply = @send("TANKS")
+  field = reply.words().first_where(word => word.starts_with("stage=")) else panic("no stage")
+  field.trim_prefix("stage=")
+}
+
 // Has a sensor report, and then moves the clock on by a quarter of an hour.
 pub fn Brewery.report(
   edit self,

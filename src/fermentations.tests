@@ -2,6 +2,7 @@
 // bad sensor and a brewer's samples.
 import random
 import ./brewery { Brewery, Course, finished, gravity_on, hour, with_sensor }
+import ./simulation { Spell, between, draw_foam, gravity_of }
 import ./units { Gravity, MeasuredGravity, time_text }
 
 // Gravities here are in points, so 51 is 1.051. The beer falls toward `end`, and stops if it's
@@ -12,12 +13,6 @@ fn Beer.points_at(self, hours: F64) -> F64 {
   working = max(min(hours, @chilled_at) - 12, 0)
   @end + (51 - @end) * (-(working / @pace).pow(1.5)).exp() - @creep * working / 24
 }
-
-fn gravity_of(points: F64) -> MeasuredGravity {
-  Gravity.from_float(1 + points / 1000, :half_even) else panic("it's a number")
-}
-
-fn between(edit rng: random.Rng, low: F64, high: F64) -> F64 { low + (high - low) * rng.float() }
 
 // One reading in ten has a bubble on it.
 fn noise(edit rng: random.Rng) -> F64 {
@@ -51,12 +46,6 @@ fn ferment(beer: Beer, edit rng: random.Rng, is_eager: Bool) -> List<Day> {
   }
 
   days
-}
-
-fn Brewery.stage_name(edit self) -> Text {
-  reply = @send("TANKS")
-  field = reply.words().first_where(word => word.starts_with("stage=")) else panic("no stage")
-  field.trim_prefix("stage=")
 }
 
 test "a healthy beer ends up done, never too soon, and is never called stalled" {
@@ -99,19 +88,6 @@ test "a bad sensor seldom hides that a beer is still creeping down" {
   }
 
   expect fooled <= 4
-}
-
-// Hours in which foam shifts the readings by some points.
-data Spell { from: Moment, length: Duration, points: F64 }
-
-fn Spell.has(self, at: Moment) -> Bool { @from <= at < @from + @length }
-
-fn draw_foam(edit rng: random.Rng, from: Int, until: Int) -> Spell {
-  Spell {
-    from: hour(from + rng.below(until - from)),
-    length: 1h * (1 + rng.below(10)),
-    points: between(edit rng, -1, 1) * (if rng.below(2) == 0 { 1.5 } else { 9 }),
-  }
 }
 
 // Has a sensor report a course, with foam, and a bubble now and then.

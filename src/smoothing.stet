@@ -20,22 +20,25 @@ pub fn median<T: Ordered + Copy>(values: [T]) -> T {
 
 // The readings have to be in order of time.
 pub fn smooth(readings: [Reading]) -> List<Point> {
-  var hourly = List<Point>()
-  for hour in readings.chunks_by(reading => reading.at.round_down(1h)) {
-    hourly.push(Point {
-      at: hour[hour.size / 2].at,
-      gravity: median(hour.map(reading => reading.gravity)),
-      temperature: median(hour.map(reading => reading.temperature)),
-    })
-  }
-
-  List.filled_by(hourly.size, i => Point { ..hourly[i], gravity: median_around(hourly, i) })
+  hours = readings.chunks_by(reading => reading.at.round_down(1h))
+  List.filled_by(hours.size, i => Point {
+    at: middle_time(hours[i]),
+    gravity: median_around(hours, i),
+    temperature: median(hours[i].map(reading => reading.temperature)),
+  })
 }
 
+fn middle_time(hour: [Reading]) -> Moment { hour[hour.size / 2].at }
+
 // At either end the window shifts and doesn't shrink, so the latest point is as steady as the rest.
-fn median_around(points: [Point], center: Int) -> Gravity {
-  first = max(min(center - window_size / 2, points.size - window_size), 0)
-  neighbors = points[first..].first_items(window_size)
-    .filter(point => (point.at - points[center].at).abs() <= max_neighbor_distance)
-  median(neighbors.map(point => point.gravity))
+// Its readings are pooled, since a median of each hour's median lets more noise through.
+fn median_around(hours: [[Reading]], center: Int) -> Gravity {
+  first = max(min(center - window_size / 2, hours.size - window_size), 0)
+  var gravities = List<Gravity>()
+  for hour in hours[first..].first_items(window_size) {
+    if (middle_time(hour) - middle_time(hours[center])).abs() > max_neighbor_distance { continue }
+    for reading in hour { gravities.push(reading.gravity) }
+  }
+
+  median(gravities)
 }
