@@ -23,7 +23,7 @@
 - A tank has one sensor at a time, so a PLACE is `crowded` if another was in that batch during the new stay. CLOSE ends a sensor's stay, so the next batch needs its own PLACE.
 - A LIFT counts as a move even if the sensor seemed to be in no tank, except in data from before lifts were saved. There it counts only if it ended a stay, and not at the very time that the batch was closed.
 - A LIFT can't go back beyond the latest PLACE. If a PLACE or a LIFT takes readings from a closed batch, that batch is judged again. Nothing else changes a closed batch.
-- A jump is an abrupt change of more than 0.010, or for a fall, 0.002 more for each hour that the sensor was silent. If it's undone within 12 hours, it was foam. Otherwise the sensor's later readings are set aside until a PLACE, LIFT or ADD explains it. To vouch for a sensor that didn't move, PLACE it in the same tank at that time.
+- A jump is an abrupt change of more than 0.010, or for a fall, 0.002 more for each hour that the sensor was silent. If it's undone within 12 hours, it was foam, and if half of the seven readings before it were at its new level, it only ended some bubbles. Otherwise the sensor's later readings are set aside until a PLACE, LIFT or ADD explains it. To vouch for a sensor that didn't move, PLACE it in the same tank at that time.
 - The original gravity counts as a hand sample. A sample corrects the sensor only if the curve has a point within two hours of it, and the correction starts afresh at each PLACE.
 - Samples are taken to be corrected for temperature already.
 - Done is withdrawn by an addition, a jump, a later sample that disagrees, or a gravity that moves over 0.002 from its plateau. If it moves back within 12 hours in all, done returns. Chilled beer may read higher than that, but not well above the finish.

@@ -140,6 +140,22 @@ test "foam that lets go gradually isn't taken for a move" {
   expect curve_of(brewery).jumped_at is none
 }
 
+test "bubbles on a sensor that reports hourly aren't taken for a move" {
+  var brewery = with_sensor()
+  brewery.now += 15m
+  for error in each<List<Gravity>>([0, 0.015], [0, 0, 0, 0, 0, 0, -0.014, 0, -0.011, 0, -0.011]) {
+    brewery.report(1.051 + error)
+    brewery.now += 45m
+  }
+
+  for _ in 0..24 {
+    brewery.report(1.051)
+    brewery.now += 45m
+  }
+
+  expect curve_of(brewery).jumped_at is none and curve_of(brewery).current().gravity() == 1.051
+}
+
 test "a yeast that takes three points an hour isn't taken for a move" {
   var brewery = with_sensor()
   brewery.hold(6, 1.051)

@@ -2,7 +2,7 @@
 // bad sensor and a brewer's samples.
 import random
 import ./brewery { Brewery, Course, finished, gravity_on, hour, with_sensor }
-import ./simulation { Spell, between, draw_foam, gravity_of }
+import ./simulation { Hydrometer, Spell, Trial, between, draw_foam, gravity_of }
 import ./units { Gravity, MeasuredGravity, time_text }
 
 // Gravities here are in points, so 51 is 1.051. The beer falls toward `end`, and stops if it's
@@ -209,6 +209,24 @@ test "a bubbling sensor that's moved without a word adds nothing to its old batc
   curve = brewery.state.curve(brewery.state.batch_in("fv1"))
   expect curve.jumped_at is some(at) and (at - hour(24)).abs() <= 2h
   expect curve.current().points.all(point => point.at < hour(26))
+}
+
+// Both beers may be falling by 20 points a day. One that's 15 points higher is then nearly back
+// within 12 hours, as foam would be, so this is a limit on how often a move passes for foam.
+test "a move without a word is seldom missed, however often the sensor reports" {
+  set_time_limit(120s)
+  (period, most) = each((5m, 6), (15m, 6), (30m, 6), (60m, 12))
+  var missed = 0
+  for seed in 0..200 {
+    var trial = Trial(seed, [(60, 1.011)], Hydrometer { period, noise: 0.5 })
+    moved = 4 + trial.rng.below(72)
+    trial.run_until(moved)
+    trial.sensor.bias = between(edit trial.rng, 15, 25) * (if seed % 2 == 0 { 1 } else { -1 })
+    trial.run_until(moved + 24)
+    if trial.curve().current().points.any(point => point.at > hour(moved + 3)) { missed += 1 }
+  }
+
+  expect missed <= most
 }
 
 type Hours = Int where 0 <= it <= 60

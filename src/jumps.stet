@@ -16,6 +16,9 @@ const level_time = 2h
 // A jump this soon after the first reading is the sensor settling.
 const settling_time = 1h
 
+// This many readings are enough to outvote a run of bubbles.
+const bubble_reach = 7
+
 // When the readings jumped, and for how long they've gone on since.
 pub data Jump { at: Moment, length: Duration }
 
@@ -45,6 +48,8 @@ pub fn screen(readings: [Reading]) -> Screened {
       continue
     }
 
+    if step.only_ends_bubbles(readings) { continue }
+
     // Another beer may ferment down to this one's gravity, so a jump that lasts never ends.
     kept.extend(readings[resumed..step.position])
     jump = Jump { at: step.at, length: readings[readings.size - 1].at - step.at }
@@ -62,6 +67,17 @@ fn Step.is_jump(self) -> Bool {
 
 fn Step.undoes(self, earlier: Step) -> Bool {
   @at - earlier.at <= max_foam_time and (@change + earlier.change).abs() <= min_jump
+}
+
+// A level can rest on two or three readings, if the sensor reports seldom or has only just begun.
+// Bubbles can make such a level, and then the step only leads back to where the readings were.
+fn Step.only_ends_bubbles(self, readings: [Reading]) -> Bool {
+  recent = readings[..@position].last_items(bubble_reach)
+  alike = recent.count(reading => {
+    @at - reading.at <= max_foam_time and (reading.gravity - @before - @change).abs() <= min_step
+  })
+
+  2 * alike >= recent.size
 }
 
 // Returns the position at which the readings come back from a jump, in a step or gradually.

@@ -2,6 +2,7 @@
 // Gravities that are floats are in points, so 51 is 1.051.
 import random
 import ./brewery { Brewery, Course, gravity_on, hour, with_sensor }
+import ./curve { Curve }
 import ./readings { Reading }
 import ./units { Gravity, MeasuredGravity, Name, Temperature }
 
@@ -76,3 +77,5 @@ pub fn Trial.sample(edit self) {
 }
 
 pub fn Trial.stage(edit self) -> Text { @brewery.stage_name() }
+
+pub fn Trial.curve(self) -> Curve { @brewery.state.curve(@brewery.state.batch_in("fv1")) }
