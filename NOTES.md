@@ -26,6 +26,7 @@
 - A jump is an abrupt change of more than 0.010, or for a fall, 0.002 more for each hour that the sensor was silent. If it's undone within 12 hours, it was foam, and if half of the seven readings before it were at its new level, it only ended some bubbles. Otherwise the sensor's later readings are set aside until a PLACE, LIFT or ADD explains it. To vouch for a sensor that didn't move, PLACE it in the same tank at that time.
 - The original gravity counts as a hand sample. A sample corrects the sensor only if the curve has a point within two hours of it, and the correction starts afresh at each PLACE.
 - Samples are taken to be corrected for temperature already.
+- A plateau's level is that of its last hour, which has to be within 0.0005 of its second day's median.
 - Done is withdrawn by an addition, a jump, a later sample that disagrees, or a gravity that moves over 0.002 from its plateau. If it moves back within 12 hours in all, done returns. Chilled beer may read higher than that, but not well above the finish.
 - Done and unconfirmed outlast a sensor's silence. A batch that never had a sensor is never done, though it can be closed.
 - `starting` ends with a fall of 0.003. A rise counts only if the sensor's own readings show it, and not just a sample's correction. If there were several since the addition, the last one counts.

@@ -22,6 +22,10 @@ const doubt_factor = 3
 // How far a sample, or a later point, may be from a plateau.
 const max_disagreement: Gravity = 0.002
 
+// They're compared with its last point, so that has to be this close to the median of its day.
+// Otherwise a plateau would run on into some foam, and take its level from that.
+const max_end_error: Gravity = 0.0005
+
 // Foam may push this many hourly points off a plateau without ending it.
 const max_stray_points = 12
 
@@ -91,6 +95,7 @@ fn latest_plateau(segment: Segment, recipe: Recipe, ended_by: Moment) -> Plateau
     first = points[..last].find_last_where(point => end - point.at >= plateau_time) else return none
     if not is_plateau(points, first, last, recipe) { continue }
     plateau = Plateau { first, last }
+    if (points[last].gravity - day_level(points, plateau, last)).abs() > max_end_error { continue }
     if has_stopped(points, plateau, recipe, is_steady_by_hand) { return plateau }
   }
 

@@ -157,6 +157,15 @@ test "a cold crash after a warm plateau doesn't prevent or undo done" {
   expect brewery.stage() == :done
 }
 
+test "a little foam just before a cold crash doesn't set the level that a sample has to match" {
+  var brewery = fermented_to(1.011)
+  brewery.hold(60, 1.011)
+  brewery.hold(4, 1.0096)
+  brewery.hold(24, 1.012, 2)
+  brewery.run(["SAMPLE fv1 1.012"])
+  expect brewery.stage() == :done
+}
+
 test "an outage doesn't count as time spent flat" {
   var brewery = fermented_to(1.011)
   brewery.hold(10, 1.011)
