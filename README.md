@@ -82,6 +82,13 @@ A beer is flat when it has stayed within 0.0015 for 48 hours, and the median gra
 
 Noise, foam or a sample that's a little out can make a slow fall look like that. So the server also compares each hour of the second day with the day before. If those falls are too scattered to show a stop, it waits until the beer typically falls at most 0.0005 in two days, which takes three or four days near the finish. A fall that the sensor sees is put down to drift only once two samples, at least 48 hours apart, agree within 0.0005.
 
+Enough noise keeps the curve itself from staying within 0.0015, and then the wait is longer. So have a noisy sensor report often. This is how many of 400 simulated beers, with a bubble on one reading in ten, weren't done when they were sampled after four flat days, and after five:
+
+| Noise (one standard deviation) | Every 5 minutes | Every 15 | Every 30 | Every 60 |
+|-|-|-|-|-|
+| 0.0005 | 0, 0 | 0, 0 | 4, 1 | 42, 12 |
+| 0.001 | 0, 0 | 16, 1 | 228, 132 | 375, 344 |
+
 Fruit can raise the gravity for days. Those hours count toward neither `slowing` nor `stalled`, nor do they put a batch `behind`. A rise is a gain of more than 0.0015 that the curve has held for more than 12 hours in a day, and anything smaller or briefer is noise or foam. That rule has limits:
 - A rise is seen about 12 hours after it has gained that much. One that begins late, or is slower than about 0.0012 a day, can be `slowing` or `stalled` until then.
 - Foam that clings for longer passes for a rise, and puts off `stalled` by two days. Foam on the first readings after an addition can hide the start of a rise.
