@@ -141,6 +141,32 @@ test "whatever fails, an acknowledged reading or sample is kept" {
   })
 }
 
+test "whatever fails, each other kind of command is kept once it's acknowledged" {
+  (command, query, evidence) = each(
+    ("RECIPE pale 1.009 16", "RECIPES", "finish=1.0090"),
+    ("START fv2 pale 1.06", "TANKS", "fv2 batch=2"),
+    ("ADD fv1 oak", "LOG fv1", "addition oak"),
+    ("VOID fv1 1", "LOG fv1", "OK 0"),
+    ("PLACE blue fv1", "SENSOR blue", "tank=fv1"),
+    ("LIFT red", "SENSOR red", "lifted"),
+    ("CLOSE fv1", "BATCHES pale", "tank=fv1"),
+  )
+
+  with_server(() => {
+    for line in ["RECIPE pale 1.011 16", "START fv1 pale 1.051", "SAMPLE fv1 1.05"] {
+      expect send("ann", line).starts_with("OK")
+    }
+
+    if command == "LIFT red" { expect send("ann", "PLACE red fv1") == "OK" }
+    expect not send("ann", query).contains(evidence)
+    reply = simulate(() => send("ann", command))
+    power_loss()
+    start([])
+    sign_in("later")
+    if reply.starts_with("OK") { expect send("later", query).contains(evidence) }
+  })
+}
+
 test "when two brewers fill a tank or place a sensor in it at once, only one succeeds" {
   with_server(() => {
     sign_in("bo")

@@ -1,53 +1,20 @@
 #!/usr/bin/env python3
 """Tries the built server over real sockets: a full cellar, a year-long batch, a kill and a shutdown.
 
-The test runner sets PROGRAM and PORT. DAYS sets how long each of the 200 tanks has been reporting.
+DAYS sets how long each of the 200 tanks has been reporting.
 """
-import hmac
 import math
 import os
 import socket
-import subprocess
+import sys
 import time
 
-ADDRESS = ("127.0.0.1", int(os.environ["PORT"]))
+sys.dont_write_bytecode = True
+from cellar import ADDRESS, Brewer, datagram, start_server
+
 DAYS = int(os.environ.get("DAYS", "1"))
-TOKEN = os.urandom(16).hex()
-KEY = os.urandom(16).hex()
 DAY = 86_400
 NOW = int(time.time())
-
-
-def start_server():
-    address = "%s:%d" % ADDRESS
-    server = subprocess.Popen(
-        [os.environ["PROGRAM"], "--listen", address, "--sensors", address],
-        env={**os.environ, "TOKENS": f"ann:{TOKEN}", "SENSOR_KEY": KEY, "DATA": "data"},
-        stdout=subprocess.PIPE,
-    )
-    assert server.stdout.readline().startswith(b"listening on")
-    return server
-
-
-class Brewer:
-    def __init__(self):
-        self.stream = socket.create_connection(ADDRESS, timeout=60).makefile("rw")
-        self.send(f"AUTH {TOKEN}")
-
-    def send(self, request, at=None):
-        if at is not None:
-            request += time.strftime(" AT %Y-%m-%dT%H:%M:%SZ", time.gmtime(at))
-        print(request, file=self.stream, flush=True)
-        reply = self.stream.readline()
-        assert reply.startswith("OK"), (request, reply)
-        return reply
-
-    def ask(self, query):
-        began = time.monotonic()
-        count = int(self.send(query).split()[1])
-        lines = [self.stream.readline().rstrip() for _ in range(count)]
-        print(f"{query}: {count} lines in {time.monotonic() - began:.2f} s")
-        return lines
 
 
 def report(sensor, days):
@@ -64,9 +31,7 @@ def report(sensor, days):
                 assert time.monotonic() < deadline, "readings weren't acknowledged"
                 for taken in waiting:
                     gravity = 1.011 + 0.04 * math.exp(-(((taken - started) / (2 * DAY)) ** 2))
-                    body = f"READING {sensor} {taken} {gravity:.4f} 19 {int(time.time())}"
-                    signature = hmac.digest(KEY.encode(), body.encode(), "sha256").hex()
-                    radio.send(f"{body} {signature}".encode())
+                    radio.send(datagram(sensor, taken, gravity, 19))
                 collect_acknowledgments(radio, waiting)
 
 
