@@ -5,6 +5,7 @@ import keys
 import net
 import tasks
 import server/rules
+import server/saved_state
 import ./readings
 import ./state { database }
 import ./units
@@ -35,6 +36,8 @@ fn next_datagram(socket: net.Socket) -> tasks.Next<Datagram> {
 
 // A datagram that isn't signed gets no reply, since its sender's address may be forged.
 fn handle_datagram(socket: net.Socket, key: keys.Key, datagram: Datagram) {
+  claim before Udp.reply(_, _, _) { respond returned _ }
+
   (body, some(signature)) = datagram.bytes.trim_end().cut_last(' ') else return
   if is_signed(key, body, signature) { _ = Udp.reply(socket, datagram.sender, "{respond(body)}\n") }
 }
@@ -50,6 +53,9 @@ fn is_signed(key: keys.Key, body: [u8], signature: [u8]) -> Bool {
 }
 
 fn respond(body: [u8]) -> Text {
+  // A reading is acknowledged only once the store has accepted a change.
+  claim if succeeds and result.starts_with("OK") { saved_state.Database.change returned _ }
+
   message = readings.parse(body) else return "ERR malformed"
   now = units.now()
   if not message.has_good_clock(now) { return "ERR clock {now.seconds()}" }

@@ -196,6 +196,12 @@ fn State.save_move(edit self, name: Name, moved: Sensor) {
 
 // Keeps the earliest reading of each period, so that repeats and the order of arrival don't matter.
 pub fn State.add_reading(edit self, sensor: Name, reading: Reading) {
+  // Afterward the period has this reading or one that's no later, and no other period has changed.
+  spec period = (sensor, reading.at.round_down(5m))
+  claim @readings.row(period) is some(kept)
+    and (kept == reading or (kept.at <= reading.at and (old self).readings.row(period) == kept))
+  claim @readings.differs_only_at((old self).readings, period)
+
   key = (sensor, reading.at.round_down(reading_period))
   if @readings.get(key) is some(kept) and kept.at <= reading.at { return }
   @readings.put(key, reading)

@@ -5,6 +5,7 @@ import server/auth_throttle
 import server/config
 import server/listener
 import server/rules
+import server/saved_state
 import server/store
 import ./commands
 import ./protocol
@@ -54,6 +55,11 @@ fn sign_in(edit connection: listener.Connection, tokens: config.Tokens) -> Bool 
 }
 
 fn respond(line: [u8]) -> Text {
+  // A command succeeds only once the store has accepted a change.
+  claim if succeeds {
+    after protocol.parse(_, _) returned :command(_) { saved_state.Database.change returned _ }
+  }
+
   now = units.now()
   match protocol.parse(line, now) {
     :query(query) => store.read_state(database.state(), state => queries.run(state, query, now))
