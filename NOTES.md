@@ -19,7 +19,7 @@
 - "Well above" the finish is more than 0.004 above it. "Near" it is anything lower.
 - A cold crash doesn't undo done, if the beer had already gone flat while it was warm.
 - The server can notice an unrecorded move only as a jump. One between two beers of nearly the same gravity goes unseen until the brewer records it.
-- Readings within 15 minutes of a sensor's move belong to no batch. Those in the two hours after an addition are left out, and a sample from those hours doesn't correct the sensor.
+- Readings within 15 minutes of a sensor's move belong to no batch. Those in the two hours after an addition are left out, and a sample from those hours neither corrects the sensor nor helps to show a stop.
 - A tank has one sensor at a time, so a PLACE is `crowded` if another was in that batch during the new stay. CLOSE ends a sensor's stay, so the next batch needs its own PLACE.
 - A LIFT counts as a move even if the sensor seemed to be in no tank, except in data from before lifts were saved. There it counts only if it ended a stay, and not at the very time that the batch was closed.
 - A LIFT can't go back beyond the latest PLACE. If a PLACE or a LIFT takes readings from a closed batch, that batch is judged again. Nothing else changes a closed batch.

@@ -88,7 +88,7 @@ fn latest_plateau(segment: Segment, recipe: Recipe, ended_by: Moment) -> Plateau
   }
 
   points = segment.points
-  is_steady_by_hand = samples_show_a_stop(segment.samples, recipe)
+  is_steady_by_hand = samples_show_a_stop(segment.mixed_samples(), recipe)
   for last in reverse 0..points.size {
     end = points[last].at
     if end > ended_by { continue }

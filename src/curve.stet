@@ -101,8 +101,7 @@ fn Curve.add_stay(edit self, readings: [Reading]) {
   for segment in @segments {
     screened = jumps.screen(segment.part_of(readings))
     points = smoothing.smooth(screened.kept)
-    samples = segment.samples.filter(sample => sample.at >= segment.mixed_at())
-    offsets.append(correction.offsets(points, samples))
+    offsets.append(correction.offsets(points, segment.mixed_samples()))
     parts.push(points)
     if screened.jump is some(jump) and segment.leaves_unexplained(jump) {
       @jumped_at = jump.at
@@ -119,6 +118,11 @@ fn Curve.add_stay(edit self, readings: [Reading]) {
 
 fn Segment.mixed_at(self) -> Moment {
   if @addition is none { @from } else { @from + mixing_time }
+}
+
+// A sample that's taken any sooner may be of the beer as it was before the addition.
+pub fn Segment.mixed_samples(self) -> List<Sample> {
+  @samples.filter(sample => sample.at >= @mixed_at())
 }
 
 fn Segment.part_of(self, readings: [Reading]) -> [Reading] {

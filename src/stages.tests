@@ -220,6 +220,15 @@ fn fruited() -> Brewery {
   brewery
 }
 
+test "a sample from before the fruit has mixed in doesn't help to show a stop" {
+  var brewery = with_sensor()
+  brewery.follow([(96, 1.012)], 192)
+  brewery.run(["SAMPLE fv1 1.012", "ADD fv1 cherries", "SAMPLE fv1 1.012"])
+  brewery.follow([(192, 1.012), (194, 1.0135), (290, 1.0115)], 290)
+  brewery.run(["SAMPLE fv1 1.0125"])  // This is a point out, which hides half of the fall.
+  expect brewery.stage() == :finishing
+}
+
 test "a beer that rises with its fruit and then ferments is never slowing or stalled" {
   var brewery = fruited()
   for until in 193..=340 {
