@@ -5,6 +5,7 @@ import ./correction { Sample }
 import ./curve { Segment }
 import ./recipes { Recipe }
 import ./smoothing { Point, median }
+import ./terms { day_around, fell_at_most, has_eased, has_level_days, is_median, is_warm_and_flat }
 import ./units { Gravity }
 
 pub const plateau_time = 48h
@@ -32,38 +33,6 @@ const max_stray_points = 12
 // The positions of its first and last points.
 data Plateau { first: Int, last: Int }
 
-// What the claims mean by a plateau. It shares no constant or helper with the code.
-pub spec fn is_warm_and_flat(points: [Point], first: Int, last: Int, recipe: Recipe) -> Bool {
-  0 <= first < last < points.size
-    and points[last].at - points[first].at >= 48h
-    and every i in first..=last { points[i].temperature >= recipe.coldest }
-    and every i in first + 1..=last { points[i].at - points[i - 1].at <= 6h }
-    and every i in first..=last {
-      every j in first..=last { points[i].gravity - points[j].gravity <= 0.0015 }
-    }
-}
-
-// Whether the gravity, at some point from `first` to `last`, had fallen by less than 0.0005 a day
-// over the day before, or over the two.
-pub spec fn has_eased(points: [Point], first: Int, last: Int) -> Bool {
-  fell_at_most(points, first, last, 24h, 0.0004) or fell_at_most(points, first, last, 48h, 0.0009)
-}
-
-spec fn fell_at_most(
-  points: [Point],
-  first: Int,
-  last: Int,
-  period: Duration,
-  fall: Gravity,
-) -> Bool {
-  0 <= first and last < points.size and any later in first..=last {
-    any earlier in 0..later {
-      points[later].at - points[earlier + 1].at < period <= points[later].at - points[earlier].at
-        and points[earlier].gravity - points[later].gravity <= fall
-    }
-  }
-}
-
 // Returns whether the sensor says that the beer has finished, so that it's worth taking a sample.
 pub fn looks_finished(segment: Segment, recipe: Recipe) -> Bool {
   latest = segment.points.last() else return false
@@ -83,6 +52,7 @@ pub fn is_confirmed(segment: Segment, recipe: Recipe) -> Bool {
 fn latest_plateau(segment: Segment, recipe: Recipe, ended_by: Moment) -> Plateau? {
   claim if result is some(found) {
     is_warm_and_flat(segment.points, found.first, found.last, recipe)
+      and has_level_days(segment.points, found.first, found.last)
       and has_eased(segment.points, found.first, found.last)
       and segment.points[found.last].at <= ended_by
   }
@@ -123,6 +93,7 @@ fn is_plateau(points: [Point], first: Int, last: Int, recipe: Recipe) -> Bool {
 // beer is falling, and every 48 hours gets a try. So each hour is also compared with earlier days.
 fn has_stopped(points: [Point], plateau: Plateau, recipe: Recipe, is_steady_by_hand: Bool) -> Bool {
   require 0 <= plateau.first < plateau.last < points.size
+  claim if result { has_level_days(points, plateau.first, plateau.last) }
   claim if result { has_eased(points, plateau.first, plateau.last) }
 
   fall = day_level(points, plateau, plateau.first) - day_level(points, plateau, plateau.last)
@@ -136,6 +107,10 @@ fn has_stopped(points: [Point], plateau: Plateau, recipe: Recipe, is_steady_by_h
 
 // Returns the median gravity of the plateau's first or second day, given the point at that end.
 fn day_level(points: [Point], plateau: Plateau, end: Int) -> Gravity {
+  require 0 <= plateau.first <= end <= plateau.last < points.size
+  spec day = day_around(points[plateau.first..plateau.last + 1], points[end].at)
+  claim day.has(result) and is_median(day, result)
+
   flat = points[plateau.first..plateau.last + 1]
   median(flat.filter(point => (point.at - points[end].at).abs() <= 24h).map(point => point.gravity))
 }

@@ -14,8 +14,27 @@ pub data Point { at: Moment, gravity: Gravity, temperature: Celsius, correction:
 // Of two middle values, this returns the greater.
 pub fn median<T: Ordered + Copy>(values: [T]) -> T {
   require not values.is_empty()
+  claim values.has(result)
+  claim 2 * values.count(value => value <= result) > values.size
+  claim 2 * values.count(value => value >= result) >= values.size
 
-  values.sorted()[values.size / 2]
+  ranked(values, values.size / 2)
+}
+
+// Returns the value that's at this position once they're sorted.
+pub fn ranked<T: Ordered + Copy>(values: [T], rank: Int) -> T {
+  require 0 <= rank < values.size
+  claim values.has(result)
+  claim values.count(value => value <= result) > rank
+  claim values.count(value => value >= result) >= values.size - rank
+
+  sorted = values.sorted()
+  middle = sorted[rank]
+  prove sorted[..rank + 1].count(value => value <= middle) == rank + 1
+  prove sorted[rank..].count(value => value >= middle) == values.size - rank
+  prove sorted.count(value => value <= middle) > rank
+  prove sorted.count(value => value >= middle) >= values.size - rank
+  middle
 }
 
 // The readings have to be in order of time.

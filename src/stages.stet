@@ -1,9 +1,10 @@
 // Names the stage that a fermentation is in.
-import ./completion { has_eased, is_warm_and_flat, max_silence, plateau_time }
+import ./completion { max_silence, plateau_time }
 import ./curve { Curve, Segment }
 import ./recipes { Recipe }
 import ./rise
 import ./smoothing { median }
+import ./terms { has_eased, has_level_days, is_warm_and_flat }
 import ./units { Gravity }
 
 // A fermentation has started, or started again, once its gravity has fallen this far.
@@ -46,6 +47,7 @@ pub fn stage_of(curve: Curve, recipe: Recipe, now: Moment) -> Stage {
           and -0.002 <= sample.gravity - part.points[last].gravity <= 0.002
           and any first in 0..last {
             is_warm_and_flat(part.points, first, last, recipe)
+              and has_level_days(part.points, first, last)
               and has_eased(part.points, first, last)
           }
       }
