@@ -1,11 +1,13 @@
 // Decides whether a fermentation has finished. That takes a plateau, which is two warm, flat days
 // near the recipe's finish in which the beer has stopped falling, and then a hand sample that
 // agrees.
-import ./correction { Sample }
 import ./curve { Segment }
 import ./recipes { Recipe }
-import ./smoothing { Point, median }
-import ./terms { day_around, fell_at_most, has_eased, has_level_days, is_median, is_warm_and_flat }
+import ./smoothing { Point, median, ranked }
+import ./terms {
+  count_within, day_around, fell_at_most, has_eased, has_level_days, has_settled, has_small_falls,
+  is_median, is_warm_and_flat, shows_a_stop_by_hand, start_of,
+}
 import ./units { Gravity }
 
 pub const plateau_time = 48h
@@ -54,11 +56,12 @@ fn latest_plateau(segment: Segment, recipe: Recipe, ended_by: Moment) -> Plateau
     is_warm_and_flat(segment.points, found.first, found.last, recipe)
       and has_level_days(segment.points, found.first, found.last)
       and has_eased(segment.points, found.first, found.last)
+      and has_settled(segment, found.first, found.last, recipe)
       and segment.points[found.last].at <= ended_by
   }
 
   points = segment.points
-  is_steady_by_hand = samples_show_a_stop(segment.mixed_samples(), recipe)
+  is_steady_by_hand = samples_show_a_stop(segment, recipe)
   for last in reverse 0..points.size {
     end = points[last].at
     if end > ended_by { continue }
@@ -95,6 +98,9 @@ fn has_stopped(points: [Point], plateau: Plateau, recipe: Recipe, is_steady_by_h
   require 0 <= plateau.first < plateau.last < points.size
   claim if result { has_level_days(points, plateau.first, plateau.last) }
   claim if result { has_eased(points, plateau.first, plateau.last) }
+  claim if result {
+    has_small_falls(points, plateau.first, plateau.last, is_steady_by_hand)
+  }
 
   fall = day_level(points, plateau, plateau.first) - day_level(points, plateau, plateau.last)
   if fall > max_daily_fall { return false }
@@ -102,7 +108,15 @@ fn has_stopped(points: [Point], plateau: Plateau, recipe: Recipe, is_steady_by_h
   daily = falls_over(points, plateau, 24h, recipe, is_steady_by_hand) else return false
   if leaves_no_doubt(daily) { return true }
   longer = falls_over(points, plateau, 48h, recipe, is_steady_by_hand) else return false
-  median(longer) <= max_two_day_fall
+  are_mostly_small(longer)
+}
+
+fn are_mostly_small(two_day_falls: [Gravity]) -> Bool {
+  claim if result {
+    2 * count_within(two_day_falls.map(fall => fall.units), 5) > two_day_falls.size
+  }
+
+  median(two_day_falls) <= max_two_day_fall
 }
 
 // Returns the median gravity of the plateau's first or second day, given the point at that end.
@@ -124,19 +138,46 @@ fn falls_over(
   recipe: Recipe,
   is_steady_by_hand: Bool,
 ) -> List<Gravity>? {
-  require 0 <= plateau.first and plateau.last < points.size and period > 0s
+  require 0 <= plateau.first <= plateau.last < points.size and period > 0s
+  claim if result is some(falls) {
+    falls.map(fall => fall.units) == terms.falls(
+      points,
+      plateau.first,
+      plateau.last,
+      plateau.last + 1,
+      period,
+      is_steady_by_hand,
+    )
+  }
+
   claim if result is some(falls) {
     every fall in falls {
       fell_at_most(points, plateau.first, plateau.last, period, fall)
     }
   }
 
-  var falls = List<Gravity>(), starts = List<Point>()
+  var falls = List<Gravity>(), starts = List<Point>(), previous: Int? = none
   for later in plateau.first..plateau.last + 1 {
+    invariant falls.map(fall => fall.units)
+      == terms.falls(points, plateau.first, plateau.last, later, period, is_steady_by_hand)
+    invariant if later > plateau.first
+        and points[plateau.last].at - points[later - 1].at <= period {
+      previous is some(start) and start == start_of(points, later - 1, period)
+    } else {
+      previous is none
+    }
+
     to = points[later]
-    if points[plateau.last].at - to.at > period { continue }
-    from = points[try points[..later].find_last_where(point => to.at - point.at >= period)]
-    if starts.last() == from { continue }  // The last point before an outage counts only once.
+    if points[plateau.last].at - to.at > period {
+      previous = none
+      continue
+    }
+
+    earlier = try points[..later].find_last_where(point => to.at - point.at >= period)
+    prove earlier == start_of(points, later, period)
+    if previous == earlier { continue }  // The last point before an outage counts only once.
+    previous = earlier
+    from = points[earlier]
 
     // One sample that's a little out mustn't explain away a fall that the sensor saw.
     hidden = if is_steady_by_hand { Gravity(0) } else { max(to.correction - from.correction, 0) }
@@ -150,16 +191,25 @@ fn falls_over(
 // This takes more small falls than foam could fake, which after an outage is over half of them.
 fn leaves_no_doubt(daily: [Gravity]) -> Bool {
   claim if result {
-    any fall in daily { fall <= max_daily_fall }
+    count_within(daily.map(fall => fall.units), 3) > min(12, max(daily.size - 1, 0))
   }
 
-  usual = daily.sorted()[min(max_stray_points, daily.size - 1)]
+  usual = ranked(daily, min(max_stray_points, daily.size - 1))
+
+  // This step only makes the proof quick.
+  prove if usual <= 0.0003 {
+    daily.count(fall => fall <= usual) <= daily.count(fall => fall.units <= 3)
+  }
+
   scatter = median(daily.map(fall => (fall - usual).abs()))
   usual + scatter * doubt_factor <= max_daily_fall
 }
 
 // Returns whether two samples show by themselves that the beer has stopped near its finish.
-fn samples_show_a_stop(samples: [Sample], recipe: Recipe) -> Bool {
+fn samples_show_a_stop(segment: Segment, recipe: Recipe) -> Bool {
+  claim if result { shows_a_stop_by_hand(segment, recipe) }
+
+  samples = segment.mixed_samples()
   samples.any(earlier => {
     not recipe.is_well_above(earlier.gravity) and samples.any(later => {
       later.at - earlier.at >= plateau_time

@@ -4,7 +4,7 @@ import ./curve { Curve, Segment }
 import ./recipes { Recipe }
 import ./rise
 import ./smoothing { median }
-import ./terms { has_eased, has_level_days, is_warm_and_flat }
+import ./terms { has_eased, has_level_days, has_settled, is_warm_and_flat }
 import ./units { Gravity }
 
 // A fermentation has started, or started again, once its gravity has fallen this far.
@@ -37,18 +37,24 @@ pub fn stage_of(curve: Curve, recipe: Recipe, now: Moment) -> Stage {
       and sample.gravity <= recipe.finish + 0.004
   }
 
-  // A beer that's done was flat while it was warm, since its latest addition, and wasn't falling
-  // steadily all that time. Its latest sample came after that, and agrees.
+  // A beer that's done was flat while it was warm, and had stopped falling, both on its curve and
+  // by what its sensor really read. Its latest sample came after that, and agrees with the curve.
+  // It's still at that level, unless it reads higher for being cold.
   claim if result is :done {
     curve.segments.last() is some(part)
       and part.samples.last() is some(sample)
+      and part.points.last() is some(latest)
       and any last in 0..part.points.size {
         part.points[last].at <= sample.at
           and -0.002 <= sample.gravity - part.points[last].gravity <= 0.002
+          and latest.gravity - part.points[last].gravity >= -0.002
+          and (latest.gravity - part.points[last].gravity <= 0.002
+            or latest.temperature < recipe.coldest)
           and any first in 0..last {
             is_warm_and_flat(part.points, first, last, recipe)
               and has_level_days(part.points, first, last)
               and has_eased(part.points, first, last)
+              and has_settled(part, first, last, recipe)
           }
       }
   }

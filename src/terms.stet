@@ -1,5 +1,6 @@
 // The terms that the claims about done are stated in. They share no constant or helper with the
 // code, so that a slip in the code can't change what's claimed of it.
+import ./curve { Segment }
 import ./recipes { Recipe }
 import ./smoothing { Point }
 import ./units { Gravity }
@@ -56,4 +57,87 @@ pub spec fn day_around(points: [Point], at: Moment) -> [Gravity] {
 pub spec fn is_median(values: [Gravity], middle: Gravity) -> Bool {
   2 * values.count(value => value <= middle) > values.size
     and 2 * values.count(value => value >= middle) >= values.size
+}
+
+// Whether the beer had stopped, and hadn't just paused for a moment. Over 12 of the second day's
+// points had fallen by at most 0.0003 in a day, or all of them if there are no more, or else most
+// of the plateau's had fallen by at most 0.0005 in two.
+pub spec fn has_small_falls(points: [Point], first: Int, last: Int, trusts_drift: Bool) -> Bool {
+  daily = falls(points, first, last, last + 1, 24h, trusts_drift)
+  longer = falls(points, first, last, last + 1, 48h, trusts_drift)
+  count_within(daily, 3) > min(12, max(daily.size - 1, 0))
+    or 2 * count_within(longer, 5) > longer.size
+}
+
+pub spec fn count_within(amounts: [Int], limit: Int) -> Int {
+  amounts.count(amount => amount <= limit)
+}
+
+// The falls, in units of 0.0001, of the points before `until` in the plateau's last period.
+pub spec fn falls(
+  points: [Point],
+  first: Int,
+  last: Int,
+  until: Int,
+  period: Duration,
+  trusts_drift: Bool,
+) -> [Int] {
+  opaque
+
+  range_list(first, until)
+    .filter(later => is_compared(points, first, last, later, period))
+    .map(later => fall_to(points, later, period, trusts_drift))
+}
+
+// After an outage, several points have the same start, and only the first of them counts.
+pub spec fn is_compared(
+  points: [Point],
+  first: Int,
+  last: Int,
+  later: Int,
+  period: Duration,
+) -> Bool {
+  0 <= first <= later <= last < points.size
+    and points[last].at - points[later].at <= period
+    and (later == first
+      or points[last].at - points[later - 1].at > period
+      or start_of(points, later - 1, period) != start_of(points, later, period))
+}
+
+// The position of the latest point that's at least this long before another, or -1.
+pub spec fn start_of(points: [Point], later: Int, period: Duration) -> Int {
+  if not (0 <= later < points.size) { return -1 }
+  points[..later].find_last_where(point => points[later].at - point.at >= period) else -1
+}
+
+// How far the curve fell in the period before a point. Unless the sensor is trusted to have
+// drifted, the fall in what it really read counts if that's greater, since no sample can have bent
+// that.
+pub spec fn fall_to(points: [Point], later: Int, period: Duration, trusts_drift: Bool) -> Int {
+  earlier = start_of(points, later, period)
+  if not (0 <= earlier < later < points.size) { return 10_000 }
+  by_curve = points[earlier].gravity.units - points[later].gravity.units
+  by_sensor = as_read(points[earlier]) - as_read(points[later])
+  if trusts_drift { by_curve } else { max(by_curve, by_sensor) }
+}
+
+// A point's gravity before any sample corrected it, in units of 0.0001.
+pub spec fn as_read(point: Point) -> Int { point.gravity.units - point.correction.units }
+
+// Whether two samples agree within 0.0005, though they're 48 hours or more apart. The first has to
+// be near the finish, and taken once any addition had mixed in.
+pub spec fn shows_a_stop_by_hand(part: Segment, recipe: Recipe) -> Bool {
+  any earlier in part.samples {
+    (part.addition is none or earlier.at - part.from >= 2h)
+      and earlier.gravity <= recipe.finish + 0.004
+      and any later in part.samples {
+        later.at - earlier.at >= 48h and -0.0005 <= earlier.gravity - later.gravity <= 0.0005
+      }
+  }
+}
+
+// Whether the sensor's own readings had stopped falling, or else two samples show that it drifted.
+pub spec fn has_settled(part: Segment, first: Int, last: Int, recipe: Recipe) -> Bool {
+  has_small_falls(part.points, first, last, false)
+    or (shows_a_stop_by_hand(part, recipe) and has_small_falls(part.points, first, last, true))
 }
