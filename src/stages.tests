@@ -1,5 +1,7 @@
 import ./batches { BatchId }
-import ./brewery { Brewery, Course, fermented_to, finished, gravity_on, with_sensor }
+import ./brewery {
+  Brewery, Course, fermented_to, finished, gravity_on, hour, with_pale_ale, with_sensor,
+}
 
 fn Brewery.stage(self) -> Stage {
   stage_of(@state.curve(BatchId(1)), Recipe { finish: 1.011, coldest: 16 }, @now)
@@ -116,6 +118,40 @@ test "it takes two samples to show that a sensor's steady fall is only drift" {
   expect brewery.stage() == :finishing
   brewery.follow(course, 192)
   brewery.run(["SAMPLE fv1 1.012"])
+  expect brewery.stage() == :done
+}
+
+test "no one sample, however wrong, makes a beer done while its sensor shows it falling" {
+  var brewery = with_pale_ale()
+  brewery.now = hour(each(0, 24))  // The original gravity corrects only the earlier one.
+  brewery.run(["PLACE red fv1"])
+  brewery.follow([(96, 1.015), (576, 1.005)], each(168, 240, 480))
+  for units in 10_000..=10_200 by 5 {
+    var sampled = copy brewery
+    sampled.run(["SAMPLE fv1 {Gravity(0.0001) * units}"])
+    expect sampled.stage() is not :done | :unconfirmed
+  }
+}
+
+// The sensor was right six and a half days ago. It may drift up by 0.0003 a day, or down by
+// 0.00075.
+test "a sample confirms a beer only if drift could explain how far it is from the sensor" {
+  var brewery = fermented_to(1.008)
+  brewery.hold(60, 1.008)
+  for units in 10_000..=10_200 by 10 {
+    var sampled = copy brewery
+    sampled.run(["SAMPLE fv1 {Gravity(0.0001) * units}"])
+    expect (sampled.stage() == :done) == (10_060 <= units <= 10_130)
+  }
+}
+
+test "a sample is believed over a sensor that no other sample has checked" {
+  var brewery = with_pale_ale()
+  brewery.now = hour(96)
+  brewery.run(["PLACE red fv1"])
+  brewery.hold(60, 1.025)
+  expect brewery.stage() == :stalled
+  brewery.run(["SAMPLE fv1 1.011"])
   expect brewery.stage() == :done
 }
 
