@@ -1,4 +1,5 @@
 // One batch of beer, and the log of what the brewer has done to it.
+import server/store
 import ./rejection { Rejection }
 import ./units { MeasuredGravity, Name }
 
@@ -11,14 +12,27 @@ pub type EntryId = distinct Int
 pub type Event = sample(MeasuredGravity) | addition(Name)
 pub data Entry { id: EntryId, at: Moment, event: Event }
 
-pub data Batch {
+pub type Batch {
+  pub readonly tank: Name,
+  pub readonly recipe: Name,
+  pub readonly started: Moment,
+  pub readonly original_gravity: MeasuredGravity,
+  pub readonly log: List<Entry> = [],  // in order of ID where times tie
+  entries_made: Size = 0,
+  pub sensors: List<Name> = [],  // every sensor that was ever placed in it
+}
+  // The log is in order of time, however late an entry was made.
+  claim every i in 1..@log.size { @log[i - 1].at <= @log[i].at }
+
+pub Batch is store.Row
+
+pub fn Batch.new(
   tank: Name,
   recipe: Name,
   started: Moment,
   original_gravity: MeasuredGravity,
-  log: List<Entry> = [],  // in order of time, and of ID where times tie
-  entries_made: Size = 0,
-  sensors: List<Name> = [],  // every sensor that was ever placed in it
+) -> Batch {
+  Batch { tank, recipe, started, original_gravity }
 }
 
 pub fn Batch.record(edit self, at: Moment, event: Event) -> EntryId {

@@ -9,7 +9,7 @@ pub fn run(edit state: State, command: Command) -> Text {
   match command {
     :set_recipe(name, recipe) => state.set_recipe(name, recipe)
     :start(tank, recipe, original_gravity, at) => {
-      id = state.start(Batch { tank, recipe, started: at, original_gravity })
+      id = state.start(Batch(tank, recipe, at, original_gravity))
       return "OK {id}"
     }
     :record(tank, event, at) => return "OK {state.record(tank, at, event)}"

@@ -4,6 +4,7 @@ import ./correction { Offset, Sample }
 import ./jumps
 import ./readings { Reading }
 import ./smoothing { Point, median }
+import ./terms { ends_as, is_logged, is_since_last_addition }
 import ./units { Gravity, Name }
 
 // An addition takes this long to mix in, and until then the gravity depends on where it's measured.
@@ -67,6 +68,10 @@ pub fn Segment.daily_fall(self, period: Duration) -> Gravity? {
 
 // `stays` has the readings of each stay of a sensor in the batch, all in order of time.
 pub fn build(batch: Batch, stays: [List<Reading>]) -> Curve {
+  claim result.segments.last() is some(part)
+    and is_since_last_addition(part, batch)
+    and ends_as(part, batch.log)
+
   var curve = Curve { segments: split_at_additions(batch) }
   for readings in stays {
     if not readings.is_empty() { curve.add_stay(readings) }
@@ -76,10 +81,31 @@ pub fn build(batch: Batch, stays: [List<Reading>]) -> Curve {
 }
 
 fn split_at_additions(batch: Batch) -> List<Segment> {
+  claim result.last() is some(part)
+    and is_since_last_addition(part, batch)
+    and ends_as(part, batch.log)
+  claim every part in result { part.points.is_empty() }
+
   original = Sample { at: batch.started, gravity: batch.original_gravity }
   var segments = List<Segment>()
   var current = Segment { addition: none, from: batch.started, samples: [original] }
-  for entry in batch.log {
+  for done, entry in batch.log {
+    invariant ends_as(current, batch.log[..done])
+    invariant current.points.is_empty() and every part in segments { part.points.is_empty() }
+    invariant every i in 0..done {
+      if batch.log[i].event is :addition(_) {
+        current.addition is not none and batch.log[i].at <= current.from
+      }
+    }
+
+    invariant current.addition is none
+      or every i in done..batch.log.size { current.from <= batch.log[i].at }
+    invariant every sample in current.samples {
+      (current.addition is none and sample == original)
+        or (is_logged(sample, batch.log)
+          and (current.addition is none or sample.at >= current.from))
+    }
+
     match entry.event {
       :sample(gravity) => current.samples.push(Sample { at: entry.at, gravity })
       :addition(what) => {

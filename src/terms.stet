@@ -1,5 +1,7 @@
 // The terms that the claims about done are stated in. They share no constant or helper with the
 // code, so that a slip in the code can't change what's claimed of it.
+import ./batches { Batch, Entry }
+import ./correction { Sample }
 import ./curve { Segment }
 import ./recipes { Recipe }
 import ./smoothing { Point }
@@ -140,4 +142,36 @@ pub spec fn shows_a_stop_by_hand(part: Segment, recipe: Recipe) -> Bool {
 pub spec fn has_settled(part: Segment, first: Int, last: Int, recipe: Recipe) -> Bool {
   has_small_falls(part.points, first, last, false)
     or (shows_a_stop_by_hand(part, recipe) and has_small_falls(part.points, first, last, true))
+}
+
+// ## Where a curve comes from
+
+// Whether the segment begins at the batch's latest addition, if it has had any, and has only
+// samples that were logged for the batch since then.
+pub spec fn is_since_last_addition(part: Segment, batch: Batch) -> Bool {
+  every entry in batch.log {
+    if entry.event is :addition(_) { part.addition is not none and entry.at <= part.from }
+  }
+    and every sample in part.samples {
+      (part.addition is none
+          and sample.at == batch.started
+          and sample.gravity == batch.original_gravity)
+        or (is_logged(sample, batch.log) and (part.addition is none or sample.at >= part.from))
+    }
+}
+
+// Whether the segment's last sample is the log's last entry. It has none if that's an addition.
+pub spec fn ends_as(part: Segment, log: [Entry]) -> Bool {
+  latest = log.last() else return part.samples.size == 1
+  match latest.event {
+    :sample(gravity) =>
+      part.samples.last() is some(sample) and sample.at == latest.at and sample.gravity == gravity
+    :addition(_) => part.samples.is_empty()
+  }
+}
+
+pub spec fn is_logged(sample: Sample, log: [Entry]) -> Bool {
+  any entry in log {
+    entry.at == sample.at and entry.event is :sample(gravity) and gravity == sample.gravity
+  }
 }
