@@ -37,6 +37,13 @@ fn level_at(points: [Point], position: Int) -> Gravity {
 
 // The offsets have to be in order of time.
 pub fn correct(points: [Point], known: [Offset]) -> List<Point> {
+  // What the sensor read can still be told from each point.
+  claim result.size == points.size and every i, point in result {
+    point.at == points[i].at
+      and point.temperature == points[i].temperature
+      and point.gravity - point.correction == points[i].gravity
+  }
+
   points.map(point => {
     correction = offset_at(known, point.at)
     Point { ..point, gravity: point.gravity + correction, correction }

@@ -4,7 +4,9 @@ import ./correction { Offset, Sample }
 import ./jumps
 import ./readings { Reading }
 import ./smoothing { Point, median }
-import ./terms { ends_as, is_logged, is_since_last_addition }
+import ./terms {
+  ends_as, is_drawn_from, is_during, is_in_order, is_logged, is_made_during, is_since_last_addition,
+}
 import ./units { Gravity, Name }
 
 // An addition takes this long to mix in, and until then the gravity depends on where it's measured.
@@ -68,6 +70,8 @@ pub fn Segment.daily_fall(self, period: Duration) -> Gravity? {
 
 // `stays` has the readings of each stay of a sensor in the batch, all in order of time.
 pub fn build(batch: Batch, stays: [List<Reading>]) -> Curve {
+  proved require every readings in stays { is_in_order(readings) }
+  claim every part in result.segments { is_drawn_from(part, stays) }
   claim result.segments.last() is some(part)
     and is_since_last_addition(part, batch)
     and ends_as(part, batch.log)
@@ -122,6 +126,15 @@ fn split_at_additions(batch: Batch) -> List<Segment> {
 // A sensor keeps its error across an addition, but not once it has been handled, so each stay is
 // corrected as a whole and apart from the others.
 fn Curve.add_stay(edit self, readings: [Reading]) {
+  proved require is_in_order(readings)
+
+  // It only adds points to each segment, and makes them from readings that were taken during it.
+  claim @segments.size == (old @segments).size and every i, part in @segments {
+    part == Segment { ..(old @segments)[i], points: part.points } and every point in part.points {
+      (old @segments)[i].points.has(point) or part.can_hold(point, readings)
+    }
+  }
+
   var parts = List<List<Point>>(), offsets = List<Offset>()
   @jumped_at = none
   for segment in @segments {
@@ -142,17 +155,26 @@ fn Curve.add_stay(edit self, readings: [Reading]) {
   @is_uncorrected = offsets.is_empty()
 }
 
-fn Segment.mixed_at(self) -> Moment {
-  if @addition is none { @from } else { @from + mixing_time }
+spec fn Segment.can_hold(self, point: Point, readings: [Reading]) -> Bool {
+  is_made_during(point, readings, @addition is not none, @from, @until)
+}
+
+fn Segment.is_mixed_by(self, at: Moment) -> Bool {
+  at - @from >= if @addition is none { 0s } else { mixing_time }
 }
 
 // A sample that's taken any sooner may be of the beer as it was before the addition.
 pub fn Segment.mixed_samples(self) -> List<Sample> {
-  @samples.filter(sample => sample.at >= @mixed_at())
+  @samples.filter(sample => @is_mixed_by(sample.at))
 }
 
 fn Segment.part_of(self, readings: [Reading]) -> [Reading] {
-  mixed = readings[readings.partition_point(reading => reading.at < @mixed_at())..]
+  proved require is_in_order(readings)
+  claim every reading in result {
+    readings.has(reading) and is_during(reading.at, @addition is not none, @from, @until)
+  }
+
+  mixed = readings[readings.partition_point(reading => not @is_mixed_by(reading.at))..]
   end = @until else return mixed
   mixed[..mixed.partition_point(reading => reading.at < end)]
 }

@@ -32,6 +32,8 @@ data Step { position: Int, at: Moment, before: Gravity, change: Gravity, silence
 
 // The readings have to be in order of time.
 pub fn screen(readings: [Reading]) -> Screened {
+  claim every reading in result.kept { readings.has(reading) }
+
   steps = find_steps(readings)
   var kept = List<Reading>(), resumed = 0
   for i, step in steps {

@@ -1,6 +1,7 @@
 // Turns noisy readings into one point an hour. Medians ignore a bubble, where a mean would follow
 // it.
 import ./readings { Reading }
+import ./terms { is_made_from }
 import ./units { Celsius, Gravity }
 
 const window_size = 5
@@ -39,6 +40,8 @@ pub fn ranked<T: Ordered + Copy>(values: [T], rank: Int) -> T {
 
 // The readings have to be in order of time.
 pub fn smooth(readings: [Reading]) -> List<Point> {
+  claim every point in result { point.correction == 0 and is_made_from(point, readings) }
+
   hours = readings.chunks_by(reading => reading.at.round_down(1h))
   List.filled_by(hours.size, i => Point {
     at: middle_time(hours[i]),
@@ -52,6 +55,10 @@ fn middle_time(hour: [Reading]) -> Moment { hour[hour.size / 2].at }
 // At either end the window shifts and doesn't shrink, so the latest point is as steady as the rest.
 // Its readings are pooled, since a median of each hour's median lets more noise through.
 fn median_around(hours: [[Reading]], center: Int) -> Gravity {
+  claim any hour in hours {
+    any reading in hour { reading.gravity == result }
+  }
+
   first = max(min(center - window_size / 2, hours.size - window_size), 0)
   var gravities = List<Gravity>()
   for hour in hours[first..].first_items(window_size) {

@@ -9,6 +9,7 @@ import ./recipes { Recipe }
 import ./rejection { Rejection }
 import ./sensors { Sensor, Stay }
 import ./shapes { Precedent }
+import ./terms { is_in_order }
 import ./units { Name }
 
 const max_recipes = 10_000
@@ -222,8 +223,9 @@ fn State.count_readings(self, id: BatchId) -> Int { @readings_in(id).sum(stay =>
 
 fn State.readings_during(self, sensor: Name, stay: Stay) -> List<Reading> {
   claim every reading in result { stay.covers(reading.at) }
+  claim is_in_order(result)
 
   var rows = @readings.all().under(sensor).from((sensor, stay.from))
   if stay.until is some(end) { rows = rows.before((sensor, end)) }
-  rows.values().filter(reading => stay.covers(reading.at))
+  rows.values().filter(reading => stay.covers(reading.at)).sorted_by(reading => reading.at)
 }

@@ -3,6 +3,7 @@
 import ./batches { Batch, Entry }
 import ./correction { Sample }
 import ./curve { Segment }
+import ./readings { Reading }
 import ./recipes { Recipe }
 import ./smoothing { Point }
 import ./units { Gravity }
@@ -173,5 +174,43 @@ pub spec fn ends_as(part: Segment, log: [Entry]) -> Bool {
 pub spec fn is_logged(sample: Sample, log: [Entry]) -> Bool {
   any entry in log {
     entry.at == sample.at and entry.event is :sample(gravity) and gravity == sample.gravity
+  }
+}
+
+// Whether the point's time, its temperature and its uncorrected gravity are each those of one of
+// these readings.
+pub spec fn is_made_from(point: Point, readings: [Reading]) -> Bool {
+  any reading in readings { reading.at == point.at }
+    and any reading in readings { reading.temperature == point.temperature }
+    and any reading in readings { reading.gravity.units == as_read(point) }
+}
+
+// Whether each of the segment's points is made from readings of one stay, all of which were taken
+// during the segment, and after its addition had mixed in.
+pub spec fn is_drawn_from(part: Segment, stays: [List<Reading>]) -> Bool {
+  every point in part.points {
+    any readings in stays {
+      is_made_during(point, readings, part.addition is not none, part.from, part.until)
+    }
+  }
+}
+
+pub spec fn is_made_during(
+  point: Point,
+  readings: [Reading],
+  is_added: Bool,
+  from: Moment,
+  until: Moment?,
+) -> Bool {
+  is_made_from(point, readings.filter(reading => is_during(reading.at, is_added, from, until)))
+}
+
+pub spec fn is_during(at: Moment, is_added: Bool, from: Moment, until: Moment?) -> Bool {
+  at - from >= (if is_added { 2h } else { 0h }) and not (until is some(end) and at >= end)
+}
+
+pub spec fn is_in_order(readings: [Reading]) -> Bool {
+  every i in 0..readings.size {
+    every j in i..readings.size { readings[i].at <= readings[j].at }
   }
 }
