@@ -18,6 +18,12 @@ pub type Report {
 }
 
 pub fn Report.new(state: State, id: BatchId, now: Moment) -> Report {
+  // The stage is that of this batch's own curve, under its own recipe.
+  claim last stages.stage_of returned stage and stage == result.stage
+  claim before stages.stage_of(judged, standard, _) {
+    state.is_own_curve(id, judged) and state.is_recipe_of(id, standard)
+  }
+
   batch = state.batch(id)
   recipe = state.recipe_of(batch)
   curve = state.curve(id)

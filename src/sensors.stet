@@ -60,7 +60,7 @@ pub Sensor is store.Row
 pub fn Sensor.new() -> Sensor { Sensor {} }
 
 // Whether a reading that the sensor took at this time belongs to this batch.
-spec fn Sensor.reports_to(self, batch: BatchId, at: Moment) -> Bool {
+pub spec fn Sensor.reports_to(self, batch: BatchId, at: Moment) -> Bool {
   any stay in @stays { stay.batch == batch and stay.covers(at) }
 }
 

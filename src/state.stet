@@ -2,14 +2,14 @@
 import server/saved_state
 import server/store
 import ./batches { Batch, BatchId, EntryId, Event }
-import ./curve { Curve }
+import ./curve { Curve, Segment }
 import ./outcomes { Outcome }
 import ./readings { Reading }
 import ./recipes { Recipe }
 import ./rejection { Rejection }
 import ./sensors { Sensor, Stay }
 import ./shapes { Precedent }
-import ./terms { is_in_order }
+import ./terms { as_read, ends_as, is_during, is_in_order, is_since_last_addition }
 import ./units { Name }
 
 const max_recipes = 10_000
@@ -62,6 +62,10 @@ pub fn State.set_recipe(edit self, name: Name, recipe: Recipe) {
 
 pub fn State.recipe_of(self, batch: Batch) -> Recipe {
   @recipes.get(batch.recipe) else panic("a recipe is never removed")
+}
+
+pub spec fn State.is_recipe_of(self, id: BatchId, recipe: Recipe) -> Bool {
+  @batches.row(id) is some(batch) and @recipes.row(batch.recipe) == some(recipe)
 }
 
 pub fn State.precedents(self, recipe: Name) -> List<Precedent> {
@@ -138,6 +142,10 @@ fn State.sensor_to_move(self, name: Name, at: Moment) -> Sensor {
 
 // Returns each stay in a batch with the name of its sensor, from the earliest to the latest.
 fn State.stays_in(self, id: BatchId) -> List<(Name, Stay)> {
+  claim every (name, stay) in result {
+    stay.batch == id and @sensors.row(name) is some(sensor) and sensor.stays.has(stay)
+  }
+
   var found = List<(Name, Stay)>()
   for name in @batch(id).sensors {
     for stay in @sensor(name).stays {
@@ -212,20 +220,77 @@ pub fn State.latest_reading(self, sensor: Name) -> Reading? {
   @readings.all().under(sensor).reversed().limit(1).values().first()
 }
 
-pub fn State.curve(self, id: BatchId) -> Curve { curve.build(@batch(id), @readings_in(id)) }
+pub fn State.curve(self, id: BatchId) -> Curve {
+  claim @is_own_curve(id, result)
+
+  curve.build(@batch(id), @readings_in(id))
+}
+
+// Whether the curve has only this batch's readings, and ends with a segment that has only readings
+// and samples from after its latest addition.
+pub spec fn State.is_own_curve(self, id: BatchId, whole: Curve) -> Bool {
+  @batches.row(id) is some(batch)
+    and whole.segments.last() is some(current)
+    and is_since_last_addition(current, batch)
+    and ends_as(current, batch.log)
+    and every part in whole.segments {
+      every point in part.points {
+        any reading: Reading { @is_own(id, part, reading) and reading.at == point.at }
+          and any reading: Reading {
+            @is_own(id, part, reading) and reading.temperature == point.temperature
+          }
+          and any reading: Reading {
+            @is_own(id, part, reading) and reading.gravity.units == as_read(point)
+          }
+      }
+    }
+}
+
+spec fn State.is_own(self, id: BatchId, part: Segment, reading: Reading) -> Bool {
+  @was_taken_in(id, reading)
+    and is_during(reading.at, part.addition is not none, part.from, part.until)
+}
+
+// Whether some sensor saved this reading, and was in the batch when it took it.
+spec fn State.was_taken_in(self, id: BatchId, reading: Reading) -> Bool {
+  any name: Name {
+    @has_saved(name, reading)
+      and @sensors.row(name) is some(sensor)
+      and sensor.reports_to(id, reading.at)
+  }
+}
+
+spec fn State.has_saved(self, sensor: Name, reading: Reading) -> Bool {
+  any key: (Name, Moment) { key.0 == sensor and @readings.row(key) == some(reading) }
+}
 
 // Returns a batch's readings in order of time, with a list for each stay of a sensor.
 fn State.readings_in(self, id: BatchId) -> List<List<Reading>> {
+  claim every stay in result {
+    is_in_order(stay) and every reading in stay { @was_taken_in(id, reading) }
+  }
+
   @stays_in(id).map(((sensor, stay)) => @readings_during(sensor, stay))
 }
 
 fn State.count_readings(self, id: BatchId) -> Int { @readings_in(id).sum(stay => stay.size) }
 
 fn State.readings_during(self, sensor: Name, stay: Stay) -> List<Reading> {
-  claim every reading in result { stay.covers(reading.at) }
+  claim every reading in result { stay.covers(reading.at) and @has_saved(sensor, reading) }
   claim is_in_order(result)
 
   var rows = @readings.all().under(sensor).from((sensor, stay.from))
   if stay.until is some(end) { rows = rows.before((sensor, end)) }
-  rows.values().filter(reading => stay.covers(reading.at)).sorted_by(reading => reading.at)
+  prove every key: (Name, Moment) {
+    if rows.rows_left().get(key) is some(reading) {
+      key.0 == sensor and @readings.row(key) == some(reading)
+    }
+  }
+
+  saved = rows.values()
+  prove every reading in saved {
+    any key: (Name, Moment) { key.0 == sensor and @readings.row(key) == some(reading) }
+  }
+
+  saved.filter(reading => stay.covers(reading.at)).sorted_by(reading => reading.at)
 }
