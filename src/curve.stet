@@ -94,21 +94,8 @@ fn split_at_additions(batch: Batch) -> List<Segment> {
   var segments = List<Segment>()
   var current = Segment { addition: none, from: batch.started, samples: [original] }
   for done, entry in batch.log {
-    invariant ends_as(current, batch.log[..done])
-    invariant current.points.is_empty() and every part in segments { part.points.is_empty() }
-    invariant every i in 0..done {
-      if batch.log[i].event is :addition(_) {
-        current.addition is not none and batch.log[i].at <= current.from
-      }
-    }
-
     invariant current.addition is none
       or every i in done..batch.log.size { current.from <= batch.log[i].at }
-    invariant every sample in current.samples {
-      (current.addition is none and sample == original)
-        or (is_logged(sample, batch.log)
-          and (current.addition is none or sample.at >= current.from))
-    }
 
     match entry.event {
       :sample(gravity) => current.samples.push(Sample { at: entry.at, gravity })

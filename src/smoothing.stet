@@ -29,13 +29,7 @@ pub fn ranked<T: Ordered + Copy>(values: [T], rank: Int) -> T {
   claim values.count(value => value <= result) > rank
   claim values.count(value => value >= result) >= values.size - rank
 
-  sorted = values.sorted()
-  middle = sorted[rank]
-  prove sorted[..rank + 1].count(value => value <= middle) == rank + 1
-  prove sorted[rank..].count(value => value >= middle) == values.size - rank
-  prove sorted.count(value => value <= middle) > rank
-  prove sorted.count(value => value >= middle) >= values.size - rank
-  middle
+  values.sorted()[rank]
 }
 
 // The readings have to be in order of time.

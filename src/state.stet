@@ -287,10 +287,5 @@ fn State.readings_during(self, sensor: Name, stay: Stay) -> List<Reading> {
     }
   }
 
-  saved = rows.values()
-  prove every reading in saved {
-    any key: (Name, Moment) { key.0 == sensor and @readings.row(key) == some(reading) }
-  }
-
-  saved.filter(reading => stay.covers(reading.at)).sorted_by(reading => reading.at)
+  rows.values().filter(reading => stay.covers(reading.at)).sorted_by(reading => reading.at)
 }
