@@ -80,7 +80,7 @@ In a tank's line, `finish` is the gravity that it's expected to end at, and `eta
 
 A beer is flat when it has stayed within 0.0015 for 48 hours, and the median gravity of their second day is at most 0.0003 below that of their first. The first day has to be near the finish too.
 
-Noise, foam or a sample that's a little out can make a slow fall look like that. So the server also compares each hour of the second day with the day before. If those falls are too scattered to show a stop, it waits until the beer typically falls at most 0.0005 in two days, which takes three or four days near the finish. A fall that the sensor sees is put down to drift only once two samples, at least 48 hours apart, agree within 0.0005.
+Noise, foam or a sample that's a little out can make a slow fall look like that. So the server also compares each hour of the second day with the day before. If those falls are too scattered to show a stop, it waits until the beer typically falls at most 0.0005 in two days, which takes three or four days near the finish. A fall that the sensor sees is put down to drift only once two samples, at least 48 hours apart, agree within 0.0005. Without two such samples, no fall is measured across a PLACE, since a sensor that's new or has been handled may read a little higher. Those days then start afresh.
 
 Enough noise keeps the curve itself from staying within 0.0015, and then the wait is longer. So have a noisy sensor report often. This is how many of 400 simulated beers, with a bubble on one reading in ten, weren't done when they were sampled after four flat days, and after five:
 

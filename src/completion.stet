@@ -130,7 +130,8 @@ fn day_level(points: [Point], plateau: Plateau, end: Int) -> Gravity {
 }
 
 // Returns how far each point in the plateau's last period had fallen over the period before it, or
-// none if the beer wasn't yet near its finish by then. A stall that has just ended is flat too.
+// none if that can't be told, or the beer wasn't yet near its finish by then. A stall that has just
+// ended is flat too.
 fn falls_over(
   points: [Point],
   plateau: Plateau,
@@ -178,6 +179,9 @@ fn falls_over(
     if previous == earlier { continue }  // The last point before an outage counts only once.
     previous = earlier
     from = points[earlier]
+
+    // A sensor that has been changed or handled may read a little higher, which would hide a fall.
+    if from.stay != to.stay and not is_steady_by_hand { return none }
 
     // One sample that's a little out mustn't explain away a fall that the sensor saw.
     hidden = if is_steady_by_hand { Gravity(0) } else { max(to.correction - from.correction, 0) }

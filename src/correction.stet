@@ -40,6 +40,7 @@ pub fn correct(points: [Point], known: [Offset]) -> List<Point> {
   // What the sensor read can still be told from each point.
   claim result.size == points.size and every i, point in result {
     point.at == points[i].at
+      and point.stay == points[i].stay
       and point.temperature == points[i].temperature
       and point.gravity - point.correction == points[i].gravity
   }

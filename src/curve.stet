@@ -77,8 +77,8 @@ pub fn build(batch: Batch, stays: [List<Reading>]) -> Curve {
     and ends_as(part, batch.log)
 
   var curve = Curve { segments: split_at_additions(batch) }
-  for readings in stays {
-    if not readings.is_empty() { curve.add_stay(readings) }
+  for stay, readings in stays {
+    if not readings.is_empty() { curve.add_stay(stay, readings) }
   }
 
   curve
@@ -112,13 +112,14 @@ fn split_at_additions(batch: Batch) -> List<Segment> {
 
 // A sensor keeps its error across an addition, but not once it has been handled, so each stay is
 // corrected as a whole and apart from the others.
-fn Curve.add_stay(edit self, readings: [Reading]) {
+fn Curve.add_stay(edit self, stay: Int, readings: [Reading]) {
   proved require is_in_order(readings)
 
   // It only adds points to each segment, and makes them from readings that were taken during it.
   claim @segments.size == (old @segments).size and every i, part in @segments {
     part == Segment { ..(old @segments)[i], points: part.points } and every point in part.points {
-      (old @segments)[i].points.has(point) or part.can_hold(point, readings)
+      (old @segments)[i].points.has(point)
+        or (point.stay == stay and part.can_hold(point, readings))
     }
   }
 
@@ -126,7 +127,7 @@ fn Curve.add_stay(edit self, readings: [Reading]) {
   @jumped_at = none
   for segment in @segments {
     screened = jumps.screen(segment.part_of(readings))
-    points = smoothing.smooth(screened.kept)
+    points = smoothing.smooth(screened.kept, stay)
     offsets.append(correction.offsets(points, segment.mixed_samples()))
     parts.push(points)
     if screened.jump is some(jump) and segment.leaves_unexplained(jump) {

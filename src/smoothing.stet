@@ -9,8 +9,13 @@ const window_size = 5
 // The first points after an outage mustn't be outvoted by those from before it.
 const max_neighbor_distance = 5h
 
-// `correction` is how much of the gravity was added to match the hand samples.
-pub data Point { at: Moment, gravity: Gravity, temperature: Celsius, correction: Gravity = 0 }
+pub data Point {
+  at: Moment,
+  gravity: Gravity,
+  temperature: Celsius,
+  correction: Gravity = 0,  // how much of the gravity was added to match the hand samples
+  stay: Int,                // which of the batch's stays of a sensor it comes from
+}
 
 // Of two middle values, this returns the greater.
 pub fn median<T: Ordered + Copy>(values: [T]) -> T {
@@ -33,14 +38,17 @@ pub fn ranked<T: Ordered + Copy>(values: [T], rank: Int) -> T {
 }
 
 // The readings have to be in order of time.
-pub fn smooth(readings: [Reading]) -> List<Point> {
-  claim every point in result { point.correction == 0 and is_made_from(point, readings) }
+pub fn smooth(readings: [Reading], stay: Int) -> List<Point> {
+  claim every point in result {
+    point.correction == 0 and point.stay == stay and is_made_from(point, readings)
+  }
 
   hours = readings.chunks_by(reading => reading.at.round_down(1h))
   List.filled_by(hours.size, i => Point {
     at: middle_time(hours[i]),
     gravity: median_around(hours, i),
     temperature: median(hours[i].map(reading => reading.temperature)),
+    stay,
   })
 }
 

@@ -121,6 +121,33 @@ test "it takes two samples to show that a sensor's steady fall is only drift" {
   expect brewery.stage() == :done
 }
 
+test "a new sensor that reads a little higher doesn't hide a steady fall" {
+  var brewery = with_sensor()
+  brewery.follow([(96, 1.014), (336, 1.009)], 192)
+  brewery.run(["LIFT red", "PLACE blue fv1"])
+  course: Course = [(96, 1.0145), (336, 1.0095)]
+  for until in 198..=300 by 6 {
+    brewery.follow(course, until, "blue")
+    var sampled = copy brewery
+    sampled.run(["SAMPLE fv1 {gravity_on(course, brewery.now) - 0.0002}"])
+    expect sampled.stage() == :finishing and brewery.stage() == :finishing
+  }
+}
+
+test "after a change of sensor, a beer needs two flat days by the new one, or two samples" {
+  var brewery = fermented_to(1.011)
+  brewery.hold(24, 1.011)
+  brewery.run(["SAMPLE fv1 1.011", "LIFT red", "PLACE blue fv1"])
+  brewery.hold(47, 1.011, sensor: "blue")
+  expect brewery.stage() == :finishing
+  brewery.hold(1, 1.011, sensor: "blue")
+  var sampled = copy brewery
+  sampled.run(["SAMPLE fv1 1.011"])
+  expect sampled.stage() == :done
+  brewery.hold(2, 1.011, sensor: "blue")
+  expect brewery.stage() == :unconfirmed
+}
+
 test "no one sample, however wrong, makes a beer done while its sensor shows it falling" {
   var brewery = with_pale_ale()
   brewery.now = hour(each(0, 24))  // The original gravity corrects only the earlier one.

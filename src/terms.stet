@@ -115,10 +115,11 @@ pub spec fn start_of(points: [Point], later: Int, period: Duration) -> Int {
 
 // How far the curve fell in the period before a point. Unless the sensor is trusted to have
 // drifted, the fall in what it really read counts if that's greater, since no sample can have bent
-// that.
+// that, and both points have to be from one stay. A fall that can't be told counts as a large one.
 pub spec fn fall_to(points: [Point], later: Int, period: Duration, trusts_drift: Bool) -> Int {
   earlier = start_of(points, later, period)
   if not (0 <= earlier < later < points.size) { return 10_000 }
+  if points[earlier].stay != points[later].stay and not trusts_drift { return 10_000 }
   by_curve = points[earlier].gravity.units - points[later].gravity.units
   by_sensor = as_read(points[earlier]) - as_read(points[later])
   if trusts_drift { by_curve } else { max(by_curve, by_sensor) }
@@ -185,13 +186,12 @@ pub spec fn is_made_from(point: Point, readings: [Reading]) -> Bool {
     and any reading in readings { reading.gravity.units == as_read(point) }
 }
 
-// Whether each of the segment's points is made from readings of one stay, all of which were taken
-// during the segment, and after its addition had mixed in.
+// Whether each of the segment's points is made from readings of its own stay, all of which were
+// taken during the segment, and after its addition had mixed in.
 pub spec fn is_drawn_from(part: Segment, stays: [List<Reading>]) -> Bool {
   every point in part.points {
-    any readings in stays {
-      is_made_during(point, readings, part.addition is not none, part.from, part.until)
-    }
+    0 <= point.stay < stays.size
+      and is_made_during(point, stays[point.stay], part.addition is not none, part.from, part.until)
   }
 }
 
