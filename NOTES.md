@@ -1,7 +1,9 @@
 # Notes
 
 ## Open questions
-- **May done wait beyond the 48 flat hours?** The medians of two days alone let noise, foam or a rounded sample pass a beer that falls by 0.0005 a day, which rule 9 forbids. So for now, doubtful readings need up to four days, as README.md says. With the noisiest sensor that was simulated, that makes a wrong done rare and not impossible.
+- **Should one sample be believed over the sensor, however far apart they are?** It is for now, since rule 6 wants a sampled beer done and samples are what correct a sensor. So if no sample has checked a sensor that reads a flat 1.025, a sample of 1.011 from the wrong tank makes the beer done. A limit would need a number from the owner, and would cost a second sample.
+- **Should a cold crash undo done if the cold lifts the reading over 0.004 above the finish?** It does for now, since rule 1 is the safer one. The beer is `chilled` until a new sample corrects the sensor.
+- **May done wait beyond the 48 flat hours?** The medians of two days alone let noise, foam or a rounded sample pass a beer that falls by 0.0005 a day, which rule 9 forbids. So for now, doubtful readings need up to four days, as README.md says. With a noisy sensor, that makes a wrong done rare and not impossible. One that's noisy and reports only every 30 to 60 minutes can keep a finished beer waiting for weeks, since its curve seldom stays within 0.0015.
 - **Does a LIFT with a past time cancel a later LIFT?** No. It may be a correction, but the sensor may also have been in an unrecorded tank in between, so both count as moves. A PLACE at the later one's time replaces it.
 
 ## Rules that always hold

@@ -75,7 +75,7 @@ In a tank's line, `finish` is the gravity that it's expected to end at, and `eta
 | `chilled` | It's too cold for its yeast, so being flat shows nothing |
 | `finishing` | It's near the finish, but hasn't been flat for two warm days, or is still falling |
 | `unconfirmed` | It has been, so take a hand sample |
-| `done` | The sample agrees |
+| `done` | The sample agrees with the corrected curve |
 | `unknown` | The sensor is silent, or its readings have jumped |
 
 A beer is flat when it has stayed within 0.0015 for 48 hours, and the median gravity of their second day is at most 0.0003 below that of their first. The first day has to be near the finish too.
@@ -110,23 +110,35 @@ A datagram is `READING sensor taken gravity temperature sent signature`. `taken`
 | none | It was lost, or its signature is wrong |
 
 ## What's proved
-- A beer isn't called done if its curve, or its latest hand sample, ends more than 0.004 above the recipe's finish.
-- A beer isn't called done unless the last segment of its curve has 48 hours that are flat within 0.0015, with no point too cold for the yeast and no gap of over six hours.
-- A beer isn't called done if, at every point of those hours, its curve had fallen by 0.0005 or more in the day before, and by 0.001 or more in the two.
-- A beer isn't called done unless that segment's latest hand sample was taken once those hours were over, and agrees with their end within 0.002.
-- A beer isn't called done while a jump that was found in its readings is unexplained.
-- Whatever moves are recorded, no reading belongs to two batches. The readings that are fetched for a sensor's stay in a batch were taken during it, even by a clock that's two minutes out.
+A beer isn't called done unless all of this is true of the last segment of its curve:
+- Neither its last point nor its latest hand sample is more than 0.004 above the recipe's finish.
+- It has 48 hours that are flat within 0.0015, with no point too cold for the yeast and no gap of over six hours. Its last point is still within 0.002 of their end, unless it's higher and too cold.
+- The median of their second day is at most 0.0003 below that of their first.
+- Over 12 points of that day had fallen by at most 0.0003 since the day before, or all of them if there are no more. Or else most points of both days had fallen by at most 0.0005 in two. Points that would be compared with the same earlier one, as after an outage, count once. So a curve that falls by 0.0005 every day is never done.
+- Those falls are just as small in what the sensor read before any correction, and each is measured within one stay of one sensor. So no single sample can explain a fall away. The exception is when two samples, 48 hours or more apart, agree within 0.0005, and the first is near the finish and was taken once any addition had mixed in.
+- Its latest sample was taken once those hours were over, and is within 0.002 of their end. That's the curve as the same sample has corrected it, so **no limit is proved on how far the sample is from what the sensor read**.
+- No jump that was found in its readings is unexplained.
+
+The stage in a tank's report is judged from that batch's own curve and recipe:
+- Each point's time, temperature and uncorrected gravity are those of saved readings, which a sensor took while it was recorded as being in that batch.
+- The last segment has only readings from two hours or more after the latest addition, and no sample from before that addition. Its latest sample is the log's latest. Earlier samples do still correct the sensor.
+- Whatever moves are recorded, no reading belongs to two batches. A batch's readings were taken during its stays, even by a clock that's two minutes out.
 - A PLACE holds until the next move among those that are saved for its sensor, and no reading that was taken after that move changes batches.
 
+A reading or a command is acknowledged only after the store has accepted a change. Saving a reading keeps it, or an earlier one from the same five minutes, and disturbs no other. The proofs take the store's word for what it saves and reads back.
+
 ## What's only tested
-- Building the curve that those proofs start from: smoothing, correcting, splitting the readings and samples at additions, finding jumps, and gathering a batch's stays.
+Nothing has been tried on a real brewery's readings. The simulated ones have bubbles and foam, and most have noise, bias and drift too.
+- That a curve leaves out no reading that it should have, and how it's smoothed and corrected.
+- That a sample which is far from the sensor confirms nothing, because its correction tilts the curve until that isn't flat. A sample can be lower than the sensor by about 0.0003, or higher by 0.00075, for each day since the one before. If no sample has checked that sensor yet, it can be any distance away.
+- Finding jumps, and so moves that nobody recorded. A move to a beer that was 0.015 to 0.025 away, mostly in a fast fermentation, was missed in about 3 runs of 100, or 7 if the sensor reported hourly.
 - That the saved moves are those that the brewer recorded, whatever was closed in between, and when a tank is `crowded`.
-- That a finished beer is called done, and a stuck one stalled. The tests simulate 2,500 fermentations with bubbles and foam, most of them with bias and drift too. Nothing has been tried on a real brewery's readings.
-- The limit on the two days' medians, and that bubbles, foam and outages don't hide a steady fall. Enough noise still can. With readings that are out by up to 0.001, a simulated beer that fell by just 0.0005 a day was called done in 16 runs of 1,000. A stall within the curve's own error of 0.004 above the finish can pass for a finish.
-- Finding the rise after an addition, the other stages, the signs, the forecasts and the text of each reply.
-- Sign-in, signatures, and that whatever was acknowledged survives a crash.
+- That a finished beer is called done, and a stuck one stalled. The tests take ales and lagers through to done, and ales with fruit, a change of sensor, or a cold crash before or after the sample. Those sensors report every 15 minutes, and the table above has other rates. Bubbles on one that reports hourly can still pass for a jump.
+- That bubbles, foam and outages don't hide a steady fall. Enough noise still can. A simulated beer that fell by just 0.0005 a day was called done in 2 runs of 1,000 when its readings were out by up to 0.001, and in up to 4 of 100 when that was their standard deviation. A stall within the curve's own error of 0.004 above the finish can pass for a finish.
+- Finding the rise after an addition, the other stages, the signs, the forecasts, which curve a closed batch is judged from, and the text of each reply.
+- Sign-in, signatures, and that whatever was acknowledged survives a crash. The built server is killed while it's acknowledging readings and each kind of command. Power cuts and disk faults are only simulated.
 
 Each change is also checked as it's saved, and refused if it would remove a batch or a recipe.
 
 ## Where things are
-**talk**, **protocol**, **commands** and **queries** serve brewers, and **collector** and **readings** serve sensors. **state** stores raw readings and what the brewer recorded, and **sensors** says which batch a reading belongs to. A tank's report is worked out afresh each time, so a late reading or a corrected log takes effect at once. **curve** builds on **jumps**, **smoothing** and **correction**. **completion**, **rise** and **stages** judge it, **shapes** and **forecasts** compare it with earlier **outcomes**, and **signs** and **reports** put it into words.
+**talk**, **protocol**, **commands** and **queries** serve brewers, and **collector** and **readings** serve sensors. **state** stores raw readings and what the brewer recorded, and **sensors** says which batch a reading belongs to. A tank's report is worked out afresh each time, so a late reading or a corrected log takes effect at once. **curve** builds on **jumps**, **smoothing** and **correction**. **completion**, **rise** and **stages** judge it, **shapes** and **forecasts** compare it with earlier **outcomes**, and **signs** and **reports** put it into words. **terms** defines what the claims about curves and done say.

@@ -87,7 +87,7 @@ test "a bad sensor seldom hides that a beer is still creeping down" {
     if ferment(beer, edit rng, seed % 2 == 0).any(day => day.stage == "done") { fooled += 1 }
   }
 
-  expect fooled <= 4
+  expect fooled <= 2
 }
 
 // Has a sensor report a course, with foam, and a bubble now and then.
