@@ -125,7 +125,7 @@ The stage in a tank's report is judged from that batch's own curve and recipe:
 - Whatever moves are recorded, no reading belongs to two batches. A batch's readings were taken during its stays, even by a clock that's two minutes out.
 - A PLACE holds until the next move among those that are saved for its sensor, and no reading that was taken after that move changes batches.
 
-A reading or a command is acknowledged only after the store has accepted a change. Saving a reading keeps it, or an earlier one from the same five minutes, and disturbs no other. The proofs take the store's word for what it saves and reads back.
+The reply to a reading or a command is made an `OK` only after the store has accepted a change. That it's the right change, and that this reply is the one sent, are only tested. Saving a reading keeps it, or an earlier one from the same five minutes, and disturbs no other. The proofs take the store's word for what it saves and reads back.
 
 ## What's only tested
 Nothing has been tried on a real brewery's readings. The simulated ones have bubbles and foam, and most have noise, bias and drift too.
@@ -134,7 +134,7 @@ Nothing has been tried on a real brewery's readings. The simulated ones have bub
 - Finding jumps, and so moves that nobody recorded. A move to a beer that was 0.015 to 0.025 away, mostly in a fast fermentation, was missed in about 3 runs of 100, or 7 if the sensor reported hourly.
 - That the saved moves are those that the brewer recorded, whatever was closed in between, and when a tank is `crowded`.
 - That a finished beer is called done, and a stuck one stalled. The tests take ales and lagers through to done, and ales with fruit, a change of sensor, or a cold crash before or after the sample. Those sensors report every 15 minutes, and the table above has other rates. Bubbles on one that reports hourly can still pass for a jump.
-- That bubbles, foam and outages don't hide a steady fall. Enough noise still can. A simulated beer that fell by just 0.0005 a day was called done in 2 runs of 1,000 when its readings were out by up to 0.001, and in up to 4 of 100 when that was their standard deviation. A stall within the curve's own error of 0.004 above the finish can pass for a finish.
+- That bubbles, foam and outages don't hide a steady fall. Enough noise still can. A simulated beer that fell by just 0.0005 a day was called done in 2 runs of 1,000 when its readings were out by up to 0.001, and in up to about 4 of 100 when that was their standard deviation. A stall within the curve's own error of 0.004 above the finish can pass for a finish.
 - Finding the rise after an addition, the other stages, the signs, the forecasts, which curve a closed batch is judged from, and the text of each reply.
 - Sign-in, signatures, and that whatever was acknowledged survives a crash. The built server is killed while it's acknowledging readings and each kind of command. Power cuts and disk faults are only simulated.
 
