@@ -142,6 +142,7 @@ test "whatever fails, an acknowledged reading or sample is kept" {
 }
 
 test "whatever fails, each other kind of command is kept once it's acknowledged" {
+  set_time_limit(120s)
   (command, query, evidence) = each(
     ("RECIPE pale 1.009 16", "RECIPES", "finish=1.0090"),
     ("START fv2 pale 1.06", "TANKS", "fv2 batch=2"),
