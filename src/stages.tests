@@ -220,6 +220,24 @@ test "a cold crash after a warm plateau doesn't prevent or undo done" {
   expect brewery.stage() == :done
 }
 
+test "a sample from the cold confirms a beer, although the cold has lifted its readings" {
+  var brewery = fermented_to(1.011)
+  brewery.hold(14, 1.011)
+  brewery.run(["SAMPLE fv1 1.011"])
+  brewery.hold(46, 1.011)
+  brewery.hold(24, 1.0128, 2)
+  brewery.run(["SAMPLE fv1 1.011"])
+  expect brewery.stage() == :done
+}
+
+test "a second sample, from the cold, doesn't undo done" {
+  var brewery = finished()
+  brewery.hold(240, 1.011)
+  brewery.hold(24, 1.014, 2)
+  brewery.run(["SAMPLE fv1 1.011"])
+  expect brewery.stage() == :done
+}
+
 test "a little foam just before a cold crash doesn't set the level that a sample has to match" {
   var brewery = fermented_to(1.011)
   brewery.hold(60, 1.011)
