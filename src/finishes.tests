@@ -1,5 +1,6 @@
 // Beers that really finish, and have to be called done whatever their sensors do.
 import random
+import ./brewery { hour }
 import ./simulation { Hydrometer, Trial, between, draw_foam, gravity_of }
 import ./units { MeasuredGravity, Name }
 
@@ -111,6 +112,49 @@ test "a beer that went flat while it was warm can be sampled after its cold cras
   trial.run_until(264)
   trial.crash(264, 312)
   expect trial.sample_at(312) == "done"
+}
+
+// The sensor's only lasting error is its bias, so any other correction of a warm point is wrong.
+test "samples from the cold leave a beer's warm hours as they were, and confirm it" {
+  set_time_limit(120s)
+  var trial = Trial(each(0..300), [(96, 1.011)], Hydrometer { noise: 0.2 })
+  trial.sensor.bias = between(edit trial.rng, -3, 3)
+  if trial.rng.below(4) == 0 {  // The original gravity doesn't check this sensor.
+    trial.brewery.run(["LIFT red"])
+    trial.run_until(48)
+    trial.brewery.run(["PLACE red fv1"])
+  }
+
+  crashed = 168 + trial.rng.below(240)
+  if trial.rng.below(2) == 0 { _ = trial.sample_at(108 + trial.rng.below(crashed - 108)) }
+  trial.run_until(crashed)
+
+  // It cools to 1 degree in anything from 18 hours to a week, and may be sampled on the way.
+  lift = between(edit trial.rng, 0, 3) / 18
+  hours_per_degree = 1 + trial.rng.below(9)
+  for degrees in 1..=18 {
+    trial.temperature -= 1
+    trial.sensor.bias += lift
+    trial.run_until(crashed + degrees * hours_per_degree)
+    if degrees >= 8 and trial.rng.below(8) == 0 { trial.sample() }
+  }
+
+  sampled = crashed + 18 * hours_per_degree + trial.rng.below(72)
+  expect trial.sample_at(sampled) == "done"
+
+  for degrees in 1..=18 {
+    trial.run_until(sampled + 12 + degrees)
+    trial.temperature += 1
+    trial.sensor.bias -= lift
+  }
+
+  trial.run_until(sampled + 48)
+  expect trial.stage() == "done"
+  for point in trial.curve().current().points {
+    if point.at >= hour(100) and point.temperature == 19 {
+      expect (point.gravity - 1.011).abs() <= 0.001
+    }
+  }
 }
 
 // Returns how many of 400 beers aren't done, if they're sampled after this many flat days.
