@@ -1,7 +1,8 @@
 // Corrects a sensor against hand samples. A sensor starts out a little wrong, and drifts as yeast
 // and foam dry on it, so its error is taken to change steadily from one sample to the next.
+import ./recipes { Recipe }
 import ./smoothing { Point, median }
-import ./units { Gravity, MeasuredGravity }
+import ./units { Celsius, Gravity, MeasuredGravity }
 
 // A sample says nothing about a point that's further from it than this.
 const max_pairing_distance = 2h
@@ -12,17 +13,22 @@ const foam_reach = 12
 pub data Sample { at: Moment, gravity: MeasuredGravity }
 
 // How much had to be added to the sensor's gravity, at one point, to match a sample.
-pub data Offset { at: Moment, amount: Gravity }
+pub data Offset { at: Moment, amount: Gravity, chill: Chill? = none }
+
+// Beer gets denser as it's chilled. That isn't drift, so it mustn't be taken off the warm points.
+pub data Chill { from: Celsius, to: Celsius, lift: Gravity } where to < from
 
 // If several samples are nearest to the same point, the last of them counts.
-pub fn offsets(points: [Point], samples: [Sample]) -> List<Offset> {
+pub fn offsets(points: [Point], samples: [Sample], recipe: Recipe) -> List<Offset> {
   var found = List<Offset>()
   for sample in samples {
     position = points.find_min_by(point => (point.at - sample.at).abs()) else continue
     nearest = points[position]
     if (nearest.at - sample.at).abs() > max_pairing_distance { continue }
     if found.last()?.at == nearest.at { _ = found.pop() }
-    found.push(Offset { at: nearest.at, amount: sample.gravity - level_at(points, position) })
+    level = level_at(points, position)
+    chill = chill_of(points[..position + 1], level, recipe)
+    found.push(Offset { at: nearest.at, amount: sample.gravity - level, chill })
   }
 
   found
@@ -33,6 +39,16 @@ pub fn offsets(points: [Point], samples: [Sample]) -> List<Offset> {
 fn level_at(points: [Point], position: Int) -> Gravity {
   reach = min(foam_reach, min(position, points.size - 1 - position))
   median(points[position - reach..position + reach + 1].map(point => point.gravity))
+}
+
+// If the last of the points is too cold, this returns how far its level is above the last warm day.
+fn chill_of(points: [Point], level: Gravity, recipe: Recipe) -> Chill? {
+  temperature = (try points.last()).temperature
+  if not recipe.is_too_cold(temperature) { return none }
+  last_warm = try points.find_last_where(point => not recipe.is_too_cold(point.temperature))
+  warm_day = points[..last_warm + 1].last_items(2 * foam_reach + 1)
+  lift = max(level - median(warm_day.map(point => point.gravity)), 0)
+  Chill { from: recipe.coldest, to: temperature, lift }
 }
 
 // The offsets have to be in order of time.
@@ -46,23 +62,33 @@ pub fn correct(points: [Point], known: [Offset]) -> List<Point> {
   }
 
   points.map(point => {
-    correction = offset_at(known, point.at)
+    correction = offset_at(known, point)
     Point { ..point, gravity: point.gravity + correction, correction }
   })
 }
 
-fn offset_at(known: [Offset], at: Moment) -> Gravity {
-  next = known.partition_point(offset => offset.at <= at)
+fn offset_at(known: [Offset], point: Point) -> Gravity {
+  next = known.partition_point(offset => offset.at <= point.at)
   match (known.get(next - 1), known.get(next)) {
     (none, none) => 0
-    (some(only), none) | (none, some(only)) => only.amount
+    (some(only), none) | (none, some(only)) => only.amount_at(point.temperature)
     (some(before), some(after)) => {
-      drift = (after.amount - before.amount).mul_div(
-        (at - before.at).micros(),
+      amount = before.amount_at(point.temperature)
+      drift = (after.amount_at(point.temperature) - amount).mul_div(
+        (point.at - before.at).micros(),
         (after.at - before.at).micros(),
         :half_even,
       ) else panic("part of the drift is no more than all of it")
-      before.amount + drift
+      amount + drift
     }
   }
+}
+
+// The warmer a point is, the less of the chill's lift it has to lose.
+fn Offset.amount_at(self, temperature: Celsius) -> Gravity {
+  chill = @chill else return @amount
+  warmer = temperature.clamp(chill.to, chill.from) - chill.to
+  missing = chill.lift.mul_div_decimal(warmer, chill.from - chill.to, :half_even)
+    else panic("part of the lift is no more than all of it")
+  @amount + missing
 }

@@ -3,6 +3,7 @@ import ./batches { Batch }
 import ./correction { Offset, Sample }
 import ./jumps
 import ./readings { Reading }
+import ./recipes { Recipe }
 import ./smoothing { Point, median }
 import ./terms {
   ends_as, is_drawn_from, is_during, is_in_order, is_logged, is_made_during, is_since_last_addition,
@@ -69,7 +70,7 @@ pub fn Segment.daily_fall(self, period: Duration) -> Gravity? {
 // ## Building a curve
 
 // `stays` has the readings of each stay of a sensor in the batch, all in order of time.
-pub fn build(batch: Batch, stays: [List<Reading>]) -> Curve {
+pub fn build(batch: Batch, recipe: Recipe, stays: [List<Reading>]) -> Curve {
   proved require every readings in stays { is_in_order(readings) }
   claim every part in result.segments { is_drawn_from(part, stays) }
   claim result.segments.last() is some(part)
@@ -78,7 +79,7 @@ pub fn build(batch: Batch, stays: [List<Reading>]) -> Curve {
 
   var curve = Curve { segments: split_at_additions(batch) }
   for stay, readings in stays {
-    if not readings.is_empty() { curve.add_stay(stay, readings) }
+    if not readings.is_empty() { curve.add_stay(stay, readings, recipe) }
   }
 
   curve
@@ -112,7 +113,7 @@ fn split_at_additions(batch: Batch) -> List<Segment> {
 
 // A sensor keeps its error across an addition, but not once it has been handled, so each stay is
 // corrected as a whole and apart from the others.
-fn Curve.add_stay(edit self, stay: Int, readings: [Reading]) {
+fn Curve.add_stay(edit self, stay: Int, readings: [Reading], recipe: Recipe) {
   proved require is_in_order(readings)
 
   // It only adds points to each segment, and makes them from readings that were taken during it.
@@ -128,7 +129,7 @@ fn Curve.add_stay(edit self, stay: Int, readings: [Reading]) {
   for segment in @segments {
     screened = jumps.screen(segment.part_of(readings))
     points = smoothing.smooth(screened.kept, stay)
-    offsets.append(correction.offsets(points, segment.mixed_samples()))
+    offsets.append(correction.offsets(points, segment.mixed_samples(), recipe))
     parts.push(points)
     if screened.jump is some(jump) and segment.leaves_unexplained(jump) {
       @jumped_at = jump.at

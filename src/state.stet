@@ -223,7 +223,10 @@ pub fn State.latest_reading(self, sensor: Name) -> Reading? {
 pub fn State.curve(self, id: BatchId) -> Curve {
   claim @is_own_curve(id, result)
 
-  curve.build(@batch(id), @readings_in(id))
+  // A closed batch keeps the recipe as it was.
+  batch = @batch(id)
+  recipe = @outcomes.get(@outcome_key(id))?.recipe else @recipe_of(batch)
+  curve.build(batch, recipe, @readings_in(id))
 }
 
 // Whether the curve has only this batch's readings, and ends with a segment that has only readings
