@@ -156,6 +156,18 @@ test "bubbles on a sensor that reports hourly aren't taken for a move" {
   expect curve_of(brewery).jumped_at is none and curve_of(brewery).current().gravity() == 1.051
 }
 
+test "a bubble beside an outage isn't taken for a move" {
+  var brewery = with_sensor()
+  (before, after) =
+    each((units.MeasuredGravity(1.066), units.MeasuredGravity(1.051)), (1.051, 1.066))
+  brewery.hold(6, 1.051)
+  brewery.report(before)
+  brewery.now += 13h
+  brewery.report(after)
+  brewery.hold(24, 1.051)
+  expect curve_of(brewery).jumped_at is none and curve_of(brewery).current().levels() == [1.051]
+}
+
 test "a yeast that takes three points an hour isn't taken for a move" {
   var brewery = with_sensor()
   brewery.hold(6, 1.051)
