@@ -2,6 +2,8 @@
 // bad sensor and a brewer's samples.
 import random
 import ./brewery { Brewery, Course, finished, gravity_on, hour, with_sensor }
+import ./curve { Curve }
+import ./readings { Reading }
 import ./simulation { Hydrometer, Spell, Trial, between, draw_foam, gravity_of }
 import ./units { Gravity, MeasuredGravity, time_text }
 
@@ -227,6 +229,41 @@ test "a move without a word is seldom missed, however often the sensor reports" 
   }
 
   expect missed <= most
+}
+
+// Has an exact sensor follow a beer for five days, apart from one outage. The readings that these
+// count from its end are out by `error`, so -1 is the last one before it.
+fn curve_with_outage(period: Duration, outage: Spell, wrong: (Int, Int), error: Gravity) -> Curve {
+  var brewery = with_sensor()
+  times = List.filled_by(120h / period, i => hour(0) + period * i).filter(at => not outage.has(at))
+  resumed = times.count(at => at < outage.from)
+  for i, at in times {
+    var gravity: Gravity = gravity_on([(72, 1.011)], at)
+    if wrong.0 <= i - resumed <= wrong.1 { gravity += error }
+    brewery.state.add_reading("red", Reading { at, gravity, temperature: 19 })
+  }
+
+  brewery.state.curve(brewery.state.batch_in("fv1"))
+}
+
+fn each_outage() -> Spell {
+  Spell { from: hour(each(6, 30, 80)), length: 1h * each(0, 1, 3, 8, 13, 30), points: 0 }
+}
+
+test "no one reading, however wrong, is taken for a move, wherever the sensor was silent" {
+  set_time_limit(120s)
+  position = each(-3..3)
+  error = each<Gravity>(-0.04, -0.015, -0.011, 0.011, 0.015, 0.04)
+  curve = curve_with_outage(each(5m, 15m, 60m, 61m), each_outage(), (position, position), error)
+  expect curve.jumped_at is none
+  expect curve.current().points.last() is some(point) and point.at > hour(118)
+}
+
+test "a move to a younger beer is noticed, wherever the sensor was silent" {
+  set_time_limit(120s)
+  moved = each(-3..3)
+  curve = curve_with_outage(each(5m, 15m, 60m, 61m), each_outage(), (moved, 9_999), 0.04)
+  expect curve.jumped_at is not none
 }
 
 type Hours = Int where 0 <= it <= 60
