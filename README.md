@@ -131,9 +131,9 @@ The reply to a reading or a command is made an `OK` only after the store has acc
 Nothing has been tried on a real brewery's readings. The simulated ones have bubbles and foam, and most have noise, bias and drift too.
 - That a curve leaves out no reading that it should have, and how it's smoothed and corrected.
 - That a sample which is far from the sensor confirms nothing, because its correction tilts the curve until that isn't flat. A sample can be lower than the sensor by about 0.0003, or higher by 0.00075, for each day since the one before. If no sample has checked that sensor yet, it can be any distance away.
-- Finding jumps, and so moves that nobody recorded. A move to a beer that was 0.015 to 0.025 away, mostly in a fast fermentation, was missed in about 3 runs of 100, or 7 if the sensor reported hourly.
+- Finding jumps, and so moves that nobody recorded. A move to a beer that was 0.015 to 0.025 away, mostly in a fast fermentation, was missed in 2 or 3 runs of 100, or 6 if the sensor reported hourly.
 - That the saved moves are those that the brewer recorded, whatever was closed in between, and when a tank is `crowded`.
-- That a finished beer is called done, and a stuck one stalled. The tests take ales and lagers through to done, and ales with fruit, a change of sensor, or a cold crash before or after the sample. Those sensors report every 15 minutes, and the table above has other rates. Bubbles on one that reports hourly can still pass for a jump.
+- That a finished beer is called done, and a stuck one stalled. The tests take ales and lagers through to done, and ales with fruit, a change of sensor, or a cold crash before or after the sample. Those sensors report every 15 minutes, and the table above has other rates. Two bubbles together can still pass for a jump, beside an outage or on a sensor that reports hourly.
 - That bubbles, foam and outages don't hide a steady fall. Enough noise still can. A simulated beer that fell by just 0.0005 a day was called done in 2 runs of 1,000 when its readings were out by up to 0.001, and in up to about 4 of 100 when that was their standard deviation. A stall within the curve's own error of 0.004 above the finish can pass for a finish.
 - Finding the rise after an addition, the other stages, the signs, the forecasts, which curve a closed batch is judged from, and the text of each reply.
 - Sign-in, signatures, and that whatever was acknowledged survives a crash. The built server is killed while it's acknowledging readings and each kind of command. Power cuts and disk faults are only simulated.

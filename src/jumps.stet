@@ -11,7 +11,9 @@ const max_fall_per_hour: Gravity = 0.002
 const max_foam_time = 12h
 
 // A step is measured between the medians of this long on each side, so a bubble doesn't make one.
+// Each side has at least this many readings, even if that takes it across an outage.
 const level_time = 2h
+const min_level_size = 3
 
 // A jump this soon after the first reading is the sensor settling.
 const settling_time = 1h
@@ -27,7 +29,8 @@ pub fn Jump.is_lasting(self) -> Bool { @length > max_foam_time }
 // `jump` is the one that the readings end in, if they do.
 pub data Screened { kept: List<Reading>, jump: Jump? = none }
 
-// An abrupt change of level, just before the reading at `position`.
+// An abrupt change of level, just before the reading at `position`. `silence` is the longest gap
+// between the readings around it.
 data Step { position: Int, at: Moment, before: Gravity, change: Gravity, silence: Duration }
 
 // The readings have to be in order of time.
@@ -86,10 +89,11 @@ fn Step.only_ends_bubbles(self, readings: [Reading]) -> Bool {
 fn end_of_foam(readings: [Reading], jump: Step, later: [Step]) -> Int? {
   if later.first_where(step => step.undoes(jump)) is some(step) { return step.position }
   for position in jump.position..readings.size {
-    if readings[position].at - jump.at > max_foam_time { break }
-
     // The last few readings are too few to tell a return from a bubble.
     if readings[readings.size - 1].at - readings[position].at < level_time { break }
+
+    // A return takes two readings, and the second may come after an outage.
+    if readings[position + 1].at - jump.at > max_foam_time { break }
     if (level_from(readings, position) - jump.before).abs() <= min_step { return position }
   }
 
@@ -117,18 +121,28 @@ fn Step.direction(self) -> Int {
 }
 
 fn step_at(readings: [Reading], position: Int) -> Step {
-  at = readings[position].at
   before = level_through(readings, position - 1)
   change = level_from(readings, position) - before
-  Step { position, at, before, change, silence: at - readings[position - 1].at }
+  silence =
+    longest_gap(readings[max(position - min_level_size, 0)..].first_items(2 * min_level_size))
+  Step { position, at: readings[position].at, before, change, silence }
+}
+
+fn longest_gap(readings: [Reading]) -> Duration {
+  var longest = 0s
+  for i in 1..readings.size { longest = max(longest, readings[i].at - readings[i - 1].at) }
+
+  longest
 }
 
 fn level_from(readings: [Reading], first: Int) -> Gravity {
   end = readings.partition_point(reading => reading.at - readings[first].at <= level_time)
-  median(readings[first..end].map(reading => reading.gravity))
+  size = max(end - first, min_level_size)
+  median(readings[first..].first_items(size).map(reading => reading.gravity))
 }
 
 fn level_through(readings: [Reading], last: Int) -> Gravity {
   first = readings.partition_point(reading => readings[last].at - reading.at > level_time)
-  median(readings[first..last + 1].map(reading => reading.gravity))
+  size = max(last + 1 - first, min_level_size)
+  median(readings[..last + 1].last_items(size).map(reading => reading.gravity))
 }
