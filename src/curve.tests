@@ -1,5 +1,5 @@
 import ./batches { BatchId }
-import ./brewery { Brewery, hour, with_sensor }
+import ./brewery { Brewery, hour, with_pale_ale, with_sensor }
 import ./units { Gravity, time_text }
 
 fn curve_of(brewery: Brewery) -> Curve { brewery.state.curve(BatchId(1)) }
@@ -184,4 +184,29 @@ test "a sample that's taken under foam doesn't skew the readings after it" {
   brewery.hold(3, 1.044)
   brewery.hold(24, 1.051)
   expect curve_of(brewery).current().gravity() == 1.051
+}
+
+test "foam on the first readings doesn't skew the original gravity's correction" {
+  var brewery = with_sensor()
+  brewery.hold(4, 1.059)
+  brewery.hold(24, 1.051)
+  expect curve_of(brewery).current().gravity() == 1.051
+}
+
+test "foam on a sample just before an addition doesn't skew the readings after it" {
+  var brewery = with_sensor()
+  brewery.hold(24, 1.051)
+  brewery.hold(4, 1.059)
+  brewery.run(["SAMPLE fv1 1.051", "ADD fv1 hops"])
+  brewery.hold(24, 1.051)
+  expect curve_of(brewery).current().gravity() == 1.051
+}
+
+test "a sensor that's placed and sampled in a fast fermentation is left as right as it was" {
+  var brewery = with_pale_ale()
+  brewery.now = hour(30)
+  brewery.run(["PLACE red fv1", "SAMPLE fv1 1.036"])
+  brewery.follow([(60, 1.011)], 120)
+  expect curve_of(brewery).current().gravity() is some(gravity)
+    and (gravity - 1.011).abs() <= 0.0003
 }
