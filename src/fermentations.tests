@@ -266,6 +266,65 @@ test "a move to a younger beer is noticed, wherever the sensor was silent" {
   expect curve.jumped_at is not none
 }
 
+// What happens to a sensor's readings around the time of a sample.
+type Break = nothing | placed | addition | outage_before | outage_after
+
+// Returns how far out the curve ends, for a sensor that has only a bias and this foam, and that one
+// exact sample has checked.
+fn error_after_sample(course: Course, sampled: Int, interruption: Break, foam: Spell) -> Gravity {
+  var brewery = with_sensor()
+  while brewery.now < hour(200) {
+    at = brewery.now
+    is_silent = match interruption {
+      :outage_before => hour(sampled - 8) <= at < hour(sampled + 1)
+      :outage_after => hour(sampled - 1) <= at < hour(sampled + 8)
+      else => false
+    }
+
+    if at == hour(sampled) {
+      if interruption is :placed { brewery.run(["PLACE red fv1"]) }
+      brewery.run(["SAMPLE fv1 {gravity_on(course, at)}"])
+      if interruption is :addition { brewery.run(["ADD fv1 hops"]) }
+    }
+
+    error = gravity_of(if foam.has(at) { 2 + foam.points } else { 2 }) - 1
+    if is_silent { brewery.now += 15m } else { brewery.report(gravity_on(course, at) + error) }
+  }
+
+  curve = brewery.state.curve(brewery.state.batch_in("fv1"))
+  (curve.current().gravity() else panic("it has points")) - gravity_on(course, brewery.now)
+}
+
+test "a right sample makes a sensor right, however fast the beer falls and wherever it's taken" {
+  course: Course = [(each(44, 60, 96, 180), 1.011)]
+  no_foam = Spell { from: hour(0), length: 0h, points: 0 }
+  error = error_after_sample(course, each(24, 30, 36), each(Break.all), no_foam)
+  expect error.abs() <= 0.0005
+}
+
+test "foam on a sensor doesn't outlast it by way of a sample, wherever that's taken" {
+  length = each(1..=10)
+  foam = Spell {
+    from: hour(130 - each(0..=length)),
+    length: 1h * length,
+    points: each(-9.0, -4.0, 4.0, 9.0),
+  }
+
+  course: Course = [(96, 1.02), (200, each(1.02, 1.016))]
+  expect error_after_sample(course, 130, each(Break.all), foam).abs() <= 0.001
+}
+
+test "foam that builds up gradually, and lets go before a sample, leaves no mark" {
+  var brewery = with_sensor()
+  brewery.hold(24, 1.051)
+  brewery.fall(each(4, 8), 1.051, each(1.045, 1.057))
+  brewery.hold(each(3, 6), 1.051)
+  brewery.run(["SAMPLE fv1 1.051"])
+  if each(false, true) { brewery.run(["ADD fv1 hops"]) }
+  brewery.hold(24, 1.051)
+  expect brewery.send("TANKS").contains(" gravity=1.0510 ")
+}
+
 type Hours = Int where 0 <= it <= 60
 type Action = sample(MeasuredGravity) | add | lift | place | refill
 
