@@ -86,8 +86,8 @@ Enough noise keeps the curve itself from staying within 0.0015, and then the wai
 
 | Noise (one standard deviation) | Every 5 minutes | Every 15 | Every 30 | Every 60 |
 |-|-|-|-|-|
-| 0.0005 | 0, 0 | 0, 0 | 4, 1 | 42, 12 |
-| 0.001 | 0, 0 | 16, 1 | 228, 132 | 375, 344 |
+| 0.0005 | 0, 0 | 0, 0 | 4, 1 | 43, 12 |
+| 0.001 | 0, 0 | 18, 2 | 228, 137 | 375, 346 |
 
 Fruit can raise the gravity for days. Those hours count toward neither `slowing` nor `stalled`, nor do they put a batch `behind`. A rise is a gain of more than 0.0015 that the curve has held for more than 12 hours in a day, and anything smaller or briefer is noise or foam. That rule has limits:
 - A rise is seen about 12 hours after it has gained that much. One that begins late, or is slower than about 0.0012 a day, can be `slowing` or `stalled` until then.
@@ -141,4 +141,4 @@ Nothing has been tried on a real brewery's readings. The simulated ones have bub
 Each change is also checked as it's saved, and refused if it would remove a batch or a recipe.
 
 ## Where things are
-**talk**, **protocol**, **commands** and **queries** serve brewers, and **collector** and **readings** serve sensors. **state** stores raw readings and what the brewer recorded, and **sensors** says which batch a reading belongs to. A tank's report is worked out afresh each time, so a late reading or a corrected log takes effect at once. **curve** builds on **jumps**, **smoothing** and **correction**. **completion**, **rise** and **stages** judge it, **shapes** and **forecasts** compare it with earlier **outcomes**, and **signs** and **reports** put it into words. **terms** defines what the claims about curves and done say.
+**talk**, **protocol**, **commands** and **queries** serve brewers, and **collector** and **readings** serve sensors. **state** stores raw readings and what the brewer recorded, and **sensors** says which batch a reading belongs to. A tank's report is worked out afresh each time, so a late reading or a corrected log takes effect at once. **curve** builds on **jumps**, **smoothing** and **correction**, which compares samples with **levels**. **completion**, **rise** and **stages** judge it, **shapes** and **forecasts** compare it with earlier **outcomes**, and **signs** and **reports** put it into words. **terms** defines what the claims about curves and done say.

@@ -1,14 +1,12 @@
 // Corrects a sensor against hand samples. A sensor starts out a little wrong, and drifts as yeast
 // and foam dry on it, so its error is taken to change steadily from one sample to the next.
+import ./levels { day_size, level_at }
 import ./recipes { Recipe }
 import ./smoothing { Point, median }
 import ./units { Celsius, Gravity, MeasuredGravity }
 
 // A sample says nothing about a point that's further from it than this.
 const max_pairing_distance = 2h
-
-// This many hourly points on each side of a sample are enough to outvote a spell of foam.
-const foam_reach = 12
 
 pub data Sample { at: Moment, gravity: MeasuredGravity }
 
@@ -26,7 +24,7 @@ pub fn offsets(points: [Point], samples: [Sample], recipe: Recipe) -> List<Offse
     nearest = points[position]
     if (nearest.at - sample.at).abs() > max_pairing_distance { continue }
     if found.last()?.at == nearest.at { _ = found.pop() }
-    level = level_at(points, position)
+    level = level_at(points, position, sample.at)
     chill = chill_of(points[..position + 1], level, recipe)
     found.push(Offset { at: nearest.at, amount: sample.gravity - level, chill })
   }
@@ -34,19 +32,12 @@ pub fn offsets(points: [Point], samples: [Sample], recipe: Recipe) -> List<Offse
   found
 }
 
-// A sample that's taken while foam is on the sensor mustn't skew all that follows. The window is
-// the same size on both sides, so on a falling curve its median is the middle point itself.
-fn level_at(points: [Point], position: Int) -> Gravity {
-  reach = min(foam_reach, min(position, points.size - 1 - position))
-  median(points[position - reach..position + reach + 1].map(point => point.gravity))
-}
-
 // If the last of the points is too cold, this returns how far its level is above the last warm day.
 fn chill_of(points: [Point], level: Gravity, recipe: Recipe) -> Chill? {
   temperature = (try points.last()).temperature
   if not recipe.is_too_cold(temperature) { return none }
   last_warm = try points.find_last_where(point => not recipe.is_too_cold(point.temperature))
-  warm_day = points[..last_warm + 1].last_items(2 * foam_reach + 1)
+  warm_day = points[..last_warm + 1].last_items(day_size)
   lift = max(level - median(warm_day.map(point => point.gravity)), 0)
   Chill { from: recipe.coldest, to: temperature, lift }
 }

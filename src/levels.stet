@@ -1,0 +1,76 @@
+// Works out what a sensor would have read at the moment of a sample, had it been free of foam. Any
+// error in that skews all the readings that the sample corrects.
+import ./smoothing { Point, median }
+import ./units { Gravity }
+
+// This many hourly points on each side of a sample are enough to outvote a spell of foam.
+const foam_reach = 12
+pub const day_size = 2 * foam_reach + 1
+
+// Foam may have come or gone, if an hour's change is further than this from those around it.
+const max_surprise: Gravity = 0.002
+
+// `nearest` is the position of the point that's nearest to that moment.
+pub fn level_at(points: [Point], nearest: Int, at: Moment) -> Gravity {
+  around = List.filled_by(5, i => nearest - 2 + i).filter(position => is_centered(points, position))
+  center = around.min_by(position => (points[position].at - at).abs())
+    else return steady_level(points, nearest)
+
+  // At either end, the last three points share one gravity, so two of their changes mean nothing.
+  trend = usual_change(nearby(points[1..points.size - 1], center - 1, 6))
+  change = trend.mul_div((at - points[center].at) / 1m, 60, :half_even)
+    else panic("that point is only hours away")
+  steady_level(points, center) + change
+}
+
+// A point is smoothed with two hours on each side. Without them, it shows another hour's gravity.
+fn is_centered(points: [Point], position: Int) -> Bool {
+  2 <= position < points.size - 2 and points[position + 2].at - points[position - 2].at < 5h
+}
+
+// Each of these three can be fooled, but by something different.
+fn steady_level(points: [Point], position: Int) -> Gravity {
+  day = nearby(points, position, day_size)
+  middle = day.count(point => point.at < points[position].at)
+  median([
+    level_between(day.map(point => point.gravity), middle),  // by foam at the end of the readings
+    level_between(without_steps(day), middle),               // by foam that builds up gradually
+    level_on_line(day, middle),                              // by a bend in the curve
+  ])
+}
+
+// This takes as many on each side, so on a falling curve their median is the middle one itself.
+fn level_between(gravities: [Gravity], middle: Int) -> Gravity {
+  reach = min(middle, gravities.size - 1 - middle)
+  median(gravities[middle - reach..middle + reach + 1])
+}
+
+// Returns the gravities with their abrupt changes taken out, in the way that moves fewest of them.
+fn without_steps(points: [Point]) -> List<Gravity> {
+  var shifts: List<Gravity> = [0]
+  for i in 1..points.size {
+    surprise = points[i].gravity - points[i - 1].gravity - usual_change(nearby(points, i, 6))
+    is_abrupt = surprise.abs() > max_surprise and points[i].at - points[i - 1].at < 2h
+    shifts.push(shifts[i - 1] + (if is_abrupt { surprise } else { 0 }))
+  }
+
+  usual = median(shifts)
+  List.filled_by(points.size, i => points[i].gravity - shifts[i] + usual)
+}
+
+// Returns the gravity at a position on the straight line that most of the points follow.
+fn level_on_line(points: [Point], position: Int) -> Gravity {
+  slope = usual_change(points)
+  median(List.filled_by(points.size, i => points[i].gravity + slope * (position - i)))
+}
+
+// Returns the median change from one point to the next.
+fn usual_change(points: [Point]) -> Gravity {
+  if points.size < 2 { return 0 }
+  median(List.filled_by(points.size - 1, i => points[i + 1].gravity - points[i].gravity))
+}
+
+// Returns this many points around a position. At either end the window shifts and doesn't shrink.
+fn nearby(points: [Point], position: Int, count: Int) -> [Point] {
+  points[max(min(position - count / 2, points.size - count), 0)..].first_items(count)
+}
