@@ -1,4 +1,4 @@
-import ./brewery { Brewery, fermented_to, finished }
+import ./brewery { Brewery, fermented_to, finished, with_sensor }
 
 fn Brewery.forecast(self) -> Forecast {
   curve = @state.curve(@state.batch_in("fv1"))
@@ -98,4 +98,25 @@ test "the hours in which fruit raises the gravity don't put a batch behind" {
   brewery.fall(36, 1.012, 1.027)
   brewery.hold(36, 1.027)
   expect brewery.forecast().behind is not none
+}
+
+test "a batch whose sensor is placed late isn't starting or behind" {
+  var brewery = finished()
+  brewery.run(["CLOSE fv1", "START fv1 pale 1.051"])
+  brewery.now += 60h
+  brewery.run(["PLACE red fv1"])
+  brewery.fall(6, 1.0281, 1.0253)
+  expect brewery.stage_name() == "fermenting" and brewery.forecast().behind is none
+  brewery.expect_arrival_in(28)
+}
+
+test "an outage in an earlier batch doesn't bring the next one's finish forward" {
+  var brewery = with_sensor()
+  brewery.follow([(96, 1.011)], 24)
+  brewery.now += 48h
+  brewery.follow([(96, 1.011)], 160)
+  brewery.run(["SAMPLE fv1 1.011"])
+  brewery.brew_again()
+  brewery.fall(18, 1.051, 1.0424)
+  brewery.expect_arrival_in(64)
 }
