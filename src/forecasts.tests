@@ -1,4 +1,4 @@
-import ./brewery { Brewery, fermented_to, finished, with_sensor }
+import ./brewery { Brewery, fermented_to, finished, gravity_on, hour, with_sensor }
 
 fn Brewery.forecast(self) -> Forecast {
   curve = @state.curve(@state.batch_in("fv1"))
@@ -6,8 +6,8 @@ fn Brewery.forecast(self) -> Forecast {
 }
 
 // The curve's latest point trails the beer by about two hours.
-fn Brewery.expect_arrival_in(self, hours: Int) {
-  expect @forecast().arrival is some(arrival) and (arrival - @now - 1h * hours).abs() <= 4h
+fn Brewery.expect_arrival_in(self, hours: Int, within: Duration = 4h) {
+  expect @forecast().arrival is some(arrival) and (arrival - @now - 1h * hours).abs() <= within
 }
 
 fn Brewery.brew_again(edit self, gravity: units.MeasuredGravity = 1.051) {
@@ -119,4 +119,48 @@ test "an outage in an earlier batch doesn't bring the next one's finish forward"
   brewery.brew_again()
   brewery.fall(18, 1.051, 1.0424)
   brewery.expect_arrival_in(64)
+}
+
+// Has the sensor follow a beer from now until some hours later, apart from the hours that it
+// misses. The beer holds 1.051 for 12 hours, and reaches 1.011 at 96.
+fn Brewery.watch(edit self, hours: Int, missed: (Int, Int)) {
+  began = @now
+  while @now - began < 1h * hours {
+    age = @now - began
+    if 1h * missed.0 <= age < 1h * missed.1 {
+      @now += 15m
+    } else {
+      @report(gravity_on([(96, 1.011)], hour(0) + age))
+    }
+  }
+}
+
+test "a batch that repeats an earlier one keeps pace with it, whatever hours either sensor missed" {
+  gaps = [(0, 0), (0, 6), (0, 24), (0, 60), (20, 30), (24, 72), (50, 80)]
+  earlier = gaps[each(0..gaps.size)]
+  later = gaps[each(0..gaps.size)]
+  age = each(28, 40, 66, 86)
+  if later.0 < age <= later.1 { return }  // A silent sensor gets no forecast.
+
+  var brewery = with_sensor()
+  is_fruit = each(false, true)
+  if is_fruit { brewery.run(["ADD fv1 cherries"]) }
+  brewery.watch(160, earlier)
+  brewery.run(["SAMPLE fv1 1.011", "CLOSE fv1", "START fv1 pale 1.051", "PLACE red fv1"])
+  if is_fruit { brewery.run(["ADD fv1 cherries"]) }
+  brewery.watch(age, later)
+
+  // Nothing says what the gravity was just after an addition, if the sensor didn't.
+  if not is_fruit { expect brewery.stage_name() == "fermenting" }
+  expect brewery.forecast().behind is none
+
+  // An earlier batch is no guide to a gravity that it passed before its curve began. Its first
+  // point and this batch's latest are each smoothed over five hours.
+  has_guide = earlier.0 > 0 or earlier.1 + 5 < age
+  expect brewery.forecast().compared == if has_guide { 1 } else { 0 }
+
+  // Early on, the two hours by which the latest point trails also pass for a slower pace.
+  if has_guide {
+    brewery.expect_arrival_in(96 - age, if age < 36 { 7h } else { 4h })
+  }
 }
