@@ -35,6 +35,7 @@
 - `starting` ends with a fall of 0.003. A rise counts only if the sensor's own readings show it, and not just a sample's correction. If there were several since the addition, the last one counts.
 - "Hardly fallen" is less than 0.001 a day. A sensor is silent after six hours. Sharp cooling is 3 °C within a day, and low is over 0.004 below the finish.
 - A batch is compared with those that were done among its recipe's latest ten closed batches. After an addition, it's compared only with those that had the same addition at the same place in their order.
+- If a batch's first reading comes over 12 hours after its start, it's taken to have fallen from its original gravity. An earlier batch like that is compared with only once the later one is as low as that reading. Across an earlier batch's outage, its fall is taken to have been steady.
 - A batch is behind if it has taken a day longer, and half as long again, as those did to get as far. They never affect what counts as done.
 - Only a beer that's starting, fermenting or finishing gets an `eta`.
 - Changing a recipe affects the batches that are still in their tanks.

@@ -13,6 +13,9 @@ import ./units { Gravity, Name }
 // An addition takes this long to mix in, and until then the gravity depends on where it's measured.
 const mixing_time = 2h
 
+// Yeast takes about this long to wake, so a sensor that's any later has missed a segment's start.
+pub const waking_time = 12h
+
 // A jump that's shorter than this is just a bubble, and the brewer isn't told of it.
 const min_reported_jump = 1h
 
@@ -44,6 +47,14 @@ pub fn Segment.gravity(self) -> Gravity? {
   } else {
     point.gravity
   }
+}
+
+// Returns the gravity that the segment began at, if it has points and that's known.
+pub fn Segment.starting_gravity(self) -> Gravity? {
+  first = try @points.first()
+  if first.at - @from <= waking_time { return first.gravity }
+  if @addition is not none { return none }
+  @samples.first()?.gravity  // That's the original gravity.
 }
 
 // Returns the fewest latest points that span the period, or none if the segment is shorter.

@@ -53,7 +53,8 @@ fn compare(curve: Curve, recipe: Recipe, precedent: Precedent) -> Comparison? {
   segment = curve.current()
   latest = try segment.points.last()
   shape = try precedent.shape_like(curve)
-  took = shape.time_to(equivalent(latest.gravity, segment.points[0].gravity, shape, recipe))
+  if shape.missed_start() and latest.gravity > shape.marks[0].gravity { return none }
+  took = shape.time_to(equivalent(latest.gravity, segment.starting_gravity(), shape, recipe))
   var remaining = precedent.arrived - (shape.from + took)
 
   // Any earlier, a few hours' difference in waking would pass for a very different pace.
@@ -65,9 +66,10 @@ fn compare(curve: Curve, recipe: Recipe, precedent: Precedent) -> Comparison? {
 }
 
 // Batches start at different gravities. This returns the gravity at which the earlier one had the
-// same share of its sugar left.
-fn equivalent(gravity: Gravity, start: Gravity, earlier: Shape, recipe: Recipe) -> Gravity {
-  if not recipe.is_well_above(start) { return gravity }
+// same share of its sugar left, or the same gravity if either start isn't known.
+fn equivalent(gravity: Gravity, known_start: Gravity?, earlier: Shape, recipe: Recipe) -> Gravity {
+  start = known_start else return gravity
+  if earlier.missed_start() or not recipe.is_well_above(start) { return gravity }
   left = (gravity - recipe.finish).mul_div_decimal(
     earlier.start - recipe.finish,
     start - recipe.finish,

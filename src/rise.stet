@@ -24,12 +24,13 @@ pub data Top { reached: Moment, peak: Point }
 // The positions at which a rise was over, and at which its level was highest.
 data Rise { end: Int, highest: Int, level: Gravity }
 
-// If there was no rise, the top is the first point.
+// If there was no rise, the top is the first point, at the gravity that the segment began at.
 pub fn top_of(segment: Segment) -> Top {
   require not segment.points.is_empty()
 
   points = segment.points
-  start = Top { reached: points[0].at, peak: points[0] }
+  first = Point { ..points[0], gravity: segment.starting_gravity() else points[0].gravity }
+  start = Top { reached: first.at, peak: first }
   if segment.addition is none { return start }
 
   // A rise that only the corrections show is a sample making up for the sensor's drift.

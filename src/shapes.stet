@@ -1,5 +1,5 @@
 // The shape of a finished batch's curve, in a form that later batches can be compared with.
-import ./curve { Curve, Segment }
+import ./curve { Curve, Segment, waking_time }
 import ./units { Gravity, Name }
 
 const mark_spacing: Gravity = 0.0005
@@ -48,9 +48,19 @@ fn shape_of(position: Int, segment: Segment) -> Shape {
 }
 
 // Returns how long the segment took to fall to this gravity, or else to get as low as it ever did.
+// Two marks can have an outage between them, and the fall is taken to have been steady there.
 pub fn Shape.time_to(self, gravity: Gravity) -> Duration {
-  (@marks.first_where(mark => mark.gravity <= gravity) else @marks[@marks.size - 1]).elapsed
+  next =
+    @marks.find_where(mark => mark.gravity <= gravity) else return @marks[@marks.size - 1].elapsed
+  below = @marks[next]
+  above = @marks.get(next - 1) else return below.elapsed
+  below.elapsed
+    - (below.elapsed - above.elapsed) * (gravity - below.gravity).units
+      / (above.gravity - below.gravity).units
 }
+
+// If it did, `start` is only where the gravity had got to by then.
+pub fn Shape.missed_start(self) -> Bool { @marks[0].elapsed > waking_time }
 
 // Returns the shape of the segment that corresponds to the one that the curve is in now.
 pub fn Precedent.shape_like(self, curve: Curve) -> read Shape? {
