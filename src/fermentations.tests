@@ -314,6 +314,14 @@ test "foam on a sensor doesn't outlast it by way of a sample, wherever that's ta
   expect error_after_sample(course, 130, each(Break.all), foam).abs() <= 0.001
 }
 
+// Foam that reads low can't be wholly told from the fall that follows, so some of it may remain.
+test "foam on the first readings never makes a beer read low once its yeast has woken" {
+  foam = Spell { from: hour(0), length: 1h * each(1..=10), points: each(-9.0, -4.0, 4.0, 9.0) }
+  course: Course = [(each(44, 60, 96, 180), 1.011)]
+  error = error_after_sample(course, 0, :nothing, foam)
+  expect -0.001 <= error <= gravity_of(max(-foam.points, 1)) - 1
+}
+
 test "foam that builds up gradually, and lets go before a sample, leaves no mark" {
   var brewery = with_sensor()
   brewery.hold(24, 1.051)
