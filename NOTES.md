@@ -27,7 +27,7 @@
 - A LIFT can't go back beyond the latest PLACE. If a PLACE or a LIFT takes readings from a closed batch, that batch is judged again. Nothing else changes a closed batch.
 - A jump is an abrupt change of more than 0.010, or for a fall, 0.002 more for each hour that the sensor was silent, then or within two readings. If it's undone within 12 hours, it was foam, and if half of the seven readings before it were at its new level, it only ended some bubbles. Otherwise the sensor's later readings are set aside until a PLACE, LIFT or ADD explains it. To vouch for a sensor that didn't move, PLACE it in the same tank at that time.
 - The original gravity counts as a hand sample. A sample corrects the sensor only if the curve has a point within two hours of it, and the correction starts afresh at each PLACE.
-- Foam that's on the sensor during a sample doesn't count toward the correction. Right beside a START, PLACE or ADD, that holds only if it came or went abruptly, by over 0.002.
+- Foam that's on the sensor during a sample doesn't count toward the correction. Right beside a START, PLACE or ADD, that holds only if it came or went abruptly, by over 0.002. Foam that reads low on a batch's first readings can still make the curve read high until the next sample.
 - Samples are taken to be corrected for temperature already. When one is of chilled beer, whatever the sensor has risen since its last warm day is put down to the cold, and is taken off the chilled points only. If the beer was still falling that day, the rise doesn't show, and passes for drift.
 - A plateau's level is that of its last hour, which has to be within 0.0005 of its second day's median.
 - Done is withdrawn by an addition, a jump, a later sample that disagrees, or a gravity that moves over 0.002 from its plateau. If it moves back within 12 hours in all, done returns. Chilled beer may read higher than that, but not well above the finish.

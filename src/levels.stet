@@ -58,9 +58,11 @@ fn without_steps(points: [Point]) -> List<Gravity> {
   List.filled_by(points.size, i => points[i].gravity - shifts[i] + usual)
 }
 
-// Returns the gravity at a position on the straight line that most of the points follow.
+// Returns the gravity at a position on the straight line that most of the points follow. It slopes
+// only as much as both of their halves do, since a beer is flat before it falls, and after.
 fn level_on_line(points: [Point], position: Int) -> Gravity {
-  slope = usual_change(points)
+  half = points.size / 2
+  slope = median<Gravity>([0, usual_change(points[..half + 1]), usual_change(points[half..])])
   median(List.filled_by(points.size, i => points[i].gravity + slope * (position - i)))
 }
 
