@@ -110,17 +110,19 @@ A datagram is `READING sensor taken gravity temperature sent signature`. `taken`
 | none | It was lost, or its signature is wrong |
 
 ## What's proved
-A beer isn't called done unless all of this is true of the last segment of its curve:
+A curve has a *point* for each hour, made from the readings around it. Its *last segment* is the part since the latest addition, or since the start. A sensor's *stay* runs from a PLACE to its next move.
+
+A beer isn't called done unless all of this is true of its last segment:
 - Neither its last point nor its latest hand sample is more than 0.004 above the recipe's finish.
 - It has 48 hours that are flat within 0.0015, with no point too cold for the yeast and no gap of over six hours. Its last point is still within 0.002 of their end, unless it's higher and too cold.
 - The median of their second day is at most 0.0003 below that of their first.
 - Over 12 points of that day had fallen by at most 0.0003 since the day before, or all of them if there are no more. Or else most points of both days had fallen by at most 0.0005 in two. Points that would be compared with the same earlier one, as after an outage, count once. So a curve that falls by 0.0005 every day is never done.
-- Those falls are just as small in what the sensor read before any correction, and each is measured within one stay of one sensor. So no single sample can explain a fall away. The exception is when two samples, 48 hours or more apart, agree within 0.0005, and the first is near the finish and was taken once any addition had mixed in.
+- Those falls are just as small in what the sensor read before any correction, and each is measured within one stay of one sensor. So no single sample can explain a fall away. The exception is when two samples, 48 hours or more apart, agree within 0.0005, and the first is near the finish and was taken once any addition had mixed in. They may be from long before those hours.
 - Its latest sample was taken once those hours were over, and is within 0.002 of their end. That's the curve as the same sample has corrected it, so **no limit is proved on how far the sample is from what the sensor read**.
-- No jump that was found in its readings is unexplained.
+- The curve isn't marked as having jumped. Finding a jump, and deciding whether a PLACE or an ADD explains it, are only tested.
 
 The stage in a tank's report is judged from that batch's own curve and recipe:
-- Each point's time, temperature and uncorrected gravity are those of saved readings, which a sensor took while it was recorded as being in that batch.
+- Each point's time, temperature and uncorrected gravity are those of saved readings, which a sensor took while it was recorded as being in that batch. That its temperature and gravity are from around its own hour is only tested.
 - The last segment has only readings from two hours or more after the latest addition, and no sample from before that addition. Its latest sample is the log's latest. Earlier samples do still correct the sensor.
 - Whatever moves are recorded, no reading belongs to two batches. A batch's readings were taken during its stays, even by a clock that's two minutes out.
 - A PLACE holds until the next move among those that are saved for its sensor, and no reading that was taken after that move changes batches.
@@ -130,8 +132,8 @@ The reply to a reading or a command is made an `OK` only after the store has acc
 ## What's only tested
 Nothing has been tried on a real brewery's readings. The simulated ones have bubbles and foam, and most have noise, bias and drift too.
 - That a curve leaves out no reading that it should have, and how it's smoothed and corrected.
-- That a sample which is far from the sensor confirms nothing, because its correction tilts the curve until that isn't flat. A sample can be lower than the sensor by about 0.0003, or higher by 0.00075, for each day since the one before. If no sample has checked that sensor yet, it can be any distance away.
-- Finding jumps, and so moves that nobody recorded. A move to a beer that was 0.015 to 0.025 away, mostly in a fast fermentation, was missed in 2 or 3 runs of 100, or 6 if the sensor reported hourly.
+- That a sample which is far from the sensor confirms nothing, because its correction tilts the curve until that isn't flat. A sample can be lower than the sensor by about 0.0003, or higher by 0.00075, for each day since the one before. For chilled beer, the sensor's rise since its last warm day doesn't count toward that. If no sample has checked that sensor yet, it can be any distance away.
+- Finding jumps, and so moves that nobody recorded. A move to a beer that was 0.015 to 0.025 away, mostly in a fast fermentation, was missed in 2 or 3 runs of 100, or 6 if the sensor reported hourly. A move to a beer within 0.010 isn't seen at all, and a silence can hide a move to any lower one.
 - That the saved moves are those that the brewer recorded, whatever was closed in between, and when a tank is `crowded`.
 - That a finished beer is called done, and a stuck one stalled. The tests take ales and lagers through to done, and ales with fruit, a change of sensor, or a cold crash before or after the sample. Those sensors report every 15 minutes, and the table above has other rates. Two bubbles together can still pass for a jump, beside an outage or on a sensor that reports hourly.
 - That bubbles, foam and outages don't hide a steady fall. Enough noise still can. A simulated beer that fell by just 0.0005 a day was called done in 2 runs of 1,000 when its readings were out by up to 0.001, and in up to about 4 of 100 when that was their standard deviation. A stall within the curve's own error of 0.004 above the finish can pass for a finish.
