@@ -1,8 +1,11 @@
 # Notes
 
 ## Open questions
-- **Should one sample be believed over the sensor, however far apart they are?** It is for now, since rule 6 wants a sampled beer done and samples are what correct a sensor. So if no sample has checked a sensor that reads a flat 1.025, a sample of 1.011 from the wrong tank makes the beer done. A limit would need a number from the owner, and would cost a second sample.
-- **Should a cold crash undo done if the cold lifts the reading over 0.004 above the finish?** It does for now, since rule 1 is the safer one. The beer is `chilled` until a new sample corrects the sensor.
+- **Should one sample be believed over the sensor, however far apart they are?** It is for now, since rule 6 wants a sampled beer done and samples are what correct a sensor. So if no sample has checked a sensor that reads a flat 1.025, a sample of 1.011 from the wrong tank makes the beer done. A sensor that's placed over two hours after START is such a one. A limit would need a number from the owner, and would cost a second sample.
+- **Should more unrecorded moves be reported, at the cost of more false jumps?** For now, one to a lower beer goes unseen if a silence could explain the fall, and any ADD in the 12 hours after a jump explains it. Either lets another beer's readings into the curve.
+- **Should a beer that paused near its finish be done while it's falling again?** For now it can be, until it's 0.002 below the pause. Two samples that agreed during the pause also go on excusing a fall as drift, however old they are.
+- **May a PLACE take readings from a closed batch without asking?** It does for now, since that's how a forgotten move is recorded. But a mistyped time then changes that batch's verdict for good.
+- **Should a cold crash undo done if the cold lifts the reading over 0.004 above the finish?** It does for now, since rule 1 is the safer one. The beer is `chilled` until a new sample corrects the sensor. An ADD of finings in the cold undoes it too, and then it takes two more warm days.
 - **May done wait beyond the 48 flat hours?** The medians of two days alone let noise, foam or a rounded sample pass a beer that falls by 0.0005 a day, which rule 9 forbids. So for now, doubtful readings need up to four days, as README.md says. With a noisy sensor, that makes a wrong done rare and not impossible. One that's noisy and reports only every 30 to 60 minutes can keep a finished beer waiting for weeks, since its curve seldom stays within 0.0015.
 - **Does a LIFT with a past time cancel a later LIFT?** No. It may be a correction, but the sensor may also have been in an unrecorded tank in between, so both count as moves. A PLACE at the later one's time replaces it.
 
@@ -33,7 +36,7 @@
 - Done is withdrawn by an addition, a jump, a later sample that disagrees, or a gravity that moves over 0.002 from its plateau. If it moves back within 12 hours in all, done returns. Chilled beer may read higher than that, but not well above the finish.
 - Done and unconfirmed outlast a sensor's silence. A batch that never had a sensor is never done, though it can be closed.
 - `starting` ends with a fall of 0.003. A rise counts only if the sensor's own readings show it, and not just a sample's correction. If there were several since the addition, the last one counts.
-- "Hardly fallen" is less than 0.001 a day. A sensor is silent after six hours. Sharp cooling is 3 °C within a day, and low is over 0.004 below the finish.
+- "Hardly fallen" is less than 0.001 a day. A sensor is silent after six hours, which an ADD starts afresh. Sharp cooling is 3 °C within a day, and low is over 0.004 below the finish.
 - A batch is compared with those that were done among its recipe's latest ten closed batches. After an addition, it's compared only with those that had the same addition at the same place in their order.
 - If a batch's first reading comes over 12 hours after its start, it's taken to have fallen from its original gravity. An earlier batch like that is compared with only once the later one is as low as that reading. Across an earlier batch's outage, its fall is taken to have been steady.
 - A batch is behind if it has taken a day longer, and half as long again, as those did to get as far. They never affect what counts as done.
