@@ -1,5 +1,6 @@
 // Samples that are far below what the sensor read.
 import ./brewery { Brewery, Course, gravity_on, hour, with_pale_ale }
+import ./simulation { Hydrometer, Spell, Trial, between, draw_foam, gravity_of }
 import ./units { Gravity }
 
 // Returns a brewery at hour 262, whose sensor was placed at this hour and reads this much too high.
@@ -52,4 +53,102 @@ test "one sample corrects a sensor that reads just four points high" {
   var brewery = watched([(96, 1.011)], 4, 0.004)
   brewery.run(["SAMPLE fv1 1.011"])
   expect brewery.verdict() == "done 1.0110"
+}
+
+// The sensor has noise, bubbles and this bias, and no sample has checked it.
+fn unchecked_trial(seed: Int, course: Course, bias: F64) -> Trial {
+  var trial = Trial(seed, course, Hydrometer { noise: 0.2, bias })
+  trial.brewery.run(["LIFT red"])
+  trial.run_until(4)
+  trial.brewery.run(["PLACE red fv1"])
+  trial
+}
+
+fn Trial.is_disputed(edit self) -> Bool { @brewery.verdict().contains("disputed") }
+
+// Foam of any size may be on the sensor during the sample, and the beer may be cold by then.
+test "no one low sample changes a stalled beer's curve, or makes it done" {
+  set_time_limit(120s)
+  var trial = unchecked_trial(each(0..200), [], 0)
+  stall = between(edit trial.rng, 17, 30)
+  trial.course = [(96, gravity_of(stall))]
+  trial.sensor.foam.push(Spell {
+    ..draw_foam(edit trial.rng, 250, 262),
+    points: between(edit trial.rng, -20, 20),
+  })
+
+  trial.run_until(200)
+  if trial.rng.below(2) == 0 { trial.sample() }
+  if trial.rng.below(3) == 0 {
+    trial.temperature = 2
+    trial.sensor.bias += 3
+  }
+
+  trial.run_until(262)
+  wrong = gravity_of(between(edit trial.rng, 7, min(stall - 5, 15)))
+  var unsampled = copy trial
+  trial.brewery.run(["SAMPLE fv1 {wrong}"])
+  expect trial.stage() != "done"
+  for until in [276, 336] {
+    trial.run_until(until)
+    unsampled.run_until(until)
+    expect trial.brewery.send("CURVE fv1") == unsampled.brewery.send("CURVE fv1")
+    expect trial.stage() == unsampled.stage() and trial.is_disputed()
+  }
+}
+
+// Returns whether a right sample is disputed, at once or a day later.
+fn Trial.disputes_sample_at(edit self, at: Int) -> Bool {
+  @run_until(at)
+  @sample()
+  if @is_disputed() { return true }
+  @run_until(at + 24)
+  @is_disputed()
+}
+
+test "neither foam nor the cold gets a right sample of a flat beer disputed" {
+  set_time_limit(120s)
+  var trial = unchecked_trial(each(0..200), [(96, 1.011)], each(-3.0, 3.0))
+  sampled = 150 + trial.rng.below(100)
+  if trial.rng.below(2) == 0 {
+    trial.sensor.foam.push(draw_foam(edit trial.rng, sampled - 10, sampled))
+  } else {
+    trial.run_until(124)
+    trial.temperature = 2
+    trial.sensor.bias += between(edit trial.rng, 0, 7)
+    trial.run_until(136)
+    if trial.rng.below(2) == 0 { trial.sample() }
+    if trial.rng.below(2) == 0 { trial.brewery.run(["ADD fv1 finings"]) }
+  }
+
+  expect not trial.disputes_sample_at(sampled)
+}
+
+// Foam can't be wholly told from a fast fall, least of all where that begins or ends. What's left
+// of it tips the balance more often for a sensor that already reads high.
+test "foam in a fast fall seldom gets a right sample of a right sensor disputed" {
+  set_time_limit(120s)
+  (bias, most) = each((0.0, 6), (3.0, 56))
+  var disputed = 0
+  for seed in 0..200 {
+    var trial = unchecked_trial(seed, [(96, 1.011)], bias)
+    sampled = 20 + trial.rng.below(90)
+    trial.sensor.foam.push(draw_foam(edit trial.rng, sampled - 10, sampled))
+    if trial.disputes_sample_at(sampled) { disputed += 1 }
+  }
+
+  expect disputed <= most
+}
+
+test "a finished beer is done on its second sample, however high its sensor reads" {
+  set_time_limit(120s)
+  var trial = unchecked_trial(each(0..200), [(96, 1.011)], 0)
+  trial.sensor.bias = between(edit trial.rng, 5, 20)
+  trial.sensor.foam.push(draw_foam(edit trial.rng, 100, 230))
+  trial.run_until(262)
+  trial.sample()
+  expect trial.stage() == "stalled" and trial.is_disputed()
+  trial.run_until(263 + trial.rng.below(48))
+  trial.sample()
+  expect trial.stage() == "done" and not trial.is_disputed()
 }
