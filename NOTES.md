@@ -1,7 +1,6 @@
 # Notes
 
 ## Open questions
-- **Should one sample be believed over the sensor, however far apart they are?** It is for now, since rule 6 wants a sampled beer done and samples are what correct a sensor. So if no sample has checked a sensor that reads a flat 1.025, a sample of 1.011 from the wrong tank makes the beer done. A sensor that's placed over two hours after START is such a one. A limit would need a number from the owner, and would cost a second sample.
 - **Should more unrecorded moves be reported, at the cost of more false jumps?** For now, one to a lower beer goes unseen if a silence could explain the fall, and any ADD in the 12 hours after a jump explains it. Either lets another beer's readings into the curve.
 - **Should a beer that paused near its finish be done while it's falling again?** For now it can be, until it's 0.002 below the pause. Two samples that agreed during the pause also go on excusing a fall as drift, however old they are.
 - **May a PLACE take readings from a closed batch without asking?** It does for now, since that's how a forgotten move is recorded. But a mistyped time then changes that batch's verdict for good.
@@ -15,10 +14,11 @@
 3. No beer is done until my latest hand sample confirms it.
 4. Moving a sensor to another tank never mixes two batches' readings.
 5. After I add fruit, nothing from before the addition can make the beer done.
-6. A beer that has really finished, and that I've sampled, is called done, despite bubbles and foam.
+6. A beer that has really finished, and that I've sampled (twice, if the first was disputed), is called done and stays done, despite bubbles and foam.
 7. Whatever the server has told me or a sensor that it saved survives a crash.
 8. Recording an earlier placement never changes which batch gets the readings taken after the sensor's next recorded move.
 9. A beer that has been falling steadily by 0.0005 a day or more, ever since it neared its finish, is never called done.
+10. One sample alone never makes a beer done if it's more than 0.004 below what its sensor read.
 
 ## Other rules
 - "Well above" the finish is more than 0.004 above it. "Near" it is anything lower.
@@ -30,6 +30,10 @@
 - A LIFT can't go back beyond the latest PLACE. If a PLACE or a LIFT takes readings from a closed batch, that batch is judged again. Nothing else changes a closed batch.
 - A jump is an abrupt change of more than 0.010, or for a fall, 0.002 more for each hour that the sensor was silent, then or within two readings. If it's undone within 12 hours, it was foam, and if half of the seven readings before it were at its new level, it only ended some bubbles. Otherwise the sensor's later readings are set aside until a PLACE, LIFT or ADD explains it. To vouch for a sensor that didn't move, PLACE it in the same tank at that time.
 - The original gravity counts as a hand sample. A sample corrects the sensor only if the curve has a point within two hours of it, and the correction starts afresh at each PLACE.
+- A sample from a gap in a stay's readings is disputed if it's too far below both sides of the gap. One from over two hours before or after all of a segment's readings, or from while an addition is mixing in, isn't checked: it's never disputed, and isn't an ordinary sample between two low ones.
+- Once a second low sample has made the first count, it's checked against the sensor as the first corrects it. So if it's over 0.004 lower again, it's disputed in its turn (rule 10).
+- A sample from around a change of sensor is disputed or not by the one that was in the tank. It still corrects the other, unless it's too far below that one.
+- The sign `disputed` lasts until a later sample or a VOID, even through an ADD, and is the only one that's shown beside `jump`. A beer that was done is `unconfirmed` meanwhile.
 - Foam that's on the sensor during a sample doesn't count toward the correction. Right beside a START, PLACE or ADD, that holds only if it came or went abruptly, by over 0.002. Foam that reads low on a batch's first readings can still make the curve read high until the next sample.
 - Samples are taken to be corrected for temperature already. When one is of chilled beer, whatever the sensor has risen since its last warm day is put down to the cold, and is taken off the chilled points only. If the beer was still falling that day, the rise doesn't show, and passes for drift.
 - A plateau's level is that of its last hour, which has to be within 0.0005 of its second day's median.

@@ -96,7 +96,9 @@ Fruit can raise the gravity for days. Those hours count toward neither `slowing`
 
 Only cooling below the recipe's lowest temperature counts as chilling. Cooling that stays at or above it doesn't, so in RECIPE, give the lowest temperature at which you trust the yeast to finish.
 
-The early signs of a stall are `behind` the recipe's earlier batches, and sharp `cooling`. The other signs are a `jump` that nothing explains, a `silent` or `uncorrected` sensor, and a gravity that's suspiciously `low`.
+The early signs of a stall are `behind` the recipe's earlier batches, and sharp `cooling`. The other signs are a `jump` that nothing explains, a `silent` or `uncorrected` sensor, a `disputed` sample, and a gravity that's suspiciously `low`.
+
+A sample is disputed if it's more than 0.004 below what the sensor read, as the earlier samples since its PLACE correct it. Foam and a cold crash's lift don't count toward that, and the original gravity is never disputed. A disputed sample corrects nothing and confirms nothing, so sample again or VOID it. If another is also that low, at least 15 minutes later and with no ordinary sample or move of the sensor between them, both count. If an ordinary one comes first, the disputed one stays in the log and is ignored.
 
 ## The sensor's protocol
 A datagram is `READING sensor taken gravity temperature sent signature`. `taken` and `sent` are Unix times in seconds. The signature is the HMAC-SHA-256 under SENSOR_KEY, in hex, of all that comes before its space. Report every 5 to 60 minutes, and send each reading again, with a new `sent`, until it's acknowledged.
@@ -117,8 +119,8 @@ A beer isn't called done unless all of this is true of its last segment:
 - It has 48 hours that are flat within 0.0015, with no point too cold for the yeast and no gap of over six hours. Its last point is still within 0.002 of their end, unless it's higher and too cold.
 - The median of their second day is at most 0.0003 below that of their first.
 - Over 12 points of that day had fallen by at most 0.0003 since the day before, or all of them if there are no more. Or else most points of both days had fallen by at most 0.0005 in two. Points that would be compared with the same earlier one, as after an outage, count once. So a curve that falls by 0.0005 every day is never done.
-- Those falls are just as small in what the sensor read before any correction, and each is measured within one stay of one sensor. So no single sample can explain a fall away. The exception is when two samples, 48 hours or more apart, agree within 0.0005, and the first is near the finish and was taken once any addition had mixed in. They may be from long before those hours.
-- Its latest sample was taken once those hours were over, and is within 0.002 of their end. That's the curve as the same sample has corrected it, so **no limit is proved on how far the sample is from what the sensor read**.
+- Those falls are just as small in what the sensor read before any correction, and each is measured within one stay of one sensor. So no single sample can explain a fall away. The exception is when two undisputed samples, 48 hours or more apart, agree within 0.0005, and the first is near the finish and was taken once any addition had mixed in. They may be from long before those hours.
+- Its latest sample isn't marked as disputed, was taken once those hours were over, and is within 0.002 of their end. That's the curve as the same sample has corrected it, and deciding which samples to dispute is only tested. So **no limit is proved on how far the sample is from what the sensor read**.
 - The curve isn't marked as having jumped. Finding a jump, and deciding whether a PLACE or an ADD explains it, are only tested.
 
 The stage in a tank's report is judged from that batch's own curve and recipe:
@@ -132,7 +134,8 @@ The reply to a reading or a command is made an `OK` only after the store has acc
 ## What's only tested
 Nothing has been tried on a real brewery's readings. The simulated ones have bubbles and foam, and most have noise, bias and drift too.
 - That a curve leaves out no reading that it should have, and how it's smoothed and corrected.
-- That a sample which is far from the sensor confirms nothing, because its correction tilts the curve until that isn't flat. A sample can be lower than the sensor by about 0.0003, or higher by 0.00075, for each day since the one before. For chilled beer, the sensor's rise since its last warm day doesn't count toward that. If no sample has checked that sensor yet, it can be any distance away.
+- Which samples are disputed. Foam in a fast fall got a right one disputed in 3 runs of 200, or in 51 if the sensor also read 0.003 high.
+- That an undisputed sample which is far from the sensor confirms nothing, because its correction tilts the curve until that isn't flat. A sample can be lower than the sensor by about 0.0003, or higher by 0.00075, for each day since the one before. For chilled beer, the sensor's rise since its last warm day doesn't count toward that. If no sample has checked that sensor yet, it can be 0.004 lower, or any distance higher.
 - Finding jumps, and so moves that nobody recorded. A move to a beer that was 0.015 to 0.025 away, mostly in a fast fermentation, was missed in 2 or 3 runs of 100, or 6 if the sensor reported hourly. A move to a beer within 0.010 isn't seen at all, and a silence can hide a move to any lower one.
 - That the saved moves are those that the brewer recorded, whatever was closed in between, and when a tank is `crowded`.
 - That a finished beer is called done, and a stuck one stalled. The tests take ales and lagers through to done, and ales with fruit, a change of sensor, or a cold crash before or after the sample. Those sensors report every 15 minutes, and the table above has other rates. Two bubbles together can still pass for a jump, beside an outage or on a sensor that reports hourly.
@@ -143,4 +146,4 @@ Nothing has been tried on a real brewery's readings. The simulated ones have bub
 Each change is also checked as it's saved, and refused if it would remove a batch or a recipe.
 
 ## Where things are
-**talk**, **protocol**, **commands** and **queries** serve brewers, and **collector** and **readings** serve sensors. **state** stores raw readings and what the brewer recorded, and **sensors** says which batch a reading belongs to. A tank's report is worked out afresh each time, so a late reading or a corrected log takes effect at once. **curve** builds on **jumps**, **smoothing** and **correction**, which compares samples with **levels**. **completion**, **rise** and **stages** judge it, **shapes** and **forecasts** compare it with earlier **outcomes**, and **signs** and **reports** put it into words. **terms** defines what the claims about curves and done say.
+**talk**, **protocol**, **commands** and **queries** serve brewers, and **collector** and **readings** serve sensors. **state** stores raw readings and what the brewer recorded, and **sensors** says which batch a reading belongs to. A tank's report is worked out afresh each time, so a late reading or a corrected log takes effect at once. **curve** builds on **jumps**, **smoothing** and **correction**, which compares samples with **levels**, and **disputes** says which of them to believe. **completion**, **rise** and **stages** judge it, **shapes** and **forecasts** compare it with earlier **outcomes**, and **signs** and **reports** put it into words. **terms** defines what the claims about curves and done say.

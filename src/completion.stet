@@ -45,6 +45,7 @@ pub fn looks_finished(segment: Segment, recipe: Recipe) -> Bool {
 // Only the latest sample counts, so a later one can withdraw a confirmation.
 pub fn is_confirmed(segment: Segment, recipe: Recipe) -> Bool {
   sample = segment.samples.last() else return false
+  if sample.is_disputed() { return false }
   plateau = latest_plateau(segment, recipe, sample.at) else return false
   is_final(segment.points, plateau, recipe)
     and not recipe.is_well_above(sample.gravity)
@@ -213,7 +214,7 @@ fn leaves_no_doubt(daily: [Gravity]) -> Bool {
 fn samples_show_a_stop(segment: Segment, recipe: Recipe) -> Bool {
   claim if result { shows_a_stop_by_hand(segment, recipe) }
 
-  samples = segment.mixed_samples()
+  samples = segment.trusted_samples()
   samples.any(earlier => {
     not recipe.is_well_above(earlier.gravity) and samples.any(later => {
       later.at - earlier.at >= plateau_time

@@ -1,6 +1,6 @@
 // Corrects a sensor against hand samples. A sensor starts out a little wrong, and drifts as yeast
 // and foam dry on it, so its error is taken to change steadily from one sample to the next.
-import ./levels { day_size, level_at }
+import ./levels { day_size, level_at, lowest_level_at }
 import ./recipes { Recipe }
 import ./smoothing { Point, median }
 import ./units { Celsius, Gravity, MeasuredGravity }
@@ -8,7 +8,17 @@ import ./units { Celsius, Gravity, MeasuredGravity }
 // A sample says nothing about a point that's further from it than this.
 const max_pairing_distance = 2h
 
-pub data Sample { at: Moment, gravity: MeasuredGravity }
+// A sample is unchecked if no sensor's readings can be compared with it.
+pub type Standing = unchecked | counted | disputed(expected: Gravity)
+
+pub data Sample {
+  at: Moment,
+  gravity: MeasuredGravity,
+  is_original: Bool = false,
+  standing: Standing = :unchecked,
+}
+
+pub fn Sample.is_disputed(self) -> Bool { @standing is :disputed(_) }
 
 // How much had to be added to the sensor's gravity, at one point, to match a sample.
 pub data Offset { at: Moment, amount: Gravity, chill: Chill? = none }
@@ -16,30 +26,67 @@ pub data Offset { at: Moment, amount: Gravity, chill: Chill? = none }
 // Beer gets denser as it's chilled. That isn't drift, so it mustn't be taken off the warm points.
 pub data Chill { from: Celsius, to: Celsius, lift: Gravity } where to < from
 
-// If several samples are nearest to the same point, the last of them counts.
-pub fn offsets(points: [Point], samples: [Sample], recipe: Recipe) -> List<Offset> {
-  var found = List<Offset>()
-  for sample in samples {
-    position = points.find_min_by(point => (point.at - sample.at).abs()) else continue
-    nearest = points[position]
-    if (nearest.at - sample.at).abs() > max_pairing_distance { continue }
-    if found.last()?.at == nearest.at { _ = found.pop() }
-    level = level_at(points, position, sample.at)
-    chill = chill_of(points[..position + 1], level, recipe)
-    found.push(Offset { at: nearest.at, amount: sample.gravity - level, chill })
-  }
-
-  found
+// A sample beside what a sensor read without foam. If the beer was too cold, `warm_level` is what
+// it read before that. The offset is only good for correcting points if the sample `is_near` one.
+pub data Check {
+  sample: Sample,
+  level: Gravity,
+  temperature: Celsius,
+  warm_level: Gravity?,
+  offset: Offset,
+  is_near: Bool,
 }
 
-// If the last of the points is too cold, this returns how far its level is above the last warm day.
-fn chill_of(points: [Point], level: Gravity, recipe: Recipe) -> Chill? {
-  temperature = (try points.last()).temperature
-  if not recipe.is_too_cold(temperature) { return none }
-  last_warm = try points.find_last_where(point => not recipe.is_too_cold(point.temperature))
-  warm_day = points[..last_warm + 1].last_items(day_size)
-  lift = max(level - median(warm_day.map(point => point.gravity)), 0)
-  Chill { from: recipe.coldest, to: temperature, lift }
+// `points` are those of the sample's segment, and `earlier` are the sensor's points before them.
+pub fn check(sample: Sample, points: [Point], earlier: [Point], recipe: Recipe) -> Check? {
+  position = try points.find_min_by(point => (point.at - sample.at).abs())
+  nearest = points[position]
+  is_near = (nearest.at - sample.at).abs() <= max_pairing_distance
+  level = level_at(points, position, if is_near { sample.at } else { nearest.at })
+  lowest = if is_near {
+    lowest_level_at(points, position, sample.at)
+  } else {
+    try level_in_gap(points, sample.at)
+  }
+
+  var warm_level: Gravity? = none, chill: Chill? = none
+  if recipe.is_too_cold(nearest.temperature) {
+    if last_warm_day(points[..position], recipe) is some(day) {
+      lift = max(level - median(day.map(point => point.gravity)), 0)
+      chill = Chill { from: recipe.coldest, to: nearest.temperature, lift }
+      warm_level = level_after(day)
+    } else if last_warm_day(earlier, recipe) is some(day) {
+      // Some of the rise since then may be an addition's, so it's no measure of the chill.
+      warm_level = level_after(day)
+    }
+  }
+
+  offset = Offset { at: nearest.at, amount: sample.gravity - level, chill }
+  Check { sample, level: lowest, temperature: nearest.temperature, warm_level, offset, is_near }
+}
+
+// An outage or heavy foam leaves a gap, in which the beer was no lower than on both sides of it.
+fn level_in_gap(points: [Point], at: Moment) -> Gravity? {
+  after = points.partition_point(point => point.at < at)
+  if after == 0 or after == points.size { return none }
+  min(level_at(points, after - 1, points[after - 1].at), level_at(points, after, points[after].at))
+}
+
+fn last_warm_day(points: [Point], recipe: Recipe) -> [Point]? {
+  last = try points.find_last_where(point => not recipe.is_too_cold(point.temperature))
+  points[..last + 1].last_items(day_size)
+}
+
+// The day's median is too high if the beer was falling, and its end is if it had begun to cool.
+fn level_after(day: [Point]) -> Gravity {
+  min(median(day.map(point => point.gravity)), level_at(day, day.size - 1, day[day.size - 1].at))
+}
+
+// Returns what the sensor read, as an earlier sample corrects it, and without the cold's lift.
+pub fn Check.expected(self, known: Offset?) -> Gravity {
+  corrected = @level + (known.map(offset => offset.amount_at(@temperature)) else 0)
+  warm_level = @warm_level else return corrected
+  min(corrected, warm_level + (known.map(offset => offset.warm_amount()) else 0))
 }
 
 // The offsets have to be in order of time.
@@ -83,3 +130,5 @@ fn Offset.amount_at(self, temperature: Celsius) -> Gravity {
     else panic("part of the lift is no more than all of it")
   @amount + missing
 }
+
+fn Offset.warm_amount(self) -> Gravity { @amount + (@chill?.lift else 0) }

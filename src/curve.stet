@@ -1,9 +1,11 @@
 // Builds a batch's curve of gravity from its readings and its log.
 import ./batches { Batch }
-import ./correction { Offset, Sample }
+import ./correction { Check, Offset, Sample }
+import ./disputes
 import ./jumps
 import ./readings { Reading }
 import ./recipes { Recipe }
+import ./sensors { Stay }
 import ./smoothing { Point, median }
 import ./terms {
   ends_as, is_drawn_from, is_during, is_in_order, is_logged, is_made_during, is_since_last_addition,
@@ -39,10 +41,15 @@ pub fn Curve.current(self) -> read Segment {
   @segments.last() else panic("a batch's start begins a segment")
 }
 
-// Returns the gravity from the latest point or the latest sample, whichever is newer.
+pub fn Curve.latest_sample(self) -> Sample? {
+  (try @segments.last_where(segment => not segment.samples.is_empty())).samples.last()
+}
+
+// Returns the gravity from the latest point, or from the latest sample if that's newer and isn't
+// disputed.
 pub fn Segment.gravity(self) -> Gravity? {
   point = @points.last() else return (try @samples.last()).gravity
-  if @samples.last() is some(sample) and sample.at > point.at {
+  if @samples.last() is some(sample) and sample.at > point.at and not sample.is_disputed() {
     sample.gravity
   } else {
     point.gravity
@@ -80,17 +87,20 @@ pub fn Segment.daily_fall(self, period: Duration) -> Gravity? {
 
 // ## Building a curve
 
-// `stays` has the readings of each stay of a sensor in the batch, all in order of time.
-pub fn build(batch: Batch, recipe: Recipe, stays: [List<Reading>]) -> Curve {
-  proved require every readings in stays { is_in_order(readings) }
+// A stay of a sensor in the batch, and what it read there.
+pub data Stint { stay: Stay, readings: List<Reading> }
+
+// The stays and their readings are all in order of time.
+pub fn build(batch: Batch, recipe: Recipe, stays: [Stint]) -> Curve {
+  proved require every stint in stays { is_in_order(stint.readings) }
   claim every part in result.segments { is_drawn_from(part, stays) }
   claim result.segments.last() is some(part)
     and is_since_last_addition(part, batch)
     and ends_as(part, batch.log)
 
   var curve = Curve { segments: split_at_additions(batch) }
-  for stay, readings in stays {
-    if not readings.is_empty() { curve.add_stay(stay, readings, recipe) }
+  for number, stint in stays {
+    if not stint.readings.is_empty() { curve.add_stay(number, stint.stay, stint.readings, recipe) }
   }
 
   curve
@@ -102,7 +112,7 @@ fn split_at_additions(batch: Batch) -> List<Segment> {
     and ends_as(part, batch.log)
   claim every part in result { part.points.is_empty() }
 
-  original = Sample { at: batch.started, gravity: batch.original_gravity }
+  original = Sample { at: batch.started, gravity: batch.original_gravity, is_original: true }
   var segments = List<Segment>()
   var current = Segment { addition: none, from: batch.started, samples: [original] }
   for done, entry in batch.log {
@@ -124,35 +134,79 @@ fn split_at_additions(batch: Batch) -> List<Segment> {
 
 // A sensor keeps its error across an addition, but not once it has been handled, so each stay is
 // corrected as a whole and apart from the others.
-fn Curve.add_stay(edit self, stay: Int, readings: [Reading], recipe: Recipe) {
+fn Curve.add_stay(edit self, number: Int, stay: Stay, readings: [Reading], recipe: Recipe) {
   proved require is_in_order(readings)
 
-  // It only adds points to each segment, and makes them from readings that were taken during it.
+  // It only rules on samples and adds points, which it makes from each segment's own readings.
   claim @segments.size == (old @segments).size and every i, part in @segments {
-    part == Segment { ..(old @segments)[i], points: part.points } and every point in part.points {
+    part.has_same_log((old @segments)[i]) and every point in part.points {
       (old @segments)[i].points.has(point)
-        or (point.stay == stay and part.can_hold(point, readings))
+        or (point.stay == number and part.can_hold(point, readings))
     }
   }
 
-  var parts = List<List<Point>>(), offsets = List<Offset>()
+  var parts = List<List<Point>>()
   @jumped_at = none
   for segment in @segments {
     screened = jumps.screen(segment.part_of(readings))
-    points = smoothing.smooth(screened.kept, stay)
-    offsets.append(correction.offsets(points, segment.mixed_samples(), recipe))
-    parts.push(points)
+    parts.push(smoothing.smooth(screened.kept, number))
     if screened.jump is some(jump) and segment.leaves_unexplained(jump) {
       @jumped_at = jump.at
       break
     }
   }
 
+  offsets = @check_samples(stay, parts, recipe)
   for i, points in parts {
     @segments[i].points.append(correction.correct(points, offsets))
   }
 
   @is_uncorrected = offsets.is_empty()
+}
+
+// Gives a standing to the samples that a stay's points can check, and returns what corrects them.
+fn Curve.check_samples(
+  edit self,
+  stay: Stay,
+  parts: [List<Point>],
+  recipe: Recipe,
+) -> List<Offset> {
+  claim @segments.size == (old @segments).size and every i, part in @segments {
+    part.has_same_log((old @segments)[i]) and part.points == (old @segments)[i].points
+  }
+
+  var checks = List<Check>(), positions = List<(Int, Int)>(), earlier = List<Point>()
+  for i, points in parts {
+    for j, sample in @segments[i].samples {
+      if not @segments[i].is_mixed_by(sample.at) { continue }
+      if sample.at < stay.from and sample.is_disputed() { continue }
+      checks.push(correction.check(sample, points, earlier, recipe) else continue)
+      positions.push((i, j))
+    }
+
+    earlier.extend(points)
+  }
+
+  ruling = disputes.rule_on(checks, stay)
+  for k, (i, j) in positions {
+    // Two sensors can check a sample from around a move. The one that was in the tank decides.
+    edit sample = @segments[i].samples[j]
+    if sample.at >= stay.from or sample.standing is :unchecked {
+      sample.standing = ruling.standings[k]
+    }
+  }
+
+  ruling.offsets
+}
+
+spec fn Segment.has_same_log(self, other: Segment) -> Bool {
+  @addition == other.addition
+    and @from == other.from
+    and @until == other.until
+    and @samples.size == other.samples.size
+    and every i, sample in @samples {
+      sample.at == other.samples[i].at and sample.gravity == other.samples[i].gravity
+    }
 }
 
 spec fn Segment.can_hold(self, point: Point, readings: [Reading]) -> Bool {
@@ -163,9 +217,9 @@ fn Segment.is_mixed_by(self, at: Moment) -> Bool {
   at - @from >= if @addition is none { 0s } else { mixing_time }
 }
 
-// A sample that's taken any sooner may be of the beer as it was before the addition.
-pub fn Segment.mixed_samples(self) -> List<Sample> {
-  @samples.filter(sample => @is_mixed_by(sample.at))
+// A sample from before an addition has mixed in may be of the beer as it was without it.
+pub fn Segment.trusted_samples(self) -> List<Sample> {
+  @samples.filter(sample => @is_mixed_by(sample.at) and not sample.is_disputed())
 }
 
 fn Segment.part_of(self, readings: [Reading]) -> [Reading] {

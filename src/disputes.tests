@@ -55,6 +55,60 @@ test "one sample corrects a sensor that reads just four points high" {
   expect brewery.verdict() == "done 1.0110"
 }
 
+test "STATUS gives both gravities, until the sample is voided" {
+  var brewery = watched([(96, 1.025)], 0, 0.002)
+  brewery.run(["SAMPLE fv1 1.011"])
+  expect brewery.send("STATUS fv1").ends_with(
+    "\ndisputed: The latest sample is 1.0110, but the sensor read 1.0250. "
+      + "Sample again, at least 15 minutes after it, or VOID it."
+  )
+  brewery.run(["VOID fv1 1"])
+  expect brewery.verdict() == "stalled 1.0250"
+}
+
+test "a second sample counts from 15 minutes on, even as the tank is closed" {
+  (wait, outcome) = each((15m, "done gravity=1.0110"), (15m - 1s, "stalled gravity=1.0151"))
+  var brewery = watched([(96, 1.011)], 4, 0.0041)
+  brewery.run(["SAMPLE fv1 1.011"])
+  brewery.now += wait
+  brewery.run(["SAMPLE fv1 1.011", "CLOSE fv1"])
+  expect brewery.send("BATCHES pale").ends_with(outcome)
+}
+
+test "two low samples don't count with an ordinary one or a move between them" {
+  var brewery = watched([(96, 1.025)], 0)
+  brewery.run(["SAMPLE fv1 1.011"])
+  brewery.report(1.025)
+  brewery.run([each("SAMPLE fv1 1.025", "PLACE red fv1", "LIFT red")])
+  brewery.hold(1, 1.025)
+  brewery.run(["SAMPLE fv1 1.011"])
+  expect brewery.verdict().starts_with("stalled 1.0250 ")
+    and brewery.verdict().ends_with("disputed")
+}
+
+test "a second sample that's far lower again is disputed in its turn" {
+  var brewery = watched([(96, 1.02)], 4, 0.005)
+  brewery.run(["SAMPLE fv1 1.02"])
+  brewery.report(1.025)
+  brewery.run(["SAMPLE fv1 1.011"])
+  expect brewery.verdict() == "stalled 1.0200 disputed"
+}
+
+test "a disputed sample withdraws done until an ordinary one follows" {
+  var brewery = watched([(96, 1.011)], 0, 0.01)  // The original gravity is never disputed.
+  brewery.run(["SAMPLE fv1 1.011", "SAMPLE fv1 1.006"])
+  expect brewery.verdict() == "unconfirmed 1.0110 disputed"
+  brewery.run(["SAMPLE fv1 1.011"])
+  expect brewery.verdict() == "done 1.0110"
+}
+
+test "a sample at a change of sensor is judged by the one that's in the tank" {
+  var brewery = watched([(96, 1.011)], 4, 0.007)
+  brewery.run(["LIFT red", "PLACE blue fv1", "SAMPLE fv1 1.011"])
+  brewery.hold(6, 1.012, sensor: "blue")
+  expect brewery.verdict() == "finishing 1.0110"
+}
+
 // The sensor has noise, bubbles and this bias, and no sample has checked it.
 fn unchecked_trial(seed: Int, course: Course, bias: F64) -> Trial {
   var trial = Trial(seed, course, Hydrometer { noise: 0.2, bias })

@@ -10,6 +10,9 @@ pub const day_size = 2 * foam_reach + 1
 // Foam may have come or gone, if an hour's change is further than this from those around it.
 const max_surprise: Gravity = 0.002
 
+// In an hour, noise doesn't usually take this much off the curve.
+const min_fast_fall: Gravity = 0.0002
+
 // `nearest` is the position of the point that's nearest to that moment.
 pub fn level_at(points: [Point], nearest: Int, at: Moment) -> Gravity {
   around = List.filled_by(5, i => nearest - 2 + i).filter(position => is_centered(points, position))
@@ -18,9 +21,21 @@ pub fn level_at(points: [Point], nearest: Int, at: Moment) -> Gravity {
 
   // At either end, the last three points share one gravity, so two of their changes mean nothing.
   trend = usual_change(nearby(points[1..points.size - 1], center - 1, 6))
-  change = trend.mul_div((at - points[center].at) / 1m, 60, :half_even)
-    else panic("that point is only hours away")
-  steady_level(points, center) + change
+  steady_level(points, center) + change_over(at - points[center].at, trend)
+}
+
+// Slight foam, or foam in a fast fall, can still raise that level. So a sample is doubted only if
+// it's also below the day's trend. That's flat unless the fall is too fast to be noise.
+pub fn lowest_level_at(points: [Point], nearest: Int, at: Moment) -> Gravity {
+  day = nearby(points, nearest, day_size)
+  change = usual_change(day)
+  trend = if -change >= min_fast_fall { change } else { 0 }
+  on_trend = median(day.map(point => point.gravity + change_over(at - point.at, trend)))
+  min(level_at(points, nearest, at), on_trend)
+}
+
+fn change_over(period: Duration, hourly: Gravity) -> Gravity {
+  hourly.mul_div(period / 1m, 60, :half_even) else panic("gravities are small")
 }
 
 // A point is smoothed with two hours on each side. Without them, it shows another hour's gravity.

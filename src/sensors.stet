@@ -14,6 +14,11 @@ pub fn Stay.ends_by(self, at: Moment) -> Bool { @until is some(end) and end <= a
 
 fn Stay.includes(self, at: Moment) -> Bool { @from <= at and not @ends_by(at) }
 
+// A sample that's taken at the very time of a move or a CLOSE may have come just before it.
+pub fn Stay.spans(self, first: Moment, last: Moment) -> Bool {
+  @from <= first and not (@until is some(end) and end < last)
+}
+
 pub fn Stay.overlaps(self, other: Stay) -> Bool {
   not @ends_by(other.from) and not other.ends_by(@from)
 }

@@ -1,21 +1,29 @@
 // What the brewer should know of a tank besides its stage: early signs of a stall, and reasons to
-// doubt the sensor.
+// doubt the sensor or a sample.
 import ./curve { Curve, Segment }
 import ./forecasts { Forecast }
 import ./recipes { Recipe, finish_margin }
 import ./stages
-import ./units { Celsius, time_text }
+import ./units { Celsius, Gravity, time_text }
 
 // A fall this large within a day can make yeast settle out, even at a temperature that it works at.
 const cooling_shock: Celsius = 3
 
-pub type Sign = jump(since: Moment) | silent | uncorrected | behind(Duration) | cooling | low
+pub type Sign =
+  | jump(since: Moment)
+  | silent
+  | uncorrected
+  | disputed(sampled: Gravity, expected: Gravity)
+  | behind(Duration)
+  | cooling
+  | low
 
 pub fn Sign.word(self) -> Str {
   match self {
     :jump(_) => "jump"
     :silent => "silent"
     :uncorrected => "uncorrected"
+    :disputed(_, _) => "disputed"
     :behind(_) => "behind"
     :cooling => "cooling"
     :low => "low"
@@ -28,6 +36,8 @@ pub fn Sign.explanation(self) -> Text {
       + "If that wasn't foam, record what happened with PLACE, LIFT or ADD, AT that time."
     :silent => "No sensor has reported from this tank for over six hours."
     :uncorrected => "No hand sample has checked this sensor since it was placed."
+    :disputed(sampled, expected) => "The latest sample is {sampled}, but the sensor read "
+      + "{expected}. Sample again, at least 15 minutes after it, or VOID it."
     :behind(delay) => "This batch is {delay / 1h} hours behind the recipe's earlier ones."
     :cooling => "The beer has cooled sharply within a day, which can stall its yeast."
     :low => "The gravity is well below the recipe's finish, which can mean an infection."
@@ -37,15 +47,21 @@ pub fn Sign.explanation(self) -> Text {
 pub fn signs_of(curve: Curve, recipe: Recipe, forecast: Forecast, now: Moment) -> List<Sign> {
   segment = curve.current()
   var signs = List<Sign>()
-  if curve.jumped_at is some(since) { return [:jump(since)] }
+  if curve.jumped_at is some(since) { return [Sign.jump(since)] + dispute_in(curve) }
   if stages.is_silent(segment, now) { signs.push(:silent) }
   if curve.is_uncorrected { signs.push(:uncorrected) }
+  signs.append(dispute_in(curve))
   if forecast.behind is some(delay) { signs.push(:behind(delay)) }
 
   gravity = segment.gravity() else return signs
   if recipe.is_well_above(gravity) and is_cooling(segment) { signs.push(:cooling) }
   if gravity < recipe.finish - finish_margin { signs.push(:low) }
   signs
+}
+
+fn dispute_in(curve: Curve) -> List<Sign> {
+  sample = curve.latest_sample() else return []
+  if sample.standing is :disputed(expected) { [:disputed(sample.gravity, expected)] } else { [] }
 }
 
 fn is_cooling(segment: Segment) -> Bool {

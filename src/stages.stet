@@ -59,6 +59,13 @@ pub fn stage_of(curve: Curve, recipe: Recipe, now: Moment) -> Stage {
       }
   }
 
+  // A disputed sample confirms nothing.
+  claim if result is :done {
+    curve.segments.last() is some(part)
+      and part.samples.last() is some(sample)
+      and sample.standing is not :disputed(_)
+  }
+
   // Nothing is done while its sensor may be in another beer.
   claim if curve.jumped_at is not none { result is :unknown }
 

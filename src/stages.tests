@@ -172,12 +172,14 @@ test "a sample confirms a beer only if drift could explain how far it is from th
   }
 }
 
-test "a sample is believed over a sensor that no other sample has checked" {
+test "two samples are believed over a sensor that no other sample has checked" {
   var brewery = with_pale_ale()
   brewery.now = hour(96)
   brewery.run(["PLACE red fv1"])
   brewery.hold(60, 1.025)
+  brewery.run(["SAMPLE fv1 1.011"])
   expect brewery.stage() == :stalled
+  brewery.hold(1, 1.025)
   brewery.run(["SAMPLE fv1 1.011"])
   expect brewery.stage() == :done
 }

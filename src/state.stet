@@ -2,7 +2,7 @@
 import server/saved_state
 import server/store
 import ./batches { Batch, BatchId, EntryId, Event }
-import ./curve { Curve, Segment }
+import ./curve { Curve, Segment, Stint }
 import ./outcomes { Outcome }
 import ./readings { Reading }
 import ./recipes { Recipe }
@@ -267,16 +267,18 @@ spec fn State.has_saved(self, sensor: Name, reading: Reading) -> Bool {
   any key: (Name, Moment) { key.0 == sensor and @readings.row(key) == some(reading) }
 }
 
-// Returns a batch's readings in order of time, with a list for each stay of a sensor.
-fn State.readings_in(self, id: BatchId) -> List<List<Reading>> {
-  claim every stay in result {
-    is_in_order(stay) and every reading in stay { @was_taken_in(id, reading) }
+// Returns a batch's readings in order of time, for each stay of a sensor.
+fn State.readings_in(self, id: BatchId) -> List<Stint> {
+  claim every stint in result {
+    is_in_order(stint.readings) and every reading in stint.readings { @was_taken_in(id, reading) }
   }
 
-  @stays_in(id).map(((sensor, stay)) => @readings_during(sensor, stay))
+  @stays_in(id).map(((sensor, stay)) => Stint { stay, readings: @readings_during(sensor, stay) })
 }
 
-fn State.count_readings(self, id: BatchId) -> Int { @readings_in(id).sum(stay => stay.size) }
+fn State.count_readings(self, id: BatchId) -> Int {
+  @readings_in(id).sum(stint => stint.readings.size)
+}
 
 fn State.readings_during(self, sensor: Name, stay: Stay) -> List<Reading> {
   claim every reading in result { stay.covers(reading.at) and @has_saved(sensor, reading) }

@@ -2,7 +2,7 @@ import ./brewery { Brewery, hour, with_pale_ale, with_sensor }
 import ./units { time_text }
 
 fn readings_of(brewery: Brewery, batch: Int) -> List<Reading> {
-  brewery.state.readings_in(BatchId(batch)).flat_map(stay => copy stay)
+  brewery.state.readings_in(BatchId(batch)).flat_map(stint => copy stint.readings)
 }
 
 test "a move that's recorded late takes its readings with it" {

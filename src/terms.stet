@@ -2,7 +2,7 @@
 // code, so that a slip in the code can't change what's claimed of it.
 import ./batches { Batch, Entry }
 import ./correction { Sample }
-import ./curve { Segment }
+import ./curve { Segment, Stint }
 import ./readings { Reading }
 import ./recipes { Recipe }
 import ./smoothing { Point }
@@ -129,13 +129,16 @@ pub spec fn fall_to(points: [Point], later: Int, period: Duration, trusts_drift:
 pub spec fn as_read(point: Point) -> Int { point.gravity.units - point.correction.units }
 
 // Whether two samples agree within 0.0005, though they're 48 hours or more apart. The first has to
-// be near the finish, and taken once any addition had mixed in.
+// be near the finish, and taken once any addition had mixed in. Neither may be disputed.
 pub spec fn shows_a_stop_by_hand(part: Segment, recipe: Recipe) -> Bool {
   any earlier in part.samples {
     (part.addition is none or earlier.at - part.from >= 2h)
       and earlier.gravity <= recipe.finish + 0.004
+      and earlier.standing is not :disputed(_)
       and any later in part.samples {
-        later.at - earlier.at >= 48h and -0.0005 <= earlier.gravity - later.gravity <= 0.0005
+        later.standing is not :disputed(_)
+          and later.at - earlier.at >= 48h
+          and -0.0005 <= earlier.gravity - later.gravity <= 0.0005
       }
   }
 }
@@ -188,10 +191,16 @@ pub spec fn is_made_from(point: Point, readings: [Reading]) -> Bool {
 
 // Whether each of the segment's points is made from readings of its own stay, all of which were
 // taken during the segment, and after its addition had mixed in.
-pub spec fn is_drawn_from(part: Segment, stays: [List<Reading>]) -> Bool {
+pub spec fn is_drawn_from(part: Segment, stays: [Stint]) -> Bool {
   every point in part.points {
     0 <= point.stay < stays.size
-      and is_made_during(point, stays[point.stay], part.addition is not none, part.from, part.until)
+      and is_made_during(
+        point,
+        stays[point.stay].readings,
+        part.addition is not none,
+        part.from,
+        part.until,
+      )
   }
 }
 
