@@ -1,5 +1,6 @@
 // Beers that pause near their finish, and then fall again.
-import ./brewery { Brewery, Course, with_sensor }
+import ./brewery { Brewery, Course, gravity_on, hour, with_sensor }
+import ./simulation { Hydrometer, Spell, Trial, between, draw_foam, gravity_of }
 
 const paused: Course = [(96, 1.014), (192, 1.014), (264, 1.011)]
 
@@ -45,4 +46,86 @@ test "two samples from a pause don't excuse a later fall as drift" {
   }
 
   expect brewery.stage_name() == "finishing"
+}
+
+// The beer pauses for three to ten days, and from the hour that's returned it falls by so many
+// points a day. It may be sampled at any time in its pause, and is as that ends.
+fn Trial.pause(edit self, daily: F64) -> Int {
+  level = between(edit @rng, 9, 14)
+  resumed = 168 + @rng.below(168)
+  @course = [(96, gravity_of(level)), (resumed, gravity_of(level))]
+  @course.push((resumed + 240, gravity_on(@course, hour(96)) - (gravity_of(10 * daily) - 1)))
+  if @rng.below(2) == 0 {
+    @run_until(100 + @rng.below(resumed - 100))
+    @sample()
+  }
+
+  @run_until(resumed)
+  @sample()
+  resumed
+}
+
+test "a beer that has fallen steadily for two days is never done, whatever it did before" {
+  set_time_limit(120s)
+  var trial = Trial(each(0..300), [], Hydrometer { period: each(5m, 15m) })
+  resumed = trial.pause(if trial.rng.below(2) == 0 { 0.5 } else { between(edit trial.rng, 0.5, 1) })
+  trial.sensor.foam.push(draw_foam(edit trial.rng, resumed, resumed + 60))
+  for until in resumed + 12..=resumed + 120 by 12 {
+    trial.run_until(until)
+    if trial.rng.below(4) == 0 { trial.sample() }
+    if until >= resumed + 48 { expect trial.stage() is not "done" | "unconfirmed" }
+  }
+}
+
+test "a beer is finishing as soon as it has fallen for long enough, and the cold doesn't undo that" {
+  set_time_limit(120s)
+  var trial = Trial(each(0..50), [], Hydrometer { period: each(5m, 15m, 30m, 60m) })
+  (daily, hours) = each((0.5, 48), (1.0, 36))
+  resumed = trial.pause(daily)
+  trial.run_until(resumed + hours)
+
+  // See README.md on jumps.
+  if trial.sensor.period == 60m and trial.stage() == "unknown" { return }
+  expect trial.stage() == "finishing"
+
+  trial.course[2] = (resumed + hours, gravity_on(trial.course, trial.brewery.now))
+  trial.temperature = 2
+  trial.sensor.bias += between(edit trial.rng, 0, 1)
+  trial.run_until(resumed + 120)
+  trial.sample()
+  expect trial.stage() == "chilled"
+}
+
+test "a beer that falls again is caught through an outage, a change of sensor or the cold" {
+  set_time_limit(120s)
+  var trial = Trial(each(0..100), [], Hydrometer {})
+  resumed = trial.pause(0.5)
+  trial.run_until(resumed + trial.rng.below(36))
+  match each(0..3) {
+    0 => trial.brewery.now += 1h * (1 + trial.rng.below(12))
+    1 => {
+      trial.brewery.run(["PLACE red fv1"])
+      trial.sensor.bias += between(edit trial.rng, 0, 1)
+    }
+    else => trial.temperature = 12
+  }
+
+  trial.run_until(resumed + 48)
+  expect trial.stage() != "done"
+}
+
+test "a finished beer stays done, despite noise, bubbles, drift and slight foam" {
+  set_time_limit(120s)
+  var trial = Trial(each(0..200), [], Hydrometer { period: each(5m, 15m) })
+  trial.sensor.noise = if trial.rng.below(2) == 0 { 0 } else { between(edit trial.rng, 0, 0.5) }
+  trial.sensor.drift = between(edit trial.rng, -0.05, 0.05)
+  trial.course = [(96, 1.011)]
+  trial.run_until(216)
+  trial.sample()
+  for from in 216..456 by 60 {
+    foam = draw_foam(edit trial.rng, from, from + 36)
+    trial.sensor.foam.push(Spell { ..foam, points: between(edit trial.rng, -1, 1) })
+    trial.run_until(from + 60)
+    expect trial.stage() == "done"
+  }
 }
