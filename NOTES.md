@@ -2,7 +2,6 @@
 
 ## Open questions
 - **Should more unrecorded moves be reported, at the cost of more false jumps?** For now, one to a lower beer goes unseen if a silence could explain the fall, and any ADD in the 12 hours after a jump explains it. Either lets another beer's readings into the curve.
-- **Should a beer that paused near its finish be done while it's falling again?** For now it can be, until it's 0.002 below the pause. Two samples that agreed during the pause also go on excusing a fall as drift, however old they are.
 - **May a PLACE take readings from a closed batch without asking?** It does for now, since that's how a forgotten move is recorded. But a mistyped time then changes that batch's verdict for good.
 - **Should a cold crash undo done if the cold lifts the reading over 0.004 above the finish?** It does for now, since rule 1 is the safer one. The beer is `chilled` until a new sample corrects the sensor. An ADD of finings in the cold undoes it too, and then it takes two more warm days.
 - **May done wait beyond the 48 flat hours?** The medians of two days alone let noise, foam or a rounded sample pass a beer that falls by 0.0005 a day, which rule 9 forbids. So for now, doubtful readings need up to four days, as README.md says. With a noisy sensor, that makes a wrong done rare and not impossible. One that's noisy and reports only every 30 to 60 minutes can keep a finished beer waiting for weeks, since its curve seldom stays within 0.0015.
@@ -17,7 +16,7 @@
 6. A beer that has really finished, and that I've sampled (twice, if the first was disputed), is called done and stays done, despite bubbles and foam.
 7. Whatever the server has told me or a sensor that it saved survives a crash.
 8. Recording an earlier placement never changes which batch gets the readings taken after the sensor's next recorded move.
-9. A beer that has been falling steadily by 0.0005 a day or more, ever since it neared its finish, is never called done.
+9. A beer that has been falling steadily by 0.0005 a day or more for the last two days is never called done, whatever it did before.
 10. One sample alone never makes a beer done if it's more than 0.004 below what its sensor read.
 
 ## Other rules
@@ -37,7 +36,9 @@
 - Foam that's on the sensor during a sample doesn't count toward the correction. Right beside a START, PLACE or ADD, that holds only if it came or went abruptly, by over 0.002. Foam that reads low on a batch's first readings can still make the curve read high until the next sample.
 - Samples are taken to be corrected for temperature already. When one is of chilled beer, whatever the sensor has risen since its last warm day is put down to the cold, and is taken off the chilled points only. If the beer was still falling that day, the rise doesn't show, and passes for drift.
 - A plateau's level is that of its last hour, which has to be within 0.0005 of its second day's median.
-- Done is withdrawn by an addition, a jump, a later sample that disagrees, or a gravity that moves over 0.002 from its plateau. If it moves back within 12 hours in all, done returns. Chilled beer may read higher than that, but not well above the finish.
+- Done is withdrawn by an addition, a jump, a later sample that disagrees, a steady fall, or a gravity that moves over 0.002 from its plateau. If it moves back within 12 hours in all, done returns. Chilled beer may read higher than that, but not well above the finish.
+- A steady fall in cold beer withdraws done too (rule 9), unless the beer is warming by over 0.5 °C in those five or ten hours. So do two samples, from the plateau's last day on, that show such a fall, even with no sensor.
+- Two agreeing samples excuse a sensor's fall from an hour before the first to an hour after the second. They excuse a new fall after a plateau only if they've changed its correction by over 0.0005, since less may be their rounding.
 - Done and unconfirmed outlast a sensor's silence. A batch that never had a sensor is never done, though it can be closed.
 - `starting` ends with a fall of 0.003. A rise counts only if the sensor's own readings show it, and not just a sample's correction. If there were several since the addition, the last one counts.
 - "Hardly fallen" is less than 0.001 a day. A sensor is silent after six hours, which an ADD starts afresh. Sharp cooling is 3 °C within a day, and low is over 0.004 below the finish.

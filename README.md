@@ -80,7 +80,7 @@ In a tank's line, `finish` is the gravity that it's expected to end at, and `eta
 
 A beer is flat when it has stayed within 0.0015 for 48 hours, and the median gravity of their second day is at most 0.0003 below that of their first. The first day has to be near the finish too.
 
-Noise, foam or a sample that's a little out can make a slow fall look like that. So the server also compares each hour of the second day with the day before. If those falls are too scattered to show a stop, it waits until the beer typically falls at most 0.0005 in two days, which takes three or four days near the finish. A fall that the sensor sees is put down to drift only once two samples, at least 48 hours apart, agree within 0.0005. Without two such samples, no fall is measured across a PLACE, since a sensor that's new or has been handled may read a little higher. Those days then start afresh.
+Noise, foam or a sample that's a little out can make a slow fall look like that. So the server also compares each hour of the second day with the day before. If those falls are too scattered to show a stop, it waits until the beer typically falls at most 0.0005 in two days, which takes three or four days near the finish. A fall that the sensor sees is put down to drift only for the hours between two samples that are at least 48 hours apart and agree within 0.0005. Outside those hours, no fall is measured across a PLACE, since a sensor that's new or has been handled may read a little higher. Those days then start afresh.
 
 Enough noise keeps the curve itself from staying within 0.0015, and then the wait is longer. So have a noisy sensor report often. This is how many of 400 simulated beers, with a bubble on one reading in ten, weren't done when they were sampled after four flat days, and after five:
 
@@ -88,6 +88,19 @@ Enough noise keeps the curve itself from staying within 0.0015, and then the wai
 |-|-|-|-|-|
 | 0.0005 | 0, 0 | 0, 0 | 4, 1 | 43, 12 |
 | 0.001 | 0, 0 | 18, 2 | 228, 137 | 375, 346 |
+
+A beer may pause near its finish and then fall again. It's `finishing` by the time that it has fallen steadily by 0.001 a day for 36 hours, or by 0.0005 a day for 48, even if it was done, and with a clean sensor about 12 hours sooner. It then needs new flat days and a new sample, even if you chill it. A fall is steady if three in five of those hours are 0.0002 lower than five hours before, or for the slower one, than ten.
+
+Where noise leaves a fall in doubt, the beer stays done: the second day's median has to be below the first's by over four times the standard error of an hourly point. So a noisy sensor may show a fall only once the beer is 0.002 below its pause, and **with such a sensor, sample again before you package**. This is how many of 200 simulated beers, with bubbles, were still done so long into a fall, and how many that stayed flat lost done within ten days:
+
+| Noise, and minutes between readings | 0.001 a day, after 36 and 60 hours | 0.0005 a day, after 48 and 108 | Flat |
+|-|-|-|-|
+| 0.0002, 15 | 0, 0 | 4, 0 | 0 |
+| 0.0005, 15 | 9, 0 | 139, 2 | 0 |
+| 0.001, 15 | 164, 13 | 197, 65 | 0 |
+| 0.0005, 60 | 115, 3 | 179, 43 | 2 |
+
+Foam on top of noise makes both mistakes likelier. An outage of over 12 hours can put off seeing a fall, and warming a done beer for over a day can pass for one.
 
 Fruit can raise the gravity for days. Those hours count toward neither `slowing` nor `stalled`, nor do they put a batch `behind`. A rise is a gain of more than 0.0015 that the curve has held for more than 12 hours in a day, and anything smaller or briefer is noise or foam. That rule has limits:
 - A rise is seen about 12 hours after it has gained that much. One that begins late, or is slower than about 0.0012 a day, can be `slowing` or `stalled` until then.
@@ -118,8 +131,8 @@ A beer isn't called done unless all of this is true of its last segment:
 - Neither its last point nor its latest hand sample is more than 0.004 above the recipe's finish.
 - It has 48 hours that are flat within 0.0015, with no point too cold for the yeast and no gap of over six hours. Its last point is still within 0.002 of their end, unless it's higher and too cold.
 - The median of their second day is at most 0.0003 below that of their first.
-- Over 12 points of that day had fallen by at most 0.0003 since the day before, or all of them if there are no more. Or else most points of both days had fallen by at most 0.0005 in two. Points that would be compared with the same earlier one, as after an outage, count once. So a curve that falls by 0.0005 every day is never done.
-- Those falls are just as small in what the sensor read before any correction, and each is measured within one stay of one sensor. So no single sample can explain a fall away. The exception is when two undisputed samples, 48 hours or more apart, agree within 0.0005, and the first is near the finish and was taken once any addition had mixed in. They may be from long before those hours.
+- Over 12 points of that day had fallen by at most 0.0003 since the day before, or all of them if there are no more. Or else most points of both days had fallen by at most 0.0005 in two. Points that would be compared with the same earlier one, as after an outage, count once. So a curve that has always fallen by 0.0005 a day is never done. Finding a fall that comes after those hours is only tested.
+- Those falls are just as small in what the sensor read before any correction, and each is measured within one stay of one sensor. So no single sample can explain a fall away. The exception is a fall between two undisputed samples, give or take an hour, that are 48 hours or more apart and agree within 0.0005. The first has to be near the finish, and taken once any addition had mixed in.
 - Its latest sample isn't marked as disputed, was taken once those hours were over, and is within 0.002 of their end. That's the curve as the same sample has corrected it, and deciding which samples to dispute is only tested. So **no limit is proved on how far the sample is from what the sensor read**.
 - The curve isn't marked as having jumped. Finding a jump, and deciding whether a PLACE or an ADD explains it, are only tested.
 
@@ -146,4 +159,4 @@ Nothing has been tried on a real brewery's readings. The simulated ones have bub
 Each change is also checked as it's saved, and refused if it would remove a batch or a recipe.
 
 ## Where things are
-**talk**, **protocol**, **commands** and **queries** serve brewers, and **collector** and **readings** serve sensors. **state** stores raw readings and what the brewer recorded, and **sensors** says which batch a reading belongs to. A tank's report is worked out afresh each time, so a late reading or a corrected log takes effect at once. **curve** builds on **jumps**, **smoothing** and **correction**, which compares samples with **levels**, and **disputes** says which of them to believe. **completion**, **rise** and **stages** judge it, **shapes** and **forecasts** compare it with earlier **outcomes**, and **signs** and **reports** put it into words. **terms** defines what the claims about curves and done say.
+**talk**, **protocol**, **commands** and **queries** serve brewers, and **collector** and **readings** serve sensors. **state** stores raw readings and what the brewer recorded, and **sensors** says which batch a reading belongs to. A tank's report is worked out afresh each time, so a late reading or a corrected log takes effect at once. **curve** builds on **jumps**, **smoothing** and **correction**, which compares samples with **levels**, and **disputes** says which of them to believe. **completion**, **falls**, **rise** and **stages** judge it, **shapes** and **forecasts** compare it with earlier **outcomes**, and **signs** and **reports** put it into words. **terms** defines what the claims about curves and done say.

@@ -2,11 +2,12 @@
 // near the recipe's finish in which the beer has stopped falling, and then a hand sample that
 // agrees.
 import ./curve { Segment }
+import ./falls { Pause }
 import ./recipes { Recipe }
 import ./smoothing { Point, median, ranked }
 import ./terms {
   count_within, day_around, fell_at_most, has_eased, has_level_days, has_settled, has_small_falls,
-  is_median, is_warm_and_flat, shows_a_stop_by_hand, start_of,
+  is_median, is_warm_and_flat, start_of,
 }
 import ./units { Gravity }
 
@@ -39,7 +40,7 @@ data Plateau { first: Int, last: Int }
 pub fn looks_finished(segment: Segment, recipe: Recipe) -> Bool {
   latest = segment.points.last() else return false
   plateau = latest_plateau(segment, recipe, latest.at) else return false
-  is_final(segment.points, plateau, recipe)
+  is_final(segment, plateau, recipe)
 }
 
 // Only the latest sample counts, so a later one can withdraw a confirmation.
@@ -47,7 +48,7 @@ pub fn is_confirmed(segment: Segment, recipe: Recipe) -> Bool {
   sample = segment.samples.last() else return false
   if sample.is_disputed() { return false }
   plateau = latest_plateau(segment, recipe, sample.at) else return false
-  is_final(segment.points, plateau, recipe)
+  is_final(segment, plateau, recipe)
     and not recipe.is_well_above(sample.gravity)
     and agree(sample.gravity, segment.points[plateau.last].gravity)
 }
@@ -62,7 +63,7 @@ fn latest_plateau(segment: Segment, recipe: Recipe, ended_by: Moment) -> Plateau
   }
 
   points = segment.points
-  is_steady_by_hand = samples_show_a_stop(segment, recipe)
+  pauses = falls.pauses_of(segment, recipe)
   for last in reverse 0..points.size {
     end = points[last].at
     if end > ended_by { continue }
@@ -70,7 +71,7 @@ fn latest_plateau(segment: Segment, recipe: Recipe, ended_by: Moment) -> Plateau
     if not is_plateau(points, first, last, recipe) { continue }
     plateau = Plateau { first, last }
     if (points[last].gravity - day_level(points, plateau, last)).abs() > max_end_error { continue }
-    if has_stopped(points, plateau, recipe, is_steady_by_hand) { return plateau }
+    if has_stopped(points, plateau, recipe, pauses) { return plateau }
   }
 
   none
@@ -95,20 +96,18 @@ fn is_plateau(points: [Point], first: Int, last: Int, recipe: Recipe) -> Bool {
 
 // Noise, foam, an outage or a sample's error can bring the medians of two days together while the
 // beer is falling, and every 48 hours gets a try. So each hour is also compared with earlier days.
-fn has_stopped(points: [Point], plateau: Plateau, recipe: Recipe, is_steady_by_hand: Bool) -> Bool {
+fn has_stopped(points: [Point], plateau: Plateau, recipe: Recipe, pauses: [Pause]) -> Bool {
   require 0 <= plateau.first < plateau.last < points.size
   claim if result { has_level_days(points, plateau.first, plateau.last) }
   claim if result { has_eased(points, plateau.first, plateau.last) }
-  claim if result {
-    has_small_falls(points, plateau.first, plateau.last, is_steady_by_hand)
-  }
+  claim if result { has_small_falls(points, plateau.first, plateau.last, pauses) }
 
   fall = day_level(points, plateau, plateau.first) - day_level(points, plateau, plateau.last)
   if fall > max_daily_fall { return false }
 
-  daily = falls_over(points, plateau, 24h, recipe, is_steady_by_hand) else return false
+  daily = falls_over(points, plateau, 24h, recipe, pauses) else return false
   if leaves_no_doubt(daily) { return true }
-  longer = falls_over(points, plateau, 48h, recipe, is_steady_by_hand) else return false
+  longer = falls_over(points, plateau, 48h, recipe, pauses) else return false
   are_mostly_small(longer)
 }
 
@@ -138,30 +137,24 @@ fn falls_over(
   plateau: Plateau,
   period: Duration,
   recipe: Recipe,
-  is_steady_by_hand: Bool,
+  pauses: [Pause],
 ) -> List<Gravity>? {
   require 0 <= plateau.first <= plateau.last < points.size and period > 0s
-  claim if result is some(falls) {
-    falls.map(fall => fall.units) == terms.falls(
-      points,
-      plateau.first,
-      plateau.last,
-      plateau.last + 1,
-      period,
-      is_steady_by_hand,
-    )
+  claim if result is some(found) {
+    found.map(fall => fall.units)
+      == terms.falls(points, plateau.first, plateau.last, plateau.last + 1, period, pauses)
   }
 
-  claim if result is some(falls) {
-    every fall in falls {
+  claim if result is some(found) {
+    every fall in found {
       fell_at_most(points, plateau.first, plateau.last, period, fall)
     }
   }
 
-  var falls = List<Gravity>(), starts = List<Point>(), previous: Int? = none
+  var found = List<Gravity>(), starts = List<Point>(), previous: Int? = none
   for later in plateau.first..plateau.last + 1 {
-    invariant falls.map(fall => fall.units)
-      == terms.falls(points, plateau.first, plateau.last, later, period, is_steady_by_hand)
+    invariant found.map(fall => fall.units)
+      == terms.falls(points, plateau.first, plateau.last, later, period, pauses)
     invariant if later > plateau.first
         and points[plateau.last].at - points[later - 1].at <= period {
       previous is some(start) and start == start_of(points, later - 1, period)
@@ -180,17 +173,11 @@ fn falls_over(
     if previous == earlier { continue }  // The last point before an outage counts only once.
     previous = earlier
     from = points[earlier]
-
-    // A sensor that has been changed or handled may read a little higher, which would hide a fall.
-    if from.stay != to.stay and not is_steady_by_hand { return none }
-
-    // One sample that's a little out mustn't explain away a fall that the sensor saw.
-    hidden = if is_steady_by_hand { Gravity(0) } else { max(to.correction - from.correction, 0) }
-    falls.push(from.gravity - to.gravity + hidden)
+    found.push(try falls.fall_between(from, to, pauses))
     starts.push(from)
   }
 
-  if recipe.is_well_above(median(starts.map(start => start.gravity))) { none } else { falls }
+  if recipe.is_well_above(median(starts.map(start => start.gravity))) { none } else { found }
 }
 
 // This takes more small falls than foam could fake, which after an outage is over half of them.
@@ -210,21 +197,9 @@ fn leaves_no_doubt(daily: [Gravity]) -> Bool {
   usual + scatter * doubt_factor <= max_daily_fall
 }
 
-// Returns whether two samples show by themselves that the beer has stopped near its finish.
-fn samples_show_a_stop(segment: Segment, recipe: Recipe) -> Bool {
-  claim if result { shows_a_stop_by_hand(segment, recipe) }
-
-  samples = segment.trusted_samples()
-  samples.any(earlier => {
-    not recipe.is_well_above(earlier.gravity) and samples.any(later => {
-      later.at - earlier.at >= plateau_time
-        and (earlier.gravity - later.gravity).abs() <= max_two_day_fall
-    })
-  })
-}
-
 // Returns whether the plateau is near the finish, and the beer hasn't left it since.
-fn is_final(points: [Point], plateau: Plateau, recipe: Recipe) -> Bool {
+fn is_final(segment: Segment, plateau: Plateau, recipe: Recipe) -> Bool {
+  points = segment.points
   level = points[plateau.last].gravity
   latest = points[points.size - 1]
   not recipe.is_well_above(level)
@@ -232,6 +207,14 @@ fn is_final(points: [Point], plateau: Plateau, recipe: Recipe) -> Bool {
     and is_at_level(latest, level, recipe)
     and points[plateau.last..].count(point => not is_at_level(point, level, recipe))
       <= max_stray_points
+    and not has_fallen_again(segment, plateau, recipe)
+}
+
+// A beer can fall for days before it's far from its plateau. The plateau itself may reach a little
+// way into that fall, so the search begins within it.
+fn has_fallen_again(segment: Segment, plateau: Plateau, recipe: Recipe) -> Bool {
+  falls.has_steady_fall(falls.as_seen(segment, plateau.first, recipe), recipe)
+    or falls.has_sampled_fall(segment, segment.points[plateau.last].at - 24h, recipe)
 }
 
 // Beer gets denser as it's chilled, so a cold point may read high.

@@ -1,5 +1,5 @@
 // Beers that pause near their finish, and then fall again.
-import ./brewery { Brewery, Course, gravity_on, hour, with_sensor }
+import ./brewery { Brewery, Course, finished, gravity_on, hour, with_sensor }
 import ./simulation { Hydrometer, Spell, Trial, between, draw_foam, gravity_of }
 
 const paused: Course = [(96, 1.014), (192, 1.014), (264, 1.011)]
@@ -46,6 +46,54 @@ test "two samples from a pause don't excuse a later fall as drift" {
   }
 
   expect brewery.stage_name() == "finishing"
+}
+
+test "a drifting sensor's fall counts again after the second of two samples that agree" {
+  var brewery = with_sensor()
+  course: Course = [(96, 1.012), (336, 1.006)]
+  for at in [144, 240] {
+    brewery.follow(course, at)
+    brewery.run(["SAMPLE fv1 1.012"])
+  }
+
+  brewery.follow(course, 264)
+  expect brewery.stage_name() == "done"
+  brewery.follow(course, 288)
+  expect brewery.stage_name() == "finishing"
+}
+
+test "a step down, or a fall of 0.0003 a day, isn't a steady fall" {
+  var brewery = finished()
+  course: Course = each([(156, 1.011), (160, 1.0095)], [(156, 1.011), (276, 1.0095)])
+  for until in 162..=300 by 6 {
+    brewery.follow(course, until)
+    expect brewery.stage_name() == "done"
+  }
+}
+
+test "a cold beer that reads lower as it slowly warms stays done" {
+  var brewery = finished()
+  for degrees in 1..=19 {
+    brewery.hold(4, 1.014 - Gravity(0.0001) * (3 * degrees / 2), Celsius(1) * degrees)
+  }
+
+  brewery.hold(12, 1.0112)
+  expect brewery.stage_name() == "done"
+}
+
+test "two samples can show a steady fall that no sensor saw" {
+  (hours, gravity, stage) = each(
+    (48, "1.01", "unknown"),
+    (48, "1.0101", "done"),
+    (36, "1.0095", "unknown"),
+    (35, "1.0095", "done"),
+  )
+
+  var brewery = finished()
+  brewery.run(["LIFT red"])
+  brewery.now += 1h * hours
+  brewery.run(["SAMPLE fv1 {gravity}"])
+  expect brewery.stage_name() == stage
 }
 
 // The beer pauses for three to ten days, and from the hour that's returned it falls by so many
@@ -128,4 +176,40 @@ test "a finished beer stays done, despite noise, bubbles, drift and slight foam"
     trial.run_until(from + 60)
     expect trial.stage() == "done"
   }
+}
+
+// Of 200 beers, this returns how many were done as a pause ended, and how many of those still are
+// after falling for some hours by so many points a day.
+fn count_done(sensor: Hydrometer, daily: F64, hours: Int) -> (Int, Int) {
+  var before = 0, after = 0
+  for seed in 0..200 {
+    var trial = Trial(seed, [(96, 1.013), (216, 1.013), (456, gravity_of(13 - 10 * daily))], sensor)
+    trial.run_until(216)
+    trial.sample()
+    if trial.stage() != "done" { continue }
+    before += 1
+    trial.run_until(216 + hours)
+    if trial.stage() == "done" { after += 1 }
+  }
+
+  (before, after)
+}
+
+// README.md gives the counts, which are a little under these limits.
+test "noise hides a new fall, or fakes one, only so often" {
+  set_time_limit(120s)
+  (period, noise, limits, most_withdrawn) = each(
+    (15m, 0.2, [0, 0, 6, 0], 0),
+    (15m, 0.5, [12, 0, 145, 4], 0),
+    (15m, 1.0, [170, 16, 198, 70], 0),
+    (60m, 0.5, [120, 6, 185, 48], 3),
+  )
+
+  sensor = Hydrometer { period, noise }
+  for i, (daily, hours) in [(1.0, 36), (1.0, 60), (0.5, 48), (0.5, 108)] {
+    expect count_done(sensor, daily, hours).1 <= limits[i]
+  }
+
+  (before, after) = count_done(sensor, 0, 240)
+  expect before - after <= most_withdrawn
 }

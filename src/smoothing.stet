@@ -9,11 +9,15 @@ const window_size = 5
 // The first points after an outage mustn't be outvoted by those from before it.
 const max_neighbor_distance = 5h
 
+// About one standard error of a gravity, which is often much less than 0.0001.
+pub type Noise = Decimal(6)
+
 pub data Point {
   at: Moment,
   gravity: Gravity,
   temperature: Celsius,
   correction: Gravity = 0,  // how much of the gravity was added to match the hand samples
+  noise: Noise = 0,         // how far the scatter of its readings may have put it out
   stay: Int,                // which of the batch's stays of a sensor it comes from
 }
 
@@ -44,11 +48,15 @@ pub fn smooth(readings: [Reading], stay: Int) -> List<Point> {
   }
 
   hours = readings.chunks_by(reading => reading.at.round_down(1h))
-  List.filled_by(hours.size, i => Point {
-    at: middle_time(hours[i]),
-    gravity: median_around(hours, i),
-    temperature: median(hours[i].map(reading => reading.temperature)),
-    stay,
+  List.filled_by(hours.size, i => {
+    gravities = sorted_around(hours, i)
+    Point {
+      at: middle_time(hours[i]),
+      gravity: gravities[gravities.size / 2],
+      temperature: median(hours[i].map(reading => reading.temperature)),
+      noise: noise_of(gravities),
+      stay,
+    }
   })
 }
 
@@ -56,9 +64,11 @@ fn middle_time(hour: [Reading]) -> Moment { hour[hour.size / 2].at }
 
 // At either end the window shifts and doesn't shrink, so the latest point is as steady as the rest.
 // Its readings are pooled, since a median of each hour's median lets more noise through.
-fn median_around(hours: [[Reading]], center: Int) -> Gravity {
-  claim any hour in hours {
-    any reading in hour { reading.gravity == result }
+fn sorted_around(hours: [[Reading]], center: Int) -> List<Gravity> {
+  claim every gravity in result {
+    any hour in hours {
+      any reading in hour { reading.gravity == gravity }
+    }
   }
 
   first = max(min(center - window_size / 2, hours.size - window_size), 0)
@@ -68,5 +78,12 @@ fn median_around(hours: [[Reading]], center: Int) -> Gravity {
     for reading in hour { gravities.push(reading.gravity) }
   }
 
-  median(gravities)
+  gravities.sorted()
+}
+
+// This goes by the middle half of the gravities, which leaves out bubbles.
+fn noise_of(sorted: [Gravity]) -> Noise {
+  quarter = sorted.size / 4
+  spread: Noise = Noise.units(100 * (sorted[sorted.size - 1 - quarter] - sorted[quarter]).units)
+  (spread * 10).div((100 * sorted.size).isqrt(), :half_even)
 }

@@ -184,12 +184,12 @@ test "two samples are believed over a sensor that no other sample has checked" {
   expect brewery.stage() == :done
 }
 
-test "a slow fall withdraws done only once the beer has left its plateau" {
+test "a fall too slow to be steady withdraws done only once the beer has left its plateau" {
   var brewery = finished()
-  brewery.fall(72, 1.011, 1.0092)
+  brewery.fall(144, 1.011, 1.0092)
   expect brewery.stage() == :done
-  brewery.fall(48, 1.0092, 1.008)
-  expect brewery.stage() == :finishing
+  brewery.fall(24, 1.0092, 1.0088)
+  expect brewery.stage() == :unconfirmed
 }
 
 test "a sample exposes a stall that a drifting sensor hid" {

@@ -3,6 +3,7 @@
 import ./batches { Batch, Entry }
 import ./correction { Sample }
 import ./curve { Segment, Stint }
+import ./falls { Pause }
 import ./readings { Reading }
 import ./recipes { Recipe }
 import ./smoothing { Point }
@@ -65,9 +66,9 @@ pub spec fn is_median(values: [Gravity], middle: Gravity) -> Bool {
 // Whether the beer had stopped, and hadn't just paused for a moment. Over 12 of the second day's
 // points had fallen by at most 0.0003 in a day, or all of them if there are no more, or else most
 // of the plateau's had fallen by at most 0.0005 in two.
-pub spec fn has_small_falls(points: [Point], first: Int, last: Int, trusts_drift: Bool) -> Bool {
-  daily = falls(points, first, last, last + 1, 24h, trusts_drift)
-  longer = falls(points, first, last, last + 1, 48h, trusts_drift)
+pub spec fn has_small_falls(points: [Point], first: Int, last: Int, pauses: [Pause]) -> Bool {
+  daily = falls(points, first, last, last + 1, 24h, pauses)
+  longer = falls(points, first, last, last + 1, 48h, pauses)
   count_within(daily, 3) > min(12, max(daily.size - 1, 0))
     or 2 * count_within(longer, 5) > longer.size
 }
@@ -83,13 +84,13 @@ pub spec fn falls(
   last: Int,
   until: Int,
   period: Duration,
-  trusts_drift: Bool,
+  pauses: [Pause],
 ) -> [Int] {
   opaque
 
   range_list(first, until)
     .filter(later => is_compared(points, first, last, later, period))
-    .map(later => fall_to(points, later, period, trusts_drift))
+    .map(later => fall_to(points, later, period, pauses))
 }
 
 // After an outage, several points have the same start, and only the first of them counts.
@@ -113,12 +114,16 @@ pub spec fn start_of(points: [Point], later: Int, period: Duration) -> Int {
   points[..later].find_last_where(point => points[later].at - point.at >= period) else -1
 }
 
-// How far the curve fell in the period before a point. Unless the sensor is trusted to have
-// drifted, the fall in what it really read counts if that's greater, since no sample can have bent
-// that, and both points have to be from one stay. A fall that can't be told counts as a large one.
-pub spec fn fall_to(points: [Point], later: Int, period: Duration, trusts_drift: Bool) -> Int {
+// How far the curve fell in the period before a point. Unless both points are within an hour of one
+// pause, the fall in what the sensor really read counts if that's greater, since no sample can have
+// bent that, and both have to be from one stay. A fall that can't be told counts as a large one.
+pub spec fn fall_to(points: [Point], later: Int, period: Duration, pauses: [Pause]) -> Int {
   earlier = start_of(points, later, period)
   if not (0 <= earlier < later < points.size) { return 10_000 }
+  trusts_drift = any pause in pauses {
+    pause.from - points[earlier].at <= 1h and points[later].at - pause.until <= 1h
+  }
+
   if points[earlier].stay != points[later].stay and not trusts_drift { return 10_000 }
   by_curve = points[earlier].gravity.units - points[later].gravity.units
   by_sensor = as_read(points[earlier]) - as_read(points[later])
@@ -128,25 +133,30 @@ pub spec fn fall_to(points: [Point], later: Int, period: Duration, trusts_drift:
 // A point's gravity before any sample corrected it, in units of 0.0001.
 pub spec fn as_read(point: Point) -> Int { point.gravity.units - point.correction.units }
 
-// Whether two samples agree within 0.0005, though they're 48 hours or more apart. The first has to
-// be near the finish, and taken once any addition had mixed in. Neither may be disputed.
-pub spec fn shows_a_stop_by_hand(part: Segment, recipe: Recipe) -> Bool {
-  any earlier in part.samples {
-    (part.addition is none or earlier.at - part.from >= 2h)
+// Whether the pause runs between two samples that agree within 0.0005, though they're 48 hours or
+// more apart. The first has to be near the finish, and taken once any addition had mixed in.
+// Neither may be disputed.
+pub spec fn is_shown_by_hand(pause: Pause, part: Segment, recipe: Recipe) -> Bool {
+  pause.until - pause.from >= 48h and any earlier in part.samples {
+    earlier.at == pause.from
+      and (part.addition is none or earlier.at - part.from >= 2h)
       and earlier.gravity <= recipe.finish + 0.004
       and earlier.standing is not :disputed(_)
       and any later in part.samples {
-        later.standing is not :disputed(_)
-          and later.at - earlier.at >= 48h
+        later.at == pause.until
+          and later.standing is not :disputed(_)
           and -0.0005 <= earlier.gravity - later.gravity <= 0.0005
       }
   }
 }
 
-// Whether the sensor's own readings had stopped falling, or else two samples show that it drifted.
+// Whether the sensor's own readings had stopped falling, but for hours in which two samples show
+// that it drifted.
 pub spec fn has_settled(part: Segment, first: Int, last: Int, recipe: Recipe) -> Bool {
-  has_small_falls(part.points, first, last, false)
-    or (shows_a_stop_by_hand(part, recipe) and has_small_falls(part.points, first, last, true))
+  any pauses: List<Pause> {
+    has_small_falls(part.points, first, last, pauses)
+      and every pause in pauses { is_shown_by_hand(pause, part, recipe) }
+  }
 }
 
 // ## Where a curve comes from
