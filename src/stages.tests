@@ -288,6 +288,17 @@ test "done comes back when a little foam lets go" {
   expect brewery.stage() == :done
 }
 
+test "done comes back after a second spell of foam too" {
+  var brewery = finished()
+  for _ in 0..2 {
+    brewery.hold(24, 1.011)
+    brewery.hold(8, 1.014)
+  }
+
+  brewery.hold(24, 1.011)
+  expect brewery.stage() == :done
+}
+
 test "a little foam on a finished beer isn't a stall" {
   var brewery = fermented_to(1.013)
   brewery.hold(60, 1.013)
