@@ -92,6 +92,17 @@ test "a beer is done although its sensor is changed for another, at any time" {
   expect trial.sample_at(if needs_longer { 360 } else { 264 }) == "done"
 }
 
+test "a beer is done again after each spell of foam, however many it has met" {
+  set_time_limit(120s)
+  var trial = Trial(each(0..100), [(96, 1.011)], Hydrometer {})
+  expect trial.sample_at(168) == "done"
+  for from in 168..528 by 60 {
+    trial.sensor.foam.push(draw_foam(edit trial.rng, from + 12, from + 40))
+    trial.run_until(from + 60)
+    expect trial.stage() == "done"
+  }
+}
+
 // A reading that's well above the finish is never done, even if it's the cold that put it there.
 test "a cold crash after the sample leaves a beer done, unless it then reads too high" {
   set_time_limit(120s)
