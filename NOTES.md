@@ -36,7 +36,7 @@
 - Foam that's on the sensor during a sample doesn't count toward the correction. Right beside a START, PLACE or ADD, that holds only if it came or went abruptly, by over 0.002. Foam that reads low on a batch's first readings can still make the curve read high until the next sample.
 - Samples are taken to be corrected for temperature already. When one is of chilled beer, whatever the sensor has risen since its last warm day is put down to the cold, and is taken off the chilled points only. If the beer was still falling that day, the rise doesn't show, and passes for drift.
 - A plateau's level is that of its last hour, which has to be within 0.0005 of its second day's median.
-- Done is withdrawn by an addition, a jump, a later sample that disagrees, a steady fall, or a gravity that moves over 0.002 from its plateau. If it moves back within 12 hours in all, done returns. Chilled beer may read higher than that, but not well above the finish.
+- Done is withdrawn by an addition, a jump, a later sample that disagrees, a steady fall, or a gravity that moves over 0.002 from its plateau. If it moves back, having been away for no more than 12 hours of any day, done returns. Chilled beer may read higher than that, but not well above the finish.
 - A steady fall in cold beer withdraws done too (rule 9), unless the beer is warming by over 0.5 °C in those five or ten hours. So do two samples, from the plateau's last day on, that show such a fall, even with no sensor.
 - Two agreeing samples excuse a sensor's fall from an hour before the first to an hour after the second. They excuse a new fall after a plateau only if they've changed its correction by over 0.0005, since less may be their rounding.
 - Done and unconfirmed outlast a sensor's silence. A batch that never had a sensor is never done, though it can be closed.

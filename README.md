@@ -97,8 +97,8 @@ Where noise leaves a fall in doubt, the beer stays done: the second day's median
 |-|-|-|-|
 | 0.0002, 15 | 0, 0 | 4, 0 | 0 |
 | 0.0005, 15 | 9, 0 | 139, 2 | 0 |
-| 0.001, 15 | 164, 13 | 197, 65 | 0 |
-| 0.0005, 60 | 115, 3 | 179, 43 | 2 |
+| 0.001, 15 | 164, 13 | 197, 71 | 0 |
+| 0.0005, 60 | 115, 3 | 179, 46 | 2 |
 
 Foam on top of noise makes both mistakes likelier. An outage of over 12 hours can put off seeing a fall, and warming a done beer for over a day can pass for one.
 

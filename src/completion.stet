@@ -3,6 +3,7 @@
 // agrees.
 import ./curve { Segment }
 import ./falls { Pause }
+import ./levels { day_size }
 import ./recipes { Recipe }
 import ./smoothing { Point, median, ranked }
 import ./terms {
@@ -30,7 +31,7 @@ const max_disagreement: Gravity = 0.002
 // Otherwise a plateau would run on into some foam, and take its level from that.
 const max_end_error: Gravity = 0.0005
 
-// Foam may push this many hourly points off a plateau without ending it.
+// In a day, foam may push this many hourly points off a plateau without ending it.
 const max_stray_points = 12
 
 // The positions of its first and last points.
@@ -205,9 +206,19 @@ fn is_final(segment: Segment, plateau: Plateau, recipe: Recipe) -> Bool {
   not recipe.is_well_above(level)
     and not recipe.is_well_above(latest.gravity)
     and is_at_level(latest, level, recipe)
-    and points[plateau.last..].count(point => not is_at_level(point, level, recipe))
-      <= max_stray_points
+    and not has_strayed(points[plateau.last..], level, recipe)
     and not has_fallen_again(segment, plateau, recipe)
+}
+
+// Returns whether more of any one day's points are off the level than foam could explain.
+fn has_strayed(points: [Point], level: Gravity, recipe: Recipe) -> Bool {
+  strays = points.map(point => not is_at_level(point, level, recipe))
+  for i, is_stray in strays {
+    if not is_stray { continue }
+    if strays[i..].first_items(day_size).count(stray => stray) > max_stray_points { return true }
+  }
+
+  false
 }
 
 // A beer can fall for days before it's far from its plateau. The plateau itself may reach a little

@@ -201,7 +201,7 @@ test "noise hides a new fall, or fakes one, only so often" {
   (period, noise, limits, most_withdrawn) = each(
     (15m, 0.2, [0, 0, 6, 0], 0),
     (15m, 0.5, [12, 0, 145, 4], 0),
-    (15m, 1.0, [170, 16, 198, 70], 0),
+    (15m, 1.0, [170, 16, 198, 76], 0),
     (60m, 0.5, [120, 6, 185, 48], 3),
   )
 
