@@ -132,6 +132,15 @@ test "foam that makes a jump only as it lets go isn't taken for a move" {
   expect curve_of(brewery).current().levels() == [1.051, 1.046]
 }
 
+test "a bubble on the latest reading doesn't turn the hours since some foam into foam" {
+  var brewery = with_sensor()
+  brewery.hold(24, 1.051)
+  brewery.hold(9, 1.056)
+  brewery.hold(10, 1.051)
+  brewery.report(1.063)
+  expect curve_of(brewery).current().gravity() == 1.051
+}
+
 test "foam that lets go gradually isn't taken for a move" {
   var brewery = with_sensor()
   brewery.hold(6, 1.051)
