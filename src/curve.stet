@@ -18,9 +18,6 @@ const mixing_time = 2h
 // Yeast takes about this long to wake, so a sensor that's any later has missed a segment's start.
 pub const waking_time = 12h
 
-// A jump that's shorter than this is just a bubble, and the brewer isn't told of it.
-const min_reported_jump = 1h
-
 // The part of a fermentation from its start, or from an addition, up to the next addition. Its
 // points and samples are in order of time.
 pub data Segment {
@@ -235,5 +232,5 @@ fn Segment.part_of(self, readings: [Reading]) -> [Reading] {
 
 // A short jump at the end of a segment is the next addition, which was recorded a little late.
 fn Segment.leaves_unexplained(self, jump: jumps.Jump) -> Bool {
-  if @until is none { jump.length >= min_reported_jump } else { jump.is_lasting() }
+  if @until is none { not jump.is_brief() } else { jump.is_lasting() }
 }

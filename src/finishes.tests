@@ -86,8 +86,8 @@ test "a beer is done although its sensor is changed for another, at any time" {
   first_foam = trial.sensor.foam[1]
   trial.sensor = draw_sensor(edit trial.rng, "blue", [(100, 250)])
 
-  // Foam on over 12 points in a day ends a plateau, and then the beer needs a new one. Each spell can
-  // touch one more point than it has hours.
+  // Foam on over 12 points in a day ends a plateau, and then the beer needs a new one. Each spell
+  // can touch one more point than it has hours.
   needs_longer = first_foam.length + trial.sensor.foam[0].length + 2h > 12h
   expect trial.sample_at(if needs_longer { 360 } else { 264 }) == "done"
 }

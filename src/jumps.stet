@@ -24,6 +24,9 @@ const bubble_reach = 7
 // When the readings jumped, and for how long they've gone on since.
 pub data Jump { at: Moment, length: Duration }
 
+// One that's this short may be just a bubble.
+pub fn Jump.is_brief(self) -> Bool { @length < 1h }
+
 pub fn Jump.is_lasting(self) -> Bool { @length > max_foam_time }
 
 // `jump` is the one that the readings end in, if they do.
@@ -47,7 +50,9 @@ pub fn screen(readings: [Reading]) -> Screened {
     }
 
     // Foam can arrive in a step that's too small to be a jump, and yet make one as it lets go.
-    if i > 0 and steps[i - 1].position > resumed and step.undoes(steps[i - 1]) {
+    jump = Jump { at: step.at, length: readings[readings.size - 1].at - step.at }
+    is_open = i > 0 and steps[i - 1].position > resumed
+    if is_open and step.undoes(steps[i - 1]) and not jump.is_brief() {
       kept.extend(readings[resumed..steps[i - 1].position])
       resumed = step.position
       continue
@@ -57,7 +62,6 @@ pub fn screen(readings: [Reading]) -> Screened {
 
     // Another beer may ferment down to this one's gravity, so a jump that lasts never ends.
     kept.extend(readings[resumed..step.position])
-    jump = Jump { at: step.at, length: readings[readings.size - 1].at - step.at }
     resumed = end_of_foam(readings, step, steps[i + 1..]) else return Screened { kept, jump }
   }
 
