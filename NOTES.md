@@ -1,7 +1,6 @@
 # Notes
 
 ## Open questions
-- **Should more unrecorded moves be reported, at the cost of more false jumps?** For now, one to a lower beer goes unseen if a silence could explain the fall, and any ADD in the 12 hours after a jump explains it. Either lets another beer's readings into the curve.
 - **May a PLACE take readings from a closed batch without asking?** It does for now, since that's how a forgotten move is recorded. But a mistyped time then changes that batch's verdict for good.
 - **Should a cold crash undo done if the cold lifts the reading over 0.004 above the finish?** It does for now, since rule 1 is the safer one. The beer is `chilled` until a new sample corrects the sensor. An ADD of finings in the cold undoes it too, and then it takes two more warm days.
 - **May done wait beyond the 48 flat hours?** The medians of two days alone let noise, foam or a rounded sample pass a beer that falls by 0.0005 a day, which rule 9 forbids. So for now, doubtful readings need up to four days, as README.md says. With a noisy sensor, that makes a wrong done rare and not impossible. One that's noisy and reports only every 30 to 60 minutes can keep a finished beer waiting for weeks, since its curve seldom stays within 0.0015.
@@ -27,7 +26,8 @@
 - A tank has one sensor at a time, so a PLACE is `crowded` if another was in that batch during the new stay. CLOSE ends a sensor's stay, so the next batch needs its own PLACE.
 - A LIFT counts as a move even if the sensor seemed to be in no tank, except in data from before lifts were saved. There it counts only if it ended a stay, and not at the very time that the batch was closed.
 - A LIFT can't go back beyond the latest PLACE. If a PLACE or a LIFT takes readings from a closed batch, that batch is judged again. Nothing else changes a closed batch.
-- A jump is an abrupt change of more than 0.010, or for a fall, 0.002 more for each hour that the sensor was silent, then or within two readings. If it's undone within 12 hours, it was foam, and if half of the seven readings before it were at its new level, it only ended some bubbles. Otherwise the sensor's later readings are set aside until a PLACE, LIFT or ADD explains it. To vouch for a sensor that didn't move, PLACE it in the same tank at that time.
+- A jump is an abrupt change of more than 0.010, or for a fall, 0.002 more for each hour that the sensor was silent, then or within two readings. If it's undone within 12 hours, it was foam, and if half of the seven readings before it were at its new level, it only ended some bubbles. Otherwise the sensor's later readings are set aside until a PLACE, LIFT or ADD explains it. An ADD explains one that came before it only if it's at most two hours later. To vouch for a sensor that didn't move, PLACE it in the same tank at that time.
+- Foam that's on the sensor across an ADD, or comes while that's mixing in, is still foam if it lets go within its 12 hours. If it came no more than two hours before the ADD, it has to let go abruptly, and by as much as it came, within 0.005.
 - The original gravity counts as a hand sample. A sample corrects the sensor only if the curve has a point within two hours of it, and the correction starts afresh at each PLACE.
 - A sample from a gap in a stay's readings is disputed if it's too far below both sides of the gap. One from over two hours before or after all of a segment's readings, or from while an addition is mixing in, isn't checked: it's never disputed, and isn't an ordinary sample between two low ones.
 - Once a second low sample has made the first count, it's checked against the sensor as the first corrects it. So if it's over 0.004 lower again, it's disputed in its turn (rule 10).

@@ -111,6 +111,8 @@ Only cooling below the recipe's lowest temperature counts as chilling. Cooling t
 
 The early signs of a stall are `behind` the recipe's earlier batches, and sharp `cooling`. The other signs are a `jump` that nothing explains, a `silent` or `uncorrected` sensor, a `disputed` sample, and a gravity that's suspiciously `low`.
 
+An ADD explains a `jump` that came before it only if its time is at most two hours after the jump. Foam that lets go within 12 hours is still foam, ADD or not, though it can pass for a jump if fruit raises the beer just as it comes or goes.
+
 A sample is disputed if it's more than 0.004 below what the sensor read, as the earlier samples since its PLACE correct it. Foam and a cold crash's lift don't count toward that, and the original gravity is never disputed. A disputed sample corrects nothing and confirms nothing, so sample again or VOID it. If another is also that low, at least 15 minutes later and with no ordinary sample or move of the sensor between them, both count. If an ordinary one comes first, the disputed one stays in the log and is ignored.
 
 ## The sensor's protocol

@@ -142,12 +142,19 @@ fn Curve.add_stay(edit self, number: Int, stay: Stay, readings: [Reading], recip
     }
   }
 
-  var parts = List<List<Point>>()
+  var parts = List<List<Point>>(), resumed = readings[0].at
   @jumped_at = none
-  for segment in @segments {
-    screened = jumps.screen(segment.part_of(readings))
+  for done, segment in @segments {
+    invariant parts.size == done and every i, points in parts {
+      every point in points {
+        point.correction == 0 and point.stay == number and @segments[i].can_hold(point, readings)
+      }
+    }
+
+    screened = segment.screen(readings, resumed)
     parts.push(smoothing.smooth(screened.kept, number))
-    if screened.jump is some(jump) and segment.leaves_unexplained(jump) {
+    jump = screened.jump else continue
+    resumed = segment.resumes_after(jump, readings) else {
       @jumped_at = jump.at
       break
     }
@@ -219,18 +226,39 @@ pub fn Segment.trusted_samples(self) -> List<Sample> {
   @samples.filter(sample => @is_mixed_by(sample.at) and not sample.is_disputed())
 }
 
-fn Segment.part_of(self, readings: [Reading]) -> [Reading] {
+// Screens the segment's own readings, leaving out any from before `resumed`.
+fn Segment.screen(self, readings: [Reading], resumed: Moment) -> jumps.Screened {
+  proved require is_in_order(readings)
+  claim every reading in result.kept {
+    readings.has(reading) and is_during(reading.at, @addition is not none, @from, @until)
+  }
+
+  part = @part_of(readings, resumed)
+  screened = jumps.screen(part, @until is not none)
+  if @addition is not none
+      and screened.jump is some(jump)
+      and jump.ends_foam_from(part[0].at, readings) {
+    return jumps.screen(@part_of(readings, jump.at), @until is not none)
+  }
+
+  screened
+}
+
+fn Segment.part_of(self, readings: [Reading], from: Moment) -> [Reading] {
   proved require is_in_order(readings)
   claim every reading in result {
     readings.has(reading) and is_during(reading.at, @addition is not none, @from, @until)
   }
 
-  mixed = readings[readings.partition_point(reading => not @is_mixed_by(reading.at))..]
+  first = readings.partition_point(reading => reading.at < from or not @is_mixed_by(reading.at))
+  mixed = readings[first..]
   end = @until else return mixed
   mixed[..mixed.partition_point(reading => reading.at < end)]
 }
 
-// A short jump at the end of a segment is the next addition, which was recorded a little late.
-fn Segment.leaves_unexplained(self, jump: jumps.Jump) -> Bool {
-  if @until is none { not jump.is_brief() } else { jump.is_lasting() }
+// Returns when the readings count again after a jump that the segment ends in, or none if it's
+// unexplained. It may be a bubble, foam, or the next addition, which was recorded a little late.
+fn Segment.resumes_after(self, jump: jumps.Jump, readings: [Reading]) -> Moment? {
+  addition = @until else return if jump.is_brief() { jump.at } else { none }
+  if jump.is_explained_by(addition) { addition } else { jump.end_across(addition, readings) }
 }

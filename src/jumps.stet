@@ -21,13 +21,19 @@ const settling_time = 1h
 // This many readings are enough to outvote a run of bubbles.
 const bubble_reach = 7
 
+// An addition can make a step this long before its recorded time, or after it.
+const addition_reach = 2h
+
+// An addition makes steps of its own, so those of foam around one have to match this closely.
+const max_mismatch: Gravity = 0.005
+
 // When the readings jumped, and for how long they've gone on since.
 pub data Jump { at: Moment, length: Duration }
 
 // One that's this short may be just a bubble.
 pub fn Jump.is_brief(self) -> Bool { @length < 1h }
 
-pub fn Jump.is_lasting(self) -> Bool { @length > max_foam_time }
+pub fn Jump.is_explained_by(self, addition: Moment) -> Bool { addition - @at <= addition_reach }
 
 // `jump` is the one that the readings end in, if they do.
 pub data Screened { kept: List<Reading>, jump: Jump? = none }
@@ -36,11 +42,12 @@ pub data Screened { kept: List<Reading>, jump: Jump? = none }
 // between the readings around it.
 data Step { position: Int, at: Moment, before: Gravity, change: Gravity, silence: Duration }
 
-// The readings have to be in order of time.
-pub fn screen(readings: [Reading]) -> Screened {
+// The readings have to be in order of time. If an addition has cut them short, no later one will
+// show that the last was a bubble, so a return that's brief doesn't end a jump.
+pub fn screen(readings: [Reading], is_cut_short: Bool) -> Screened {
   claim every reading in result.kept { readings.has(reading) }
 
-  steps = find_steps(readings)
+  steps = find_steps(readings, 1, readings.size)
   var kept = List<Reading>(), resumed = 0
   for i, step in steps {
     if step.position <= resumed or not step.is_jump() { continue }
@@ -50,7 +57,7 @@ pub fn screen(readings: [Reading]) -> Screened {
     }
 
     // Foam can arrive in a step that's too small to be a jump, and yet make one as it lets go.
-    jump = Jump { at: step.at, length: readings[readings.size - 1].at - step.at }
+    jump = step.jump_in(readings)
     is_open = i > 0 and steps[i - 1].position > resumed
     if is_open and step.undoes(steps[i - 1]) and not jump.is_brief() {
       kept.extend(readings[resumed..steps[i - 1].position])
@@ -62,16 +69,57 @@ pub fn screen(readings: [Reading]) -> Screened {
 
     // Another beer may ferment down to this one's gravity, so a jump that lasts never ends.
     kept.extend(readings[resumed..step.position])
-    resumed = end_of_foam(readings, step, steps[i + 1..]) else return Screened { kept, jump }
+    later = steps[i + 1..].filter(each => not (is_cut_short and each.jump_in(readings).is_brief()))
+    resumed = end_of_foam(readings, step, later) else return Screened { kept, jump }
   }
 
   kept.extend(readings[resumed..])
   Screened { kept }
 }
 
+// ## Foam across an addition
+// Each segment is screened by itself, so these look beyond it, at all of the stay's readings.
+
+// Returns when the readings came back from a jump that was still there at an addition.
+pub fn Jump.end_across(self, addition: Moment, readings: [Reading]) -> Moment? {
+  position = readings.partition_point(reading => reading.at < @at)
+  step = step_at(readings, position)
+  if not step.is_jump() or step.jump_in(readings).is_brief() { return @at }
+
+  // The addition's own rise may look like the end of low foam, so any other step is tried first.
+  later = steps_during(readings, @at, @at + max_foam_time)
+    .sorted_by(each => each.change > 0 and 0s <= each.at - addition <= addition_reach)
+  readings[try end_of_foam(readings, step, later)].at
+}
+
+// Returns whether the jump only lets go of foam that had come by a segment's first readings.
+pub fn Jump.ends_foam_from(self, first: Moment, readings: [Reading]) -> Bool {
+  change = step_at(readings, readings.partition_point(reading => reading.at < @at)).change
+  earlier = steps_during(readings, @at - max_foam_time * 2, @at - settling_time)
+  earlier.any(arrival => {
+    arrival.at - first <= settling_time
+      and @at - arrival.at <= max_foam_time
+      and (arrival.change + change).abs() <= max_mismatch
+      and not earlier.any(other => (arrival.change + other.change).abs() <= max_mismatch)
+  })
+}
+
+// The search goes further on each side, so that it has all the positions that show these steps.
+fn steps_during(readings: [Reading], from: Moment, until: Moment) -> List<Step> {
+  first = readings.partition_point(reading => reading.at < from - level_time)
+  end = readings.partition_point(reading => reading.at <= until + level_time)
+  find_steps(readings, max(first, 1), end).filter(step => from <= step.at <= until)
+}
+
+// ## Steps
+
 // The beer may really have fallen while the sensor was silent.
 fn Step.is_jump(self) -> Bool {
   @change > min_jump or -@change > min_jump + max_fall_per_hour * (@silence / 1h)
+}
+
+fn Step.jump_in(self, readings: [Reading]) -> Jump {
+  Jump { at: @at, length: readings[readings.size - 1].at - @at }
 }
 
 fn Step.undoes(self, earlier: Step) -> Bool {
@@ -105,9 +153,9 @@ fn end_of_foam(readings: [Reading], jump: Step, later: [Step]) -> Int? {
 }
 
 // A step shows at each position that's near it, so it's placed at the middle of those.
-fn find_steps(readings: [Reading]) -> List<Step> {
+fn find_steps(readings: [Reading], first: Int, end: Int) -> List<Step> {
   var candidates = List<Step>(), steps = List<Step>()
-  for position in 1..readings.size { candidates.push(step_at(readings, position)) }
+  for position in first..end { candidates.push(step_at(readings, position)) }
 
   for run in candidates.chunks_by(step => step.direction()) {
     if run[0].direction() == 0 { continue }
