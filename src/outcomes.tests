@@ -37,3 +37,19 @@ test "a closed batch keeps its verdict through a late move that takes no reading
   brewery.run(["{move} AT {time_text(hour(at))}"])
   expect brewery.send("BATCHES pale") == verdict
 }
+
+test "a START can't go back into the tank's previous batch, but can go back before its CLOSE" {
+  var brewery = fermented_to(1.011)
+  brewery.hold(104, 1.011)
+  brewery.run(["SAMPLE fv1 1.011"])
+  brewery.hold(20, 1.011)
+  brewery.run(["CLOSE fv1"])
+  brewery.hold(20, 1.011)
+  expect brewery.send("START fv1 pale 1.051 AT {time_text(hour(72))}") == "ERR early"
+  expect brewery.send("TANKS") == "OK 0"
+
+  at = time_text(hour(210))
+  expect brewery.send("START fv1 pale 1.051 AT {at}") == "OK 2"
+  expect brewery.send("PLACE red fv1 AT {at}") == "OK"
+  expect brewery.send("BATCHES pale").contains(" stage=done ")
+}
