@@ -1,4 +1,5 @@
-import ./brewery { hour, with_pale_ale }
+import ./brewery { Brewery, hour, with_pale_ale }
+import ./units { time_text }
 
 test "a rejected request is told why" {
   var brewery = with_pale_ale()
@@ -48,4 +49,34 @@ test "closing a batch frees its tank, and the next batch starts afresh" {
   expect brewery.send("SAMPLE fv1 1.030") == "ERR no_batch"
   expect brewery.send("START fv1 pale 1.050") == "OK 2"
   expect brewery.send("LOG fv1") == "OK 0"
+}
+
+type Tank = fv1 | fv2
+type Hour = Int where 0 <= it <= 12
+type Action = start | sample | add | close
+
+// The test keeps the time of the latest thing that's on record for each tank's beer.
+test "a START is early just if it's before what's on record for that tank" (
+  steps: List<(Action, Tank, Hour)>,
+) {
+  var brewery = Brewery { now: hour(12) }, latest = [0, 0], is_full = [false, false]
+  brewery.run(["RECIPE pale 1.011 16"])
+  for (action, tank, at) in steps {
+    line = match action {
+      :start => "START {tank.name} pale 1.051"
+      :sample => "SAMPLE {tank.name} 1.02"
+      :add => "ADD {tank.name} hops"
+      :close => "CLOSE {tank.name}"
+    }
+
+    reply = brewery.send("{line} AT {time_text(hour(at))}")
+    i = Int(tank)
+    if action is :start and not is_full[i] {
+      expect if at < latest[i] { reply == "ERR early" } else { reply.starts_with("OK") }
+    }
+
+    if not reply.starts_with("OK") { continue }
+    is_full[i] = action is not :close
+    if is_full[i] { latest[i] = max(latest[i], at) }
+  }
 }
