@@ -1,7 +1,6 @@
 # Notes
 
 ## Open questions
-- **May a PLACE take readings from a closed batch without asking?** It does for now, since that's how a forgotten move is recorded. But a mistyped time then changes that batch's verdict for good.
 - **Should a cold crash undo done if the cold lifts the reading over 0.004 above the finish?** It does for now, since rule 1 is the safer one. The beer is `chilled` until a new sample corrects the sensor. An ADD of finings in the cold undoes it too, and then it takes two more warm days.
 - **May done wait beyond the 48 flat hours?** The medians of two days alone let noise, foam or a rounded sample pass a beer that falls by 0.0005 a day, which rule 9 forbids. So for now, doubtful readings need up to four days, as README.md says. With a noisy sensor, that makes a wrong done rare and not impossible. One that's noisy and reports only every 30 to 60 minutes can keep a finished beer waiting for weeks, since its curve seldom stays within 0.0015.
 - **Does a LIFT with a past time cancel a later LIFT?** No. It may be a correction, but the sensor may also have been in an unrecorded tank in between, so both count as moves. A PLACE at the later one's time replaces it.

@@ -49,7 +49,7 @@ The first line is `AUTH token`. Each reply is `OK …` or `ERR word explanation`
 | `VOID tank entry` | Removes a mistaken sample or addition |
 | `CLOSE tank` | Empties the tank. If the batch was done, later ones are compared with it |
 
-All but RECIPE and VOID may end with a past time, as in `AT 2027-03-01T14:30:00Z`.
+All but RECIPE and VOID may end with a past time, as in `AT 2027-03-01T14:30:00Z`. A START gets `ERR early` if its time is before the start, latest sample or latest addition of that tank's previous batch. It may be before that batch's CLOSE.
 
 A PLACE with a past time holds until that sensor's next recorded LIFT, or its next PLACE into another batch, and the reply is then `OK until TIME`. That move and all later ones stand. It replaces a move at exactly the same time, which corrects a wrong tank, and any PLACE into the same batch before that next move. A CLOSE isn't a move, so closing a tank that the sensor had already left doesn't end its new stay.
 

@@ -370,7 +370,7 @@ fn Action.lines(self) -> List<Text> {
 
 test "a start with a mistyped year doesn't break a report" {
   var brewery = finished()
-  brewery.run(["CLOSE fv1", "START fv1 pale 1.051 AT 0027-03-01T00:00:00Z", "PLACE red fv1"])
+  brewery.run(["CLOSE fv1", "START fv2 pale 1.051 AT 0027-03-01T00:00:00Z", "PLACE red fv2"])
   brewery.fall(24, 1.051, 1.043)
   expect brewery.send("TANKS").ends_with("signs=uncorrected,behind")
 }

@@ -83,10 +83,23 @@ pub fn State.batch(self, id: BatchId) -> Batch {
 
 fn State.outcome_key(self, id: BatchId) -> (Name, BatchId) { (@batch(id).recipe, id) }
 
+fn State.latest_batch_in(self, tank: Name) -> Batch? {
+  for row in @batches.all().reversed() {
+    if row.read(batch => batch.tank == tank) { return row.value() }
+  }
+
+  none
+}
+
 pub fn State.start(edit self, batch: Batch) -> BatchId {
   if not @recipes.has(batch.recipe) { fail Rejection.no_recipe }
   if @tanks.has(batch.tank) { fail Rejection.occupied }
   if @tanks.size() >= max_tanks or @batches.size() >= max_batches { fail Rejection.full }
+
+  // Otherwise a PLACE at that time could take the readings that the previous batch was judged by.
+  if @latest_batch_in(batch.tank) is some(previous) and batch.started < previous.last_event_at() {
+    fail Rejection.early
+  }
 
   id = BatchId(@batches.size() + 1)
   @tanks.insert(batch.tank, id)
