@@ -39,6 +39,7 @@
 - A steady fall in cold beer withdraws done too (rule 9), unless the beer is warming by over 0.5 °C in those five or ten hours. So do two samples, from the plateau's last day on, that show such a fall, even with no sensor.
 - Two agreeing samples excuse a sensor's fall from an hour before the first to an hour after the second. They excuse a new fall after a plateau only if they've changed its correction by over 0.0005, since less may be their rounding.
 - Done and unconfirmed outlast a sensor's silence. A batch that never had a sensor is never done, though it can be closed.
+- A beer that's finishing is said to be still falling if its last day fell by more than noise could explain, and its last ten hours fell too. Its readings are called too noisy if one sensor has seen two warm days that are level but for noise or foam.
 - `starting` ends with a fall of 0.003. A rise counts only if the sensor's own readings show it, and not just a sample's correction. If there were several since the addition, the last one counts.
 - "Hardly fallen" is less than 0.001 a day. A sensor is silent after six hours, which an ADD starts afresh. Sharp cooling is 3 °C within a day, and low is over 0.004 below the finish.
 - A batch is compared with those that were done among its recipe's latest ten closed batches. After an addition, it's compared only with those that had the same addition at the same place in their order.

@@ -73,8 +73,8 @@ In a tank's line, `finish` is the gravity that it's expected to end at, and `eta
 | `fermenting` | It's falling |
 | `slowing`, `stalled` | It's well above the finish, and has hardly fallen for one day, or for two warm ones |
 | `chilled` | It's too cold for its yeast, so being flat shows nothing |
-| `finishing` | It's near the finish, but hasn't been flat for two warm days, or is still falling |
-| `unconfirmed` | It has been, so take a hand sample |
+| `finishing` | It's near the finish, and STATUS says whether it's still falling, hasn't had two warm, flat days yet, or has readings too noisy to show a stop |
+| `unconfirmed` | It has had those days, so take a hand sample |
 | `done` | The sample agrees with the corrected curve |
 | `unknown` | The sensor is silent, or its readings have jumped |
 
@@ -161,4 +161,4 @@ Nothing has been tried on a real brewery's readings. The simulated ones have bub
 Each change is also checked as it's saved, and refused if it would remove a batch or a recipe.
 
 ## Where things are
-**talk**, **protocol**, **commands** and **queries** serve brewers, and **collector** and **readings** serve sensors. **state** stores raw readings and what the brewer recorded, and **sensors** says which batch a reading belongs to. A tank's report is worked out afresh each time, so a late reading or a corrected log takes effect at once. **curve** builds on **jumps**, **smoothing** and **correction**, which compares samples with **levels**, and **disputes** says which of them to believe. **completion**, **falls**, **rise** and **stages** judge it, **shapes** and **forecasts** compare it with earlier **outcomes**, and **signs** and **reports** put it into words. **terms** defines what the claims about curves and done say.
+**talk**, **protocol**, **commands** and **queries** serve brewers, and **collector** and **readings** serve sensors. **state** stores raw readings and what the brewer recorded, and **sensors** says which batch a reading belongs to. A tank's report is worked out afresh each time, so a late reading or a corrected log takes effect at once. **curve** builds on **jumps**, **smoothing** and **correction**, which compares samples with **levels**, and **disputes** says which of them to believe. **completion**, **falls**, **rise** and **stages** judge it, **shapes** and **forecasts** compare it with earlier **outcomes**, and **signs**, **waits** and **reports** put it into words. **terms** defines what the claims about curves and done say.

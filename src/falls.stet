@@ -116,12 +116,14 @@ fn Pace.is_kept(self, from: Point, to: Point, recipe: Recipe) -> Bool {
 }
 
 // Returns whether the later half of the points is lower than their noise could make it.
-pub fn is_beyond_doubt(points: [Point]) -> Bool {
+pub fn is_beyond_doubt(points: [Point]) -> Bool { between_halves(points) > doubt_in(points) }
+
+// Returns how far the median of the points' later half is below that of their earlier one.
+pub fn between_halves(points: [Point]) -> Gravity {
   require points.size >= 2
 
   gravities = points.map(point => point.gravity)
-  half = points.size / 2
-  median(gravities[..half]) - median(gravities[half..]) > doubt_in(points)
+  median(gravities[..points.size / 2]) - median(gravities[points.size / 2..])
 }
 
 // Returns how far noise alone could put one level of these points from another.

@@ -5,12 +5,14 @@ import ./signs { Sign }
 import ./stages { Stage }
 import ./state { State }
 import ./units { Celsius, Gravity, Name, time_text }
+import ./waits { Wait }
 
 pub type Report {
   tank: Name,
   batch: BatchId,
   recipe: Name,
   stage: Stage,
+  wait: Wait?,  // only if it's finishing
   gravity: Gravity?,
   temperature: Celsius?,
   forecast: Forecast,
@@ -19,7 +21,7 @@ pub type Report {
 
 pub fn Report.new(state: State, id: BatchId, now: Moment) -> Report {
   // The stage is that of this batch's own curve, under its own recipe.
-  claim last stages.stage_of returned stage and stage == result.stage
+  claim last stages.stage_of returned verdict and verdict == result.stage
   claim before stages.stage_of(judged, standard, _) {
     state.is_own_curve(id, judged) and state.is_recipe_of(id, standard)
   }
@@ -28,11 +30,13 @@ pub fn Report.new(state: State, id: BatchId, now: Moment) -> Report {
   recipe = state.recipe_of(batch)
   curve = state.curve(id)
   forecast = forecasts.forecast(curve, recipe, state.precedents(batch.recipe))
+  stage = stages.stage_of(curve, recipe, now)
   Report {
     tank: batch.tank,
     batch: id,
     recipe: batch.recipe,
-    stage: stages.stage_of(curve, recipe, now),
+    stage,
+    wait: if stage is :finishing { waits.wait_of(curve.current(), recipe) } else { none },
     gravity: curve.current().gravity(),
     temperature: curve.current().points.last()?.temperature,
     signs: signs.signs_of(curve, recipe, forecast, now),
@@ -62,7 +66,8 @@ pub fn Report.summary(self) -> Text {
 }
 
 pub fn Report.lines(self) -> List<Text> {
-  var lines: List<Text> = [@summary(), "{@stage.name}: {@stage.explanation}"]
+  reason = if @wait is some(wait) { " {wait.explanation}" } else { "" }
+  var lines: List<Text> = [@summary(), "{@stage.name}: {@stage.explanation}{reason}"]
   for sign in @signs { lines.push("{sign.word()}: {sign.explanation()}") }
 
   lines

@@ -21,7 +21,7 @@ pub table Stage | explanation: Str {
   slowing       | "The gravity has hardly fallen for a day, and is well above the recipe's finish."
   stalled       | "The gravity has hardly fallen for two warm days, well above the finish. Check it by hand."
   chilled       | "The beer is too cold for its yeast, so a flat gravity doesn't mean that it has finished."
-  finishing     | "The gravity is near the recipe's finish, but hasn't been flat for two warm days."
+  finishing     | "The gravity is near the recipe's finish."
   unconfirmed   | "The beer looks finished. Take a hand sample to confirm it."
   done          | "The beer has finished, and a hand sample confirms it."
 }
