@@ -1,9 +1,7 @@
 # Notes
 
 ## Open questions
-- **Should a cold crash undo done if the cold lifts the reading over 0.004 above the finish?** It does for now, since rule 1 is the safer one. The beer is `chilled` until a new sample corrects the sensor. An ADD of finings in the cold undoes it too, and then it takes two more warm days.
-- **May done wait beyond the 48 flat hours?** The medians of two days alone let noise, foam or a rounded sample pass a beer that falls by 0.0005 a day, which rule 9 forbids. So for now, doubtful readings need up to four days, as README.md says. With a noisy sensor, that makes a wrong done rare and not impossible. One that's noisy and reports only every 30 to 60 minutes can keep a finished beer waiting for weeks, since its curve seldom stays within 0.0015.
-- **Does a LIFT with a past time cancel a later LIFT?** No. It may be a correction, but the sensor may also have been in an unrecorded tank in between, so both count as moves. A PLACE at the later one's time replaces it.
+None.
 
 ## Rules that always hold
 1. A beer that sits well above its recipe's expected finish is never called done.
@@ -20,11 +18,10 @@
 ## Other rules
 - "Well above" the finish is more than 0.004 above it. "Near" it is anything lower.
 - A cold crash doesn't undo done, if the beer had already gone flat while it was warm.
-- The server can notice an unrecorded move only as a jump. One between two beers of nearly the same gravity goes unseen until the brewer records it.
 - Readings within 15 minutes of a sensor's move belong to no batch. Those in the two hours after an addition are left out, and a sample from those hours neither corrects the sensor nor helps to show a stop.
 - A tank has one sensor at a time, so a PLACE is `crowded` if another was in that batch during the new stay. CLOSE ends a sensor's stay, so the next batch needs its own PLACE.
 - A LIFT counts as a move even if the sensor seemed to be in no tank, except in data from before lifts were saved. There it counts only if it ended a stay, and not at the very time that the batch was closed.
-- A LIFT can't go back beyond the latest PLACE. If a PLACE or a LIFT takes readings from a closed batch, that batch is judged again. Nothing else changes a closed batch.
+- A LIFT can't go back beyond the latest PLACE.
 - A jump is an abrupt change of more than 0.010, or for a fall, 0.002 more for each hour that the sensor was silent, then or within two readings. If it's undone within 12 hours, it was foam, and if half of the seven readings before it were at its new level, it only ended some bubbles. Otherwise the sensor's later readings are set aside until a PLACE, LIFT or ADD explains it. An ADD explains one that came before it only if it's at most two hours later. To vouch for a sensor that didn't move, PLACE it in the same tank at that time.
 - Foam that's on the sensor across an ADD, or comes while that's mixing in, is still foam if it lets go within its 12 hours. If it came no more than two hours before the ADD, it has to let go abruptly, and by as much as it came, within 0.005.
 - The original gravity counts as a hand sample. A sample corrects the sensor only if the curve has a point within two hours of it, and the correction starts afresh at each PLACE.
@@ -32,8 +29,8 @@
 - Once a second low sample has made the first count, it's checked against the sensor as the first corrects it. So if it's over 0.004 lower again, it's disputed in its turn (rule 10).
 - A sample from around a change of sensor is disputed or not by the one that was in the tank. It still corrects the other, unless it's too far below that one.
 - The sign `disputed` lasts until a later sample or a VOID, even through an ADD, and is the only one that's shown beside `jump`. A beer that was done is `unconfirmed` meanwhile.
-- Foam that's on the sensor during a sample doesn't count toward the correction. Right beside a START, PLACE or ADD, that holds only if it came or went abruptly, by over 0.002. Foam that reads low on a batch's first readings can still make the curve read high until the next sample.
-- Samples are taken to be corrected for temperature already. When one is of chilled beer, whatever the sensor has risen since its last warm day is put down to the cold, and is taken off the chilled points only. If the beer was still falling that day, the rise doesn't show, and passes for drift.
+- Foam that's on the sensor during a sample doesn't count toward the correction. Right beside a START, PLACE or ADD, that holds only if it came or went abruptly, by over 0.002.
+- Samples are taken to be corrected for temperature already. When one is of chilled beer, whatever the sensor has risen since its last warm day is put down to the cold, and is taken off the chilled points only.
 - A plateau's level is that of its last hour, which has to be within 0.0005 of its second day's median.
 - Done is withdrawn by an addition, a jump, a later sample that disagrees, a steady fall, or a gravity that moves over 0.002 from its plateau. If it moves back, having been away for no more than 12 hours of any day, done returns. Chilled beer may read higher than that, but not well above the finish.
 - A steady fall in cold beer withdraws done too (rule 9), unless the beer is warming by over 0.5 °C in those five or ten hours. So do two samples, from the plateau's last day on, that show such a fall, even with no sensor.

@@ -82,7 +82,7 @@ A beer is flat when it has stayed within 0.0015 for 48 hours, and the median gra
 
 Noise, foam or a sample that's a little out can make a slow fall look like that. So the server also compares each hour of the second day with the day before. If those falls are too scattered to show a stop, it waits until the beer typically falls at most 0.0005 in two days, which takes three or four days near the finish. A fall that the sensor sees is put down to drift only for the hours between two samples that are at least 48 hours apart and agree within 0.0005. Outside those hours, no fall is measured across a PLACE, since a sensor that's new or has been handled may read a little higher. Those days then start afresh.
 
-Enough noise keeps the curve itself from staying within 0.0015, and then the wait is longer. So have a noisy sensor report often. This is how many of 400 simulated beers, with a bubble on one reading in ten, weren't done when they were sampled after four flat days, and after five:
+Enough noise keeps the curve itself from staying within 0.0015, and then the wait is longer. One that reports only every 30 to 60 minutes can keep a finished beer waiting for weeks, so have a noisy sensor report often. This is how many of 400 simulated beers, with a bubble on one reading in ten, weren't done when they were sampled after four flat days, and after five:
 
 | Noise (one standard deviation) | Every 5 minutes | Every 15 | Every 30 | Every 60 |
 |-|-|-|-|-|
@@ -114,6 +114,15 @@ The early signs of a stall are `behind` the recipe's earlier batches, and sharp 
 An ADD explains a `jump` that came before it only if its time is at most two hours after the jump. Foam that lets go within 12 hours is still foam, ADD or not, though it can pass for a jump if fruit raises the beer just as it comes or goes.
 
 A sample is disputed if it's more than 0.004 below what the sensor read, as the earlier samples since its PLACE correct it. Foam and a cold crash's lift don't count toward that, and the original gravity is never disputed. A disputed sample corrects nothing and confirms nothing, so sample again or VOID it. If another is also that low, at least 15 minutes later and with no ordinary sample or move of the sensor between them, both count. If an ordinary one comes first, the disputed one stays in the log and is ignored.
+
+## Other limits
+- **An unrecorded move can mix two beers with no warning.** It's noticed only as a jump, so it goes unseen if the beers are within 0.010, or if the new one is lower and the sensor was silent for an hour for each 0.002 beyond that. It also does from two hours before an ADD to three hours after.
+- **A PLACE or a LIFT with a past time can take readings from a closed batch,** without asking, since that's how a forgotten move is recorded. That batch is then judged again by today's rules, and there's no way back. Nothing else changes a closed batch's verdict.
+- A LIFT with a past time doesn't cancel a later LIFT, since the sensor may have been in an unrecorded tank in between. A PLACE at the later one's time replaces it.
+- A cold crash withdraws done if it lifts the reading to over 0.004 above the finish. The beer is then `chilled` until a new sample corrects the sensor. An ADD of finings in the cold withdraws it too, and then it takes two more warm days.
+- While foam holds the reading over 0.002 from a finished beer's level, it isn't shown as done, since that could be a new fall or a move. Done returns when the foam lets go, with no new sample.
+- Foam can be reported as a jump if it lets go during a steep rise after an ADD, or during an outage that ends over 12 hours after it came. So can the bubbles on a noisy sensor that reports hourly, as they were in 3 of 60 runs with noise of 0.001. To vouch for the sensor, PLACE it in the same tank at that time.
+- A right sample can leave the curve out until the next one. A beer that's chilled while it's falling, sampled and warmed again reads low by the cold's lift, about 0.0025. Foam that reads low on a batch's first hours can leave it high by as much as the foam.
 
 ## The sensor's protocol
 A datagram is `READING sensor taken gravity temperature sent signature`. `taken` and `sent` are Unix times in seconds. The signature is the HMAC-SHA-256 under SENSOR_KEY, in hex, of all that comes before its space. Report every 5 to 60 minutes, and send each reading again, with a new `sent`, until it's acknowledged.
@@ -152,8 +161,9 @@ Nothing has been tried on a real brewery's readings. The simulated ones have bub
 - Which samples are disputed. Foam in a fast fall got a right one disputed in 3 runs of 200, or in 51 if the sensor also read 0.003 high.
 - That an undisputed sample which is far from the sensor confirms nothing, because its correction tilts the curve until that isn't flat. A sample can be lower than the sensor by about 0.0003, or higher by 0.00075, for each day since the one before. For chilled beer, the sensor's rise since its last warm day doesn't count toward that. If no sample has checked that sensor yet, it can be 0.004 lower, or any distance higher.
 - Finding jumps, and so moves that nobody recorded. A move to a beer that was 0.015 to 0.025 away, mostly in a fast fermentation, was missed in 2 or 3 runs of 100, or 6 if the sensor reported hourly. A move to a beer within 0.010 isn't seen at all, and a silence can hide a move to any lower one.
-- That the saved moves are those that the brewer recorded, whatever was closed in between, and when a tank is `crowded`.
+- That the saved moves are those that the brewer recorded, whatever was closed in between, when a tank is `crowded`, and when a START is `early`.
 - That a finished beer is called done, and a stuck one stalled. The tests take ales and lagers through to done, and ales with fruit, a change of sensor, or a cold crash before or after the sample. Those sensors report every 15 minutes, and the table above has other rates. Two bubbles together can still pass for a jump, beside an outage or on a sensor that reports hourly.
+- That a beer which falls again after a pause loses done, and that a finished one keeps it.
 - That bubbles, foam and outages don't hide a steady fall. Enough noise still can. A simulated beer that fell by just 0.0005 a day was called done in 2 runs of 1,000 when its readings were out by up to 0.001, and in up to about 4 of 100 when that was their standard deviation. A stall within the curve's own error of 0.004 above the finish can pass for a finish.
 - Finding the rise after an addition, the other stages, the signs, the forecasts, which curve a closed batch is judged from, and the text of each reply.
 - Sign-in, signatures, and that whatever was acknowledged survives a crash. The built server is killed while it's acknowledging readings and each kind of command. Power cuts and disk faults are only simulated.
