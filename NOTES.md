@@ -26,6 +26,7 @@ None.
 - Foam that's on the sensor across an ADD, or comes while that's mixing in, is still foam if it lets go within its 12 hours. If it came no more than two hours before the ADD, it has to let go abruptly, and by as much as it came, within 0.005.
 - The original gravity counts as a hand sample. A sample corrects the sensor only if the curve has a point within two hours of it, and the correction starts afresh at each PLACE.
 - A sample from a gap in a stay's readings is disputed if it's too far below both sides of the gap. One from over two hours before or after all of a segment's readings, or from while an addition is mixing in, isn't checked: it's never disputed, and isn't an ordinary sample between two low ones.
+- In deciding whether a sample of chilled beer is disputed, all that the sensor has risen since its last warm day counts as the cold's lift, even across an ADD.
 - Once a second low sample has made the first count, it's checked against the sensor as the first corrects it. So if it's over 0.004 lower again, it's disputed in its turn (rule 10).
 - A sample from around a change of sensor is disputed or not by the one that was in the tank. It still corrects the other, unless it's too far below that one.
 - The sign `disputed` lasts until a later sample or a VOID, even through an ADD, and is the only one that's shown beside `jump`. A beer that was done is `unconfirmed` meanwhile.

@@ -26,15 +26,14 @@ pub data Offset { at: Moment, amount: Gravity, chill: Chill? = none }
 // Beer gets denser as it's chilled. That isn't drift, so it mustn't be taken off the warm points.
 pub data Chill { from: Celsius, to: Celsius, lift: Gravity } where to < from
 
-// A sample beside what a sensor read without foam. If the beer was too cold, `warm_level` is what
-// it read before that. The offset is only good for correcting points if the sample `is_near` one.
+// A sample, beside what a sensor read.
 pub data Check {
   sample: Sample,
-  level: Gravity,
+  level: Gravity,  // the lowest that it may have read without foam
   temperature: Celsius,
-  warm_level: Gravity?,
+  warm_level: Gravity?,  // what it read before the beer was chilled, if it was
   offset: Offset,
-  is_near: Bool,
+  is_near: Bool,  // whether a point is near enough to the sample for the offset to correct it
 }
 
 // `points` are those of the sample's segment, and `earlier` are the sensor's points before them.

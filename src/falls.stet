@@ -94,8 +94,7 @@ pub fn has_steady_fall(points: [Point], recipe: Recipe) -> Bool {
       pace.is_kept(points[i], points[i + pace.lag], recipe)
     })
 
-    // Foam can hide or fake only as many of the comparisons as the lag, so this takes three in
-    // five.
+    // Three in five have to fall, since foam can hide or fake about one in four.
     count = pace.hours - pace.lag
     for end in 1..=falling.size {
       if 5 * falling[..end].last_items(count).count(falls => falls) < 3 * count { continue }
