@@ -4,7 +4,7 @@
 None.
 
 ## Rules that always hold
-1. A beer that sits well above its recipe's expected finish is never called done.
+1. A beer that sits well above its target is never called done. Without a plan, that's its recipe's expected finish.
 2. A beer that only went flat because it was chilled is never called done.
 3. No beer is done until my latest hand sample confirms it.
 4. Moving a sensor to another tank never mixes two batches' readings.
@@ -12,10 +12,14 @@ None.
 6. A beer that has really finished, and that I've sampled (twice, if the first was disputed), is called done and stays done, despite bubbles and foam.
 7. Whatever the server has told me or a sensor that it saved survives a crash.
 8. Recording an earlier placement never changes which batch gets the readings taken after the sensor's next recorded move.
-9. A beer that has been falling steadily by 0.0005 a day or more for the last two days is never called done, whatever it did before.
+9. A beer that has been falling steadily by 0.0005 a day or more for the last two days is never called done, whatever it did before. A sensor's readings don't show such a fall in hours when the beer cools by over 0.5 °C, to too cold for its yeast.
 10. One sample alone never makes a beer done if it's more than 0.004 below what its sensor read.
+11. A batch with a planned addition that's neither made nor skipped is never called done.
+12. A beer is `ready` or `done` only if it meets every condition for done at its target.
+13. A SKIP never changes the target, unless a later step has already been added.
 
 ## Other rules
+- In the rules below, "the finish" is the batch's target, and what's said of done holds for `ready` too, except that later batches aren't compared with one that was closed as `ready`.
 - "Well above" the finish is more than 0.004 above it. "Near" it is anything lower.
 - A cold crash doesn't undo done, if the beer had already gone flat while it was warm.
 - Readings within 15 minutes of a sensor's move belong to no batch. Those in the two hours after an addition are left out, and a sample from those hours neither corrects the sensor nor helps to show a stop.
@@ -34,7 +38,7 @@ None.
 - Samples are taken to be corrected for temperature already. When one is of chilled beer, whatever the sensor has risen since its last warm day is put down to the cold, and is taken off the chilled points only.
 - A plateau's level is that of its last hour, which has to be within 0.0005 of its second day's median.
 - Done is withdrawn by an addition, a jump, a later sample that disagrees, a steady fall, or a gravity that moves over 0.002 from its plateau. If it moves back, having been away for no more than 12 hours of any day, done returns. Chilled beer may read higher than that, but not well above the finish.
-- A steady fall in cold beer withdraws done too (rule 9), unless the beer is warming by over 0.5 °C in those five or ten hours. So do two samples, from the plateau's last day on, that show such a fall, even with no sensor.
+- A steady fall in cold beer withdraws done too (rule 9), unless the beer is warming or cooling by over 0.5 °C in those five or ten hours. So do two samples, from the plateau's last day on, that show such a fall, even with no sensor.
 - Two agreeing samples excuse a sensor's fall from an hour before the first to an hour after the second. They excuse a new fall after a plateau only if they've changed its correction by over 0.0005, since less may be their rounding.
 - Done and unconfirmed outlast a sensor's silence. A batch that never had a sensor is never done, though it can be closed.
 - A beer that's finishing is said to be still falling if its last day fell by more than noise could explain, and its last ten hours fell too. Its readings are called too noisy if one sensor has seen two warm days that are level but for noise or foam.
@@ -43,7 +47,9 @@ None.
 - A batch is compared with those that were done among its recipe's latest ten closed batches. After an addition, it's compared only with those that had the same addition at the same place in their order.
 - If a batch's first reading comes over 12 hours after its start, it's taken to have fallen from its original gravity. An earlier batch like that is compared with only once the later one is as low as that reading. Across an earlier batch's outage, its fall is taken to have been steady.
 - A batch is behind if it has taken a day longer, and half as long again, as those did to get as far. They never affect what counts as done.
+- While the target is a step's gravity, an earlier batch has arrived once it was within 0.001 of that, or of a higher gravity that it settled at. One that was still well above the target at its next addition gives no `eta`, and is compared with only until the later one has got as far.
 - Only a beer that's starting, fermenting or finishing gets an `eta`.
-- Changing a recipe affects the batches that are still in their tanks.
+- Changing a recipe or its plan affects the batches that are still in their tanks. A closed batch keeps both as they were, even if it's judged again.
+- A SKIP is logged at the time that it's typed, and counts toward a batch's 1,000 entries. One that an ADD or a new plan leaves without a step stays in the log, and takes a step again if one of its name comes free.
 - Every brewer with a token may do everything. A refused token, a line that isn't a command, a line of over 1,024 bytes or 15 idle minutes closes the connection.
 - There's room for 200 tanks in use, 1,000 sensors, 1,000 placements of each, 1,000 log entries in a batch, 10,000 recipes and 100,000 batches. LIFTs have no limit, and readings are never removed.
