@@ -120,6 +120,7 @@ A sample is disputed if it's more than 0.004 below what the sensor read, as the 
 - **A PLACE or a LIFT with a past time can take readings from a closed batch,** without asking, since that's how a forgotten move is recorded. That batch is then judged again by today's rules, and there's no way back. Nothing else changes a closed batch's verdict.
 - A LIFT with a past time doesn't cancel a later LIFT, since the sensor may have been in an unrecorded tank in between. A PLACE at the later one's time replaces it.
 - A cold crash withdraws done if it lifts the reading to over 0.004 above the finish. The beer is then `chilled` until a new sample corrects the sensor. An ADD of finings in the cold withdraws it too, and then it takes two more warm days.
+- **A real fall can hide in a cold crash.** Some sensors read lower as they cool, so an hour doesn't count toward a steady fall if the beer is too cold for its yeast, and over 0.5 °C colder than five or ten hours before. A beer that really falls in those hours stays done until it's 0.002 below its plateau, or two samples show the fall. So can a cold one whose thermostat swings that far. A reading that sinks by over 0.002 still withdraws done, as does one that falls steadily before the beer is too cold, or once its temperature holds.
 - While foam holds the reading over 0.002 from a finished beer's level, it isn't shown as done, since that could be a new fall or a move. Done returns when the foam lets go, with no new sample.
 - Foam can be reported as a jump if it lets go during a steep rise after an ADD, or during an outage that ends over 12 hours after it came. So can the bubbles on a noisy sensor that reports hourly, as they were in 3 of 60 runs with noise of 0.001. To vouch for the sensor, PLACE it in the same tank at that time.
 - A right sample can leave the curve out until the next one. A beer that's chilled while it's falling, sampled and warmed again reads low by the cold's lift, about 0.0025. Foam that reads low on a batch's first hours can leave it high by as much as the foam.

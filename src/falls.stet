@@ -22,8 +22,8 @@ table Pace | daily: Gravity | hours: Int | lag: Int {
 // A fall is in doubt unless it's this many times the noise.
 const doubt_factor = 4
 
-// Cold beer reads lower as it warms by more than this.
-const max_warming: Celsius = 0.5
+// A sensor in cold beer may read lower as the beer warms or cools by more than this.
+const max_temperature_change: Celsius = 0.5
 
 // The hours between two samples that agree. Only in those is a sensor's fall put down to drift.
 pub data Pause { from: Moment, until: Moment }
@@ -107,11 +107,14 @@ pub fn has_steady_fall(points: [Point], recipe: Recipe) -> Bool {
 
 // Four fifths of the pace is enough, since the gravities are rounded.
 fn Pace.is_kept(self, from: Point, to: Point, recipe: Recipe) -> Bool {
-  if recipe.is_too_cold(from.temperature) and to.temperature - from.temperature > max_warming {
-    return false
-  }
+  not is_changing_in_the_cold(from, to, recipe)
+    and 24h * (from.gravity - to.gravity).units * 5 >= (to.at - from.at) * @daily.units * 4
+}
 
-  24h * (from.gravity - to.gravity).units * 5 >= (to.at - from.at) * @daily.units * 4
+// Returns whether the beer warmed from too cold for its yeast, or cooled to that.
+fn is_changing_in_the_cold(from: Point, to: Point, recipe: Recipe) -> Bool {
+  recipe.is_too_cold(min(from.temperature, to.temperature))
+    and (to.temperature - from.temperature).abs() > max_temperature_change
 }
 
 // Returns whether the later half of the points is lower than their noise could make it.

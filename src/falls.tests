@@ -1,6 +1,7 @@
 // Beers that pause near their finish, and then fall again.
 import ./brewery { Brewery, Course, finished, gravity_on, hour, with_sensor }
 import ./simulation { Hydrometer, Spell, Trial, between, draw_foam, gravity_of }
+import ./units { MeasuredGravity, Temperature }
 
 const paused: Course = [(96, 1.014), (192, 1.014), (264, 1.011)]
 
@@ -79,6 +80,79 @@ test "a cold beer that reads lower as it slowly warms stays done" {
 
   brewery.hold(12, 1.0112)
   expect brewery.stage_name() == "done"
+}
+
+// Cools the beer evenly to this temperature, while its sensor's reading sinks by some points.
+fn Trial.cool(edit self, hours: Int, to: Temperature, sink: F64) {
+  from = @temperature
+  began = (@brewery.now - hour(0)) / 1h
+  for passed in 1..=hours {
+    @temperature = from + ((to - from) * passed).div(hours, :half_even)
+    @sensor.bias -= sink / F64(hours)
+    @run_until(began + passed)
+  }
+}
+
+// Returns a beer that's sampled as done at hour 160, and from hour 170 is cooled evenly for 36
+// hours, while its reading sinks evenly.
+fn cooled(to: Temperature, reading: MeasuredGravity) -> Brewery {
+  var brewery = with_sensor()
+  brewery.follow([(96, 1.011)], 160)
+  brewery.run(["SAMPLE fv1 1.011"])
+  brewery.follow([(96, 1.011)], 170)
+  for step in 0..144 {
+    gravity = gravity_on([(170, 1.011), (206, reading)], brewery.now)
+    brewery.report(gravity, 19 + ((to - 19) * step).div(144, :half_even))
+  }
+
+  brewery
+}
+
+test "a sensor that reads a little lower in a cold crash leaves done alone" {
+  var brewery = cooled(2, 1.0095)
+  for _ in 206..260 by 6 {
+    expect brewery.stage_name() == "done"
+    brewery.hold(6, 1.0095, 2)
+  }
+
+  expect brewery.stage_name() == "done"
+  brewery.run(["SAMPLE fv1 1.011"])
+  expect brewery.stage_name() == "done"
+}
+
+test "a fall still counts if the beer cools only to its yeast's lowest temperature" {
+  var brewery = cooled(16, 1.0095)
+  expect brewery.stage_name() == "finishing"
+}
+
+test "a cold crash excuses no large fall, no later one, and none that samples show" {
+  var sunk = cooled(2, 1.0085), later = cooled(2, 1.011), sampled = cooled(2, 1.0095)
+  sunk.hold(6, 1.0085, 2)
+  expect sunk.stage_name() == "chilled"
+
+  while later.now < hour(254) {
+    later.report(gravity_on([(206, 1.011), (254, 1.01)], later.now), 2)
+  }
+
+  expect later.stage_name() == "chilled"
+
+  sampled.hold(2, 1.0095, 2)
+  sampled.run(["SAMPLE fv1 1.0095"])
+  expect sampled.stage_name() == "chilled"
+}
+
+// The sink and the noise together stay within the 0.002 that would withdraw done.
+test "a finished beer stays done through a crash of any pace, although its reading sinks" {
+  set_time_limit(120s)
+  (noise, max_sink) = each((0.0, 1.9), (0.2, 1.5), (0.5, 1.0))
+  var trial = Trial(each(0..100), [(96, 1.011)], Hydrometer { noise })
+  trial.run_until(216)
+  trial.sample()
+  trial.run_until(228)
+  trial.cool(1 + trial.rng.below(96), 2, between(edit trial.rng, 0, max_sink))
+  expect trial.stage() == "done"
+  trial.run_until(384)
+  expect trial.stage() == "done"
 }
 
 test "two samples can show a steady fall that no sensor saw" {
