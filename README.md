@@ -41,6 +41,7 @@ The first line is `AUTH token`. Each reply is `OK …` or `ERR word explanation`
 | Command | What it does |
 |-|-|
 | `RECIPE name finish coldest` | Sets a recipe's expected final gravity, and the lowest temperature at which its yeast works |
+| `PLAN recipe what gravity …` | Replaces a recipe's plan with up to eight additions, in order, each with the gravity that the beer should settle at before it. With none, it removes the plan. RECIPE leaves the plan alone |
 | `START tank recipe gravity` | Starts a batch at this original gravity, and returns its number |
 | `PLACE sensor tank` | Puts a sensor in a tank, and takes it out of any other |
 | `LIFT sensor` | Takes a sensor out |
@@ -49,7 +50,7 @@ The first line is `AUTH token`. Each reply is `OK …` or `ERR word explanation`
 | `VOID tank entry` | Removes a mistaken sample or addition |
 | `CLOSE tank` | Empties the tank. If the batch was done, later ones are compared with it |
 
-All but RECIPE and VOID may end with a past time, as in `AT 2027-03-01T14:30:00Z`. A START gets `ERR early` if its time is before the start, latest sample or latest addition of that tank's previous batch. It may be before that batch's CLOSE.
+All but RECIPE, PLAN and VOID may end with a past time, as in `AT 2027-03-01T14:30:00Z`. A START gets `ERR early` if its time is before the start, latest sample or latest addition of that tank's previous batch. It may be before that batch's CLOSE.
 
 A PLACE with a past time holds until that sensor's next recorded LIFT, or its next PLACE into another batch, and the reply is then `OK until TIME`. That move and all later ones stand. It replaces a move at exactly the same time, which corrects a wrong tank, and any PLACE into the same batch before that next move. A CLOSE isn't a move, so closing a tank that the sensor had already left doesn't end its new stay.
 
@@ -62,7 +63,7 @@ A query is answered by `OK n` and then n lines.
 | `CURVE tank` | The corrected gravity and the temperature, hour by hour |
 | `LOG tank` | The samples and additions |
 | `SENSOR name` | Where a sensor is, and its latest raw reading |
-| `RECIPES` | The recipes |
+| `RECIPES` | The recipes, and their plans |
 | `BATCHES recipe` | How the recipe's closed batches ended |
 
 In a tank's line, `finish` is the gravity that it's expected to end at, and `eta` is when it should get there. It can be confirmed about two days later. `compared` is how many earlier batches those rest on. With none, they come from the recipe and the latest day's fall.

@@ -7,7 +7,8 @@ import ./units { time_text }
 // Returns the reply.
 pub fn run(edit state: State, command: Command) -> Text {
   match command {
-    :set_recipe(name, recipe) => state.set_recipe(name, recipe)
+    :set_recipe(name, finish, coldest) => state.set_recipe(name, finish, coldest)
+    :set_plan(recipe, plan) => state.set_plan(recipe, plan)
     :start(tank, recipe, original_gravity, at) => {
       id = state.start(Batch(tank, recipe, at, original_gravity))
       return "OK {id}"

@@ -65,6 +65,20 @@ test "a recipe survives a power failure" {
   })
 }
 
+test "a plan survives a change of its recipe and a power failure" {
+  with_server(() => {
+    for line in ["RECIPE kriek 1.007 16", "PLAN kriek cherries 1.014", "RECIPE kriek 1.008 16"] {
+      expect send("ann", line) == "OK"
+    }
+
+    power_loss()
+    start([])
+    sign_in("later")
+    expect send("later", "RECIPES")
+      == "OK 1\nkriek finish=1.0080 coldest=16.00 plan=cherries:1.0140"
+  })
+}
+
 test "a bad argument leaves the connection open, and a line that isn't a command closes it" {
   with_server(() => {
     expect send("ann", "RECIPE pale 11 16").starts_with("ERR bad_gravity ")
@@ -145,6 +159,7 @@ test "whatever fails, each other kind of command is kept once it's acknowledged"
   set_time_limit(120s)
   (command, query, evidence) = each(
     ("RECIPE pale 1.009 16", "RECIPES", "finish=1.0090"),
+    ("PLAN pale oak 1.014", "RECIPES", "plan=oak:1.0140"),
     ("START fv2 pale 1.06", "TANKS", "fv2 batch=2"),
     ("ADD fv1 oak", "LOG fv1", "addition oak"),
     ("VOID fv1 1", "LOG fv1", "OK 0"),

@@ -1,7 +1,7 @@
 // Parses a brewer's line into a request. README.md lists the commands.
 import time
 import ./batches { EntryId, Event }
-import ./recipes { Recipe }
+import ./recipes { Plan, Step }
 import ./rejection { Rejection }
 import ./units { MeasuredGravity, Name, Temperature }
 
@@ -17,7 +17,8 @@ pub type Query =
   | batches(recipe: Name)
 
 pub type Command =
-  | set_recipe(name: Name, recipe: Recipe)
+  | set_recipe(name: Name, finish: MeasuredGravity, coldest: Temperature)
+  | set_plan(recipe: Name, plan: Plan)
   | start(tank: Name, recipe: Name, original_gravity: MeasuredGravity, at: Moment)
   | record(tank: Name, event: Event, at: Moment)
   | void(tank: Name, entry: EntryId)
@@ -42,10 +43,9 @@ pub fn parse(line: [u8], now: Moment) -> Request {
 
 fn parse_command(words: [Str], now: Moment) -> Command {
   match words {
-    ["RECIPE", name, finish, coldest] => :set_recipe(parse_name(name), Recipe {
-      finish: parse_gravity(finish),
-      coldest: parse_temperature(coldest),
-    })
+    ["RECIPE", name, finish, coldest] =>
+      :set_recipe(parse_name(name), parse_gravity(finish), parse_temperature(coldest))
+    ["PLAN", recipe, ..] => :set_plan(parse_name(recipe), parse_plan(words[2..]))
     ["START", tank, recipe, gravity, ..] => :start(
       parse_name(tank),
       parse_name(recipe),
@@ -68,7 +68,16 @@ fn parse_command(words: [Str], now: Moment) -> Command {
 
 fn is_verb(word: Str) -> Bool {
   word is "RECIPE" | "RECIPES" | "START" | "SAMPLE" | "ADD" | "VOID" | "CLOSE" | "LOG" | "SENSOR"
-    | "PLACE" | "LIFT" | "CURVE" | "TANKS" | "STATUS" | "BATCHES"
+    | "PLACE" | "LIFT" | "CURVE" | "TANKS" | "STATUS" | "BATCHES" | "PLAN"
+}
+
+fn parse_plan(words: [Str]) -> Plan {
+  if words.size % 2 != 0 { fail Rejection.arguments }
+  steps = words.chunks(2).map(pair => {
+    Step { what: parse_name(pair[0]), gravity: parse_gravity(pair[1]) }
+  })
+
+  Plan.of(steps) else fail Rejection.full
 }
 
 // A command may end with `AT time`, for something that happened before it was typed.

@@ -2,6 +2,7 @@
 import ./batches { Entry }
 import ./curve { Curve }
 import ./protocol { Query }
+import ./recipes { Recipe }
 import ./rejection { Rejection }
 import ./reports { Report }
 import ./state { State }
@@ -9,7 +10,7 @@ import ./units { Name, time_text }
 
 pub fn run(state: State, query: Query, now: Moment) -> Text {
   lines = match query {
-    :recipes => recipe_lines(state)
+    :recipes => state.recipes.all().to_list().map(((name, recipe)) => recipe_line(name, recipe))
     :sensor(name) => [sensor_line(state, name)]
     :curve(tank) => curve_lines(state.curve(state.batch_in(tank)))
     :tanks => state.tanks.all().values().map(id => Report(state, id, now).summary())
@@ -24,10 +25,10 @@ pub fn run(state: State, query: Query, now: Moment) -> Text {
   reply
 }
 
-fn recipe_lines(state: State) -> List<Text> {
-  state.recipes.all()
-    .to_list()
-    .map(((name, recipe)) => "{name} finish={recipe.finish} coldest={recipe.coldest}")
+fn recipe_line(name: Name, recipe: Recipe) -> Text {
+  steps = recipe.plan.map(step => "{step.what}:{step.gravity}")
+  plan = if steps.is_empty() { "" } else { " plan={steps.join(",")}" }
+  "{name} finish={recipe.finish} coldest={recipe.coldest}{plan}"
 }
 
 fn entry_line(entry: Entry) -> Text {

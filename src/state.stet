@@ -5,12 +5,12 @@ import ./batches { Batch, BatchId, EntryId, Event }
 import ./curve { Curve, Segment, Stint }
 import ./outcomes { Outcome }
 import ./readings { Reading }
-import ./recipes { Recipe }
+import ./recipes { Plan, Recipe }
 import ./rejection { Rejection }
 import ./sensors { Sensor, Stay }
 import ./shapes { Precedent }
 import ./terms { as_read, ends_as, is_during, is_in_order, is_since_last_addition }
-import ./units { Name }
+import ./units { MeasuredGravity, Name, Temperature }
 
 const max_recipes = 10_000
 const max_tanks = 200
@@ -55,9 +55,14 @@ pub State is saved_state.Stored {
 
 // ## Recipes
 
-pub fn State.set_recipe(edit self, name: Name, recipe: Recipe) {
+pub fn State.set_recipe(edit self, name: Name, finish: MeasuredGravity, coldest: Temperature) {
   if @recipes.size() >= max_recipes and not @recipes.has(name) { fail Rejection.full }
-  @recipes.put(name, recipe)
+  @recipes.put(name, Recipe { finish, coldest, plan: @recipes.get(name)?.plan else [] })
+}
+
+pub fn State.set_plan(edit self, name: Name, plan: Plan) {
+  recipe = @recipes.get(name) else fail Rejection.no_recipe
+  @recipes.put(name, Recipe { ..recipe, plan })
 }
 
 pub fn State.recipe_of(self, batch: Batch) -> Recipe {
