@@ -1,11 +1,11 @@
 // Decides whether a fermentation has finished. That takes a plateau, which is two warm, flat days
-// near the recipe's finish in which the beer has stopped falling, and then a hand sample that
+// near the batch's target in which the beer has stopped falling, and then a hand sample that
 // agrees.
 import ./curve { Segment }
 import ./falls { Pause }
 import ./levels { day_size }
-import ./recipes { Recipe }
 import ./smoothing { Point, median, ranked }
+import ./targets { Target }
 import ./terms {
   count_within, day_around, fell_at_most, has_eased, has_level_days, has_settled, has_small_falls,
   is_median, is_warm_and_flat, start_of,
@@ -38,55 +38,55 @@ const max_stray_points = 12
 data Plateau { first: Int, last: Int }
 
 // Returns whether the sensor says that the beer has finished, so that it's worth taking a sample.
-pub fn looks_finished(segment: Segment, recipe: Recipe) -> Bool {
+pub fn looks_finished(segment: Segment, target: Target) -> Bool {
   latest = segment.points.last() else return false
-  plateau = latest_plateau(segment, recipe, latest.at) else return false
-  is_final(segment, plateau, recipe)
+  plateau = latest_plateau(segment, target, latest.at) else return false
+  is_final(segment, plateau, target)
 }
 
 // Only the latest sample counts, so a later one can withdraw a confirmation.
-pub fn is_confirmed(segment: Segment, recipe: Recipe) -> Bool {
+pub fn is_confirmed(segment: Segment, target: Target) -> Bool {
   sample = segment.samples.last() else return false
   if sample.is_disputed() { return false }
-  plateau = latest_plateau(segment, recipe, sample.at) else return false
-  is_final(segment, plateau, recipe)
-    and not recipe.is_well_above(sample.gravity)
+  plateau = latest_plateau(segment, target, sample.at) else return false
+  is_final(segment, plateau, target)
+    and not target.is_well_above(sample.gravity)
     and agree(sample.gravity, segment.points[plateau.last].gravity)
 }
 
-fn latest_plateau(segment: Segment, recipe: Recipe, ended_by: Moment) -> Plateau? {
+fn latest_plateau(segment: Segment, target: Target, ended_by: Moment) -> Plateau? {
   claim if result is some(found) {
-    is_warm_and_flat(segment.points, found.first, found.last, recipe)
+    is_warm_and_flat(segment.points, found.first, found.last, target)
       and has_level_days(segment.points, found.first, found.last)
       and has_eased(segment.points, found.first, found.last)
-      and has_settled(segment, found.first, found.last, recipe)
+      and has_settled(segment, found.first, found.last, target)
       and segment.points[found.last].at <= ended_by
   }
 
   points = segment.points
-  pauses = falls.pauses_of(segment, recipe)
+  pauses = falls.pauses_of(segment, target)
   for last in reverse 0..points.size {
     end = points[last].at
     if end > ended_by { continue }
     first = points[..last].find_last_where(point => end - point.at >= plateau_time) else return none
-    if not is_plateau(points, first, last, recipe) { continue }
+    if not is_plateau(points, first, last, target) { continue }
     plateau = Plateau { first, last }
     if (points[last].gravity - day_level(points, plateau, last)).abs() > max_end_error { continue }
-    if has_stopped(points, plateau, recipe, pauses) { return plateau }
+    if has_stopped(points, plateau, target, pauses) { return plateau }
   }
 
   none
 }
 
-fn is_plateau(points: [Point], first: Int, last: Int, recipe: Recipe) -> Bool {
+fn is_plateau(points: [Point], first: Int, last: Int, target: Target) -> Bool {
   require 0 <= first < last < points.size and points[last].at - points[first].at >= plateau_time
-  claim if result { is_warm_and_flat(points, first, last, recipe) }
+  claim if result { is_warm_and_flat(points, first, last, target) }
 
   var lowest = points[first].gravity, highest = lowest
   for i in first..last + 1 {
     invariant every j in first..i { lowest <= points[j].gravity <= highest }
 
-    if recipe.is_too_cold(points[i].temperature) { return false }
+    if target.is_too_cold(points[i].temperature) { return false }
     if i > first and points[i].at - points[i - 1].at > max_silence { return false }
     lowest = min(lowest, points[i].gravity)
     highest = max(highest, points[i].gravity)
@@ -97,7 +97,7 @@ fn is_plateau(points: [Point], first: Int, last: Int, recipe: Recipe) -> Bool {
 
 // Noise, foam, an outage or a sample's error can bring the medians of two days together while the
 // beer is falling, and every 48 hours gets a try. So each hour is also compared with earlier days.
-fn has_stopped(points: [Point], plateau: Plateau, recipe: Recipe, pauses: [Pause]) -> Bool {
+fn has_stopped(points: [Point], plateau: Plateau, target: Target, pauses: [Pause]) -> Bool {
   require 0 <= plateau.first < plateau.last < points.size
   claim if result { has_level_days(points, plateau.first, plateau.last) }
   claim if result { has_eased(points, plateau.first, plateau.last) }
@@ -106,9 +106,9 @@ fn has_stopped(points: [Point], plateau: Plateau, recipe: Recipe, pauses: [Pause
   fall = day_level(points, plateau, plateau.first) - day_level(points, plateau, plateau.last)
   if fall > max_daily_fall { return false }
 
-  daily = falls_over(points, plateau, 24h, recipe, pauses) else return false
+  daily = falls_over(points, plateau, 24h, target, pauses) else return false
   if leaves_no_doubt(daily) { return true }
-  longer = falls_over(points, plateau, 48h, recipe, pauses) else return false
+  longer = falls_over(points, plateau, 48h, target, pauses) else return false
   are_mostly_small(longer)
 }
 
@@ -137,7 +137,7 @@ fn falls_over(
   points: [Point],
   plateau: Plateau,
   period: Duration,
-  recipe: Recipe,
+  target: Target,
   pauses: [Pause],
 ) -> List<Gravity>? {
   require 0 <= plateau.first <= plateau.last < points.size and period > 0s
@@ -178,7 +178,7 @@ fn falls_over(
     starts.push(from)
   }
 
-  if recipe.is_well_above(median(starts.map(start => start.gravity))) { none } else { found }
+  if target.is_well_above(median(starts.map(start => start.gravity))) { none } else { found }
 }
 
 // This takes more small falls than foam could fake, which after an outage is over half of them.
@@ -199,20 +199,20 @@ fn leaves_no_doubt(daily: [Gravity]) -> Bool {
 }
 
 // Returns whether the plateau is near the finish, and the beer hasn't left it since.
-fn is_final(segment: Segment, plateau: Plateau, recipe: Recipe) -> Bool {
+fn is_final(segment: Segment, plateau: Plateau, target: Target) -> Bool {
   points = segment.points
   level = points[plateau.last].gravity
   latest = points[points.size - 1]
-  not recipe.is_well_above(level)
-    and not recipe.is_well_above(latest.gravity)
-    and is_at_level(latest, level, recipe)
-    and not has_strayed(points[plateau.last..], level, recipe)
-    and not has_fallen_again(segment, plateau, recipe)
+  not target.is_well_above(level)
+    and not target.is_well_above(latest.gravity)
+    and is_at_level(latest, level, target)
+    and not has_strayed(points[plateau.last..], level, target)
+    and not has_fallen_again(segment, plateau, target)
 }
 
 // Returns whether more of any one day's points are off the level than foam could explain.
-fn has_strayed(points: [Point], level: Gravity, recipe: Recipe) -> Bool {
-  strays = points.map(point => not is_at_level(point, level, recipe))
+fn has_strayed(points: [Point], level: Gravity, target: Target) -> Bool {
+  strays = points.map(point => not is_at_level(point, level, target))
   for i, is_stray in strays {
     if not is_stray { continue }
     if strays[i..].first_items(day_size).count(stray => stray) > max_stray_points { return true }
@@ -223,14 +223,14 @@ fn has_strayed(points: [Point], level: Gravity, recipe: Recipe) -> Bool {
 
 // A beer can fall for days before it's far from its plateau. The plateau itself may reach a little
 // way into that fall, so the search begins within it.
-fn has_fallen_again(segment: Segment, plateau: Plateau, recipe: Recipe) -> Bool {
-  falls.has_steady_fall(falls.as_seen(segment, plateau.first, recipe), recipe)
-    or falls.has_sampled_fall(segment, segment.points[plateau.last].at - 24h, recipe)
+fn has_fallen_again(segment: Segment, plateau: Plateau, target: Target) -> Bool {
+  falls.has_steady_fall(falls.as_seen(segment, plateau.first, target), target)
+    or falls.has_sampled_fall(segment, segment.points[plateau.last].at - 24h, target)
 }
 
 // Beer gets denser as it's chilled, so a cold point may read high.
-fn is_at_level(point: Point, level: Gravity, recipe: Recipe) -> Bool {
-  agree(point.gravity, level) or (recipe.is_too_cold(point.temperature) and point.gravity > level)
+fn is_at_level(point: Point, level: Gravity, target: Target) -> Bool {
+  agree(point.gravity, level) or (target.is_too_cold(point.temperature) and point.gravity > level)
 }
 
 fn agree(first: Gravity, second: Gravity) -> Bool { (first - second).abs() <= max_disagreement }

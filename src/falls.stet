@@ -1,7 +1,7 @@
 // Measures how a beer that's near its finish is falling, and tells that from a sensor's drift.
 import ./curve { Segment }
-import ./recipes { Recipe }
 import ./smoothing { Point, median }
+import ./targets { Target }
 import ./terms { is_shown_by_hand }
 import ./units { Celsius, Gravity }
 
@@ -29,13 +29,13 @@ const max_temperature_change: Celsius = 0.5
 pub data Pause { from: Moment, until: Moment }
 
 // Returns the longest pause that each sample near the finish begins.
-pub fn pauses_of(segment: Segment, recipe: Recipe) -> List<Pause> {
-  claim every pause in result { is_shown_by_hand(pause, segment, recipe) }
+pub fn pauses_of(segment: Segment, target: Target) -> List<Pause> {
+  claim every pause in result { is_shown_by_hand(pause, segment, target) }
 
   samples = segment.trusted_samples()
   var pauses = List<Pause>()
   for earlier in samples {
-    if recipe.is_well_above(earlier.gravity) { continue }
+    if target.is_well_above(earlier.gravity) { continue }
     later = samples.last_where(later => {
       later.at - earlier.at >= min_pause
         and (earlier.gravity - later.gravity).abs() <= max_sample_change
@@ -73,8 +73,8 @@ fn Pause.shows_drift(self, points: [Point]) -> Bool {
 
 // Returns the points from this position on as the sensor saw them change, but for its drift in a
 // pause and the step at a PLACE. A sample can tilt the curve, so no other correction is kept.
-pub fn as_seen(segment: Segment, first: Int, recipe: Recipe) -> List<Point> {
-  pauses = pauses_of(segment, recipe).filter(pause => pause.shows_drift(segment.points))
+pub fn as_seen(segment: Segment, first: Int, target: Target) -> List<Point> {
+  pauses = pauses_of(segment, target).filter(pause => pause.shows_drift(segment.points))
   points = segment.points[first..]
   var seen = copy points
   for i in 1..points.size {
@@ -88,10 +88,10 @@ pub fn as_seen(segment: Segment, first: Int, recipe: Recipe) -> List<Point> {
 }
 
 // Returns whether any stretch of these points is a steady fall.
-pub fn has_steady_fall(points: [Point], recipe: Recipe) -> Bool {
+pub fn has_steady_fall(points: [Point], target: Target) -> Bool {
   Pace.all.any(pace => {
     falling = List.filled_by(max(points.size - pace.lag, 0), i => {
-      pace.is_kept(points[i], points[i + pace.lag], recipe)
+      pace.is_kept(points[i], points[i + pace.lag], target)
     })
 
     // Three in five have to fall, since foam can hide or fake about one in four.
@@ -106,14 +106,14 @@ pub fn has_steady_fall(points: [Point], recipe: Recipe) -> Bool {
 }
 
 // Four fifths of the pace is enough, since the gravities are rounded.
-fn Pace.is_kept(self, from: Point, to: Point, recipe: Recipe) -> Bool {
-  not is_changing_in_the_cold(from, to, recipe)
+fn Pace.is_kept(self, from: Point, to: Point, target: Target) -> Bool {
+  not is_changing_in_the_cold(from, to, target)
     and 24h * (from.gravity - to.gravity).units * 5 >= (to.at - from.at) * @daily.units * 4
 }
 
 // Returns whether the beer warmed from too cold for its yeast, or cooled to that.
-fn is_changing_in_the_cold(from: Point, to: Point, recipe: Recipe) -> Bool {
-  recipe.is_too_cold(min(from.temperature, to.temperature))
+fn is_changing_in_the_cold(from: Point, to: Point, target: Target) -> Bool {
+  target.is_too_cold(min(from.temperature, to.temperature))
     and (to.temperature - from.temperature).abs() > max_temperature_change
 }
 
@@ -135,9 +135,9 @@ pub fn doubt_in(points: [Point]) -> Gravity {
 }
 
 // Returns whether two samples since then show a steady fall, whatever the sensor saw.
-pub fn has_sampled_fall(segment: Segment, since: Moment, recipe: Recipe) -> Bool {
+pub fn has_sampled_fall(segment: Segment, since: Moment, target: Target) -> Bool {
   samples = segment.trusted_samples()
-    .filter(sample => sample.at >= since and not recipe.is_well_above(sample.gravity))
+    .filter(sample => sample.at >= since and not target.is_well_above(sample.gravity))
   samples.any(earlier => {
     samples.any(later => is_steady(earlier.gravity - later.gravity, later.at - earlier.at))
   })

@@ -1,11 +1,11 @@
 // Predicts where and when a batch will finish. This is only advice, and has no say in what's done,
 // so a run of batches that each end a little higher can't raise the bar.
 import ./curve { Curve, Segment }
-import ./recipes { Recipe }
 import ./rise
 import ./shapes { Precedent, Shape, arrival_margin }
 import ./smoothing { median }
 import ./stages { min_daily_fall }
+import ./targets { Target }
 import ./units { Gravity }
 
 // Healthy batches differ by this much, mostly in how long their yeast takes to wake.
@@ -22,18 +22,18 @@ pub data Forecast {
 // need if it keeps the same pace beside it.
 data Comparison { took: Duration, remaining: Duration, final_gravity: Gravity }
 
-pub fn forecast(curve: Curve, recipe: Recipe, precedents: [Precedent]) -> Forecast {
+pub fn forecast(curve: Curve, target: Target, precedents: [Precedent]) -> Forecast {
   segment = curve.current()
-  comparisons = precedents.filter_map(precedent => compare(curve, recipe, precedent))
+  comparisons = precedents.filter_map(precedent => compare(curve, target, precedent))
   if comparisons.is_empty() {
-    return Forecast { gravity: recipe.finish, arrival: extend_trend(segment, recipe) }
+    return Forecast { gravity: target.gravity, arrival: extend_trend(segment, target) }
   }
 
   latest = segment.points.last() else panic("a comparison needs a point")
   remaining = median(comparisons.map(each => each.remaining))
   usual = median(comparisons.map(each => each.took))
   delay = latest.at - segment.from - time_rising_to(segment, latest.gravity) - usual
-  is_behind = recipe.is_well_above(latest.gravity) and delay > max(usual_variation, usual / 2)
+  is_behind = target.is_well_above(latest.gravity) and delay > max(usual_variation, usual / 2)
   Forecast {
     gravity: median(comparisons.map(each => each.final_gravity)),
     arrival: if remaining > 0s { latest.at + remaining } else { none },
@@ -49,12 +49,12 @@ fn time_rising_to(segment: Segment, gravity: Gravity) -> Duration {
   1h * segment.points.count(point => point.at < top.reached and point.gravity < gravity)
 }
 
-fn compare(curve: Curve, recipe: Recipe, precedent: Precedent) -> Comparison? {
+fn compare(curve: Curve, target: Target, precedent: Precedent) -> Comparison? {
   segment = curve.current()
   latest = try segment.points.last()
   shape = try precedent.shape_like(curve)
   if shape.missed_start() and latest.gravity > shape.marks[0].gravity { return none }
-  took = shape.time_to(equivalent(latest.gravity, segment.starting_gravity(), shape, recipe))
+  took = shape.time_to(equivalent(latest.gravity, segment.starting_gravity(), shape, target))
   var remaining = precedent.arrived - (shape.from + took)
 
   // Any earlier, a few hours' difference in waking would pass for a very different pace.
@@ -67,22 +67,22 @@ fn compare(curve: Curve, recipe: Recipe, precedent: Precedent) -> Comparison? {
 
 // Batches start at different gravities. This returns the gravity at which the earlier one had the
 // same share of its sugar left, or the same gravity if either start isn't known.
-fn equivalent(gravity: Gravity, known_start: Gravity?, earlier: Shape, recipe: Recipe) -> Gravity {
+fn equivalent(gravity: Gravity, known_start: Gravity?, earlier: Shape, target: Target) -> Gravity {
   start = known_start else return gravity
-  if earlier.missed_start() or not recipe.is_well_above(start) { return gravity }
-  left = (gravity - recipe.finish).mul_div_decimal(
-    earlier.start - recipe.finish,
-    start - recipe.finish,
+  if earlier.missed_start() or not target.is_well_above(start) { return gravity }
+  left = (gravity - target.gravity).mul_div_decimal(
+    earlier.start - target.gravity,
+    start - target.gravity,
     :half_even,
   ) else panic("gravities are small, and the start is above the finish")
-  recipe.finish + left
+  target.gravity + left
 }
 
 // Fermentation slows toward its end, so this is the earliest that it's likely to finish.
-fn extend_trend(segment: Segment, recipe: Recipe) -> Moment? {
+fn extend_trend(segment: Segment, target: Target) -> Moment? {
   latest = try segment.points.last()
   fall = try segment.daily_fall(24h)
-  left = latest.gravity - recipe.finish - arrival_margin
+  left = latest.gravity - target.gravity - arrival_margin
   if fall < min_daily_fall or left <= 0 { return none }
   latest.at + 24h * left.units / fall.units
 }

@@ -1,8 +1,9 @@
 import ./brewery { Brewery, fermented_to, finished, gravity_on, hour, with_sensor }
+import ./recipes { Recipe }
 
 fn Brewery.forecast(self) -> Forecast {
   curve = @state.curve(@state.batch_in("fv1"))
-  forecast(curve, Recipe { finish: 1.011, coldest: 16 }, @state.precedents("pale"))
+  forecast(curve, Target(Recipe { finish: 1.011, coldest: 16 }), @state.precedents("pale"))
 }
 
 // The curve's latest point trails the beer by about two hours.

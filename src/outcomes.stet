@@ -3,6 +3,7 @@ import ./curve { Curve }
 import ./recipes { Recipe }
 import ./shapes { Precedent }
 import ./stages { Stage }
+import ./targets { Target }
 import ./units { Gravity }
 
 pub data Outcome {
@@ -13,11 +14,11 @@ pub data Outcome {
   precedent: Precedent?,  // only if the batch was done
 }
 
-pub fn Outcome.new(curve: Curve, recipe: Recipe, closed: Moment) -> Outcome {
-  stage = stages.stage_of(curve, recipe, closed)
+pub fn Outcome.new(curve: Curve, target: Target, closed: Moment) -> Outcome {
+  stage = stages.stage_of(curve, target, closed)
   Outcome {
     closed,
-    recipe,
+    recipe: target.recipe,
     stage,
     gravity: curve.current().gravity(),
     precedent: if stage is :done { Precedent(curve) } else { none },

@@ -1,8 +1,5 @@
 // What a recipe expects of its fermentation.
-import ./units { Celsius, Gravity, MeasuredGravity, Name, Temperature }
-
-// Healthy batches of one recipe end within this much of its finish.
-pub const finish_margin: Gravity = 0.004
+import ./units { Celsius, MeasuredGravity, Name, Temperature }
 
 const max_steps = 8
 
@@ -15,7 +12,5 @@ pub data Recipe {
   coldest: Temperature,     // the lowest temperature at which its yeast still works
   plan: Plan = [],
 }
-
-pub fn Recipe.is_well_above(self, gravity: Gravity) -> Bool { gravity > @finish + finish_margin }
 
 pub fn Recipe.is_too_cold(self, temperature: Celsius) -> Bool { temperature < @coldest }

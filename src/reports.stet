@@ -4,6 +4,7 @@ import ./forecasts { Forecast }
 import ./signs { Sign }
 import ./stages { Stage }
 import ./state { State }
+import ./targets { Target }
 import ./units { Celsius, Gravity, Name, time_text }
 import ./waits { Wait }
 
@@ -20,26 +21,26 @@ pub type Report {
 }
 
 pub fn Report.new(state: State, id: BatchId, now: Moment) -> Report {
-  // The stage is that of this batch's own curve, under its own recipe.
+  // The stage is that of this batch's own curve, at its own target.
   claim last stages.stage_of returned verdict and verdict == result.stage
   claim before stages.stage_of(judged, standard, _) {
-    state.is_own_curve(id, judged) and state.is_recipe_of(id, standard)
+    state.is_own_curve(id, judged) and state.is_target_of(id, standard)
   }
 
   batch = state.batch(id)
-  recipe = state.recipe_of(batch)
+  target = Target(state.recipe_of(batch))
   curve = state.curve(id)
-  forecast = forecasts.forecast(curve, recipe, state.precedents(batch.recipe))
-  stage = stages.stage_of(curve, recipe, now)
+  forecast = forecasts.forecast(curve, target, state.precedents(batch.recipe))
+  stage = stages.stage_of(curve, target, now)
   Report {
     tank: batch.tank,
     batch: id,
     recipe: batch.recipe,
     stage,
-    wait: if stage is :finishing { waits.wait_of(curve.current(), recipe) } else { none },
+    wait: if stage is :finishing { waits.wait_of(curve.current(), target) } else { none },
     gravity: curve.current().gravity(),
     temperature: curve.current().points.last()?.temperature,
-    signs: signs.signs_of(curve, recipe, forecast, now),
+    signs: signs.signs_of(curve, target, forecast, now),
     forecast,
   }
 }

@@ -2,8 +2,8 @@
 // doubt the sensor or a sample.
 import ./curve { Curve, Segment }
 import ./forecasts { Forecast }
-import ./recipes { Recipe, finish_margin }
 import ./stages
+import ./targets { Target, finish_margin }
 import ./units { Celsius, Gravity, time_text }
 
 // A fall this large within a day can make yeast settle out, even at a temperature that it works at.
@@ -44,7 +44,7 @@ pub fn Sign.explanation(self) -> Text {
   }
 }
 
-pub fn signs_of(curve: Curve, recipe: Recipe, forecast: Forecast, now: Moment) -> List<Sign> {
+pub fn signs_of(curve: Curve, target: Target, forecast: Forecast, now: Moment) -> List<Sign> {
   segment = curve.current()
   var signs = List<Sign>()
   if curve.jumped_at is some(since) { return [Sign.jump(since)] + dispute_in(curve) }
@@ -54,8 +54,8 @@ pub fn signs_of(curve: Curve, recipe: Recipe, forecast: Forecast, now: Moment) -
   if forecast.behind is some(delay) { signs.push(:behind(delay)) }
 
   gravity = segment.gravity() else return signs
-  if recipe.is_well_above(gravity) and is_cooling(segment) { signs.push(:cooling) }
-  if gravity < recipe.finish - finish_margin { signs.push(:low) }
+  if target.is_well_above(gravity) and is_cooling(segment) { signs.push(:cooling) }
+  if gravity < target.gravity - finish_margin { signs.push(:low) }
   signs
 }
 

@@ -1,9 +1,9 @@
 // Names the stage that a fermentation is in.
 import ./completion { max_silence, plateau_time }
 import ./curve { Curve, Segment }
-import ./recipes { Recipe }
 import ./rise
 import ./smoothing { median }
+import ./targets { Target }
 import ./terms { has_eased, has_level_days, has_settled, is_warm_and_flat }
 import ./units { Gravity }
 
@@ -27,14 +27,14 @@ pub table Stage | explanation: Str {
 }
 
 // The claims spell out their numbers, so that a slip in one of the code's constants breaks them.
-pub fn stage_of(curve: Curve, recipe: Recipe, now: Moment) -> Stage {
+pub fn stage_of(curve: Curve, target: Target, now: Moment) -> Stage {
   // A beer that's well above its finish, by the sensor or by the latest sample, isn't done.
   claim if result is :done {
     curve.segments.last() is some(part)
       and part.points.last() is some(point)
-      and point.gravity <= recipe.finish + 0.004
+      and point.gravity <= target.gravity + 0.004
       and part.samples.last() is some(sample)
-      and sample.gravity <= recipe.finish + 0.004
+      and sample.gravity <= target.gravity + 0.004
   }
 
   // A beer that's done was flat while it was warm, and had stopped falling, both on its curve and
@@ -49,12 +49,12 @@ pub fn stage_of(curve: Curve, recipe: Recipe, now: Moment) -> Stage {
           and -0.002 <= sample.gravity - part.points[last].gravity <= 0.002
           and latest.gravity - part.points[last].gravity >= -0.002
           and (latest.gravity - part.points[last].gravity <= 0.002
-            or latest.temperature < recipe.coldest)
+            or latest.temperature < target.recipe.coldest)
           and any first in 0..last {
-            is_warm_and_flat(part.points, first, last, recipe)
+            is_warm_and_flat(part.points, first, last, target)
               and has_level_days(part.points, first, last)
               and has_eased(part.points, first, last)
-              and has_settled(part, first, last, recipe)
+              and has_settled(part, first, last, target)
           }
       }
   }
@@ -71,21 +71,21 @@ pub fn stage_of(curve: Curve, recipe: Recipe, now: Moment) -> Stage {
 
   segment = curve.current()
   if curve.jumped_at is not none { return :unknown }
-  if completion.is_confirmed(segment, recipe) { return :done }
-  unfinished_stage(segment, recipe, now)
+  if completion.is_confirmed(segment, target) { return :done }
+  unfinished_stage(segment, target, now)
 }
 
-fn unfinished_stage(segment: Segment, recipe: Recipe, now: Moment) -> Stage {
-  is_near_finish = segment.gravity() is some(gravity) and not recipe.is_well_above(gravity)
-  if is_near_finish and completion.looks_finished(segment, recipe) { return :unconfirmed }
+fn unfinished_stage(segment: Segment, target: Target, now: Moment) -> Stage {
+  is_near_finish = segment.gravity() is some(gravity) and not target.is_well_above(gravity)
+  if is_near_finish and completion.looks_finished(segment, target) { return :unconfirmed }
   if is_silent(segment, now) { return :unknown }
 
   latest = segment.points.last() else return :starting
-  if recipe.is_too_cold(latest.temperature) { return :chilled }
+  if target.is_too_cold(latest.temperature) { return :chilled }
   if is_near_finish { return :finishing }
 
   top = rise.top_of(segment)
-  if latest.at - top.reached >= plateau_time and is_stalled(segment, recipe) { return :stalled }
+  if latest.at - top.reached >= plateau_time and is_stalled(segment, target) { return :stalled }
   if top.peak.gravity - latest.gravity < starting_fall { return :starting }
   if latest.at - top.peak.at >= 24h and is_slow(segment, 24h) { :slowing } else { :fermenting }
 }
@@ -99,15 +99,15 @@ fn is_slow(segment: Segment, period: Duration) -> Bool {
 }
 
 // Yeast that has been chilled gets the full time to wake again.
-fn is_stalled(segment: Segment, recipe: Recipe) -> Bool {
+fn is_stalled(segment: Segment, target: Target) -> Bool {
   recent = segment.recent(plateau_time) else return false
   level = median(recent.map(point => point.gravity))
 
   // One day's rate is noisy, so to end a stall early the gravity also has to leave its level.
   has_revived =
     not is_slow(segment, 24h) and level - recent[recent.size - 1].gravity >= reviving_fall
-  recipe.is_well_above(level)
+  target.is_well_above(level)
     and is_slow(segment, plateau_time)
     and not has_revived
-    and not recent.any(point => recipe.is_too_cold(point.temperature))
+    and not recent.any(point => target.is_too_cold(point.temperature))
 }

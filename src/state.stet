@@ -9,6 +9,7 @@ import ./recipes { Plan, Recipe }
 import ./rejection { Rejection }
 import ./sensors { Sensor, Stay }
 import ./shapes { Precedent }
+import ./targets { Target }
 import ./terms { as_read, ends_as, is_during, is_in_order, is_since_last_addition }
 import ./units { MeasuredGravity, Name, Temperature }
 
@@ -69,8 +70,10 @@ pub fn State.recipe_of(self, batch: Batch) -> Recipe {
   @recipes.get(batch.recipe) else panic("a recipe is never removed")
 }
 
-pub spec fn State.is_recipe_of(self, id: BatchId, recipe: Recipe) -> Bool {
-  @batches.row(id) is some(batch) and @recipes.row(batch.recipe) == some(recipe)
+pub spec fn State.is_target_of(self, id: BatchId, target: Target) -> Bool {
+  @batches.row(id) is some(batch)
+    and @recipes.row(batch.recipe) == some(target.recipe)
+    and target.gravity == target.recipe.finish
 }
 
 pub fn State.precedents(self, recipe: Name) -> List<Precedent> {
@@ -137,7 +140,7 @@ pub fn State.close(edit self, tank: Name, at: Moment) {
     @sensors.put(name, sensor)
   }
 
-  @outcomes.insert(@outcome_key(id), Outcome(@curve(id), @recipe_of(batch), at))
+  @outcomes.insert(@outcome_key(id), Outcome(@curve(id), Target(@recipe_of(batch)), at))
   @tanks.remove(tank)
 }
 
@@ -215,7 +218,7 @@ fn State.save_move(edit self, name: Name, moved: Sensor) {
     if @count_readings(id) == count { continue }
     key = @outcome_key(id)
     outcome = @outcomes.get(key) else panic("a closed batch has an outcome")
-    @outcomes.put(key, Outcome(@curve(id), outcome.recipe, outcome.closed))
+    @outcomes.put(key, Outcome(@curve(id), Target(outcome.recipe), outcome.closed))
   }
 }
 

@@ -5,15 +5,15 @@ import ./correction { Sample }
 import ./curve { Segment, Stint }
 import ./falls { Pause }
 import ./readings { Reading }
-import ./recipes { Recipe }
 import ./smoothing { Point }
+import ./targets { Target }
 import ./units { Gravity }
 
 // Whether the points from `first` to `last` are a plateau.
-pub spec fn is_warm_and_flat(points: [Point], first: Int, last: Int, recipe: Recipe) -> Bool {
+pub spec fn is_warm_and_flat(points: [Point], first: Int, last: Int, target: Target) -> Bool {
   0 <= first < last < points.size
     and points[last].at - points[first].at >= 48h
-    and every i in first..=last { points[i].temperature >= recipe.coldest }
+    and every i in first..=last { points[i].temperature >= target.recipe.coldest }
     and every i in first + 1..=last { points[i].at - points[i - 1].at <= 6h }
     and every i in first..=last {
       every j in first..=last { points[i].gravity - points[j].gravity <= 0.0015 }
@@ -136,11 +136,11 @@ pub spec fn as_read(point: Point) -> Int { point.gravity.units - point.correctio
 // Whether the pause runs between two samples that agree within 0.0005, though they're 48 hours or
 // more apart. The first has to be near the finish, and taken once any addition had mixed in.
 // Neither may be disputed.
-pub spec fn is_shown_by_hand(pause: Pause, part: Segment, recipe: Recipe) -> Bool {
+pub spec fn is_shown_by_hand(pause: Pause, part: Segment, target: Target) -> Bool {
   pause.until - pause.from >= 48h and any earlier in part.samples {
     earlier.at == pause.from
       and (part.addition is none or earlier.at - part.from >= 2h)
-      and earlier.gravity <= recipe.finish + 0.004
+      and earlier.gravity <= target.gravity + 0.004
       and earlier.standing is not :disputed(_)
       and any later in part.samples {
         later.at == pause.until
@@ -152,10 +152,10 @@ pub spec fn is_shown_by_hand(pause: Pause, part: Segment, recipe: Recipe) -> Boo
 
 // Whether the sensor's own readings had stopped falling, but for hours in which two samples show
 // that it drifted.
-pub spec fn has_settled(part: Segment, first: Int, last: Int, recipe: Recipe) -> Bool {
+pub spec fn has_settled(part: Segment, first: Int, last: Int, target: Target) -> Bool {
   any pauses: List<Pause> {
     has_small_falls(part.points, first, last, pauses)
-      and every pause in pauses { is_shown_by_hand(pause, part, recipe) }
+      and every pause in pauses { is_shown_by_hand(pause, part, target) }
   }
 }
 
