@@ -76,6 +76,7 @@ In a tank's line, `finish` is the gravity that it's expected to end at, and `eta
 | `chilled` | It's too cold for its yeast, so being flat shows nothing |
 | `finishing` | It's near the finish, and STATUS says whether it's still falling, hasn't had two warm, flat days yet, or has readings too noisy to show a stop |
 | `unconfirmed` | It has had those days, so take a hand sample |
+| `ready` | It would be done, but its plan has a step left, and STATUS says what to add |
 | `done` | The sample agrees with the corrected curve |
 | `unknown` | The sensor is silent, or its readings have jumped |
 

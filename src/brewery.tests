@@ -44,6 +44,31 @@ pub fn finished() -> Brewery {
   brewery
 }
 
+// Returns a brewery that has just started a kriek in fv1, with the sensor "red" in it.
+pub fn with_kriek() -> Brewery {
+  var brewery = Brewery {}
+  brewery.run(["RECIPE kriek 1.007 16", "PLAN kriek cherries 1.014"])
+  brewery.run(["START fv1 kriek 1.051", "PLACE red fv1"])
+  brewery
+}
+
+// The same at hour 168. It has been at 1.014 since hour 96, and was sampled at 160.
+pub fn ready_kriek() -> Brewery {
+  var brewery = with_kriek()
+  brewery.settle_at(1.014)
+  brewery
+}
+
+// Takes a batch that has just been started to this gravity by its hour 96, samples it at 160, and
+// goes on until 168.
+pub fn Brewery.settle_at(edit self, gravity: MeasuredGravity) {
+  @hold(12, 1.051)
+  @fall(84, 1.051, gravity)
+  @hold(64, gravity)
+  @run(["SAMPLE fv1 {gravity}"])
+  @hold(8, gravity)
+}
+
 // Handles a request as talk.stet does, but leaves out a rejection's explanation.
 pub fn Brewery.send(edit self, line: Str) -> Text {
   var draft = copy @state
@@ -64,10 +89,13 @@ pub fn Brewery.run(edit self, lines: [Str]) {
 }
 
 // Returns the stage of the first tank.
-pub fn Brewery.stage_name(edit self) -> Text {
+pub fn Brewery.stage_name(edit self) -> Text { @field("stage") else panic("no stage") }
+
+// Returns one value from the first tank's line.
+pub fn Brewery.field(edit self, name: Str) -> Text? {
   reply = @send("TANKS")
-  field = reply.words().first_where(word => word.starts_with("stage=")) else panic("no stage")
-  field.trim_prefix("stage=")
+  word = try reply.words().first_where(word => word.starts_with("{name}="))
+  Text(word.trim_prefix("{name}="))
 }
 
 // Has a sensor report, and then moves the clock on by a quarter of an hour.

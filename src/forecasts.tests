@@ -3,7 +3,7 @@ import ./recipes { Recipe }
 
 fn Brewery.forecast(self) -> Forecast {
   curve = @state.curve(@state.batch_in("fv1"))
-  forecast(curve, Target(Recipe { finish: 1.011, coldest: 16 }), @state.precedents("pale"))
+  forecast(curve, Target(Recipe { finish: 1.011, coldest: 16 }, []), @state.precedents("pale"))
 }
 
 // The curve's latest point trails the beer by about two hours.

@@ -12,6 +12,7 @@ pub type Report {
   tank: Name,
   batch: BatchId,
   recipe: Name,
+  target: Target,
   stage: Stage,
   wait: Wait?,  // only if it's finishing
   gravity: Gravity?,
@@ -28,7 +29,7 @@ pub fn Report.new(state: State, id: BatchId, now: Moment) -> Report {
   }
 
   batch = state.batch(id)
-  target = Target(state.recipe_of(batch))
+  target = state.target_of(batch)
   curve = state.curve(id)
   forecast = forecasts.forecast(curve, target, state.precedents(batch.recipe))
   stage = stages.stage_of(curve, target, now)
@@ -36,6 +37,7 @@ pub fn Report.new(state: State, id: BatchId, now: Moment) -> Report {
     tank: batch.tank,
     batch: id,
     recipe: batch.recipe,
+    target,
     stage,
     wait: if stage is :finishing { waits.wait_of(curve.current(), target) } else { none },
     gravity: curve.current().gravity(),
@@ -54,6 +56,7 @@ fn Report.eta(self) -> Moment? {
 // A value that isn't known is left out.
 pub fn Report.summary(self) -> Text {
   var line = "{@tank} batch={@batch} recipe={@recipe} stage={@stage.name}"
+  if @target.next is some(what) { line.add(" next={what}") }
   if @gravity is some(gravity) { line.add(" gravity={gravity}") }
   if @temperature is some(temperature) { line.add(" temperature={temperature}") }
   line.add(" finish={@forecast.gravity}")
@@ -67,9 +70,18 @@ pub fn Report.summary(self) -> Text {
 }
 
 pub fn Report.lines(self) -> List<Text> {
-  reason = if @wait is some(wait) { " {wait.explanation}" } else { "" }
-  var lines: List<Text> = [@summary(), "{@stage.name}: {@stage.explanation}{reason}"]
-  for sign in @signs { lines.push("{sign.word()}: {sign.explanation()}") }
+  var lines: List<Text> = [@summary(), "{@stage.name}: {@worded(@stage.explanation)}{@detail()}"]
+  for sign in @signs { lines.push("{sign.word()}: {@worded(sign.explanation())}") }
 
   lines
+}
+
+fn Report.detail(self) -> Text {
+  if @wait is some(wait) { return " {wait.explanation}" }
+  if @stage is :ready and @target.next is some(what) { " Add {what}." } else { "" }
+}
+
+// A beer that's near a step's gravity may be far from the recipe's finish.
+fn Report.worded(self, sentence: Str) -> Text {
+  if @target.is_step { sentence.replace("the recipe's finish", "its target") } else { sentence }
 }

@@ -24,12 +24,17 @@ pub table Stage | explanation: Str {
   finishing     | "The gravity is near the recipe's finish."
   unconfirmed   | "The beer looks finished. Take a hand sample to confirm it."
   done          | "The beer has finished, and a hand sample confirms it."
+  ready         | "The beer has settled before its next addition, and a hand sample confirms it."
 }
 
 // The claims spell out their numbers, so that a slip in one of the code's constants breaks them.
 pub fn stage_of(curve: Curve, target: Target, now: Moment) -> Stage {
-  // A beer that's well above its finish, by the sensor or by the latest sample, isn't done.
-  claim if result is :done {
+  // A beer isn't done while a step is left. It's ready, and all that follows holds of that too.
+  claim if result is :done { target.next is none }
+  claim if result is :ready { target.next is not none }
+
+  // A beer that's well above its target, by the sensor or by the latest sample, isn't done.
+  claim if result is :done | :ready {
     curve.segments.last() is some(part)
       and part.points.last() is some(point)
       and point.gravity <= target.gravity + 0.004
@@ -40,7 +45,7 @@ pub fn stage_of(curve: Curve, target: Target, now: Moment) -> Stage {
   // A beer that's done was flat while it was warm, and had stopped falling, both on its curve and
   // by what its sensor really read. Its latest sample came after that, and agrees with the curve.
   // It's still at that level, unless it reads higher for being cold.
-  claim if result is :done {
+  claim if result is :done | :ready {
     curve.segments.last() is some(part)
       and part.samples.last() is some(sample)
       and part.points.last() is some(latest)
@@ -60,7 +65,7 @@ pub fn stage_of(curve: Curve, target: Target, now: Moment) -> Stage {
   }
 
   // A disputed sample confirms nothing.
-  claim if result is :done {
+  claim if result is :done | :ready {
     curve.segments.last() is some(part)
       and part.samples.last() is some(sample)
       and sample.standing is not :disputed(_)
@@ -71,8 +76,8 @@ pub fn stage_of(curve: Curve, target: Target, now: Moment) -> Stage {
 
   segment = curve.current()
   if curve.jumped_at is not none { return :unknown }
-  if completion.is_confirmed(segment, target) { return :done }
-  unfinished_stage(segment, target, now)
+  if not completion.is_confirmed(segment, target) { return unfinished_stage(segment, target, now) }
+  if target.next is none { :done } else { :ready }
 }
 
 fn unfinished_stage(segment: Segment, target: Target, now: Moment) -> Stage {

@@ -5,7 +5,7 @@ import ./brewery {
 import ./recipes { Recipe }
 
 fn Brewery.stage(self) -> Stage {
-  stage_of(@state.curve(BatchId(1)), Target(Recipe { finish: 1.011, coldest: 16 }), @now)
+  stage_of(@state.curve(BatchId(1)), Target(Recipe { finish: 1.011, coldest: 16 }, []), @now)
 }
 
 test "a healthy beer goes through each stage, and is done only once it's sampled" {

@@ -66,14 +66,16 @@ pub fn State.set_plan(edit self, name: Name, plan: Plan) {
   @recipes.put(name, Recipe { ..recipe, plan })
 }
 
-pub fn State.recipe_of(self, batch: Batch) -> Recipe {
+fn State.recipe_of(self, batch: Batch) -> Recipe {
   @recipes.get(batch.recipe) else panic("a recipe is never removed")
 }
+
+pub fn State.target_of(self, batch: Batch) -> Target { Target(@recipe_of(batch), batch.log) }
 
 pub spec fn State.is_target_of(self, id: BatchId, target: Target) -> Bool {
   @batches.row(id) is some(batch)
     and @recipes.row(batch.recipe) == some(target.recipe)
-    and target.gravity == target.recipe.finish
+    and target == Target(target.recipe, batch.log)
 }
 
 pub fn State.precedents(self, recipe: Name) -> List<Precedent> {
@@ -140,7 +142,7 @@ pub fn State.close(edit self, tank: Name, at: Moment) {
     @sensors.put(name, sensor)
   }
 
-  @outcomes.insert(@outcome_key(id), Outcome(@curve(id), Target(@recipe_of(batch)), at))
+  @outcomes.insert(@outcome_key(id), Outcome(@curve(id), @target_of(batch), at))
   @tanks.remove(tank)
 }
 
@@ -218,7 +220,8 @@ fn State.save_move(edit self, name: Name, moved: Sensor) {
     if @count_readings(id) == count { continue }
     key = @outcome_key(id)
     outcome = @outcomes.get(key) else panic("a closed batch has an outcome")
-    @outcomes.put(key, Outcome(@curve(id), Target(outcome.recipe), outcome.closed))
+    target = Target(outcome.recipe, @batch(id).log)
+    @outcomes.put(key, Outcome(@curve(id), target, outcome.closed))
   }
 }
 

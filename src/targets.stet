@@ -1,14 +1,40 @@
 // The gravity that a batch should settle at next. The rules for stages, samples and signs all go by
 // that, and where they speak of the finish, they mean the target.
-import ./recipes { Recipe }
-import ./units { Celsius, Gravity, MeasuredGravity }
+import ./batches { Entry }
+import ./recipes { Recipe, Step }
+import ./units { Celsius, Gravity, MeasuredGravity, Name }
 
 // Healthy batches of one recipe settle within this much of their target.
 pub const finish_margin: Gravity = 0.004
 
-pub data Target { recipe: Recipe, gravity: MeasuredGravity }
+pub data Target {
+  recipe: Recipe,
+  gravity: MeasuredGravity,
+  is_step: Bool,  // whether that's a step's gravity, and not the recipe's finish
+  next: Name?,    // the addition of the first step that's left
+}
 
-pub fn Target.new(recipe: Recipe) -> Target { Target { recipe, gravity: recipe.finish } }
+// What has become of a step of the plan.
+type Fate = added | left
+
+pub fn Target.new(recipe: Recipe, log: [Entry]) -> Target {
+  fates = List.filled_by(recipe.plan.size, position => fate_of(recipe.plan, position, log))
+  step = recipe.plan.get(fates.find(:left) else fates.size)
+  Target {
+    recipe,
+    gravity: step?.gravity else recipe.finish,
+    is_step: step is not none,
+    next: step?.what,
+  }
+}
+
+// The additions of one name take the steps of that name in order.
+fn fate_of(plan: [Step], position: Int, log: [Entry]) -> Fate {
+  what = plan[position].what
+  earlier = plan[..position].count(step => step.what == what)
+  added = log.count(entry => entry.event is :addition(name) and name == what)
+  if earlier < added { :added } else { :left }
+}
 
 pub fn Target.is_well_above(self, gravity: Gravity) -> Bool { gravity > @gravity + finish_margin }
 

@@ -1,0 +1,108 @@
+// Batches whose recipes have plans.
+import ./brewery { Brewery, Course, gravity_on, hour, ready_kriek, with_kriek }
+import ./units { time_text }
+
+const base: Course = [(96, 1.014)]
+
+fn stout_at(gravity: MeasuredGravity) -> Brewery {
+  var brewery = Brewery {}
+  brewery.run(["RECIPE stout 1.020 16", "PLAN stout lactose 1.011"])
+  brewery.run(["START fv1 stout 1.051", "PLACE red fv1"])
+  brewery.settle_at(gravity)
+  brewery
+}
+
+test "a kriek's base needs a sample, and is then ready for its cherries" {
+  var brewery = with_kriek()
+  brewery.follow(base, 168)
+  expect brewery.send("TANKS")
+    == "OK 1\nfv1 batch=1 recipe=kriek stage=unconfirmed next=cherries "
+      + "gravity=1.0140 temperature=19.00 finish=1.0140"
+  brewery.run(["SAMPLE fv1 1.014 AT {time_text(hour(160))}"])
+  expect brewery.send("STATUS fv1") == """
+    OK 2
+    fv1 batch=1 recipe=kriek stage=ready next=cherries gravity=1.0140 temperature=19.00 finish=1.0140
+    ready: The beer has settled before its next addition, and a hand sample confirms it. Add cherries.
+    """
+}
+
+test "once its cherries are in, a kriek is judged by the recipe's finish" {
+  var brewery = ready_kriek()
+  brewery.follow(base, 200)
+  brewery.run(["ADD fv1 cherries"])
+  (end, stage) = each((MeasuredGravity(1.007), "done"), (MeasuredGravity(1.014), "stalled"))
+  course: Course = [(200, 1.024), (212, 1.024), (272, end)]
+  brewery.follow(course, 230)
+  if end == 1.007 { expect brewery.stage_name() == "fermenting" }
+  expect brewery.field("finish") == "1.0070" and brewery.field("next") is none
+  brewery.follow(course, 344)
+  brewery.run(["SAMPLE fv1 {end}"])
+  expect brewery.stage_name() == stage
+}
+
+test "a stout's base is judged without its lactose" {
+  var stuck = stout_at(1.022), healthy = stout_at(1.011)
+  expect stuck.stage_name() == "stalled" and stuck.field("finish") == "1.0110"
+  expect healthy.stage_name() == "ready" and healthy.field("signs") is none
+}
+
+test "STATUS doesn't call a step's gravity the recipe's finish" {
+  var brewery = with_kriek()
+  brewery.follow([(96, 1.009)], 100)
+  reply = brewery.send("STATUS fv1")
+  expect reply.contains("\nfinishing: The gravity is near its target. ")
+  expect reply.contains("\nlow: The gravity is well below its target, ")
+}
+
+test "a base that was chilled flat isn't ready" {
+  var brewery = with_kriek()
+  brewery.follow(base, 100)
+  brewery.hold(68, 1.014, 2)
+  brewery.run(["SAMPLE fv1 1.014 AT {time_text(hour(160))}"])
+  expect brewery.stage_name() == "chilled"
+}
+
+test "one low sample doesn't make a stalled base ready" {
+  var brewery = with_kriek()
+  brewery.follow([(96, 1.025)], 168)
+  brewery.run(["SAMPLE fv1 1.014 AT {time_text(hour(160))}"])
+  expect brewery.stage_name() == "stalled" and brewery.field("signs") == "disputed"
+}
+
+test "a base whose readings jumped to its target isn't ready" {
+  var brewery = with_kriek()
+  while brewery.now < hour(166) + 30m { brewery.report(gravity_on([(96, 1.028)], brewery.now)) }
+  brewery.follow(base, 168)
+  expect brewery.stage_name() == "unknown" and brewery.field("signs") == "jump"
+}
+
+test "what withdraws done withdraws ready" {
+  var brewery = ready_kriek()
+  match each(0..4) {
+    0 => brewery.run(["ADD fv1 gelatin"])
+    1 => brewery.run(["SAMPLE fv1 1.017"])
+    2 => brewery.hold(2, 1.03)
+    else => brewery.fall(36, 1.014, 1.0125)
+  }
+
+  expect brewery.stage_name() is not "ready" | "done" and brewery.field("next") == "cherries"
+}
+
+test "a batch that's closed as ready keeps its plan, and later ones aren't compared with it" {
+  var brewery = ready_kriek()
+  brewery.run(["CLOSE fv1", "START fv1 kriek 1.051", "PLACE red fv1"])
+  brewery.settle_at(1.014)
+  expect brewery.stage_name() == "ready" and brewery.field("compared") is none
+  brewery.run(["PLAN kriek"])
+  expect brewery.stage_name() == "stalled"
+  expect brewery.send("BATCHES kriek").contains(" stage=ready ")
+}
+
+test "a closed batch that's judged again goes by the plan that it had" {
+  var brewery = ready_kriek()
+  brewery.hold(24, 1.06)
+  brewery.run(["CLOSE fv1", each("PLAN kriek", "PLAN kriek plums 1.002")])
+  expect brewery.send("BATCHES kriek").contains(" stage=unknown ")
+  brewery.run(["LIFT red AT {time_text(hour(168))}"])
+  expect brewery.send("BATCHES kriek").ends_with(" stage=ready gravity=1.0140")
+}
