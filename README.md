@@ -47,10 +47,11 @@ The first line is `AUTH token`. Each reply is `OK …` or `ERR word explanation`
 | `LIFT sensor` | Takes a sensor out |
 | `SAMPLE tank gravity` | Logs a hand sample, and returns the entry's number |
 | `ADD tank what` | Logs an addition, such as `cherries`, and returns the entry's number |
-| `VOID tank entry` | Removes a mistaken sample or addition |
+| `SKIP tank what` | Logs that this batch won't get a planned addition, and returns the entry's number. It gets `ERR not_planned` unless a step of that name is left |
+| `VOID tank entry` | Removes a mistaken sample, addition or skip |
 | `CLOSE tank` | Empties the tank. If the batch was done, later ones are compared with it |
 
-All but RECIPE, PLAN and VOID may end with a past time, as in `AT 2027-03-01T14:30:00Z`. A START gets `ERR early` if its time is before the start, latest sample or latest addition of that tank's previous batch. It may be before that batch's CLOSE.
+All but RECIPE, PLAN, SKIP and VOID may end with a past time, as in `AT 2027-03-01T14:30:00Z`. A START gets `ERR early` if its time is before the start, latest sample or latest addition of that tank's previous batch. It may be before that batch's CLOSE.
 
 A PLACE with a past time holds until that sensor's next recorded LIFT, or its next PLACE into another batch, and the reply is then `OK until TIME`. That move and all later ones stand. It replaces a move at exactly the same time, which corrects a wrong tank, and any PLACE into the same batch before that next move. A CLOSE isn't a move, so closing a tank that the sensor had already left doesn't end its new stay.
 
@@ -61,7 +62,7 @@ A query is answered by `OK n` and then n lines.
 | `TANKS` | Each tank's stage, gravity, temperature, expected finish and signs of trouble |
 | `STATUS tank` | The same for one tank, with a sentence on its stage and on each sign |
 | `CURVE tank` | The corrected gravity and the temperature, hour by hour |
-| `LOG tank` | The samples and additions |
+| `LOG tank` | The samples, additions and skips |
 | `SENSOR name` | Where a sensor is, and its latest raw reading |
 | `RECIPES` | The recipes, and their plans |
 | `BATCHES recipe` | How the recipe's closed batches ended |

@@ -9,7 +9,7 @@ const max_entries = 1_000
 pub type BatchId = distinct Int
 pub type EntryId = distinct Int
 
-pub type Event = sample(MeasuredGravity) | addition(Name)
+pub type Event = sample(MeasuredGravity) | addition(Name) | skip(Name)
 pub data Entry { id: EntryId, at: Moment, event: Event }
 
 pub type Batch {
@@ -51,4 +51,7 @@ pub fn Batch.void(edit self, id: EntryId) {
   _ = @log.remove(position)
 }
 
-pub fn Batch.last_event_at(self) -> Moment { @log.last()?.at else @started }
+// A skip changes nothing in the beer, so it doesn't count.
+pub fn Batch.last_event_at(self) -> Moment {
+  @log.last_where(entry => entry.event is not :skip(_))?.at else @started
+}

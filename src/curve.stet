@@ -122,6 +122,7 @@ fn split_at_additions(batch: Batch) -> List<Segment> {
         segments.push(Segment { ..current, until: entry.at })
         current = Segment { addition: what, from: entry.at }
       }
+      :skip(_) => {}
     }
   }
 

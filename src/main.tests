@@ -162,6 +162,7 @@ test "whatever fails, each other kind of command is kept once it's acknowledged"
     ("PLAN pale oak 1.014", "RECIPES", "plan=oak:1.0140"),
     ("START fv2 pale 1.06", "TANKS", "fv2 batch=2"),
     ("ADD fv1 oak", "LOG fv1", "addition oak"),
+    ("SKIP fv1 hops", "LOG fv1", "skip hops"),
     ("VOID fv1 1", "LOG fv1", "OK 0"),
     ("PLACE blue fv1", "SENSOR blue", "tank=fv1"),
     ("LIFT red", "SENSOR red", "lifted"),
@@ -174,6 +175,7 @@ test "whatever fails, each other kind of command is kept once it's acknowledged"
     }
 
     if command == "LIFT red" { expect send("ann", "PLACE red fv1") == "OK" }
+    if command == "SKIP fv1 hops" { expect send("ann", "PLAN pale hops 1.014") == "OK" }
     expect not send("ann", query).contains(evidence)
     reply = simulate(() => send("ann", command))
     power_loss()
@@ -192,6 +194,20 @@ test "when two brewers fill a tank or place a sensor in it at once, only one suc
       expect starts[0].starts_with("ERR occupied ") and starts[1] == "OK 1"
       places = tasks.map(["ann", "bo"], brewer => send(brewer, "PLACE {brewer} fv1")).sorted()
       expect places[0].starts_with("ERR crowded ") and places[1] == "OK"
+    })
+  })
+}
+
+test "when two brewers skip the same step at once, only one succeeds" {
+  with_server(() => {
+    sign_in("bo")
+    for line in ["RECIPE kriek 1.007 16", "PLAN kriek cherries 1.014", "START fv1 kriek 1.051"] {
+      expect send("ann", line).starts_with("OK")
+    }
+
+    simulate(only: [], () => {
+      skips = tasks.map(["ann", "bo"], brewer => send(brewer, "SKIP fv1 cherries")).sorted()
+      expect skips[0].starts_with("ERR not_planned ") and skips[1] == "OK 1"
     })
   })
 }

@@ -56,6 +56,7 @@ fn parse_command(words: [Str], now: Moment) -> Command {
       :record(parse_name(tank), :sample(parse_gravity(gravity)), parse_at(words[3..], now))
     ["ADD", tank, what, ..] =>
       :record(parse_name(tank), :addition(parse_name(what)), parse_at(words[3..], now))
+    ["SKIP", tank, what] => :record(parse_name(tank), :skip(parse_name(what)), now)
     ["VOID", tank, entry] => :void(parse_name(tank), parse_entry(entry))
     ["PLACE", sensor, tank, ..] =>
       :place(parse_name(sensor), parse_name(tank), parse_at(words[3..], now))
@@ -68,7 +69,7 @@ fn parse_command(words: [Str], now: Moment) -> Command {
 
 fn is_verb(word: Str) -> Bool {
   word is "RECIPE" | "RECIPES" | "START" | "SAMPLE" | "ADD" | "VOID" | "CLOSE" | "LOG" | "SENSOR"
-    | "PLACE" | "LIFT" | "CURVE" | "TANKS" | "STATUS" | "BATCHES" | "PLAN"
+    | "PLACE" | "LIFT" | "CURVE" | "TANKS" | "STATUS" | "BATCHES" | "PLAN" | "SKIP"
 }
 
 fn parse_plan(words: [Str]) -> Plan {

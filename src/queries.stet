@@ -35,6 +35,7 @@ fn entry_line(entry: Entry) -> Text {
   event = match entry.event {
     :sample(gravity) => "sample {gravity}"
     :addition(what) => "addition {what}"
+    :skip(what) => "skip {what}"
   }
 
   "{entry.id} {time_text(entry.at)} {event}"

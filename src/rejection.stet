@@ -15,6 +15,7 @@ pub table Rejection | explanation: Str {
   occupied          | "that tank already has a batch in it"
   crowded           | "another sensor is in that tank, so lift that one first"
   not_placed        | "that sensor has never been in a tank"
+  not_planned       | "the batch's plan has no step of that name left"
   denied            | "the first line has to be AUTH and a valid token"
   full              | "there's no room for another"
 }

@@ -120,6 +120,10 @@ pub fn State.start(edit self, batch: Batch) -> BatchId {
 pub fn State.record(edit self, tank: Name, at: Moment, event: Event) -> EntryId {
   id = @batch_in(tank)
   var batch = @batch(id)
+  if event is :skip(what) and not targets.has_step_left(@recipe_of(batch).plan, batch.log, what) {
+    fail Rejection.not_planned
+  }
+
   entry = batch.record(at, event)
   @batches.put(id, batch)
   entry

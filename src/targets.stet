@@ -15,25 +15,37 @@ pub data Target {
 }
 
 // What has become of a step of the plan.
-type Fate = added | left
+type Fate = added | skipped | left
 
 pub fn Target.new(recipe: Recipe, log: [Entry]) -> Target {
   fates = List.filled_by(recipe.plan.size, position => fate_of(recipe.plan, position, log))
-  step = recipe.plan.get(fates.find(:left) else fates.size)
+  next = fates.find(:left) else fates.size
+
+  // The gravities after a skipped step count on an addition that the beer never got.
+  var first = next
+  while first > 0 and fates[first - 1] is :skipped { first -= 1 }
+
+  step = recipe.plan.get(first)
   Target {
     recipe,
     gravity: step?.gravity else recipe.finish,
     is_step: step is not none,
-    next: step?.what,
+    next: recipe.plan.get(next)?.what,
   }
 }
 
-// The additions of one name take the steps of that name in order.
+pub fn has_step_left(plan: [Step], log: [Entry], what: Name) -> Bool {
+  position = plan.find_last_where(step => step.what == what) else return false
+  fate_of(plan, position, log) is :left
+}
+
+// The steps of one name are taken in order, first by its additions and then by its skips.
 fn fate_of(plan: [Step], position: Int, log: [Entry]) -> Fate {
   what = plan[position].what
   earlier = plan[..position].count(step => step.what == what)
   added = log.count(entry => entry.event is :addition(name) and name == what)
-  if earlier < added { :added } else { :left }
+  skipped = log.count(entry => entry.event is :skip(name) and name == what)
+  if earlier < added { :added } else if earlier < added + skipped { :skipped } else { :left }
 }
 
 pub fn Target.is_well_above(self, gravity: Gravity) -> Bool { gravity > @gravity + finish_margin }

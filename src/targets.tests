@@ -44,6 +44,8 @@ test "a stout's base is judged without its lactose" {
   var stuck = stout_at(1.022), healthy = stout_at(1.011)
   expect stuck.stage_name() == "stalled" and stuck.field("finish") == "1.0110"
   expect healthy.stage_name() == "ready" and healthy.field("signs") is none
+  stuck.run(["SKIP fv1 lactose"])
+  expect stuck.stage_name() == "stalled" and stuck.field("finish") == "1.0110"
 }
 
 test "STATUS doesn't call a step's gravity the recipe's finish" {
@@ -73,6 +75,8 @@ test "a base whose readings jumped to its target isn't ready" {
   var brewery = with_kriek()
   while brewery.now < hour(166) + 30m { brewery.report(gravity_on([(96, 1.028)], brewery.now)) }
   brewery.follow(base, 168)
+  expect brewery.stage_name() == "unknown" and brewery.field("signs") == "jump"
+  brewery.run(["SKIP fv1 cherries"])
   expect brewery.stage_name() == "unknown" and brewery.field("signs") == "jump"
 }
 
@@ -105,4 +109,55 @@ test "a closed batch that's judged again goes by the plan that it had" {
   expect brewery.send("BATCHES kriek").contains(" stage=unknown ")
   brewery.run(["LIFT red AT {time_text(hour(168))}"])
   expect brewery.send("BATCHES kriek").ends_with(" stage=ready gravity=1.0140")
+}
+
+test "skipping the last step makes a ready beer done at once, and changes nothing in the beer" {
+  var brewery = ready_kriek()
+  curve = brewery.send("CURVE fv1")
+  expect brewery.send("SKIP fv1 cherries") == "OK 2"
+  expect brewery.stage_name() == "done" and brewery.field("finish") == "1.0140"
+  expect brewery.send("CURVE fv1") == curve
+  expect brewery.send("LOG fv1").ends_with("\n2 2027-03-08T00:00:00Z skip cherries")
+  expect brewery.send("SKIP fv1 cherries") == "ERR not_planned"
+  brewery.run(["VOID fv1 2"])
+  expect brewery.stage_name() == "ready"
+
+  brewery.run(["SKIP fv1 cherries"])
+  expect brewery.send("CLOSE fv1 AT {time_text(hour(159))}") == "ERR early"
+  expect brewery.send("CLOSE fv1 AT {time_text(hour(164))}") == "OK"
+  expect brewery.send("BATCHES kriek").contains(" stage=done ")
+  expect brewery.send("START fv1 kriek 1.051 AT {time_text(hour(159))}") == "ERR early"
+  expect brewery.send("START fv1 kriek 1.051 AT {time_text(hour(165))}") == "OK 2"
+}
+
+test "a SKIP takes a tank and a planned name, and no time" {
+  var brewery = with_kriek()
+  for (line, rejection) in [
+    ("SKIP fv1", "arguments"),
+    ("SKIP fv1 cherries AT {time_text(hour(0))}", "arguments"),
+    ("SKIP fv1 Cherries", "bad_name"),
+    ("SKIP fv2 cherries", "no_batch"),
+    ("SKIP fv1 plums", "not_planned"),
+  ] {
+    expect brewery.send(line) == "ERR {rejection}"
+  }
+
+  expect brewery.send("LOG fv1") == "OK 0"
+}
+
+test "additions take steps before skips do, and a skipped step keeps its gravity as the target" {
+  var brewery = Brewery {}
+  brewery.run(["RECIPE ipa 1.009 16", "PLAN ipa hops 1.016 mango 1.013 hops 1.011"])
+  for (line, next, finish) in [
+    ("START fv1 ipa 1.051", "hops", "1.0160"),
+    ("SKIP fv1 hops", "mango", "1.0160"),
+    ("ADD fv1 gelatin", "mango", "1.0160"),
+    ("ADD fv1 mango", "hops", "1.0110"),
+    ("ADD fv1 hops", "none", "1.0110"),
+    ("ADD fv1 hops", "none", "1.0090"),
+    ("VOID fv1 3", "mango", "1.0130"),
+  ] {
+    brewery.run([line])
+    expect (brewery.field("next") else "none") == next and brewery.field("finish") == finish
+  }
 }

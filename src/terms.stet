@@ -175,13 +175,15 @@ pub spec fn is_since_last_addition(part: Segment, batch: Batch) -> Bool {
     }
 }
 
-// Whether the segment's last sample is the log's last entry. It has none if that's an addition.
+// Whether the segment's last sample is the log's last entry, skips aside. It has none if that's an
+// addition.
 pub spec fn ends_as(part: Segment, log: [Entry]) -> Bool {
   latest = log.last() else return part.samples.size == 1
   match latest.event {
     :sample(gravity) =>
       part.samples.last() is some(sample) and sample.at == latest.at and sample.gravity == gravity
     :addition(_) => part.samples.is_empty()
+    :skip(_) => ends_as(part, log[..log.size - 1])
   }
 }
 
