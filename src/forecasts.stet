@@ -1,5 +1,5 @@
-// Predicts where and when a batch will finish. This is only advice, and has no say in what's done,
-// so a run of batches that each end a little higher can't raise the bar.
+// Predicts where and when a batch will next settle. This is only advice, and has no say in what's
+// done, so a run of batches that each end a little higher can't raise the bar.
 import ./curve { Curve, Segment }
 import ./rise
 import ./shapes { Precedent, Shape, arrival_margin }
@@ -19,8 +19,9 @@ pub data Forecast {
 }
 
 // How long one earlier batch took to get as far as this one has, and how long this one should still
-// need if it keeps the same pace beside it.
-data Comparison { took: Duration, remaining: Duration, final_gravity: Gravity }
+// need if it keeps the same pace beside it. That isn't known if an addition cut the earlier one
+// short of the target.
+data Comparison { took: Duration, remaining: Duration?, final_gravity: Gravity }
 
 pub fn forecast(curve: Curve, target: Target, precedents: [Precedent]) -> Forecast {
   segment = curve.current()
@@ -30,13 +31,18 @@ pub fn forecast(curve: Curve, target: Target, precedents: [Precedent]) -> Foreca
   }
 
   latest = segment.points.last() else panic("a comparison needs a point")
-  remaining = median(comparisons.map(each => each.remaining))
+  estimates = comparisons.filter_map(each => each.remaining)
   usual = median(comparisons.map(each => each.took))
   delay = latest.at - segment.from - time_rising_to(segment, latest.gravity) - usual
   is_behind = target.is_well_above(latest.gravity) and delay > max(usual_variation, usual / 2)
   Forecast {
     gravity: median(comparisons.map(each => each.final_gravity)),
-    arrival: if remaining > 0s { latest.at + remaining } else { none },
+    arrival: if estimates.is_empty() {
+      extend_trend(segment, target)
+    } else {
+      remaining = median(estimates)
+      if remaining > 0s { latest.at + remaining } else { none }
+    },
     compared: comparisons.size,
     behind: if is_behind { delay } else { none },
   }
@@ -54,15 +60,23 @@ fn compare(curve: Curve, target: Target, precedent: Precedent) -> Comparison? {
   latest = try segment.points.last()
   shape = try precedent.shape_like(curve)
   if shape.missed_start() and latest.gravity > shape.marks[0].gravity { return none }
-  took = shape.time_to(equivalent(latest.gravity, segment.starting_gravity(), shape, target))
-  var remaining = precedent.arrived - (shape.from + took)
-
-  // Any earlier, a few hours' difference in waking would pass for a very different pace.
-  if took >= usual_variation {
-    remaining = remaining / (took / 1m) * ((latest.at - segment.from) / 1m)
+  gravity = equivalent(latest.gravity, segment.starting_gravity(), shape, target)
+  took = shape.time_to(gravity)
+  (needed, final_gravity): (Duration?, Gravity) = if target.is_step {
+    (precedent.time_to_reach(target, shape), target.gravity)
+  } else {
+    (precedent.arrived - shape.from, precedent.gravity)
   }
 
-  Comparison { took, remaining, final_gravity: precedent.gravity }
+  if needed is none and gravity < shape.lowest() { return none }
+  remaining = needed.map(total => at_same_pace(total - took, took, latest.at - segment.from))
+  Comparison { took, remaining, final_gravity }
+}
+
+// Scales what an earlier batch had left, given that this one needed `elapsed` where that `took`.
+fn at_same_pace(remaining: Duration, took: Duration, elapsed: Duration) -> Duration {
+  // Any earlier, a few hours' difference in waking would pass for a very different pace.
+  if took >= usual_variation { remaining / (took / 1m) * (elapsed / 1m) } else { remaining }
 }
 
 // Batches start at different gravities. This returns the gravity at which the earlier one had the

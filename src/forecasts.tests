@@ -1,9 +1,13 @@
-import ./brewery { Brewery, fermented_to, finished, gravity_on, hour, with_sensor }
-import ./recipes { Recipe }
+import time
+import ./brewery {
+  Brewery, fermented_to, finished, gravity_on, hour, ready_kriek, with_kriek, with_sensor,
+}
+import ./simulation { Hydrometer, Trial, between, draw_foam, gravity_of }
 
 fn Brewery.forecast(self) -> Forecast {
-  curve = @state.curve(@state.batch_in("fv1"))
-  forecast(curve, Target(Recipe { finish: 1.011, coldest: 16 }, []), @state.precedents("pale"))
+  id = @state.batch_in("fv1")
+  batch = @state.batch(id)
+  forecast(@state.curve(id), @state.target_of(batch), @state.precedents(batch.recipe))
 }
 
 // The curve's latest point trails the beer by about two hours.
@@ -164,4 +168,97 @@ test "a batch that repeats an earlier one keeps pace with it, whatever hours eit
   if has_guide {
     brewery.expect_arrival_in(96 - age, if age < 36 { 7h } else { 4h })
   }
+}
+
+// ## Recipes with plans
+
+// Adds the cherries now, which lift the kriek to 1.024, and samples it 144 hours later.
+fn Brewery.finish_kriek(edit self) {
+  @run(["ADD fv1 cherries"])
+  @hold(12, 1.024)
+  @fall(60, 1.024, 1.007)
+  @hold(72, 1.007)
+  @run(["SAMPLE fv1 1.007"])
+}
+
+// Closes a kriek that's done, and takes the next to this hour. It will be at 1.014 at its hour 96.
+fn Brewery.brew_kriek_again(edit self, hours: Int) {
+  expect @stage_name() == "done"
+  @run(["CLOSE fv1", "START fv1 kriek 1.051", "PLACE red fv1"])
+  for step in 0..4 * hours { @report(gravity_on([(96, 1.014)], hour(0) + 15m * step)) }
+}
+
+test "a recipe's first batch is forecast to reach its step from its own trend" {
+  var brewery = with_kriek()
+  brewery.follow([(96, 1.014)], 48)
+  expect brewery.field("finish") == "1.0140"
+  brewery.expect_arrival_in(46)
+}
+
+test "a kriek's base is forecast without the days that an earlier one waited for fruit" {
+  var brewery = ready_kriek()
+  brewery.hold(32, 1.014)
+  brewery.finish_kriek()
+  brewery.brew_kriek_again(48)
+  expect brewery.field("finish") == "1.0140" and brewery.field("compared") == "1"
+  eta = time.parse(brewery.field("eta") else panic("no eta")) else panic("that's a time")
+  expect hour(344 + 88) <= eta <= hour(344 + 104)
+
+  // A SKIP leaves the target as it was, and so the forecast too.
+  forecast = brewery.forecast()
+  brewery.run(["SKIP fv1 cherries"])
+  expect brewery.forecast() == forecast
+
+  brewery.fall(48, 1.0351, 1.014)
+  brewery.run(["ADD fv1 cherries"])
+  brewery.hold(12, 1.024)
+  brewery.fall(30, 1.024, 1.0155)
+  expect brewery.field("finish") == "1.0070" and brewery.field("compared") == "1"
+  brewery.expect_arrival_in(27)
+}
+
+test "an earlier kriek that went without its cherries is a guide to the base" {
+  var brewery = with_kriek()
+  brewery.settle_at(each(1.012, 1.014, 1.016))
+  brewery.run(["SKIP fv1 cherries"])
+  brewery.brew_kriek_again(48)
+  expect brewery.field("finish") == "1.0140" and brewery.field("compared") == "1"
+  brewery.expect_arrival_in(46, 6h)
+}
+
+test "an earlier kriek's wait doesn't count, wherever it settled and whatever its sensor did" {
+  set_time_limit(120s)
+  var trial = Trial(each(0..100), [], Hydrometer {})
+  trial.brewery = with_kriek()
+  trial.course = [(96, gravity_of(between(edit trial.rng, 13, 17)))]
+  trial.sensor.noise = between(edit trial.rng, 0, 0.5)
+  for from in [110, 200] {
+    trial.sensor.foam.push(draw_foam(edit trial.rng, from, from + 70))
+  }
+
+  trial.run_until(300 + trial.rng.below(300))
+  trial.brewery.finish_kriek()
+  trial.brewery.brew_kriek_again(48)
+
+  // Sorting moves a mark by as long as foam that reads high has lasted.
+  expect trial.brewery.forecast().arrival is some(arrival)
+    and 38h <= arrival - trial.brewery.now <= 56h + trial.sensor.foam.sum(spell => spell.length)
+}
+
+test "an earlier kriek that got its fruit early is a guide only as far as it had got" {
+  var brewery = with_kriek()
+  (added, hours, compared) = each((96, 48, 1), (60, 48, 1), (30, 72, 0))
+  brewery.follow([(96, 1.014)], added)
+  brewery.finish_kriek()
+  brewery.brew_kriek_again(hours)
+  expect brewery.forecast().compared == compared and brewery.forecast().behind is none
+  brewery.expect_arrival_in(94 - hours)
+}
+
+test "a base that's slow to reach its step is behind" {
+  var brewery = ready_kriek()
+  brewery.finish_kriek()
+  brewery.brew_kriek_again(12)
+  brewery.fall(96, 1.051, 1.032)
+  expect brewery.field("signs") == "behind"
 }

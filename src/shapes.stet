@@ -1,11 +1,15 @@
 // The shape of a finished batch's curve, in a form that later batches can be compared with.
 import ./curve { Curve, Segment, waking_time }
+import ./targets { Target }
 import ./units { Gravity, Name }
 
 const mark_spacing: Gravity = 0.0005
 
 // A gravity creeps toward its end, so it counts as having arrived when it's this close.
 pub const arrival_margin: Gravity = 0.001
+
+// Foam lets go within this time, so a gravity that lasts any longer is the beer's own.
+const max_foam_time = 12h
 
 // Times are counted from the start of the segment.
 pub data Mark { elapsed: Duration, gravity: Gravity }
@@ -59,6 +63,8 @@ pub fn Shape.time_to(self, gravity: Gravity) -> Duration {
       / (above.gravity - below.gravity).units
 }
 
+pub fn Shape.lowest(self) -> Gravity { @marks[@marks.size - 1].gravity }
+
 // If it did, `start` is only where the gravity had got to by then.
 pub fn Shape.missed_start(self) -> Bool { @marks[0].elapsed > waking_time }
 
@@ -67,4 +73,30 @@ pub fn Precedent.shape_like(self, curve: Curve) -> read Shape? {
   @shapes.first_where(shape => {
     shape.position == curve.segments.size - 1 and shape.addition == curve.current().addition
   })
+}
+
+// Returns how long one of its segments took to reach the target, or to settle a little above that.
+// It's none if the beer was still well above the target at its next addition.
+pub fn Precedent.time_to_reach(self, target: Target, shape: Shape) -> Duration? {
+  level = match @shapes.first_where(later => later.position > shape.position) {
+    some(next) => shape.level_near(target, next.from - shape.from) else shape.lowest()
+    none => @gravity
+  }
+
+  if target.is_well_above(level) { return none }
+  shape.time_to(max(level, target.gravity) + arrival_margin)
+}
+
+// Returns the gravity near the target that the beer waited at, if it did. Its lowest won't do,
+// since noise or foam sets that, and sorting puts it at the very end of the wait.
+fn Shape.level_near(self, target: Target, length: Duration) -> Gravity? {
+  var level: Gravity? = none, longest = max_foam_time
+  for i, mark in @marks {
+    held = (@marks.get(i + 1)?.elapsed else length) - mark.elapsed
+    if held <= longest or target.is_well_above(mark.gravity) { continue }
+    level = mark.gravity
+    longest = held
+  }
+
+  level
 }
