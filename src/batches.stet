@@ -36,6 +36,10 @@ pub fn Batch.new(
 }
 
 pub fn Batch.record(edit self, at: Moment, event: Event) -> EntryId {
+  claim if succeeds {
+    is_permutation(@log, old @log + [Entry { id: result, at, event }])
+  }
+
   if at < @started { fail Rejection.early }
   if @log.size >= max_entries { fail Rejection.full }
 

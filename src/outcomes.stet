@@ -15,6 +15,10 @@ pub data Outcome {
 }
 
 pub fn Outcome.new(curve: Curve, target: Target, closed: Moment) -> Outcome {
+  // A batch that's closed with a step left isn't listed as done, and no later one is compared with
+  // it.
+  claim if target.next is not none { result.stage is not :done and result.precedent is none }
+
   stage = stages.stage_of(curve, target, closed)
   Outcome {
     closed,

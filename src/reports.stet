@@ -28,6 +28,9 @@ pub fn Report.new(state: State, id: BatchId, now: Moment) -> Report {
     state.is_own_curve(id, judged) and state.is_target_of(id, standard)
   }
 
+  // It isn't done while a planned addition is neither made nor skipped.
+  claim if result.stage is :done { state.has_carried_out_plan(id) }
+
   batch = state.batch(id)
   target = state.target_of(batch)
   curve = state.curve(id)

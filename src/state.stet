@@ -10,7 +10,9 @@ import ./rejection { Rejection }
 import ./sensors { Sensor, Stay }
 import ./shapes { Precedent }
 import ./targets { Target }
-import ./terms { as_read, ends_as, is_during, is_in_order, is_since_last_addition }
+import ./terms {
+  as_read, ends_as, is_during, is_carried_out, is_in_order, is_since_last_addition, is_target_for,
+}
 import ./units { MeasuredGravity, Name, Temperature }
 
 const max_recipes = 10_000
@@ -75,7 +77,13 @@ pub fn State.target_of(self, batch: Batch) -> Target { Target(@recipe_of(batch),
 pub spec fn State.is_target_of(self, id: BatchId, target: Target) -> Bool {
   @batches.row(id) is some(batch)
     and @recipes.row(batch.recipe) == some(target.recipe)
-    and target == Target(target.recipe, batch.log)
+    and is_target_for(target, batch.log)
+}
+
+pub spec fn State.has_carried_out_plan(self, id: BatchId) -> Bool {
+  @batches.row(id) is some(batch)
+    and @recipes.row(batch.recipe) is some(recipe)
+    and is_carried_out(recipe.plan, batch.log)
 }
 
 pub fn State.precedents(self, recipe: Name) -> List<Precedent> {

@@ -2,6 +2,9 @@
 // that, and where they speak of the finish, they mean the target.
 import ./batches { Entry }
 import ./recipes { Recipe, Step }
+import ./terms {
+  additions_of, is_added, is_carried_out, is_left, is_target_for, skips_of, stands_at, steps_of,
+}
 import ./units { Celsius, Gravity, MeasuredGravity, Name }
 
 // Healthy batches of one recipe settle within this much of their target.
@@ -18,19 +21,64 @@ pub data Target {
 type Fate = added | skipped | left
 
 pub fn Target.new(recipe: Recipe, log: [Entry]) -> Target {
+  claim result.recipe == recipe and is_target_for(result, log)
+
+  // No planned addition is forgotten, and no batch waits for one that has been made or skipped.
+  claim (result.next is none) == is_carried_out(recipe.plan, log)
+
   fates = List.filled_by(recipe.plan.size, position => fate_of(recipe.plan, position, log))
   next = fates.find(:left) else fates.size
 
   // The gravities after a skipped step count on an addition that the beer never got.
   var first = next
-  while first > 0 and fates[first - 1] is :skipped { first -= 1 }
+  while first > 0 and fates[first - 1] is :skipped {
+    invariant 0 <= first <= next and every i in first..next { fates[i] is :skipped }
 
+    first -= 1
+  }
+
+  prove stands_at(recipe.plan, log, first, next)
+  proof none_left_is_carried_out(recipe.plan, log)
   step = recipe.plan.get(first)
   Target {
     recipe,
     gravity: step?.gravity else recipe.finish,
     is_step: step is not none,
     next: recipe.plan.get(next)?.what,
+  }
+}
+
+proof fn none_left_is_carried_out(plan: [Step], log: [Entry]) {
+  claim is_carried_out(plan, log) == every i in 0..plan.size { not is_left(plan, i, log) }
+
+  if plan.size == 0 { return }
+  rest = plan[..plan.size - 1]
+  none_left_is_carried_out(rest, log)
+  prove every i in 0..rest.size { is_left(plan, i, log) == is_left(rest, i, log) }
+  prove every what: Name {
+    steps_of(what, plan)
+      == steps_of(what, rest) + (if plan[rest.size].what == what { 1 } else { 0 })
+  }
+}
+
+// A skip never changes the target, unless it takes a step and a later one has been added.
+pub proof fn skip_keeps_target(recipe: Recipe, before: [Entry], skip: Entry, after: [Entry]) {
+  require skip.event is :skip(_) and is_permutation(after, before + [skip])
+  claim Target(recipe, after).gravity == Target(recipe, before).gravity
+    or any taken in 0..recipe.plan.size {
+      is_left(recipe.plan, taken, before)
+        and not is_left(recipe.plan, taken, after)
+        and any later in taken + 1..recipe.plan.size { is_added(recipe.plan, later, before) }
+    }
+
+  prove every what: Name {
+    additions_of(what, after) == additions_of(what, before)
+      and skips_of(what, after) >= skips_of(what, before)
+  }
+
+  prove every i in 0..recipe.plan.size {
+    is_added(recipe.plan, i, after) == is_added(recipe.plan, i, before)
+      and (is_left(recipe.plan, i, before) or not is_left(recipe.plan, i, after))
   }
 }
 
@@ -41,6 +89,10 @@ pub fn has_step_left(plan: [Step], log: [Entry], what: Name) -> Bool {
 
 // The steps of one name are taken in order, first by its additions and then by its skips.
 fn fate_of(plan: [Step], position: Int, log: [Entry]) -> Fate {
+  require 0 <= position < plan.size
+  claim (result is :added) == is_added(plan, position, log)
+  claim (result is :left) == is_left(plan, position, log)
+
   what = plan[position].what
   earlier = plan[..position].count(step => step.what == what)
   added = log.count(entry => entry.event is :addition(name) and name == what)

@@ -1,5 +1,6 @@
 // Batches whose recipes have plans.
 import ./brewery { Brewery, Course, gravity_on, hour, ready_kriek, with_kriek }
+import ./simulation { Hydrometer, Trial, between, draw_foam, gravity_of }
 import ./units { time_text }
 
 const base: Course = [(96, 1.014)]
@@ -159,5 +160,91 @@ test "additions take steps before skips do, and a skipped step keeps its gravity
   ] {
     brewery.run([line])
     expect (brewery.field("next") else "none") == next and brewery.field("finish") == finish
+  }
+}
+
+type What = hops | mango | oak
+type Action = add(What) | skip(What) | void(u8) | plan(List<What>)
+
+// The model follows the ticket's words, one entry at a time. It returns each step's fate.
+fn fates_by_hand(plan: [What], log: [(Int, What, Fate)]) -> List<Fate> {
+  var fates = List.filled(plan.size, Fate.left)
+  for pass in [Fate.added, Fate.skipped] {
+    for (_, what, fate) in log.filter(entry => entry.2 == pass) {
+      for i in 0..plan.size {
+        if plan[i] != what or fates[i] is not :left { continue }
+        fates[i] = fate
+        break
+      }
+    }
+  }
+
+  fates
+}
+
+// Each step of a plan has a gravity of its own, and the recipe's finish is the one after the last.
+fn gravity_at(position: Int) -> Gravity { 1.03 - Gravity(0.001) * (position % 10) }
+
+test "a batch stands where its log puts it, whatever is added, skipped, voided or planned" (
+  first_plan: List<What>,
+  actions: List<Action>,
+) {
+  var brewery = with_kriek(), plan = List<What>(), log = List<(Int, What, Fate)>(), entries = 0
+  brewery.run(["PLAN kriek"])
+  for action in [Action.plan(first_plan)] + actions {
+    match action {
+      :plan(names) => {
+        steps = List.filled_by(names.size, i => "{names[i].name} {gravity_at(i)}").join(" ")
+        expect brewery.send("PLAN kriek {steps}") == if names.size > 8 { "ERR full" } else { "OK" }
+        if names.size <= 8 { plan = names }
+        brewery.run(["RECIPE kriek {gravity_at(plan.size)} 16"])
+      }
+      :add(what) => {
+        entries += 1
+        expect brewery.send("ADD fv1 {what.name}") == "OK {entries}"
+        log.push((entries, what, :added))
+      }
+      :skip(what) => {
+        skipped = log + [(entries + 1, what, Fate.skipped)]
+        if fates_by_hand(plan, skipped) == fates_by_hand(plan, log) {
+          expect brewery.send("SKIP fv1 {what.name}") == "ERR not_planned"
+        } else {
+          entries += 1
+          expect brewery.send("SKIP fv1 {what.name}") == "OK {entries}"
+          log = skipped
+        }
+      }
+      :void(choice) => {
+        if log.is_empty() { continue }
+        brewery.run(["VOID fv1 {log.remove(Int(choice) % log.size).0}"])
+      }
+    }
+
+    fates = fates_by_hand(plan, log)
+    next = fates.find(:left) else plan.size
+    target = fates[..next].find_last_where(fate => fate is :added).map(i => i + 1) else 0
+    expect brewery.field("next") == plan.get(next).map(what => Text(what.name))
+    expect brewery.field("finish") == "{gravity_at(target)}"
+  }
+}
+
+test "a base with a bad sensor is ready, and never done, just when it would be done unplanned" {
+  set_time_limit(120s)
+  finish = each("1.002", "1.02")
+  var trial = Trial(each(0..60), [], Hydrometer { noise: 0.3, drift: 0.05 })
+  trial.course = [(96, gravity_of(between(edit trial.rng, 5, 17)))]
+  trial.sensor.foam.push(draw_foam(edit trial.rng, 20, 240))
+  for until in 24..=264 by 24 {
+    trial.run_until(until)
+    if trial.rng.below(2) == 0 { trial.sample() }
+    stage = trial.stage()
+    signs = trial.brewery.field("signs")
+
+    var planned = copy trial.brewery
+    planned.run(["RECIPE pale {finish} 16", "PLAN pale plums 1.011"])
+    expect planned.stage_name() == if stage == "done" { "ready" } else { stage }
+    expect planned.field("signs") == signs
+    planned.run(["SKIP fv1 plums"])
+    expect planned.stage_name() == stage and planned.field("signs") == signs
   }
 }

@@ -5,9 +5,10 @@ import ./correction { Sample }
 import ./curve { Segment, Stint }
 import ./falls { Pause }
 import ./readings { Reading }
+import ./recipes { Step }
 import ./smoothing { Point }
 import ./targets { Target }
-import ./units { Gravity }
+import ./units { Gravity, Name }
 
 // Whether the points from `first` to `last` are a plateau.
 pub spec fn is_warm_and_flat(points: [Point], first: Int, last: Int, target: Target) -> Bool {
@@ -156,6 +157,59 @@ pub spec fn has_settled(part: Segment, first: Int, last: Int, target: Target) ->
   any pauses: List<Pause> {
     has_small_falls(part.points, first, last, pauses)
       and every pause in pauses { is_shown_by_hand(pause, part, target) }
+  }
+}
+
+// ## Where a batch stands in its plan
+
+pub spec fn steps_of(what: Name, plan: [Step]) -> Int { plan.count(step => step.what == what) }
+
+pub spec fn additions_of(what: Name, log: [Entry]) -> Int {
+  log.count(entry => entry.event is :addition(name) and name == what)
+}
+
+pub spec fn skips_of(what: Name, log: [Entry]) -> Int {
+  log.count(entry => entry.event is :skip(name) and name == what)
+}
+
+// Whether each planned addition has been made or skipped, as often as it's planned.
+pub spec fn is_carried_out(plan: [Step], log: [Entry]) -> Bool {
+  every step in plan {
+    steps_of(step.what, plan) <= additions_of(step.what, log) + skips_of(step.what, log)
+  }
+}
+
+// A step is added if there are more additions of its name than earlier steps to take them.
+pub spec fn is_added(plan: [Step], i: Int, log: [Entry]) -> Bool {
+  0 <= i < plan.size and steps_of(plan[i].what, plan[..i]) < additions_of(plan[i].what, log)
+}
+
+pub spec fn is_left(plan: [Step], i: Int, log: [Entry]) -> Bool {
+  0 <= i < plan.size
+    and steps_of(plan[i].what, plan[..i])
+      >= additions_of(plan[i].what, log) + skips_of(plan[i].what, log)
+}
+
+// Whether `next` is the first step that's left, and `first` begins the run of skipped steps just
+// before it. Either is the plan's size if it stands for the recipe's finish.
+pub spec fn stands_at(plan: [Step], log: [Entry], first: Int, next: Int) -> Bool {
+  0 <= first <= next <= plan.size
+    and (next == plan.size or is_left(plan, next, log))
+    and (first == 0 or is_added(plan, first - 1, log))
+    and every i in 0..next { not is_left(plan, i, log) }
+    and every i in first..next { not is_added(plan, i, log) }
+}
+
+// Whether it's the target that its recipe gives a batch with this log.
+pub spec fn is_target_for(target: Target, log: [Entry]) -> Bool {
+  plan = target.recipe.plan
+  any next in 0..=plan.size {
+    any first in 0..=next {
+      stands_at(plan, log, first, next)
+        and target.next == plan.get(next)?.what
+        and target.is_step == (first < plan.size)
+        and target.gravity == (plan.get(first)?.gravity else target.recipe.finish)
+    }
   }
 }
 
