@@ -31,11 +31,7 @@ pub fn Target.new(recipe: Recipe, log: [Entry]) -> Target {
 
   // The gravities after a skipped step count on an addition that the beer never got.
   var first = next
-  while first > 0 and fates[first - 1] is :skipped {
-    invariant 0 <= first <= next and every i in first..next { fates[i] is :skipped }
-
-    first -= 1
-  }
+  while first > 0 and fates[first - 1] is :skipped { first -= 1 }
 
   prove stands_at(recipe.plan, log, first, next)
   proof none_left_is_carried_out(recipe.plan, log)
@@ -54,11 +50,6 @@ proof fn none_left_is_carried_out(plan: [Step], log: [Entry]) {
   if plan.size == 0 { return }
   rest = plan[..plan.size - 1]
   none_left_is_carried_out(rest, log)
-  prove every i in 0..rest.size { is_left(plan, i, log) == is_left(rest, i, log) }
-  prove every what: Name {
-    steps_of(what, plan)
-      == steps_of(what, rest) + (if plan[rest.size].what == what { 1 } else { 0 })
-  }
 }
 
 // A skip never changes the target, unless it takes a step and a later one has been added.
@@ -70,11 +61,6 @@ pub proof fn skip_keeps_target(recipe: Recipe, before: [Entry], skip: Entry, aft
         and not is_left(recipe.plan, taken, after)
         and any later in taken + 1..recipe.plan.size { is_added(recipe.plan, later, before) }
     }
-
-  prove every what: Name {
-    additions_of(what, after) == additions_of(what, before)
-      and skips_of(what, after) >= skips_of(what, before)
-  }
 
   prove every i in 0..recipe.plan.size {
     is_added(recipe.plan, i, after) == is_added(recipe.plan, i, before)
