@@ -72,7 +72,10 @@ class Worker:
         ("SAMPLE {0} 1.04", ["sample 1.0400"], True),
         ("ADD {0} oak", ["sample 1.0400", "addition oak"], True),
         ("VOID {0} 1", ["addition oak"], True),
-        ("LIFT {0}", ["addition oak"], False),
+        ("PLAN {0} hops 1.014", ["addition oak"], True),
+        ("SKIP {0} hops", ["addition oak", "skip hops"], True),
+        ("LIFT {0}", ["addition oak", "skip hops"], False),
+        ("PLAN {0}", ["addition oak", "skip hops"], False),
         ("CLOSE {0}", None, False),
         ("RECIPE {0} 1.011 {1}", None, False),
     ]
@@ -99,9 +102,12 @@ class Worker:
             self.done += 1
 
     def expected_after(self, count):
-        _, log, is_placed = self.STEPS[(count - 1) % len(self.STEPS)]
+        command, log, is_placed = self.STEPS[(count - 1) % len(self.STEPS)]
         closed, recipes = (count + 1) // len(self.STEPS), count // len(self.STEPS)
-        return log, is_placed, closed, f"{self.name} finish=1.0110 coldest={recipes % 100}.00"
+        recipe = f"{self.name} finish=1.0110 coldest={recipes % 100}.00"
+        if command.startswith(("PLAN {0} hops", "SKIP", "LIFT")):
+            recipe += " plan=hops:1.0140"
+        return log, is_placed, closed, recipe
 
     def observe(self, brewer):
         def ask(query):

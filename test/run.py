@@ -1,5 +1,6 @@
 #!/usr/bin/env python3
-"""Tries the built server over real sockets: a full cellar, a year-long batch, a kill and a shutdown.
+"""Tries the built server over real sockets: a full cellar, a year-long batch, a kill, the
+longest plans and a shutdown.
 
 DAYS sets how long each of the 200 tanks has been reporting.
 """
@@ -63,6 +64,20 @@ def fill_cellar(brewer):
     brewer.send("SAMPLE fv0 1.011")
 
 
+def fill_plans(brewer):
+    """Makes as many recipes as are allowed, each with the longest plan."""
+    names = [f"r{n:063}" for n in range(9_999)]
+    steps = f" {'x' * 64} 1.0145" * 8
+    for first in range(0, len(names), 100):
+        batch = names[first : first + 100]
+        brewer.stream.writelines(f"RECIPE {name} 1.011 16\nPLAN {name}{steps}\n" for name in batch)
+        brewer.stream.flush()
+        assert all(brewer.stream.readline() == "OK\n" for _ in batch * 2)
+
+    recipes = brewer.ask("RECIPES")
+    assert len(recipes) == 10_000 and recipes[-1].count(":1.0145") == 8
+
+
 def main():
     server = start_server()
     try:
@@ -81,6 +96,13 @@ def main():
         brewer.send("CLOSE fv0")
         assert "stage=done" in brewer.ask("BATCHES pale")[0]
         assert "compared=1" in brewer.ask("STATUS fv1")[0]
+
+        brewer.send("PLAN pale" + " oak 1.02" * 8)
+        for _ in range(7):
+            brewer.send("SKIP fv1 oak")
+        line = brewer.ask("TANKS")[0]
+        assert " next=oak " in line and " finish=1.0200 " in line, line
+        fill_plans(brewer)
 
         server.terminate()
         assert server.wait(30) == 0
