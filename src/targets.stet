@@ -2,9 +2,7 @@
 // that, and where they speak of the finish, they mean the target.
 import ./batches { Entry }
 import ./recipes { Recipe, Step }
-import ./terms {
-  additions_of, is_added, is_carried_out, is_left, is_target_for, skips_of, stands_at, steps_of,
-}
+import ./terms { is_added, is_carried_out, is_left, is_target_for, stands_at }
 import ./units { Celsius, Gravity, MeasuredGravity, Name }
 
 // Healthy batches of one recipe settle within this much of their target.
