@@ -1,7 +1,7 @@
 # Finished or Just Stalled
 A server that collects the readings of floating hydrometers, follows each beer's fermentation, and tells a finished batch from one that stopped too soon. Sensors report over UDP, and brewers send lines of text over TCP.
 
-It filters out bubbles and foam, corrects each sensor against hand samples, splits the curve at additions, and compares its shape with the recipe's earlier batches.
+It filters out bubbles and foam, corrects each sensor against hand samples, splits the curve at additions, and compares its shape with the recipe's earlier batches. If a recipe plans its additions, it says when each can go in.
 
 ## Running it
 Build it with `stet build`. Then, in bash:
@@ -51,7 +51,7 @@ The first line is `AUTH token`. Each reply is `OK …` or `ERR word explanation`
 | `VOID tank entry` | Removes a mistaken sample, addition or skip |
 | `CLOSE tank` | Empties the tank. If the batch was done, later ones are compared with it |
 
-All but RECIPE, PLAN, SKIP and VOID may end with a past time, as in `AT 2027-03-01T14:30:00Z`. A START gets `ERR early` if its time is before the start, latest sample or latest addition of that tank's previous batch. It may be before that batch's CLOSE.
+All but RECIPE, PLAN, SKIP and VOID may end with a past time, as in `AT 2027-03-01T14:30:00Z`. A START gets `ERR early` if its time is before the start, latest sample or latest addition of that tank's previous batch. It may be before that batch's CLOSE, or a SKIP.
 
 A PLACE with a past time holds until that sensor's next recorded LIFT, or its next PLACE into another batch, and the reply is then `OK until TIME`. That move and all later ones stand. It replaces a move at exactly the same time, which corrects a wrong tank, and any PLACE into the same batch before that next move. A CLOSE isn't a move, so closing a tank that the sensor had already left doesn't end its new stay.
 
@@ -59,7 +59,7 @@ A query is answered by `OK n` and then n lines.
 
 | Query | What it lists |
 |-|-|
-| `TANKS` | Each tank's stage, gravity, temperature, expected finish and signs of trouble |
+| `TANKS` | Each tank's stage, next addition, gravity, temperature, expected finish and signs of trouble |
 | `STATUS tank` | The same for one tank, with a sentence on its stage and on each sign |
 | `CURVE tank` | The corrected gravity and the temperature, hour by hour |
 | `LOG tank` | The samples, additions and skips |
@@ -67,7 +67,7 @@ A query is answered by `OK n` and then n lines.
 | `RECIPES` | The recipes, and their plans |
 | `BATCHES recipe` | How the recipe's closed batches ended |
 
-In a tank's line, `finish` is the gravity that it's expected to end at, and `eta` is when it should get there. It can be confirmed about two days later. `compared` is how many earlier batches those rest on. With none, they come from the recipe and the latest day's fall.
+In a tank's line, `finish` is the gravity that it's expected to end at, and `eta` is when it should get there. It can be confirmed about two days later. `compared` is how many earlier batches those rest on. With none, they come from the recipe and the latest day's fall. If the recipe has a plan, the batch's *target* takes the place of the finish in all that follows (see Planned additions).
 
 | Stage | Meaning |
 |-|-|
@@ -118,6 +118,40 @@ An ADD explains a `jump` that came before it only if its time is at most two hou
 
 A sample is disputed if it's more than 0.004 below what the sensor read, as the earlier samples since its PLACE correct it. Foam and a cold crash's lift don't count toward that, and the original gravity is never disputed. A disputed sample corrects nothing and confirms nothing, so sample again or VOID it. If another is also that low, at least 15 minutes later and with no ordinary sample or move of the sensor between them, both count. If an ordinary one comes first, the disputed one stays in the log and is ignored.
 
+## Planned additions
+A kriek's base should stop at 1.014, and its cherries take it down to 1.007. Replies are indented here, and their `OK` lines are left out:
+
+    RECIPE kriek 1.007 16
+    PLAN kriek cherries 1.014
+    START fv1 kriek 1.051
+    PLACE red fv1
+
+A week later, it has been flat for three days:
+
+    STATUS fv1
+      fv1 batch=1 recipe=kriek stage=unconfirmed next=cherries gravity=1.0140 temperature=19.00 finish=1.0140
+      unconfirmed: The beer looks finished. Take a hand sample to confirm it.
+    SAMPLE fv1 1.014
+    STATUS fv1
+      fv1 batch=1 recipe=kriek stage=ready next=cherries gravity=1.0140 temperature=19.00 finish=1.0140
+      ready: The beer has settled before its next addition, and a hand sample confirms it. Add cherries.
+    ADD fv1 cherries
+
+It ferments again, now with `finish=1.0070`. Six days later:
+
+    SAMPLE fv1 1.007
+    STATUS fv1
+      fv1 batch=1 recipe=kriek stage=done gravity=1.0070 temperature=19.00 finish=1.0070
+      done: The beer has finished, and a hand sample confirms it.
+
+Each ADD in a batch's log takes the earliest step left with its name. Then each SKIP does the same, so an ADD overrules a SKIP. Every ADD splits the curve, planned or not, and a SKIP changes nothing in the beer. `next` is the first step that's left. The target is its gravity, or with none left, the recipe's finish. But if an unbroken run of skipped steps comes just before that, it's the gravity of the first of them. So with `SKIP fv1 cherries` in place of the ADD, that kriek is done at 1.014.
+
+**Leaving out one step can make the later steps' gravities wrong,** and the finish too. They count on every earlier addition, and once a later step has been added, the server goes by them as they are. A stout that skips its lactose and then gets its cocoa is expected to end as high as if it had both, so a stall could pass for a finish. Correct the PLAN or the RECIPE for that batch. A change affects all of the recipe's batches that are still in their tanks, and a closed one keeps the plan that it had.
+
+Whatever withdraws done withdraws ready. A batch that's closed as `ready` is listed as that, and later ones aren't compared with it.
+
+While the target is a step's gravity, `finish` shows it, and `eta` is when the beer should reach it. An earlier batch counts only until it got there, or settled a little above, so the days that it waited for fruit don't. If they were all still well above it at their next addition, `eta` comes from the latest day's fall.
+
 ## Other limits
 - **An unrecorded move can mix two beers with no warning.** It's noticed only as a jump, so it goes unseen if the beers are within 0.010, or if the new one is lower and the sensor was silent for an hour for each 0.002 beyond that. It also does from two hours before an ADD to three hours after.
 - **A PLACE or a LIFT with a past time can take readings from a closed batch,** without asking, since that's how a forgotten move is recorded. That batch is then judged again by today's rules, and there's no way back. Nothing else changes a closed batch's verdict.
@@ -142,16 +176,21 @@ A datagram is `READING sensor taken gravity temperature sent signature`. `taken`
 ## What's proved
 A curve has a *point* for each hour, made from the readings around it. Its *last segment* is the part since the latest addition, or since the start. A sensor's *stay* runs from a PLACE to its next move.
 
-A beer isn't called done unless all of this is true of its last segment:
-- Neither its last point nor its latest hand sample is more than 0.004 above the recipe's finish.
+A beer isn't called done or ready unless all of this is true of its last segment:
+- Neither its last point nor its latest hand sample is more than 0.004 above its target.
 - It has 48 hours that are flat within 0.0015, with no point too cold for the yeast and no gap of over six hours. Its last point is still within 0.002 of their end, unless it's higher and too cold.
 - The median of their second day is at most 0.0003 below that of their first.
 - Over 12 points of that day had fallen by at most 0.0003 since the day before, or all of them if there are no more. Or else most points of both days had fallen by at most 0.0005 in two. Points that would be compared with the same earlier one, as after an outage, count once. So a curve that has always fallen by 0.0005 a day is never done. Finding a fall that comes after those hours is only tested.
-- Those falls are just as small in what the sensor read before any correction, and each is measured within one stay of one sensor. So no single sample can explain a fall away. The exception is a fall between two undisputed samples, give or take an hour, that are 48 hours or more apart and agree within 0.0005. The first has to be near the finish, and taken once any addition had mixed in.
+- Those falls are just as small in what the sensor read before any correction, and each is measured within one stay of one sensor. So no single sample can explain a fall away. The exception is a fall between two undisputed samples, give or take an hour, that are 48 hours or more apart and agree within 0.0005. The first has to be near the target, and taken once any addition had mixed in.
 - Its latest sample isn't marked as disputed, was taken once those hours were over, and is within 0.002 of their end. That's the curve as the same sample has corrected it, and deciding which samples to dispute is only tested. So **no limit is proved on how far the sample is from what the sensor read**.
 - The curve isn't marked as having jumped. Finding a jump, and deciding whether a PLACE or an ADD explains it, are only tested.
 
-The stage in a tank's report is judged from that batch's own curve and recipe:
+A batch's next step and target are those that Planned additions gives, for any plan and log:
+- A tank's report never has the stage `done` while a planned addition is neither made nor skipped, and has `ready` only while one is.
+- A batch that's closed with a step left isn't recorded as done, or as one to compare with. That CLOSE, or a late move, judges it by its own log and the plan that it had is only tested.
+- Logging a skip never changes the target, unless a step after the one that it takes has been added.
+
+The stage in a tank's report is judged from that batch's own curve and target:
 - Each point's time, temperature and uncorrected gravity are those of saved readings, which a sensor took while it was recorded as being in that batch. That its temperature and gravity are from around its own hour is only tested.
 - The last segment has only readings from two hours or more after the latest addition, and no sample from before that addition. Its latest sample is the log's latest. Earlier samples do still correct the sensor.
 - Whatever moves are recorded, no reading belongs to two batches. A batch's readings were taken during its stays, even by a clock that's two minutes out.
@@ -167,7 +206,8 @@ Nothing has been tried on a real brewery's readings. The simulated ones have bub
 - Finding jumps, and so moves that nobody recorded. A move to a beer that was 0.015 to 0.025 away, mostly in a fast fermentation, was missed in 2 or 3 runs of 100, or 6 if the sensor reported hourly. A move to a beer within 0.010 isn't seen at all, and a silence can hide a move to any lower one.
 - That the saved moves are those that the brewer recorded, whatever was closed in between, when a tank is `crowded`, and when a START is `early`.
 - That a finished beer is called done, and a stuck one stalled. The tests take ales and lagers through to done, and ales with fruit, a change of sensor, or a cold crash before or after the sample. Those sensors report every 15 minutes, and the table above has other rates. Two bubbles together can still pass for a jump, beside an outage or on a sensor that reports hourly.
-- That a beer which falls again after a pause loses done, and that a finished one keeps it.
+- That a beer which falls again after a pause loses done, and that a finished one keeps it, even if its reading sinks in a cold crash.
+- That a base which has settled is called ready, when a SKIP is refused, and that one changes nothing but where the batch stands.
 - That bubbles, foam and outages don't hide a steady fall. Enough noise still can. A simulated beer that fell by just 0.0005 a day was called done in 2 runs of 1,000 when its readings were out by up to 0.001, and in up to about 4 of 100 when that was their standard deviation. A stall within the curve's own error of 0.004 above the finish can pass for a finish.
 - Finding the rise after an addition, the other stages, the signs, the forecasts, which curve a closed batch is judged from, and the text of each reply.
 - Sign-in, signatures, and that whatever was acknowledged survives a crash. The built server is killed while it's acknowledging readings and each kind of command. Power cuts and disk faults are only simulated.
@@ -175,4 +215,4 @@ Nothing has been tried on a real brewery's readings. The simulated ones have bub
 Each change is also checked as it's saved, and refused if it would remove a batch or a recipe.
 
 ## Where things are
-**talk**, **protocol**, **commands** and **queries** serve brewers, and **collector** and **readings** serve sensors. **state** stores raw readings and what the brewer recorded, and **sensors** says which batch a reading belongs to. A tank's report is worked out afresh each time, so a late reading or a corrected log takes effect at once. **curve** builds on **jumps**, **smoothing** and **correction**, which compares samples with **levels**, and **disputes** says which of them to believe. **completion**, **falls**, **rise** and **stages** judge it, **shapes** and **forecasts** compare it with earlier **outcomes**, and **signs**, **waits** and **reports** put it into words. **terms** defines what the claims about curves and done say.
+**talk**, **protocol**, **commands** and **queries** serve brewers, and **collector** and **readings** serve sensors. **state** stores raw readings and what the brewer recorded, and **sensors** says which batch a reading belongs to. A tank's report is worked out afresh each time, so a late reading or a corrected log takes effect at once. **curve** builds on **jumps**, **smoothing** and **correction**, which compares samples with **levels**, and **disputes** says which of them to believe. **targets** says where a batch stands in the plan that **recipes** gives it. **completion**, **falls**, **rise** and **stages** judge the curve by that, **shapes** and **forecasts** compare it with earlier **outcomes**, and **signs**, **waits** and **reports** put it into words. **terms** defines what the claims about curves, plans and done say.
