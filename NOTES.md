@@ -1,7 +1,7 @@
 # Notes
 
 ## Open questions
-None.
+- Should a START take its tank's sensor back from another tank? The ticket on homes says that each START places it. But a sensor that's on loan would then give one beer's readings to the other's batch, against rule 4. So if it's recorded as being in another tank at the START's time, it stays there, and the batch starts without it.
 
 ## Rules that always hold
 1. A beer that sits well above its target is never called done. Without a plan, that's its recipe's expected finish.
@@ -17,13 +17,17 @@ None.
 11. A batch with a planned addition that's neither made nor skipped is never called done.
 12. A beer is `ready` or `done` only if it meets every condition for done at its target.
 13. A SKIP never changes the target, unless a later step has already been added.
+14. HOME by itself never changes any batch's curve or stage.
+15. A START that's refused places no sensor.
 
 ## Other rules
 - In the rules below, "the finish" is the batch's target, and what's said of done holds for `ready` too, except that later batches aren't compared with one that was closed as `ready`.
 - "Well above" the finish is more than 0.004 above it. "Near" it is anything lower.
 - A cold crash doesn't undo done, if the beer had already gone flat while it was warm.
 - Readings within 15 minutes of a sensor's move belong to no batch. Those in the two hours after an addition are left out, and a sample from those hours neither corrects the sensor nor helps to show a stop.
-- A tank has one sensor at a time, so a PLACE is `crowded` if another was in that batch during the new stay. CLOSE ends a sensor's stay, so the next batch needs its own PLACE.
+- A tank has one sensor at a time, so a PLACE is `crowded` if another was in that batch during the new stay. CLOSE ends a sensor's stay, so the next batch needs its own PLACE, unless the tank is a sensor's home.
+- A START's placement counts as a PLACE in all of these rules. Its reply names the sensor even if a later move has already ended that stay, and doesn't say until when.
+- A sensor counts toward the 1,000 while it has a home, and for good once it has been placed. So a HOME can replace one that was never placed, even when there's no room for another.
 - A LIFT counts as a move even if the sensor seemed to be in no tank, except in data from before lifts were saved. There it counts only if it ended a stay, and not at the very time that the batch was closed.
 - A LIFT can't go back beyond the latest PLACE.
 - A jump is an abrupt change of more than 0.010, or for a fall, 0.002 more for each hour that the sensor was silent, then or within two readings. If it's undone within 12 hours, it was foam, and if half of the seven readings before it were at its new level, it only ended some bubbles. Otherwise the sensor's later readings are set aside until a PLACE, LIFT or ADD explains it. An ADD explains one that came before it only if it's at most two hours later. To vouch for a sensor that didn't move, PLACE it in the same tank at that time.
