@@ -19,6 +19,8 @@ pub fn run(edit state: State, command: Command) -> Text {
       if state.place(sensor, tank, at) is some(end) { return "OK until {time_text(end)}" }
     }
     :lift(sensor, at) => state.lift(sensor, at)
+    :set_home(sensor, tank) => state.set_home(sensor, tank)
+    :remove_home(sensor) => state.remove_home(sensor)
     :close(tank, at) => state.close(tank, at)
   }
 

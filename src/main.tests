@@ -166,6 +166,7 @@ test "whatever fails, each other kind of command is kept once it's acknowledged"
     ("VOID fv1 1", "LOG fv1", "OK 0"),
     ("PLACE blue fv1", "SENSOR blue", "tank=fv1"),
     ("LIFT red", "SENSOR red", "lifted"),
+    ("HOME red fv2", "SENSOR red", "home=fv2"),
     ("CLOSE fv1", "BATCHES pale", "tank=fv1"),
   )
 

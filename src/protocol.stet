@@ -24,6 +24,8 @@ pub type Command =
   | void(tank: Name, entry: EntryId)
   | place(sensor: Name, tank: Name, at: Moment)
   | lift(sensor: Name, at: Moment)
+  | set_home(sensor: Name, tank: Name)
+  | remove_home(sensor: Name)
   | close(tank: Name, at: Moment)
 
 pub fn parse(line: [u8], now: Moment) -> Request {
@@ -61,6 +63,8 @@ fn parse_command(words: [Str], now: Moment) -> Command {
     ["PLACE", sensor, tank, ..] =>
       :place(parse_name(sensor), parse_name(tank), parse_at(words[3..], now))
     ["LIFT", sensor, ..] => :lift(parse_name(sensor), parse_at(words[2..], now))
+    ["HOME", sensor, tank] => :set_home(parse_name(sensor), parse_name(tank))
+    ["HOME", sensor] => :remove_home(parse_name(sensor))
     ["CLOSE", tank, ..] => :close(parse_name(tank), parse_at(words[2..], now))
     [verb, ..] if is_verb(verb) => fail Rejection.arguments
     else => fail Rejection.unknown
@@ -69,7 +73,7 @@ fn parse_command(words: [Str], now: Moment) -> Command {
 
 fn is_verb(word: Str) -> Bool {
   word is "RECIPE" | "RECIPES" | "START" | "SAMPLE" | "ADD" | "VOID" | "CLOSE" | "LOG" | "SENSOR"
-    | "PLACE" | "LIFT" | "CURVE" | "TANKS" | "STATUS" | "BATCHES" | "PLAN" | "SKIP"
+    | "PLACE" | "LIFT" | "CURVE" | "TANKS" | "STATUS" | "BATCHES" | "PLAN" | "SKIP" | "HOME"
 }
 
 fn parse_plan(words: [Str]) -> Plan {

@@ -47,9 +47,10 @@ fn sensor_line(state: State, name: Name) -> Text {
     else => "lifted"
   }
 
-  reading = state.latest_reading(name) else return "{name} {tank} heard=never"
+  home = if state.homes.get(name) is some(known) { " home={known}" } else { "" }
+  reading = state.latest_reading(name) else return "{name} {tank} heard=never{home}"
   "{name} {tank} heard={time_text(reading.at)} "
-    + "gravity={reading.gravity} temperature={reading.temperature}"
+    + "gravity={reading.gravity} temperature={reading.temperature}{home}"
 }
 
 fn curve_lines(curve: Curve) -> List<Text> {

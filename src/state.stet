@@ -27,12 +27,21 @@ const recent_batches = 10
 // A sensor's quota is one reading in each period of this length.
 const reading_period = 5m
 
+// A tank is home to one sensor at most.
+data HomeIndexes { tank: store.Index<Name> }
+
+HomeIndexes is store.Indexes<Name, Name> {
+  fn add_keys(edit self, _sensor: Name, tank: Name) { @tank.add_unique(tank) }
+}
+
 pub type State {
   pub readonly recipes: store.Table<Name, Recipe> = store.Table(),
   // only those with a batch in them
   pub readonly tanks: store.Table<Name, BatchId> = store.Table(),
   batches: store.Table<BatchId, Batch> = store.Table(),
   sensors: store.Table<Name, Sensor> = store.Table(),
+  // The home tank of each sensor that has one, whether or not it has ever been placed.
+  pub readonly homes: store.Table<Name, Name, store.InMemory, HomeIndexes> = store.Table(),
   // Each closed batch has one, under the name of its recipe.
   pub readonly outcomes: store.Table<(Name, BatchId), Outcome, store.OnDisk> = store.Table(),
   // A reading is kept under its sensor and not a batch, so that a move can be recorded afterward.
@@ -163,6 +172,13 @@ pub fn State.close(edit self, tank: Name, at: Moment) {
 // A sensor needn't be registered. One that has never been placed has no stays.
 pub fn State.sensor(self, name: Name) -> Sensor { @sensors.get(name) else Sensor.new() }
 
+// A sensor counts toward the limit once it has been placed, and while it has a home.
+fn State.has_room_for(self, name: Name) -> Bool {
+  if @sensors.has(name) or @homes.has(name) { return true }
+  unplaced = @homes.all().keys().count(other => not @sensors.has(other))
+  @sensors.size() + unplaced < max_sensors
+}
+
 // A sensor that was saved before its lifts were kept shows them only as the ends of its stays. This
 // notes those that a change at this time could depend on, or overwrite.
 fn State.sensor_to_move(self, name: Name, at: Moment) -> Sensor {
@@ -203,7 +219,7 @@ pub fn State.place(edit self, name: Name, tank: Name, at: Moment) -> Moment? {
   }
 
   if sensor.stays.size > max_stays_per_sensor { fail Rejection.full }
-  if @sensors.size() >= max_sensors and not @sensors.has(name) { fail Rejection.full }
+  if not @has_room_for(name) { fail Rejection.full }
   batch.sensors.push_unique(name)
   @batches.put(id, batch)
   @save_move(name, sensor)
@@ -236,6 +252,19 @@ fn State.save_move(edit self, name: Name, moved: Sensor) {
     @outcomes.put(key, Outcome(@curve(id), target, outcome.closed))
   }
 }
+
+// ## Homes
+
+fn State.home_sensor(self, tank: Name) -> Name? { (try @homes.find(it => it.tank, tank)).0 }
+
+pub fn State.set_home(edit self, sensor: Name, tank: Name) {
+  // This comes first, since it may make room.
+  if @home_sensor(tank) is some(replaced) { @remove_home(replaced) }
+  if not @has_room_for(sensor) { fail Rejection.full }
+  @homes.put(sensor, tank)
+}
+
+pub fn State.remove_home(edit self, sensor: Name) { @homes.remove(sensor) }
 
 // ## Readings
 
