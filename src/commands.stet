@@ -10,8 +10,8 @@ pub fn run(edit state: State, command: Command) -> Text {
     :set_recipe(name, finish, coldest) => state.set_recipe(name, finish, coldest)
     :set_plan(recipe, plan) => state.set_plan(recipe, plan)
     :start(tank, recipe, original_gravity, at) => {
-      id = state.start(Batch(tank, recipe, at, original_gravity))
-      return "OK {id}"
+      (id, placed) = state.start(Batch(tank, recipe, at, original_gravity))
+      return if placed is some(sensor) { "OK {id} sensor={sensor}" } else { "OK {id}" }
     }
     :record(tank, event, at) => return "OK {state.record(tank, at, event)}"
     :void(tank, entry) => state.void(tank, entry)

@@ -1,5 +1,5 @@
 // Sensors that have a home tank.
-import ./brewery { Brewery, finished, hour }
+import ./brewery { Brewery, finished, hour, with_sensor }
 import ./units { time_text }
 
 fn with_recipe() -> Brewery {
@@ -7,6 +7,16 @@ fn with_recipe() -> Brewery {
   brewery.run(["RECIPE pale 1.011 16"])
   brewery
 }
+
+// Returns a brewery that has just started batch 1 in fv1, the home of the sensor "red".
+fn started_at_home() -> Brewery {
+  var brewery = with_recipe()
+  brewery.run(["HOME red fv1"])
+  expect brewery.send("START fv1 pale 1.051") == "OK 1 sensor=red"
+  brewery
+}
+
+fn at_hour(count: Int) -> Text { "AT {time_text(hour(count))}" }
 
 fn Brewery.sensor_line(edit self, name: Str) -> Text {
   @send("SENSOR {name}").trim_prefix("OK 1\n")
@@ -73,7 +83,7 @@ test "HOME doesn't put a sensor in the batch that's there, and nor does a refuse
     ("START fv1 pale 1.051", "ERR occupied"),
     ("CLOSE fv1", "OK"),
     ("START fv1 nope 1.051", "ERR no_recipe"),
-    ("START fv1 pale 1.051 AT {time_text(hour(-1))}", "ERR early"),
+    ("START fv1 pale 1.051 {at_hour(-1)}", "ERR early"),
   ] {
     expect brewery.send(line) == reply
     expect brewery.sensor_line("red").starts_with("red lifted ")
@@ -100,7 +110,106 @@ test "a sensor with a home counts toward the 1,000, and only once" {
     ("HOME s3 t1", "ERR full"),
     ("HOME s4", "OK"),
     ("HOME s3 t1", "OK"),
+    ("START t1 pale 1.051", "OK 2 sensor=s3"),
   ] {
     expect brewery.send(line) == reply
   }
+}
+
+test "a START places its tank's sensor, for an ordinary stay" {
+  var brewery = started_at_home()
+  expect brewery.sensor_line("red") == "red tank=fv1 heard=never home=fv1"
+  expect brewery.send("START fv2 pale 1.051") == "OK 2"
+
+  brewery.now += each(0s, 1h)
+  expect brewery.send("PLACE blue fv1") == "ERR crowded"
+  brewery.run(["LIFT red"])
+  expect brewery.send("PLACE blue fv1") == "OK"
+  expect brewery.sensor_line("red") == "red lifted heard=never home=fv1"
+  brewery.run(["CLOSE fv1"])
+  expect brewery.send("START fv1 pale 1.051") == "OK 3 sensor=red"
+  expect brewery.sensor_line("red") == "red tank=fv1 heard=never home=fv1"
+}
+
+// Returns a brewery at hour 168, whose first batch was started late, from hour 0.
+fn brewed_at_home() -> Brewery {
+  var brewery = with_recipe()
+  brewery.run(["HOME red fv1"])
+  brewery.follow([(96, 1.011)], 168)
+  expect brewery.send("START fv1 pale 1.051 {at_hour(0)}") == "OK 1 sensor=red"
+  brewery.run(["SAMPLE fv1 1.011 {at_hour(160)}"])
+  brewery
+}
+
+test "a START with a past time gives the curve that a PLACE at that time would" {
+  var home = brewed_at_home(), placed = with_sensor()
+  placed.follow([(96, 1.011)], 168)
+  placed.run(["SAMPLE fv1 1.011 {at_hour(160)}"])
+  expect home.stage_name() == "done"
+  expect home.send("CURVE fv1") == placed.send("CURVE fv1")
+}
+
+test "a tank's second brew gets none of the first's readings, nor the rinse water's" {
+  // The CLOSE may be typed late too, so that the sensor seems to be in the first until hour 190.
+  is_closed_late = each(false, true)
+  var brewery = brewed_at_home()
+  brewery.hold(1, 1.011)
+  brewery.hold(11, if is_closed_late { 1.011 } else { 1.000 })
+  brewery.hold(10, 1.06)
+  brewery.run([if is_closed_late { "CLOSE fv1" } else { "CLOSE fv1 {at_hour(168)}" }])
+  expect brewery.send("START fv1 pale 1.060 {at_hour(180)}") == "OK 2 sensor=red"
+  expect brewery.stage_name() == "starting" and brewery.field("signs") is none
+
+  points = brewery.state.curve(brewery.state.batch_in("fv1")).current().points
+  expect points.size == 10 and points.all(point => point.gravity == 1.06)
+  expect brewery.send("BATCHES pale").ends_with(" stage=done gravity=1.0110")
+}
+
+test "a START leaves a sensor that's on loan in the other tank" {
+  var brewery = with_recipe()
+  brewery.run(["HOME red fv2", "START fv1 pale 1.051", "PLACE red fv1"])
+  brewery.settle_at(1.011)
+  curve = brewery.send("CURVE fv1")
+  expect brewery.send("START fv2 pale 1.06 {at_hour(each(0, 100, 168))}") == "OK 2"
+  expect brewery.send("CURVE fv1") == curve and brewery.stage_name() == "done"
+  expect brewery.send("CURVE fv2").starts_with("OK 1\n")
+  expect brewery.sensor_line("red").starts_with("red tank=fv1 ")
+}
+
+test "a loan that has ended holds back only a START from before its end" {
+  var brewery = with_recipe()
+  brewery.run(["HOME red fv2", "START fv1 pale 1.051", "PLACE red fv1"])
+  brewery.hold(20, 1.051)
+  brewery.run(["{each("LIFT red", "CLOSE fv1")} {at_hour(10)}"])
+  (at, reply) = each((9, "OK 2"), (10, "OK 2 sensor=red"))
+  expect brewery.send("START fv2 pale 1.051 {at_hour(at)}") == reply
+}
+
+test "a START from before a loan places the sensor only until then" {
+  var brewery = with_recipe()
+  brewery.run(["HOME red fv1", "START fv2 pale 1.06"])
+  brewery.hold(10, 1.051)
+  brewery.run(["PLACE red fv2"])
+  brewery.hold(10, 1.06)
+  lent = brewery.send("CURVE fv2")
+  expect brewery.send("START fv1 pale 1.051 {at_hour(0)}") == "OK 2 sensor=red"
+  expect brewery.send("CURVE fv1").starts_with("OK 11\n") and brewery.send("CURVE fv2") == lent
+  expect brewery.sensor_line("red").starts_with("red tank=fv2 ")
+}
+
+test "a batch starts without a sensor that has no room for another placement" {
+  var brewery = started_at_home()
+  for _ in 2..1_000 {
+    brewery.now += 1h
+    brewery.run(["PLACE red fv1"])
+  }
+
+  for reply in ["OK 2 sensor=red", "OK 3"] {
+    brewery.now += 1h
+    brewery.run(["CLOSE fv1"])
+    expect brewery.send("START fv1 pale 1.051") == reply
+  }
+
+  expect brewery.sensor_line("red") == "red lifted heard=never home=fv1"
+  expect brewery.send("PLACE blue fv1") == "OK"
 }

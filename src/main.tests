@@ -79,6 +79,24 @@ test "a plan survives a change of its recipe and a power failure" {
   })
 }
 
+test "a home survives a power failure, and so does the loss of the one that it replaced" {
+  with_server(() => {
+    for line in ["RECIPE pale 1.011 16", "HOME red fv1", "HOME blue fv1"] {
+      expect send("ann", line) == "OK"
+    }
+
+    expect send("ann", "SENSOR red") == "OK 1\nred lifted heard=never"
+    expect send("ann", "HOME blue fv2") == "OK"
+    power_loss()
+    start([])
+    sign_in("later")
+    expect send("later", "START fv1 pale 1.051") == "OK 1"
+    expect send("later", "START fv2 pale 1.051") == "OK 2 sensor=blue"
+    for _ in 0..2 { expect send("later", "HOME blue") == "OK" }
+    expect send("later", "SENSOR blue") == "OK 1\nblue tank=fv2 heard=never"
+  })
+}
+
 test "a bad argument leaves the connection open, and a line that isn't a command closes it" {
   with_server(() => {
     expect send("ann", "RECIPE pale 11 16").starts_with("ERR bad_gravity ")

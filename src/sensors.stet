@@ -12,7 +12,7 @@ pub data Stay { batch: BatchId, from: Moment, until: Moment? = none }
 
 pub fn Stay.ends_by(self, at: Moment) -> Bool { @until is some(end) and end <= at }
 
-fn Stay.includes(self, at: Moment) -> Bool { @from <= at and not @ends_by(at) }
+pub fn Stay.includes(self, at: Moment) -> Bool { @from <= at and not @ends_by(at) }
 
 // A sample that's taken at the very time of a move or a CLOSE may have come just before it.
 pub fn Stay.spans(self, first: Moment, last: Moment) -> Bool {

@@ -118,7 +118,8 @@ fn State.latest_batch_in(self, tank: Name) -> Batch? {
   none
 }
 
-pub fn State.start(edit self, batch: Batch) -> BatchId {
+// Returns the new batch, and the sensor that was placed in it.
+pub fn State.start(edit self, batch: Batch) -> (BatchId, Name?) {
   if not @recipes.has(batch.recipe) { fail Rejection.no_recipe }
   if @tanks.has(batch.tank) { fail Rejection.occupied }
   if @tanks.size() >= max_tanks or @batches.size() >= max_batches { fail Rejection.full }
@@ -131,7 +132,7 @@ pub fn State.start(edit self, batch: Batch) -> BatchId {
   id = BatchId(@batches.size() + 1)
   @tanks.insert(batch.tank, id)
   @batches.insert(id, batch)
-  id
+  (id, @place_at_home(batch.tank, batch.started))
 }
 
 pub fn State.record(edit self, tank: Name, at: Moment, event: Event) -> EntryId {
@@ -265,6 +266,19 @@ pub fn State.set_home(edit self, sensor: Name, tank: Name) {
 }
 
 pub fn State.remove_home(edit self, sensor: Name) { @homes.remove(sensor) }
+
+// Places a tank's own sensor in the batch that has just started there, if it can, and returns it.
+fn State.place_at_home(edit self, tank: Name, at: Moment) -> Name? {
+  name = try @home_sensor(tank)
+
+  // One that's on loan is reading another beer, whose readings this batch mustn't get.
+  if @sensor(name).stays.any(stay => stay.includes(at) and @batch(stay.batch).tank != tank) {
+    return none
+  }
+
+  _ = @place(name, tank, at) catch :full { return none }
+  name
+}
 
 // ## Readings
 
