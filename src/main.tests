@@ -217,6 +217,39 @@ test "when two brewers fill a tank or place a sensor in it at once, only one suc
   })
 }
 
+test "when two brewers give a tank a sensor at once and both start it, one sensor is placed" {
+  with_server(() => {
+    sign_in("bo")
+    expect send("ann", "RECIPE pale 1.011 16") == "OK"
+    starts = simulate(only: [], () => tasks.map(["ann", "bo"], brewer => {
+      expect send(brewer, "HOME {brewer} fv1") == "OK"
+      send(brewer, "START fv1 pale 1.051")
+    })).sorted()
+
+    expect starts[0].starts_with("ERR occupied ")
+    lines = ["ann", "bo"].map(sensor => send("ann", "SENSOR {sensor}"))
+    expect lines.count(line => line.ends_with(" home=fv1")) == 1
+    for i, sensor in ["ann", "bo"] {
+      expect lines[i].contains(" tank=fv1 ") == (starts[1] == "OK 1 sensor={sensor}")
+    }
+
+    expect lines.count(line => line.contains(" tank=fv1 ")) == 1
+  })
+}
+
+test "whatever fails, a batch and its home sensor's stay are kept together or not at all" {
+  with_server(() => {
+    expect send("ann", "RECIPE pale 1.011 16\nHOME red fv1") == "OK\nOK"
+    reply = simulate(() => send("ann", "START fv1 pale 1.051"))
+    power_loss()
+    start([])
+    sign_in("later")
+    is_placed = send("later", "SENSOR red").contains(" tank=fv1 ")
+    expect is_placed == send("later", "TANKS").contains("fv1 batch=1 ")
+    if reply.starts_with("OK") { expect reply == "OK 1 sensor=red" and is_placed }
+  })
+}
+
 test "when two brewers skip the same step at once, only one succeeds" {
   with_server(() => {
     sign_in("bo")

@@ -163,11 +163,21 @@ test "each quota can be reached, and not passed" {
 type Tank = fv1 | fv2
 type Color = red | blue
 type Hour = Int where 0 <= it < 12
-type Step = place(Color, Tank, Hour) | lift(Color, Hour) | refill(Tank, Hour)
+
+type Step =
+  | place(Color, Tank, Hour)
+  | lift(Color, Hour)
+  | refill(Tank, closed: Hour, started: Hour?)  // With none, it starts when the last one did.
+  | home(Color, Tank?)
 
 // The model keeps what the brewer said, in any order: the batch that a sensor went into at an hour,
-// or none for a LIFT, and the hour at which each batch was closed.
-data Diary { moves: Map<(Color, Int), Int?> = Map(), closed: Map<Int, Int> = Map() }
+// or none for a LIFT, each batch's tank and the hour at which it was closed, and the homes.
+data Diary {
+  moves: Map<(Color, Int), Int?> = Map(),
+  tanks: List<Tank> = [:fv1, :fv2],
+  closed: Map<Int, Int> = Map(),
+  homes: Map<Tank, Color> = Map(),
+}
 
 fn Diary.batch_at(self, color: Color, at: Int) -> Int? {
   for earlier in reverse 0..=at {
@@ -191,8 +201,18 @@ fn Diary.place(edit self, color: Color, batch: Int, from: Int) -> Text {
   if until is some(end) { until_hour(end) } else { "OK" }
 }
 
+// Returns the reply that the brewer should get.
+fn Diary.start(edit self, tank: Tank, at: Int) -> Text {
+  @tanks.push(tank)
+  batch = @tanks.size
+  color = @homes.get(tank) else return "OK {batch}"
+  if @batch_at(color, at) is some(other) and @tanks[other - 1] != tank { return "OK {batch}" }
+  _ = @place(color, batch, at)
+  "OK {batch} sensor={color.name}"
+}
+
 test "each batch gets just the readings that were taken in it" (steps: List<Step>) {
-  var brewery = with_pale_ale(), diary = Diary {}, in_tank = [1, 2], batch_count = 2
+  var brewery = with_pale_ale(), diary = Diary {}, in_tank = [1, 2], started = [0, 0]
   brewery.run(["START fv2 pale 1.051"])
   brewery.now = hour(12)
   for at in 0..12 {
@@ -205,25 +225,39 @@ test "each batch gets just the readings that were taken in it" (steps: List<Step
     match step {
       :place(color, tank, from) => {
         reply = brewery.send("PLACE {color.name} {tank.name} {at_hour(from)}")
-        expect reply == diary.place(color, in_tank[Int(tank)], from)
+        i = Int(tank)
+        expected = if from < started[i] {
+          "ERR early"
+        } else {
+          diary.place(color, in_tank[i], from)
+        }
+
+        expect reply == expected
       }
       :lift(color, from) => {
         if brewery.send("LIFT {color.name} {at_hour(from)}") != "OK" { continue }
         diary.moves[(color, from)] = none
       }
-      :refill(tank, from) => {
-        brewery.run([
-          "CLOSE {tank.name} {at_hour(from)}",
-          "START {tank.name} pale 1.051 {at_hour(0)}",
-        ])
-        diary.closed[in_tank[Int(tank)]] = from
-        batch_count += 1
-        in_tank[Int(tank)] = batch_count
+      :refill(tank, until, from) => {
+        i = Int(tank)
+        closed = max(until, started[i])
+        brewery.run(["CLOSE {tank.name} {at_hour(closed)}"])
+        diary.closed[in_tank[i]] = closed
+
+        started[i] = max(from else 0, started[i])
+        reply = brewery.send("START {tank.name} pale 1.051 {at_hour(started[i])}")
+        expect reply == diary.start(tank, started[i])
+        in_tank[i] = diary.tanks.size
+      }
+      :home(color, tank) => {
+        brewery.run(["HOME {color.name} {tank?.name else ""}"])
+        diary.homes.retain((_, other) => other != color)
+        if tank is some(home) { diary.homes[home] = color }
       }
     }
   }
 
-  for batch in 1..=batch_count {
+  for batch in 1..=diary.tanks.size {
     var expected = List<Reading>()
     for at in 0..12 {
       for color in Color.all {
