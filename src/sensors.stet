@@ -69,6 +69,10 @@ pub spec fn Sensor.reports_to(self, batch: BatchId, at: Moment) -> Bool {
   any stay in @stays { stay.batch == batch and stay.covers(at) }
 }
 
+pub spec fn Sensor.is_in(self, batch: BatchId, at: Moment) -> Bool {
+  any stay in @stays { stay.batch == batch and stay.includes(at) }
+}
+
 // Whether the brewer has recorded that the sensor went somewhere other than this batch just then.
 spec fn Sensor.moves_away(self, batch: BatchId, at: Moment) -> Bool {
   @lifts.has(at) or any stay in @stays { stay.from == at and stay.batch != batch }
@@ -110,6 +114,13 @@ pub fn Sensor.place(edit self, batch: BatchId, at: Moment) -> Stay {
   // No reading that was taken after a later move changes hands.
   claim every move: Moment, taken: Moment, owner: BatchId {
     if at < move <= taken and (old self).moves_away(batch, move) {
+      @reports_to(owner, taken) == (old self).reports_to(owner, taken)
+    }
+  }
+
+  // The only other batch that can lose or gain a reading is one that the sensor was in just then.
+  claim every taken: Moment, owner: BatchId {
+    if owner != batch and not (old self).is_in(owner, at) {
       @reports_to(owner, taken) == (old self).reports_to(owner, taken)
     }
   }

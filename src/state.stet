@@ -120,6 +120,14 @@ fn State.latest_batch_in(self, tank: Name) -> Batch? {
 
 // Returns the new batch, and the sensor that was placed in it.
 pub fn State.start(edit self, batch: Batch) -> (BatchId, Name?) {
+  proved require batch.sensors.is_empty()
+
+  // One that's refused changes nothing, so it places no sensor.
+  claim if fails { identical(self, old self) }
+
+  // No batch in another tank loses or gains a reading.
+  claim @keeps_readings_outside(batch.tank, old self)
+
   if not @recipes.has(batch.recipe) { fail Rejection.no_recipe }
   if @tanks.has(batch.tank) { fail Rejection.occupied }
   if @tanks.size() >= max_tanks or @batches.size() >= max_batches { fail Rejection.full }
@@ -198,6 +206,8 @@ fn State.stays_in(self, id: BatchId) -> List<(Name, Stay)> {
     stay.batch == id and @sensors.row(name) is some(sensor) and sensor.stays.has(stay)
   }
 
+  claim if @batches.row(id) is some(batch) and batch.sensors.is_empty() { result.is_empty() }
+
   var found = List<(Name, Stay)>()
   for name in @batch(id).sensors {
     for stay in @sensor(name).stays {
@@ -210,6 +220,21 @@ fn State.stays_in(self, id: BatchId) -> List<(Name, Stay)> {
 
 // Returns the time of the sensor's next move, if one that's already recorded ends this stay.
 pub fn State.place(edit self, name: Name, tank: Name, at: Moment) -> Moment? {
+  claim if fails { identical(self, old self) }
+
+  // A batch that has never had a sensor takes any that has room, from its start on.
+  claim if (old @tanks).row(tank) is some(into) and (old @batches).row(into) is some(was) {
+    if was.sensors.is_empty() and was.started <= at { succeeds or fails Rejection.full }
+  }
+
+  // Of the other batches, only one that the sensor was in just then can lose or gain a reading.
+  claim every other: BatchId, any_name: Name, taken: Moment {
+    if (old @tanks).row(tank) != other
+        and not ((old @sensors).row(name) is some(was) and was.is_in(other, at)) {
+      @gets_from(other, any_name, taken) == (old self).gets_from(other, any_name, taken)
+    }
+  }
+
   id = @batch_in(tank)
   var batch = @batch(id), sensor = @sensor_to_move(name, at)
   if at < batch.started { fail Rejection.early }
@@ -259,16 +284,49 @@ fn State.save_move(edit self, name: Name, moved: Sensor) {
 fn State.home_sensor(self, tank: Name) -> Name? { (try @homes.find(it => it.tank, tank)).0 }
 
 pub fn State.set_home(edit self, sensor: Name, tank: Name) {
+  claim @differs_only_in_homes(old self)
+
   // This comes first, since it may make room.
   if @home_sensor(tank) is some(replaced) { @remove_home(replaced) }
   if not @has_room_for(sensor) { fail Rejection.full }
   @homes.put(sensor, tank)
 }
 
-pub fn State.remove_home(edit self, sensor: Name) { @homes.remove(sensor) }
+pub fn State.remove_home(edit self, sensor: Name) {
+  claim @differs_only_in_homes(old self)
+
+  @homes.remove(sensor)
+}
+
+spec fn State.differs_only_in_homes(self, was: State) -> Bool {
+  identical(self, State { ..was, homes: @homes })
+}
+
+// Whether each batch that was in any other tank has the same times from each sensor as it had.
+spec fn State.keeps_readings_outside(self, tank: Name, was: State) -> Bool {
+  every id: BatchId, name: Name, taken: Moment {
+    if was.batches.row(id) is some(batch) and batch.tank != tank {
+      @gets_from(id, name, taken) == was.gets_from(id, name, taken)
+    }
+  }
+}
+
+spec fn State.gets_from(self, id: BatchId, name: Name, taken: Moment) -> Bool {
+  @sensors.row(name) is some(sensor) and sensor.reports_to(id, taken)
+}
 
 // Places a tank's own sensor in the batch that has just started there, if it can, and returns it.
 fn State.place_at_home(edit self, tank: Name, at: Moment) -> Name? {
+  proved require @tanks.row(tank) is some(id)
+    and @batches.row(id) is some(batch)
+    and batch.tank == tank
+    and batch.started == at
+    and batch.sensors.is_empty()
+
+  // A home never makes a START fail.
+  claim succeeds
+  claim @keeps_readings_outside(tank, old self)
+
   name = try @home_sensor(tank)
 
   // One that's on loan is reading another beer, whose readings this batch mustn't get.
