@@ -63,7 +63,7 @@ class Sensor:
 
 
 class Worker:
-    """Brews one batch after another with every kind of command, in a tank of its own."""
+    """Brews one pair of batches after another with every kind of command, in a tank of its own."""
 
     # Each command, and then what's in the tank's log and whether its sensor is in it.
     STEPS = [
@@ -76,6 +76,10 @@ class Worker:
         ("SKIP {0} hops", ["addition oak", "skip hops"], True),
         ("LIFT {0}", ["addition oak", "skip hops"], False),
         ("PLAN {0}", ["addition oak", "skip hops"], False),
+        ("CLOSE {0}", None, False),
+        ("HOME {0} {0}", None, False),
+        ("START {0} {0} 1.05", [], True),
+        ("HOME {0}", [], True),
         ("CLOSE {0}", None, False),
         ("RECIPE {0} 1.011 {1}", None, False),
     ]
@@ -91,9 +95,9 @@ class Worker:
     def run(self, _server):
         brewer = Brewer()
         while True:
-            batches, step = divmod(self.done, len(self.STEPS))
+            pairs, step = divmod(self.done, len(self.STEPS))
             try:
-                reply = brewer.exchange(self.STEPS[step][0].format(self.name, (batches + 1) % 100))
+                reply = brewer.exchange(self.STEPS[step][0].format(self.name, (pairs + 1) % 100))
             except ConnectionError:
                 return
             if not reply:
@@ -103,21 +107,24 @@ class Worker:
 
     def expected_after(self, count):
         command, log, is_placed = self.STEPS[(count - 1) % len(self.STEPS)]
-        closed, recipes = (count + 1) // len(self.STEPS), count // len(self.STEPS)
+        recipes, step = divmod(count, len(self.STEPS))
+        closed = 2 * recipes + sum(line == "CLOSE {0}" for line, _, _ in self.STEPS[:step])
+        has_home = command in ("HOME {0} {0}", "START {0} {0} 1.05")
         recipe = f"{self.name} finish=1.0110 coldest={recipes % 100}.00"
         if command.startswith(("PLAN {0} hops", "SKIP", "LIFT")):
             recipe += " plan=hops:1.0140"
-        return log, is_placed, closed, recipe
+        return log, is_placed, has_home, closed, recipe
 
     def observe(self, brewer):
         def ask(query):
             reply = brewer.exchange(query)
             return None if reply.startswith("ERR no_batch") else brewer.lines_after(reply)
 
-        log = ask(f"LOG {self.name}")
+        log, [sensor] = ask(f"LOG {self.name}"), ask(f"SENSOR {self.name}")
         return (
             log and [line.split(" ", 2)[2] for line in log],
-            " tank=" in ask(f"SENSOR {self.name}")[0],
+            " tank=" in sensor,
+            sensor.endswith(f" home={self.name}"),
             len(ask(f"BATCHES {self.name}")),
             next(line for line in ask("RECIPES") if line.startswith(f"{self.name} ")),
         )

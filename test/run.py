@@ -1,6 +1,6 @@
 #!/usr/bin/env python3
 """Tries the built server over real sockets: a full cellar, a year-long batch, a kill, the
-longest plans and a shutdown.
+longest plans, the most homes and a shutdown.
 
 DAYS sets how long each of the 200 tanks has been reporting.
 """
@@ -78,6 +78,24 @@ def fill_plans(brewer):
     assert len(recipes) == 10_000 and recipes[-1].count(":1.0145") == 8
 
 
+def fill_homes(brewer):
+    """Gives a home to as many sensors as are allowed, and starts batches in two of those tanks."""
+    began = time.monotonic()
+    for n in range(1_000):
+        brewer.send(f"HOME s{n} fv{n}")
+    print(f"1000 HOMEs in {time.monotonic() - began:.2f} s")
+    assert brewer.exchange("HOME more new").startswith("ERR full ")
+
+    # A HOME that's refused leaves the tank its sensor.
+    assert brewer.exchange("HOME more fv0").startswith("ERR full ")
+    assert brewer.ask("SENSOR s0")[0].endswith(" home=fv0")
+
+    # That sensor has had all of its placements.
+    assert brewer.send("START fv0 pale 1.051") == "OK 201\n"
+    brewer.send("CLOSE fv0")
+    assert brewer.send("START fv999 pale 1.051") == "OK 202 sensor=s999\n"
+
+
 def main():
     server = start_server()
     try:
@@ -103,6 +121,7 @@ def main():
         line = brewer.ask("TANKS")[0]
         assert " next=oak " in line and " finish=1.0200 " in line, line
         fill_plans(brewer)
+        fill_homes(brewer)
 
         server.terminate()
         assert server.wait(30) == 0
