@@ -42,16 +42,17 @@ The first line is `AUTH token`. Each reply is `OK …` or `ERR word explanation`
 |-|-|
 | `RECIPE name finish coldest` | Sets a recipe's expected final gravity, and the lowest temperature at which its yeast works |
 | `PLAN recipe what gravity …` | Replaces a recipe's plan with up to eight additions, in order, each with the gravity that the beer should settle at before it. With none, it removes the plan. RECIPE leaves the plan alone |
-| `START tank recipe gravity` | Starts a batch at this original gravity, and returns its number |
+| `START tank recipe gravity` | Starts a batch at this original gravity, and returns its number. It places the sensor whose home that tank is, and names it too |
 | `PLACE sensor tank` | Puts a sensor in a tank, and takes it out of any other |
 | `LIFT sensor` | Takes a sensor out |
+| `HOME sensor tank` | Makes a tank a sensor's home, in place of whatever either had. With no tank, it removes the sensor's home. It moves nothing |
 | `SAMPLE tank gravity` | Logs a hand sample, and returns the entry's number |
 | `ADD tank what` | Logs an addition, such as `cherries`, and returns the entry's number |
 | `SKIP tank what` | Logs that this batch won't get a planned addition, and returns the entry's number. It gets `ERR not_planned` unless a step of that name is left |
 | `VOID tank entry` | Removes a mistaken sample, addition or skip |
 | `CLOSE tank` | Empties the tank. If the batch was done, later ones are compared with it |
 
-All but RECIPE, PLAN, SKIP and VOID may end with a past time, as in `AT 2027-03-01T14:30:00Z`. A START gets `ERR early` if its time is before the start, latest sample or latest addition of that tank's previous batch. It may be before that batch's CLOSE, or a SKIP.
+All but RECIPE, PLAN, HOME, SKIP and VOID may end with a past time, as in `AT 2027-03-01T14:30:00Z`. A START gets `ERR early` if its time is before the start, latest sample or latest addition of that tank's previous batch. It may be before that batch's CLOSE, or a SKIP.
 
 A PLACE with a past time holds until that sensor's next recorded LIFT, or its next PLACE into another batch, and the reply is then `OK until TIME`. That move and all later ones stand. It replaces a move at exactly the same time, which corrects a wrong tank, and any PLACE into the same batch before that next move. A CLOSE isn't a move, so closing a tank that the sensor had already left doesn't end its new stay.
 
@@ -63,7 +64,7 @@ A query is answered by `OK n` and then n lines.
 | `STATUS tank` | The same for one tank, with a sentence on its stage and on each sign |
 | `CURVE tank` | The corrected gravity and the temperature, hour by hour |
 | `LOG tank` | The samples, additions and skips |
-| `SENSOR name` | Where a sensor is, and its latest raw reading |
+| `SENSOR name` | Where a sensor is, its latest raw reading, and its home |
 | `RECIPES` | The recipes, and their plans |
 | `BATCHES recipe` | How the recipe's closed batches ended |
 
@@ -118,6 +119,29 @@ An ADD explains a `jump` that came before it only if its time is at most two hou
 
 A sample is disputed if it's more than 0.004 below what the sensor read, as the earlier samples since its PLACE correct it. Foam and a cold crash's lift don't count toward that, and the original gravity is never disputed. A disputed sample corrects nothing and confirms nothing, so sample again or VOID it. If another is also that low, at least 15 minutes later and with no ordinary sample or move of the sensor between them, both count. If an ordinary one comes first, the disputed one stays in the log and is ignored.
 
+## Home tanks
+A sensor that lives in one tank, brew after brew, needs no PLACE. Replies are indented here, and a plain `OK` is left out:
+
+    RECIPE pale 1.011 16
+    HOME red fv1
+    START fv1 pale 1.051
+      OK 1 sensor=red
+
+Two weeks later, that beer is packaged, and the next one goes in:
+
+    CLOSE fv1
+    START fv1 pale 1.060
+      OK 2 sensor=red
+    SENSOR red
+      OK 1
+      red tank=fv1 heard=2027-03-15T09:45:00Z gravity=1.0600 temperature=19.00 home=fv1
+
+The sensor is placed from the START's time, just as a PLACE would do it. So that's an ordinary stay, and a START with a past time holds it only until the sensor's next recorded move. A HOME doesn't put it in a batch that has already started.
+
+**If the reply names no sensor, the batch has none.** The START leaves a sensor alone if it's recorded as being in another tank at that time, since it would be reading that beer. PLACE it once it's back. It also leaves one that has had its 1,000 placements.
+
+The server can't know of a loan that you haven't recorded. If you record one after the START, its PLACE gets `OK until` the START's time, and a second PLACE at exactly that time keeps the sensor in the other tank. To use another sensor from the start, first LIFT the tank's own `AT` the START's time.
+
 ## Planned additions
 A kriek's base should stop at 1.014, and its cherries take it down to 1.007. Replies are indented here, and their `OK` lines are left out:
 
@@ -154,7 +178,7 @@ While the target is a step's gravity, `finish` shows it, and `eta` is when the b
 
 ## Other limits
 - **An unrecorded move can mix two beers with no warning.** It's noticed only as a jump, so it goes unseen if the beers are within 0.010, or if the new one is lower and the sensor was silent for an hour for each 0.002 beyond that. It also does from two hours before an ADD to three hours after.
-- **A PLACE or a LIFT with a past time can take readings from a closed batch,** without asking, since that's how a forgotten move is recorded. That batch is then judged again by today's rules, and there's no way back. Nothing else changes a closed batch's verdict.
+- **A PLACE or a LIFT with a past time can take readings from a closed batch,** without asking, since that's how a forgotten move is recorded. So can a START in a sensor's home, if its time is before that tank's last CLOSE. That batch is then judged again by today's rules, and there's no way back. Nothing else changes a closed batch's verdict.
 - A LIFT with a past time doesn't cancel a later LIFT, since the sensor may have been in an unrecorded tank in between. A PLACE at the later one's time replaces it.
 - A cold crash withdraws done if it lifts the reading to over 0.004 above the finish. The beer is then `chilled` until a new sample corrects the sensor. An ADD of finings in the cold withdraws it too, and then it takes two more warm days.
 - **A real fall can hide in a cold crash.** Some sensors read lower as they cool, so an hour doesn't count toward a steady fall if the beer is too cold for its yeast, and over 0.5 °C colder than five or ten hours before. A beer that really falls in those hours stays done until it's 0.002 below its plateau, or two samples show the fall. So can a cold one whose thermostat swings that far. A reading that sinks by over 0.002 still withdraws done, as does one that falls steadily before the beer is too cold, or once its temperature holds.
@@ -196,6 +220,11 @@ The stage in a tank's report is judged from that batch's own curve and target:
 - Whatever moves are recorded, no reading belongs to two batches. A batch's readings were taken during its stays, even by a clock that's two minutes out.
 - A PLACE holds until the next move among those that are saved for its sensor, and no reading that was taken after that move changes batches.
 
+Homes disturb nothing else:
+- Setting or removing a home changes nothing that's stored but the homes.
+- A START that's refused changes nothing, so it places no sensor. The step that places a home's sensor never refuses one.
+- A START never changes which readings belong to a batch in another tank.
+
 The reply to a reading or a command is made an `OK` only after the store has accepted a change. That it's the right change, and that this reply is the one sent, are only tested. Saving a reading keeps it, or an earlier one from the same five minutes, and disturbs no other. The proofs take the store's word for what it saves and reads back.
 
 ## What's only tested
@@ -205,6 +234,7 @@ Nothing has been tried on a real brewery's readings. The simulated ones have bub
 - That an undisputed sample which is far from the sensor confirms nothing, because its correction tilts the curve until that isn't flat. A sample can be lower than the sensor by about 0.0003, or higher by 0.00075, for each day since the one before. For chilled beer, the sensor's rise since its last warm day doesn't count toward that. If no sample has checked that sensor yet, it can be 0.004 lower, or any distance higher.
 - Finding jumps, and so moves that nobody recorded. A move to a beer that was 0.015 to 0.025 away, mostly in a fast fermentation, was missed in 2 or 3 runs of 100, or 6 if the sensor reported hourly. A move to a beer within 0.010 isn't seen at all, and a silence can hide a move to any lower one.
 - That the saved moves are those that the brewer recorded, whatever was closed in between, when a tank is `crowded`, and when a START is `early`.
+- That a START does place its tank's sensor, and leaves one that's on loan or has no room. Also which homes a HOME replaces, how they count toward the 1,000 sensors, and that no curve or stage depends on them.
 - That a finished beer is called done, and a stuck one stalled. The tests take ales and lagers through to done, and ales with fruit, a change of sensor, or a cold crash before or after the sample. Those sensors report every 15 minutes, and the table above has other rates. Two bubbles together can still pass for a jump, beside an outage or on a sensor that reports hourly.
 - That a beer which falls again after a pause loses done, and that a finished one keeps it, even if its reading sinks in a cold crash.
 - That a base which has settled is called ready, when a SKIP is refused, and that one changes nothing but where the batch stands.
@@ -215,4 +245,4 @@ Nothing has been tried on a real brewery's readings. The simulated ones have bub
 Each change is also checked as it's saved, and refused if it would remove a batch or a recipe.
 
 ## Where things are
-**talk**, **protocol**, **commands** and **queries** serve brewers, and **collector** and **readings** serve sensors. **state** stores raw readings and what the brewer recorded, and **sensors** says which batch a reading belongs to. A tank's report is worked out afresh each time, so a late reading or a corrected log takes effect at once. **curve** builds on **jumps**, **smoothing** and **correction**, which compares samples with **levels**, and **disputes** says which of them to believe. **targets** says where a batch stands in the plan that **recipes** gives it. **completion**, **falls**, **rise** and **stages** judge the curve by that, **shapes** and **forecasts** compare it with earlier **outcomes**, and **signs**, **waits** and **reports** put it into words. **terms** defines what the claims about curves, plans and done say.
+**talk**, **protocol**, **commands** and **queries** serve brewers, and **collector** and **readings** serve sensors. **state** stores raw readings and what the brewer recorded, including each sensor's home, and **sensors** says which batch a reading belongs to. A tank's report is worked out afresh each time, so a late reading or a corrected log takes effect at once. **curve** builds on **jumps**, **smoothing** and **correction**, which compares samples with **levels**, and **disputes** says which of them to believe. **targets** says where a batch stands in the plan that **recipes** gives it. **completion**, **falls**, **rise** and **stages** judge the curve by that, **shapes** and **forecasts** compare it with earlier **outcomes**, and **signs**, **waits** and **reports** put it into words. **terms** defines what the claims about curves, plans and done say.

@@ -185,6 +185,26 @@ test "a loan that has ended holds back only a START from before its end" {
   expect brewery.send("START fv2 pale 1.051 {at_hour(at)}") == reply
 }
 
+test "a loan that's recorded after the START can be carried on past it" {
+  var brewery = with_recipe()
+  brewery.run(["HOME red fv2", "START fv1 pale 1.051"])
+  brewery.hold(10, 1.051)
+  expect brewery.send("START fv2 pale 1.06") == "OK 2 sensor=red"
+  brewery.hold(10, 1.051)
+  expect brewery.send("PLACE red fv1 {at_hour(0)}") == "OK until {time_text(hour(10))}"
+  expect brewery.send("PLACE red fv1 {at_hour(10)}") == "OK"
+  expect brewery.send("CURVE fv1").starts_with("OK 21\n")
+  expect brewery.send("CURVE fv2").starts_with("OK 1\n")
+}
+
+test "a LIFT at the START's time makes way for another sensor from then" {
+  var brewery = started_at_home()
+  brewery.hold(10, 1.051, sensor: "blue")
+  expect brewery.send("PLACE blue fv1 {at_hour(0)}") == "ERR crowded"
+  brewery.run(["LIFT red {at_hour(0)}", "PLACE blue fv1 {at_hour(0)}"])
+  expect brewery.send("CURVE fv1").starts_with("OK 11\n")
+}
+
 test "a START from before a loan places the sensor only until then" {
   var brewery = with_recipe()
   brewery.run(["HOME red fv1", "START fv2 pale 1.06"])
