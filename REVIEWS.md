@@ -28,3 +28,25 @@ The rest stay as they are, and README.md gives each one's limit:
 - Foam can be reported as a jump, if it lets go during a steep rise or a long outage.
 - A noisy hourly sensor keeps a finished beer waiting.
 - A right sample can leave the curve out until the next one.
+
+## 2027-01-09, second review, after plans and homes
+I fed the built server about 2,000 simulated beers, with stalls, new falls, outages, cold crashes, biased sensors and unrecorded moves, and ran 500 random histories of HOME, START, PLACE, LIFT, PLAN, SKIP and CLOSE with past times. I also tried forecasts around additions, the gaps that README.md names for homes and plans, odd lines, mistyped years, a stranger, eight STARTs at once, a kill, and three-year batches (STATUS took 0.1 s). I found no panic, and no stalled or falling beer that was done, outside the gaps below. A data file that I cut in half opened with its first half, and the server's log said that it had dropped a torn end.
+
+Unless it says otherwise, each case has the recipe, beer and sensor of the first review, and its sensor is in from hour 0.
+
+### Bugs, worst first
+1. **A finished, sampled beer isn't done if its sensor ends a few points high, and is said to be still falling.** The sensor is right at 1.051, but reads 1.014 from hour 96, where the beer is at 1.011. At hour 160 it's `unconfirmed`, and asks for a sample. After `SAMPLE` 1.011 it should be done (rule 6). At hour 161 it was `finishing`, with "It's still falling", though the sensor had been flat for 65 hours. At hour 400 it was `unconfirmed`. An error of 0.0025 is enough. With a sensor that reads 1.018, and that sample at hours 262 and 263, the answers were the same, though rule 6 says that two samples settle a dispute. Another sample 49 hours after the first did make the first beer done. README.md gives this limit under "What's only tested", but rule 6 has no such exception.
+2. **An earlier batch's early ADD makes a healthy beer `behind`, and its `eta` days late.** One batch gets `ADD` hops at hour 24, which doesn't change its gravity, is sampled at hour 160, and is closed as done. The next follows exactly the same curve, with no ADD so far. At hour 72 it should have no sign, and an `eta` near hour 96, since it has taken no longer than the first to get as far. It was "50 hours behind the recipe's earlier ones", with an `eta` of hour 145. It was `behind` at each look from hour 48 to 84. The recipe has no plan.
+3. **While fruit is raising the gravity, `eta` is hours away when the finish is days away.** With `RECIPE kriek 1.007 16` and `PLAN kriek cherries 1.014`, a beer is at 1.014 from hour 96, and is sampled at hour 160. After `ADD` cherries at hour 170 it rises evenly to 1.024 at hour 218, and falls to 1.007 at hour 314. It's sampled at hour 390, and closed as done. The next follows exactly the same course, so its `eta` should be near hour 310. At hour 174 it was `starting` at 1.0146, with `finish=1.0070` and an `eta` of hour 176. At hour 182 that was hour 190, and at hour 194 it was hour 227.
+
+### For the owner to decide
+README.md or NOTES.md allows each of these, and I saw each happen.
+- **Should a START say so when its sensor's stay is already over?** Red's home is fv1. After `LIFT red` at hour 181, a `CLOSE` `AT` hour 168 and a START `AT` hour 180 gave `sensor=red`. But red was `lifted`, and 40 hours later the curve had one point. A PLACE would have said `until`.
+- **Should a LIFT be able to go back beyond the latest placement, now that every START makes one?**
+  - A done beer's sensor went into rinse water at hour 169, and the tank was closed and started again at hour 180. The old batch was listed as `unknown`, and `LIFT` `AT` hour 168 got `ERR early`, so it couldn't be mended.
+  - A START placed red at hour 180, but blue was the one in the beer, and red was PLACEd in another tank at hour 190. `PLACE blue` `AT` hour 180 got `ERR crowded`, and the LIFT that README.md advises got `ERR early`.
+- **Should there be a sign when a sensor is far from the original gravity?** A START now places a home's sensor wherever it really is. One that was left in water, at 1.000, showed a 1.051 beer as `stalled` at 1.0510, and got a right sample disputed. One on an unrecorded loan showed the other beer's fall as this one's, ending `stalled` at 1.0240. Neither had a sign that doubted the sensor.
+- **Should one mistyped START be able to spoil the tank's last batch?** A batch with no samples was closed as `unconfirmed` at 1.0110 at hour 200. A START `AT` hour 50 got a plain `OK` with `sensor=`, and left it `unknown` at 1.0342 for good. That used to take a PLACE as well.
+- **Should a stall be done after a skipped step?** With `RECIPE stout 1.020 16` and `PLAN stout lactose 1.011 cocoa 1.020`, a stout that stuck at 1.022 was `done` after `SKIP` lactose, `ADD` cocoa and a sample, with no sign.
+- **Should a PLACE in the same tank withdraw done?** A sensor read 0.003 high throughout, and its beer was done at hour 160. A PLACE at hour 180, as if to vouch for it, dropped the correction, and left the beer `finishing` at 1.0140.
+- **Should `eta` count the days that an earlier batch waited for an unplanned ADD?** That one reached 1.011 at hour 96, and got hops at hour 200. The next had an `eta` of hour 211 at hour 48, and of hour 273 at hour 130, when it had been at its finish for 34 hours.
