@@ -198,16 +198,20 @@ A datagram is `READING sensor taken gravity temperature sent signature`. `taken`
 | none | It was lost, or its signature is wrong |
 
 ## What's proved
-A curve has a *point* for each hour, made from the readings around it. Its *last segment* is the part since the latest addition, or since the start. A sensor's *stay* runs from a PLACE to its next move.
+A curve has a *point* for each hour, made from the readings around it. Its *last segment* is the part since the latest addition, or since the start. A sensor's *stay* runs from a PLACE, or a START that places it, to its next move or the CLOSE.
 
-A beer isn't called done or ready unless all of this is true of its last segment:
-- Neither its last point nor its latest hand sample is more than 0.004 above its target.
+A beer that's in its tank isn't called done or ready unless all of this is true of its last segment:
+- Neither its last point nor its latest hand sample is more than 0.004 above its target. Either may be of any age, since done outlasts a sensor's silence.
 - It has 48 hours that are flat within 0.0015, with no point too cold for the yeast and no gap of over six hours. Its last point is still within 0.002 of their end, unless it's higher and too cold.
 - The median of their second day is at most 0.0003 below that of their first.
-- Over 12 points of that day had fallen by at most 0.0003 since the day before, or all of them if there are no more. Or else most points of both days had fallen by at most 0.0005 in two. Points that would be compared with the same earlier one, as after an outage, count once. So a curve that has always fallen by 0.0005 a day is never done. Finding a fall that comes after those hours is only tested.
-- Those falls are just as small in what the sensor read before any correction, and each is measured within one stay of one sensor. So no single sample can explain a fall away. The exception is a fall between two undisputed samples, give or take an hour, that are 48 hours or more apart and agree within 0.0005. The first has to be near the target, and taken once any addition had mixed in.
+- It had stopped falling in those hours, by one of two tests. So a curve that has always fallen by 0.0005 a day is never done. Finding a fall that comes after those hours is only tested.
+  - More than 12 points of the second day were at most 0.0003 lower than a day before. If an outage leaves 12 or fewer to compare, all of them were.
+  - Or most points of both days were at most 0.0005 lower than two days before. In either test, points that share the same earlier one count once.
+- No single sample can explain a fall away, since that test is also met by what the sensor read before any correction, comparing points from the same stay. Only two samples can excuse a fall, and only for the time between them, give or take an hour. They have to be undisputed, 48 hours or more apart, and within 0.0005 of each other. The first has to be near the target, and taken once any addition had mixed in.
 - Its latest sample isn't marked as disputed, was taken once those hours were over, and is within 0.002 of their end. That's the curve as the same sample has corrected it, and deciding which samples to dispute is only tested. So **no limit is proved on how far the sample is from what the sensor read**.
 - The curve isn't marked as having jumped. Finding a jump, and deciding whether a PLACE or an ADD explains it, are only tested.
+
+That a closed batch's verdict in BATCHES follows those rules too is only tested.
 
 A batch's next step and target are those that Planned additions gives, for any plan and log:
 - A tank's report never has the stage `done` while a planned addition is neither made nor skipped, and has `ready` only while one is.
@@ -220,10 +224,10 @@ The stage in a tank's report is judged from that batch's own curve and target:
 - Whatever moves are recorded, no reading belongs to two batches. A batch's readings were taken during its stays, even by a clock that's two minutes out.
 - A PLACE holds until the next move among those that are saved for its sensor, and no reading that was taken after that move changes batches.
 
-Homes disturb nothing else:
+Of homes, this much is proved:
 - Setting or removing a home changes nothing that's stored but the homes.
-- A START that's refused changes nothing, so it places no sensor. The step that places a home's sensor never refuses one.
-- A START never changes which readings belong to a batch in another tank.
+- A START that's refused changes nothing, so it places no sensor. Placing the tank's sensor never makes a START fail.
+- A START doesn't change which readings belong to a batch in another tank, going by the moves that are recorded so far. It can take readings from its own tank's last batch, and from a loan that you haven't recorded yet (see Home tanks).
 
 The reply to a reading or a command is made an `OK` only after the store has accepted a change. That it's the right change, and that this reply is the one sent, are only tested. Saving a reading keeps it, or an earlier one from the same five minutes, and disturbs no other. The proofs take the store's word for what it saves and reads back.
 
