@@ -50,3 +50,22 @@ README.md or NOTES.md allows each of these, and I saw each happen.
 - **Should a stall be done after a skipped step?** With `RECIPE stout 1.020 16` and `PLAN stout lactose 1.011 cocoa 1.020`, a stout that stuck at 1.022 was `done` after `SKIP` lactose, `ADD` cocoa and a sample, with no sign.
 - **Should a PLACE in the same tank withdraw done?** A sensor read 0.003 high throughout, and its beer was done at hour 160. A PLACE at hour 180, as if to vouch for it, dropped the correction, and left the beer `finishing` at 1.0140.
 - **Should `eta` count the days that an earlier batch waited for an unplanned ADD?** That one reached 1.011 at hour 96, and got hops at hour 200. The next had an `eta` of hour 211 at hour 48, and of hour 273 at hour 130, when it had been at its finish for 34 hours.
+
+## 2027-01-09, third review, of what the second didn't try
+I fed the built server very fast and very slow fermentations, readings that wander in a cycle, daily samples with rounding, and the hours just after an outage, and I followed the advice of the `jump` sign. I also tried data saved by three older builds, time zones and odd numbers, a command cut off before its newline, shortened signatures, senders that vanish, a second server on the same data, a store that can't write, and a data folder that's linked or replaced while in use. With 190 tanks holding a year of readings each, TANKS took 5 s and didn't hold up a sensor, the server used 100 MB, and a restart took 0.4 s. I found no lost data, no panic and no way in for a stranger. The code is the same as in the second review, so its bugs stand.
+
+Unless it says otherwise, each case has the recipe, beer and sensor of the first review, and its sensor is in from hour 0. A lager has `RECIPE lager 1.011 8`, and is at 11 °C.
+
+### Bugs, worst first
+1. **A very fast fermentation is taken for a `jump`, and is then never done.** A beer, such as a kveik, holds 1.083 for 4 hours, falls evenly to 1.011 at hour 20, and is sampled at hour 120. It should be `fermenting` and then done (rule 6), since a jump is an abrupt change, and no two readings in a row differ by more than 0.0012. At hours 10, 24 and 121 it was `unknown`, with a `jump`. Vouching for the sensor only brought another jump, and it took three PLACEs to make the beer done. Bubbles bring this on at a slower pace. Take a fall from 1.071 to 1.011 in 24 hours, with noise of 0.0003, and a bubble of 0.002 to 0.015 on one reading in ten. It ended in a `jump` in 22 runs of 100 with readings every 30 minutes, where the usual beer did in 1.
+2. **A finished beer is never done if bubbles slowly gather on a quiet sensor and let go.** From hour 96 the beer stays at 1.011, and the reading sinks evenly by 0.001 over 20 hours, springs back, and repeats. It's sampled at 1.011 every three days from hour 168. It should be done (rule 6), and its curve stayed within 0.0012 from hour 120 on. At hour 601, after seven such samples, it was `finishing`, with "It hasn't had two warm, flat days yet", and CLOSE listed it as that. A cycle of 16 hours does the same, whether the reading sinks or rises. With a cycle of 8 hours, or with noise of 0.0003 on top, it was done.
+3. **A batch whose yeast takes over a day to wake is `behind` an identical one.** A lager holds 1.051 for 36 hours, falls evenly to 1.011 at hour 240, is sampled at hour 320, and is closed as done. The next follows exactly the same curve, so it should have no sign. It was `behind` at each look from hour 26 to 38, and at hour 36 it was "35 hours behind the recipe's earlier ones". Its `eta` was hour 271 then, and hour 355 at hour 40, where it should be near 235. With noise of 0.0003, it was `behind` at hour 34 in 22 runs of 40. Neither batch has an ADD or an outage.
+4. **Just after a long outage, a beer that's falling steadily is `stalled`, or its `eta` is two weeks early.** A lager holds 1.051 for 24 hours, and falls by 0.002 a day to 1.011 at hour 504. Its sensor is silent from hour 100 to 148. It should be `fermenting` afterward, with an `eta` near hour 490. At hour 150 the `eta` was hour 161. At hour 152 it was `stalled`, with "The gravity has hardly fallen for two warm days", though it had fallen by 0.004 in those days. At hour 153 it was `fermenting` again. An outage of 30 hours is enough. After one of 72, with noise of 0.0003, it was `stalled` for three hours.
+5. **One bubble after an outage withdraws done, and a CLOSE then records that for good.** The beer is done from its sample at hour 160. Its sensor is silent from hour 200 to 206, and the first reading after that is 0.006 high. It should stay done (rule 6). It was `slowing` at 1.0170, "well above the recipe's finish", for half an hour, or for two hours with an hourly sensor. Closed at hour 206.3, it was listed as `slowing` at 1.0170. README.md allows this of foam that holds the reading, but this is a single reading.
+
+### For the owner to decide
+README.md or NOTES.md allows each of these, and I saw each happen.
+- **Should one sample confirm a beer whose sensor is far below it, and has never moved?** A sensor was PLACEd at hour 3, too late for the original gravity to check it, but was really still in water, at 1.000. The beer was falling by 0.011 a day when it was sampled at 1.014 at hour 89. At hour 91 it was `done`, with no sign.
+- **Should fruit that dissolves during an outage be a `jump`?** After `ADD` cherries at hour 170, a beer rose evenly from 1.014 to 1.029 at hour 218, and its sensor was silent from hour 175 to 211. It then finished and was sampled, but was still `unknown` at hour 391. A silence can excuse a fall, but never a rise.
+- **Should STATUS ask for a sample that can't confirm the beer?** A sensor that read 0.003 high was PLACEd at hour 3, and lifted at hour 150, after the beer had gone flat. After samples of 1.011 at hours 160, 220 and 290, it still said "Take a hand sample to confirm it". One at hour 151 would have made it done.
+- **Should a forecast follow a batch that looked infected, or one from before the recipe was changed?** One batch went on down to 1.002, and was closed as done with the sign `low`. The next, healthy one had `finish=1.0020` at hour 48, and an `eta` of hour 380 in place of 96. And after a usual batch and then `RECIPE pale 1.020 16`, a beer that had reached 1.020 still had `finish=1.0110`, and an `eta` for that.
