@@ -1,0 +1,1 @@
+// Finds a sensor that may not be in the beer at all.
