@@ -1,6 +1,6 @@
 // Sensors that are recorded as being in the beer, and may not be.
-import ./brewery { Brewery, Course, hour, with_pale_ale }
-import ./simulation { Hydrometer, Trial }
+import ./brewery { Brewery, Course, finished, gravity_on, hour, with_pale_ale }
+import ./simulation { Hydrometer, Spell, Trial, between, draw_foam, gravity_of }
 import ./units { MeasuredGravity }
 
 const ale: Course = [(96, 1.011)]
@@ -85,4 +85,95 @@ test "a sensor in the beer that reads twelve points low is astray only until it 
   brewery.run(["SAMPLE fv1 1.011"])
   brewery.follow(course, 161)
   expect brewery.stage_name() == "done"
+}
+
+test "a sensor is astray only if it's over ten points low, and hasn't fallen by three" {
+  (first, later, is_astray) = each<(MeasuredGravity, MeasuredGravity, Bool)>(
+    (1.041, 1.041, false),
+    (1.0409, 1.0409, true),
+    (1.04, 1.0371, true),
+    (1.04, 1.037, false),
+  )
+
+  var brewery = reading_only(first, 0, 24)
+  brewery.fall(48, first, later)
+  brewery.hold(24, later)
+  expect brewery.is_astray() == is_astray
+}
+
+test "a beer that was done is done again once a sensor that's astray has been lifted" {
+  var brewery = finished()
+  brewery.run(["LIFT red", "PLACE blue fv1"])
+  brewery.hold(6, 1, sensor: "blue")
+  brewery.run(["SAMPLE fv1 1.011"])
+  expect brewery.is_astray()
+  brewery.run(["LIFT blue"])
+  expect brewery.stage_name() == "done"
+}
+
+test "a sample of fruited beer in an outage doesn't put a right sensor astray" {
+  var brewery = with_pale_ale()
+  brewery.now = hour(96)
+  brewery.run(["ADD fv1 cherries", "PLACE red fv1"])
+  brewery.hold(6, 1.014)
+  brewery.now += 6h
+  brewery.run(["SAMPLE fv1 1.0245"])
+  brewery.now += 30h
+  brewery.hold(6, 1.0235)
+  expect not brewery.send("TANKS").contains("astray")
+}
+
+// The sensor is in water, and meets foam on its first readings and every few days after that.
+fn draw_in_water(seed: Int, placed: Int) -> Trial {
+  var trial = Trial(seed, [(0, 1)], Hydrometer { period: each(5m, 15m, 60m) })
+  trial.sensor.noise = between(edit trial.rng, 0, 0.5)
+  trial.brewery.run(["LIFT red"])
+  trial.run_until(placed)
+  trial.brewery.run(["PLACE red fv1"])
+  for (from, until) in [(placed, placed + 2), (60, 90), (130, 160)] {
+    foam = draw_foam(edit trial.rng, from, until)
+    trial.sensor.foam.push(Spell { ..foam, points: between(edit trial.rng, -9, 9) })
+  }
+
+  trial
+}
+
+test "a sensor in water settles nothing, however the beer is sampled, planned, lifted or closed" {
+  set_time_limit(120s)
+  var trial = draw_in_water(each(0..60), each(0, 3, 20))
+  beer: Course = [(96, 1.015), (240, 1.012)]
+  if trial.rng.below(2) == 0 { trial.brewery.run(["PLAN pale plums 1.013"]) }
+  if trial.rng.below(3) == 0 { trial.brewery.run(["ADD fv1 hops"]) }
+  trial.run_until(48)
+  for until in 54..=216 by 18 {
+    trial.brewery.run(["SAMPLE fv1 {gravity_on(beer, trial.brewery.now)}"])
+    trial.run_until(until)
+
+    // Two bubbles together can pass for a jump, which sets the readings aside too.
+    expect trial.stage() == "unknown" and trial.brewery.field("signs") is some("astray" | "jump")
+
+    var lifted = copy trial.brewery
+    lifted.run(["LIFT red", "SAMPLE fv1 {gravity_on(beer, lifted.now)}"])
+    expect lifted.stage_name() == "unknown"
+    lifted.run(["CLOSE fv1"])
+    expect lifted.send("BATCHES pale").contains(" stage=unknown ")
+  }
+}
+
+test "a sensor in the beer is believed a day into its fall, however low it reads" {
+  set_time_limit(120s)
+  var trial = Trial(each(0..100), ale, Hydrometer { noise: 0.3 })
+  placed = if trial.rng.below(2) == 0 { 0 } else { trial.rng.below(72) }
+  trial.sensor.bias = between(edit trial.rng, -30, -12)
+  trial.brewery.run(["LIFT red"])
+  trial.run_until(placed)
+  trial.brewery.run(["PLACE red fv1"])
+  trial.sample()
+  trial.run_until(placed + 6)
+  expect trial.brewery.is_astray()
+  trial.run_until(max(placed, 12) + 26)
+  expect trial.stage() is "fermenting" | "finishing"
+  trial.run_until(216)
+  trial.sample()
+  expect trial.stage() == "done"
 }

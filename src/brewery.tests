@@ -127,12 +127,17 @@ pub fn Brewery.fall(edit self, hours: Int, from: MeasuredGravity, to: MeasuredGr
   }
 }
 
-// A beer's gravity at some hours. It holds 1.051 until hour 12, runs in straight lines between
-// these, and then holds the last of them.
+// A beer's gravity at some hours. It holds 1.051 until hour 12, unless these begin at hour 0, runs
+// in straight lines between them, and then holds the last.
 pub type Course = List<(Int, MeasuredGravity)>
 
 pub fn gravity_on(course: Course, at: Moment) -> MeasuredGravity {
   var from = hour(12), gravity: MeasuredGravity = 1.051
+  if course.first() is some((0, original)) {
+    from = hour(0)
+    gravity = original
+  }
+
   if at <= from { return gravity }
   for (count, next) in course {
     until = hour(count)
