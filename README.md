@@ -80,7 +80,7 @@ In a tank's line, `finish` is the gravity that it's expected to end at, and `eta
 | `unconfirmed` | It has had those days, so take a hand sample |
 | `ready` | It would be done, but its plan has a step left, and STATUS says what to add |
 | `done` | The sample agrees with the corrected curve |
-| `unknown` | The sensor is silent, or its readings have jumped |
+| `unknown` | The sensor is silent or astray, or its readings have jumped |
 
 A beer is flat when it has stayed within 0.0015 for 48 hours, and the median gravity of their second day is at most 0.0003 below that of their first. The first day has to be near the finish too.
 
@@ -113,11 +113,22 @@ Fruit can raise the gravity for days. Those hours count toward neither `slowing`
 
 Only cooling below the recipe's lowest temperature counts as chilling. Cooling that stays at or above it doesn't, so in RECIPE, give the lowest temperature at which you trust the yeast to finish.
 
-The early signs of a stall are `behind` the recipe's earlier batches, and sharp `cooling`. The other signs are a `jump` that nothing explains, a `silent` or `uncorrected` sensor, a `disputed` sample, and a gravity that's suspiciously `low`.
+The early signs of a stall are `behind` the recipe's earlier batches, and sharp `cooling`. The other signs are a `jump` that nothing explains, a sensor that's `astray`, `silent` or `uncorrected`, a `disputed` sample, and a gravity that's suspiciously `low`.
 
 An ADD explains a `jump` that came before it only if its time is at most two hours after the jump. Foam that lets go within 12 hours is still foam, ADD or not, though it can pass for a jump if fruit raises the beer just as it comes or goes.
 
 A sample is disputed if it's more than 0.004 below what the sensor read, as the earlier samples since its PLACE correct it. Foam and a cold crash's lift don't count toward that, and the original gravity is never disputed. A disputed sample corrects nothing and confirms nothing, so sample again or VOID it. If another is also that low, at least 15 minutes later and with no ordinary sample or move of the sensor between them, both count. If an ordinary one comes first, the disputed one stays in the log and is ignored.
+
+## A sensor that isn't in the beer
+A sensor is `astray` if it read over 0.010 below a sample that checks it in this stay, before any correction, and its own readings haven't fallen by 0.003 since its PLACE. The original gravity counts as a sample. The tank is then `unknown`, and those readings never help to make a beer done, even after a LIFT. Put the sensor in the beer, and PLACE it at that time. If the sample was wrong, VOID it.
+
+A fall counts once it has lasted for 16 hours in a day, so that noise, bubbles and foam don't. A sensor that's in the beer, but reads that low, is astray until then. If it's placed when the fall is over, or has less than about half a day to go, it stays astray.
+
+**This misses a sensor that's out of the beer in these cases:**
+- No sample has checked it. The original gravity does only if its readings begin within two hours of the START.
+- No sample in its stay was over 0.010 above it. So one that's PLACEd late or again, and left in water at 1.000, still lets a sample of 1.010 or less make a falling beer done.
+- It's in another beer that's no more than 0.010 lower, or that's falling.
+- Its readings have fallen by 0.003 for any other reason, such as drift, warming, longer foam, or a time in the beer earlier in that stay.
 
 ## Home tanks
 A sensor that lives in one tank, brew after brew, needs no PLACE. Replies are indented here, and a plain `OK` is left out:
@@ -209,7 +220,7 @@ A beer that's in its tank isn't called done or ready unless all of this is true 
   - Or most points of both days were at most 0.0005 lower than two days before. In either test, points that share the same earlier one count once.
 - No single sample can explain a fall away, since that test is also met by what the sensor read before any correction, comparing points from the same stay. Only two samples can excuse a fall, and only for the time between them, give or take an hour. They have to be undisputed, 48 hours or more apart, and within 0.0005 of each other. The first has to be near the target, and taken once any addition had mixed in.
 - Its latest sample isn't marked as disputed, was taken once those hours were over, and is within 0.002 of their end. That's the curve as the same sample has corrected it, and deciding which samples to dispute is only tested. So **no limit is proved on how far the sample is from what the sensor read**.
-- The curve isn't marked as having jumped. Finding a jump, and deciding whether a PLACE or an ADD explains it, are only tested.
+- The curve isn't marked as having jumped, or as having a sensor that's astray. Finding either, leaving out that sensor's readings, and deciding whether a PLACE or an ADD explains a jump, are only tested.
 
 That a closed batch's verdict in BATCHES follows those rules too is only tested.
 
@@ -249,4 +260,4 @@ Nothing has been tried on a real brewery's readings. The simulated ones have bub
 Each change is also checked as it's saved, and refused if it would remove a batch or a recipe.
 
 ## Where things are
-**talk**, **protocol**, **commands** and **queries** serve brewers, and **collector** and **readings** serve sensors. **state** stores raw readings and what the brewer recorded, including each sensor's home, and **sensors** says which batch a reading belongs to. A tank's report is worked out afresh each time, so a late reading or a corrected log takes effect at once. **curve** builds on **jumps**, **smoothing** and **correction**, which compares samples with **levels**, and **disputes** says which of them to believe. **targets** says where a batch stands in the plan that **recipes** gives it. **completion**, **falls**, **rise** and **stages** judge the curve by that, **shapes** and **forecasts** compare it with earlier **outcomes**, and **signs**, **waits** and **reports** put it into words. **terms** defines what the claims about curves, plans and done say.
+**talk**, **protocol**, **commands** and **queries** serve brewers, and **collector** and **readings** serve sensors. **state** stores raw readings and what the brewer recorded, including each sensor's home, and **sensors** says which batch a reading belongs to. A tank's report is worked out afresh each time, so a late reading or a corrected log takes effect at once. **curve** builds on **jumps**, **smoothing** and **correction**, which compares samples with **levels**, and **disputes** says which of them to believe. **astray** finds a sensor that may not be in the beer. **targets** says where a batch stands in the plan that **recipes** gives it. **completion**, **falls**, **rise** and **stages** judge the curve by that, **shapes** and **forecasts** compare it with earlier **outcomes**, and **signs**, **waits** and **reports** put it into words. **terms** defines what the claims about curves, plans and done say.

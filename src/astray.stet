@@ -1,1 +1,34 @@
-// Finds a sensor that may not be in the beer at all.
+// Finds a sensor that may not be in the beer at all. Water is flat too, and a sample would correct
+// it to whatever the beer is, so a sensor that's far below one has to show a fall of its own.
+import ./correction { Check }
+import ./levels { day_size, lowest_level_at }
+import ./smoothing { Point, ranked }
+import ./units { Gravity }
+
+const max_shortfall: Gravity = 0.01
+const min_fall: Gravity = 0.003
+
+// Foam, and some bubbles beside it, can put this many of a day's hourly points off the level.
+const max_stray_points = 15
+
+// The latest sample that the sensor was far below, and what it read then.
+pub data Astray { sampled: Gravity, reading: Gravity }
+
+// `parts` has a stay's uncorrected points in each segment.
+pub fn find(checks: [Check], parts: [List<Point>]) -> Astray? {
+  check = try checks.last_where(check => check.sample.gravity - check.reading > max_shortfall)
+  if has_fallen(parts.flat_map(points => copy points)) { return none }
+  Astray { sampled: check.sample.gravity, reading: check.reading }
+}
+
+// Past the first point, a level counts only once it has lasted longer than foam does.
+fn has_fallen(points: [Point]) -> Bool {
+  var highest = lowest_level_at(points, 0, points[0].at)
+  for end in max_stray_points + 1..=points.size {
+    day = points[..end].last_items(day_size).map(point => point.gravity)
+    if highest - ranked(day, max_stray_points) >= min_fall { return true }
+    highest = max(highest, ranked(day, day.size - 1 - max_stray_points))
+  }
+
+  false
+}

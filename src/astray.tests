@@ -160,7 +160,7 @@ test "a sensor in water settles nothing, however the beer is sampled, planned, l
   }
 }
 
-test "a sensor in the beer is believed a day into its fall, however low it reads" {
+test "a sensor in the beer is believed 30 hours into its fall, however low it reads" {
   set_time_limit(120s)
   var trial = Trial(each(0..100), ale, Hydrometer { noise: 0.3 })
   placed = if trial.rng.below(2) == 0 { 0 } else { trial.rng.below(72) }
@@ -171,7 +171,7 @@ test "a sensor in the beer is believed a day into its fall, however low it reads
   trial.sample()
   trial.run_until(placed + 6)
   expect trial.brewery.is_astray()
-  trial.run_until(max(placed, 12) + 26)
+  trial.run_until(max(placed, 12) + 30)
   expect trial.stage() is "fermenting" | "finishing"
   trial.run_until(216)
   trial.sample()

@@ -29,7 +29,8 @@ pub data Chill { from: Celsius, to: Celsius, lift: Gravity } where to < from
 // A sample, beside what a sensor read.
 pub data Check {
   sample: Sample,
-  level: Gravity,  // the lowest that it may have read without foam
+  level: Gravity,    // the lowest that it may have read without foam
+  reading: Gravity,  // what it read without foam, or on the higher side of a gap
   temperature: Celsius,
   warm_level: Gravity?,  // what it read before the beer was chilled, if it was
   offset: Offset,
@@ -42,10 +43,10 @@ pub fn check(sample: Sample, points: [Point], earlier: [Point], recipe: Recipe) 
   nearest = points[position]
   is_near = (nearest.at - sample.at).abs() <= max_pairing_distance
   level = level_at(points, position, if is_near { sample.at } else { nearest.at })
-  lowest = if is_near {
-    lowest_level_at(points, position, sample.at)
+  (lowest, reading) = if is_near {
+    (lowest_level_at(points, position, sample.at), level)
   } else {
-    try level_in_gap(points, sample.at)
+    try levels_beside_gap(points, sample.at)
   }
 
   var warm_level: Gravity? = none, chill: Chill? = none
@@ -61,14 +62,25 @@ pub fn check(sample: Sample, points: [Point], earlier: [Point], recipe: Recipe) 
   }
 
   offset = Offset { at: nearest.at, amount: sample.gravity - level, chill }
-  Check { sample, level: lowest, temperature: nearest.temperature, warm_level, offset, is_near }
+  Check {
+    sample,
+    level: lowest,
+    reading,
+    temperature: nearest.temperature,
+    warm_level,
+    offset,
+    is_near,
+  }
 }
 
-// An outage or heavy foam leaves a gap, in which the beer was no lower than on both sides of it.
-fn level_in_gap(points: [Point], at: Moment) -> Gravity? {
+// An outage or heavy foam leaves a gap, in which the beer was between the levels on its two sides.
+// The lower comes first.
+fn levels_beside_gap(points: [Point], at: Moment) -> (Gravity, Gravity)? {
   after = points.partition_point(point => point.at < at)
   if after == 0 or after == points.size { return none }
-  min(level_at(points, after - 1, points[after - 1].at), level_at(points, after, points[after].at))
+  earlier = level_at(points, after - 1, points[after - 1].at)
+  later = level_at(points, after, points[after].at)
+  (min(earlier, later), max(earlier, later))
 }
 
 fn last_warm_day(points: [Point], recipe: Recipe) -> [Point]? {

@@ -1,4 +1,5 @@
 // Builds a batch's curve of gravity from its readings and its log.
+import ./astray { Astray }
 import ./batches { Batch }
 import ./correction { Check, Offset, Sample }
 import ./disputes
@@ -32,6 +33,7 @@ pub data Curve {
   segments: List<Segment>,
   is_uncorrected: Bool = false,  // No sample has checked the latest sensor since it was placed.
   jumped_at: Moment? = none,     // That sensor's readings have been set aside since then.
+  astray: Astray? = none,        // The sensor that's in the tank now may not be in the beer.
 }
 
 pub fn Curve.current(self) -> read Segment {
@@ -143,8 +145,7 @@ fn Curve.add_stay(edit self, number: Int, stay: Stay, readings: [Reading], recip
     }
   }
 
-  var parts = List<List<Point>>(), resumed = readings[0].at
-  @jumped_at = none
+  var parts = List<List<Point>>(), resumed = readings[0].at, jumped_at: Moment? = none
   for done, segment in @segments {
     invariant parts.size == done and every i, points in parts {
       every point in points {
@@ -156,12 +157,23 @@ fn Curve.add_stay(edit self, number: Int, stay: Stay, readings: [Reading], recip
     parts.push(smoothing.smooth(screened.kept, number))
     jump = screened.jump else continue
     resumed = segment.resumes_after(jump, readings) else {
-      @jumped_at = jump.at
+      jumped_at = jump.at
       break
     }
   }
 
-  offsets = @check_samples(stay, parts, recipe)
+  (checks, positions) = @check_samples(stay, parts, recipe)
+
+  // A sensor that's astray adds no point, rules on no sample, and leaves nothing but its own jump.
+  found = astray.find(checks, parts)
+  if found is not none {
+    if stay.until is none { @astray = found }
+    if stay.until is none or jumped_at is not none { @jumped_at = jumped_at }
+    return
+  }
+
+  @jumped_at = jumped_at
+  offsets = @rule_on(checks, positions, stay)
   for i, points in parts {
     @segments[i].points.append(correction.correct(points, offsets))
   }
@@ -169,17 +181,13 @@ fn Curve.add_stay(edit self, number: Int, stay: Stay, readings: [Reading], recip
   @is_uncorrected = offsets.is_empty()
 }
 
-// Gives a standing to the samples that a stay's points can check, and returns what corrects them.
+// Returns the checks that a stay's points can make, with each sample's segment and place in it.
 fn Curve.check_samples(
-  edit self,
+  self,
   stay: Stay,
   parts: [List<Point>],
   recipe: Recipe,
-) -> List<Offset> {
-  claim @segments.size == (old @segments).size and every i, part in @segments {
-    part.has_same_log((old @segments)[i]) and part.points == (old @segments)[i].points
-  }
-
+) -> (List<Check>, List<(Int, Int)>) {
   var checks = List<Check>(), positions = List<(Int, Int)>(), earlier = List<Point>()
   for i, points in parts {
     for j, sample in @segments[i].samples {
@@ -190,6 +198,15 @@ fn Curve.check_samples(
     }
 
     earlier.extend(points)
+  }
+
+  (checks, positions)
+}
+
+// Gives a standing to the samples that were checked, and returns what corrects the sensor.
+fn Curve.rule_on(edit self, checks: [Check], positions: [(Int, Int)], stay: Stay) -> List<Offset> {
+  claim @segments.size == (old @segments).size and every i, part in @segments {
+    part.has_same_log((old @segments)[i]) and part.points == (old @segments)[i].points
   }
 
   ruling = disputes.rule_on(checks, stay)

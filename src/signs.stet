@@ -1,5 +1,6 @@
 // What the brewer should know of a tank besides its stage: early signs of a stall, and reasons to
 // doubt the sensor or a sample.
+import ./astray { Astray }
 import ./curve { Curve, Segment }
 import ./forecasts { Forecast }
 import ./stages
@@ -11,6 +12,7 @@ const cooling_shock: Celsius = 3
 
 pub type Sign =
   | jump(since: Moment)
+  | astray(Astray)
   | silent
   | uncorrected
   | disputed(sampled: Gravity, expected: Gravity)
@@ -21,6 +23,7 @@ pub type Sign =
 pub fn Sign.word(self) -> Str {
   match self {
     :jump(_) => "jump"
+    :astray(_) => "astray"
     :silent => "silent"
     :uncorrected => "uncorrected"
     :disputed(_, _) => "disputed"
@@ -34,6 +37,8 @@ pub fn Sign.explanation(self) -> Text {
   match self {
     :jump(since) => "The gravity jumped at {time_text(since)}, and later readings are set aside. "
       + "If that wasn't foam, record what happened with PLACE, LIFT or ADD, AT that time."
+    :astray(found) => "A sample was {found.sampled}, but the sensor read {found.reading}, "
+      + "and hasn't shown a fall. Check that the sensor is in the beer."
     :silent => "No sensor has reported from this tank for over six hours."
     :uncorrected => "No hand sample has checked this sensor since it was placed."
     :disputed(sampled, expected) => "The latest sample is {sampled}, but the sensor read "
@@ -48,6 +53,7 @@ pub fn signs_of(curve: Curve, target: Target, forecast: Forecast, now: Moment) -
   segment = curve.current()
   var signs = List<Sign>()
   if curve.jumped_at is some(since) { return [Sign.jump(since)] + dispute_in(curve) }
+  if curve.astray is some(found) { return [Sign.astray(found)] + dispute_in(curve) }
   if stages.is_silent(segment, now) { signs.push(:silent) }
   if curve.is_uncorrected { signs.push(:uncorrected) }
   signs.append(dispute_in(curve))

@@ -71,11 +71,11 @@ pub fn stage_of(curve: Curve, target: Target, now: Moment) -> Stage {
       and sample.standing is not :disputed(_)
   }
 
-  // Nothing is done while its sensor may be in another beer.
-  claim if curve.jumped_at is not none { result is :unknown }
+  // Nothing is done while its sensor may be in another beer, or in none.
+  claim if curve.jumped_at is not none or curve.astray is not none { result is :unknown }
 
   segment = curve.current()
-  if curve.jumped_at is not none { return :unknown }
+  if curve.jumped_at is not none or curve.astray is not none { return :unknown }
   if not completion.is_confirmed(segment, target) { return unfinished_stage(segment, target, now) }
   if target.next is none { :done } else { :ready }
 }
