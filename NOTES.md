@@ -2,6 +2,7 @@
 
 ## Open questions
 - Should a START take its tank's sensor back from another tank? The ticket on homes says that each START places it. But a sensor that's on loan would then give one beer's readings to the other's batch, against rule 4. So if it's recorded as being in another tank at the START's time, it stays there, and the batch starts without it.
+- Should one sample confirm a beer whose sensor has been lifted, or has gone silent? The ticket on flat readings says that one within 0.004 makes an `unconfirmed` beer done, but the exception that it makes to rule 9 is only for drift. So it does, unless it's so far below the sensor's last flat reading, and so long after, that it shows a steady fall. A faster fall within 36 hours can't be told from the sensor's error.
 
 ## Rules that always hold
 1. A beer that sits well above its target is never called done. Without a plan, that's its recipe's expected finish.
@@ -9,10 +10,10 @@
 3. No beer is done until my latest hand sample confirms it.
 4. Moving a sensor to another tank never mixes two batches' readings.
 5. After I add fruit, nothing from before the addition can make the beer done.
-6. A beer that has really finished, and that I've sampled (twice, if the first was disputed), is called done and stays done, despite bubbles and foam.
+6. A beer that has really finished, and that I've sampled (twice, if the first was disputed), is called done and stays done, despite bubbles and foam, and even if its sensor ended a few points high.
 7. Whatever the server has told me or a sensor that it saved survives a crash.
 8. Recording an earlier placement never changes which batch gets the readings taken after the sensor's next recorded move.
-9. A beer that has been falling steadily by 0.0005 a day or more for the last two days is never called done, whatever it did before. A sensor's readings don't show such a fall in hours when the beer cools by over 0.5 °C, to too cold for its yeast.
+9. A beer that has been falling steadily by 0.0005 a day or more for the last two days is never called done, whatever it did before. A sensor's readings don't show such a fall in hours when the beer cools by over 0.5 °C, to too cold for its yeast. Nor can one sample show a fall that a sensor's drift exactly hides.
 10. One sample alone never makes a beer done if it's more than 0.004 below what its sensor read.
 11. A batch with a planned addition that's neither made nor skipped is never called done.
 12. A beer is `ready` or `done` only if it meets every condition for done at its target.
@@ -43,6 +44,8 @@
 - The sign `astray` ends with the stay. After a LIFT, a move or the CLOSE, the batch is judged without those readings, so a beer that another stay had shown to be done is done again.
 - Foam that's on the sensor during a sample doesn't count toward the correction. Right beside a START, PLACE or ADD, that holds only if it came or went abruptly, by over 0.002.
 - Samples are taken to be corrected for temperature already. When one is of chilled beer, whatever the sensor has risen since its last warm day is put down to the cold, and is taken off the chilled points only.
+- The readings went flat when they came within 0.002 of their plateau's level for good, foam aside. Samples since then disagree if any two are over 0.002 apart, and show a fall if one is over 0.0005 below another from six hours or more before it.
+- Two samples also make an `unconfirmed` beer done if they're over 0.004 below its sensor. Samples that are over 0.004 above it get no such allowance.
 - A plateau's level is that of its last hour, which has to be within 0.0005 of its second day's median.
 - Done is withdrawn by an addition, a jump, a later sample that disagrees, a steady fall, or a gravity that moves over 0.002 from its plateau. If it moves back, having been away for no more than 12 hours of any day, done returns. Chilled beer may read higher than that, but not well above the finish.
 - A steady fall in cold beer withdraws done too (rule 9), unless the beer is warming or cooling by over 0.5 °C in those five or ten hours. So do two samples, from the plateau's last day on, that show such a fall, even with no sensor.

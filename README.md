@@ -86,6 +86,13 @@ A beer is flat when it has stayed within 0.0015 for 48 hours, and the median gra
 
 Noise, foam or a sample that's a little out can make a slow fall look like that. So the server also compares each hour of the second day with the day before. If those falls are too scattered to show a stop, it waits until the beer typically falls at most 0.0005 in two days, which takes three or four days near the finish. A fall that the sensor sees is put down to drift only for the hours between two samples that are at least 48 hours apart and agree within 0.0005. Outside those hours, no fall is measured across a PLACE, since a sensor that's new or has been handled may read a little higher. Those days then start afresh.
 
+A sensor may end a few points from the beer. Once its own readings have had their warm, flat days, correcting them isn't a fall, and CURVE has all of the correction by the time that they went flat:
+- If the beer was `unconfirmed`, one sample that's near the finish, and within 0.004 of the sensor, makes it done.
+- If it was `stalled`, that takes two samples near the finish, at least 15 minutes apart. After just one, STATUS may say that it's still falling.
+- Samples from since the readings went flat hold done back if they disagree, or show a fall.
+
+**One sample can't tell that from a drift that exactly hides a slow fall,** and nor can two that are close together. Such a beer is called done, or `ready`, while it's still falling. To rule that out, sample again two days later.
+
 Enough noise keeps the curve itself from staying within 0.0015, and then the wait is longer. One that reports only every 30 to 60 minutes can keep a finished beer waiting for weeks, so have a noisy sensor report often. This is how many of 400 simulated beers, with a bubble on one reading in ten, weren't done when they were sampled after four flat days, and after five:
 
 | Noise (one standard deviation) | Every 5 minutes | Every 15 | Every 30 | Every 60 |
@@ -215,11 +222,11 @@ A beer that's in its tank isn't called done or ready unless all of this is true 
 - Neither its last point nor its latest hand sample is more than 0.004 above its target. Either may be of any age, since done outlasts a sensor's silence.
 - It has 48 hours that are flat within 0.0015, with no point too cold for the yeast and no gap of over six hours. Its last point is still within 0.002 of their end, unless it's higher and too cold.
 - The median of their second day is at most 0.0003 below that of their first.
-- It had stopped falling in those hours, by one of two tests. So a curve that has always fallen by 0.0005 a day is never done. Finding a fall that comes after those hours is only tested.
+- It had stopped falling in those hours, by one of two tests. So a curve that has always fallen by 0.0005 a day is never done, though a beer whose fall the sensor didn't see can be. Finding a fall that comes after those hours is only tested.
   - More than 12 points of the second day were at most 0.0003 lower than a day before. If an outage leaves 12 or fewer to compare, all of them were.
   - Or most points of both days were at most 0.0005 lower than two days before. In either test, points that share the same earlier one count once.
 - No single sample can explain a fall away, since that test is also met by what the sensor read before any correction, comparing points from the same stay. Only two samples can excuse a fall, and only for the time between them, give or take an hour. They have to be undisputed, 48 hours or more apart, and within 0.0005 of each other. The first has to be near the target, and taken once any addition had mixed in.
-- Its latest sample isn't marked as disputed, was taken once those hours were over, and is within 0.002 of their end. That's the curve as the same sample has corrected it, and deciding which samples to dispute is only tested. So **no limit is proved on how far the sample is from what the sensor read**.
+- Its latest sample isn't marked as disputed, was taken once those hours were over, and is within 0.002 of their end, or 0.004 if the curve has no point within two hours of it. That's the curve as the same sample has corrected it, and deciding which samples to dispute is only tested. So **no limit is proved on how far the sample is from what the sensor read**.
 - The curve isn't marked as having jumped, or as having a sensor that's astray. Finding either, leaving out that sensor's readings, and deciding whether a PLACE or an ADD explains a jump, are only tested.
 
 That a closed batch's verdict in BATCHES follows those rules too is only tested.
@@ -246,18 +253,18 @@ The reply to a reading or a command is made an `OK` only after the store has acc
 Nothing has been tried on a real brewery's readings. The simulated ones have bubbles and foam, and most have noise, bias and drift too.
 - That a curve leaves out no reading that it should have, and how it's smoothed and corrected.
 - Which samples are disputed. Foam in a fast fall got a right one disputed in 3 runs of 200, or in 51 if the sensor also read 0.003 high.
-- That an undisputed sample which is far from the sensor confirms nothing, because its correction tilts the curve until that isn't flat. A sample can be lower than the sensor by about 0.0003, or higher by 0.00075, for each day since the one before. For chilled beer, the sensor's rise since its last warm day doesn't count toward that. If no sample has checked that sensor yet, it can be 0.004 lower, or any distance higher.
+- When a correction is put before the flat days, and that any other undisputed sample which is far from the sensor confirms nothing, because its correction tilts the curve until that isn't flat. Such a sample can be lower than the sensor by about 0.0003, or higher by 0.00075, for each day since the one before. For chilled beer, the sensor's rise since its last warm day doesn't count toward that. If no sample has checked that sensor yet, it can be 0.004 lower, or any distance higher.
 - Finding jumps, and so moves that nobody recorded. A move to a beer that was 0.015 to 0.025 away, mostly in a fast fermentation, was missed in 2 or 3 runs of 100, or 6 if the sensor reported hourly. A move to a beer within 0.010 isn't seen at all, and a silence can hide a move to any lower one.
 - That the saved moves are those that the brewer recorded, whatever was closed in between, when a tank is `crowded`, and when a START is `early`.
 - That a START does place its tank's sensor, and leaves one that's on loan or has no room. Also which homes a HOME replaces, how they count toward the 1,000 sensors, and that no curve or stage depends on them.
 - That a finished beer is called done, and a stuck one stalled. The tests take ales and lagers through to done, and ales with fruit, a change of sensor, or a cold crash before or after the sample. Those sensors report every 15 minutes, and the table above has other rates. Two bubbles together can still pass for a jump, beside an outage or on a sensor that reports hourly.
 - That a beer which falls again after a pause loses done, and that a finished one keeps it, even if its reading sinks in a cold crash.
 - That a base which has settled is called ready, when a SKIP is refused, and that one changes nothing but where the batch stands.
-- That bubbles, foam and outages don't hide a steady fall. Enough noise still can. A simulated beer that fell by just 0.0005 a day was called done in 2 runs of 1,000 when its readings were out by up to 0.001, and in up to about 4 of 100 when that was their standard deviation. A stall within the curve's own error of 0.004 above the finish can pass for a finish.
+- That bubbles, foam and outages don't hide a steady fall. Enough noise still can. A simulated beer that fell by just 0.0005 a day was called done in 1 run of 500 if it was sampled daily, when its sensor drifted and its readings were out by up to 0.001. If it was sampled only when STATUS asked, that was 15 runs of 500, or 48 when 0.001 was their standard deviation. A stall within the curve's own error of 0.004 above the finish can pass for a finish.
 - Finding the rise after an addition, the other stages, the signs, the forecasts, which curve a closed batch is judged from, and the text of each reply.
 - Sign-in, signatures, and that whatever was acknowledged survives a crash. The built server is killed while it's acknowledging readings and each kind of command. Power cuts and disk faults are only simulated.
 
 Each change is also checked as it's saved, and refused if it would remove a batch or a recipe.
 
 ## Where things are
-**talk**, **protocol**, **commands** and **queries** serve brewers, and **collector** and **readings** serve sensors. **state** stores raw readings and what the brewer recorded, including each sensor's home, and **sensors** says which batch a reading belongs to. A tank's report is worked out afresh each time, so a late reading or a corrected log takes effect at once. **curve** builds on **jumps**, **smoothing** and **correction**, which compares samples with **levels**, and **disputes** says which of them to believe. **astray** finds a sensor that may not be in the beer. **targets** says where a batch stands in the plan that **recipes** gives it. **completion**, **falls**, **rise** and **stages** judge the curve by that, **shapes** and **forecasts** compare it with earlier **outcomes**, and **signs**, **waits** and **reports** put it into words. **terms** defines what the claims about curves, plans and done say.
+**talk**, **protocol**, **commands** and **queries** serve brewers, and **collector** and **readings** serve sensors. **state** stores raw readings and what the brewer recorded, including each sensor's home, and **sensors** says which batch a reading belongs to. A tank's report is worked out afresh each time, so a late reading or a corrected log takes effect at once. **curve** builds on **jumps**, **smoothing** and **correction**, which compares samples with **levels**, and **disputes** says which of them to believe. **drift** keeps a correction from passing for a fall, and **astray** finds a sensor that may not be in the beer. **targets** says where a batch stands in the plan that **recipes** gives it. **completion**, **falls**, **rise** and **stages** judge the curve by that, **shapes** and **forecasts** compare it with earlier **outcomes**, and **signs**, **waits** and **reports** put it into words. **terms** defines what the claims about curves, plans and done say.

@@ -1,7 +1,9 @@
 // Decides whether a fermentation has finished. That takes a plateau, which is two warm, flat days
 // near the batch's target in which the beer has stopped falling, and then a hand sample that
 // agrees.
+import ./correction { Sample, max_pairing_distance }
 import ./curve { Segment }
+import ./disputes { max_shortfall }
 import ./falls { Pause }
 import ./levels { day_size }
 import ./smoothing { Point, median, ranked }
@@ -51,7 +53,45 @@ pub fn is_confirmed(segment: Segment, target: Target) -> Bool {
   plateau = latest_plateau(segment, target, sample.at) else return false
   is_final(segment, plateau, target)
     and not target.is_well_above(sample.gravity)
-    and agree(sample.gravity, segment.points[plateau.last].gravity)
+    and (agree(sample.gravity, segment.points[plateau.last].gravity)
+      or confirms_from_silence(sample, segment, plateau, target))
+}
+
+// A sample that has no point near it corrects nothing, so the sensor's error is still between it
+// and the plateau. That mustn't be mistaken for a fall which the sensor didn't see.
+fn confirms_from_silence(
+  sample: Sample,
+  segment: Segment,
+  plateau: Plateau,
+  target: Target,
+) -> Bool {
+  end = segment.points[plateau.last]
+  since = flat_since(segment.points, plateau, target)
+  samples = segment.trusted_samples().filter(each => each.at >= since)
+  first = samples.first() else return false
+  segment.points.all(point => (point.at - sample.at).abs() > max_pairing_distance)
+    and (sample.gravity - end.gravity).abs() <= max_shortfall
+    and falls.hold_still(samples)
+    and not falls.is_steady(end.gravity - first.gravity, first.at - end.at)
+}
+
+// Returns when the points came to the level of their latest plateau, and the position of its end.
+pub fn flat_stretch(segment: Segment, target: Target) -> (Moment, Int)? {
+  plateau = try latest_plateau(segment, target, (try segment.points.last()).at)
+  (flat_since(segment.points, plateau, target), plateau.last)
+}
+
+// This looks back past any spell of foam. After an outage, it takes the middle of that.
+fn flat_since(points: [Point], plateau: Plateau, target: Target) -> Moment {
+  level = points[plateau.last].gravity
+  var first = plateau.first
+  for i in reverse 0..plateau.first {
+    if first - i > max_stray_points + 1 { break }
+    if is_at_level(points[i], level, target) { first = i }
+  }
+
+  before = points.get(first - 1)?.at else points[first].at - 2 * max_pairing_distance
+  before + (points[first].at - before) / 2
 }
 
 fn latest_plateau(segment: Segment, target: Target, ended_by: Moment) -> Plateau? {
@@ -233,4 +273,4 @@ fn is_at_level(point: Point, level: Gravity, target: Target) -> Bool {
   agree(point.gravity, level) or (target.is_too_cold(point.temperature) and point.gravity > level)
 }
 
-fn agree(first: Gravity, second: Gravity) -> Bool { (first - second).abs() <= max_disagreement }
+pub fn agree(first: Gravity, second: Gravity) -> Bool { (first - second).abs() <= max_disagreement }

@@ -6,7 +6,7 @@ import ./smoothing { Point, median }
 import ./units { Celsius, Gravity, MeasuredGravity }
 
 // A sample says nothing about a point that's further from it than this.
-const max_pairing_distance = 2h
+pub const max_pairing_distance = 2h
 
 // A sample is unchecked if no sensor's readings can be compared with it.
 pub type Standing = unchecked | counted | disputed(expected: Gravity)
@@ -142,4 +142,4 @@ fn Offset.amount_at(self, temperature: Celsius) -> Gravity {
   @amount + missing
 }
 
-fn Offset.warm_amount(self) -> Gravity { @amount + (@chill?.lift else 0) }
+pub fn Offset.warm_amount(self) -> Gravity { @amount + (@chill?.lift else 0) }

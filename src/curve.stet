@@ -1,13 +1,15 @@
 // Builds a batch's curve of gravity from its readings and its log.
 import ./astray { Astray }
-import ./batches { Batch }
+import ./batches { Batch, Entry }
 import ./correction { Check, Offset, Sample }
 import ./disputes
+import ./drift
 import ./jumps
 import ./readings { Reading }
 import ./recipes { Recipe }
 import ./sensors { Stay }
 import ./smoothing { Point, median }
+import ./targets { Target }
 import ./terms {
   ends_as, is_drawn_from, is_during, is_in_order, is_logged, is_made_during, is_since_last_addition,
 }
@@ -99,7 +101,9 @@ pub fn build(batch: Batch, recipe: Recipe, stays: [Stint]) -> Curve {
 
   var curve = Curve { segments: split_at_additions(batch) }
   for number, stint in stays {
-    if not stint.readings.is_empty() { curve.add_stay(number, stint.stay, stint.readings, recipe) }
+    if not stint.readings.is_empty() {
+      curve.add_stay(number, stint.stay, stint.readings, recipe, batch.log)
+    }
   }
 
   curve
@@ -134,7 +138,14 @@ fn split_at_additions(batch: Batch) -> List<Segment> {
 
 // A sensor keeps its error across an addition, but not once it has been handled, so each stay is
 // corrected as a whole and apart from the others.
-fn Curve.add_stay(edit self, number: Int, stay: Stay, readings: [Reading], recipe: Recipe) {
+fn Curve.add_stay(
+  edit self,
+  number: Int,
+  stay: Stay,
+  readings: [Reading],
+  recipe: Recipe,
+  log: [Entry],
+) {
   proved require is_in_order(readings)
 
   // It only rules on samples and adds points, which it makes from each segment's own readings.
@@ -173,7 +184,12 @@ fn Curve.add_stay(edit self, number: Int, stay: Stay, readings: [Reading], recip
   }
 
   @jumped_at = jumped_at
-  offsets = @rule_on(checks, positions, stay)
+  var offsets = @rule_on(checks, positions, stay)
+  for i, points in parts {
+    if points.is_empty() or offsets.size < 2 { continue }
+    drift.end_before_plateau(edit offsets, points, @segments[i], @segments[i].target(recipe, log))
+  }
+
   for i, points in parts {
     @segments[i].points.append(correction.correct(points, offsets))
   }
@@ -233,6 +249,12 @@ spec fn Segment.has_same_log(self, other: Segment) -> Bool {
 
 spec fn Segment.can_hold(self, point: Point, readings: [Reading]) -> Bool {
   is_made_during(point, readings, @addition is not none, @from, @until)
+}
+
+// Returns the target that the batch had by the segment's end.
+fn Segment.target(self, recipe: Recipe, log: [Entry]) -> Target {
+  end = @until else return Target(recipe, log)
+  Target(recipe, log.filter(entry => entry.at < end))
 }
 
 fn Segment.is_mixed_by(self, at: Moment) -> Bool {

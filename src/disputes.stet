@@ -4,10 +4,10 @@ import ./correction { Check, Offset, Standing }
 import ./sensors { Stay }
 import ./units { Gravity }
 
-const max_shortfall: Gravity = 0.004
+pub const max_shortfall: Gravity = 0.004
 
 // Any sooner, a second sample may be the same one, read or typed again.
-const min_interval = 15m
+pub const min_interval = 15m
 
 // `standings` has one for each check. `offsets` are from those that count, in order of time.
 pub data Ruling { standings: List<Standing> = [], offsets: List<Offset> = [] }

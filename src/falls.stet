@@ -1,4 +1,6 @@
 // Measures how a beer that's near its finish is falling, and tells that from a sensor's drift.
+import ./completion { agree }
+import ./correction { Sample }
 import ./curve { Segment }
 import ./smoothing { Point, median }
 import ./targets { Target }
@@ -8,6 +10,9 @@ import ./units { Celsius, Gravity }
 // Two samples show that a beer has held still if they're this far apart, and agree this closely.
 const min_pause = 48h
 const max_sample_change: Gravity = 0.0005
+
+// Samples that are any closer in time differ by their own errors, and not by a fall.
+const min_fall_time = 6h
 
 // A point stands for an hour, so one that's this close to a sample counts as being beside it.
 const point_reach = 1h
@@ -143,6 +148,17 @@ pub fn has_sampled_fall(segment: Segment, since: Moment, target: Target) -> Bool
   })
 }
 
-fn is_steady(fall: Gravity, period: Duration) -> Bool {
+// Returns whether the samples agree, and none is below an earlier one by more than their rounding.
+pub fn hold_still(samples: [Sample]) -> Bool {
+  samples.all(earlier => {
+    samples.all(later => {
+      agree(earlier.gravity, later.gravity)
+        and (later.at - earlier.at < min_fall_time
+          or earlier.gravity - later.gravity <= max_sample_change)
+    })
+  })
+}
+
+pub fn is_steady(fall: Gravity, period: Duration) -> Bool {
   Pace.all.any(pace => period >= 1h * pace.hours and 24h * fall.units >= period * pace.daily.units)
 }

@@ -80,16 +80,18 @@ test "a beer that's chilled while it's still falling is never done" {
 
 // Each beer's fall is the slowest that mustn't be done, and each reading can be out by twice what
 // it falls in a day. Noise can then imitate a stop, so this is a limit on how often it does.
+// The sensor's drift helps it to, which one sample can't show, and daily ones can.
 test "a bad sensor seldom hides that a beer is still creeping down" {
   set_time_limit(120s)
+  (is_eager, most) = each((true, 0), (false, 4))
   var fooled = 0
-  for seed in 0..200 {
+  for seed in (if is_eager { 0 } else { 1 })..200 by 2 {
     var rng = random.new(u64(seed))
     beer = Beer { end: between(edit rng, 15, 19), pace: between(edit rng, 35, 50), creep: 0.5 }
-    if ferment(beer, edit rng, seed % 2 == 0).any(day => day.stage == "done") { fooled += 1 }
+    if ferment(beer, edit rng, is_eager).any(day => day.stage == "done") { fooled += 1 }
   }
 
-  expect fooled <= 2
+  expect fooled <= most
 }
 
 // Has a sensor report a course, with foam, and a bubble now and then.

@@ -43,7 +43,8 @@ pub fn stage_of(curve: Curve, target: Target, now: Moment) -> Stage {
   }
 
   // A beer that's done was flat while it was warm, and had stopped falling, both on its curve and
-  // by what its sensor really read. Its latest sample came after that, and agrees with the curve.
+  // by what its sensor really read. Its latest sample came after that, and agrees with the curve,
+  // more loosely if no point is near enough for it to have corrected that.
   // It's still at that level, unless it reads higher for being cold.
   claim if result is :done | :ready {
     curve.segments.last() is some(part)
@@ -51,7 +52,11 @@ pub fn stage_of(curve: Curve, target: Target, now: Moment) -> Stage {
       and part.points.last() is some(latest)
       and any last in 0..part.points.size {
         part.points[last].at <= sample.at
-          and -0.002 <= sample.gravity - part.points[last].gravity <= 0.002
+          and -0.004 <= sample.gravity - part.points[last].gravity <= 0.004
+          and (-0.002 <= sample.gravity - part.points[last].gravity <= 0.002
+            or every point in part.points {
+              point.at - sample.at > 2h or sample.at - point.at > 2h
+            })
           and latest.gravity - part.points[last].gravity >= -0.002
           and (latest.gravity - part.points[last].gravity <= 0.002
             or latest.temperature < target.recipe.coldest)

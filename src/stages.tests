@@ -161,15 +161,14 @@ test "no one sample, however wrong, makes a beer done while its sensor shows it 
   }
 }
 
-// The sensor was right six and a half days ago. It may drift up by 0.0003 a day, or down by
-// 0.00075.
-test "a sample confirms a beer only if drift could explain how far it is from the sensor" {
+// The sensor was right six and a half days ago, and may drift down by 0.00075 a day.
+test "a sample confirms a beer only if it's within four points of the sensor, or drift explains it" {
   var brewery = fermented_to(1.008)
   brewery.hold(60, 1.008)
   for units in 10_000..=10_200 by 10 {
     var sampled = copy brewery
     sampled.run(["SAMPLE fv1 {Gravity(0.0001) * units}"])
-    expect (sampled.stage() == :done) == (10_060 <= units <= 10_130)
+    expect (sampled.stage() == :done) == (10_040 <= units <= 10_130)
   }
 }
 
