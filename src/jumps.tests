@@ -1,7 +1,8 @@
-// Jumps and foam around an addition.
-import ./brewery { fermented_to, hour }
+// Jumps and foam around an addition, and in a very fast fermentation.
+import ./brewery { Brewery, Course, fermented_to, gravity_on, hour }
+import ./readings { Reading }
 import ./simulation { Hydrometer, Spell, Trial, between, gravity_of }
-import ./units { time_text }
+import ./units { MeasuredGravity, time_text }
 
 test "an ADD explains a jump only if it's at most two hours after it" {
   (added, stage, signs) = each(
@@ -76,4 +77,45 @@ test "foam that has let go before an addition doesn't hide a move after it" {
   brewery.hold(5, 1.025)
   brewery.hold(24, each(1.01, 1.04))
   expect brewery.send("TANKS").ends_with(" signs=jump")
+}
+
+// ## Very fast fermentations
+
+const kveik: Course = [(0, 1.083), (4, 1.083), (20, 1.011)]
+
+fn started_at(gravity: MeasuredGravity) -> Brewery {
+  var brewery = Brewery {}
+  brewery.run(["RECIPE pale 1.011 16", "START fv1 pale {gravity}", "PLACE red fv1"])
+  brewery
+}
+
+// Has an exact sensor report a course this often, until this hour.
+fn Brewery.watch(edit self, course: Course, period: Duration, until: Int) {
+  while @now < hour(until) {
+    @state.add_reading("red", Reading {
+      at: @now,
+      gravity: gravity_on(course, @now),
+      temperature: 19,
+    })
+
+    @now += period
+  }
+}
+
+test "a kveik that falls 72 points in 16 hours ferments, finishes and is done" {
+  var brewery = started_at(1.083)
+  period = each(15m, 60m)
+  for (at, stage) in [(10, "fermenting"), (30, "finishing"), (120, "unconfirmed"), (121, "done")] {
+    brewery.watch(kveik, period, at)
+    expect brewery.stage_name() == stage and brewery.field("signs") is none
+    if at == 120 { brewery.run(["SAMPLE fv1 1.011"]) }
+  }
+}
+
+test "a kveik's sensor that's moved without a word still jumps" {
+  var brewery = started_at(1.083)
+  period = each(15m, 60m)
+  brewery.watch(kveik, period, 16)
+  brewery.watch([(0, each(1.05, 1.01))], period, 30)
+  expect brewery.stage_name() == "unknown" and brewery.field("signs") == "jump"
 }
