@@ -1,8 +1,9 @@
 // Jumps and foam around an addition, and in a very fast fermentation.
+import random
 import ./brewery { Brewery, Course, fermented_to, gravity_on, hour }
 import ./readings { Reading }
 import ./simulation { Hydrometer, Spell, Trial, between, gravity_of }
-import ./units { MeasuredGravity, time_text }
+import ./units { Gravity, MeasuredGravity, time_text }
 
 test "an ADD explains a jump only if it's at most two hours after it" {
   (added, stage, signs) = each(
@@ -118,4 +119,86 @@ test "a kveik's sensor that's moved without a word still jumps" {
   brewery.watch(kveik, period, 16)
   brewery.watch([(0, each(1.05, 1.01))], period, 30)
   expect brewery.stage_name() == "unknown" and brewery.field("signs") == "jump"
+}
+
+// The beer wakes at any hour, and falls to 1.011 at this many points an hour.
+fn draw_fast(edit rng: random.Rng, pace: F64) -> Course {
+  woken = 1 + rng.below(12)
+  hours = (between(edit rng, 40, 80) / pace).to_int() else panic("it's a number")
+  original = gravity_of(11 + pace * F64(hours))
+  [(0, original), (woken, original), (woken + hours, 1.011)]
+}
+
+test "no steady fall of up to five points an hour is a jump, or keeps a beer from being done" {
+  set_time_limit(120s)
+  var rng = random.new(u64(each(0..60)))
+  course = draw_fast(edit rng, if rng.below(2) == 0 { 5 } else { between(edit rng, 2, 5) })
+  period = each(5m, 15m, 30m, 60m, 61m)
+  var brewery = started_at(course[0].1)
+  brewery.now += 1m * rng.below(60)
+  stopped = course[2].0
+  for until in 1..stopped + 6 {
+    brewery.watch(course, period, until)
+    expect brewery.field("signs") is none | some("uncorrected")
+  }
+
+  brewery.watch(course, period, stopped + 56)
+  brewery.run(["SAMPLE fv1 1.011"])
+  expect brewery.stage_name() == "done"
+}
+
+// Two bubbles together can pass for a jump in any beer, so this is a limit on how often they do.
+test "bubbles and foam seldom keep a very fast beer from being done" {
+  set_time_limit(120s)
+  (period, most) = each((5m, 2), (15m, 2), (30m, 8), (60m, 24))
+  var undone = 0
+  for seed in 0..200 {
+    var trial = Trial(seed, [], Hydrometer { period, noise: 0.3 })
+    trial.course = draw_fast(edit trial.rng, between(edit trial.rng, 2, 5))
+    trial.brewery = started_at(trial.course[0].1)
+    if seed % 2 == 0 {
+      from = hour(trial.course[1].0 + 2 + trial.rng.below(8))
+      points = between(edit trial.rng, -20, 20)
+      trial.sensor.foam.push(Spell { from, length: 1h * (2 + trial.rng.below(6)), points })
+    }
+
+    trial.run_until(168)
+    trial.sample()
+    trial.run_until(169)
+    if trial.brewery.field("signs") == "disputed" { trial.sample() }
+    if trial.stage() != "done" { undone += 1 }
+  }
+
+  expect undone <= most
+}
+
+test "a move is a jump in a fall of any pace, whether the other beer is flat or falls as fast" {
+  set_time_limit(120s)
+  pace = each<Gravity>(0.001, 0.002, 0.0035, 0.005)
+  (change, later_pace) = each<(Gravity, Gravity)>((-0.0105, 0), (-0.0105, pace), (0.0135, 0))
+  period = each(5m, 15m, 30m, 60m)
+  moved = each(14, 15, 18)
+  level: MeasuredGravity = 1.12 - pace * (moved - 4) + change
+  var brewery = started_at(1.12)
+  brewery.watch([(0, 1.12), (4, 1.12), (24, 1.12 - pace * 20)], period, moved)
+  brewery.watch([(0, level), (moved, level), (moved + 8, level - later_pace * 8)], period, 36)
+  expect brewery.field("signs") == "jump"
+}
+
+test "a silence in a very fast fall excuses only two points an hour" {
+  var brewery = started_at(1.083)
+  period = each(15m, 60m)
+  brewery.watch(kveik, period, 10)
+  brewery.now += 1h * each(5, 8)
+  brewery.watch(kveik, period, 40)
+  expect brewery.field("signs") == "jump"
+}
+
+test "foam that sinks the reading as fast as a kveik, and then lets go, is no jump" {
+  var brewery = fermented_to(1.025)
+  brewery.hold(24, 1.025)
+  brewery.fall(each(3, 4, 6), 1.025, 1.013)
+  brewery.hold(each(1, 4), 1.013)
+  brewery.hold(24, 1.025)
+  expect brewery.field("gravity") == "1.0250" and brewery.field("signs") is none
 }
