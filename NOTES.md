@@ -10,7 +10,7 @@
 3. No beer is done until my latest hand sample confirms it.
 4. Moving a sensor to another tank never mixes two batches' readings.
 5. After I add fruit, nothing from before the addition can make the beer done.
-6. A beer that has really finished, and that I've sampled (twice, if the first was disputed), is called done and stays done, despite bubbles and foam, and even if its sensor ended a few points high.
+6. A beer that has really finished, and that I've sampled (twice, if the first was disputed), is called done and stays done, despite bubbles and foam, and even if it fermented very fast or its sensor ended a few points high.
 7. Whatever the server has told me or a sensor that it saved survives a crash.
 8. Recording an earlier placement never changes which batch gets the readings taken after the sensor's next recorded move.
 9. A beer that has been falling steadily by 0.0005 a day or more for the last two days is never called done, whatever it did before. A sensor's readings don't show such a fall in hours when the beer cools by over 0.5 °C, to too cold for its yeast. Nor can one sample show a fall that a sensor's drift exactly hides.
@@ -33,6 +33,7 @@
 - A LIFT counts as a move even if the sensor seemed to be in no tank, except in data from before lifts were saved. There it counts only if it ended a stay, and not at the very time that the batch was closed.
 - A LIFT can't go back beyond the latest PLACE.
 - A jump is an abrupt change of more than 0.010, or for a fall, 0.002 more for each hour that the sensor was silent, then or within two readings. If it's undone within 12 hours, it was foam, and if half of the seven readings before it were at its new level, it only ended some bubbles. Otherwise the sensor's later readings are set aside until a PLACE, LIFT or ADD explains it. An ADD explains one that came before it only if it's at most two hours later. To vouch for a sensor that didn't move, PLACE it in the same tank at that time.
+- A fall of up to 0.005 an hour that's kept up for three hours in five isn't abrupt. What it has beyond 0.001 an hour is left out of any change, except across a silence of over 90 minutes. A jump back to within 0.005 of where such a fall began, at most 12 hours before, can be foam letting go. Foam that comes in such a fall has to let go abruptly.
 - Foam that's on the sensor across an ADD, or comes while that's mixing in, is still foam if it lets go within its 12 hours. If it came no more than two hours before the ADD, it has to let go abruptly, and by as much as it came, within 0.005.
 - The original gravity counts as a hand sample. A sample corrects the sensor only if the curve has a point within two hours of it, and the correction starts afresh at each PLACE.
 - A sample from a gap in a stay's readings is disputed if it's too far below both sides of the gap. One from over two hours before or after all of a segment's readings, or from while an addition is mixing in, isn't checked: it's never disputed, and isn't an ordinary sample between two low ones.

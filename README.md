@@ -129,7 +129,7 @@ A sample is disputed if it's more than 0.004 below what the sensor read, as the 
 ## A sensor that isn't in the beer
 A sensor is `astray` if it read over 0.010 below a sample that checks it in this stay, before any correction, and its own readings haven't fallen by 0.003 since its PLACE. The original gravity counts as a sample. The tank is then `unknown`, and those readings never help to make a beer done, even after a LIFT. Put the sensor in the beer, and PLACE it at that time. If the sample was wrong, VOID it.
 
-A fall counts once it has lasted for 16 hours in a day, so that noise, bubbles and foam don't. A sensor that's in the beer, but reads that low, is astray until then. If it's placed when the fall is over, or has less than about half a day to go, it stays astray.
+A fall counts once it has lasted for 16 hours in a day, so that noise, bubbles and foam don't. A sensor that's in the beer, but reads that low, is astray until then. If it's placed when the fall is over, or has less than about half a day and 0.023 to go, it stays astray.
 
 **This misses a sensor that's out of the beer in these cases:**
 - No sample has checked it. The original gravity does only if its readings begin within two hours of the START.
@@ -202,7 +202,8 @@ While the target is a step's gravity, `finish` shows it, and `eta` is when the b
 - **A real fall can hide in a cold crash.** Some sensors read lower as they cool, so an hour doesn't count toward a steady fall if the beer is too cold for its yeast, and over 0.5 °C colder than five or ten hours before. A beer that really falls in those hours stays done until it's 0.002 below its plateau, or two samples show the fall. So can a cold one whose thermostat swings that far. A reading that sinks by over 0.002 still withdraws done, as does one that falls steadily before the beer is too cold, or once its temperature holds.
 - While foam holds the reading over 0.002 from a finished beer's level, it isn't shown as done, since that could be a new fall or a move. Done returns when the foam lets go, with no new sample.
 - Foam can be reported as a jump if it lets go during a steep rise after an ADD, or during an outage that ends over 12 hours after it came. So can the bubbles on a noisy sensor that reports hourly, as they were in 3 of 60 runs with noise of 0.001. To vouch for the sensor, PLACE it in the same tank at that time.
-- A right sample can leave the curve out until the next one. A beer that's chilled while it's falling, sampled and warmed again reads low by the cold's lift, about 0.0025. Foam that reads low on a batch's first hours can leave it high by as much as the foam.
+- A steady fall of up to 0.005 an hour is no jump, but a silence excuses only 0.002 an hour, so an outage of a few hours in such a fall is reported as one. With a bubble on one reading in ten, 9 of 100 such beers weren't done, mostly for a jump, if the sensor reported hourly, and 1 at most if it reported more often. With foam of up to 0.020 in the fall too, 4 to 12 weren't. Vouch for the sensor in the same way.
+- A right sample can leave the curve out until the next one. A beer that's chilled while it's falling, sampled and warmed again reads low by the cold's lift, about 0.0025. Foam that reads low on a batch's first hours can leave it high by as much as the foam. A very fast fall that begins before the first reading can leave it out by an hour's fall.
 
 ## The sensor's protocol
 A datagram is `READING sensor taken gravity temperature sent signature`. `taken` and `sent` are Unix times in seconds. The signature is the HMAC-SHA-256 under SENSOR_KEY, in hex, of all that comes before its space. Report every 5 to 60 minutes, and send each reading again, with a new `sent`, until it's acknowledged.
@@ -267,4 +268,4 @@ Nothing has been tried on a real brewery's readings. The simulated ones have bub
 Each change is also checked as it's saved, and refused if it would remove a batch or a recipe.
 
 ## Where things are
-**talk**, **protocol**, **commands** and **queries** serve brewers, and **collector** and **readings** serve sensors. **state** stores raw readings and what the brewer recorded, including each sensor's home, and **sensors** says which batch a reading belongs to. A tank's report is worked out afresh each time, so a late reading or a corrected log takes effect at once. **curve** builds on **jumps**, **smoothing** and **correction**, which compares samples with **levels**, and **disputes** says which of them to believe. **drift** keeps a correction from passing for a fall, and **astray** finds a sensor that may not be in the beer. **targets** says where a batch stands in the plan that **recipes** gives it. **completion**, **falls**, **rise** and **stages** judge the curve by that, **shapes** and **forecasts** compare it with earlier **outcomes**, and **signs**, **waits** and **reports** put it into words. **terms** defines what the claims about curves, plans and done say.
+**talk**, **protocol**, **commands** and **queries** serve brewers, and **collector** and **readings** serve sensors. **state** stores raw readings and what the brewer recorded, including each sensor's home, and **sensors** says which batch a reading belongs to. A tank's report is worked out afresh each time, so a late reading or a corrected log takes effect at once. **curve** builds on **jumps**, **smoothing** and **correction**, which compares samples with **levels**. **paces** tells a very fast fall from a jump, and **disputes** says which of them to believe. **drift** keeps a correction from passing for a fall, and **astray** finds a sensor that may not be in the beer. **targets** says where a batch stands in the plan that **recipes** gives it. **completion**, **falls**, **rise** and **stages** judge the curve by that, **shapes** and **forecasts** compare it with earlier **outcomes**, and **signs**, **waits** and **reports** put it into words. **terms** defines what the claims about curves, plans and done say.

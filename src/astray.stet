@@ -1,12 +1,16 @@
 // Finds a sensor that may not be in the beer at all. Water is flat too, and a sample would correct
 // it to whatever the beer is, so a sensor that's far below one has to show a fall of its own.
 import ./correction { Check }
-import ./levels { day_size, lowest_level_at }
+import ./levels { day_size, level_at, lowest_level_at }
 import ./smoothing { Point, ranked }
 import ./units { Gravity }
 
 const max_shortfall: Gravity = 0.01
 const min_fall: Gravity = 0.003
+
+// A very fast fermentation can be over as soon as foam is, but foam doesn't lift a reading this
+// far.
+const max_foam: Gravity = 0.02
 
 // Foam, and some bubbles beside it, can put this many of a day's hourly points off the level.
 const max_stray_points = 15
@@ -23,7 +27,8 @@ pub fn find(checks: [Check], parts: [List<Point>]) -> Astray? {
 
 // Past the first point, a level counts only once it has lasted longer than foam does.
 fn has_fallen(points: [Point]) -> Bool {
-  var highest = lowest_level_at(points, 0, points[0].at)
+  start = points[0].at
+  var highest = max(lowest_level_at(points, 0, start), level_at(points, 0, start) - max_foam)
   for end in max_stray_points + 1..=points.size {
     day = points[..end].last_items(day_size).map(point => point.gravity)
     if highest - ranked(day, max_stray_points) >= min_fall { return true }

@@ -177,3 +177,11 @@ test "a sensor in the beer is believed 30 hours into its fall, however low it re
   trial.sample()
   expect trial.stage() == "done"
 }
+
+test "a low sensor is believed in a beer whose whole fall takes ten hours" {
+  var brewery = with_pale_ale()
+  brewery.run(["PLACE red fv1"])
+  brewery.follow([(0, 1.039), (2, 1.039), (10, 0.999)], 72)
+  brewery.run(["SAMPLE fv1 1.011"])
+  expect brewery.stage_name() == "done"
+}

@@ -1,6 +1,7 @@
 // Sets aside the readings that no fermentation could explain. A jump that's soon undone was foam.
 // One that lasts may be a move or an addition that nobody recorded, and only the brewer can say
 // which.
+import ./paces { Paced }
 import ./readings { Reading }
 import ./smoothing { median }
 import ./units { Gravity }
@@ -38,16 +39,17 @@ pub fn Jump.is_explained_by(self, addition: Moment) -> Bool { addition - @at <= 
 // `jump` is the one that the readings end in, if they do.
 pub data Screened { kept: List<Reading>, jump: Jump? = none }
 
-// An abrupt change of level, just before the reading at `position`. `silence` is the longest gap
-// between the readings around it.
-data Step { position: Int, at: Moment, before: Gravity, change: Gravity, silence: Duration }
+// An abrupt change of level, just before the reading at `position`. It leaves out a very fast
+// fermentation's own fall. `silence` is the longest gap between the readings around it.
+data Step { position: Int, at: Moment, change: Gravity, silence: Duration }
 
 // The readings have to be in order of time. If an addition has cut them short, no later one will
 // show that the last was a bubble, so a return that's brief doesn't end a jump.
 pub fn screen(readings: [Reading], is_cut_short: Bool) -> Screened {
   claim every reading in result.kept { readings.has(reading) }
 
-  steps = find_steps(readings, 1, readings.size)
+  paced = paces.with_excess(readings)
+  steps = find_steps(paced, 1, paced.size)
   var kept = List<Reading>(), resumed = 0
   for i, step in steps {
     if step.position <= resumed or not step.is_jump() { continue }
@@ -57,7 +59,7 @@ pub fn screen(readings: [Reading], is_cut_short: Bool) -> Screened {
     }
 
     // Foam can arrive in a step that's too small to be a jump, and yet make one as it lets go.
-    jump = step.jump_in(readings)
+    jump = step.jump_in(paced)
     is_open = i > 0 and steps[i - 1].position > resumed
     if is_open and step.undoes(steps[i - 1]) and not jump.is_brief() {
       kept.extend(readings[resumed..steps[i - 1].position])
@@ -65,12 +67,19 @@ pub fn screen(readings: [Reading], is_cut_short: Bool) -> Screened {
       continue
     }
 
-    if step.only_ends_bubbles(readings) { continue }
+    if step.only_ends_bubbles(paced) { continue }
 
     // Another beer may ferment down to this one's gravity, so a jump that lasts never ends.
+    later = steps[i + 1..].filter(each => not (is_cut_short and each.jump_in(paced).is_brief()))
+    end = end_of_foam(paced, step, later)
+    if end is none and not jump.is_brief() and step.start_of_sinking(paced) is some(start) {
+      kept.extend(readings[resumed..max(start, resumed)])
+      resumed = step.position
+      continue
+    }
+
     kept.extend(readings[resumed..step.position])
-    later = steps[i + 1..].filter(each => not (is_cut_short and each.jump_in(readings).is_brief()))
-    resumed = end_of_foam(readings, step, later) else return Screened { kept, jump }
+    resumed = end else return Screened { kept, jump }
   }
 
   kept.extend(readings[resumed..])
@@ -82,20 +91,21 @@ pub fn screen(readings: [Reading], is_cut_short: Bool) -> Screened {
 
 // Returns when the readings came back from a jump that was still there at an addition.
 pub fn Jump.end_across(self, addition: Moment, readings: [Reading]) -> Moment? {
-  position = readings.partition_point(reading => reading.at < @at)
-  step = step_at(readings, position)
-  if not step.is_jump() or step.jump_in(readings).is_brief() { return @at }
+  paced = paces.with_excess(readings)
+  step = step_at(paced, paced.partition_point(reading => reading.at < @at))
+  if not step.is_jump() or step.jump_in(paced).is_brief() { return @at }
 
   // The addition's own rise may look like the end of low foam, so any other step is tried first.
-  later = steps_during(readings, @at, @at + max_foam_time)
+  later = steps_during(paced, @at, @at + max_foam_time)
     .sorted_by(each => each.change > 0 and 0s <= each.at - addition <= addition_reach)
-  readings[try end_of_foam(readings, step, later)].at
+  readings[try end_of_foam(paced, step, later)].at
 }
 
 // Returns whether the jump only lets go of foam that had come by a segment's first readings.
 pub fn Jump.ends_foam_from(self, first: Moment, readings: [Reading]) -> Bool {
-  change = step_at(readings, readings.partition_point(reading => reading.at < @at)).change
-  earlier = steps_during(readings, @at - max_foam_time * 2, @at - settling_time)
+  paced = paces.with_excess(readings)
+  change = step_at(paced, paced.partition_point(reading => reading.at < @at)).change
+  earlier = steps_during(paced, @at - max_foam_time * 2, @at - settling_time)
   earlier.any(arrival => {
     arrival.at - first <= settling_time
       and @at - arrival.at <= max_foam_time
@@ -105,7 +115,7 @@ pub fn Jump.ends_foam_from(self, first: Moment, readings: [Reading]) -> Bool {
 }
 
 // The search goes further on each side, so that it has all the positions that show these steps.
-fn steps_during(readings: [Reading], from: Moment, until: Moment) -> List<Step> {
+fn steps_during(readings: [Paced], from: Moment, until: Moment) -> List<Step> {
   first = readings.partition_point(reading => reading.at < from - level_time)
   end = readings.partition_point(reading => reading.at <= until + level_time)
   find_steps(readings, max(first, 1), end).filter(step => from <= step.at <= until)
@@ -118,7 +128,7 @@ fn Step.is_jump(self) -> Bool {
   @change > min_jump or -@change > min_jump + max_fall_per_hour * (@silence / 1h)
 }
 
-fn Step.jump_in(self, readings: [Reading]) -> Jump {
+fn Step.jump_in(self, readings: [Paced]) -> Jump {
   Jump { at: @at, length: readings[readings.size - 1].at - @at }
 }
 
@@ -126,34 +136,65 @@ fn Step.undoes(self, earlier: Step) -> Bool {
   @at - earlier.at <= max_foam_time and (@change + earlier.change).abs() <= min_jump
 }
 
+// Foam can also sink the readings as steadily as a very fast fermentation, which makes no step.
+// Returns where that began, if this step leads back there soon enough, and undoes the step that it
+// would have made.
+fn Step.start_of_sinking(self, readings: [Paced]) -> Int? {
+  first = readings.partition_point(reading => @at - reading.at > max_foam_time)
+  start = readings.partition_point(reading => reading.excess <= readings[first].excess)
+  after = side_from(readings, @position)
+  if not (first + 1 < start < @position) or is_fast(after) { return none }
+  sink = min_change_as_read(readings, start, @position)
+  left = as_read(after) - as_read(side_through(readings, start - 1))
+  is_undone = -sink >= min_step and @change + sink <= min_jump and left.abs() <= max_mismatch
+  if is_undone { start } else { none }
+}
+
+fn min_change_as_read(readings: [Paced], first: Int, end: Int) -> Gravity {
+  var least: Gravity = 0
+  for position in first..end {
+    change = as_read(side_from(readings, position)) - as_read(side_through(readings, position - 1))
+    least = min(least, change)
+  }
+
+  least
+}
+
 // A level can rest on two or three readings, if the sensor reports seldom or has only just begun.
 // Bubbles can make such a level, and then the step only leads back to where the readings were.
-fn Step.only_ends_bubbles(self, readings: [Reading]) -> Bool {
+fn Step.only_ends_bubbles(self, readings: [Paced]) -> Bool {
   recent = readings[..@position].last_items(bubble_reach)
+  level = slowed(side_from(readings, @position))
   alike = recent.count(reading => {
-    @at - reading.at <= max_foam_time and (reading.gravity - @before - @change).abs() <= min_step
+    @at - reading.at <= max_foam_time and (reading.slowed() - level).abs() <= min_step
   })
 
   2 * alike >= recent.size
 }
 
 // Returns the position at which the readings come back from a jump, in a step or gradually.
-fn end_of_foam(readings: [Reading], jump: Step, later: [Step]) -> Int? {
+fn end_of_foam(readings: [Paced], jump: Step, later: [Step]) -> Int? {
   if later.first_where(step => step.undoes(jump)) is some(step) { return step.position }
+
+  // A beer that was already falling very fast would soon be back at its level if it were another.
+  before = side_through(readings, jump.position - 1)
+  if is_fast(before) { return none }
   for position in jump.position..readings.size {
     // The last few readings are too few to tell a return from a bubble.
     if readings[readings.size - 1].at - readings[position].at < level_time { break }
 
     // A return takes two readings, and the second may come after an outage.
     if readings[position + 1].at - jump.at > max_foam_time { break }
-    if (level_from(readings, position) - jump.before).abs() <= min_step { return position }
+    if (as_read(side_from(readings, position)) - as_read(before)).abs() <= min_step {
+      return position
+    }
   }
 
   none
 }
 
 // A step shows at each position that's near it, so it's placed at the middle of those.
-fn find_steps(readings: [Reading], first: Int, end: Int) -> List<Step> {
+fn find_steps(readings: [Paced], first: Int, end: Int) -> List<Step> {
   var candidates = List<Step>(), steps = List<Step>()
   for position in first..end { candidates.push(step_at(readings, position)) }
 
@@ -172,29 +213,36 @@ fn Step.direction(self) -> Int {
   if @change.abs() < min_step { 0 } else { @change.units.sign() }
 }
 
-fn step_at(readings: [Reading], position: Int) -> Step {
-  before = level_through(readings, position - 1)
-  change = level_from(readings, position) - before
+fn step_at(readings: [Paced], position: Int) -> Step {
+  change = slowed(side_from(readings, position)) - slowed(side_through(readings, position - 1))
   silence =
     longest_gap(readings[max(position - min_level_size, 0)..].first_items(2 * min_level_size))
-  Step { position, at: readings[position].at, before, change, silence }
+  Step { position, at: readings[position].at, change, silence }
 }
 
-fn longest_gap(readings: [Reading]) -> Duration {
+fn longest_gap(readings: [Paced]) -> Duration {
   var longest = 0s
   for i in 1..readings.size { longest = max(longest, readings[i].at - readings[i - 1].at) }
 
   longest
 }
 
-fn level_from(readings: [Reading], first: Int) -> Gravity {
+fn side_from(readings: [Paced], first: Int) -> [Paced] {
   end = readings.partition_point(reading => reading.at - readings[first].at <= level_time)
   size = max(end - first, min_level_size)
-  median(readings[first..].first_items(size).map(reading => reading.gravity))
+  readings[first..].first_items(size)
 }
 
-fn level_through(readings: [Reading], last: Int) -> Gravity {
+fn side_through(readings: [Paced], last: Int) -> [Paced] {
   first = readings.partition_point(reading => readings[last].at - reading.at > level_time)
   size = max(last + 1 - first, min_level_size)
-  median(readings[..last + 1].last_items(size).map(reading => reading.gravity))
+  readings[..last + 1].last_items(size)
 }
+
+fn is_fast(side: [Paced]) -> Bool {
+  side[side.size - 1].excess - side[0].excess > paces.usual_pace
+}
+
+fn as_read(side: [Paced]) -> Gravity { median(side.map(reading => reading.gravity)) }
+
+fn slowed(side: [Paced]) -> Gravity { median(side.map(reading => reading.slowed())) }

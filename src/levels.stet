@@ -1,5 +1,6 @@
 // Works out what a sensor would have read at the moment of a sample, had it been free of foam. Any
 // error in that skews all the readings that the sample corrects.
+import ./paces { usual_pace }
 import ./smoothing { Point, median }
 import ./units { Gravity }
 
@@ -15,13 +16,36 @@ const min_fast_fall: Gravity = 0.0002
 
 // `nearest` is the position of the point that's nearest to that moment.
 pub fn level_at(points: [Point], nearest: Int, at: Moment) -> Gravity {
+  // These are too few to have a trend of their own, since the first and last three share a gravity.
+  if points.size <= 8 {
+    hours = points.map(point => Point { ..point, gravity: point.unsmoothed })
+    if -usual_change(hours) > usual_pace { return unsmoothed_at(points, at) }
+  }
+
   around = List.filled_by(5, i => nearest - 2 + i).filter(position => is_centered(points, position))
   center = around.min_by(position => (points[position].at - at).abs())
     else return steady_level(points, nearest)
 
   // At either end, the last three points share one gravity, so two of their changes mean nothing.
   trend = usual_change(nearby(points[1..points.size - 1], center - 1, 6))
-  steady_level(points, center) + change_over(at - points[center].at, trend)
+  change = change_over(at - points[center].at, trend)
+  if -trend <= usual_pace { return steady_level(points, center) + change }
+
+  // A very fast fall may have begun or ended in between, so it counts only as far as it was seen.
+  seen = unsmoothed_at(points, at) - points[center].gravity
+  steady_level(points, center) + median<Gravity>([0, change, seen])
+}
+
+// This goes by the line through the two nearest hours.
+fn unsmoothed_at(points: [Point], at: Moment) -> Gravity {
+  pair = nearby(points, points.partition_point(point => point.at < at), 2)
+  hourly = (pair[1].unsmoothed - pair[0].unsmoothed).mul_div(
+    1h.micros(),
+    max(pair[1].at - pair[0].at, 1h).micros(),
+    :half_even,
+  ) else panic("gravities are small")
+  nearest = pair.min_by(point => (point.at - at).abs()) else panic("there are two")
+  nearest.unsmoothed + change_over(at - nearest.at, hourly)
 }
 
 // Slight foam, or foam in a fast fall, can still raise that level. So a sample is doubted only if

@@ -18,6 +18,7 @@ pub data Point {
   temperature: Celsius,
   correction: Gravity = 0,  // how much of the gravity was added to match the hand samples
   noise: Noise = 0,         // how far the scatter of its readings may have put it out
+  unsmoothed: Gravity,      // the median of its own hour's readings, which is never corrected
   stay: Int,                // which of the batch's stays of a sensor it comes from
 }
 
@@ -55,6 +56,7 @@ pub fn smooth(readings: [Reading], stay: Int) -> List<Point> {
       gravity: gravities[gravities.size / 2],
       temperature: median(hours[i].map(reading => reading.temperature)),
       noise: noise_of(gravities),
+      unsmoothed: median(hours[i].map(reading => reading.gravity)),
       stay,
     }
   })
