@@ -1,6 +1,6 @@
 import time
 import ./brewery {
-  Brewery, fermented_to, finished, gravity_on, hour, ready_kriek, with_kriek, with_sensor,
+  Brewery, Course, fermented_to, finished, gravity_on, hour, ready_kriek, with_kriek, with_sensor,
 }
 import ./simulation { Hydrometer, Trial, between, draw_foam, gravity_of }
 
@@ -261,4 +261,50 @@ test "a base that's slow to reach its step is behind" {
   brewery.brew_kriek_again(12)
   brewery.fall(96, 1.051, 1.032)
   expect brewery.field("signs") == "behind"
+}
+
+// ## Repeats
+
+// Has the sensor follow a course until this hour, for a batch that was started at another.
+fn Brewery.repeat(
+  edit self,
+  course: Course,
+  started: Int,
+  until: Int,
+  temperature: units.Temperature = 19,
+) {
+  while @now < hour(started + until) {
+    @report(gravity_on(course, @now - 1h * started), temperature)
+  }
+}
+
+fn Brewery.is_behind(edit self) -> Bool { @send("TANKS").contains("behind") }
+
+fn Brewery.has_eta_near(edit self, at: Moment) -> Bool {
+  @field("eta") is some(text) and time.parse(text) is some(eta) and (eta - at).abs() <= 12h
+}
+
+const lager: Course = [(36, 1.051), (240, 1.011)]
+
+// Returns a brewery that has closed that lager as done, and started the next at hour 320.
+fn after_a_lager() -> Brewery {
+  var brewery = Brewery {}
+  brewery.run(["RECIPE lager 1.011 8", "START fv1 lager 1.051", "PLACE red fv1"])
+  brewery.repeat(lager, 0, 320, 11)
+  brewery.run(["SAMPLE fv1 1.011", "CLOSE fv1", "START fv1 lager 1.051", "PLACE red fv1"])
+  brewery
+}
+
+test "a lager that takes as long to wake as the last one isn't behind, and ends when that did" {
+  var brewery = after_a_lager()
+  for at in [20, 26, 36, 40, 60, 100] {
+    brewery.repeat(lager, 320, at, 11)
+    expect not brewery.is_behind() and brewery.has_eta_near(hour(320 + 235))
+  }
+}
+
+test "a lager that hasn't woken in twice that time is behind" {
+  var brewery = after_a_lager()
+  brewery.hold(72, 1.051, 11)
+  expect brewery.is_behind()
 }
