@@ -1,8 +1,11 @@
+import random
 import time
 import ./brewery {
   Brewery, Course, fermented_to, finished, gravity_on, hour, ready_kriek, with_kriek, with_sensor,
 }
+import ./readings { Reading }
 import ./simulation { Hydrometer, Trial, between, draw_foam, gravity_of }
+import ./units { MeasuredGravity }
 
 fn Brewery.forecast(self) -> Forecast {
   id = @state.batch_in("fv1")
@@ -307,4 +310,75 @@ test "a lager that hasn't woken in twice that time is behind" {
   var brewery = after_a_lager()
   brewery.hold(72, 1.051, 11)
   expect brewery.is_behind()
+}
+
+// The beer takes up to three days to wake, falls to 1.011 at any pace, and may pause on the way.
+fn draw_course(edit rng: random.Rng) -> Course {
+  woken = 4 + rng.below(68)
+  paused = woken + 10 + rng.below(100)
+  resumed = paused + 1 + (if rng.below(2) == 0 { 0 } else { rng.below(96) })
+  level = gravity_of(between(edit rng, 18, 40))
+  [
+    (0, 1.051),
+    (woken, 1.051),
+    (paused, level),
+    (resumed, level),
+    (resumed + 10 + rng.below(100), 1.011),
+  ]
+}
+
+// Closes the trial's batch as done at this hour, if it is, and starts the next. Returns the
+// readings that the first one had.
+fn Trial.close_at(edit self, at: Int) -> List<Reading>? {
+  @run_until(at)
+  @sample()
+  if @stage() != "done" { return none }
+  @brewery.run(["CLOSE fv1", "START fv1 pale 1.051", "PLACE red fv1"])
+  @readings
+}
+
+test "a batch that repeats an earlier one's readings is never behind, whatever they were" {
+  set_time_limit(120s)
+  var trial = Trial(each(0..150), [], Hydrometer { period: each(15m, 60m) })
+  trial.course = draw_course(edit trial.rng)
+  end = trial.course[4].0
+  trial.sensor.noise = between(edit trial.rng, 0, 0.5)
+  for _ in 0..2 { trial.sensor.foam.push(draw_foam(edit trial.rng, 0, end)) }
+
+  // The earlier one may have had hops that the later one hasn't yet, and both may have an outage.
+  trial.run_until(1 + trial.rng.below(end))
+  if trial.rng.below(3) == 0 { trial.brewery.run(["ADD fv1 hops"]) }
+  if trial.rng.below(3) == 0 { trial.brewery.now += 1h * trial.rng.below(48) }
+  closed = end + 144
+  readings = trial.close_at(closed) else return
+  for i, reading in readings {
+    trial.brewery.now = reading.at + 1h * closed
+    trial.brewery.state.add_reading("red", Reading { ..reading, at: trial.brewery.now })
+    if i % 13 == 0 and reading.at < hour(end) { expect not trial.brewery.is_behind() }
+  }
+}
+
+test "a repeat with its own noise ends when the earlier one did, and is behind only if it stops" {
+  set_time_limit(120s)
+  var trial = Trial(each(0..100), [], Hydrometer { noise: each(0.0, 0.3) })
+  course = draw_course(edit trial.rng)
+  trial.course = copy course
+  (resumed, level) = course[3]
+  end = course[4].0
+  arrived = end - (end - resumed) * 10 / (level - 1.011).units
+  closed = end + 120
+  _ = trial.close_at(closed) else return
+  trial.course =
+    [(0, MeasuredGravity(1.051))] + course.map(((at, gravity)) => (closed + at, gravity))
+  stopped = 6 + trial.rng.below(resumed - 6)
+  for at in 6..=stopped by 6 {
+    trial.run_until(closed + at)
+    expect not trial.brewery.is_behind()
+    expect trial.brewery.forecast().arrival is some(arrival)
+      and (arrival - hour(closed + arrived)).abs() <= 12h
+  }
+
+  trial.course = [(0, gravity_on(trial.course, trial.brewery.now))]
+  trial.run_until(closed + resumed + max(resumed / 2, 24) + 24)
+  expect trial.brewery.is_behind()
 }

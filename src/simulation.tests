@@ -55,6 +55,7 @@ pub data Trial {
   sensor: Hydrometer,
   brewery: Brewery,
   temperature: Temperature = 19,
+  readings: List<Reading> = [],  // all that the sensor has sent
 }
 
 pub fn Trial.new(seed: Int, course: Course, sensor: Hydrometer) -> Trial {
@@ -65,7 +66,9 @@ pub fn Trial.run_until(edit self, until: Int) {
   while @brewery.now < hour(until) {
     at = @brewery.now
     gravity = gravity_on(@course, at) + gravity_of(@sensor.error_at(at, edit @rng)) - 1
-    @brewery.state.add_reading(@sensor.name, Reading { at, gravity, temperature: @temperature })
+    reading = Reading { at, gravity, temperature: @temperature }
+    @brewery.state.add_reading(@sensor.name, reading)
+    @readings.push(reading)
     @brewery.now += @sensor.period
   }
 }
