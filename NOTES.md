@@ -21,6 +21,7 @@
 14. HOME by itself never changes any batch's curve or stage.
 15. A START that's refused places no sensor.
 16. A sensor that's astray never makes a beer done or ready.
+17. A batch whose curve has so far been the same as that of its recipe's only earlier batch is never `behind`.
 
 ## Other rules
 - In the rules below, "the finish" is the batch's target, and what's said of done holds for `ready` too, except that later batches aren't compared with one that was closed as `ready`.
@@ -56,8 +57,8 @@
 - `starting` ends with a fall of 0.003. A rise counts only if the sensor's own readings show it, and not just a sample's correction. If there were several since the addition, the last one counts.
 - "Hardly fallen" is less than 0.001 a day. A sensor is silent after six hours, which an ADD starts afresh. Sharp cooling is 3 °C within a day, and low is over 0.004 below the finish.
 - A batch is compared with those that were done among its recipe's latest ten closed batches. After an addition, it's compared only with those that had the same addition at the same place in their order.
-- If a batch's first reading comes over 12 hours after its start, it's taken to have fallen from its original gravity. An earlier batch like that is compared with only once the later one is as low as that reading. Across an earlier batch's outage, its fall is taken to have been steady.
-- A batch is behind if it has taken a day longer, and half as long again, as those did to get as far. They never affect what counts as done.
+- If a batch's first reading comes over 12 hours after its start, it's taken to have fallen from its original gravity. An earlier batch like that is compared with only once the later one is as low as that reading. Across an earlier batch's outage, its fall is taken to have been steady, if that was over 0.0055.
+- A batch is behind if it has taken a day longer, and half as long again, as those did to get as far. It's on time for as long as they were within about 0.001 of its gravity, and if they stayed there for over 12 hours, it's late only from when they left. If one had an addition before it got as far, the hours after that count too. They never affect what counts as done.
 - While the target is a step's gravity, an earlier batch has arrived once it was within 0.001 of that, or of a higher gravity that it settled at. One that was still well above the target at its next addition gives no `eta`, and is compared with only until the later one has got as far.
 - Only a beer that's starting, fermenting or finishing gets an `eta`.
 - Changing a recipe or its plan affects the batches that are still in their tanks. A closed batch keeps both as they were, even if it's judged again.

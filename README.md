@@ -120,7 +120,7 @@ Fruit can raise the gravity for days. Those hours count toward neither `slowing`
 
 Only cooling below the recipe's lowest temperature counts as chilling. Cooling that stays at or above it doesn't, so in RECIPE, give the lowest temperature at which you trust the yeast to finish.
 
-The early signs of a stall are `behind` the recipe's earlier batches, and sharp `cooling`. The other signs are a `jump` that nothing explains, a sensor that's `astray`, `silent` or `uncorrected`, a `disputed` sample, and a gravity that's suspiciously `low`.
+The early signs of a stall are `behind` the recipe's earlier batches, and sharp `cooling`. A batch isn't behind for waking late, or for pausing, if those did too. The other signs are a `jump` that nothing explains, a sensor that's `astray`, `silent` or `uncorrected`, a `disputed` sample, and a gravity that's suspiciously `low`.
 
 An ADD explains a `jump` that came before it only if its time is at most two hours after the jump. Foam that lets go within 12 hours is still foam, ADD or not, though it can pass for a jump if fruit raises the beer just as it comes or goes.
 

@@ -1,8 +1,8 @@
 // Predicts where and when a batch will next settle. This is only advice, and has no say in what's
 // done, so a run of batches that each end a little higher can't raise the bar.
 import ./curve { Curve, Segment }
-import ./rise
-import ./shapes { Precedent, Shape, arrival_margin }
+import ./rise { foam_points, max_noise }
+import ./shapes { Precedent, Shape, arrival_margin, mark_spacing }
 import ./smoothing { median }
 import ./stages { min_daily_fall }
 import ./targets { Target }
@@ -10,6 +10,12 @@ import ./units { Gravity }
 
 // Healthy batches differ by this much, mostly in how long their yeast takes to wake.
 const usual_variation = 24h
+
+// A beer that's still falling doesn't stay at about one gravity for this long.
+const min_pause = 12h
+
+// The latest point has the gravity of a few hours before, since nothing after it can smooth it.
+const smoothing_lag = 3h
 
 pub data Forecast {
   gravity: Gravity,
@@ -23,17 +29,25 @@ pub data Forecast {
 // short of the target.
 data Comparison { took: Duration, remaining: Duration?, final_gravity: Gravity }
 
+// How far a batch has got in its segment.
+data Progress {
+  gravity: Gravity,  // its latest
+  lowest: Gravity,   // since the top of any rise, with noise but without foam
+  elapsed: Duration,
+}
+
 pub fn forecast(curve: Curve, target: Target, precedents: [Precedent]) -> Forecast {
   segment = curve.current()
-  comparisons = precedents.filter_map(precedent => compare(curve, target, precedent))
+  latest = segment.points.last() else return Forecast { gravity: target.gravity, arrival: none }
+  progress = progress_of(segment)
+  comparisons = precedents.filter_map(precedent => compare(curve, progress, target, precedent))
   if comparisons.is_empty() {
     return Forecast { gravity: target.gravity, arrival: extend_trend(segment, target) }
   }
 
-  latest = segment.points.last() else panic("a comparison needs a point")
   estimates = comparisons.filter_map(each => each.remaining)
   usual = median(comparisons.map(each => each.took))
-  delay = latest.at - segment.from - time_rising_to(segment, latest.gravity) - usual
+  delay = time_above(segment, progress.lowest) - usual
   is_behind = target.is_well_above(latest.gravity) and delay > max(usual_variation, usual / 2)
   Forecast {
     gravity: median(comparisons.map(each => each.final_gravity)),
@@ -48,20 +62,37 @@ pub fn forecast(curve: Curve, target: Target, precedents: [Precedent]) -> Foreca
   }
 }
 
-// A shape counts only the hours that were spent above a gravity, so these can't be held against
-// one.
-fn time_rising_to(segment: Segment, gravity: Gravity) -> Duration {
+fn progress_of(segment: Segment) -> Progress {
+  latest = segment.points[segment.points.size - 1]
   top = rise.top_of(segment)
-  1h * segment.points.count(point => point.at < top.reached and point.gravity < gravity)
+  since_top =
+    segment.points.filter(point => point.at >= top.reached).map(point => point.gravity).sorted()
+  held = min(since_top.get(foam_points) else latest.gravity, latest.gravity)
+  lowest = since_top.first_where(gravity => held - gravity <= max_noise)
+    else panic("the latest is among them")
+  Progress { gravity: latest.gravity, lowest, elapsed: latest.at - segment.from }
 }
 
-fn compare(curve: Curve, target: Target, precedent: Precedent) -> Comparison? {
-  segment = curve.current()
-  latest = try segment.points.last()
+// A shape counts only the hours that were spent at a gravity or above it, and this counts them in
+// the same way. So a batch can't have more of them than an earlier one that began as it has.
+fn time_above(segment: Segment, gravity: Gravity) -> Duration {
+  count = segment.points.count(point => point.gravity >= gravity)
+  segment.points.get(count - 1).map(point => point.at - segment.from) else 0s
+}
+
+fn compare(curve: Curve, progress: Progress, target: Target, precedent: Precedent) -> Comparison? {
+  start = curve.current().starting_gravity()
   shape = try precedent.shape_like(curve)
-  if shape.missed_start() and latest.gravity > shape.marks[0].gravity { return none }
-  gravity = equivalent(latest.gravity, segment.starting_gravity(), shape, target)
-  took = shape.time_to(gravity)
+  if shape.missed_start() and progress.gravity > shape.marks[0].gravity { return none }
+  gravity = equivalent(progress.gravity, start, shape, target)
+  lowest = equivalent(progress.lowest, start, shape, target)
+  took = time_to_match(
+    progress.elapsed,
+    reached: shape.time_to(gravity + 2 * mark_spacing),
+    exact: shape.time_to(gravity),
+    passed: precedent.time_to_pass(lowest - mark_spacing, shape) else progress.elapsed,
+  )
+
   (needed, final_gravity): (Duration?, Gravity) = if target.is_step {
     (precedent.time_to_reach(target, shape), target.gravity)
   } else {
@@ -69,8 +100,21 @@ fn compare(curve: Curve, target: Target, precedent: Precedent) -> Comparison? {
   }
 
   if needed is none and gravity < shape.lowest() { return none }
-  remaining = needed.map(total => at_same_pace(total - took, took, latest.at - segment.from))
+  remaining = needed.map(total => at_same_pace(total - took, took, progress.elapsed))
   Comparison { took, remaining, final_gravity }
+}
+
+// An earlier batch was at about this one's gravity from `reached` until `passed`, and this one is
+// on time for all of that. If the earlier one lingered there, this one is late only from when that
+// left.
+fn time_to_match(
+  elapsed: Duration,
+  reached: Duration,
+  exact: Duration,
+  passed: Duration,
+) -> Duration {
+  if reached <= elapsed <= passed + smoothing_lag { return elapsed }
+  if elapsed > passed and passed - exact > min_pause { passed } else { exact }
 }
 
 // Scales what an earlier batch had left, given that this one needed `elapsed` where that `took`.

@@ -6,10 +6,10 @@ import ./units { Gravity }
 
 // A gravity counts as a level once the curve has been that high for more than this many hourly
 // points in a day. Foam lets go sooner.
-const foam_points = 12
+pub const foam_points = 12
 
 // A flat beer's readings can wander this far.
-const max_noise: Gravity = 0.0015
+pub const max_noise: Gravity = 0.0015
 
 // A rise is over once it's this close to its highest level, and gains nothing in this many points.
 const top_margin: Gravity = 0.001

@@ -3,7 +3,11 @@ import ./curve { Curve, Segment, waking_time }
 import ./targets { Target }
 import ./units { Gravity, Name }
 
-const mark_spacing: Gravity = 0.0005
+// A mark stands for its own gravity, and for those that are less than this far below it.
+pub const mark_spacing: Gravity = 0.0005
+
+// No beer falls this far from one point to the next, so such marks have an outage between them.
+const max_mark_drop: Gravity = 0.0055
 
 // A gravity creeps toward its end, so it counts as having arrived when it's this close.
 pub const arrival_margin: Gravity = 0.001
@@ -73,6 +77,28 @@ pub fn Precedent.shape_like(self, curve: Curve) -> read Shape? {
   @shapes.first_where(shape => {
     shape.position == curve.segments.size - 1 and shape.addition == curve.current().addition
   })
+}
+
+// Returns how long the batch took to get below a gravity, from the start of one of its segments, or
+// none if it never did. It may have held that gravity for days, or have had an addition first.
+pub fn Precedent.time_to_pass(self, gravity: Gravity, shape: Shape) -> Duration? {
+  for i, part in @shapes {
+    if part.position < shape.position { continue }
+    first = part.marks.find_where(mark => mark.gravity < gravity) else continue
+    below = part.marks[first]
+
+    // Sorting puts low foam at the end of its segment.
+    if @shapes.get(i + 1) is some(next) and next.from - part.from - below.elapsed <= max_foam_time {
+      continue
+    }
+
+    was_unseen = part.marks.get(first - 1) is some(above)
+      and above.gravity - gravity >= 2 * mark_spacing
+      and above.gravity - below.gravity > max_mark_drop
+    return part.from - shape.from + (if was_unseen { part.time_to(gravity) } else { below.elapsed })
+  }
+
+  none
 }
 
 // Returns how long one of its segments took to reach the target, or to settle a little above that.
