@@ -382,3 +382,28 @@ test "a repeat with its own noise ends when the earlier one did, and is behind o
   trial.run_until(closed + resumed + max(resumed / 2, 24) + 24)
   expect trial.brewery.is_behind()
 }
+
+// Takes a kriek that was started at this hour to its cherries, which go in at its hour 170.
+fn Brewery.add_cherries(edit self, course: Course, started: Int) {
+  @repeat(course, started, 160)
+  @run(["SAMPLE fv1 {course[0].1}"])
+  @repeat(course, started, 170)
+  @run(["ADD fv1 cherries"])
+}
+
+fn Brewery.has_right_eta(edit self, at: Moment) -> Bool {
+  @has_eta_near(at) or (@stage_name() == "starting" and @field("eta") is none)
+}
+
+test "a kriek that rises for two days like the last one ends when that did" {
+  var brewery = with_kriek()
+  course: Course = [(96, 1.014), (170, 1.014), (218, 1.024), (314, 1.007)]
+  brewery.add_cherries(course, 0)
+  brewery.repeat(course, 0, 390)
+  brewery.run(["SAMPLE fv1 1.007", "CLOSE fv1", "START fv1 kriek 1.051", "PLACE red fv1"])
+  brewery.add_cherries(course, 390)
+  for at in [174, 194, 218, 250, 280] {
+    brewery.repeat(course, 390, at)
+    expect not brewery.is_behind() and brewery.has_right_eta(hour(390 + 308))
+  }
+}
