@@ -407,3 +407,43 @@ test "a kriek that rises for two days like the last one ends when that did" {
     expect not brewery.is_behind() and brewery.has_right_eta(hour(390 + 308))
   }
 }
+
+test "however fruit raises a beer, its repeat's eta is right, or it's starting and has none" {
+  set_time_limit(120s)
+  var trial = Trial(each(0..100), [], Hydrometer { noise: each(0.0, 0.3) })
+  base = gravity_of(between(edit trial.rng, 13, 17))
+  peak = base + gravity_of(between(edit trial.rng, 4, 16)) - 1
+  risen = 170 + (if trial.rng.below(2) == 0 { 0 } else { trial.rng.below(24) })
+  top = risen + 6 + trial.rng.below(66)
+  left = top + (if trial.rng.below(2) == 0 { 0 } else { trial.rng.below(24) })
+  end = left + 30 + trial.rng.below(70)
+  course: Course = [(96, base), (risen, base), (top, peak), (left, peak), (end, 1.011)]
+  arrived = end - (end - left) * 10 / (peak - 1.011).units
+  trial.course = copy course
+  trial.run_until(170)
+  trial.brewery.run(["ADD fv1 cherries"])
+  closed = end + 120
+  _ = trial.close_at(closed) else return
+
+  trial.course = [(0, MeasuredGravity(1.051)), (closed + 12, MeasuredGravity(1.051))]
+    + course.map(((at, gravity)) => (closed + at, gravity))
+  trial.run_until(closed + 170)
+  trial.brewery.run(["ADD fv1 cherries"])
+  for at in 174..arrived - 6 by 4 {
+    trial.run_until(closed + at)
+    expect not trial.brewery.is_behind() and trial.brewery.has_right_eta(hour(closed + arrived))
+  }
+}
+
+test "a recipe's first kriek has no eta from its trend until it's past its top" {
+  var brewery = with_kriek()
+  course: Course = [(96, 1.014), (170, 1.014), (218, 1.024), (314, 1.007)]
+  brewery.add_cherries(course, 0)
+  for at in 174..=236 by 2 {
+    brewery.repeat(course, 0, at)
+    expect brewery.stage_name() == "starting" and brewery.field("eta") is none
+  }
+
+  brewery.repeat(course, 0, 250)
+  expect brewery.has_eta_near(hour(308))
+}
