@@ -60,7 +60,8 @@
 - If a batch's first reading comes over 12 hours after its start, it's taken to have fallen from its original gravity. An earlier batch like that is compared with only once the later one is as low as that reading. Across an earlier batch's outage, its fall is taken to have been steady, if that was over 0.0055.
 - A batch is behind if it has taken a day longer, and half as long again, as those did to get as far. It's on time for as long as they were within about 0.001 of its gravity, and if they stayed there for over 12 hours, it's late only from when they left. If one had an addition before it got as far, the hours after that count too. They never affect what counts as done.
 - While the target is a step's gravity, an earlier batch has arrived once it was within 0.001 of that, or of a higher gravity that it settled at. One that was still well above the target at its next addition gives no `eta`, and is compared with only until the later one has got as far.
-- Only a beer that's starting, fermenting or finishing gets an `eta`.
+- Only a beer that's starting, fermenting or finishing gets an `eta`. One that's starting after an addition gets none if it has risen since, or if an earlier batch did.
+- An earlier batch that rose after an addition is compared with gravity for gravity, whatever it began at, and is taken to have risen as the later one did.
 - Changing a recipe or its plan affects the batches that are still in their tanks. A closed batch keeps both as they were, even if it's judged again.
 - A SKIP is logged at the time that it's typed, and counts toward a batch's 1,000 entries. One that an ADD or a new plan leaves without a step stays in the log, and takes a step again if one of its name comes free.
 - Every brewer with a token may do everything. A refused token, a line that isn't a command, a line of over 1,024 bytes or 15 idle minutes closes the connection.

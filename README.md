@@ -118,6 +118,8 @@ Fruit can raise the gravity for days. Those hours count toward neither `slowing`
 - Foam that clings for longer passes for a rise, and puts off `stalled` by two days. Foam on the first readings after an addition can hide the start of a rise.
 - A brief peak counts only up to 0.002 above the gravity that was held, and not at all if that wasn't a rise, so `starting` can end late.
 
+A beer that's `starting` after an addition has no `eta` if it has risen since, or if an earlier batch did. After that, its `eta` takes the earlier batches to have risen as it did, so it can be out by the difference. It's also early for a beer that falls first and rises later, until that rise.
+
 Only cooling below the recipe's lowest temperature counts as chilling. Cooling that stays at or above it doesn't, so in RECIPE, give the lowest temperature at which you trust the yeast to finish.
 
 The early signs of a stall are `behind` the recipe's earlier batches, and sharp `cooling`. A batch isn't behind for waking late, or for pausing, if those did too. The other signs are a `jump` that nothing explains, a sensor that's `astray`, `silent` or `uncorrected`, a `disputed` sample, and a gravity that's suspiciously `low`.

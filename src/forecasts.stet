@@ -4,7 +4,7 @@ import ./curve { Curve, Segment }
 import ./rise { foam_points, max_noise }
 import ./shapes { Precedent, Shape, arrival_margin, mark_spacing }
 import ./smoothing { median }
-import ./stages { min_daily_fall }
+import ./stages { min_daily_fall, starting_fall }
 import ./targets { Target }
 import ./units { Gravity }
 
@@ -27,13 +27,16 @@ pub data Forecast {
 // How long one earlier batch took to get as far as this one has, and how long this one should still
 // need if it keeps the same pace beside it. That isn't known if an addition cut the earlier one
 // short of the target.
-data Comparison { took: Duration, remaining: Duration?, final_gravity: Gravity }
+data Comparison { took: Duration, remaining: Duration?, final_gravity: Gravity, rose: Bool }
 
 // How far a batch has got in its segment.
 data Progress {
   gravity: Gravity,  // its latest
   lowest: Gravity,   // since the top of any rise, with noise but without foam
   elapsed: Duration,
+  rise: List<Gravity>,  // one for each hour before that top
+  has_risen: Bool,
+  has_turned: Bool,  // whether it has begun to fall from there
 }
 
 pub fn forecast(curve: Curve, target: Target, precedents: [Precedent]) -> Forecast {
@@ -41,25 +44,34 @@ pub fn forecast(curve: Curve, target: Target, precedents: [Precedent]) -> Foreca
   latest = segment.points.last() else return Forecast { gravity: target.gravity, arrival: none }
   progress = progress_of(segment)
   comparisons = precedents.filter_map(precedent => compare(curve, progress, target, precedent))
-  if comparisons.is_empty() {
-    return Forecast { gravity: target.gravity, arrival: extend_trend(segment, target) }
-  }
+  arrival = arrival_of(segment, progress, target, comparisons)
+  if comparisons.is_empty() { return Forecast { gravity: target.gravity, arrival } }
 
-  estimates = comparisons.filter_map(each => each.remaining)
   usual = median(comparisons.map(each => each.took))
   delay = time_above(segment, progress.lowest) - usual
   is_behind = target.is_well_above(latest.gravity) and delay > max(usual_variation, usual / 2)
   Forecast {
     gravity: median(comparisons.map(each => each.final_gravity)),
-    arrival: if estimates.is_empty() {
-      extend_trend(segment, target)
-    } else {
-      remaining = median(estimates)
-      if remaining > 0s { latest.at + remaining } else { none }
-    },
+    arrival,
     compared: comparisons.size,
     behind: if is_behind { delay } else { none },
   }
+}
+
+fn arrival_of(
+  segment: Segment,
+  progress: Progress,
+  target: Target,
+  comparisons: [Comparison],
+) -> Moment? {
+  // There's no telling how long fruit will go on raising a beer that's starting.
+  is_starting = not progress.has_turned and target.is_well_above(progress.gravity)
+  if is_starting and (progress.has_risen or comparisons.any(each => each.rose)) { return none }
+
+  estimates = comparisons.filter_map(each => each.remaining)
+  if estimates.is_empty() { return extend_trend(segment, target) }
+  remaining = median(estimates)
+  if remaining > 0s { segment.from + progress.elapsed + remaining } else { none }
 }
 
 fn progress_of(segment: Segment) -> Progress {
@@ -70,7 +82,18 @@ fn progress_of(segment: Segment) -> Progress {
   held = min(since_top.get(foam_points) else latest.gravity, latest.gravity)
   lowest = since_top.first_where(gravity => held - gravity <= max_noise)
     else panic("the latest is among them")
-  Progress { gravity: latest.gravity, lowest, elapsed: latest.at - segment.from }
+  Progress {
+    gravity: latest.gravity,
+    lowest,
+    elapsed: latest.at - segment.from,
+    rise: segment.points.filter(point => point.at < top.reached).map(point => point.gravity),
+    has_risen: top.has_risen,
+    has_turned: top.peak.gravity - latest.gravity >= starting_fall,
+  }
+}
+
+fn Progress.time_rising_to(self, gravity: Gravity) -> Duration {
+  1h * @rise.count(earlier => earlier < gravity)
 }
 
 // A shape counts only the hours that were spent at a gravity or above it, and this counts them in
@@ -86,13 +109,6 @@ fn compare(curve: Curve, progress: Progress, target: Target, precedent: Preceden
   if shape.missed_start() and progress.gravity > shape.marks[0].gravity { return none }
   gravity = equivalent(progress.gravity, start, shape, target)
   lowest = equivalent(progress.lowest, start, shape, target)
-  took = time_to_match(
-    progress.elapsed,
-    reached: shape.time_to(gravity + 2 * mark_spacing),
-    exact: shape.time_to(gravity),
-    passed: precedent.time_to_pass(lowest - mark_spacing, shape) else progress.elapsed,
-  )
-
   (needed, final_gravity): (Duration?, Gravity) = if target.is_step {
     (precedent.time_to_reach(target, shape), target.gravity)
   } else {
@@ -100,8 +116,23 @@ fn compare(curve: Curve, progress: Progress, target: Target, precedent: Preceden
   }
 
   if needed is none and gravity < shape.lowest() { return none }
-  remaining = needed.map(total => at_same_pace(total - took, took, progress.elapsed))
-  Comparison { took, remaining, final_gravity }
+
+  // A shape leaves out the hours in which the beer was rising to a gravity, so this batch's are
+  // left out too. Until it turns, it may be on either side of the earlier one's top.
+  rising = progress.time_rising_to(progress.lowest)
+  arrival = final_gravity + arrival_margin
+  may_be_rising = shape.rose() and not progress.has_turned and progress.gravity > arrival
+  took = time_to_match(
+    progress.elapsed - rising,
+    reached: if may_be_rising { 0s } else { shape.time_to(gravity + 2 * mark_spacing) },
+    exact: shape.time_to(gravity),
+    passed: precedent.time_to_pass(lowest - mark_spacing, shape) else progress.elapsed,
+  )
+
+  // What the earlier one needed does count its rise, which is taken to have been like this one's.
+  past = took + max(rising - progress.time_rising_to(arrival), 0s)
+  remaining = needed.map(total => at_same_pace(total - past, took, progress.elapsed - rising))
+  Comparison { took, remaining, final_gravity, rose: shape.rose() }
 }
 
 // An earlier batch was at about this one's gravity from `reached` until `passed`, and this one is
@@ -124,10 +155,11 @@ fn at_same_pace(remaining: Duration, took: Duration, elapsed: Duration) -> Durat
 }
 
 // Batches start at different gravities. This returns the gravity at which the earlier one had the
-// same share of its sugar left, or the same gravity if either start isn't known.
+// same share of its sugar left, or the same gravity if either start isn't known, or had sugar still
+// to come.
 fn equivalent(gravity: Gravity, known_start: Gravity?, earlier: Shape, target: Target) -> Gravity {
   start = known_start else return gravity
-  if earlier.missed_start() or not target.is_well_above(start) { return gravity }
+  if earlier.missed_start() or earlier.rose() or not target.is_well_above(start) { return gravity }
   left = (gravity - target.gravity).mul_div_decimal(
     earlier.start - target.gravity,
     start - target.gravity,

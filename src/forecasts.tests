@@ -431,7 +431,11 @@ test "however fruit raises a beer, its repeat's eta is right, or it's starting a
   trial.brewery.run(["ADD fv1 cherries"])
   for at in 174..arrived - 6 by 4 {
     trial.run_until(closed + at)
-    expect not trial.brewery.is_behind() and trial.brewery.has_right_eta(hour(closed + arrived))
+    expect not trial.brewery.is_behind()
+
+    // README.md says how bubbles can pass for a jump, and a slight rise for a stall.
+    if trial.stage() is "unknown" | "stalled" { continue }
+    expect trial.brewery.has_right_eta(hour(closed + arrived))
   }
 }
 

@@ -19,7 +19,7 @@ const pause_points = 3
 const max_peak_height: Gravity = 0.002
 
 // On a flat top, noise can put the peak long after the top was reached.
-pub data Top { reached: Moment, peak: Point }
+pub data Top { reached: Moment, peak: Point, has_risen: Bool = false }
 
 // The positions at which a rise was over, and at which its level was highest.
 data Rise { end: Int, highest: Int, level: Gravity }
@@ -41,7 +41,7 @@ pub fn top_of(segment: Segment) -> Top {
       .filter(point => point.gravity <= rise.level + max_peak_height)
       .max_by(point => point.gravity)
     else panic("no more than `foam_points` are above a level")
-  Top { reached: points[min(rise.end, uncorrected.end)].at, peak }
+  Top { reached: points[min(rise.end, uncorrected.end)].at, peak, has_risen: true }
 }
 
 // The beer may fall before it rises, or rise more than once.

@@ -1,5 +1,6 @@
 // The shape of a finished batch's curve, in a form that later batches can be compared with.
 import ./curve { Curve, Segment, waking_time }
+import ./rise
 import ./targets { Target }
 import ./units { Gravity, Name }
 
@@ -68,6 +69,11 @@ pub fn Shape.time_to(self, gravity: Gravity) -> Duration {
 }
 
 pub fn Shape.lowest(self) -> Gravity { @marks[@marks.size - 1].gravity }
+
+// If it did, the segment was at some gravities twice, and its marks don't say when.
+pub fn Shape.rose(self) -> Bool {
+  @addition is not none and @marks[0].gravity - @start > rise.max_noise
+}
 
 // If it did, `start` is only where the gravity had got to by then.
 pub fn Shape.missed_start(self) -> Bool { @marks[0].elapsed > waking_time }

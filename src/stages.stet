@@ -8,7 +8,7 @@ import ./terms { has_eased, has_level_days, has_settled, is_warm_and_flat }
 import ./units { Gravity }
 
 // A fermentation has started, or started again, once its gravity has fallen this far.
-const starting_fall: Gravity = 0.003
+pub const starting_fall: Gravity = 0.003
 const reviving_fall: Gravity = 0.002
 
 // A beer that's well above its finish should fall at least this far each day.
