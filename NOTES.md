@@ -1,7 +1,6 @@
 # Notes
 
 ## Open questions
-- Should a START take its tank's sensor back from another tank? The ticket on homes says that each START places it. But a sensor that's on loan would then give one beer's readings to the other's batch, against rule 4. So if it's recorded as being in another tank at the START's time, it stays there, and the batch starts without it.
 - Should one sample confirm a beer whose sensor has been lifted, or has gone silent? The ticket on flat readings says that one within 0.004 makes an `unconfirmed` beer done, but the exception that it makes to rule 9 is only for drift. So it does, unless it's so far below the sensor's last flat reading, and so long after, that it shows a steady fall. A faster fall within 36 hours can't be told from the sensor's error.
 
 ## Rules that always hold
@@ -22,6 +21,7 @@
 15. A START that's refused places no sensor.
 16. A sensor that's astray never makes a beer done or ready.
 17. A batch whose curve has so far been the same as that of its recipe's only earlier batch is never `behind`.
+18. A sensor that's recorded in another tank at a START's time stays there, even if the START is in its home.
 
 ## Other rules
 - In the rules below, "the finish" is the batch's target, and what's said of done holds for `ready` too, except that later batches aren't compared with one that was closed as `ready`.
