@@ -204,7 +204,7 @@ While the target is a step's gravity, `finish` shows it, and `eta` is when the b
 - **A real fall can hide in a cold crash.** Some sensors read lower as they cool, so an hour doesn't count toward a steady fall if the beer is too cold for its yeast, and over 0.5 °C colder than five or ten hours before. A beer that really falls in those hours stays done until it's 0.002 below its plateau, or two samples show the fall. So can a cold one whose thermostat swings that far. A reading that sinks by over 0.002 still withdraws done, as does one that falls steadily before the beer is too cold, or once its temperature holds.
 - While foam holds the reading over 0.002 from a finished beer's level, it isn't shown as done, since that could be a new fall or a move. Done returns when the foam lets go, with no new sample.
 - Foam can be reported as a jump if it lets go during a steep rise after an ADD, or during an outage that ends over 12 hours after it came. So can the bubbles on a noisy sensor that reports hourly, as they were in 3 of 60 runs with noise of 0.001. To vouch for the sensor, PLACE it in the same tank at that time.
-- A steady fall of up to 0.005 an hour is no jump, but a silence excuses only 0.002 an hour, so an outage of a few hours in such a fall is reported as one. With a bubble on one reading in ten, 9 of 100 such beers weren't done, mostly for a jump, if the sensor reported hourly, and 1 at most if it reported more often. With foam of up to 0.020 in the fall too, 4 to 12 weren't. Vouch for the sensor in the same way.
+- A steady fall of up to 0.005 an hour is no jump, but a silence excuses only 0.002 an hour, so an outage of a few hours in such a fall is reported as one. With a bubble on one reading in ten, 11 of 100 such beers weren't done, mostly for a jump, if the sensor reported hourly, and all were if it reported more often. With foam of up to 0.020 in the fall too, 5 to 12 weren't. Vouch for the sensor in the same way.
 - A right sample can leave the curve out until the next one. A beer that's chilled while it's falling, sampled and warmed again reads low by the cold's lift, about 0.0025. Foam that reads low on a batch's first hours can leave it high by as much as the foam. A very fast fall that begins before the first reading can leave it out by an hour's fall.
 
 ## The sensor's protocol

@@ -153,7 +153,7 @@ test "no steady fall of up to five points an hour is a jump, or keeps a beer fro
 // one. README.md gives the counts, which are a little under these limits.
 test "bubbles and foam seldom keep a very fast beer from being done" {
   set_time_limit(120s)
-  (period, with_foam, without) = each((5m, 7, 0), (15m, 5, 0), (30m, 11, 1), (60m, 13, 10))
+  (period, with_foam, without) = each((5m, 7, 0), (15m, 6, 0), (30m, 13, 0), (60m, 10, 12))
   has_foam = each(false, true)
   var undone = 0
   for seed in (if has_foam { 0 } else { 1 })..200 by 2 {
@@ -187,6 +187,21 @@ test "a move is a jump in a fall of any pace, whether the other beer is flat or 
   brewery.watch([(0, 1.12), (4, 1.12), (24, 1.12 - pace * 20)], period, moved)
   brewery.watch([(0, level), (moved, level), (moved + 8, level - later_pace * 8)], period, 36)
   expect brewery.field("signs") == "jump"
+}
+
+test "bubbles beside a small move seldom pass it off as a very fast fall" {
+  var missed = 0
+  for seed in 0..100 {
+    var trial = Trial(seed, [(36, 1.0294)], Hydrometer { period: 60m, noise: 0.3 })
+    moved = 14 + trial.rng.below(16)
+    trial.run_until(moved)
+    trial.course = [(0, gravity_on(trial.course, hour(moved)))]
+    trial.sensor.bias = between(edit trial.rng, -15, -10)
+    trial.run_until(moved + 24)
+    if trial.curve().jumped_at is none { missed += 1 }
+  }
+
+  expect missed <= 5
 }
 
 test "a silence in a very fast fall excuses only two points an hour" {

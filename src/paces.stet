@@ -12,6 +12,11 @@ const max_pace: Gravity = 0.005
 const window_size = 5
 const steady_hours = 3
 
+// A move and two bubbles can make three hours fall too. So as many, in or beside those five, have
+// to fall by more than noise does, and by no more than a beer and its noise can.
+const min_fast: Gravity = 0.0015
+const max_fast: Gravity = 0.007
+
 // Any longer between two readings is a silence, and nothing shows the pace in that.
 const max_interval = 90m
 
@@ -45,12 +50,17 @@ pub fn with_excess(readings: [Reading]) -> List<Paced> {
 
 fn middle_of(hour: [Reading]) -> Moment { hour[0].at + (hour[hour.size - 1].at - hour[0].at) / 2 }
 
-// At either end the window shifts and doesn't shrink.
 fn excess_pace(falls: [Gravity], center: Int) -> Gravity {
-  first = max(min(center - window_size / 2, falls.size - window_size), 0)
-  around = falls[first..].first_items(window_size).sorted()
-  steady = around.get(around.size - steady_hours) else return 0
-  steady.clamp(usual_pace, max_pace) - usual_pace
+  like_a_beer =
+    nearby(falls, center, 2 * window_size - 1).count(fall => min_fast <= fall <= max_fast)
+  if like_a_beer < steady_hours { return 0 }
+  around = nearby(falls, center, window_size).sorted()
+  around[around.size - steady_hours].clamp(usual_pace, max_pace) - usual_pace
+}
+
+// At either end the window shifts and doesn't shrink.
+fn nearby(falls: [Gravity], center: Int, count: Int) -> [Gravity] {
+  falls[max(min(center - count / 2, falls.size - count), 0)..].first_items(count)
 }
 
 fn scaled(fall: Gravity, to: Duration, from: Duration) -> Gravity {
