@@ -90,6 +90,7 @@ A sensor may end a few points from the beer. Once its own readings have had thei
 - If the beer was `unconfirmed`, one sample that's near the finish, and within 0.004 of the sensor, makes it done.
 - If it was `stalled`, that takes two samples near the finish, at least 15 minutes apart. After just one, STATUS may say that it's still falling.
 - Samples from since the readings went flat hold done back if they disagree, or show a fall.
+- A sample corrects nothing if the sensor was lifted or silent. One within 0.004 of it still confirms an `unconfirmed` beer, unless it's low enough, and late enough, to show a steady fall.
 
 **One sample can't tell that from a drift that exactly hides a slow fall,** and nor can two that are close together. Such a beer is called done, or `ready`, while it's still falling. To rule that out, sample again two days later.
 
@@ -204,7 +205,7 @@ While the target is a step's gravity, `finish` shows it, and `eta` is when the b
 - **A real fall can hide in a cold crash.** Some sensors read lower as they cool, so an hour doesn't count toward a steady fall if the beer is too cold for its yeast, and over 0.5 °C colder than five or ten hours before. A beer that really falls in those hours stays done until it's 0.002 below its plateau, or two samples show the fall. So can a cold one whose thermostat swings that far. A reading that sinks by over 0.002 still withdraws done, as does one that falls steadily before the beer is too cold, or once its temperature holds.
 - While foam holds the reading over 0.002 from a finished beer's level, it isn't shown as done, since that could be a new fall or a move. Done returns when the foam lets go, with no new sample.
 - Foam can be reported as a jump if it lets go during a steep rise after an ADD, or during an outage that ends over 12 hours after it came. So can the bubbles on a noisy sensor that reports hourly, as they were in 3 of 60 runs with noise of 0.001. To vouch for the sensor, PLACE it in the same tank at that time.
-- A steady fall of up to 0.005 an hour is no jump, but a silence excuses only 0.002 an hour, so an outage of a few hours in such a fall is reported as one. With a bubble on one reading in ten, 11 of 100 such beers weren't done, mostly for a jump, if the sensor reported hourly, and all were if it reported more often. With foam of up to 0.020 in the fall too, 5 to 12 weren't. Vouch for the sensor in the same way.
+- A steady fall of up to 0.005 an hour is no jump, but a silence excuses only 0.002 an hour, so an outage of a few hours in such a fall is reported as one. With a bubble on one reading in ten, 11 of 100 such beers weren't done, mostly for a jump, if the sensor reported hourly, and none if it reported more often. With foam of up to 0.020 in the fall too, 5 to 12 weren't. Vouch for the sensor in the same way.
 - A right sample can leave the curve out until the next one. A beer that's chilled while it's falling, sampled and warmed again reads low by the cold's lift, about 0.0025. Foam that reads low on a batch's first hours can leave it high by as much as the foam. A very fast fall that begins before the first reading can leave it out by an hour's fall.
 
 ## The sensor's protocol
@@ -260,14 +261,16 @@ Nothing has been tried on a real brewery's readings. The simulated ones have bub
 - Finding jumps, and so moves that nobody recorded. A move to a beer that was 0.015 to 0.025 away, mostly in a fast fermentation, was missed in 2 or 3 runs of 100, or 6 if the sensor reported hourly. A move to a beer within 0.010 isn't seen at all, and a silence can hide a move to any lower one.
 - That the saved moves are those that the brewer recorded, whatever was closed in between, when a tank is `crowded`, and when a START is `early`.
 - That a START does place its tank's sensor, and leaves one that's on loan or has no room. Also which homes a HOME replaces, how they count toward the 1,000 sensors, and that no curve or stage depends on them.
-- That a finished beer is called done, and a stuck one stalled. The tests take ales and lagers through to done, and ales with fruit, a change of sensor, or a cold crash before or after the sample. Those sensors report every 15 minutes, and the table above has other rates. Two bubbles together can still pass for a jump, beside an outage or on a sensor that reports hourly.
+- That a finished beer is called done, and a stuck one stalled. The tests take ales and lagers through to done, and ales with fruit, a change of sensor, a sensor that ends high, a very fast fall, or a cold crash before or after the sample. Those sensors report every 15 minutes, and the table above has other rates. Two bubbles together can still pass for a jump, beside an outage or on a sensor that reports hourly.
 - That a beer which falls again after a pause loses done, and that a finished one keeps it, even if its reading sinks in a cold crash.
 - That a base which has settled is called ready, when a SKIP is refused, and that one changes nothing but where the batch stands.
 - That bubbles, foam and outages don't hide a steady fall. Enough noise still can. A simulated beer that fell by just 0.0005 a day was called done in 1 run of 500 if it was sampled daily, when its sensor drifted and its readings were out by up to 0.001. If it was sampled only when STATUS asked, that was 15 runs of 500, or 48 when 0.001 was their standard deviation. A stall within the curve's own error of 0.004 above the finish can pass for a finish.
+- That a sensor in water is astray, and that one in the beer stops being so.
+- That a batch which repeats an earlier one isn't `behind`, and has an `eta` within 12 hours of when that one arrived.
 - Finding the rise after an addition, the other stages, the signs, the forecasts, which curve a closed batch is judged from, and the text of each reply.
 - Sign-in, signatures, and that whatever was acknowledged survives a crash. The built server is killed while it's acknowledging readings and each kind of command. Power cuts and disk faults are only simulated.
 
 Each change is also checked as it's saved, and refused if it would remove a batch or a recipe.
 
 ## Where things are
-**talk**, **protocol**, **commands** and **queries** serve brewers, and **collector** and **readings** serve sensors. **state** stores raw readings and what the brewer recorded, including each sensor's home, and **sensors** says which batch a reading belongs to. A tank's report is worked out afresh each time, so a late reading or a corrected log takes effect at once. **curve** builds on **jumps**, **smoothing** and **correction**, which compares samples with **levels**. **paces** tells a very fast fall from a jump, and **disputes** says which of them to believe. **drift** keeps a correction from passing for a fall, and **astray** finds a sensor that may not be in the beer. **targets** says where a batch stands in the plan that **recipes** gives it. **completion**, **falls**, **rise** and **stages** judge the curve by that, **shapes** and **forecasts** compare it with earlier **outcomes**, and **signs**, **waits** and **reports** put it into words. **terms** defines what the claims about curves, plans and done say.
+**talk**, **protocol**, **commands** and **queries** serve brewers, and **collector** and **readings** serve sensors. **state** stores raw readings and what the brewer recorded, including each sensor's home, and **sensors** says which batch a reading belongs to. A tank's report is worked out afresh each time, so a late reading or a corrected log takes effect at once. **curve** builds on **jumps**, **smoothing** and **correction**, which compares samples with **levels**, and **disputes** says which of them to believe. **paces** tells a very fast fall from a jump, **drift** keeps a correction from passing for a fall, and **astray** finds a sensor that may not be in the beer. **targets** says where a batch stands in the plan that **recipes** gives it. **completion**, **falls**, **rise** and **stages** judge the curve by that, **shapes** and **forecasts** compare it with earlier **outcomes**, and **signs**, **waits** and **reports** put it into words. **terms** defines what the claims about curves, plans and done say.

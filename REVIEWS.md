@@ -35,6 +35,8 @@ I fed the built server about 2,000 simulated beers, with stalls, new falls, outa
 Unless it says otherwise, each case has the recipe, beer and sensor of the first review, and its sensor is in from hour 0.
 
 ### Bugs, worst first
+All three are fixed.
+
 1. **A finished, sampled beer isn't done if its sensor ends a few points high, and is said to be still falling.** The sensor is right at 1.051, but reads 1.014 from hour 96, where the beer is at 1.011. At hour 160 it's `unconfirmed`, and asks for a sample. After `SAMPLE` 1.011 it should be done (rule 6). At hour 161 it was `finishing`, with "It's still falling", though the sensor had been flat for 65 hours. At hour 400 it was `unconfirmed`. An error of 0.0025 is enough. With a sensor that reads 1.018, and that sample at hours 262 and 263, the answers were the same, though rule 6 says that two samples settle a dispute. Another sample 49 hours after the first did make the first beer done. README.md gives this limit under "What's only tested", but rule 6 has no such exception.
 2. **An earlier batch's early ADD makes a healthy beer `behind`, and its `eta` days late.** One batch gets `ADD` hops at hour 24, which doesn't change its gravity, is sampled at hour 160, and is closed as done. The next follows exactly the same curve, with no ADD so far. At hour 72 it should have no sign, and an `eta` near hour 96, since it has taken no longer than the first to get as far. It was "50 hours behind the recipe's earlier ones", with an `eta` of hour 145. It was `behind` at each look from hour 48 to 84. The recipe has no plan.
 3. **While fruit is raising the gravity, `eta` is hours away when the finish is days away.** With `RECIPE kriek 1.007 16` and `PLAN kriek cherries 1.014`, a beer is at 1.014 from hour 96, and is sampled at hour 160. After `ADD` cherries at hour 170 it rises evenly to 1.024 at hour 218, and falls to 1.007 at hour 314. It's sampled at hour 390, and closed as done. The next follows exactly the same course, so its `eta` should be near hour 310. At hour 174 it was `starting` at 1.0146, with `finish=1.0070` and an `eta` of hour 176. At hour 182 that was hour 190, and at hour 194 it was hour 227.
@@ -45,7 +47,7 @@ README.md or NOTES.md allows each of these, and I saw each happen.
 - **Should a LIFT be able to go back beyond the latest placement, now that every START makes one?**
   - A done beer's sensor went into rinse water at hour 169, and the tank was closed and started again at hour 180. The old batch was listed as `unknown`, and `LIFT` `AT` hour 168 got `ERR early`, so it couldn't be mended.
   - A START placed red at hour 180, but blue was the one in the beer, and red was PLACEd in another tank at hour 190. `PLACE blue` `AT` hour 180 got `ERR crowded`, and the LIFT that README.md advises got `ERR early`.
-- **Should there be a sign when a sensor is far from the original gravity?** A START now places a home's sensor wherever it really is. One that was left in water, at 1.000, showed a 1.051 beer as `stalled` at 1.0510, and got a right sample disputed. One on an unrecorded loan showed the other beer's fall as this one's, ending `stalled` at 1.0240. Neither had a sign that doubted the sensor.
+- **Should there be a sign when a sensor is far from the original gravity?** A START now places a home's sensor wherever it really is. One that was left in water, at 1.000, showed a 1.051 beer as `stalled` at 1.0510, and got a right sample disputed. One on an unrecorded loan showed the other beer's fall as this one's, ending `stalled` at 1.0240. Neither had a sign that doubted the sensor. *The one in water is now `astray`. The loan still has no sign.*
 - **Should one mistyped START be able to spoil the tank's last batch?** A batch with no samples was closed as `unconfirmed` at 1.0110 at hour 200. A START `AT` hour 50 got a plain `OK` with `sensor=`, and left it `unknown` at 1.0342 for good. That used to take a PLACE as well.
 - **Should a stall be done after a skipped step?** With `RECIPE stout 1.020 16` and `PLAN stout lactose 1.011 cocoa 1.020`, a stout that stuck at 1.022 was `done` after `SKIP` lactose, `ADD` cocoa and a sample, with no sign.
 - **Should a PLACE in the same tank withdraw done?** A sensor read 0.003 high throughout, and its beer was done at hour 160. A PLACE at hour 180, as if to vouch for it, dropped the correction, and left the beer `finishing` at 1.0140.
@@ -57,6 +59,8 @@ I fed the built server very fast and very slow fermentations, readings that wand
 Unless it says otherwise, each case has the recipe, beer and sensor of the first review, and its sensor is in from hour 0. A lager has `RECIPE lager 1.011 8`, and is at 11 °C.
 
 ### Bugs, worst first
+The first and third are fixed. The others are still open.
+
 1. **A very fast fermentation is taken for a `jump`, and is then never done.** A beer, such as a kveik, holds 1.083 for 4 hours, falls evenly to 1.011 at hour 20, and is sampled at hour 120. It should be `fermenting` and then done (rule 6), since a jump is an abrupt change, and no two readings in a row differ by more than 0.0012. At hours 10, 24 and 121 it was `unknown`, with a `jump`. Vouching for the sensor only brought another jump, and it took three PLACEs to make the beer done. Bubbles bring this on at a slower pace. Take a fall from 1.071 to 1.011 in 24 hours, with noise of 0.0003, and a bubble of 0.002 to 0.015 on one reading in ten. It ended in a `jump` in 22 runs of 100 with readings every 30 minutes, where the usual beer did in 1.
 2. **A finished beer is never done if bubbles slowly gather on a quiet sensor and let go.** From hour 96 the beer stays at 1.011, and the reading sinks evenly by 0.001 over 20 hours, springs back, and repeats. It's sampled at 1.011 every three days from hour 168. It should be done (rule 6), and its curve stayed within 0.0012 from hour 120 on. At hour 601, after seven such samples, it was `finishing`, with "It hasn't had two warm, flat days yet", and CLOSE listed it as that. A cycle of 16 hours does the same, whether the reading sinks or rises. With a cycle of 8 hours, or with noise of 0.0003 on top, it was done.
 3. **A batch whose yeast takes over a day to wake is `behind` an identical one.** A lager holds 1.051 for 36 hours, falls evenly to 1.011 at hour 240, is sampled at hour 320, and is closed as done. The next follows exactly the same curve, so it should have no sign. It was `behind` at each look from hour 26 to 38, and at hour 36 it was "35 hours behind the recipe's earlier ones". Its `eta` was hour 271 then, and hour 355 at hour 40, where it should be near 235. With noise of 0.0003, it was `behind` at hour 34 in 22 runs of 40. Neither batch has an ADD or an outage.
@@ -65,7 +69,7 @@ Unless it says otherwise, each case has the recipe, beer and sensor of the first
 
 ### For the owner to decide
 README.md or NOTES.md allows each of these, and I saw each happen.
-- **Should one sample confirm a beer whose sensor is far below it, and has never moved?** A sensor was PLACEd at hour 3, too late for the original gravity to check it, but was really still in water, at 1.000. The beer was falling by 0.011 a day when it was sampled at 1.014 at hour 89. At hour 91 it was `done`, with no sign.
+- **Should one sample confirm a beer whose sensor is far below it, and has never moved?** A sensor was PLACEd at hour 3, too late for the original gravity to check it, but was really still in water, at 1.000. The beer was falling by 0.011 a day when it was sampled at 1.014 at hour 89. At hour 91 it was `done`, with no sign. *It's now `astray`.*
 - **Should fruit that dissolves during an outage be a `jump`?** After `ADD` cherries at hour 170, a beer rose evenly from 1.014 to 1.029 at hour 218, and its sensor was silent from hour 175 to 211. It then finished and was sampled, but was still `unknown` at hour 391. A silence can excuse a fall, but never a rise.
-- **Should STATUS ask for a sample that can't confirm the beer?** A sensor that read 0.003 high was PLACEd at hour 3, and lifted at hour 150, after the beer had gone flat. After samples of 1.011 at hours 160, 220 and 290, it still said "Take a hand sample to confirm it". One at hour 151 would have made it done.
+- **Should STATUS ask for a sample that can't confirm the beer?** A sensor that read 0.003 high was PLACEd at hour 3, and lifted at hour 150, after the beer had gone flat. After samples of 1.011 at hours 160, 220 and 290, it still said "Take a hand sample to confirm it". One at hour 151 would have made it done. *The one at hour 160 now does. NOTES.md asks about a later one.*
 - **Should a forecast follow a batch that looked infected, or one from before the recipe was changed?** One batch went on down to 1.002, and was closed as done with the sign `low`. The next, healthy one had `finish=1.0020` at hour 48, and an `eta` of hour 380 in place of 96. And after a usual batch and then `RECIPE pale 1.020 16`, a beer that had reached 1.020 still had `finish=1.0110`, and an `eta` for that.
