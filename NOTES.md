@@ -41,8 +41,8 @@
 - In deciding whether a sample of chilled beer is disputed, all that the sensor has risen since its last warm day counts as the cold's lift, even across an ADD.
 - Once a second low sample has made the first count, it's checked against the sensor as the first corrects it. So if it's over 0.004 lower again, it's disputed in its turn (rule 10).
 - A sample from around a change of sensor is disputed or not by the one that was in the tank. It still corrects the other, unless it's too far below that one.
-- The sign `disputed` lasts until a later sample or a VOID, even through an ADD, and is the only one that's shown beside `jump` or `astray`. A beer that was done is `unconfirmed` meanwhile.
-- A sensor that's astray has no points in the curve, and disputes no sample. If it has also jumped, the sign is `jump`. STATUS gives the latest sample that it was far below, and one from a gap in its readings has to be far above both sides.
+- The sign `disputed` lasts until a later sample or a VOID, even through an ADD, and is the only other one that's shown beside `jump` or `astray`. A beer that was done is `unconfirmed` meanwhile.
+- A sensor that's astray has no points in the curve, and disputes no sample. If it has also jumped, it has both signs for 12 hours, and then only `jump`. STATUS gives the latest sample that it was far below, and one from a gap in its readings has to be far above both sides.
 - The sign `astray` ends with the stay. After a LIFT, a move or the CLOSE, the batch is judged without those readings, so a beer that another stay had shown to be done is done again.
 - Foam that's on the sensor during a sample doesn't count toward the correction. Right beside a START, PLACE or ADD, that holds only if it came or went abruptly, by over 0.002.
 - Samples are taken to be corrected for temperature already. When one is of chilled beer, whatever the sensor has risen since its last warm day is put down to the cold, and is taken off the chilled points only.

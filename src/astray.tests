@@ -101,6 +101,16 @@ test "a sensor is astray only if it's over ten points low, and hasn't fallen by 
   expect brewery.is_astray() == is_astray
 }
 
+test "a sensor is still astray under heavy foam, but not once it has jumped into the beer" {
+  var brewery = reading_only(1, 0, 20)
+  brewery.hold(6, 1.015)
+  expect brewery.field("signs") == "jump,astray"
+  brewery.hold(24, 1)
+  expect brewery.is_astray()
+  brewery.follow(ale, 72)
+  expect brewery.field("signs") == "jump"
+}
+
 test "a beer that was done is done again once a sensor that's astray has been lifted" {
   var brewery = finished()
   brewery.run(["LIFT red", "PLACE blue fv1"])
@@ -150,7 +160,8 @@ test "a sensor in water settles nothing, however the beer is sampled, planned, l
     trial.run_until(until)
 
     // Two bubbles together can pass for a jump, which sets the readings aside too.
-    expect trial.stage() == "unknown" and trial.brewery.field("signs") is some("astray" | "jump")
+    expect trial.stage() == "unknown"
+      and trial.brewery.field("signs") is some("astray" | "jump,astray" | "jump")
 
     var lifted = copy trial.brewery
     lifted.run(["LIFT red", "SAMPLE fv1 {gravity_on(beer, lifted.now)}"])

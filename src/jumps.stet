@@ -9,7 +9,7 @@ import ./units { Gravity }
 const min_step: Gravity = 0.004
 const min_jump: Gravity = 0.01
 const max_fall_per_hour: Gravity = 0.002
-const max_foam_time = 12h
+pub const max_foam_time = 12h
 
 // A step is measured between the medians of this long on each side, so a bubble doesn't make one.
 // Each side has at least this many readings, even if that takes it across an outage.

@@ -3,6 +3,7 @@
 import ./astray { Astray }
 import ./curve { Curve, Segment }
 import ./forecasts { Forecast }
+import ./jumps { max_foam_time }
 import ./stages
 import ./targets { Target, finish_margin }
 import ./units { Celsius, Gravity, time_text }
@@ -52,8 +53,12 @@ pub fn Sign.explanation(self) -> Text {
 pub fn signs_of(curve: Curve, target: Target, forecast: Forecast, now: Moment) -> List<Sign> {
   segment = curve.current()
   var signs = List<Sign>()
-  if curve.jumped_at is some(since) { return [Sign.jump(since)] + dispute_in(curve) }
-  if curve.astray is some(found) { return [Sign.astray(found)] + dispute_in(curve) }
+  if curve.jumped_at is some(since) { signs.push(:jump(since)) }
+
+  // A jump that has outlasted foam may be the sensor going into the beer.
+  has_moved = curve.jumped_at is some(since) and now - since > max_foam_time
+  if curve.astray is some(found) and not has_moved { signs.push(:astray(found)) }
+  if not signs.is_empty() { return signs + dispute_in(curve) }
   if stages.is_silent(segment, now) { signs.push(:silent) }
   if curve.is_uncorrected { signs.push(:uncorrected) }
   signs.append(dispute_in(curve))
