@@ -1,8 +1,5 @@
 # Notes
 
-## Open questions
-- Should one sample confirm a beer whose sensor has been lifted, or has gone silent? The ticket on flat readings says that one within 0.004 makes an `unconfirmed` beer done, but the exception that it makes to rule 9 is only for drift. So it does, unless it's so far below the sensor's last flat reading, and so long after, that it shows a steady fall. A faster fall within 36 hours can't be told from the sensor's error.
-
 ## Rules that always hold
 1. A beer that sits well above its target is never called done. Without a plan, that's its recipe's expected finish.
 2. A beer that only went flat because it was chilled is never called done.
@@ -12,7 +9,7 @@
 6. A beer that has really finished, and that I've sampled (twice, if the first was disputed), is called done and stays done, despite bubbles and foam, and even if it fermented very fast or its sensor ended a few points high.
 7. Whatever the server has told me or a sensor that it saved survives a crash.
 8. Recording an earlier placement never changes which batch gets the readings taken after the sensor's next recorded move.
-9. A beer that has been falling steadily by 0.0005 a day or more for the last two days is never called done, whatever it did before. A sensor's readings don't show such a fall in hours when the beer cools by over 0.5 °C, to too cold for its yeast. Nor can one sample, or two that are close together, show a fall that a sensor's drift exactly hides.
+9. A beer that has been falling steadily by 0.0005 a day or more for the last two days is never called done, whatever it did before. A sensor's readings don't show such a fall in hours when the beer cools by over 0.5 °C, to too cold for its yeast. Nor can one sample, or two that are close together, show a fall that a sensor's drift exactly hides, or one of up to 0.004 that a lifted or silent sensor didn't see.
 10. One sample alone never makes a beer done if it's more than 0.004 below what its sensor read.
 11. A batch with a planned addition that's neither made nor skipped is never called done.
 12. A beer is `ready` or `done` only if it meets every condition for done at its target.

@@ -90,7 +90,7 @@ A sensor may end a few points from the beer. Once its own readings have had thei
 - If the beer was `unconfirmed`, one sample that's near the finish, and within 0.004 of the sensor, makes it done.
 - If it was `stalled`, that takes two samples near the finish, at least 15 minutes apart. After just one, STATUS may say that it's still falling.
 - Samples from since the readings went flat hold done back if they disagree, or show a fall.
-- A sample corrects nothing if the sensor was lifted or silent. One within 0.004 of it still confirms an `unconfirmed` beer, unless it's low enough, and late enough, to show a steady fall.
+- A sample corrects nothing if the sensor was lifted or silent. One within 0.004 of it still confirms an `unconfirmed` beer, unless it's low enough, and late enough, to show a steady fall. So a beer that began to fall again after its sensor's last reading can be called done, if it has lost no more than 0.004.
 
 **One sample can't tell that from a drift that exactly hides a slow fall,** and nor can two that are close together. Such a beer is called done, or `ready`, while it's still falling. To rule that out, sample again two days later.
 
