@@ -38,6 +38,15 @@ test "a sensor that's placed in a finished beer, and reads a little low, isn't a
   expect brewery.stage_name() == "done" and brewery.field("signs") is none
 }
 
+test "a mistyped sample puts a right sensor astray, until it's voided" {
+  var brewery = reading_only(1.011, 110, 180)
+  brewery.run(["SAMPLE fv1 1.031"])
+  brewery.hold(1, 1.011)
+  expect brewery.is_astray()
+  brewery.run(["VOID fv1 1"])
+  expect brewery.stage_name() == "unconfirmed" and brewery.field("signs") == "uncorrected"
+}
+
 test "a home's sensor that's still in rinse water is astray, whatever is sampled" {
   var brewery = Brewery {}
   brewery.run(["RECIPE pale 1.011 16", "HOME red fv1", "START fv1 pale 1.051"])

@@ -1,5 +1,5 @@
 // Samples that are far below what the sensor read.
-import ./brewery { Brewery, Course, gravity_on, hour, with_pale_ale }
+import ./brewery { Brewery, Course, gravity_on, hour, with_pale_ale, with_sensor }
 import ./simulation { Hydrometer, Spell, Trial, between, draw_foam, gravity_of }
 import ./units { Gravity }
 
@@ -107,6 +107,23 @@ test "a sample at a change of sensor is judged by the one that's in the tank" {
   brewery.run(["LIFT red", "PLACE blue fv1", "SAMPLE fv1 1.011"])
   brewery.hold(6, 1.012, sensor: "blue")
   expect brewery.verdict() == "finishing 1.0110"
+}
+
+test "a dispute is still shown after an addition, and beside a jump" {
+  var added = with_sensor()
+  stalled: Course = [(96, 1.025)]
+  added.follow(stalled, 160)
+  added.run(["SAMPLE fv1 1.011"])
+  added.follow(stalled, 162)
+  var moved = copy added
+
+  added.run(["ADD fv1 hops"])
+  added.follow(stalled, 170)
+  expect added.stage_name() == "starting" and added.field("signs") == "disputed"
+
+  moved.follow(stalled, 170)
+  moved.hold(20, 1.05)
+  expect moved.stage_name() == "unknown" and moved.field("signs") == "jump,disputed"
 }
 
 // The sensor has noise, bubbles and this bias, and no sample has checked it.

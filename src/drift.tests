@@ -36,6 +36,21 @@ test "two samples make a stalled beer done, although its sensor ended seven poin
   brewery.stays("done", course, [264, 400])
 }
 
+test "two samples make an unconfirmed beer done, and its curve has their gravity once it's flat" {
+  var brewery = with_sensor()
+  course: Course = [(96, 1.014)]
+  brewery.sample_along(course, [(160, 1.009)])
+  expect brewery.stage_name() == "unconfirmed" and brewery.field("signs") == "disputed"
+  brewery.sample_along(course, [(161, 1.009)])
+  expect brewery.stage_name() == "done" and brewery.field("signs") is none
+  expect brewery.field("gravity") == "1.0090"
+
+  // After the reply's first line and the start, there's a line for each hour.
+  reply = brewery.send("CURVE fv1")
+  flat = reply.lines()[2 + 100..]
+  expect flat.size == 62 and flat.all(line => line.ends_with(" 1.0090 19.00"))
+}
+
 test "a base whose sensor ended high is ready" {
   var brewery = with_kriek()
   brewery.sample_along([(96, 1.017)], [(160, 1.014)])

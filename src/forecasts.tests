@@ -451,3 +451,36 @@ test "a recipe's first kriek has no eta from its trend until it's past its top" 
   brewery.repeat(course, 0, 250)
   expect brewery.has_eta_near(hour(308))
 }
+
+// ## Which batches are compared
+
+// Takes the batch that was started at this hour to a gravity, and closes it as done 160 hours
+// later.
+fn Brewery.close_done(edit self, gravity: MeasuredGravity, started: Int) {
+  @repeat([(96, gravity)], started, 160)
+  @run(["SAMPLE fv1 {gravity}"])
+  expect @stage_name() == "done"
+  @run(["CLOSE fv1"])
+}
+
+test "a batch is compared only with those among its recipe's latest ten" {
+  (between, compared) = each((9, some("1")), (10, none))
+  var brewery = with_sensor()
+  brewery.close_done(1.011, 0)
+  for _ in 0..between { brewery.run(["START fv1 pale 1.051", "CLOSE fv1"]) }
+  brewery.run(["START fv1 pale 1.051", "PLACE red fv1"])
+  brewery.repeat([(96, 1.011)], 160, 48)
+  expect brewery.field("compared") == compared
+}
+
+test "a batch is expected to end at the median of where earlier ones did" {
+  var brewery = with_sensor()
+  ends: List<MeasuredGravity> = [1.009, 1.014, 1.012]
+  for i, end in ends {
+    brewery.close_done(end, 160 * i)
+    brewery.run(["START fv1 pale 1.051", "PLACE red fv1"])
+  }
+
+  brewery.repeat([(96, 1.011)], 480, 48)
+  expect brewery.field("finish") == "1.0120" and brewery.field("compared") == "3"
+}

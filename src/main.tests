@@ -108,6 +108,14 @@ test "a bad argument leaves the connection open, and a line that isn't a command
   })
 }
 
+test "a line can have 1,024 bytes, and a longer one closes the connection with no reply" {
+  with_server(() => {
+    expect send("ann", "RECIPES".pad_end(1_024)) == "OK 0"
+    reply = write_bytes("ann", "{"RECIPES".pad_end(1_025)}\n", 1s)
+    expect reply.bytes().is_empty() and reply.is_closed()
+  })
+}
+
 test "a shutdown doesn't wait for an idle client" {
   with_server(() => {
     expect send("ann", "RECIPES") == "OK 0"

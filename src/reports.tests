@@ -1,4 +1,5 @@
-import ./brewery { fermented_to, finished, with_pale_ale }
+import ./brewery { Course, fermented_to, finished, gravity_on, hour, with_pale_ale, with_sensor }
+import ./units { MeasuredGravity, Temperature }
 
 test "TANKS has a line for each tank with a batch in it" {
   var brewery = finished()
@@ -32,6 +33,22 @@ test "sharp cooling is a sign of a stall only while there's sugar left" {
   late.hold(2, 1.011, 16)
   expect early.send("TANKS").ends_with(" signs=cooling")
   expect not late.send("TANKS").contains("signs=")
+}
+
+test "cooling is sharp from three degrees on" {
+  (temperature, signs) = each<(Temperature, Text?)>((16, "cooling"), (16.01, none))
+  var brewery = with_sensor()
+  course: Course = [(96, 1.011)]
+  brewery.follow(course, 48)
+  while brewery.now < hour(50) { brewery.report(gravity_on(course, brewery.now), temperature) }
+  expect brewery.field("signs") == signs
+}
+
+test "a beer is low only if it's over four points below its finish" {
+  (end, signs) = each<(MeasuredGravity, Text?)>((1.007, none), (1.0069, "low"))
+  var brewery = with_sensor()
+  brewery.follow([(96, end)], 120)
+  expect brewery.field("signs") == signs
 }
 
 test "the brewer is told when a jump began" {

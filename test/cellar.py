@@ -10,13 +10,17 @@ TOKEN = os.urandom(16).hex()
 KEY = os.urandom(16).hex()
 
 
-def start_server():
-    address = "%s:%d" % ADDRESS
-    server = subprocess.Popen(
+def launch(port=ADDRESS[1], key=KEY):
+    address = f"{ADDRESS[0]}:{port}"
+    return subprocess.Popen(
         [os.environ["PROGRAM"], "--listen", address, "--sensors", address],
-        env={**os.environ, "TOKENS": f"ann:{TOKEN}", "SENSOR_KEY": KEY, "DATA": "data"},
+        env={**os.environ, "TOKENS": f"ann:{TOKEN}", "SENSOR_KEY": key, "DATA": "data"},
         stdout=subprocess.PIPE,
     )
+
+
+def start_server():
+    server = launch()
     assert server.stdout.readline().startswith(b"listening on")
     return server
 
