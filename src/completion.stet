@@ -5,8 +5,8 @@ import ./correction { Sample, max_pairing_distance }
 import ./curve { Segment }
 import ./disputes { max_shortfall }
 import ./falls { Pause }
-import ./levels { day_size }
-import ./smoothing { Point, median, ranked }
+import ./foam { max_foam_points }
+import ./smoothing { Point, day_size, median, ranked }
 import ./targets { Target }
 import ./terms {
   count_within, day_around, fell_at_most, has_eased, has_level_days, has_settled, has_small_falls,
@@ -24,7 +24,7 @@ const max_daily_fall: Gravity = 0.0003
 const max_two_day_fall: Gravity = 0.0005
 
 // How many times their usual scatter a day's falls have to be under the limit, to leave no doubt.
-const doubt_factor = 3
+const scatter_factor = 3
 
 // How far a sample, or a later point, may be from a plateau.
 const max_disagreement: Gravity = 0.002
@@ -32,9 +32,6 @@ const max_disagreement: Gravity = 0.002
 // They're compared with its last point, so that has to be this close to the median of its day.
 // Otherwise a plateau would run on into some foam, and take its level from that.
 const max_end_error: Gravity = 0.0005
-
-// In a day, foam may push this many hourly points off a plateau without ending it.
-const max_stray_points = 12
 
 // The positions of its first and last points.
 data Plateau { first: Int, last: Int }
@@ -86,7 +83,7 @@ fn flat_since(points: [Point], plateau: Plateau, target: Target) -> Moment {
   level = points[plateau.last].gravity
   var first = plateau.first
   for i in reverse 0..plateau.first {
-    if first - i > max_stray_points + 1 { break }
+    if first - i > max_foam_points + 1 { break }
     if is_at_level(points[i], level, target) { first = i }
   }
 
@@ -227,7 +224,7 @@ fn leaves_no_doubt(daily: [Gravity]) -> Bool {
     count_within(daily.map(fall => fall.units), 3) > min(12, max(daily.size - 1, 0))
   }
 
-  usual = ranked(daily, min(max_stray_points, daily.size - 1))
+  usual = ranked(daily, min(max_foam_points, daily.size - 1))
 
   // This step only makes the proof quick.
   prove if usual <= 0.0003 {
@@ -235,7 +232,7 @@ fn leaves_no_doubt(daily: [Gravity]) -> Bool {
   }
 
   scatter = median(daily.map(fall => (fall - usual).abs()))
-  usual + scatter * doubt_factor <= max_daily_fall
+  usual + scatter * scatter_factor <= max_daily_fall
 }
 
 // Returns whether the plateau is near the finish, and the beer hasn't left it since.
@@ -255,7 +252,7 @@ fn has_strayed(points: [Point], level: Gravity, target: Target) -> Bool {
   strays = points.map(point => not is_at_level(point, level, target))
   for i, is_stray in strays {
     if not is_stray { continue }
-    if strays[i..].first_items(day_size).count(stray => stray) > max_stray_points { return true }
+    if strays[i..].first_items(day_size).count(stray => stray) > max_foam_points { return true }
   }
 
   false

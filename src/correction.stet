@@ -1,8 +1,8 @@
 // Corrects a sensor against hand samples. A sensor starts out a little wrong, and drifts as yeast
 // and foam dry on it, so its error is taken to change steadily from one sample to the next.
-import ./levels { day_size, level_at, lowest_level_at }
+import ./levels { level_at, lowest_level_at }
 import ./recipes { Recipe }
-import ./smoothing { Point, median }
+import ./smoothing { Point, day_size, median }
 import ./units { Celsius, Gravity, MeasuredGravity }
 
 // A sample says nothing about a point that's further from it than this.

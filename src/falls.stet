@@ -25,7 +25,7 @@ table Pace | daily: Gravity | hours: Int | lag: Int {
 }
 
 // A fall is in doubt unless it's this many times the noise.
-const doubt_factor = 4
+const noise_factor = 4
 
 // A sensor in cold beer may read lower as the beer warms or cools by more than this.
 const max_temperature_change: Celsius = 0.5
@@ -135,7 +135,7 @@ pub fn between_halves(points: [Point]) -> Gravity {
 
 // Returns how far noise alone could put one level of these points from another.
 pub fn doubt_in(points: [Point]) -> Gravity {
-  Gravity.from_decimal(median(points.map(point => point.noise)) * doubt_factor, :floor)
+  Gravity.from_decimal(median(points.map(point => point.noise)) * noise_factor, :floor)
     else panic("it only has fewer places")
 }
 

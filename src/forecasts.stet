@@ -1,7 +1,8 @@
 // Predicts where and when a batch will next settle. This is only advice, and has no say in what's
 // done, so a run of batches that each end a little higher can't raise the bar.
 import ./curve { Curve, Segment }
-import ./rise { foam_points, max_noise }
+import ./foam { max_foam_points }
+import ./rise { max_noise }
 import ./shapes { Precedent, Shape, arrival_margin, mark_spacing }
 import ./smoothing { median }
 import ./stages { min_daily_fall, starting_fall }
@@ -12,7 +13,7 @@ import ./units { Gravity }
 const usual_variation = 24h
 
 // A beer that's still falling doesn't stay at about one gravity for this long.
-const min_pause = 12h
+const min_lingering = 12h
 
 // The latest point has the gravity of a few hours before, since nothing after it can smooth it.
 const smoothing_lag = 3h
@@ -79,7 +80,7 @@ fn progress_of(segment: Segment) -> Progress {
   top = rise.top_of(segment)
   since_top =
     segment.points.filter(point => point.at >= top.reached).map(point => point.gravity).sorted()
-  held = min(since_top.get(foam_points) else latest.gravity, latest.gravity)
+  held = min(since_top.get(max_foam_points) else latest.gravity, latest.gravity)
   lowest = since_top.first_where(gravity => held - gravity <= max_noise)
     else panic("the latest is among them")
   Progress {
@@ -145,7 +146,7 @@ fn time_to_match(
   passed: Duration,
 ) -> Duration {
   if reached <= elapsed <= passed + smoothing_lag { return elapsed }
-  if elapsed > passed and passed - exact > min_pause { passed } else { exact }
+  if elapsed > passed and passed - exact > min_lingering { passed } else { exact }
 }
 
 // Scales what an earlier batch had left, given that this one needed `elapsed` where that `took`.

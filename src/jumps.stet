@@ -1,6 +1,7 @@
 // Sets aside the readings that no fermentation could explain. A jump that's soon undone was foam.
 // One that lasts may be a move or an addition that nobody recorded, and only the brewer can say
 // which.
+import ./foam { max_foam_time }
 import ./paces { Paced }
 import ./readings { Reading }
 import ./smoothing { median }
@@ -9,7 +10,6 @@ import ./units { Gravity }
 const min_step: Gravity = 0.004
 const min_jump: Gravity = 0.01
 const max_fall_per_hour: Gravity = 0.002
-pub const max_foam_time = 12h
 
 // A step is measured between the medians of this long on each side, so a bubble doesn't make one.
 // Each side has at least this many readings, even if that takes it across an outage.

@@ -1,12 +1,8 @@
 // Works out what a sensor would have read at the moment of a sample, had it been free of foam. Any
 // error in that skews all the readings that the sample corrects.
 import ./paces { usual_pace }
-import ./smoothing { Point, median }
+import ./smoothing { Point, day_size, median }
 import ./units { Gravity }
-
-// This many hourly points on each side of a sample are enough to outvote a spell of foam.
-const foam_reach = 12
-pub const day_size = 2 * foam_reach + 1
 
 // Foam may have come or gone, if an hour's change is further than this from those around it.
 const max_surprise: Gravity = 0.002
@@ -67,7 +63,8 @@ fn is_centered(points: [Point], position: Int) -> Bool {
   2 <= position < points.size - 2 and points[position + 2].at - points[position - 2].at < 5h
 }
 
-// Each of these three can be fooled, but by something different.
+// A day has enough points to outvote a spell of foam. Each of these three can still be fooled, but
+// by something different.
 fn steady_level(points: [Point], position: Int) -> Gravity {
   day = nearby(points, position, day_size)
   middle = day.count(point => point.at < points[position].at)

@@ -9,7 +9,7 @@ pub const usual_pace: Gravity = 0.001
 const max_pace: Gravity = 0.005
 
 // A pace is steady if three of five hours keep it up. A move or a bubble makes only one hour fall.
-const window_size = 5
+const pace_hours = 5
 const steady_hours = 3
 
 // A move and two bubbles can make three hours fall too. So as many, in or beside those five, have
@@ -52,9 +52,9 @@ fn middle_of(hour: [Reading]) -> Moment { hour[0].at + (hour[hour.size - 1].at -
 
 fn excess_pace(falls: [Gravity], center: Int) -> Gravity {
   like_a_beer =
-    nearby(falls, center, 2 * window_size - 1).count(fall => min_fast <= fall <= max_fast)
+    nearby(falls, center, 2 * pace_hours - 1).count(fall => min_fast <= fall <= max_fast)
   if like_a_beer < steady_hours { return 0 }
-  around = nearby(falls, center, window_size).sorted()
+  around = nearby(falls, center, pace_hours).sorted()
   around[around.size - steady_hours].clamp(usual_pace, max_pace) - usual_pace
 }
 

@@ -1,12 +1,9 @@
 // Finds where the gravity stopped rising after an addition. Whole fruit gives up its sugar over
 // days, and until it has, the curve says nothing about how the yeast is doing.
 import ./curve { Segment }
+import ./foam { max_foam_points }
 import ./smoothing { Point }
 import ./units { Gravity }
-
-// A gravity counts as a level once the curve has been that high for more than this many hourly
-// points in a day. Foam lets go sooner.
-pub const foam_points = 12
 
 // A flat beer's readings can wander this far.
 pub const max_noise: Gravity = 0.0015
@@ -37,10 +34,10 @@ pub fn top_of(segment: Segment) -> Top {
   rise = last_rise(points.map(point => point.gravity)) else return start
   uncorrected = last_rise(points.map(point => point.gravity - point.correction)) else return start
 
-  peak = points[rise.highest..rise.highest + foam_points + 1]
+  peak = points[rise.highest..rise.highest + max_foam_points + 1]
       .filter(point => point.gravity <= rise.level + max_peak_height)
       .max_by(point => point.gravity)
-    else panic("no more than `foam_points` are above a level")
+    else panic("no more than `max_foam_points` are above a level")
   Top { reached: points[min(rise.end, uncorrected.end)].at, peak, has_risen: true }
 }
 
@@ -52,7 +49,7 @@ fn last_rise(gravities: [Gravity]) -> Rise? {
     if level - lowest > max_noise or (found is some(previous) and level > levels[previous]) {
       found = position
       lowest = level
-    } else if position >= foam_points {  // Any earlier, a level could be low foam.
+    } else if position >= max_foam_points {  // Any earlier, a level could be low foam.
       lowest = min(lowest, level)
     }
   }
@@ -65,10 +62,11 @@ fn last_rise(gravities: [Gravity]) -> Rise? {
   Rise { end, highest, level }
 }
 
-// Returns the level in the day around each point. The latest points have none, as they may be foam.
+// Returns the level in the day around each point, which is the highest gravity that the curve kept
+// up for longer than foam could. The latest points have none, as they may be foam.
 fn levels_of(gravities: [Gravity]) -> List<Gravity> {
-  List.filled_by(max(gravities.size - foam_points, 0), position => {
-    day = gravities[max(position - foam_points, 0)..position + foam_points + 1].sorted()
-    day[day.size - 1 - foam_points]
+  List.filled_by(max(gravities.size - max_foam_points, 0), position => {
+    day = gravities[max(position - max_foam_points, 0)..position + max_foam_points + 1].sorted()
+    day[day.size - 1 - max_foam_points]
   })
 }

@@ -1,5 +1,6 @@
 // The shape of a finished batch's curve, in a form that later batches can be compared with.
 import ./curve { Curve, Segment, waking_time }
+import ./foam { max_foam_time }
 import ./rise
 import ./targets { Target }
 import ./units { Gravity, Name }
@@ -12,9 +13,6 @@ const max_mark_drop: Gravity = 0.0055
 
 // A gravity creeps toward its end, so it counts as having arrived when it's this close.
 pub const arrival_margin: Gravity = 0.001
-
-// Foam lets go within this time, so a gravity that lasts any longer is the beer's own.
-const max_foam_time = 12h
 
 // Times are counted from the start of the segment.
 pub data Mark { elapsed: Duration, gravity: Gravity }

@@ -2,8 +2,8 @@
 // doubt the sensor or a sample.
 import ./astray { Astray }
 import ./curve { Curve, Segment }
+import ./foam { max_foam_time }
 import ./forecasts { Forecast }
-import ./jumps { max_foam_time }
 import ./stages
 import ./targets { Target, finish_margin }
 import ./units { Celsius, Gravity, time_text }

@@ -4,7 +4,11 @@ import ./readings { Reading }
 import ./terms { is_made_from }
 import ./units { Celsius, Gravity }
 
-const window_size = 5
+// A day has this many points, counting both of its ends.
+pub const day_size = 25
+
+// A point is made from the readings of this many hours.
+const smoothed_hours = 5
 
 // The first points after an outage mustn't be outvoted by those from before it.
 const max_neighbor_distance = 5h
@@ -73,9 +77,9 @@ fn sorted_around(hours: [[Reading]], center: Int) -> List<Gravity> {
     }
   }
 
-  first = max(min(center - window_size / 2, hours.size - window_size), 0)
+  first = max(min(center - smoothed_hours / 2, hours.size - smoothed_hours), 0)
   var gravities = List<Gravity>()
-  for hour in hours[first..].first_items(window_size) {
+  for hour in hours[first..].first_items(smoothed_hours) {
     if (middle_time(hour) - middle_time(hours[center])).abs() > max_neighbor_distance { continue }
     for reading in hour { gravities.push(reading.gravity) }
   }

@@ -2,8 +2,7 @@
 import ./completion { max_silence, plateau_time }
 import ./curve { Segment }
 import ./falls
-import ./levels { day_size }
-import ./smoothing { Point, median }
+import ./smoothing { Point, day_size, median }
 import ./targets { Target }
 
 // A fall that has ended shows in a day's points for longer than it does in this many.
