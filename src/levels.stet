@@ -1,7 +1,7 @@
 // Works out what a sensor would have read at the moment of a sample, had it been free of foam. Any
 // error in that skews all the readings that the sample corrects.
 import ./paces { usual_pace }
-import ./smoothing { Point, day_size, median }
+import ./smoothing { Point, day_size, median, window }
 import ./units { Gravity }
 
 // Foam may have come or gone, if an hour's change is further than this from those around it.
@@ -23,7 +23,7 @@ pub fn level_at(points: [Point], nearest: Int, at: Moment) -> Gravity {
     else return steady_level(points, nearest)
 
   // At either end, the last three points share one gravity, so two of their changes mean nothing.
-  trend = usual_change(nearby(points[1..points.size - 1], center - 1, 6))
+  trend = usual_change(window(points[1..points.size - 1], center - 1, 6))
   change = change_over(at - points[center].at, trend)
   if -trend <= usual_pace { return steady_level(points, center) + change }
 
@@ -34,7 +34,7 @@ pub fn level_at(points: [Point], nearest: Int, at: Moment) -> Gravity {
 
 // This goes by the line through the two nearest hours.
 fn unsmoothed_at(points: [Point], at: Moment) -> Gravity {
-  pair = nearby(points, points.partition_point(point => point.at < at), 2)
+  pair = window(points, points.partition_point(point => point.at < at), 2)
   hourly = (pair[1].unsmoothed - pair[0].unsmoothed).mul_div(
     1h.micros(),
     max(pair[1].at - pair[0].at, 1h).micros(),
@@ -47,7 +47,7 @@ fn unsmoothed_at(points: [Point], at: Moment) -> Gravity {
 // Slight foam, or foam in a fast fall, can still raise that level. So a sample is doubted only if
 // it's also below the day's trend. That's flat unless the fall is too fast to be noise.
 pub fn lowest_level_at(points: [Point], nearest: Int, at: Moment) -> Gravity {
-  day = nearby(points, nearest, day_size)
+  day = window(points, nearest, day_size)
   change = usual_change(day)
   trend = if -change >= min_fast_fall { change } else { 0 }
   on_trend = median(day.map(point => point.gravity + change_over(at - point.at, trend)))
@@ -66,7 +66,7 @@ fn is_centered(points: [Point], position: Int) -> Bool {
 // A day has enough points to outvote a spell of foam. Each of these three can still be fooled, but
 // by something different.
 fn steady_level(points: [Point], position: Int) -> Gravity {
-  day = nearby(points, position, day_size)
+  day = window(points, position, day_size)
   middle = day.count(point => point.at < points[position].at)
   median([
     level_between(day.map(point => point.gravity), middle),  // by foam at the end of the readings
@@ -85,7 +85,7 @@ fn level_between(gravities: [Gravity], middle: Int) -> Gravity {
 fn without_steps(points: [Point]) -> List<Gravity> {
   var shifts: List<Gravity> = [0]
   for i in 1..points.size {
-    surprise = points[i].gravity - points[i - 1].gravity - usual_change(nearby(points, i, 6))
+    surprise = points[i].gravity - points[i - 1].gravity - usual_change(window(points, i, 6))
     is_abrupt = surprise.abs() > max_surprise and points[i].at - points[i - 1].at < 2h
     shifts.push(shifts[i - 1] + (if is_abrupt { surprise } else { 0 }))
   }
@@ -106,9 +106,4 @@ fn level_on_line(points: [Point], position: Int) -> Gravity {
 fn usual_change(points: [Point]) -> Gravity {
   if points.size < 2 { return 0 }
   median(List.filled_by(points.size - 1, i => points[i + 1].gravity - points[i].gravity))
-}
-
-// Returns this many points around a position. At either end the window shifts and doesn't shrink.
-fn nearby(points: [Point], position: Int, count: Int) -> [Point] {
-  points[max(min(position - count / 2, points.size - count), 0)..].first_items(count)
 }

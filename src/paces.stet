@@ -1,7 +1,7 @@
 // Takes a very fast fermentation's pace out of its readings. A step is measured between levels that
 // are hours apart, so a fall that's steady but fast would pass for one, or hide one.
 import ./readings { Reading }
-import ./smoothing { median }
+import ./smoothing { median, window }
 import ./units { Gravity }
 
 // In an hour, an ordinary beer falls no more than the first of these, and any beer the second.
@@ -52,15 +52,10 @@ fn middle_of(hour: [Reading]) -> Moment { hour[0].at + (hour[hour.size - 1].at -
 
 fn excess_pace(falls: [Gravity], center: Int) -> Gravity {
   like_a_beer =
-    nearby(falls, center, 2 * pace_hours - 1).count(fall => min_fast <= fall <= max_fast)
+    window(falls, center, 2 * pace_hours - 1).count(fall => min_fast <= fall <= max_fast)
   if like_a_beer < steady_hours { return 0 }
-  around = nearby(falls, center, pace_hours).sorted()
+  around = window(falls, center, pace_hours).sorted()
   around[around.size - steady_hours].clamp(usual_pace, max_pace) - usual_pace
-}
-
-// At either end the window shifts and doesn't shrink.
-fn nearby(falls: [Gravity], center: Int, count: Int) -> [Gravity] {
-  falls[max(min(center - count / 2, falls.size - count), 0)..].first_items(count)
 }
 
 fn scaled(fall: Gravity, to: Duration, from: Duration) -> Gravity {

@@ -46,6 +46,11 @@ pub fn ranked<T: Ordered + Copy>(values: [T], rank: Int) -> T {
   values.sorted()[rank]
 }
 
+// Returns this many items around a position. At either end the window shifts and doesn't shrink.
+pub fn window<T>(items: [T], center: Int, size: Int) -> [T] {
+  items[max(min(center - size / 2, items.size - size), 0)..].first_items(size)
+}
+
 // The readings have to be in order of time.
 pub fn smooth(readings: [Reading], stay: Int) -> List<Point> {
   claim every point in result {
@@ -68,8 +73,8 @@ pub fn smooth(readings: [Reading], stay: Int) -> List<Point> {
 
 fn middle_time(hour: [Reading]) -> Moment { hour[hour.size / 2].at }
 
-// At either end the window shifts and doesn't shrink, so the latest point is as steady as the rest.
-// Its readings are pooled, since a median of each hour's median lets more noise through.
+// The latest point gets a whole window too, so it's as steady as the rest. The window's readings
+// are pooled, since a median of each hour's median lets more noise through.
 fn sorted_around(hours: [[Reading]], center: Int) -> List<Gravity> {
   claim every gravity in result {
     any hour in hours {
@@ -77,9 +82,8 @@ fn sorted_around(hours: [[Reading]], center: Int) -> List<Gravity> {
     }
   }
 
-  first = max(min(center - smoothed_hours / 2, hours.size - smoothed_hours), 0)
   var gravities = List<Gravity>()
-  for hour in hours[first..].first_items(smoothed_hours) {
+  for hour in window(hours, center, smoothed_hours) {
     if (middle_time(hour) - middle_time(hours[center])).abs() > max_neighbor_distance { continue }
     for reading in hour { gravities.push(reading.gravity) }
   }
