@@ -2,10 +2,10 @@
 // near the batch's target in which the beer has stopped falling, and then a hand sample that
 // agrees.
 import ./correction { Sample, max_pairing_distance }
-import ./curve { Segment }
 import ./disputes { max_shortfall }
 import ./falls { Pause }
 import ./foam { max_foam_points }
+import ./segments { Segment }
 import ./smoothing { Point, day_size, median, ranked }
 import ./targets { Target }
 import ./terms {

@@ -5,11 +5,13 @@ import ./units { Gravity, time_text }
 fn curve_of(brewery: Brewery) -> Curve { brewery.state.curve(BatchId(1)) }
 
 // Returns the gravities that a segment passes through, without repeats.
-fn Segment.levels(self) -> List<Gravity> {
-  var levels = @points.map(point => point.gravity)
+fn levels_of(segment: Segment) -> List<Gravity> {
+  var levels = segment.points.map(point => point.gravity)
   levels.dedup()
   levels
 }
+
+fn Curve.levels(self) -> List<Gravity> { @segments.flat_map(segment => levels_of(segment)) }
 
 test "bubbles don't show in the curve, even in its latest point" {
   var brewery = with_sensor()
@@ -17,7 +19,7 @@ test "bubbles don't show in the curve, even in its latest point" {
   brewery.hold(2, 1.056)
   brewery.hold(6, 1.051)
   brewery.report(1.045)
-  expect curve_of(brewery).current().levels() == [1.051]
+  expect curve_of(brewery).levels() == [1.051]
   expect curve_of(brewery).current().points.size == 15
 }
 
@@ -26,7 +28,7 @@ test "the curve picks up at once after an outage" {
   brewery.hold(6, 1.051)
   brewery.now += 48h
   brewery.hold(1, 1.02)
-  expect curve_of(brewery).current().levels() == [1.051, 1.02]
+  expect curve_of(brewery).levels() == [1.051, 1.02]
 }
 
 test "an addition splits the curve, even if it's recorded later" {
@@ -49,7 +51,7 @@ test "the original gravity corrects a sensor that reads high, before and after a
   brewery.hold(6, 1.054)
   brewery.run(["ADD fv1 cherries", "SAMPLE fv1 1.1"])  // This sample is mostly unmixed juice.
   brewery.hold(6, 1.06)
-  expect curve_of(brewery).segments.map(segment => segment.levels()) == [[1.051], [1.057]]
+  expect curve_of(brewery).segments.map(segment => levels_of(segment)) == [[1.051], [1.057]]
   expect not curve_of(brewery).is_uncorrected
 }
 
@@ -61,10 +63,10 @@ test "drift is spread evenly between two samples, and held after the last" {
     "SAMPLE fv1 1.047 AT {time_text(hour(4) + 30m)}",
   ])
   brewery.hold(5, 1.051)
-  expect curve_of(brewery).current().levels() == [1.051, 1.05, 1.049, 1.048, 1.047]
+  expect curve_of(brewery).levels() == [1.051, 1.05, 1.049, 1.048, 1.047]
 
   brewery.run(["VOID fv1 1", "VOID fv1 2"])
-  expect curve_of(brewery).current().levels() == [1.051]
+  expect curve_of(brewery).levels() == [1.051]
 }
 
 test "one sensor's correction isn't applied to the next" {
@@ -72,7 +74,7 @@ test "one sensor's correction isn't applied to the next" {
   brewery.hold(6, 1.056)
   brewery.run(["LIFT red", "PLACE blue fv1"])
   brewery.hold(6, 1.05, sensor: "blue")
-  expect curve_of(brewery).current().levels() == [1.051, 1.05]
+  expect curve_of(brewery).levels() == [1.051, 1.05]
   expect curve_of(brewery).is_uncorrected
 }
 
@@ -81,7 +83,7 @@ test "a sample that's taken while the sensor is silent doesn't bend the curve" {
   brewery.hold(6, 1.051)
   brewery.now += 24h
   brewery.run(["SAMPLE fv1 1.03"])
-  expect curve_of(brewery).current().levels() == [1.051]
+  expect curve_of(brewery).levels() == [1.051]
 }
 
 test "foam that clings for hours is left out, and is forgotten once it lets go" {
@@ -91,7 +93,7 @@ test "foam that clings for hours is left out, and is forgotten once it lets go" 
   expect curve_of(brewery).jumped_at == hour(6)
   brewery.hold(6, 1.05)
   expect curve_of(brewery).jumped_at is none
-  expect curve_of(brewery).current().levels() == [1.051, 1.05]
+  expect curve_of(brewery).levels() == [1.051, 1.05]
 }
 
 test "a wild first or last reading is dropped without a word" {
@@ -100,7 +102,7 @@ test "a wild first or last reading is dropped without a word" {
   brewery.report(1.1)
   brewery.hold(20, 1.051)
   brewery.report(1.1)
-  expect curve_of(brewery).jumped_at is none and curve_of(brewery).current().levels() == [1.051]
+  expect curve_of(brewery).jumped_at is none and curve_of(brewery).levels() == [1.051]
 }
 
 test "after a move that nobody recorded, no reading of the other beer joins the curve" {
@@ -111,7 +113,7 @@ test "after a move that nobody recorded, no reading of the other beer joins the 
   brewery.run(["ADD fv1 cherries"])
   brewery.hold(24, 1.05)
   expect curve_of(brewery).jumped_at == hour(6)
-  expect curve_of(brewery).segments.flat_map(segment => segment.levels()) == [1.051]
+  expect curve_of(brewery).levels() == [1.051]
 }
 
 test "the readings after a jump count once the brewer explains it" {
@@ -120,7 +122,7 @@ test "the readings after a jump count once the brewer explains it" {
   brewery.hold(24, 1.065)
   brewery.run(["{each("ADD fv1 honey", "PLACE red fv1")} AT {time_text(hour(6))}"])
   expect curve_of(brewery).jumped_at is none
-  expect curve_of(brewery).segments.flat_map(segment => segment.levels()) == [1.051, 1.065]
+  expect curve_of(brewery).levels() == [1.051, 1.065]
 }
 
 test "foam that makes a jump only as it lets go isn't taken for a move" {
@@ -129,7 +131,7 @@ test "foam that makes a jump only as it lets go isn't taken for a move" {
   brewery.hold(6, 1.059)
   brewery.hold(24, 1.046)
   expect curve_of(brewery).jumped_at is none
-  expect curve_of(brewery).current().levels() == [1.051, 1.046]
+  expect curve_of(brewery).levels() == [1.051, 1.046]
 }
 
 test "a bubble on the latest reading doesn't turn the hours since some foam into foam" {
@@ -174,7 +176,7 @@ test "a bubble beside an outage isn't taken for a move" {
   brewery.now += 13h
   brewery.report(after)
   brewery.hold(24, 1.051)
-  expect curve_of(brewery).jumped_at is none and curve_of(brewery).current().levels() == [1.051]
+  expect curve_of(brewery).jumped_at is none and curve_of(brewery).levels() == [1.051]
 }
 
 test "a yeast that takes three points an hour isn't taken for a move" {

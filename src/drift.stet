@@ -3,9 +3,9 @@
 // that out, it had all of its error by the time that they went flat.
 import ./completion
 import ./correction { Offset, Sample }
-import ./curve { Segment }
 import ./disputes { max_shortfall, min_interval }
 import ./falls
+import ./segments { Segment }
 import ./smoothing { Point }
 import ./targets { Target }
 import ./units { Gravity }

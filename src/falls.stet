@@ -1,7 +1,7 @@
 // Measures how a beer that's near its finish is falling, and tells that from a sensor's drift.
 import ./completion { agree }
 import ./correction { Sample }
-import ./curve { Segment }
+import ./segments { Segment }
 import ./smoothing { Point, median }
 import ./targets { Target }
 import ./terms { is_shown_by_hand }

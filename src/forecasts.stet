@@ -1,8 +1,9 @@
 // Predicts where and when a batch will next settle. This is only advice, and has no say in what's
 // done, so a run of batches that each end a little higher can't raise the bar.
-import ./curve { Curve, Segment }
+import ./curve { Curve }
 import ./foam { max_foam_points }
 import ./rise { max_noise }
+import ./segments { Segment }
 import ./shapes { Precedent, Shape, arrival_margin, mark_spacing }
 import ./smoothing { median }
 import ./stages { min_daily_fall, starting_fall }

@@ -1,7 +1,7 @@
 // Finds where the gravity stopped rising after an addition. Whole fruit gives up its sugar over
 // days, and until it has, the curve says nothing about how the yeast is doing.
-import ./curve { Segment }
 import ./foam { max_foam_points }
+import ./segments { Segment }
 import ./smoothing { Point }
 import ./units { Gravity }
 

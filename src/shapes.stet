@@ -1,7 +1,8 @@
 // The shape of a finished batch's curve, in a form that later batches can be compared with.
-import ./curve { Curve, Segment, waking_time }
+import ./curve { Curve }
 import ./foam { max_foam_time }
 import ./rise
+import ./segments { Segment, waking_time }
 import ./targets { Target }
 import ./units { Gravity, Name }
 

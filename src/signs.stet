@@ -1,9 +1,10 @@
 // What the brewer should know of a tank besides its stage: early signs of a stall, and reasons to
 // doubt the sensor or a sample.
 import ./astray { Astray }
-import ./curve { Curve, Segment }
+import ./curve { Curve }
 import ./foam { max_foam_time }
 import ./forecasts { Forecast }
+import ./segments { Segment }
 import ./stages
 import ./targets { Target, finish_margin }
 import ./units { Celsius, Gravity, time_text }

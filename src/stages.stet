@@ -1,7 +1,8 @@
 // Names the stage that a fermentation is in.
 import ./completion { max_silence, plateau_time }
-import ./curve { Curve, Segment }
+import ./curve { Curve }
 import ./rise
+import ./segments { Segment }
 import ./smoothing { median }
 import ./targets { Target }
 import ./terms { has_eased, has_level_days, has_settled, is_warm_and_flat }

@@ -2,11 +2,12 @@
 import server/saved_state
 import server/store
 import ./batches { Batch, BatchId, EntryId, Event }
-import ./curve { Curve, Segment, Stint }
+import ./curve { Curve, Stint }
 import ./outcomes { Outcome }
 import ./readings { Reading }
 import ./recipes { Plan, Recipe }
 import ./rejection { Rejection }
+import ./segments { Segment }
 import ./sensors { Sensor, Stay }
 import ./shapes { Precedent }
 import ./targets { Target }

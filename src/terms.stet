@@ -2,10 +2,11 @@
 // code, so that a slip in the code can't change what's claimed of it.
 import ./batches { Batch, Entry }
 import ./correction { Sample }
-import ./curve { Segment, Stint }
+import ./curve { Stint }
 import ./falls { Pause }
 import ./readings { Reading }
 import ./recipes { Step }
+import ./segments { Segment }
 import ./smoothing { Point }
 import ./targets { Target }
 import ./units { Gravity, Name }

@@ -1,7 +1,7 @@
 // Says what a beer that's finishing is waiting for. This has no say in what's done.
 import ./completion { max_silence, plateau_time }
-import ./curve { Segment }
 import ./falls
+import ./segments { Segment }
 import ./smoothing { Point, day_size, median }
 import ./targets { Target }
 
