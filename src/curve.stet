@@ -98,12 +98,8 @@ fn Curve.add_stay(
   }
 
   @jumped_at = jumped_at
-  var offsets = @rule_on(checks, positions, stay)
-  for i, points in parts {
-    if points.is_empty() or offsets.size < 2 { continue }
-    drift.end_before_plateau(edit offsets, points, @segments[i], @segments[i].target(recipe, log))
-  }
-
+  sampled = @rule_on(checks, positions, stay)
+  offsets = drift.end_before_plateaus(sampled, parts, @segments, recipe, log)
   for i, points in parts {
     @segments[i].points.append(correction.correct(points, offsets))
   }

@@ -1,37 +1,60 @@
 // Keeps a correction from passing for a fall. A sensor's error is usually spread over all the time
 // between two samples, but if its own readings have had their warm, flat days, and the samples bear
 // that out, it had all of its error by the time that they went flat.
-import ./completion
+import ./batches { Entry }
 import ./correction { Offset, Sample }
 import ./disputes { max_shortfall, min_interval }
 import ./falls
+import ./plateaus
+import ./recipes { Recipe }
 import ./segments { Segment }
 import ./smoothing { Point }
 import ./targets { Target }
 import ./units { Gravity }
 
-// `points` are a stay's uncorrected ones in this segment, and `offsets` are all of that stay's.
-pub fn end_before_plateau(
-  edit offsets: List<Offset>,
+// Returns a stay's offsets, and one more for each segment in which its drift had ended like that.
+// `parts` has the stay's uncorrected points in each segment.
+pub fn end_before_plateaus(
+  offsets: [Offset],
+  parts: [List<Point>],
+  segments: [Segment],
+  recipe: Recipe,
+  log: [Entry],
+) -> List<Offset> {
+  var ends = List<Offset>()
+  for i, points in parts {
+    if points.is_empty() or offsets.size < 2 { continue }
+    target = segments[i].target(recipe, log)
+    if offset_when_flat(offsets, points, segments[i], target) is some(end) { ends.push(end) }
+  }
+
+  (ends + offsets).sorted_by(offset => offset.at)
+}
+
+// Returns the first offset from since the readings went flat, moved back to that time.
+fn offset_when_flat(
+  offsets: [Offset],
   points: [Point],
   segment: Segment,
   target: Target,
-) {
-  if segment.samples.all(sample => target.is_well_above(sample.gravity)) { return }
+) -> Offset? {
+  if segment.samples.all(sample => target.is_well_above(sample.gravity)) { return none }
   end = points[points.size - 1].at
-  latest = offsets.last_where(offset => offset.at <= end) else return
+  latest = try offsets.last_where(offset => offset.at <= end)
 
-  // A correction that's the same throughout leaves the readings their own shape.
-  own = Segment { addition: none, from: segment.from, points: correction.correct(points, [latest]) }
-  (since, last) = completion.flat_stretch(own, target) else return
+  // A correction that's the same throughout leaves the readings their own shape, and with no pauses
+  // they have to be flat by themselves.
+  own = correction.correct(points, [latest])
+  plateau = try plateaus.latest(own, pauses: [], target, ended_by: end)
+  since = plateau.flat_since(own, target)
   next = offsets.partition_point(offset => offset.at < since)
-  if next == 0 or latest.at < since { return }
+  if next == 0 or latest.at < since { return none }
 
-  reading = points[last].gravity + offsets[next - 1].warm_amount()
+  reading = points[plateau.last].gravity + offsets[next - 1].warm_amount()
   samples = segment.trusted_samples()
     .filter(sample => sample.at >= since and sample.at - end <= correction.max_pairing_distance)
-  if not falls.hold_still(samples) or not are_enough(samples, reading, target) { return }
-  offsets.insert(next, Offset { ..offsets[next], at: since })
+  if not falls.hold_still(samples) or not are_enough(samples, reading, target) { return none }
+  Offset { ..offsets[next], at: since }
 }
 
 // `reading` is the plateau's level before these samples corrected it. If that looked like a stall,

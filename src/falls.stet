@@ -1,6 +1,6 @@
 // Measures how a beer that's near its finish is falling, and tells that from a sensor's drift.
-import ./completion { agree }
 import ./correction { Sample }
+import ./plateaus { agree }
 import ./segments { Segment }
 import ./smoothing { Point, median }
 import ./targets { Target }

@@ -1,6 +1,7 @@
 // Names the stage that a fermentation is in.
-import ./completion { max_silence, plateau_time }
+import ./completion
 import ./curve { Curve }
+import ./plateaus { max_silence, plateau_time }
 import ./rise
 import ./segments { Segment }
 import ./smoothing { median }

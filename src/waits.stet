@@ -1,6 +1,6 @@
 // Says what a beer that's finishing is waiting for. This has no say in what's done.
-import ./completion { max_silence, plateau_time }
 import ./falls
+import ./plateaus { max_silence, plateau_time }
 import ./segments { Segment }
 import ./smoothing { Point, day_size, median }
 import ./targets { Target }
