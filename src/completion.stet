@@ -1,10 +1,9 @@
 // Decides whether a fermentation has finished. That takes a plateau near the batch's target, which
 // the beer hasn't left since, and then a hand sample that confirms it.
-import ./correction { Sample, max_pairing_distance }
-import ./disputes { max_shortfall }
+import ./confirmation
 import ./falls
 import ./foam { max_foam_points }
-import ./plateaus { Plateau, agree, is_at_level }
+import ./plateaus { Plateau, is_at_level }
 import ./segments { Segment }
 import ./smoothing { Point, day_size }
 import ./targets { Target }
@@ -23,28 +22,7 @@ pub fn is_confirmed(segment: Segment, target: Target) -> Bool {
   sample = segment.samples.last() else return false
   if sample.is_disputed() { return false }
   plateau = latest_plateau(segment, target, sample.at) else return false
-  is_final(segment, plateau, target)
-    and not target.is_well_above(sample.gravity)
-    and (agree(sample.gravity, segment.points[plateau.last].gravity)
-      or confirms_from_silence(sample, segment, plateau, target))
-}
-
-// A sample that has no point near it corrects nothing, so the sensor's error is still between it
-// and the plateau. That mustn't be mistaken for a fall which the sensor didn't see.
-fn confirms_from_silence(
-  sample: Sample,
-  segment: Segment,
-  plateau: Plateau,
-  target: Target,
-) -> Bool {
-  end = segment.points[plateau.last]
-  since = plateau.flat_since(segment.points, target)
-  samples = segment.trusted_samples().filter(each => each.at >= since)
-  first = samples.first() else return false
-  segment.points.all(point => (point.at - sample.at).abs() > max_pairing_distance)
-    and (sample.gravity - end.gravity).abs() <= max_shortfall
-    and falls.hold_still(samples)
-    and not falls.is_steady(end.gravity - first.gravity, first.at - end.at)
+  is_final(segment, plateau, target) and confirmation.confirms(sample, plateau, segment, target)
 }
 
 fn latest_plateau(segment: Segment, target: Target, ended_by: Moment) -> Plateau? {

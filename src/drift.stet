@@ -2,15 +2,13 @@
 // between two samples, but if its own readings have had their warm, flat days, and the samples bear
 // that out, it had all of its error by the time that they went flat.
 import ./batches { Entry }
-import ./correction { Offset, Sample }
-import ./disputes { max_shortfall, min_interval }
-import ./falls
+import ./confirmation
+import ./correction { Offset }
 import ./plateaus
 import ./recipes { Recipe }
 import ./segments { Segment }
 import ./smoothing { Point }
 import ./targets { Target }
-import ./units { Gravity }
 
 // Returns a stay's offsets, and one more for each segment in which its drift had ended like that.
 // `parts` has the stay's uncorrected points in each segment.
@@ -50,21 +48,9 @@ fn offset_when_flat(
   next = offsets.partition_point(offset => offset.at < since)
   if next == 0 or latest.at < since { return none }
 
-  reading = points[plateau.last].gravity + offsets[next - 1].warm_amount()
+  level = points[plateau.last].gravity + offsets[next - 1].warm_amount()
   samples = segment.trusted_samples()
     .filter(sample => sample.at >= since and sample.at - end <= correction.max_pairing_distance)
-  if not falls.hold_still(samples) or not are_enough(samples, reading, target) { return none }
+  if not confirmation.bear_out(samples, level, target) { return none }
   Offset { ..offsets[next], at: since }
-}
-
-// `reading` is the plateau's level before these samples corrected it. If that looked like a stall,
-// or is far above them, one sample may be from another tank.
-fn are_enough(samples: [Sample], reading: Gravity, target: Target) -> Bool {
-  near = samples.filter(sample => {
-    not target.is_well_above(sample.gravity) and sample.gravity - reading <= max_shortfall
-  })
-
-  last = near.last() else return false
-  last.at - near[0].at >= min_interval
-    or (not target.is_well_above(reading) and reading - last.gravity <= max_shortfall)
 }

@@ -1,6 +1,4 @@
 // Measures how a beer that's near its finish is falling, and tells that from a sensor's drift.
-import ./correction { Sample }
-import ./plateaus { agree }
 import ./segments { Segment }
 import ./smoothing { Point, median }
 import ./targets { Target }
@@ -9,10 +7,7 @@ import ./units { Celsius, Gravity }
 
 // Two samples show that a beer has held still if they're this far apart, and agree this closely.
 const min_pause = 48h
-const max_sample_change: Gravity = 0.0005
-
-// Samples that are any closer in time differ by their own errors, and not by a fall.
-const min_fall_time = 6h
+pub const max_sample_change: Gravity = 0.0005
 
 // A point stands for an hour, so one that's this close to a sample counts as being beside it.
 const point_reach = 1h
@@ -145,17 +140,6 @@ pub fn has_sampled_fall(segment: Segment, since: Moment, target: Target) -> Bool
     .filter(sample => sample.at >= since and not target.is_well_above(sample.gravity))
   samples.any(earlier => {
     samples.any(later => is_steady(earlier.gravity - later.gravity, later.at - earlier.at))
-  })
-}
-
-// Returns whether the samples agree, and none is below an earlier one by more than their rounding.
-pub fn hold_still(samples: [Sample]) -> Bool {
-  samples.all(earlier => {
-    samples.all(later => {
-      agree(earlier.gravity, later.gravity)
-        and (later.at - earlier.at < min_fall_time
-          or earlier.gravity - later.gravity <= max_sample_change)
-    })
   })
 }
 
