@@ -20,6 +20,9 @@ pub data Sample {
 
 pub fn Sample.is_disputed(self) -> Bool { @standing is :disputed(_) }
 
+// Which of a curve's segments has a sample, and where it is among that one's samples.
+pub data SampleId { segment: Int, position: Int }
+
 // How much had to be added to the sensor's gravity, at one point, to match a sample.
 pub data Offset { at: Moment, amount: Gravity, chill: Chill? = none }
 
@@ -28,6 +31,7 @@ pub data Chill { from: Celsius, to: Celsius, lift: Gravity } where to < from
 
 // A sample, beside what a sensor read.
 pub data Check {
+  id: SampleId,
   sample: Sample,
   level: Gravity,    // the lowest that it may have read without foam
   reading: Gravity,  // what it read without foam, or on the higher side of a gap
@@ -38,7 +42,13 @@ pub data Check {
 }
 
 // `points` are those of the sample's segment, and `earlier` are the sensor's points before them.
-pub fn check(sample: Sample, points: [Point], earlier: [Point], recipe: Recipe) -> Check? {
+pub fn check(
+  id: SampleId,
+  sample: Sample,
+  points: [Point],
+  earlier: [Point],
+  recipe: Recipe,
+) -> Check? {
   position = try points.find_min_by(point => (point.at - sample.at).abs())
   nearest = points[position]
   is_near = (nearest.at - sample.at).abs() <= max_pairing_distance
@@ -63,6 +73,7 @@ pub fn check(sample: Sample, points: [Point], earlier: [Point], recipe: Recipe) 
 
   offset = Offset { at: nearest.at, amount: sample.gravity - level, chill }
   Check {
+    id,
     sample,
     level: lowest,
     reading,

@@ -1,16 +1,15 @@
 // Builds a batch's curve of gravity from its readings and its log.
 import ./astray { Astray }
 import ./batches { Batch, Entry }
-import ./correction { Check, Offset, Sample }
+import ./correction { Sample, SampleId, Standing }
 import ./disputes
 import ./drift
-import ./jumps
 import ./readings { Reading }
 import ./recipes { Recipe }
 import ./segments { Segment, split_at_additions }
 import ./sensors { Stay }
-import ./smoothing { Point }
-import ./terms { ends_as, is_drawn_from, is_during, is_in_order, is_since_last_addition }
+import ./terms { ends_as, is_drawn_from, is_in_order, is_since_last_addition }
+import ./tracks { Track }
 
 pub data Curve {
   segments: List<Segment>,
@@ -70,105 +69,43 @@ fn Curve.add_stay(
     }
   }
 
-  var parts = List<List<Point>>(), resumed = readings[0].at, jumped_at: Moment? = none
-  for done, segment in @segments {
-    invariant parts.size == done and every i, points in parts {
-      every point in points {
-        point.correction == 0 and point.stay == number and @segments[i].can_hold(point, readings)
-      }
-    }
-
-    screened = screen(segment, readings, resumed)
-    parts.push(smoothing.smooth(screened.kept, number))
-    jump = screened.jump else continue
-    resumed = resumption(segment, jump, readings) else {
-      jumped_at = jump.at
-      break
-    }
+  track = Track(@segments, readings, number)
+  checks = track.check_samples(@segments, stay, recipe)
+  if astray.find(checks, track.parts) is some(found) {
+    return @note_astray(found, stay, track.jumped_at)
   }
 
-  (checks, positions) = @check_samples(stay, parts, recipe)
-
-  // A sensor that's astray adds no point, rules on no sample, and leaves nothing but its own jump.
-  found = astray.find(checks, parts)
-  if found is not none {
-    if stay.until is none { @astray = found }
-    if stay.until is none or jumped_at is not none { @jumped_at = jumped_at }
-    return
-  }
-
-  @jumped_at = jumped_at
-  sampled = @rule_on(checks, positions, stay)
-  offsets = drift.end_before_plateaus(sampled, parts, @segments, recipe, log)
-  for i, points in parts {
+  ruling = disputes.rule_on(checks, stay)
+  @mark_samples(ruling.standings, stay)
+  offsets = drift.end_before_plateaus(ruling.offsets, track.parts, @segments, recipe, log)
+  for i, points in track.parts {
     @segments[i].points.append(correction.correct(points, offsets))
   }
 
+  @jumped_at = track.jumped_at
   @is_uncorrected = offsets.is_empty()
 }
 
-// Returns the checks that a stay's points can make, with each sample's segment and place in it.
-fn Curve.check_samples(
-  self,
-  stay: Stay,
-  parts: [List<Point>],
-  recipe: Recipe,
-) -> (List<Check>, List<(Int, Int)>) {
-  var checks = List<Check>(), positions = List<(Int, Int)>(), earlier = List<Point>()
-  for i, points in parts {
-    for j, sample in @segments[i].samples {
-      if not @segments[i].is_mixed_by(sample.at) { continue }
-      if sample.at < stay.from and sample.is_disputed() { continue }
-      checks.push(correction.check(sample, points, earlier, recipe) else continue)
-      positions.push((i, j))
-    }
-
-    earlier.extend(points)
+// A sensor that's astray adds no point and rules on no sample, so this is all that it leaves.
+fn Curve.note_astray(edit self, found: Astray, stay: Stay, jumped_at: Moment?) {
+  if stay.until is none {
+    // It's the one in the tank, so its signs take the place of any earlier sensor's.
+    @astray = found
+    @jumped_at = jumped_at
+  } else {
+    // That sign ended with its stay. But a jump of its own stands, and it clears no earlier one.
+    @jumped_at = jumped_at else @jumped_at
   }
-
-  (checks, positions)
 }
 
-// Gives a standing to the samples that were checked, and returns what corrects the sensor.
-fn Curve.rule_on(edit self, checks: [Check], positions: [(Int, Int)], stay: Stay) -> List<Offset> {
+fn Curve.mark_samples(edit self, standings: [(SampleId, Standing)], stay: Stay) {
   claim @segments.size == (old @segments).size and every i, part in @segments {
     part.has_same_log((old @segments)[i]) and part.points == (old @segments)[i].points
   }
 
-  ruling = disputes.rule_on(checks, stay)
-  for k, (i, j) in positions {
+  for (id, standing) in standings {
     // Two sensors can check a sample from around a move. The one that was in the tank decides.
-    edit sample = @segments[i].samples[j]
-    if sample.at >= stay.from or sample.standing is :unchecked {
-      sample.standing = ruling.standings[k]
-    }
+    edit sample = @segments[id.segment].samples[id.position]
+    if sample.at >= stay.from or sample.standing is :unchecked { sample.standing = standing }
   }
-
-  ruling.offsets
-}
-
-// Screens the segment's own readings, leaving out any from before `resumed`.
-fn screen(segment: Segment, readings: [Reading], resumed: Moment) -> jumps.Screened {
-  proved require is_in_order(readings)
-  claim every reading in result.kept {
-    readings.has(reading)
-      and is_during(reading.at, segment.addition is not none, segment.from, segment.until)
-  }
-
-  part = segment.part_of(readings, resumed)
-  screened = jumps.screen(part, segment.until is not none)
-  if segment.addition is not none
-      and screened.jump is some(jump)
-      and jump.ends_foam_from(part[0].at, readings) {
-    return jumps.screen(segment.part_of(readings, jump.at), segment.until is not none)
-  }
-
-  screened
-}
-
-// Returns when the readings count again after a jump that the segment ends in, or none if it's
-// unexplained. It may be a bubble, foam, or the next addition, which was recorded a little late.
-fn resumption(segment: Segment, jump: jumps.Jump, readings: [Reading]) -> Moment? {
-  addition = segment.until else return if jump.is_brief() { jump.at } else { none }
-  if jump.is_explained_by(addition) { addition } else { jump.end_across(addition, readings) }
 }

@@ -1,6 +1,6 @@
 // Decides which hand samples to believe. One that's far below the sensor may be from another tank,
 // and would make a stalled beer look finished, so it takes a second one like it.
-import ./correction { Check, Offset, Standing }
+import ./correction { Check, Offset, SampleId, Standing }
 import ./sensors { Stay }
 import ./units { Gravity }
 
@@ -9,8 +9,8 @@ pub const max_shortfall: Gravity = 0.004
 // Any sooner, a second sample may be the same one, read or typed again.
 pub const min_interval = 15m
 
-// `standings` has one for each check. `offsets` are from those that count, in order of time.
-pub data Ruling { standings: List<Standing> = [], offsets: List<Offset> = [] }
+// `offsets` are from the samples that count, in order of time.
+pub data Ruling { standings: List<(SampleId, Standing)> = [], offsets: List<Offset> = [] }
 
 // The checks have to be in order of time.
 pub fn rule_on(checks: [Check], stay: Stay) -> Ruling {
@@ -18,11 +18,11 @@ pub fn rule_on(checks: [Check], stay: Stay) -> Ruling {
   for i, check in checks {
     is_low = falls_short(check, known)
     if is_low and not is_repeated(checks[i..], known, stay) {
-      ruling.standings.push(:disputed(check.expected(known)))
+      ruling.standings.push((check.id, :disputed(check.expected(known))))
       continue
     }
 
-    ruling.standings.push(:counted)
+    ruling.standings.push((check.id, :counted))
     if is_low or check.is_near { known = check.offset }
     if not check.is_near { continue }
 
