@@ -43,6 +43,9 @@ pub data Screened { kept: List<Reading>, jump: Jump? = none }
 // fermentation's own fall. `silence` is the longest gap between the readings around it.
 data Step { position: Int, at: Moment, change: Gravity, silence: Duration }
 
+// The positions of the readings that a jump has spoiled. `until` is none if they never come back.
+data Spoiled { from: Int, until: Int? }
+
 // The readings have to be in order of time. If an addition has cut them short, no later one will
 // show that the last was a bubble, so a return that's brief doesn't end a jump.
 pub fn screen(readings: [Reading], is_cut_short: Bool) -> Screened {
@@ -50,69 +53,89 @@ pub fn screen(readings: [Reading], is_cut_short: Bool) -> Screened {
 
   paced = paces.with_excess(readings)
   steps = find_steps(paced, 1, paced.size)
+  returns = steps.filter(step => not (is_cut_short and step.jump_in(paced).is_brief()))
   var kept = List<Reading>(), resumed = 0
-  for i, step in steps {
+  for step in steps {
     if step.position <= resumed or not step.is_jump() { continue }
-    if step.at - readings[0].at <= settling_time {
-      resumed = step.position
-      continue
-    }
-
-    // Foam can arrive in a step that's too small to be a jump, and yet make one as it lets go.
-    jump = step.jump_in(paced)
-    is_open = i > 0 and steps[i - 1].position > resumed
-    if is_open and step.undoes(steps[i - 1]) and not jump.is_brief() {
-      kept.extend(readings[resumed..steps[i - 1].position])
-      resumed = step.position
-      continue
-    }
-
-    if step.only_ends_bubbles(paced) { continue }
-
-    // Another beer may ferment down to this one's gravity, so a jump that lasts never ends.
-    later = steps[i + 1..].filter(each => not (is_cut_short and each.jump_in(paced).is_brief()))
-    end = end_of_foam(paced, step, later)
-    if end is none and not jump.is_brief() and step.start_of_sinking(paced) is some(start) {
-      kept.extend(readings[resumed..max(start, resumed)])
-      resumed = step.position
-      continue
-    }
-
-    kept.extend(readings[resumed..step.position])
-    resumed = end else return Screened { kept, jump }
+    earlier = steps_between(steps, resumed, step.position)
+    later = steps_between(returns, step.position, paced.size)
+    spoiled = step.spoiled(paced, earlier, later) else continue
+    kept.extend(readings[resumed..max(spoiled.from, resumed)])
+    resumed = spoiled.until else return Screened { kept, jump: step.jump_in(paced) }
   }
 
   kept.extend(readings[resumed..])
   Screened { kept }
 }
 
+fn steps_between(steps: [Step], after: Int, before: Int) -> [Step] {
+  first = steps.partition_point(step => step.position <= after)
+  steps[first..steps.partition_point(step => step.position < before)]
+}
+
+// Returns the readings that this jump spoils, if any, by the first explanation that fits it.
+// `earlier` are the steps in the good readings that lead up to it, and `later` are those that could
+// end it.
+fn Step.spoiled(self, readings: [Paced], earlier: [Step], later: [Step]) -> Spoiled? {
+  if @at - readings[0].at <= settling_time { return Spoiled { from: 0, until: @position } }
+
+  // Foam can arrive in a step that's too small to be a jump, and yet make one as it lets go.
+  has_lasted = not @jump_in(readings).is_brief()
+  if has_lasted and earlier.last() is some(arrival) and @undoes(arrival) {
+    return Spoiled { from: arrival.position, until: @position }
+  }
+
+  if @only_ends_bubbles(readings) { return none }
+  if end_of_foam(readings, self, later) is some(end) {
+    return Spoiled { from: @position, until: end }
+  }
+
+  if has_lasted and @start_of_sinking(readings) is some(start) {
+    return Spoiled { from: start, until: @position }
+  }
+
+  // Another beer may ferment down to this one's gravity, so a jump that outlasts foam never ends.
+  Spoiled { from: @position, until: none }
+}
+
 // ## Foam across an addition
-// Each segment is screened by itself, so these look beyond it, at all of the stay's readings.
+
+// Each segment is screened by itself, so this looks beyond it, at all of a stay's readings. Most
+// stays have no jump, so their paces are worked out only when the first one needs them.
+pub type Overview { readings: [Reading], paced: List<Paced> = [] }
+
+pub fn Overview.new(readings: [Reading]) -> Overview { Overview { readings } }
+
+// This may differ from the step that was found in the segment, whose readings stop at an addition.
+fn Overview.step_of(edit self, jump: Jump) -> Step {
+  if @paced.is_empty() { @paced = paces.with_excess(@readings) }
+  step_at(@paced, @paced.partition_point(reading => reading.at < jump.at))
+}
 
 // Returns when the readings came back from a jump that was still there at an addition.
-pub fn Jump.end_across(self, addition: Moment, readings: [Reading]) -> Moment? {
-  paced = paces.with_excess(readings)
-  step = step_at(paced, paced.partition_point(reading => reading.at < @at))
-  if not step.is_jump() or step.jump_in(paced).is_brief() { return @at }
+pub fn Overview.end_of(edit self, jump: Jump, addition: Moment) -> Moment? {
+  step = @step_of(jump)
+  if not step.is_jump() or step.jump_in(@paced).is_brief() { return jump.at }
 
   // The addition's own rise may look like the end of low foam, so any other step is tried first.
-  later = steps_during(paced, @at, @at + max_foam_time)
+  later = steps_during(@paced, jump.at, jump.at + max_foam_time)
     .sorted_by(each => each.change > 0 and 0s <= each.at - addition <= addition_reach)
-  readings[try end_of_foam(paced, step, later)].at
+  @paced[try end_of_foam(@paced, step, later)].at
 }
 
-// Returns whether the jump only lets go of foam that had come by a segment's first readings.
-pub fn Jump.ends_foam_from(self, first: Moment, readings: [Reading]) -> Bool {
-  paced = paces.with_excess(readings)
-  change = step_at(paced, paced.partition_point(reading => reading.at < @at)).change
-  earlier = steps_during(paced, @at - max_foam_time * 2, @at - settling_time)
+// Returns whether a jump only lets go of foam that had come by a segment's first readings.
+pub fn Overview.only_ends_foam(edit self, jump: Jump, first: Moment) -> Bool {
+  step = @step_of(jump)
+  earlier = steps_during(@paced, jump.at - max_foam_time * 2, jump.at - settling_time)
   earlier.any(arrival => {
     arrival.at - first <= settling_time
-      and @at - arrival.at <= max_foam_time
-      and (arrival.change + change).abs() <= max_mismatch
-      and not earlier.any(other => (arrival.change + other.change).abs() <= max_mismatch)
+      and jump.at - arrival.at <= max_foam_time
+      and step.mirrors(arrival)
+      and not earlier.any(other => arrival.mirrors(other))
   })
 }
+
+fn Step.mirrors(self, other: Step) -> Bool { (@change + other.change).abs() <= max_mismatch }
 
 // The search goes further on each side, so that it has all the positions that show these steps.
 fn steps_during(readings: [Paced], from: Moment, until: Moment) -> List<Step> {

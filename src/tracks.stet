@@ -1,6 +1,6 @@
 // What one sensor showed during a stay, before any sample corrects it.
 import ./correction { Check, SampleId }
-import ./jumps { Jump, Screened }
+import ./jumps { Jump, Overview, Screened }
 import ./readings { Reading }
 import ./recipes { Recipe }
 import ./segments { Segment }
@@ -23,7 +23,7 @@ pub fn Track.new(segments: [Segment], readings: [Reading], stay: Int) -> Track {
     }
   }
 
-  var parts = List<List<Point>>(), resumed = readings[0].at
+  var parts = List<List<Point>>(), resumed = readings[0].at, overview = Overview(readings)
   for done, segment in segments {
     invariant parts.size == done and every i, points in parts {
       every point in points {
@@ -31,10 +31,11 @@ pub fn Track.new(segments: [Segment], readings: [Reading], stay: Int) -> Track {
       }
     }
 
-    screened = screen(segment, readings, resumed)
+    screened = screen(segment, readings, resumed, edit overview)
     parts.push(smoothing.smooth(screened.kept, stay))
     jump = screened.jump else continue
-    resumed = resumption(segment, jump, readings) else return Track { parts, jumped_at: jump.at }
+    resumed = resumption(segment, jump, edit overview)
+      else return Track { parts, jumped_at: jump.at }
   }
 
   Track { parts }
@@ -58,7 +59,12 @@ pub fn Track.check_samples(self, segments: [Segment], stay: Stay, recipe: Recipe
 }
 
 // Screens the segment's own readings, leaving out any from before `resumed`.
-fn screen(segment: Segment, readings: [Reading], resumed: Moment) -> Screened {
+fn screen(
+  segment: Segment,
+  readings: [Reading],
+  resumed: Moment,
+  edit overview: Overview,
+) -> Screened {
   proved require is_in_order(readings)
   claim every reading in result.kept {
     readings.has(reading)
@@ -69,7 +75,7 @@ fn screen(segment: Segment, readings: [Reading], resumed: Moment) -> Screened {
   screened = jumps.screen(part, segment.until is not none)
   if segment.addition is not none
       and screened.jump is some(jump)
-      and jump.ends_foam_from(part[0].at, readings) {
+      and overview.only_ends_foam(jump, part[0].at) {
     return jumps.screen(segment.part_of(readings, jump.at), segment.until is not none)
   }
 
@@ -78,7 +84,7 @@ fn screen(segment: Segment, readings: [Reading], resumed: Moment) -> Screened {
 
 // Returns when the readings count again after a jump that the segment ends in, or none if it's
 // unexplained. It may be a bubble, foam, or the next addition, which was recorded a little late.
-fn resumption(segment: Segment, jump: Jump, readings: [Reading]) -> Moment? {
+fn resumption(segment: Segment, jump: Jump, edit overview: Overview) -> Moment? {
   addition = segment.until else return if jump.is_brief() { jump.at } else { none }
-  if jump.is_explained_by(addition) { addition } else { jump.end_across(addition, readings) }
+  if jump.is_explained_by(addition) { addition } else { overview.end_of(jump, addition) }
 }
