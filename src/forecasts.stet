@@ -6,7 +6,7 @@ import ./rise { max_noise }
 import ./segments { Segment }
 import ./shapes { Precedent, Shape, arrival_margin, mark_spacing }
 import ./smoothing { median }
-import ./stages { min_daily_fall, starting_fall }
+import ./stages { min_daily_fall }
 import ./targets { Target }
 import ./units { Gravity }
 
@@ -26,19 +26,24 @@ pub data Forecast {
   behind: Duration? = none,  // how far the batch trails those, if that's enough to worry about
 }
 
-// How long one earlier batch took to get as far as this one has, and how long this one should still
-// need if it keeps the same pace beside it. That isn't known if an addition cut the earlier one
-// short of the target.
-data Comparison { took: Duration, remaining: Duration?, final_gravity: Gravity, rose: Bool }
-
 // How far a batch has got in its segment.
 data Progress {
-  gravity: Gravity,  // its latest
-  lowest: Gravity,   // since the top of any rise, with noise but without foam
-  elapsed: Duration,
-  rise: List<Gravity>,  // one for each hour before that top
+  at: Moment,            // the time of its latest point
+  start: Gravity?,       // what it began at, if that's known
+  gravity: Gravity,      // its latest
+  lowest: Gravity,       // since the top of any rise, with noise but without foam
+  climb: List<Gravity>,  // one for each hour before that top in which it was still below `lowest`
+  net_time: Duration,    // how long it has taken, without those hours
   has_risen: Bool,
-  has_turned: Bool,  // whether it has begun to fall from there
+  has_turned: Bool,
+}
+
+// What one earlier batch says of this one.
+data Comparison {
+  took: Duration,        // its net time to get as far as this one has
+  remaining: Duration?,  // how long this one should still need, if that can be told
+  final_gravity: Gravity,
+  peaked: Bool,  // whether it went above its start after the addition
 }
 
 pub fn forecast(curve: Curve, target: Target, precedents: [Precedent]) -> Forecast {
@@ -68,12 +73,12 @@ fn arrival_of(
 ) -> Moment? {
   // There's no telling how long fruit will go on raising a beer that's starting.
   is_starting = not progress.has_turned and target.is_well_above(progress.gravity)
-  if is_starting and (progress.has_risen or comparisons.any(each => each.rose)) { return none }
+  if is_starting and (progress.has_risen or comparisons.any(each => each.peaked)) { return none }
 
   estimates = comparisons.filter_map(each => each.remaining)
   if estimates.is_empty() { return extend_trend(segment, target) }
   remaining = median(estimates)
-  if remaining > 0s { segment.from + progress.elapsed + remaining } else { none }
+  if remaining > 0s { progress.at + remaining } else { none }
 }
 
 fn progress_of(segment: Segment) -> Progress {
@@ -84,18 +89,19 @@ fn progress_of(segment: Segment) -> Progress {
   held = min(since_top.get(max_foam_points) else latest.gravity, latest.gravity)
   lowest = since_top.first_where(gravity => held - gravity <= max_noise)
     else panic("the latest is among them")
+  climb = segment.points
+    .filter(point => point.at < top.reached and point.gravity < lowest)
+    .map(point => point.gravity)
   Progress {
+    at: latest.at,
+    start: segment.starting_gravity(),
     gravity: latest.gravity,
     lowest,
-    elapsed: latest.at - segment.from,
-    rise: segment.points.filter(point => point.at < top.reached).map(point => point.gravity),
+    net_time: latest.at - segment.from - 1h * climb.size,
+    climb,
     has_risen: top.has_risen,
-    has_turned: top.peak.gravity - latest.gravity >= starting_fall,
+    has_turned: top.has_turned(latest),
   }
-}
-
-fn Progress.time_rising_to(self, gravity: Gravity) -> Duration {
-  1h * @rise.count(earlier => earlier < gravity)
 }
 
 // A shape counts only the hours that were spent at a gravity or above it, and this counts them in
@@ -105,49 +111,80 @@ fn time_above(segment: Segment, gravity: Gravity) -> Duration {
   segment.points.get(count - 1).map(point => point.at - segment.from) else 0s
 }
 
-fn compare(curve: Curve, progress: Progress, target: Target, precedent: Precedent) -> Comparison? {
-  start = curve.current().starting_gravity()
-  shape = try precedent.shape_like(curve)
-  if shape.missed_start() and progress.gravity > shape.marks[0].gravity { return none }
-  gravity = equivalent(progress.gravity, start, shape, target)
-  lowest = equivalent(progress.lowest, start, shape, target)
-  (needed, final_gravity): (Duration?, Gravity) = if target.is_step {
-    (precedent.time_to_reach(target, shape), target.gravity)
-  } else {
-    (precedent.arrived - shape.from, precedent.gravity)
-  }
-
-  if needed is none and gravity < shape.lowest() { return none }
-
-  // A shape leaves out the hours in which the beer was rising to a gravity, so this batch's are
-  // left out too. Until it turns, it may be on either side of the earlier one's top.
-  rising = progress.time_rising_to(progress.lowest)
-  arrival = final_gravity + arrival_margin
-  may_be_rising = shape.rose() and not progress.has_turned and progress.gravity > arrival
-  took = time_to_match(
-    progress.elapsed - rising,
-    reached: if may_be_rising { 0s } else { shape.time_to(gravity + 2 * mark_spacing) },
-    exact: shape.time_to(gravity),
-    passed: precedent.time_to_pass(lowest - mark_spacing, shape) else progress.elapsed,
-  )
-
-  // What the earlier one needed does count its rise, which is taken to have been like this one's.
-  past = took + max(rising - progress.time_rising_to(arrival), 0s)
-  remaining = needed.map(total => at_same_pace(total - past, took, progress.elapsed - rising))
-  Comparison { took, remaining, final_gravity, rose: shape.rose() }
+// Fermentation slows toward its end, so this is the earliest that it's likely to finish.
+fn extend_trend(segment: Segment, target: Target) -> Moment? {
+  latest = try segment.points.last()
+  fall = try segment.daily_fall(24h)
+  left = latest.gravity - target.gravity - arrival_margin
+  if fall < min_daily_fall or left <= 0 { return none }
+  latest.at + 24h * left.units / fall.units
 }
 
-// An earlier batch was at about this one's gravity from `reached` until `passed`, and this one is
-// on time for all of that. If the earlier one lingered there, this one is late only from when that
-// left.
-fn time_to_match(
-  elapsed: Duration,
-  reached: Duration,
-  exact: Duration,
-  passed: Duration,
-) -> Duration {
-  if reached <= elapsed <= passed + smoothing_lag { return elapsed }
-  if elapsed > passed and passed - exact > min_lingering { passed } else { exact }
+// ## Comparing with an earlier batch
+// A shape's time to a gravity leaves out the hours in which fruit was still raising the beer to it.
+// So the two batches are compared by *net* times, which leave out the climb to this one's gravity.
+
+// Where an earlier batch settled, and its shape's time to get there. That isn't known if an
+// addition cut it short of the target.
+data Ending { gravity: Gravity, time: Duration? }
+
+// The net times at which an earlier batch came near this one's gravity, was exactly at it, and went
+// below it, if it ever did.
+data Visit { reached: Duration, exact: Duration, passed: Duration? }
+
+fn compare(curve: Curve, progress: Progress, target: Target, precedent: Precedent) -> Comparison? {
+  shape = try precedent.shape_like(curve)
+  ending = ending_of(precedent, shape, target)
+  gravity = equivalent(progress.gravity, progress.start, shape, target)
+  lowest = equivalent(progress.lowest, progress.start, shape, target)
+
+  // It's no guide to a gravity from before its readings began, or from after it was cut short.
+  if shape.missed_start() and progress.gravity > shape.marks[0].gravity { return none }
+  if ending.time is none and gravity < shape.lowest() { return none }
+
+  // Until this one turns, it may be on either side of the earlier one's top.
+  may_be_rising = shape.peaks_above_start()
+    and not progress.has_turned
+    and progress.gravity > ending.arrival_gravity()
+  visit = Visit {
+    reached: if may_be_rising { 0s } else { shape.time_to(gravity + 2 * mark_spacing) },
+    exact: shape.time_to(gravity),
+    passed: precedent.time_to_pass(lowest - mark_spacing, shape),
+  }
+
+  took = visit.time_to_match(progress.net_time)
+  Comparison {
+    took,
+    remaining: ending.net_time(progress)
+      .map(end => at_same_pace(end - took, took, progress.net_time)),
+    final_gravity: ending.gravity,
+    peaked: shape.peaks_above_start(),
+  }
+}
+
+fn ending_of(precedent: Precedent, shape: Shape, target: Target) -> Ending {
+  if target.is_step {
+    Ending { gravity: target.gravity, time: precedent.time_to_reach(target, shape) }
+  } else {
+    Ending { gravity: precedent.gravity, time: precedent.arrived - shape.from }
+  }
+}
+
+fn Ending.arrival_gravity(self) -> Gravity { @gravity + arrival_margin }
+
+// Its time still has the part of its climb that was above where it arrived. That's taken to have
+// been as long as this batch's.
+fn Ending.net_time(self, progress: Progress) -> Duration? {
+  (try @time) - 1h * progress.climb.count(gravity => gravity >= @arrival_gravity())
+}
+
+// Returns the time to hold this batch's against. It's on time for all of the visit, and if the
+// earlier one lingered there, it's late only from when that left.
+fn Visit.time_to_match(self, net_time: Duration) -> Duration {
+  if net_time < @reached { return @exact }
+  passed = @passed else return net_time
+  if net_time <= passed + smoothing_lag { return net_time }
+  if passed - @exact > min_lingering { passed } else { @exact }
 }
 
 // Scales what an earlier batch had left, given that this one needed `elapsed` where that `took`.
@@ -161,20 +198,14 @@ fn at_same_pace(remaining: Duration, took: Duration, elapsed: Duration) -> Durat
 // to come.
 fn equivalent(gravity: Gravity, known_start: Gravity?, earlier: Shape, target: Target) -> Gravity {
   start = known_start else return gravity
-  if earlier.missed_start() or earlier.rose() or not target.is_well_above(start) { return gravity }
+  if earlier.missed_start() or earlier.peaks_above_start() or not target.is_well_above(start) {
+    return gravity
+  }
+
   left = (gravity - target.gravity).mul_div_decimal(
     earlier.start - target.gravity,
     start - target.gravity,
     :half_even,
   ) else panic("gravities are small, and the start is above the finish")
   target.gravity + left
-}
-
-// Fermentation slows toward its end, so this is the earliest that it's likely to finish.
-fn extend_trend(segment: Segment, target: Target) -> Moment? {
-  latest = try segment.points.last()
-  fall = try segment.daily_fall(24h)
-  left = latest.gravity - target.gravity - arrival_margin
-  if fall < min_daily_fall or left <= 0 { return none }
-  latest.at + 24h * left.units / fall.units
 }

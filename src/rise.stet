@@ -15,8 +15,14 @@ const pause_points = 3
 // A real peak is too brief to be a level, but it's no further above one than this.
 const max_peak_height: Gravity = 0.002
 
+// A fermentation has started, or started again, once its gravity has fallen this far.
+const starting_fall: Gravity = 0.003
+
 // On a flat top, noise can put the peak long after the top was reached.
 pub data Top { reached: Moment, peak: Point, has_risen: Bool = false }
+
+// Returns whether the beer had begun to fall by this point. Until then, it's starting.
+pub fn Top.has_turned(self, point: Point) -> Bool { @peak.gravity - point.gravity >= starting_fall }
 
 // The positions at which a rise was over, and at which its level was highest.
 data Rise { end: Int, highest: Int, level: Gravity }

@@ -69,8 +69,9 @@ pub fn Shape.time_to(self, gravity: Gravity) -> Duration {
 
 pub fn Shape.lowest(self) -> Gravity { @marks[@marks.size - 1].gravity }
 
-// If it did, the segment was at some gravities twice, and its marks don't say when.
-pub fn Shape.rose(self) -> Bool {
+// If it does, the segment was at some gravities twice, and its marks don't say when. Foam is enough
+// for that, though it isn't for a rise.
+pub fn Shape.peaks_above_start(self) -> Bool {
   @addition is not none and @marks[0].gravity - @start > rise.max_noise
 }
 

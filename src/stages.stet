@@ -9,8 +9,7 @@ import ./targets { Target }
 import ./terms { has_eased, has_level_days, has_settled, is_warm_and_flat }
 import ./units { Gravity }
 
-// A fermentation has started, or started again, once its gravity has fallen this far.
-pub const starting_fall: Gravity = 0.003
+// A stalled beer has revived once its gravity has fallen this far.
 const reviving_fall: Gravity = 0.002
 
 // A beer that's well above its finish should fall at least this far each day.
@@ -98,7 +97,7 @@ fn unfinished_stage(segment: Segment, target: Target, now: Moment) -> Stage {
 
   top = rise.top_of(segment)
   if latest.at - top.reached >= plateau_time and is_stalled(segment, target) { return :stalled }
-  if top.peak.gravity - latest.gravity < starting_fall { return :starting }
+  if not top.has_turned(latest) { return :starting }
   if latest.at - top.peak.at >= 24h and is_slow(segment, 24h) { :slowing } else { :fermenting }
 }
 
