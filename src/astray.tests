@@ -1,25 +1,17 @@
 // Sensors that are recorded as being in the beer, and may not be.
-import ./brewery { Brewery, Course, finished, gravity_on, hour, with_pale_ale }
-import ./simulation { Hydrometer, Spell, Trial, between, draw_foam, gravity_of }
+import ./brewery { Brewery, Course, finished, followed, gravity_on, hour, with_pale_ale }
+import ./simulation { Hydrometer, Spell, Trial, between, draw_foam }
 import ./units { MeasuredGravity }
 
 const ale: Course = [(96, 1.011)]
-
-// Returns a brewery whose sensor was placed at one hour, and has read the same until another.
-fn reading_only(gravity: MeasuredGravity, placed: Int, until: Int) -> Brewery {
-  var brewery = with_pale_ale()
-  brewery.now = hour(placed)
-  brewery.run(["PLACE red fv1"])
-  brewery.hold(until - placed, gravity)
-  brewery
-}
+const water: Course = [(0, 1)]
 
 fn Brewery.is_astray(edit self) -> Bool {
   @stage_name() == "unknown" and @field("signs") == "astray"
 }
 
 test "a sensor that's placed late but left in water doesn't make a falling beer done" {
-  var brewery = reading_only(1, 3, 89)
+  var brewery = followed(water, 89, placed: 3)
   brewery.run(["SAMPLE fv1 1.014"])
   brewery.hold(1, 1)
   if each(false, true) { brewery.run(["SAMPLE fv1 1.014"]) }
@@ -33,13 +25,13 @@ test "a sensor that's placed late but left in water doesn't make a falling beer 
 }
 
 test "a sensor that's placed in a finished beer, and reads a little low, isn't astray" {
-  var brewery = reading_only(1.008, 110, 180)
+  var brewery = followed([(0, 1.008)], 180, placed: 110)
   brewery.run(["SAMPLE fv1 1.011"])
   expect brewery.stage_name() == "done" and brewery.field("signs") is none
 }
 
 test "a mistyped sample puts a right sensor astray, until it's voided" {
-  var brewery = reading_only(1.011, 110, 180)
+  var brewery = followed([(0, 1.011)], 180, placed: 110)
   brewery.run(["SAMPLE fv1 1.031"])
   brewery.hold(1, 1.011)
   expect brewery.is_astray()
@@ -53,7 +45,7 @@ test "a home's sensor that's still in rinse water is astray, whatever is sampled
   var trial = Trial(0, [], Hydrometer { noise: 0.3, bias: -51 })
   trial.brewery = copy brewery
   for at in [12, 120, 160, 161, 162] {
-    brewery.hold((hour(at) - brewery.now) / 1h, 1)
+    brewery.follow(water, at)
     trial.run_until(at)
     expect brewery.is_astray() and trial.brewery.is_astray()
     if at < 160 { continue }
@@ -63,7 +55,7 @@ test "a home's sensor that's still in rinse water is astray, whatever is sampled
 }
 
 test "STATUS gives what the sample and the sensor read" {
-  var brewery = reading_only(1, 0, 12)
+  var brewery = followed(water, 12)
   expect brewery.send("STATUS fv1") == """
     OK 3
     fv1 batch=1 recipe=pale stage=unknown gravity=1.0510 finish=1.0110 signs=astray
@@ -73,7 +65,7 @@ test "STATUS gives what the sample and the sensor read" {
 }
 
 test "a sensor that was astray counts from the PLACE that puts it in the beer" {
-  var brewery = reading_only(1, 0, 20)
+  var brewery = followed(water, 20)
   brewery.run(["PLACE red fv1"])
   brewery.follow(ale, 48)
   expect brewery.stage_name() == "fermenting" and brewery.field("signs") == "uncorrected"
@@ -84,7 +76,7 @@ test "a sensor that was astray counts from the PLACE that puts it in the beer" {
 }
 
 test "a sensor in the beer that reads twelve points low is astray only until it falls" {
-  var brewery = reading_only(1.039, 0, 10)
+  var brewery = followed([(0, 1.039)], 10)
   course: Course = [(12, 1.039), (96, 0.999)]
   expect brewery.is_astray()
   brewery.hold(3, 1.039)
@@ -104,14 +96,14 @@ test "a sensor is astray only if it's over ten points low, and hasn't fallen by 
     (1.04, 1.037, false),
   )
 
-  var brewery = reading_only(first, 0, 24)
+  var brewery = followed([(0, first)], 24)
   brewery.fall(48, first, later)
   brewery.hold(24, later)
   expect brewery.is_astray() == is_astray
 }
 
 test "a sensor is still astray under heavy foam, but not once it has jumped into the beer" {
-  var brewery = reading_only(1, 0, 20)
+  var brewery = followed(water, 20)
   brewery.hold(6, 1.015)
   expect brewery.field("signs") == "jump,astray"
   brewery.hold(24, 1)
@@ -144,11 +136,9 @@ test "a sample of fruited beer in an outage doesn't put a right sensor astray" {
 
 // The sensor is in water, and meets foam on its first readings and every few days after that.
 fn draw_in_water(seed: Int, placed: Int) -> Trial {
-  var trial = Trial(seed, [(0, 1)], Hydrometer { period: each(5m, 15m, 60m) })
+  var trial = Trial(seed, water, Hydrometer { period: each(5m, 15m, 60m) })
   trial.sensor.noise = between(edit trial.rng, 0, 0.5)
-  trial.brewery.run(["LIFT red"])
-  trial.run_until(placed)
-  trial.brewery.run(["PLACE red fv1"])
+  trial.place_late(placed)
   for (from, until) in [(placed, placed + 2), (60, 90), (130, 160)] {
     foam = draw_foam(edit trial.rng, from, until)
     trial.sensor.foam.push(Spell { ..foam, points: between(edit trial.rng, -9, 9) })
@@ -185,9 +175,7 @@ test "a sensor in the beer is believed 30 hours into its fall, however low it re
   var trial = Trial(each(0..100), ale, Hydrometer { noise: 0.3 })
   placed = if trial.rng.below(2) == 0 { 0 } else { trial.rng.below(72) }
   trial.sensor.bias = between(edit trial.rng, -30, -12)
-  trial.brewery.run(["LIFT red"])
-  trial.run_until(placed)
-  trial.brewery.run(["PLACE red fv1"])
+  trial.place_late(placed)
   trial.sample()
   trial.run_until(placed + 6)
   expect trial.brewery.is_astray()
@@ -199,9 +187,7 @@ test "a sensor in the beer is believed 30 hours into its fall, however low it re
 }
 
 test "a low sensor is believed in a beer whose whole fall takes ten hours" {
-  var brewery = with_pale_ale()
-  brewery.run(["PLACE red fv1"])
-  brewery.follow([(0, 1.039), (2, 1.039), (10, 0.999)], 72)
+  var brewery = followed([(0, 1.039), (2, 1.039), (10, 0.999)], 72)
   brewery.run(["SAMPLE fv1 1.011"])
   expect brewery.stage_name() == "done"
 }

@@ -1,18 +1,24 @@
 // Helpers for tests: a brewery with a clock of its own, and no disk or network.
 import time
 import ./commands
+import ./curve { Curve }
 import ./protocol
 import ./queries
 import ./readings { Reading }
 import ./state { State }
-import ./units { MeasuredGravity, Name, Temperature }
+import ./units { MeasuredGravity, Name, Temperature, time_text }
 
 pub data Brewery { state: State = State.new(), now: Moment = hour(0) }
 
 // Tests count their hours from the start of March 2027.
-pub fn hour(count: Int) -> Moment {
-  (time.parse("2027-03-01T00:00:00Z") else panic("that's a time")) + 1h * count
-}
+const first_hour: Moment = time.parse("2027-03-01T00:00:00Z") else panic("that's a time")
+
+pub fn hour(count: Int) -> Moment { first_hour + 1h * count }
+
+// Returns the end of a command that happened at this hour.
+pub fn at_hour(count: Int) -> Text { "AT {time_text(hour(count))}" }
+
+pub fn Brewery.current_hour(self) -> Int { (@now - first_hour) / 1h }
 
 // Returns a brewery that has just started batch 1, a pale ale, in tank fv1.
 pub fn with_pale_ale() -> Brewery {
@@ -21,10 +27,18 @@ pub fn with_pale_ale() -> Brewery {
   brewery
 }
 
-// The same, with the sensor "red" in that tank.
-pub fn with_sensor() -> Brewery {
+// The same, once the sensor "red" has been placed in that tank, at this hour.
+pub fn with_sensor(placed: Int = 0) -> Brewery {
   var brewery = with_pale_ale()
+  brewery.now = hour(placed)
   brewery.run(["PLACE red fv1"])
+  brewery
+}
+
+// The same, once that sensor has reported a course until this hour.
+pub fn followed(course: Course, until: Int, placed: Int = 0) -> Brewery {
+  var brewery = with_sensor(placed)
+  brewery.follow(course, until)
   brewery
 }
 
@@ -98,15 +112,18 @@ pub fn Brewery.field(edit self, name: Str) -> Text? {
   Text(word.trim_prefix("{name}="))
 }
 
-// Has a sensor report, and then moves the clock on by a quarter of an hour.
+pub fn Brewery.curve(self) -> Curve { @state.curve(@state.batch_in("fv1")) }
+
+// Has a sensor report, and then moves the clock on to its next reading.
 pub fn Brewery.report(
   edit self,
   gravity: MeasuredGravity,
   temperature: Temperature = 19,
   sensor: Name = "red",
+  period: Duration = 15m,
 ) {
   @state.add_reading(sensor, Reading { at: @now, gravity, temperature })
-  @now += 15m
+  @now += period
 }
 
 // Has a sensor report the same thing for some hours.
@@ -152,7 +169,17 @@ pub fn gravity_on(course: Course, at: Moment) -> MeasuredGravity {
   gravity
 }
 
-// Has a sensor report a beer's course until this hour.
-pub fn Brewery.follow(edit self, course: Course, until: Int, sensor: Name = "red") {
-  while @now < hour(until) { @report(gravity_on(course, @now), sensor: sensor) }
+// Has an exact sensor report a beer's course until this hour. Both count from the hour `started`.
+pub fn Brewery.follow(
+  edit self,
+  course: Course,
+  until: Int,
+  sensor: Name = "red",
+  temperature: Temperature = 19,
+  period: Duration = 15m,
+  started: Int = 0,
+) {
+  while @now < hour(started + until) {
+    @report(gravity_on(course, @now - 1h * started), temperature, sensor, period)
+  }
 }

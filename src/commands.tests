@@ -1,5 +1,4 @@
-import ./brewery { Brewery, hour, with_pale_ale }
-import ./units { time_text }
+import ./brewery { Brewery, at_hour, hour, with_pale_ale }
 
 test "a rejected request is told why" {
   var brewery = with_pale_ale()
@@ -69,7 +68,7 @@ test "a START is early just if it's before what's on record for that tank" (
       :close => "CLOSE {tank.name}"
     }
 
-    reply = brewery.send("{line} AT {time_text(hour(at))}")
+    reply = brewery.send("{line} {at_hour(at)}")
     i = Int(tank)
     if action is :start and not is_full[i] {
       expect if at < latest[i] { reply == "ERR early" } else { reply.starts_with("OK") }

@@ -1,8 +1,5 @@
-import ./batches { BatchId }
-import ./brewery { Brewery, hour, with_pale_ale, with_sensor }
+import ./brewery { at_hour, hour, with_pale_ale, with_sensor }
 import ./units { Gravity, time_text }
-
-fn curve_of(brewery: Brewery) -> Curve { brewery.state.curve(BatchId(1)) }
 
 // Returns the gravities that a segment passes through, without repeats.
 fn levels_of(segment: Segment) -> List<Gravity> {
@@ -19,8 +16,8 @@ test "bubbles don't show in the curve, even in its latest point" {
   brewery.hold(2, 1.056)
   brewery.hold(6, 1.051)
   brewery.report(1.045)
-  expect curve_of(brewery).levels() == [1.051]
-  expect curve_of(brewery).current().points.size == 15
+  expect brewery.curve().levels() == [1.051]
+  expect brewery.curve().current().points.size == 15
 }
 
 test "the curve picks up at once after an outage" {
@@ -28,7 +25,7 @@ test "the curve picks up at once after an outage" {
   brewery.hold(6, 1.051)
   brewery.now += 48h
   brewery.hold(1, 1.02)
-  expect curve_of(brewery).levels() == [1.051, 1.02]
+  expect brewery.curve().levels() == [1.051, 1.02]
 }
 
 test "an addition splits the curve, even if it's recorded later" {
@@ -36,7 +33,7 @@ test "an addition splits the curve, even if it's recorded later" {
   brewery.hold(1, 1.051)
   brewery.hold(2, 1.09)  // The fruit hasn't mixed in yet.
   brewery.hold(1, 1.058)
-  brewery.run(["ADD fv1 cherries AT {time_text(hour(1))}"])
+  brewery.run(["ADD fv1 cherries {at_hour(1)}"])
   expect brewery.send("CURVE fv1") == """
     OK 4
     2027-03-01T00:00:00Z start
@@ -51,8 +48,8 @@ test "the original gravity corrects a sensor that reads high, before and after a
   brewery.hold(6, 1.054)
   brewery.run(["ADD fv1 cherries", "SAMPLE fv1 1.1"])  // This sample is mostly unmixed juice.
   brewery.hold(6, 1.06)
-  expect curve_of(brewery).segments.map(segment => levels_of(segment)) == [[1.051], [1.057]]
-  expect not curve_of(brewery).is_uncorrected
+  expect brewery.curve().segments.map(segment => levels_of(segment)) == [[1.051], [1.057]]
+  expect not brewery.curve().is_uncorrected
 }
 
 test "drift is spread evenly between two samples, and held after the last" {
@@ -63,10 +60,10 @@ test "drift is spread evenly between two samples, and held after the last" {
     "SAMPLE fv1 1.047 AT {time_text(hour(4) + 30m)}",
   ])
   brewery.hold(5, 1.051)
-  expect curve_of(brewery).levels() == [1.051, 1.05, 1.049, 1.048, 1.047]
+  expect brewery.curve().levels() == [1.051, 1.05, 1.049, 1.048, 1.047]
 
   brewery.run(["VOID fv1 1", "VOID fv1 2"])
-  expect curve_of(brewery).levels() == [1.051]
+  expect brewery.curve().levels() == [1.051]
 }
 
 test "one sensor's correction isn't applied to the next" {
@@ -74,8 +71,8 @@ test "one sensor's correction isn't applied to the next" {
   brewery.hold(6, 1.056)
   brewery.run(["LIFT red", "PLACE blue fv1"])
   brewery.hold(6, 1.05, sensor: "blue")
-  expect curve_of(brewery).levels() == [1.051, 1.05]
-  expect curve_of(brewery).is_uncorrected
+  expect brewery.curve().levels() == [1.051, 1.05]
+  expect brewery.curve().is_uncorrected
 }
 
 test "a sample that's taken while the sensor is silent doesn't bend the curve" {
@@ -83,17 +80,17 @@ test "a sample that's taken while the sensor is silent doesn't bend the curve" {
   brewery.hold(6, 1.051)
   brewery.now += 24h
   brewery.run(["SAMPLE fv1 1.03"])
-  expect curve_of(brewery).levels() == [1.051]
+  expect brewery.curve().levels() == [1.051]
 }
 
 test "foam that clings for hours is left out, and is forgotten once it lets go" {
   var brewery = with_sensor()
   brewery.hold(6, 1.051)
   brewery.hold(11, each(1.03, 1.07))
-  expect curve_of(brewery).jumped_at == hour(6)
+  expect brewery.curve().jumped_at == hour(6)
   brewery.hold(6, 1.05)
-  expect curve_of(brewery).jumped_at is none
-  expect curve_of(brewery).levels() == [1.051, 1.05]
+  expect brewery.curve().jumped_at is none
+  expect brewery.curve().levels() == [1.051, 1.05]
 }
 
 test "a wild first or last reading is dropped without a word" {
@@ -102,7 +99,7 @@ test "a wild first or last reading is dropped without a word" {
   brewery.report(1.1)
   brewery.hold(20, 1.051)
   brewery.report(1.1)
-  expect curve_of(brewery).jumped_at is none and curve_of(brewery).levels() == [1.051]
+  expect brewery.curve().jumped_at is none and brewery.curve().levels() == [1.051]
 }
 
 test "after a move that nobody recorded, no reading of the other beer joins the curve" {
@@ -112,17 +109,17 @@ test "after a move that nobody recorded, no reading of the other beer joins the 
   brewery.hold(24, 1.055)  // The other beer has fermented to within reach of this one.
   brewery.run(["ADD fv1 cherries"])
   brewery.hold(24, 1.05)
-  expect curve_of(brewery).jumped_at == hour(6)
-  expect curve_of(brewery).levels() == [1.051]
+  expect brewery.curve().jumped_at == hour(6)
+  expect brewery.curve().levels() == [1.051]
 }
 
 test "the readings after a jump count once the brewer explains it" {
   var brewery = with_sensor()
   brewery.hold(6, 1.051)
   brewery.hold(24, 1.065)
-  brewery.run(["{each("ADD fv1 honey", "PLACE red fv1")} AT {time_text(hour(6))}"])
-  expect curve_of(brewery).jumped_at is none
-  expect curve_of(brewery).levels() == [1.051, 1.065]
+  brewery.run(["{each("ADD fv1 honey", "PLACE red fv1")} {at_hour(6)}"])
+  expect brewery.curve().jumped_at is none
+  expect brewery.curve().levels() == [1.051, 1.065]
 }
 
 test "foam that makes a jump only as it lets go isn't taken for a move" {
@@ -130,8 +127,8 @@ test "foam that makes a jump only as it lets go isn't taken for a move" {
   brewery.hold(6, 1.051)
   brewery.hold(6, 1.059)
   brewery.hold(24, 1.046)
-  expect curve_of(brewery).jumped_at is none
-  expect curve_of(brewery).levels() == [1.051, 1.046]
+  expect brewery.curve().jumped_at is none
+  expect brewery.curve().levels() == [1.051, 1.046]
 }
 
 test "a bubble on the latest reading doesn't turn the hours since some foam into foam" {
@@ -140,7 +137,7 @@ test "a bubble on the latest reading doesn't turn the hours since some foam into
   brewery.hold(9, 1.056)
   brewery.hold(10, 1.051)
   brewery.report(1.063)
-  expect curve_of(brewery).current().gravity() == 1.051
+  expect brewery.curve().current().gravity() == 1.051
 }
 
 test "foam that lets go gradually isn't taken for a move" {
@@ -148,7 +145,7 @@ test "foam that lets go gradually isn't taken for a move" {
   brewery.hold(6, 1.051)
   brewery.fall(10, 1.066, 1.051)
   brewery.hold(24, 1.051)
-  expect curve_of(brewery).jumped_at is none
+  expect brewery.curve().jumped_at is none
 }
 
 test "bubbles on a sensor that reports hourly aren't taken for a move" {
@@ -164,7 +161,7 @@ test "bubbles on a sensor that reports hourly aren't taken for a move" {
     brewery.now += 45m
   }
 
-  expect curve_of(brewery).jumped_at is none and curve_of(brewery).current().gravity() == 1.051
+  expect brewery.curve().jumped_at is none and brewery.curve().current().gravity() == 1.051
 }
 
 test "a bubble beside an outage isn't taken for a move" {
@@ -176,7 +173,7 @@ test "a bubble beside an outage isn't taken for a move" {
   brewery.now += 13h
   brewery.report(after)
   brewery.hold(24, 1.051)
-  expect curve_of(brewery).jumped_at is none and curve_of(brewery).levels() == [1.051]
+  expect brewery.curve().jumped_at is none and brewery.curve().levels() == [1.051]
 }
 
 test "a yeast that takes three points an hour isn't taken for a move" {
@@ -184,7 +181,7 @@ test "a yeast that takes three points an hour isn't taken for a move" {
   brewery.hold(6, 1.051)
   brewery.fall(13, 1.051, 1.012)
   brewery.hold(24, 1.012)
-  expect curve_of(brewery).jumped_at is none and curve_of(brewery).current().points.size == 43
+  expect brewery.curve().jumped_at is none and brewery.curve().current().points.size == 43
 }
 
 test "a sample that's taken under foam doesn't skew the readings after it" {
@@ -194,14 +191,14 @@ test "a sample that's taken under foam doesn't skew the readings after it" {
   brewery.run(["SAMPLE fv1 1.051"])
   brewery.hold(3, 1.044)
   brewery.hold(24, 1.051)
-  expect curve_of(brewery).current().gravity() == 1.051
+  expect brewery.curve().current().gravity() == 1.051
 }
 
 test "foam on the first readings doesn't skew the original gravity's correction" {
   var brewery = with_sensor()
   brewery.hold(4, 1.059)
   brewery.hold(24, 1.051)
-  expect curve_of(brewery).current().gravity() == 1.051
+  expect brewery.curve().current().gravity() == 1.051
 }
 
 test "foam on a sample just before an addition doesn't skew the readings after it" {
@@ -210,7 +207,7 @@ test "foam on a sample just before an addition doesn't skew the readings after i
   brewery.hold(4, 1.059)
   brewery.run(["SAMPLE fv1 1.051", "ADD fv1 hops"])
   brewery.hold(24, 1.051)
-  expect curve_of(brewery).current().gravity() == 1.051
+  expect brewery.curve().current().gravity() == 1.051
 }
 
 test "a sensor that's placed and sampled in a fast fermentation is left as right as it was" {
@@ -218,6 +215,5 @@ test "a sensor that's placed and sampled in a fast fermentation is left as right
   brewery.now = hour(30)
   brewery.run(["PLACE red fv1", "SAMPLE fv1 1.036"])
   brewery.follow([(60, 1.011)], 120)
-  expect curve_of(brewery).current().gravity() is some(gravity)
-    and (gravity - 1.011).abs() <= 0.0003
+  expect brewery.curve().current().gravity() is some(gravity) and (gravity - 1.011).abs() <= 0.0003
 }

@@ -1,16 +1,12 @@
 // Samples that are far below what the sensor read.
-import ./brewery { Brewery, Course, gravity_on, hour, with_pale_ale, with_sensor }
+import ./brewery { Brewery, Course, followed, hour }
 import ./simulation { Hydrometer, Spell, Trial, between, draw_foam, gravity_of }
-import ./units { Gravity }
+import ./units { Gravity, MeasuredGravity }
 
-// Returns a brewery at hour 262, whose sensor was placed at this hour and reads this much too high.
-fn watched(course: Course, placed: Int, bias: Gravity = 0) -> Brewery {
-  var brewery = with_pale_ale()
-  brewery.now = hour(placed)
-  brewery.run(["PLACE red fv1"])
-  while brewery.now < hour(262) { brewery.report(gravity_on(course, brewery.now) + bias) }
-
-  brewery
+// Returns a brewery at hour 262, whose beer has been at `end` since hour 96. Its sensor reads too
+// high by `bias`.
+fn settled(end: MeasuredGravity, placed: Int = 0, bias: Gravity = 0) -> Brewery {
+  followed([(0, 1.051 + bias), (12, 1.051 + bias), (96, end + bias)], 262, placed)
 }
 
 // Returns the tank's stage, its gravity and any signs.
@@ -26,7 +22,7 @@ fn Brewery.verdict(edit self) -> Text {
 
 test "one sample from the wrong tank is disputed, and is ignored once a right one follows" {
   (placed, signs) = each((4, "uncorrected,disputed"), (0, "disputed"))
-  var brewery = watched([(96, 1.025)], placed)
+  var brewery = settled(1.025, placed)
   brewery.run(["SAMPLE fv1 1.011"])
   expect brewery.verdict() == "stalled 1.0250 {signs}"
   brewery.hold(1, 1.025)
@@ -36,7 +32,7 @@ test "one sample from the wrong tank is disputed, and is ignored once a right on
 }
 
 test "it takes two samples to correct a sensor that reads over four points high" {
-  var brewery = watched([(96, 1.011)], 4, 0.007)
+  var brewery = settled(1.011, placed: 4, bias: 0.007)
   for minute in 0..=1 {
     brewery.now = hour(262) + 1m * minute
     brewery.run(["SAMPLE fv1 1.011"])
@@ -50,13 +46,13 @@ test "it takes two samples to correct a sensor that reads over four points high"
 }
 
 test "one sample corrects a sensor that reads just four points high" {
-  var brewery = watched([(96, 1.011)], 4, 0.004)
+  var brewery = settled(1.011, placed: 4, bias: 0.004)
   brewery.run(["SAMPLE fv1 1.011"])
   expect brewery.verdict() == "done 1.0110"
 }
 
 test "STATUS gives both gravities, until the sample is voided" {
-  var brewery = watched([(96, 1.025)], 0, 0.002)
+  var brewery = settled(1.025, bias: 0.002)
   brewery.run(["SAMPLE fv1 1.011"])
   expect brewery.send("STATUS fv1").ends_with(
     "\ndisputed: The latest sample is 1.0110, but the sensor read 1.0250. "
@@ -68,7 +64,7 @@ test "STATUS gives both gravities, until the sample is voided" {
 
 test "a second sample counts from 15 minutes on, even as the tank is closed" {
   (wait, outcome) = each((15m, "done gravity=1.0110"), (15m - 1s, "stalled gravity=1.0151"))
-  var brewery = watched([(96, 1.011)], 4, 0.0041)
+  var brewery = settled(1.011, placed: 4, bias: 0.0041)
   brewery.run(["SAMPLE fv1 1.011"])
   brewery.now += wait
   brewery.run(["SAMPLE fv1 1.011", "CLOSE fv1"])
@@ -76,7 +72,7 @@ test "a second sample counts from 15 minutes on, even as the tank is closed" {
 }
 
 test "two low samples don't count with an ordinary one or a move between them" {
-  var brewery = watched([(96, 1.025)], 0)
+  var brewery = settled(1.025)
   brewery.run(["SAMPLE fv1 1.011"])
   brewery.report(1.025)
   brewery.run([each("SAMPLE fv1 1.025", "PLACE red fv1", "LIFT red")])
@@ -87,7 +83,7 @@ test "two low samples don't count with an ordinary one or a move between them" {
 }
 
 test "a second sample that's far lower again is disputed in its turn" {
-  var brewery = watched([(96, 1.02)], 4, 0.005)
+  var brewery = settled(1.02, placed: 4, bias: 0.005)
   brewery.run(["SAMPLE fv1 1.02"])
   brewery.report(1.025)
   brewery.run(["SAMPLE fv1 1.011"])
@@ -95,7 +91,7 @@ test "a second sample that's far lower again is disputed in its turn" {
 }
 
 test "a disputed sample withdraws done until an ordinary one follows" {
-  var brewery = watched([(96, 1.011)], 0, 0.01)  // The original gravity is never disputed.
+  var brewery = settled(1.011, bias: 0.01)  // The original gravity is never disputed.
   brewery.run(["SAMPLE fv1 1.011", "SAMPLE fv1 1.006"])
   expect brewery.verdict() == "unconfirmed 1.0110 disputed"
   brewery.run(["SAMPLE fv1 1.011"])
@@ -103,16 +99,15 @@ test "a disputed sample withdraws done until an ordinary one follows" {
 }
 
 test "a sample at a change of sensor is judged by the one that's in the tank" {
-  var brewery = watched([(96, 1.011)], 4, 0.007)
+  var brewery = settled(1.011, placed: 4, bias: 0.007)
   brewery.run(["LIFT red", "PLACE blue fv1", "SAMPLE fv1 1.011"])
   brewery.hold(6, 1.012, sensor: "blue")
   expect brewery.verdict() == "finishing 1.0110"
 }
 
 test "a dispute is still shown after an addition, and beside a jump" {
-  var added = with_sensor()
   stalled: Course = [(96, 1.025)]
-  added.follow(stalled, 160)
+  var added = followed(stalled, 160)
   added.run(["SAMPLE fv1 1.011"])
   added.follow(stalled, 162)
   var moved = copy added
@@ -126,21 +121,13 @@ test "a dispute is still shown after an addition, and beside a jump" {
   expect moved.stage_name() == "unknown" and moved.field("signs") == "jump,disputed"
 }
 
-// The sensor has noise, bubbles and this bias, and no sample has checked it.
-fn unchecked_trial(seed: Int, course: Course, bias: F64) -> Trial {
-  var trial = Trial(seed, course, Hydrometer { noise: 0.2, bias })
-  trial.brewery.run(["LIFT red"])
-  trial.run_until(4)
-  trial.brewery.run(["PLACE red fv1"])
-  trial
-}
-
 fn Trial.is_disputed(edit self) -> Bool { @brewery.verdict().contains("disputed") }
 
 // Foam of any size may be on the sensor during the sample, and the beer may be cold by then.
 test "no one low sample changes a stalled beer's curve, or makes it done" {
   set_time_limit(120s)
-  var trial = unchecked_trial(each(0..200), [], 0)
+  var trial = Trial(each(0..200), [], Hydrometer { noise: 0.2 })
+  trial.place_late(4)
   stall = between(edit trial.rng, 17, 30)
   trial.course = [(96, gravity_of(stall))]
   trial.sensor.foam.push(Spell {
@@ -179,7 +166,8 @@ fn Trial.disputes_sample_at(edit self, at: Int) -> Bool {
 
 test "neither foam nor the cold gets a right sample of a flat beer disputed" {
   set_time_limit(120s)
-  var trial = unchecked_trial(each(0..200), [(96, 1.011)], each(-3.0, 3.0))
+  var trial = Trial(each(0..200), [(96, 1.011)], Hydrometer { noise: 0.2, bias: each(-3.0, 3.0) })
+  trial.place_late(4)
   sampled = 150 + trial.rng.below(100)
   if trial.rng.below(2) == 0 {
     trial.sensor.foam.push(draw_foam(edit trial.rng, sampled - 10, sampled))
@@ -202,7 +190,8 @@ test "foam in a fast fall seldom gets a right sample of a right sensor disputed"
   (bias, most) = each((0.0, 6), (3.0, 56))
   var disputed = 0
   for seed in 0..200 {
-    var trial = unchecked_trial(seed, [(96, 1.011)], bias)
+    var trial = Trial(seed, [(96, 1.011)], Hydrometer { noise: 0.2, bias })
+    trial.place_late(4)
     sampled = 20 + trial.rng.below(90)
     trial.sensor.foam.push(draw_foam(edit trial.rng, sampled - 10, sampled))
     if trial.disputes_sample_at(sampled) { disputed += 1 }
@@ -213,7 +202,8 @@ test "foam in a fast fall seldom gets a right sample of a right sensor disputed"
 
 test "a finished beer is done on its second sample, however high its sensor reads" {
   set_time_limit(120s)
-  var trial = unchecked_trial(each(0..200), [(96, 1.011)], 0)
+  var trial = Trial(each(0..200), [(96, 1.011)], Hydrometer { noise: 0.2 })
+  trial.place_late(4)
   trial.sensor.bias = between(edit trial.rng, 5, 20)
   trial.sensor.foam.push(draw_foam(edit trial.rng, 100, 230))
   trial.run_until(262)

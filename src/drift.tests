@@ -108,7 +108,7 @@ fn draw_flat_sensor(seed: Int, low: F64, high: F64) -> Trial {
   trial
 }
 
-fn Trial.pass(edit self, hours: Int) { @run_until((@brewery.now - hour(0)) / 1h + hours) }
+fn Trial.pass(edit self, hours: Int) { @run_until(@brewery.current_hour() + hours) }
 
 fn Trial.shown(self) -> Gravity { @curve().current().gravity() else panic("it has points") }
 

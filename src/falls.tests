@@ -85,7 +85,7 @@ test "a cold beer that reads lower as it slowly warms stays done" {
 // Cools the beer evenly to this temperature, while its sensor's reading sinks by some points.
 fn Trial.cool(edit self, hours: Int, to: Temperature, sink: F64) {
   from = @temperature
-  began = (@brewery.now - hour(0)) / 1h
+  began = @brewery.current_hour()
   for passed in 1..=hours {
     @temperature = from + ((to - from) * passed).div(hours, :half_even)
     @sensor.bias -= sink / F64(hours)
@@ -130,10 +130,7 @@ test "a cold crash excuses no large fall, no later one, and none that samples sh
   sunk.hold(6, 1.0085, 2)
   expect sunk.stage_name() == "chilled"
 
-  while later.now < hour(254) {
-    later.report(gravity_on([(206, 1.011), (254, 1.01)], later.now), 2)
-  }
-
+  later.follow([(206, 1.011), (254, 1.01)], 254, temperature: 2)
   expect later.stage_name() == "chilled"
 
   sampled.hold(2, 1.0095, 2)

@@ -210,7 +210,7 @@ test "a bubbling sensor that's moved without a word adds nothing to its old batc
     brewery.report(gravity_of((if step < 96 { 51 } else { other_beer }) + noise(edit rng)))
   }
 
-  curve = brewery.state.curve(brewery.state.batch_in("fv1"))
+  curve = brewery.curve()
   expect curve.jumped_at is some(at) and (at - hour(24)).abs() <= 2h
   expect curve.current().points.all(point => point.at < hour(26))
 }
@@ -245,7 +245,7 @@ fn curve_with_outage(period: Duration, outage: Spell, wrong: (Int, Int), error: 
     brewery.state.add_reading("red", Reading { at, gravity, temperature: 19 })
   }
 
-  brewery.state.curve(brewery.state.batch_in("fv1"))
+  brewery.curve()
 }
 
 fn each_outage() -> Spell {
@@ -293,7 +293,7 @@ fn error_after_sample(course: Course, sampled: Int, interruption: Break, foam: S
     if is_silent { brewery.now += 15m } else { brewery.report(gravity_on(course, at) + error) }
   }
 
-  curve = brewery.state.curve(brewery.state.batch_in("fv1"))
+  curve = brewery.curve()
   (curve.current().gravity() else panic("it has points")) - gravity_on(course, brewery.now)
 }
 

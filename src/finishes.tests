@@ -131,9 +131,7 @@ test "samples from the cold leave a beer's warm hours as they were, and confirm 
   var trial = Trial(each(0..300), [(96, 1.011)], Hydrometer { noise: 0.2 })
   trial.sensor.bias = between(edit trial.rng, -3, 3)
   if trial.rng.below(4) == 0 {  // The original gravity doesn't check this sensor.
-    trial.brewery.run(["LIFT red"])
-    trial.run_until(48)
-    trial.brewery.run(["PLACE red fv1"])
+    trial.place_late(48)
   }
 
   crashed = 168 + trial.rng.below(240)

@@ -10,7 +10,7 @@ import ./units { MeasuredGravity }
 fn Brewery.forecast(self) -> Forecast {
   id = @state.batch_in("fv1")
   batch = @state.batch(id)
-  forecast(@state.curve(id), @state.target_of(batch), @state.precedents(batch.recipe))
+  forecast(@curve(), @state.target_of(batch), @state.precedents(batch.recipe))
 }
 
 // The curve's latest point trails the beer by about two hours.
@@ -129,18 +129,12 @@ test "an outage in an earlier batch doesn't bring the next one's finish forward"
   brewery.expect_arrival_in(64)
 }
 
-// Has the sensor follow a beer from now until some hours later, apart from the hours that it
-// misses. The beer holds 1.051 for 12 hours, and reaches 1.011 at 96.
-fn Brewery.watch(edit self, hours: Int, missed: (Int, Int)) {
-  began = @now
-  while @now - began < 1h * hours {
-    age = @now - began
-    if 1h * missed.0 <= age < 1h * missed.1 {
-      @now += 15m
-    } else {
-      @report(gravity_on([(96, 1.011)], hour(0) + age))
-    }
-  }
+// Takes a batch that has just been started to this hour, with an outage if that begins by then.
+fn Brewery.brew_with_outage(edit self, until: Int, outage: (Int, Int)) {
+  started = @current_hour()
+  @follow([(96, 1.011)], min(outage.0, until), started: started)
+  @now = hour(started + min(outage.1, until))
+  @follow([(96, 1.011)], until, started: started)
 }
 
 test "a batch that repeats an earlier one keeps pace with it, whatever hours either sensor missed" {
@@ -153,10 +147,10 @@ test "a batch that repeats an earlier one keeps pace with it, whatever hours eit
   var brewery = with_sensor()
   is_fruit = each(false, true)
   if is_fruit { brewery.run(["ADD fv1 cherries"]) }
-  brewery.watch(160, earlier)
+  brewery.brew_with_outage(160, earlier)
   brewery.run(["SAMPLE fv1 1.011", "CLOSE fv1", "START fv1 pale 1.051", "PLACE red fv1"])
   if is_fruit { brewery.run(["ADD fv1 cherries"]) }
-  brewery.watch(age, later)
+  brewery.brew_with_outage(age, later)
 
   // Nothing says what the gravity was just after an addition, if the sensor didn't.
   if not is_fruit { expect brewery.stage_name() == "fermenting" }
@@ -188,7 +182,7 @@ fn Brewery.finish_kriek(edit self) {
 fn Brewery.brew_kriek_again(edit self, hours: Int) {
   expect @stage_name() == "done"
   @run(["CLOSE fv1", "START fv1 kriek 1.051", "PLACE red fv1"])
-  for step in 0..4 * hours { @report(gravity_on([(96, 1.014)], hour(0) + 15m * step)) }
+  @follow([(96, 1.014)], hours, started: @current_hour())
 }
 
 test "a recipe's first batch is forecast to reach its step from its own trend" {
@@ -268,19 +262,6 @@ test "a base that's slow to reach its step is behind" {
 
 // ## Repeats
 
-// Has the sensor follow a course until this hour, for a batch that was started at another.
-fn Brewery.repeat(
-  edit self,
-  course: Course,
-  started: Int,
-  until: Int,
-  temperature: units.Temperature = 19,
-) {
-  while @now < hour(started + until) {
-    @report(gravity_on(course, @now - 1h * started), temperature)
-  }
-}
-
 fn Brewery.is_behind(edit self) -> Bool { @send("TANKS").contains("behind") }
 
 fn Brewery.has_eta_near(edit self, at: Moment) -> Bool {
@@ -293,7 +274,7 @@ const lager: Course = [(36, 1.051), (240, 1.011)]
 fn after_a_lager() -> Brewery {
   var brewery = Brewery {}
   brewery.run(["RECIPE lager 1.011 8", "START fv1 lager 1.051", "PLACE red fv1"])
-  brewery.repeat(lager, 0, 320, 11)
+  brewery.follow(lager, 320, temperature: 11)
   brewery.run(["SAMPLE fv1 1.011", "CLOSE fv1", "START fv1 lager 1.051", "PLACE red fv1"])
   brewery
 }
@@ -301,7 +282,7 @@ fn after_a_lager() -> Brewery {
 test "a lager that takes as long to wake as the last one isn't behind, and ends when that did" {
   var brewery = after_a_lager()
   for at in [20, 26, 36, 40, 60, 100] {
-    brewery.repeat(lager, 320, at, 11)
+    brewery.follow(lager, at, temperature: 11, started: 320)
     expect not brewery.is_behind() and brewery.has_eta_near(hour(320 + 235))
   }
 }
@@ -385,9 +366,9 @@ test "a repeat with its own noise ends when the earlier one did, and is behind o
 
 // Takes a kriek that was started at this hour to its cherries, which go in at its hour 170.
 fn Brewery.add_cherries(edit self, course: Course, started: Int) {
-  @repeat(course, started, 160)
+  @follow(course, 160, started: started)
   @run(["SAMPLE fv1 {course[0].1}"])
-  @repeat(course, started, 170)
+  @follow(course, 170, started: started)
   @run(["ADD fv1 cherries"])
 }
 
@@ -399,11 +380,11 @@ test "a kriek that rises for two days like the last one ends when that did" {
   var brewery = with_kriek()
   course: Course = [(96, 1.014), (170, 1.014), (218, 1.024), (314, 1.007)]
   brewery.add_cherries(course, 0)
-  brewery.repeat(course, 0, 390)
+  brewery.follow(course, 390)
   brewery.run(["SAMPLE fv1 1.007", "CLOSE fv1", "START fv1 kriek 1.051", "PLACE red fv1"])
   brewery.add_cherries(course, 390)
   for at in [174, 194, 218, 250, 280] {
-    brewery.repeat(course, 390, at)
+    brewery.follow(course, at, started: 390)
     expect not brewery.is_behind() and brewery.has_right_eta(hour(390 + 308))
   }
 }
@@ -444,11 +425,11 @@ test "a recipe's first kriek has no eta from its trend until it's past its top" 
   course: Course = [(96, 1.014), (170, 1.014), (218, 1.024), (314, 1.007)]
   brewery.add_cherries(course, 0)
   for at in 174..=236 by 2 {
-    brewery.repeat(course, 0, at)
+    brewery.follow(course, at)
     expect brewery.stage_name() == "starting" and brewery.field("eta") is none
   }
 
-  brewery.repeat(course, 0, 250)
+  brewery.follow(course, 250)
   expect brewery.has_eta_near(hour(308))
 }
 
@@ -457,7 +438,7 @@ test "a recipe's first kriek has no eta from its trend until it's past its top" 
 // Takes the batch that was started at this hour to a gravity, and closes it as done 160 hours
 // later.
 fn Brewery.close_done(edit self, gravity: MeasuredGravity, started: Int) {
-  @repeat([(96, gravity)], started, 160)
+  @follow([(96, gravity)], 160, started: started)
   @run(["SAMPLE fv1 {gravity}"])
   expect @stage_name() == "done"
   @run(["CLOSE fv1"])
@@ -469,7 +450,7 @@ test "a batch is compared only with those among its recipe's latest ten" {
   brewery.close_done(1.011, 0)
   for _ in 0..between { brewery.run(["START fv1 pale 1.051", "CLOSE fv1"]) }
   brewery.run(["START fv1 pale 1.051", "PLACE red fv1"])
-  brewery.repeat([(96, 1.011)], 160, 48)
+  brewery.follow([(96, 1.011)], 48, started: 160)
   expect brewery.field("compared") == compared
 }
 
@@ -481,6 +462,6 @@ test "a batch is expected to end at the median of where earlier ones did" {
     brewery.run(["START fv1 pale 1.051", "PLACE red fv1"])
   }
 
-  brewery.repeat([(96, 1.011)], 480, 48)
+  brewery.follow([(96, 1.011)], 48, started: 480)
   expect brewery.field("finish") == "1.0120" and brewery.field("compared") == "3"
 }

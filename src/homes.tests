@@ -1,5 +1,5 @@
 // Sensors that have a home tank.
-import ./brewery { Brewery, finished, hour, with_sensor }
+import ./brewery { Brewery, at_hour, finished, hour, with_sensor }
 import ./units { time_text }
 
 fn with_recipe() -> Brewery {
@@ -15,8 +15,6 @@ fn started_at_home() -> Brewery {
   expect brewery.send("START fv1 pale 1.051") == "OK 1 sensor=red"
   brewery
 }
-
-fn at_hour(count: Int) -> Text { "AT {time_text(hour(count))}" }
 
 fn Brewery.sensor_line(edit self, name: Str) -> Text {
   @send("SENSOR {name}").trim_prefix("OK 1\n")
@@ -160,7 +158,7 @@ test "a tank's second brew gets none of the first's readings, nor the rinse wate
   expect brewery.send("START fv1 pale 1.060 {at_hour(180)}") == "OK 2 sensor=red"
   expect brewery.stage_name() == "starting" and brewery.field("signs") is none
 
-  points = brewery.state.curve(brewery.state.batch_in("fv1")).current().points
+  points = brewery.curve().current().points
   expect points.size == 10 and points.all(point => point.gravity == 1.06)
   expect brewery.send("BATCHES pale").ends_with(" stage=done gravity=1.0110")
 }

@@ -1,7 +1,6 @@
 // Jumps and foam around an addition, and in a very fast fermentation.
 import random
 import ./brewery { Brewery, Course, fermented_to, gravity_on, hour }
-import ./readings { Reading }
 import ./simulation { Hydrometer, Spell, Trial, between, gravity_of }
 import ./units { Gravity, MeasuredGravity, time_text }
 
@@ -90,24 +89,11 @@ fn started_at(gravity: MeasuredGravity) -> Brewery {
   brewery
 }
 
-// Has an exact sensor report a course this often, until this hour.
-fn Brewery.watch(edit self, course: Course, period: Duration, until: Int) {
-  while @now < hour(until) {
-    @state.add_reading("red", Reading {
-      at: @now,
-      gravity: gravity_on(course, @now),
-      temperature: 19,
-    })
-
-    @now += period
-  }
-}
-
 test "a kveik that falls 72 points in 16 hours ferments, finishes and is done" {
   var brewery = started_at(1.083)
   period = each(15m, 60m)
   for (at, stage) in [(10, "fermenting"), (30, "finishing"), (120, "unconfirmed"), (121, "done")] {
-    brewery.watch(kveik, period, at)
+    brewery.follow(kveik, at, period: period)
     expect brewery.stage_name() == stage and brewery.field("signs") is none
     if at == 120 { brewery.run(["SAMPLE fv1 1.011"]) }
   }
@@ -116,8 +102,8 @@ test "a kveik that falls 72 points in 16 hours ferments, finishes and is done" {
 test "a kveik's sensor that's moved without a word still jumps" {
   var brewery = started_at(1.083)
   period = each(15m, 60m)
-  brewery.watch(kveik, period, 16)
-  brewery.watch([(0, each(1.05, 1.01))], period, 30)
+  brewery.follow(kveik, 16, period: period)
+  brewery.follow([(0, each(1.05, 1.01))], 30, period: period)
   expect brewery.stage_name() == "unknown" and brewery.field("signs") == "jump"
 }
 
@@ -138,13 +124,13 @@ test "no steady fall of up to five points an hour is a jump, or keeps a beer fro
   brewery.now += 1m * rng.below(60)
   stopped = course[2].0
   for until in 1..stopped + 6 {
-    brewery.watch(course, period, until)
+    brewery.follow(course, until, period: period)
     expect brewery.stage_name() != "unknown"
   }
 
   // If the fall began before the first reading, nothing shows how far off the sensor began.
   if period >= 60m and course[1].0 == 1 { return }
-  brewery.watch(course, period, stopped + 56)
+  brewery.follow(course, stopped + 56, period: period)
   brewery.run(["SAMPLE fv1 1.011"])
   expect brewery.stage_name() == "done"
 }
@@ -184,8 +170,12 @@ test "a move is a jump in a fall of any pace, whether the other beer is flat or 
   moved = each(14, 15, 18)
   level: MeasuredGravity = 1.12 - pace * (moved - 4) + change
   var brewery = started_at(1.12)
-  brewery.watch([(0, 1.12), (4, 1.12), (24, 1.12 - pace * 20)], period, moved)
-  brewery.watch([(0, level), (moved, level), (moved + 8, level - later_pace * 8)], period, 36)
+  brewery.follow([(0, 1.12), (4, 1.12), (24, 1.12 - pace * 20)], moved, period: period)
+  brewery.follow(
+    [(0, level), (moved, level), (moved + 8, level - later_pace * 8)],
+    36,
+    period: period,
+  )
   expect brewery.field("signs") == "jump"
 }
 
@@ -207,9 +197,9 @@ test "bubbles beside a small move seldom pass it off as a very fast fall" {
 test "a silence in a very fast fall excuses only two points an hour" {
   var brewery = started_at(1.083)
   period = each(15m, 60m)
-  brewery.watch(kveik, period, 10)
+  brewery.follow(kveik, 10, period: period)
   brewery.now += 1h * each(5, 8)
-  brewery.watch(kveik, period, 40)
+  brewery.follow(kveik, 40, period: period)
   expect brewery.field("signs") == "jump"
 }
 

@@ -1,4 +1,4 @@
-import ./brewery { fermented_to, finished, hour, with_pale_ale }
+import ./brewery { at_hour, fermented_to, finished, hour, with_pale_ale }
 import ./readings { Reading }
 import ./units { time_text }
 
@@ -34,7 +34,7 @@ test "a closed batch keeps its verdict through a late move that takes no reading
   // Only judging it again would take account of this reading.
   brewery.state.add_reading("red", Reading { at: hour(27), gravity: 1.04, temperature: 19 })
   (move, at) = each(("PLACE red fv1", 0), ("PLACE red fv1", 28), ("LIFT red", 28))
-  brewery.run(["{move} AT {time_text(hour(at))}"])
+  brewery.run(["{move} {at_hour(at)}"])
   expect brewery.send("BATCHES pale") == verdict
 }
 
@@ -45,7 +45,7 @@ test "a START can't go back into the tank's previous batch, but can go back befo
   brewery.hold(20, 1.011)
   brewery.run(["CLOSE fv1"])
   brewery.hold(20, 1.011)
-  expect brewery.send("START fv1 pale 1.051 AT {time_text(hour(72))}") == "ERR early"
+  expect brewery.send("START fv1 pale 1.051 {at_hour(72)}") == "ERR early"
   expect brewery.send("TANKS") == "OK 0"
 
   at = time_text(hour(210))

@@ -1,4 +1,4 @@
-import ./brewery { Course, fermented_to, finished, gravity_on, hour, with_pale_ale, with_sensor }
+import ./brewery { fermented_to, finished, followed, with_sensor }
 import ./units { MeasuredGravity, Temperature }
 
 test "TANKS has a line for each tank with a batch in it" {
@@ -12,9 +12,7 @@ test "TANKS has a line for each tank with a batch in it" {
 }
 
 test "STATUS explains the stage and each sign" {
-  var brewery = with_pale_ale()
-  brewery.now += 24h
-  brewery.run(["PLACE red fv1"])
+  var brewery = with_sensor(placed: 24)
   brewery.hold(2, 1.006)
   brewery.now += 6h
   expect brewery.send("STATUS fv1") == """
@@ -37,17 +35,14 @@ test "sharp cooling is a sign of a stall only while there's sugar left" {
 
 test "cooling is sharp from three degrees on" {
   (temperature, signs) = each<(Temperature, Text?)>((16, "cooling"), (16.01, none))
-  var brewery = with_sensor()
-  course: Course = [(96, 1.011)]
-  brewery.follow(course, 48)
-  while brewery.now < hour(50) { brewery.report(gravity_on(course, brewery.now), temperature) }
+  var brewery = followed([(96, 1.011)], 48)
+  brewery.follow([(96, 1.011)], 50, temperature: temperature)
   expect brewery.field("signs") == signs
 }
 
 test "a beer is low only if it's over four points below its finish" {
   (end, signs) = each<(MeasuredGravity, Text?)>((1.007, none), (1.0069, "low"))
-  var brewery = with_sensor()
-  brewery.follow([(96, end)], 120)
+  var brewery = followed([(96, end)], 120)
   expect brewery.field("signs") == signs
 }
 

@@ -81,4 +81,12 @@ pub fn Trial.sample(edit self) {
 
 pub fn Trial.stage(edit self) -> Text { @brewery.stage_name() }
 
-pub fn Trial.curve(self) -> Curve { @brewery.state.curve(@brewery.state.batch_in("fv1")) }
+pub fn Trial.curve(self) -> Curve { @brewery.curve() }
+
+// Takes the sensor out at hour 0, and places it at this hour, so the original gravity may not check
+// it.
+pub fn Trial.place_late(edit self, at: Int) {
+  @brewery.run(["LIFT red"])
+  @run_until(at)
+  @brewery.run(["PLACE red fv1"])
+}

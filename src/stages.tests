@@ -1,7 +1,5 @@
 import ./batches { BatchId }
-import ./brewery {
-  Brewery, Course, fermented_to, finished, gravity_on, hour, with_pale_ale, with_sensor,
-}
+import ./brewery { Brewery, Course, fermented_to, finished, gravity_on, with_sensor }
 import ./recipes { Recipe }
 
 fn Brewery.stage(self) -> Stage {
@@ -150,9 +148,7 @@ test "after a change of sensor, a beer needs two flat days by the new one, or tw
 }
 
 test "no one sample, however wrong, makes a beer done while its sensor shows it falling" {
-  var brewery = with_pale_ale()
-  brewery.now = hour(each(0, 24))  // The original gravity corrects only the earlier one.
-  brewery.run(["PLACE red fv1"])
+  var brewery = with_sensor(each(0, 24))  // The original gravity corrects only the earlier one.
   brewery.follow([(96, 1.015), (576, 1.005)], each(168, 240, 480))
   for units in 10_000..=10_200 by 5 {
     var sampled = copy brewery
@@ -173,9 +169,7 @@ test "a sample confirms a beer only if it's within four points of the sensor, or
 }
 
 test "two samples are believed over a sensor that no other sample has checked" {
-  var brewery = with_pale_ale()
-  brewery.now = hour(96)
-  brewery.run(["PLACE red fv1"])
+  var brewery = with_sensor(placed: 96)
   brewery.hold(60, 1.025)
   brewery.run(["SAMPLE fv1 1.011"])
   expect brewery.stage() == :stalled

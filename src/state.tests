@@ -1,4 +1,4 @@
-import ./brewery { Brewery, hour, with_pale_ale, with_sensor }
+import ./brewery { Brewery, at_hour, hour, with_pale_ale, with_sensor }
 import ./units { time_text }
 
 fn readings_of(brewery: Brewery, batch: Int) -> List<Reading> {
@@ -10,7 +10,7 @@ test "a move that's recorded late takes its readings with it" {
   brewery.run(["START fv2 pale 1.060", "PLACE red fv1"])
   brewery.hold(10, 1.02)
   brewery.hold(10, 1.06)
-  brewery.run(["PLACE red fv2", "PLACE red fv2 AT {time_text(hour(10))}"])
+  brewery.run(["PLACE red fv2", "PLACE red fv2 {at_hour(10)}"])
 
   expect readings_of(brewery, 1).map(reading => "{reading.gravity}").join("") == "1.0200".repeat(39)
   expect readings_of(brewery, 2).map(reading => "{reading.gravity}").join("") == "1.0600".repeat(39)
@@ -49,17 +49,15 @@ test "a sensor that's left in an emptied tank reports to no batch" {
 test "a tank has one sensor at a time" {
   var brewery = with_pale_ale()
   expect brewery.send("LIFT red") == "ERR not_placed"
-  expect brewery.send("PLACE red fv1 AT {time_text(hour(-1))}") == "ERR early"
+  expect brewery.send("PLACE red fv1 {at_hour(-1)}") == "ERR early"
   brewery.run(["PLACE red fv1"])
   brewery.now = hour(5)
   expect brewery.send("PLACE blue fv1") == "ERR crowded"
-  expect brewery.send("LIFT red AT {time_text(hour(-1))}") == "ERR early"
+  expect brewery.send("LIFT red {at_hour(-1)}") == "ERR early"
   brewery.run(["LIFT red"])
-  expect brewery.send("PLACE blue fv1 AT {time_text(hour(4))}") == "ERR crowded"
+  expect brewery.send("PLACE blue fv1 {at_hour(4)}") == "ERR crowded"
   expect brewery.send("PLACE blue fv1") == "OK"
 }
-
-fn at_hour(count: Int) -> Text { "AT {time_text(hour(count))}" }
 
 fn until_hour(count: Int) -> Text { "OK until {time_text(hour(count))}" }
 

@@ -1,7 +1,6 @@
 // Batches whose recipes have plans.
-import ./brewery { Brewery, Course, gravity_on, hour, ready_kriek, with_kriek }
+import ./brewery { Brewery, Course, at_hour, gravity_on, hour, ready_kriek, with_kriek }
 import ./simulation { Hydrometer, Trial, between, draw_foam, gravity_of }
-import ./units { time_text }
 
 const base: Course = [(96, 1.014)]
 
@@ -19,7 +18,7 @@ test "a kriek's base needs a sample, and is then ready for its cherries" {
   expect brewery.send("TANKS")
     == "OK 1\nfv1 batch=1 recipe=kriek stage=unconfirmed next=cherries "
       + "gravity=1.0140 temperature=19.00 finish=1.0140"
-  brewery.run(["SAMPLE fv1 1.014 AT {time_text(hour(160))}"])
+  brewery.run(["SAMPLE fv1 1.014 {at_hour(160)}"])
   expect brewery.send("STATUS fv1") == """
     OK 2
     fv1 batch=1 recipe=kriek stage=ready next=cherries gravity=1.0140 temperature=19.00 finish=1.0140
@@ -61,14 +60,14 @@ test "a base that was chilled flat isn't ready" {
   var brewery = with_kriek()
   brewery.follow(base, 100)
   brewery.hold(68, 1.014, 2)
-  brewery.run(["SAMPLE fv1 1.014 AT {time_text(hour(160))}"])
+  brewery.run(["SAMPLE fv1 1.014 {at_hour(160)}"])
   expect brewery.stage_name() == "chilled"
 }
 
 test "one low sample doesn't make a stalled base ready" {
   var brewery = with_kriek()
   brewery.follow([(96, 1.025)], 168)
-  brewery.run(["SAMPLE fv1 1.014 AT {time_text(hour(160))}"])
+  brewery.run(["SAMPLE fv1 1.014 {at_hour(160)}"])
   expect brewery.stage_name() == "stalled" and brewery.field("signs") == "disputed"
 }
 
@@ -108,7 +107,7 @@ test "a closed batch that's judged again goes by the plan that it had" {
   brewery.hold(24, 1.06)
   brewery.run(["CLOSE fv1", each("PLAN kriek", "PLAN kriek plums 1.002")])
   expect brewery.send("BATCHES kriek").contains(" stage=unknown ")
-  brewery.run(["LIFT red AT {time_text(hour(168))}"])
+  brewery.run(["LIFT red {at_hour(168)}"])
   expect brewery.send("BATCHES kriek").ends_with(" stage=ready gravity=1.0140")
 }
 
@@ -124,18 +123,18 @@ test "skipping the last step makes a ready beer done at once, and changes nothin
   expect brewery.stage_name() == "ready"
 
   brewery.run(["SKIP fv1 cherries"])
-  expect brewery.send("CLOSE fv1 AT {time_text(hour(159))}") == "ERR early"
-  expect brewery.send("CLOSE fv1 AT {time_text(hour(164))}") == "OK"
+  expect brewery.send("CLOSE fv1 {at_hour(159)}") == "ERR early"
+  expect brewery.send("CLOSE fv1 {at_hour(164)}") == "OK"
   expect brewery.send("BATCHES kriek").contains(" stage=done ")
-  expect brewery.send("START fv1 kriek 1.051 AT {time_text(hour(159))}") == "ERR early"
-  expect brewery.send("START fv1 kriek 1.051 AT {time_text(hour(165))}") == "OK 2"
+  expect brewery.send("START fv1 kriek 1.051 {at_hour(159)}") == "ERR early"
+  expect brewery.send("START fv1 kriek 1.051 {at_hour(165)}") == "OK 2"
 }
 
 test "a SKIP takes a tank and a planned name, and no time" {
   var brewery = with_kriek()
   for (line, rejection) in [
     ("SKIP fv1", "arguments"),
-    ("SKIP fv1 cherries AT {time_text(hour(0))}", "arguments"),
+    ("SKIP fv1 cherries {at_hour(0)}", "arguments"),
     ("SKIP fv1 Cherries", "bad_name"),
     ("SKIP fv2 cherries", "no_batch"),
     ("SKIP fv1 plums", "not_planned"),
@@ -166,7 +165,7 @@ test "additions take steps before skips do, and a skipped step keeps its gravity
 type What = hops | mango | oak
 type Action = add(What) | skip(What) | void(u8) | plan(List<What>)
 
-// The model follows the ticket's words, one entry at a time. It returns each step's fate.
+// The model follows README.md's words, one entry at a time. It returns each step's fate.
 fn fates_by_hand(plan: [What], log: [(Int, What, Fate)]) -> List<Fate> {
   var fates = List.filled(plan.size, Fate.left)
   for pass in [Fate.added, Fate.skipped] {
