@@ -1,6 +1,6 @@
 // Sensors that are right at first, and end some points from the beer.
 import ./brewery { Brewery, Course, gravity_on, hour, with_kriek, with_sensor }
-import ./simulation { Hydrometer, Trial, between, draw_foam, gravity_of }
+import ./simulation { Hydrometer, Trial, between, difference_of, draw_foam, gravity_of }
 import ./units { Gravity, MeasuredGravity }
 
 // Has the sensor follow a course, with a sample at each of these hours, until an hour after those.
@@ -108,14 +108,12 @@ fn draw_flat_sensor(seed: Int, low: F64, high: F64) -> Trial {
   trial
 }
 
-fn Trial.pass(edit self, hours: Int) { @run_until(@brewery.current_hour() + hours) }
-
 fn Trial.shown(self) -> Gravity { @curve().current().gravity() else panic("it has points") }
 
 // The beer is done now, and still is after more days, a cold crash or a new sensor, and a sample.
 fn Trial.expect_done_for_good(edit self, gravity: MeasuredGravity) {
   expect @stage() == "done"
-  @pass(1 + @rng.below(100))
+  @run_for(1 + @rng.below(100))
   expect @stage() == "done"
   match @rng.below(3) {
     0 => {
@@ -130,7 +128,7 @@ fn Trial.expect_done_for_good(edit self, gravity: MeasuredGravity) {
     else => {}
   }
 
-  @pass(24)
+  @run_for(24)
   @brewery.run(["SAMPLE fv1 {gravity}"])
   expect @stage() == "done"
 }
@@ -139,7 +137,7 @@ test "any sample near the finish and the sensor makes an unconfirmed beer done, 
   set_time_limit(120s)
   var trial = draw_flat_sensor(each(0..300), 9, 14)
   if trial.stage() != "unconfirmed" { return }
-  gravity = min(trial.shown() + gravity_of(between(edit trial.rng, -3.7, 3.7)) - 1, 1.0135)
+  gravity = min(trial.shown() + difference_of(between(edit trial.rng, -3.7, 3.7)), 1.0135)
   trial.brewery.run(["SAMPLE fv1 {gravity}"])
   trial.expect_done_for_good(gravity)
 }
@@ -150,7 +148,7 @@ test "it takes two samples near the finish to make a stalled beer done, for good
   if trial.stage() != "stalled" { return }
   gravity = gravity_of(between(edit trial.rng, 9, 13))
   trial.brewery.run(["SAMPLE fv1 {gravity}"])
-  trial.pass(1 + trial.rng.below(24))
+  trial.run_for(1 + trial.rng.below(24))
   expect trial.stage() != "done"
   trial.brewery.run(["SAMPLE fv1 {gravity}"])
   trial.expect_done_for_good(gravity)

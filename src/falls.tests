@@ -1,6 +1,6 @@
 // Beers that pause near their finish, and then fall again.
 import ./brewery { Brewery, Course, finished, gravity_on, hour, with_sensor }
-import ./simulation { Hydrometer, Spell, Trial, between, draw_foam, gravity_of }
+import ./simulation { Hydrometer, Spell, Trial, between, difference_of, draw_foam, gravity_of }
 import ./units { MeasuredGravity, Temperature }
 
 const paused: Course = [(96, 1.014), (192, 1.014), (264, 1.011)]
@@ -173,7 +173,7 @@ fn Trial.pause(edit self, daily: F64) -> Int {
   level = between(edit @rng, 9, 14)
   resumed = 168 + @rng.below(168)
   @course = [(96, gravity_of(level)), (resumed, gravity_of(level))]
-  @course.push((resumed + 240, gravity_on(@course, hour(96)) - (gravity_of(10 * daily) - 1)))
+  @course.push((resumed + 240, gravity_on(@course, hour(96)) - difference_of(10 * daily)))
   if @rng.below(2) == 0 {
     @run_until(100 + @rng.below(resumed - 100))
     @sample()

@@ -1,10 +1,9 @@
 // Whole fermentations, in which the test knows the beer's true gravity and the server sees only a
 // bad sensor and a brewer's samples.
-import random
-import ./brewery { Brewery, Course, finished, gravity_on, hour, with_sensor }
+import ./brewery { Course, finished, gravity_on, hour, with_sensor }
 import ./curve { Curve }
 import ./readings { Reading }
-import ./simulation { Hydrometer, Spell, Trial, between, draw_foam, gravity_of }
+import ./simulation { Hydrometer, Spell, Trial, between, difference_of, draw_foam, gravity_of }
 import ./units { Gravity, MeasuredGravity, time_text }
 
 // Gravities here are in points, so 51 is 1.051. The beer falls toward `end`, and stops if it's
@@ -16,35 +15,37 @@ fn Beer.points_at(self, hours: F64) -> F64 {
   @end + (51 - @end) * (-(working / @pace).pow(1.5)).exp() - @creep * working / 24
 }
 
-// One reading in ten has a bubble on it.
-fn noise(edit rng: random.Rng) -> F64 {
-  between(edit rng, -1, 1) + (if rng.below(10) == 0 { between(edit rng, -15, 15) } else { 0 })
-}
-
 data Day { stage: Text, points_left: F64 }
 
 // Ferments the beer for twenty days. The sensor is off by up to three points, drifts by two more,
 // is knocked about by bubbles, and is caught in foam twice. The brewer looks once a day, and takes
 // a sample when asked to, or every day if `is_eager`.
-fn ferment(beer: Beer, edit rng: random.Rng, is_eager: Bool) -> List<Day> {
-  var brewery = with_sensor(), days = List<Day>()
-  bias = between(edit rng, -3, 3)
-  drift = between(edit rng, -2, 2) / 480
-  foam = between(edit rng, -20, 20)
-  foam_hours = [between(edit rng, 20, 90), between(edit rng, 100, 250)]
+fn Trial.ferment(edit self, beer: Beer, is_eager: Bool) -> List<Day> {
+  @sensor = Hydrometer {
+    noise: 1,
+    spread: :even,
+    bias: between(edit @rng, -3, 3),
+    drift: between(edit @rng, -0.1, 0.1),
+  }
+
+  points = between(edit @rng, -20, 20)
+  for (earliest, latest) in [(20.0, 90.0), (100.0, 250.0)] {
+    minutes =
+      (60 * between(edit @rng, earliest, latest)).ceil().to_int() else panic("it's a number")
+    @sensor.foam.push(Spell { from: hour(0) + 1m * minutes, length: 6h, points })
+  }
+
+  var days = List<Day>()
   for step in 0..20 * 96 {
     hours = F64(step) / 4
     truth = beer.points_at(hours)
-    var error = bias + drift * hours + noise(edit rng)
-    if foam_hours.any(from => from <= hours < from + 6) { error += foam }
-    brewery.report(gravity_of(truth + error), if hours >= beer.chilled_at { 4 } else { 19 })
+    @course = [(0, gravity_of(truth))]
+    @temperature = if hours >= beer.chilled_at { 4 } else { 19 }
+    @report()
     if step % 96 != 95 { continue }
 
-    if is_eager or brewery.stage_name() == "unconfirmed" {
-      brewery.run(["SAMPLE fv1 {gravity_of((truth * 2).round() / 2)}"])
-    }
-
-    days.push(Day { stage: brewery.stage_name(), points_left: truth - beer.end })
+    if is_eager or @stage() == "unconfirmed" { @sample() }
+    days.push(Day { stage: @stage(), points_left: truth - beer.end })
   }
 
   days
@@ -52,9 +53,9 @@ fn ferment(beer: Beer, edit rng: random.Rng, is_eager: Bool) -> List<Day> {
 
 test "a healthy beer ends up done, never too soon, and is never called stalled" {
   set_time_limit(120s)
-  var rng = random.new(u64(each(0..300)))
-  beer = Beer { end: between(edit rng, 9, 13), pace: between(edit rng, 35, 80) }
-  days = ferment(beer, edit rng, each(false, true))
+  var trial = Trial(each(0..300), [], Hydrometer {})
+  beer = Beer { end: between(edit trial.rng, 9, 13), pace: between(edit trial.rng, 35, 80) }
+  days = trial.ferment(beer, each(false, true))
   expect days[days.size - 1].stage == "done"
   expect days.all(day => day.stage != "done" or day.points_left < 1)
   expect days.all(day => day.stage != "stalled")
@@ -62,18 +63,18 @@ test "a healthy beer ends up done, never too soon, and is never called stalled" 
 
 test "a beer that stops high ends up stalled, and is never done" {
   set_time_limit(120s)
-  var rng = random.new(u64(each(0..300)))
-  beer = Beer { end: between(edit rng, 19, 35), pace: between(edit rng, 35, 80) }
-  days = ferment(beer, edit rng, each(false, true))
+  var trial = Trial(each(0..300), [], Hydrometer {})
+  beer = Beer { end: between(edit trial.rng, 19, 35), pace: between(edit trial.rng, 35, 80) }
+  days = trial.ferment(beer, each(false, true))
   expect days[days.size - 1].stage == "stalled"
   expect days.all(day => day.stage != "done")
 }
 
 test "a beer that's chilled while it's still falling is never done" {
   set_time_limit(120s)
-  var rng = random.new(u64(each(0..300)))
-  beer = Beer { end: 9, pace: 60, chilled_at: between(edit rng, 60, 150) }
-  days = ferment(beer, edit rng, true)
+  var trial = Trial(each(0..300), [], Hydrometer {})
+  beer = Beer { end: 9, pace: 60, chilled_at: between(edit trial.rng, 60, 150) }
+  days = trial.ferment(beer, true)
   expect days[days.size - 1].stage == "chilled"
   expect days.all(day => day.stage != "done" and day.stage != "unconfirmed")
 }
@@ -86,75 +87,71 @@ test "a bad sensor seldom hides that a beer is still creeping down" {
   (is_eager, most) = each((true, 0), (false, 4))
   var fooled = 0
   for seed in (if is_eager { 0 } else { 1 })..200 by 2 {
-    var rng = random.new(u64(seed))
-    beer = Beer { end: between(edit rng, 15, 19), pace: between(edit rng, 35, 50), creep: 0.5 }
-    if ferment(beer, edit rng, is_eager).any(day => day.stage == "done") { fooled += 1 }
+    var trial = Trial(seed, [], Hydrometer {})
+    beer = Beer {
+      end: between(edit trial.rng, 15, 19),
+      pace: between(edit trial.rng, 35, 50),
+      creep: 0.5,
+    }
+
+    if trial.ferment(beer, is_eager).any(day => day.stage == "done") { fooled += 1 }
   }
 
   expect fooled <= most
 }
 
-// Has a sensor report a course, with foam, and a bubble now and then.
-fn Brewery.bubble(
-  edit self,
-  course: Course,
-  foam: Spell,
-  edit rng: random.Rng,
-  until: Moment,
-  is_noisy: Bool = false,
-) {
-  while @now < until {
-    var error = if rng.below(20) == 0 { between(edit rng, -15, 15) } else { 0 }
-    if is_noisy { error += between(edit rng, -1, 1) }
-    if foam.has(@now) { error += foam.points }
-    @report(gravity_on(course, @now) + gravity_of(error) - 1)
-  }
+// It has a bubble on only one reading in twenty, and any noise is at most a point.
+fn calm_sensor(foam: Spell, is_noisy: Bool = false) -> Hydrometer {
+  noise: F64 = if is_noisy { 1 } else { 0 }
+  Hydrometer { noise, spread: :even, readings_per_bubble: 20, foam: [foam] }
 }
 
 test "a beer that has fallen steadily since it neared its finish is never done" {
   set_time_limit(120s)
-  var rng = random.new(u64(each(0..300))), brewery = with_sensor()
+  var trial = Trial(each(0..300), [], Hydrometer {})
 
   // It may have stalled for a while first, a little too high. Only a sample can tell that from a
   // finish, and even then not within the curve's own error.
-  has_stalled = rng.below(4) == 0
-  start =
-    gravity_of(if has_stalled { between(edit rng, 15.3, 16) } else { between(edit rng, 12, 15) })
+  has_stalled = trial.rng.below(4) == 0
+  start = gravity_of(
+    if has_stalled { between(edit trial.rng, 15.3, 16) } else { between(edit trial.rng, 12, 15) }
+  )
   from = if has_stalled { 156 } else { 96 }
-  daily = if rng.below(2) == 0 { 0.5 } else { between(edit rng, 0.5, 0.8) }
-  course: Course = [(96, start), (from, start), (from + 240, start - (gravity_of(10 * daily) - 1))]
-  foam = draw_foam(edit rng, 96, 250)
+  daily = if trial.rng.below(2) == 0 { 0.5 } else { between(edit trial.rng, 0.5, 0.8) }
+  trial.course = [(96, start), (from, start), (from + 240, start - difference_of(10 * daily))]
+  trial.sensor = calm_sensor(draw_foam(edit trial.rng, 96, 250))
   for _ in 0..30 {
-    brewery.bubble(course, foam, edit rng, brewery.now + 1h * (1 + rng.below(16)))
-    if brewery.now > hour(from + 240) { break }
-    if rng.below(2) == 0 {
-      brewery.run(["SAMPLE fv1 {gravity_on(course, brewery.now)}"])
+    trial.run_for(1 + trial.rng.below(16))
+    if trial.brewery.now > hour(from + 240) { break }
+    if trial.rng.below(2) == 0 {
+      trial.brewery.run(["SAMPLE fv1 {gravity_on(trial.course, trial.brewery.now)}"])
     }
 
-    stage = brewery.stage_name()
+    stage = trial.stage()
     expect stage != "done" and (has_stalled or stage != "unconfirmed")
-    if rng.below(3) == 0 { brewery.now += 1h * rng.below(6) }  // an outage
+    if trial.rng.below(3) == 0 { trial.brewery.now += 1h * trial.rng.below(6) }  // an outage
   }
 }
 
 test "a little foam doesn't put off done" {
-  var rng = random.new(u64(each(0..100))), brewery = with_sensor()
-  foam = Spell { ..draw_foam(edit rng, 100, 140), points: between(edit rng, -1.2, 1.2) }
-  brewery.bubble([(96, 1.011)], foam, edit rng, hour(156))
-  brewery.run(["SAMPLE fv1 1.011"])
-  expect brewery.stage_name() == "done"
+  var trial = Trial(each(0..100), [(96, 1.011)], Hydrometer {})
+  foam = Spell { ..draw_foam(edit trial.rng, 100, 140), points: between(edit trial.rng, -1.2, 1.2) }
+  trial.sensor = calm_sensor(foam)
+  trial.run_until(156)
+  trial.sample()
+  expect trial.stage() == "done"
 }
 
 // Adds fruit at hour 96, and returns the stage at every sixth hour of the next ten days. The sensor
 // has bubbles and one spell of foam, and may be noisy too.
-fn stages_after_fruit(course: Course, foam: Spell, edit rng: random.Rng) -> List<(Int, Text)> {
-  var brewery = with_sensor(), stages = List<(Int, Text)>()
-  is_noisy = rng.below(2) == 0
-  brewery.follow(course, 96)
-  brewery.run(["ADD fv1 cherries"])
+fn Trial.stages_after_fruit(edit self, foam: Spell) -> List<(Int, Text)> {
+  @sensor = calm_sensor(foam, is_noisy: @rng.below(2) == 0)
+  @brewery.follow(@course, 96)
+  @brewery.run(["ADD fv1 cherries"])
+  var stages = List<(Int, Text)>()
   for until in 102..=336 by 6 {
-    brewery.bubble(course, foam, edit rng, hour(until), is_noisy)
-    stages.push((until, brewery.stage_name()))
+    @run_until(until)
+    stages.push((until, @stage()))
   }
 
   stages
@@ -162,22 +159,22 @@ fn stages_after_fruit(course: Course, foam: Spell, edit rng: random.Rng) -> List
 
 test "however fruit raises a beer, it isn't slowing or stalled while it rises and then ferments" {
   set_time_limit(120s)
-  var rng = random.new(u64(each(0..200)))
-  top = 96 + 6 + rng.below(90)
-  points = between(edit rng, 18, 32)
-  days = (points - 11) / between(edit rng, 3, 8)
+  var trial = Trial(each(0..200), [], Hydrometer {})
+  top = 96 + 6 + trial.rng.below(90)
+  points = between(edit trial.rng, 18, 32)
+  days = (points - 11) / between(edit trial.rng, 3, 8)
   end = top + ((24 * days).to_int() else panic("it's a number"))
-  course: Course = [(96, 1.012), (top, gravity_of(points)), (end, 1.011)]
+  trial.course = [(96, 1.012), (top, gravity_of(points)), (end, 1.011)]
 
   // Foam that's still on the sensor can hide a day's fall, so this lets go before the fall begins.
-  foam = draw_foam(edit rng, top - 40, top - 12)
-  for (at, stage) in stages_after_fruit(course, foam, edit rng) {
+  foam = draw_foam(edit trial.rng, top - 40, top - 12)
+  for (at, stage) in trial.stages_after_fruit(foam) {
     expect stage != "slowing" and stage != "stalled"
 
     // The top of a rise that's over within hours can't be told from foam.
     if top >= 96 + 18
         and at > top + 3
-        and gravity_on(course, hour(at - 3)) < gravity_of(points - 5) {
+        and gravity_on(trial.course, hour(at - 3)) < gravity_of(points - 5) {
       expect stage != "starting"
     }
   }
@@ -185,15 +182,15 @@ test "however fruit raises a beer, it isn't slowing or stalled while it rises an
 
 test "a beer that sits after its fruit is stalled in two days, whatever noise and foam do" {
   set_time_limit(120s)
-  var rng = random.new(u64(each(0..200)))
-  has_risen = rng.below(2) == 0
-  top = if has_risen { 96 + 6 + rng.below(90) } else { 96 }
-  course: Course = [
+  var trial = Trial(each(0..200), [], Hydrometer {})
+  has_risen = trial.rng.below(2) == 0
+  top = if has_risen { 96 + 6 + trial.rng.below(90) } else { 96 }
+  trial.course = [
     (96, 1.02),
-    (top, gravity_of(if has_risen { between(edit rng, 26, 40) } else { 20 })),
+    (top, gravity_of(if has_risen { between(edit trial.rng, 26, 40) } else { 20 })),
   ]
-  foam = draw_foam(edit rng, 100, 300)
-  for (at, stage) in stages_after_fruit(course, foam, edit rng) {
+  foam = draw_foam(edit trial.rng, 100, 300)
+  for (at, stage) in trial.stages_after_fruit(foam) {
     if at <= top + 30 { expect stage != "stalled" }
 
     // Low foam looks like a revival for as long as it's there.
@@ -204,13 +201,11 @@ test "a beer that sits after its fruit is stalled in two days, whatever noise an
 }
 
 test "a bubbling sensor that's moved without a word adds nothing to its old batch" {
-  var rng = random.new(u64(each(0..300))), brewery = with_sensor()
-  other_beer = each(36.0, 66.0)
-  for step in 0..4 * 96 {
-    brewery.report(gravity_of((if step < 96 { 51 } else { other_beer }) + noise(edit rng)))
-  }
-
-  curve = brewery.curve()
+  var trial = Trial(each(0..300), [(0, 1.051)], Hydrometer { noise: 1, spread: :even })
+  trial.run_until(24)
+  trial.course = [(0, each(1.036, 1.066))]
+  trial.run_until(96)
+  curve = trial.curve()
   expect curve.jumped_at is some(at) and (at - hour(24)).abs() <= 2h
   expect curve.current().points.all(point => point.at < hour(26))
 }
@@ -289,7 +284,7 @@ fn error_after_sample(course: Course, sampled: Int, interruption: Break, foam: S
       if interruption is :addition { brewery.run(["ADD fv1 hops"]) }
     }
 
-    error = gravity_of(if foam.has(at) { 2 + foam.points } else { 2 }) - 1
+    error = difference_of(if foam.has(at) { 2 + foam.points } else { 2 })
     if is_silent { brewery.now += 15m } else { brewery.report(gravity_on(course, at) + error) }
   }
 
@@ -321,7 +316,7 @@ test "foam on the first readings never makes a beer read low once its yeast has 
   foam = Spell { from: hour(0), length: 1h * each(1..=10), points: each(-9.0, -4.0, 4.0, 9.0) }
   course: Course = [(each(44, 60, 96, 180), 1.011)]
   error = error_after_sample(course, 0, :nothing, foam)
-  expect -0.001 <= error <= gravity_of(max(-foam.points, 1)) - 1
+  expect -0.001 <= error <= difference_of(max(-foam.points, 1))
 }
 
 test "foam that builds up gradually, and lets go before a sample, leaves no mark" {

@@ -4,7 +4,7 @@ import ./brewery {
   Brewery, Course, fermented_to, finished, gravity_on, hour, ready_kriek, with_kriek, with_sensor,
 }
 import ./readings { Reading }
-import ./simulation { Hydrometer, Trial, between, draw_foam, gravity_of }
+import ./simulation { Hydrometer, Trial, between, difference_of, draw_foam, gravity_of }
 import ./units { MeasuredGravity }
 
 fn Brewery.forecast(self) -> Forecast {
@@ -393,7 +393,7 @@ test "however fruit raises a beer, its repeat's eta is right, or it's starting a
   set_time_limit(120s)
   var trial = Trial(each(0..100), [], Hydrometer { noise: each(0.0, 0.3) })
   base = gravity_of(between(edit trial.rng, 13, 17))
-  peak = base + gravity_of(between(edit trial.rng, 4, 16)) - 1
+  peak = base + difference_of(between(edit trial.rng, 4, 16))
   risen = 170 + (if trial.rng.below(2) == 0 { 0 } else { trial.rng.below(24) })
   top = risen + 6 + trial.rng.below(66)
   left = top + (if trial.rng.below(2) == 0 { 0 } else { trial.rng.below(24) })

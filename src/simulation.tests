@@ -6,8 +6,11 @@ import ./curve { Curve }
 import ./readings { Reading }
 import ./units { Gravity, MeasuredGravity, Name, Temperature }
 
-pub fn gravity_of(points: F64) -> MeasuredGravity {
-  Gravity.from_float(1 + points / 1000, :half_even) else panic("it's a number")
+pub fn gravity_of(points: F64) -> MeasuredGravity { 1 + difference_of(points) }
+
+// Returns a change of gravity, so 3 is 0.003.
+pub fn difference_of(points: F64) -> Gravity {
+  Gravity.from_float(points / 1000, :half_even) else panic("it's a number")
 }
 
 pub fn between(edit rng: random.Rng, low: F64, high: F64) -> F64 {
@@ -27,11 +30,15 @@ pub fn draw_foam(edit rng: random.Rng, from: Int, until: Int) -> Spell {
   }
 }
 
-// One reading in ten has a bubble on it, besides these errors.
+// Noise is one standard deviation if it's normal, and the largest error if it's even.
+pub type Spread = normal | even
+
 pub data Hydrometer {
   name: Name = "red",
   period: Duration = 15m,
-  noise: F64 = 0,  // one standard deviation
+  noise: F64 = 0,
+  spread: Spread = :normal,
+  readings_per_bubble: Int = 10,
   bias: F64 = 0,
   drift: F64 = 0,  // in a day
   foam: List<Spell> = [],
@@ -39,8 +46,13 @@ pub data Hydrometer {
 
 fn Hydrometer.error_at(self, at: Moment, edit rng: random.Rng) -> F64 {
   days = (at - hour(0)).float_seconds() / 86_400
-  var error = @bias + @drift * days + @noise * rng.normal()
-  if rng.below(10) == 0 { error += between(edit rng, -15, 15) }
+  scatter = match @spread {
+    :normal => rng.normal()
+    :even => between(edit rng, -1, 1)
+  }
+
+  var error = @bias + @drift * days + @noise * scatter
+  if rng.below(@readings_per_bubble) == 0 { error += between(edit rng, -15, 15) }
   for spell in @foam {
     if spell.has(at) { error += spell.points }
   }
@@ -62,16 +74,19 @@ pub fn Trial.new(seed: Int, course: Course, sensor: Hydrometer) -> Trial {
   Trial { rng: random.new(u64(seed)), course, sensor, brewery: with_sensor() }
 }
 
-pub fn Trial.run_until(edit self, until: Int) {
-  while @brewery.now < hour(until) {
-    at = @brewery.now
-    gravity = gravity_on(@course, at) + gravity_of(@sensor.error_at(at, edit @rng)) - 1
-    reading = Reading { at, gravity, temperature: @temperature }
-    @brewery.state.add_reading(@sensor.name, reading)
-    @readings.push(reading)
-    @brewery.now += @sensor.period
-  }
+// Has the sensor report once.
+pub fn Trial.report(edit self) {
+  at = @brewery.now
+  gravity = gravity_on(@course, at) + difference_of(@sensor.error_at(at, edit @rng))
+  @readings.push(Reading { at, gravity, temperature: @temperature })
+  @brewery.report(gravity, @temperature, @sensor.name, @sensor.period)
 }
+
+pub fn Trial.run_until(edit self, until: Int) {
+  while @brewery.now < hour(until) { @report() }
+}
+
+pub fn Trial.run_for(edit self, hours: Int) { @run_until(@brewery.current_hour() + hours) }
 
 // The brewer reads a sample to the nearest half point.
 pub fn Trial.sample(edit self) {
