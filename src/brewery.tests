@@ -5,8 +5,9 @@ import ./curve { Curve }
 import ./protocol
 import ./queries
 import ./readings { Reading }
+import ./segments { Segment }
 import ./state { State }
-import ./units { MeasuredGravity, Name, Temperature, time_text }
+import ./units { Gravity, MeasuredGravity, Name, Temperature, time_text }
 
 pub data Brewery { state: State = State.new(), now: Moment = hour(0) }
 
@@ -113,6 +114,17 @@ pub fn Brewery.field(edit self, name: Str) -> Text? {
 }
 
 pub fn Brewery.curve(self) -> Curve { @state.curve(@state.batch_in("fv1")) }
+
+// Returns the gravities that the curve passes through, without repeats in any one segment.
+pub fn Brewery.levels(self) -> List<Gravity> {
+  @curve().segments.flat_map(segment => levels_of(segment))
+}
+
+pub fn levels_of(segment: Segment) -> List<Gravity> {
+  var levels = segment.points.map(point => point.gravity)
+  levels.dedup()
+  levels
+}
 
 // Has a sensor report, and then moves the clock on to its next reading.
 pub fn Brewery.report(

@@ -1,14 +1,6 @@
-import ./brewery { at_hour, hour, with_pale_ale, with_sensor }
-import ./units { Gravity, time_text }
-
-// Returns the gravities that a segment passes through, without repeats.
-fn levels_of(segment: Segment) -> List<Gravity> {
-  var levels = segment.points.map(point => point.gravity)
-  levels.dedup()
-  levels
-}
-
-fn Curve.levels(self) -> List<Gravity> { @segments.flat_map(segment => levels_of(segment)) }
+// How readings are smoothed into a curve, and corrected by samples.
+import ./brewery { at_hour, hour, levels_of, with_pale_ale, with_sensor }
+import ./units { time_text }
 
 test "bubbles don't show in the curve, even in its latest point" {
   var brewery = with_sensor()
@@ -16,7 +8,7 @@ test "bubbles don't show in the curve, even in its latest point" {
   brewery.hold(2, 1.056)
   brewery.hold(6, 1.051)
   brewery.report(1.045)
-  expect brewery.curve().levels() == [1.051]
+  expect brewery.levels() == [1.051]
   expect brewery.curve().current().points.size == 15
 }
 
@@ -25,7 +17,7 @@ test "the curve picks up at once after an outage" {
   brewery.hold(6, 1.051)
   brewery.now += 48h
   brewery.hold(1, 1.02)
-  expect brewery.curve().levels() == [1.051, 1.02]
+  expect brewery.levels() == [1.051, 1.02]
 }
 
 test "an addition splits the curve, even if it's recorded later" {
@@ -60,10 +52,10 @@ test "drift is spread evenly between two samples, and held after the last" {
     "SAMPLE fv1 1.047 AT {time_text(hour(4) + 30m)}",
   ])
   brewery.hold(5, 1.051)
-  expect brewery.curve().levels() == [1.051, 1.05, 1.049, 1.048, 1.047]
+  expect brewery.levels() == [1.051, 1.05, 1.049, 1.048, 1.047]
 
   brewery.run(["VOID fv1 1", "VOID fv1 2"])
-  expect brewery.curve().levels() == [1.051]
+  expect brewery.levels() == [1.051]
 }
 
 test "one sensor's correction isn't applied to the next" {
@@ -71,7 +63,7 @@ test "one sensor's correction isn't applied to the next" {
   brewery.hold(6, 1.056)
   brewery.run(["LIFT red", "PLACE blue fv1"])
   brewery.hold(6, 1.05, sensor: "blue")
-  expect brewery.curve().levels() == [1.051, 1.05]
+  expect brewery.levels() == [1.051, 1.05]
   expect brewery.curve().is_uncorrected
 }
 
@@ -80,108 +72,7 @@ test "a sample that's taken while the sensor is silent doesn't bend the curve" {
   brewery.hold(6, 1.051)
   brewery.now += 24h
   brewery.run(["SAMPLE fv1 1.03"])
-  expect brewery.curve().levels() == [1.051]
-}
-
-test "foam that clings for hours is left out, and is forgotten once it lets go" {
-  var brewery = with_sensor()
-  brewery.hold(6, 1.051)
-  brewery.hold(11, each(1.03, 1.07))
-  expect brewery.curve().jumped_at == hour(6)
-  brewery.hold(6, 1.05)
-  expect brewery.curve().jumped_at is none
-  expect brewery.curve().levels() == [1.051, 1.05]
-}
-
-test "a wild first or last reading is dropped without a word" {
-  var brewery = with_sensor()
-  brewery.now += 15m
-  brewery.report(1.1)
-  brewery.hold(20, 1.051)
-  brewery.report(1.1)
-  expect brewery.curve().jumped_at is none and brewery.curve().levels() == [1.051]
-}
-
-test "after a move that nobody recorded, no reading of the other beer joins the curve" {
-  var brewery = with_sensor()
-  brewery.hold(6, 1.051)
-  brewery.hold(24, 1.065)
-  brewery.hold(24, 1.055)  // The other beer has fermented to within reach of this one.
-  brewery.run(["ADD fv1 cherries"])
-  brewery.hold(24, 1.05)
-  expect brewery.curve().jumped_at == hour(6)
-  expect brewery.curve().levels() == [1.051]
-}
-
-test "the readings after a jump count once the brewer explains it" {
-  var brewery = with_sensor()
-  brewery.hold(6, 1.051)
-  brewery.hold(24, 1.065)
-  brewery.run(["{each("ADD fv1 honey", "PLACE red fv1")} {at_hour(6)}"])
-  expect brewery.curve().jumped_at is none
-  expect brewery.curve().levels() == [1.051, 1.065]
-}
-
-test "foam that makes a jump only as it lets go isn't taken for a move" {
-  var brewery = with_sensor()
-  brewery.hold(6, 1.051)
-  brewery.hold(6, 1.059)
-  brewery.hold(24, 1.046)
-  expect brewery.curve().jumped_at is none
-  expect brewery.curve().levels() == [1.051, 1.046]
-}
-
-test "a bubble on the latest reading doesn't turn the hours since some foam into foam" {
-  var brewery = with_sensor()
-  brewery.hold(24, 1.051)
-  brewery.hold(9, 1.056)
-  brewery.hold(10, 1.051)
-  brewery.report(1.063)
-  expect brewery.curve().current().gravity() == 1.051
-}
-
-test "foam that lets go gradually isn't taken for a move" {
-  var brewery = with_sensor()
-  brewery.hold(6, 1.051)
-  brewery.fall(10, 1.066, 1.051)
-  brewery.hold(24, 1.051)
-  expect brewery.curve().jumped_at is none
-}
-
-test "bubbles on a sensor that reports hourly aren't taken for a move" {
-  var brewery = with_sensor()
-  brewery.now += 15m
-  for error in each<List<Gravity>>([0, 0.015], [0, 0, 0, 0, 0, 0, -0.014, 0, -0.011, 0, -0.011]) {
-    brewery.report(1.051 + error)
-    brewery.now += 45m
-  }
-
-  for _ in 0..24 {
-    brewery.report(1.051)
-    brewery.now += 45m
-  }
-
-  expect brewery.curve().jumped_at is none and brewery.curve().current().gravity() == 1.051
-}
-
-test "a bubble beside an outage isn't taken for a move" {
-  var brewery = with_sensor()
-  (before, after) =
-    each((units.MeasuredGravity(1.066), units.MeasuredGravity(1.051)), (1.051, 1.066))
-  brewery.hold(6, 1.051)
-  brewery.report(before)
-  brewery.now += 13h
-  brewery.report(after)
-  brewery.hold(24, 1.051)
-  expect brewery.curve().jumped_at is none and brewery.curve().levels() == [1.051]
-}
-
-test "a yeast that takes three points an hour isn't taken for a move" {
-  var brewery = with_sensor()
-  brewery.hold(6, 1.051)
-  brewery.fall(13, 1.051, 1.012)
-  brewery.hold(24, 1.012)
-  expect brewery.curve().jumped_at is none and brewery.curve().current().points.size == 43
+  expect brewery.levels() == [1.051]
 }
 
 test "a sample that's taken under foam doesn't skew the readings after it" {

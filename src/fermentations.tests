@@ -1,8 +1,6 @@
 // Whole fermentations, in which the test knows the beer's true gravity and the server sees only a
 // bad sensor and a brewer's samples.
 import ./brewery { Course, finished, gravity_on, hour, with_sensor }
-import ./curve { Curve }
-import ./readings { Reading }
 import ./simulation { Hydrometer, Spell, Trial, between, difference_of, draw_foam, gravity_of }
 import ./units { Gravity, MeasuredGravity, time_text }
 
@@ -198,69 +196,6 @@ test "a beer that sits after its fruit is stalled in two days, whatever noise an
       expect stage == "stalled"
     }
   }
-}
-
-test "a bubbling sensor that's moved without a word adds nothing to its old batch" {
-  var trial = Trial(each(0..300), [(0, 1.051)], Hydrometer { noise: 1, spread: :even })
-  trial.run_until(24)
-  trial.course = [(0, each(1.036, 1.066))]
-  trial.run_until(96)
-  curve = trial.curve()
-  expect curve.jumped_at is some(at) and (at - hour(24)).abs() <= 2h
-  expect curve.current().points.all(point => point.at < hour(26))
-}
-
-// Both beers may be falling by 20 points a day. One that's 15 points higher is then nearly back
-// within 12 hours, as foam would be, so this is a limit on how often a move passes for foam.
-test "a move without a word is seldom missed, however often the sensor reports" {
-  set_time_limit(120s)
-  (period, most) = each((5m, 6), (15m, 6), (30m, 6), (60m, 12))
-  var missed = 0
-  for seed in 0..200 {
-    var trial = Trial(seed, [(60, 1.011)], Hydrometer { period, noise: 0.5 })
-    moved = 4 + trial.rng.below(72)
-    trial.run_until(moved)
-    trial.sensor.bias = between(edit trial.rng, 15, 25) * (if seed % 2 == 0 { 1 } else { -1 })
-    trial.run_until(moved + 24)
-    if trial.curve().current().points.any(point => point.at > hour(moved + 3)) { missed += 1 }
-  }
-
-  expect missed <= most
-}
-
-// Has an exact sensor follow a beer for five days, apart from one outage. The readings that these
-// count from its end are out by `error`, so -1 is the last one before it.
-fn curve_with_outage(period: Duration, outage: Spell, wrong: (Int, Int), error: Gravity) -> Curve {
-  var brewery = with_sensor()
-  times = List.filled_by(120h / period, i => hour(0) + period * i).filter(at => not outage.has(at))
-  resumed = times.count(at => at < outage.from)
-  for i, at in times {
-    var gravity: Gravity = gravity_on([(72, 1.011)], at)
-    if wrong.0 <= i - resumed <= wrong.1 { gravity += error }
-    brewery.state.add_reading("red", Reading { at, gravity, temperature: 19 })
-  }
-
-  brewery.curve()
-}
-
-fn each_outage() -> Spell {
-  Spell { from: hour(each(6, 30, 80)), length: 1h * each(0, 1, 3, 8, 13, 30), points: 0 }
-}
-
-test "no one reading, however wrong, is taken for a move, wherever the sensor was silent" {
-  set_time_limit(120s)
-  position = each(-3..3)
-  error = each<Gravity>(-0.04, -0.015, -0.011, 0.011, 0.015, 0.04)
-  curve = curve_with_outage(each(5m, 15m, 60m, 61m), each_outage(), (position, position), error)
-  expect curve.jumped_at is none
-  expect curve.current().points.last() is some(point) and point.at > hour(118)
-}
-
-test "a move to a younger beer is noticed, wherever the sensor was silent" {
-  set_time_limit(120s)
-  moved = each(-3..3)
-  curve = curve_with_outage(each(5m, 15m, 60m, 61m), each_outage(), (moved, 9_999), 0.04)
-  expect curve.jumped_at is not none
 }
 
 // What happens to a sensor's readings around the time of a sample.

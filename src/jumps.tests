@@ -1,8 +1,177 @@
-// Jumps and foam around an addition, and in a very fast fermentation.
+// Which readings are set aside as a jump, and which are only bubbles or foam.
 import random
-import ./brewery { Brewery, Course, fermented_to, gravity_on, hour }
+import ./brewery { Brewery, Course, at_hour, fermented_to, gravity_on, hour, with_sensor }
+import ./curve { Curve }
+import ./readings { Reading }
 import ./simulation { Hydrometer, Spell, Trial, between, gravity_of }
 import ./units { Gravity, MeasuredGravity, time_text }
+
+test "foam that clings for hours is left out, and is forgotten once it lets go" {
+  var brewery = with_sensor()
+  brewery.hold(6, 1.051)
+  brewery.hold(11, each(1.03, 1.07))
+  expect brewery.curve().jumped_at == hour(6)
+  brewery.hold(6, 1.05)
+  expect brewery.curve().jumped_at is none
+  expect brewery.levels() == [1.051, 1.05]
+}
+
+test "a wild first or last reading is dropped without a word" {
+  var brewery = with_sensor()
+  brewery.now += 15m
+  brewery.report(1.1)
+  brewery.hold(20, 1.051)
+  brewery.report(1.1)
+  expect brewery.curve().jumped_at is none and brewery.levels() == [1.051]
+}
+
+test "after a move that nobody recorded, no reading of the other beer joins the curve" {
+  var brewery = with_sensor()
+  brewery.hold(6, 1.051)
+  brewery.hold(24, 1.065)
+  brewery.hold(24, 1.055)  // The other beer has fermented to within reach of this one.
+  brewery.run(["ADD fv1 cherries"])
+  brewery.hold(24, 1.05)
+  expect brewery.curve().jumped_at == hour(6)
+  expect brewery.levels() == [1.051]
+}
+
+test "the readings after a jump count once the brewer explains it" {
+  var brewery = with_sensor()
+  brewery.hold(6, 1.051)
+  brewery.hold(24, 1.065)
+  brewery.run(["{each("ADD fv1 honey", "PLACE red fv1")} {at_hour(6)}"])
+  expect brewery.curve().jumped_at is none
+  expect brewery.levels() == [1.051, 1.065]
+}
+
+test "foam that makes a jump only as it lets go isn't taken for a move" {
+  var brewery = with_sensor()
+  brewery.hold(6, 1.051)
+  brewery.hold(6, 1.059)
+  brewery.hold(24, 1.046)
+  expect brewery.curve().jumped_at is none
+  expect brewery.levels() == [1.051, 1.046]
+}
+
+test "a bubble on the latest reading doesn't turn the hours since some foam into foam" {
+  var brewery = with_sensor()
+  brewery.hold(24, 1.051)
+  brewery.hold(9, 1.056)
+  brewery.hold(10, 1.051)
+  brewery.report(1.063)
+  expect brewery.curve().current().gravity() == 1.051
+}
+
+test "foam that lets go gradually isn't taken for a move" {
+  var brewery = with_sensor()
+  brewery.hold(6, 1.051)
+  brewery.fall(10, 1.066, 1.051)
+  brewery.hold(24, 1.051)
+  expect brewery.curve().jumped_at is none
+}
+
+test "bubbles on a sensor that reports hourly aren't taken for a move" {
+  var brewery = with_sensor()
+  brewery.now += 15m
+  for error in each<List<Gravity>>([0, 0.015], [0, 0, 0, 0, 0, 0, -0.014, 0, -0.011, 0, -0.011]) {
+    brewery.report(1.051 + error)
+    brewery.now += 45m
+  }
+
+  for _ in 0..24 {
+    brewery.report(1.051)
+    brewery.now += 45m
+  }
+
+  expect brewery.curve().jumped_at is none and brewery.curve().current().gravity() == 1.051
+}
+
+test "a bubble beside an outage isn't taken for a move" {
+  var brewery = with_sensor()
+  (before, after) = each((MeasuredGravity(1.066), MeasuredGravity(1.051)), (1.051, 1.066))
+  brewery.hold(6, 1.051)
+  brewery.report(before)
+  brewery.now += 13h
+  brewery.report(after)
+  brewery.hold(24, 1.051)
+  expect brewery.curve().jumped_at is none and brewery.levels() == [1.051]
+}
+
+test "a yeast that takes three points an hour isn't taken for a move" {
+  var brewery = with_sensor()
+  brewery.hold(6, 1.051)
+  brewery.fall(13, 1.051, 1.012)
+  brewery.hold(24, 1.012)
+  expect brewery.curve().jumped_at is none and brewery.curve().current().points.size == 43
+}
+
+// ## Moves that nobody recorded
+
+test "a bubbling sensor that's moved without a word adds nothing to its old batch" {
+  var trial = Trial(each(0..300), [(0, 1.051)], Hydrometer { noise: 1, spread: :even })
+  trial.run_until(24)
+  trial.course = [(0, each(1.036, 1.066))]
+  trial.run_until(96)
+  curve = trial.curve()
+  expect curve.jumped_at is some(at) and (at - hour(24)).abs() <= 2h
+  expect curve.current().points.all(point => point.at < hour(26))
+}
+
+// Both beers may be falling by 20 points a day. One that's 15 points higher is then nearly back
+// within 12 hours, as foam would be, so this is a limit on how often a move passes for foam.
+test "a move without a word is seldom missed, however often the sensor reports" {
+  set_time_limit(120s)
+  (period, most) = each((5m, 6), (15m, 6), (30m, 6), (60m, 12))
+  var missed = 0
+  for seed in 0..200 {
+    var trial = Trial(seed, [(60, 1.011)], Hydrometer { period, noise: 0.5 })
+    moved = 4 + trial.rng.below(72)
+    trial.run_until(moved)
+    trial.sensor.bias = between(edit trial.rng, 15, 25) * (if seed % 2 == 0 { 1 } else { -1 })
+    trial.run_until(moved + 24)
+    if trial.curve().current().points.any(point => point.at > hour(moved + 3)) { missed += 1 }
+  }
+
+  expect missed <= most
+}
+
+// Has an exact sensor follow a beer for five days, apart from one outage. The readings that these
+// count from its end are out by `error`, so -1 is the last one before it.
+fn curve_with_outage(period: Duration, outage: Spell, wrong: (Int, Int), error: Gravity) -> Curve {
+  var brewery = with_sensor()
+  times = List.filled_by(120h / period, i => hour(0) + period * i).filter(at => not outage.has(at))
+  resumed = times.count(at => at < outage.from)
+  for i, at in times {
+    var gravity: Gravity = gravity_on([(72, 1.011)], at)
+    if wrong.0 <= i - resumed <= wrong.1 { gravity += error }
+    brewery.state.add_reading("red", Reading { at, gravity, temperature: 19 })
+  }
+
+  brewery.curve()
+}
+
+fn each_outage() -> Spell {
+  Spell { from: hour(each(6, 30, 80)), length: 1h * each(0, 1, 3, 8, 13, 30), points: 0 }
+}
+
+test "no one reading, however wrong, is taken for a move, wherever the sensor was silent" {
+  set_time_limit(120s)
+  position = each(-3..3)
+  error = each<Gravity>(-0.04, -0.015, -0.011, 0.011, 0.015, 0.04)
+  curve = curve_with_outage(each(5m, 15m, 60m, 61m), each_outage(), (position, position), error)
+  expect curve.jumped_at is none
+  expect curve.current().points.last() is some(point) and point.at > hour(118)
+}
+
+test "a move to a younger beer is noticed, wherever the sensor was silent" {
+  set_time_limit(120s)
+  moved = each(-3..3)
+  curve = curve_with_outage(each(5m, 15m, 60m, 61m), each_outage(), (moved, 9_999), 0.04)
+  expect curve.jumped_at is not none
+}
+
+// ## Around an addition
 
 test "an ADD explains a jump only if it's at most two hours after it" {
   (added, stage, signs) = each(
