@@ -203,7 +203,7 @@ test "a beer is finishing as soon as it has fallen for long enough, and the cold
   resumed = trial.pause(daily)
   trial.run_until(resumed + hours)
 
-  // See README.md on jumps.
+  // Two bubbles together can pass for a jump.
   if trial.sensor.period == 60m and trial.stage() == "unknown" { return }
   expect trial.stage() == "finishing"
 
@@ -266,7 +266,7 @@ fn count_done(sensor: Hydrometer, daily: F64, hours: Int) -> (Int, Int) {
   (before, after)
 }
 
-// README.md gives the counts, which are a little under these limits.
+// These limits are a little over the measured counts, some of which README.md gives.
 test "noise hides a new fall, or fakes one, only so often" {
   set_time_limit(120s)
   (period, noise, limits, most_withdrawn) = each(

@@ -177,7 +177,7 @@ fn count_late(sensor: Hydrometer, days: Int) -> Int {
   late
 }
 
-// README.md gives the counts, which are a little under these limits.
+// These limits are a little over the measured counts, some of which README.md gives.
 test "noise keeps a finished beer waiting only as often as its sensor's pace allows" {
   set_time_limit(120s)
   (period, noise, after_four, after_five) = each(

@@ -305,7 +305,7 @@ test "no steady fall of up to five points an hour is a jump, or keeps a beer fro
 }
 
 // Two bubbles together can pass for a jump in any beer, and so can foam that hides the pace of this
-// one. README.md gives the counts, which are a little under these limits.
+// one. These limits are a little over the measured counts, the worst of which README.md gives.
 test "bubbles and foam seldom keep a very fast beer from being done" {
   set_time_limit(120s)
   (period, with_foam, without) = each((5m, 7, 0), (15m, 6, 0), (30m, 13, 0), (60m, 10, 12))
